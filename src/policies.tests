@@ -1,0 +1,26 @@
+fn sound_policy() -> Policy {
+  Policy { effects: ["block", "mail"], contexts: [Context { name: "drawing", forbids: ["block"] }] }
+}
+
+test "a policy whose names are all declared once is accepted" {
+  sound_policy().check()
+  Policy { effects: [], contexts: [] }.check()
+}
+
+test "a name can't be declared twice" {
+  var policy = sound_policy()
+  policy.contexts.push(Context { name: "drawing" })
+  expect policy.check() fails :declared_twice("drawing")
+
+  policy.effects.push("mail")
+  expect policy.check() fails :declared_twice("mail")
+}
+
+test "a misspelled effect is refused" {
+  var policy = sound_policy()
+  policy.contexts.push(Context { name: "lock", forbids: ["blok"] })
+  expect policy.check() fails :unknown_effect("blok", "lock")
+}
+
+expect "{PolicyError.unknown_effect("blok", "lock")}"
+  == `"lock" names the effect "blok", which isn't declared`
