@@ -1,0 +1,30 @@
+// The events that make up a trace.
+
+// Something that a task did. The site says where in the traced program, as in "cart.py:41".
+pub data Event { task: Text, action: Action, site: Text = "" }
+
+pub type Action =
+  | start                          // The task begins, with no parent.
+  | enter(scope: Text, key: Text)  // The key tells entries apart, as the name of a lock does.
+  | exit(scope: Text, key: Text)   // Leaves the task's latest open entry with that scope and key.
+  | effect(name: Text)
+  | end
+
+pub fn Event.start(task: Str, site: Str = "") -> Event { Event { task, action: :start, site } }
+
+pub fn Event.enter(task: Str, scope: Str, site: Str = "", key: Str = "") -> Event {
+  Event { task, action: :enter(scope, key), site }
+}
+
+pub fn Event.exit(task: Str, scope: Str, site: Str = "", key: Str = "") -> Event {
+  Event { task, action: :exit(scope, key), site }
+}
+
+pub fn Event.effect(task: Str, name: Str, site: Str = "") -> Event {
+  Event { task, action: :effect(name), site }
+}
+
+pub fn Event.end(task: Str, site: Str = "") -> Event { Event { task, action: :end, site } }
+
+// Where an event was, both in the trace and in the program. The first event has the number 1.
+pub data Place { number: Int, task: Text, site: Text }
