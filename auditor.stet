@@ -3,8 +3,106 @@
 
 pub module
 
+import ./src/entries { Entry }
+import ./src/events
 import ./src/policies
+import ./src/reports
+import ./src/tracking { Tracker }
 
 pub type Policy = policies.Policy
 pub type Context = policies.Context
 pub type PolicyError = policies.PolicyError
+
+pub type Event = events.Event
+pub type Action = events.Action
+pub type Place = events.Place
+
+pub type Report = reports.Report
+pub type Fault = reports.Fault
+pub type Problem = reports.Problem
+
+// Audits a whole trace. It fails only for a mistake in the policy, since the report has the
+// trace's.
+pub fn audit(policy: Policy, trace: [Event]) -> Report fails PolicyError {
+  var auditor = Auditor.new(policy)
+  for event in trace { auditor.push(event) }
+  auditor.finish()
+}
+
+// Audits a trace an event at a time, so that it needn't all be in memory.
+pub type Auditor {
+  policy: Policy,
+  tracker: Tracker = Tracker.new(),
+  faults: List<Fault> = [],
+  event_count: Size = 0,
+}
+
+pub fn Auditor.new(take policy: Policy) -> Auditor fails PolicyError {
+  policy.check()
+  Auditor { policy }
+}
+
+// Takes the trace's next event. After a fault it carries on, so that one audit finds all it can.
+pub fn Auditor.push(edit self, event: Event) {
+  @event_count += 1
+  at = Place { number: @event_count, task: event.task, site: event.site }
+  if event.action is not :start and not @tracker.is_running(at.task) {
+    @add_fault(:not_running, at)
+    @tracker.start(at.task)
+  }
+
+  match event.action {
+    :start => @start(at)
+    :enter(scope, key) => @enter(scope, key, at)
+    :exit(scope, key) => @exit(scope, key, at)
+    :effect(name) => @perform(name, at)
+    :end => @end(at.task)
+  }
+}
+
+// Ends the trace. Tasks may still be running, but an entry that's still open is a fault.
+pub fn Auditor.finish(take self) -> Report {
+  for task in @tracker.task_names() {
+    for open in @tracker.open_scopes(task) {
+      @add_fault(:open_at_trace_end(open.scope, open.entry.key), open.entry.at)
+    }
+  }
+
+  @faults.sort_by_int(fault => fault.at.number)
+  Report { faults: @faults }
+}
+
+fn Auditor.start(edit self, at: Place) {
+  if @tracker.is_running(at.task) {
+    @add_fault(:already_running(at.task), at)
+    @end(at.task)
+  }
+
+  @tracker.start(at.task)
+}
+
+fn Auditor.enter(edit self, scope: Str, key: Str, take at: Place) {
+  if not @policy.has_context(scope) { return @add_fault(:unknown_scope(scope), at) }
+  @tracker.enter(scope, Entry { key, at })
+}
+
+fn Auditor.exit(edit self, scope: Str, key: Str, at: Place) {
+  if not @policy.has_context(scope) { return @add_fault(:unknown_scope(scope), at) }
+  if @tracker.leave(at.task, scope, key) is none { @add_fault(:unmatched_exit(scope, key), at) }
+}
+
+fn Auditor.perform(edit self, effect: Str, at: Place) {
+  if not @policy.effects.has(effect) { @add_fault(:unknown_effect(effect), at) }
+}
+
+fn Auditor.end(edit self, task: Str) {
+  for open in @tracker.open_scopes(task) {
+    @add_fault(:open_at_task_end(open.scope, open.entry.key), open.entry.at)
+  }
+
+  @tracker.end(task)
+}
+
+fn Auditor.add_fault(edit self, take problem: Problem, take at: Place) {
+  @faults.push(Fault { problem, at })
+}

@@ -1,0 +1,21 @@
+// What an audit finds.
+
+import ./events { Place }
+
+pub data Report {
+  faults: List<Fault>,  // In the order of the trace.
+}
+
+pub fn Report.is_clean(self) -> Bool { @faults.is_empty() }
+
+// Something wrong with the trace itself, which may hide violations or cause false ones.
+pub data Fault { problem: Problem, at: Place }
+
+pub type Problem =
+  | not_running  // The task hasn't begun, or has ended.
+  | already_running(task: Text)
+  | unmatched_exit(scope: Text, key: Text)
+  | open_at_task_end(scope: Text, key: Text)  // For this and the next, the place is the entry's.
+  | open_at_trace_end(scope: Text, key: Text)
+  | unknown_scope(name: Text)
+  | unknown_effect(name: Text)

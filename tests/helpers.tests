@@ -1,0 +1,19 @@
+import auditor { Context, Event, Policy, Problem, Report }
+
+pub fn policy() -> Policy {
+  Policy {
+    effects: ["block", "mail"],
+    contexts: [
+      Context { name: "drawing", forbids: ["block"] },
+      Context { name: "lock", forbids: ["block"] },
+      Context { name: "transaction", forbids: ["mail"] },
+    ],
+  }
+}
+
+pub fn run(trace: [Event]) -> Report { auditor.audit(policy(), trace) }
+
+// Returns each fault with the number of its event.
+pub fn faults(report: Report) -> List<(Int, Problem)> {
+  report.faults.map(fault => (fault.at.number, fault.problem))
+}
