@@ -8,6 +8,7 @@ import ./src/events
 import ./src/policies
 import ./src/reports
 import ./src/tracking { Tracker }
+import ./src/violations { Groups }
 
 pub type Policy = policies.Policy
 pub type Context = policies.Context
@@ -18,6 +19,11 @@ pub type Action = events.Action
 pub type Place = events.Place
 
 pub type Report = reports.Report
+pub type Group = violations.Group
+pub type Cause = violations.Cause
+pub type Violation = violations.Violation
+pub type Rule = violations.Rule
+pub type Origin = tracking.Origin
 pub type Fault = reports.Fault
 pub type Problem = reports.Problem
 
@@ -33,6 +39,7 @@ pub fn audit(policy: Policy, trace: [Event]) -> Report fails PolicyError {
 pub type Auditor {
   policy: Policy,
   tracker: Tracker = Tracker.new(),
+  groups: Groups = Groups.new(),
   faults: List<Fault> = [],
   event_count: Size = 0,
 }
@@ -69,7 +76,7 @@ pub fn Auditor.finish(take self) -> Report {
   }
 
   @faults.sort_by_int(fault => fault.at.number)
-  Report { faults: @faults }
+  Report { groups: @groups.into_list(), faults: @faults }
 }
 
 fn Auditor.start(edit self, at: Place) {
@@ -92,7 +99,13 @@ fn Auditor.exit(edit self, scope: Str, key: Str, at: Place) {
 }
 
 fn Auditor.perform(edit self, effect: Str, at: Place) {
-  if not @policy.effects.has(effect) { @add_fault(:unknown_effect(effect), at) }
+  if not @policy.effects.has(effect) { return @add_fault(:unknown_effect(effect), at) }
+
+  for context in @policy.contexts {
+    if context.forbids.has(effect) and @tracker.origin(at.task, context.name) is some(origin) {
+      @groups.add(Violation { rule: :forbidden, effect, context: context.name, at, origin })
+    }
+  }
 }
 
 fn Auditor.end(edit self, task: Str) {

@@ -1,12 +1,14 @@
 // What an audit finds.
 
 import ./events { Place }
+import ./violations { Group }
 
 pub data Report {
+  groups: List<Group>,  // In the order of their first violations.
   faults: List<Fault>,  // In the order of the trace.
 }
 
-pub fn Report.is_clean(self) -> Bool { @faults.is_empty() }
+pub fn Report.is_clean(self) -> Bool { @groups.is_empty() and @faults.is_empty() }
 
 // Something wrong with the trace itself, which may hide violations or cause false ones.
 pub data Fault { problem: Problem, at: Place }

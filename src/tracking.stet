@@ -1,12 +1,16 @@
 // Reconstructs which tasks are running, and which scopes each of them is in.
 
 import ./entries { Entries, Entry }
+import ./events { Place }
 
 type Task { scopes: Map<Text, Entries> = Map() }
 
 pub type Tracker { running: Map<Text, Task> = Map() }
 
 pub data OpenScope { scope: Text, entry: Entry }
+
+// Why a task is in a context.
+pub data Origin { entered: Place }
 
 pub fn Tracker.new() -> Tracker { Tracker {} }
 
@@ -26,6 +30,12 @@ pub fn Tracker.enter(edit self, scope: Str, take entry: Entry) {
 pub fn Tracker.leave(edit self, task: Str, scope: Str, key: Str) -> Entry? {
   edit entries = try @running[task].scopes.get(scope)
   entries.leave(key)
+}
+
+// Returns the oldest entry that keeps a running task in the context, or none if it's outside.
+pub fn Tracker.origin(self, task: Str, context: Str) -> Origin? {
+  entries = try @running[task].scopes.get(context)
+  Origin { entered: (try entries.oldest()).at }
 }
 
 pub fn Tracker.task_names(self) -> List<Text> { @running.keys() }

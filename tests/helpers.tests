@@ -17,3 +17,9 @@ pub fn run(trace: [Event]) -> Report { auditor.audit(policy(), trace) }
 pub fn faults(report: Report) -> List<(Int, Problem)> {
   report.faults.map(fault => (fault.at.number, fault.problem))
 }
+
+// Returns each violation's event number and context, in the order of the trace.
+pub fn broken(report: Report) -> List<(Int, Text)> {
+  all = report.groups.flat_map(group => group.violations)
+  all.map(violation => (violation.at.number, violation.context)).sorted()
+}

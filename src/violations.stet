@@ -1,0 +1,46 @@
+// Broken rules, and how they're grouped by cause.
+
+import ./events { Place }
+import ./tracking { Origin }
+
+pub type Rule = forbidden  // The effect happened inside a context that forbids it.
+
+pub data Violation {
+  rule: Rule,
+  effect: Text,
+  context: Text,
+  at: Place,        // Where the effect happened.
+  origin: Origin?,  // Where the context began.
+}
+
+// What the violations in a group have in common. It leaves out tasks and event numbers, so the same
+// mistake has the same cause each time that the code runs.
+pub data Cause {
+  rule: Rule,
+  effect: Text,
+  context: Text,
+  site: Text,  // Where the context was entered.
+}
+
+pub fn Violation.cause(self) -> Cause {
+  site = @origin?.entered.site else @at.site
+  Cause { rule: @rule, effect: @effect, context: @context, site }
+}
+
+// The violations are in the order of the trace, and there's at least one.
+pub data Group { cause: Cause, violations: List<Violation> }
+
+pub type Groups { by_cause: Map<Cause, List<Violation>> = Map() }
+
+pub fn Groups.new() -> Groups { Groups {} }
+
+pub fn Groups.add(edit self, take violation: Violation) {
+  @by_cause.get_or_insert(violation.cause(), []).push(violation)
+}
+
+// Returns the groups in the order of their first violations.
+pub fn Groups.into_list(take self) -> List<Group> {
+  var groups = List<Group>()
+  for (cause, violations) in take @by_cause.into_list() { groups.push(Group { cause, violations }) }
+  groups
+}
