@@ -5,6 +5,7 @@ pub module
 
 import ./src/entries { Entry }
 import ./src/events
+import ./src/origins
 import ./src/policies
 import ./src/reports
 import ./src/tracking { Tracker }
@@ -12,6 +13,7 @@ import ./src/violations { Groups }
 
 pub type Policy = policies.Policy
 pub type Context = policies.Context
+pub type Inheritance = policies.Inheritance
 pub type PolicyError = policies.PolicyError
 
 pub type Event = events.Event
@@ -21,9 +23,11 @@ pub type Place = events.Place
 pub type Report = reports.Report
 pub type Group = violations.Group
 pub type Cause = violations.Cause
+pub type SpawnSite = violations.SpawnSite
 pub type Violation = violations.Violation
 pub type Rule = violations.Rule
-pub type Origin = tracking.Origin
+pub type Origin = origins.Origin
+pub type Spawn = origins.Spawn
 pub type Fault = reports.Fault
 pub type Problem = reports.Problem
 
@@ -60,6 +64,7 @@ pub fn Auditor.push(edit self, event: Event) {
 
   match event.action {
     :start => @start(at)
+    :spawn(child, inheritance) => @spawn(Spawn { child, inheritance, at })
     :enter(scope, key) => @enter(scope, key, at)
     :exit(scope, key) => @exit(scope, key, at)
     :effect(name) => @perform(name, at)
@@ -80,12 +85,26 @@ pub fn Auditor.finish(take self) -> Report {
 }
 
 fn Auditor.start(edit self, at: Place) {
-  if @tracker.is_running(at.task) {
-    @add_fault(:already_running(at.task), at)
-    @end(at.task)
-  }
-
+  @report_if_running(at.task, at)
   @tracker.start(at.task)
+}
+
+fn Auditor.spawn(edit self, spawn: Spawn) {
+  @report_if_running(spawn.child, spawn.at)
+  if @policy.inheritance(spawn.inheritance) is some(inheritance) {
+    @tracker.spawn(spawn, inheritance)
+  } else {
+    @add_fault(:unknown_inheritance(spawn.inheritance), spawn.at)
+    @tracker.start(spawn.child)
+  }
+}
+
+// A new task is about to take this name, which ends any task that has it.
+fn Auditor.report_if_running(edit self, task: Str, at: Place) {
+  if @tracker.is_running(task) {
+    @add_fault(:already_running(task), at)
+    @report_open_entries(task)
+  }
 }
 
 fn Auditor.enter(edit self, scope: Str, key: Str, take at: Place) {
@@ -109,11 +128,14 @@ fn Auditor.perform(edit self, effect: Str, at: Place) {
 }
 
 fn Auditor.end(edit self, task: Str) {
+  @report_open_entries(task)
+  @tracker.end(task)
+}
+
+fn Auditor.report_open_entries(edit self, task: Str) {
   for open in @tracker.open_scopes(task) {
     @add_fault(:open_at_task_end(open.scope, open.entry.key), open.entry.at)
   }
-
-  @tracker.end(task)
 }
 
 fn Auditor.add_fault(edit self, take problem: Problem, take at: Place) {

@@ -4,13 +4,18 @@
 pub data Event { task: Text, action: Action, site: Text = "" }
 
 pub type Action =
-  | start                          // The task begins, with no parent.
+  | start  // The task begins, with no parent.
+  | spawn(child: Text, inheritance: Text)  // The task begins a child.
   | enter(scope: Text, key: Text)  // The key tells entries apart, as the name of a lock does.
-  | exit(scope: Text, key: Text)   // Leaves the task's latest open entry with that scope and key.
+  | exit(scope: Text, key: Text)  // Leaves the task's latest open entry with that scope and key.
   | effect(name: Text)
   | end
 
 pub fn Event.start(task: Str, site: Str = "") -> Event { Event { task, action: :start, site } }
+
+pub fn Event.spawn(task: Str, child: Str, inheritance: Str, site: Str = "") -> Event {
+  Event { task, action: :spawn(child, inheritance), site }
+}
 
 pub fn Event.enter(task: Str, scope: Str, site: Str = "", key: Str = "") -> Event {
   Event { task, action: :enter(scope, key), site }

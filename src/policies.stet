@@ -3,6 +3,7 @@
 pub data Policy {
   effects: List<Text>,  // Every kind of effect that a trace may have.
   contexts: List<Context>,
+  inheritances: List<Inheritance> = [],
 }
 
 // A state that a task enters and leaves, such as holding a lock or drawing a frame.
@@ -11,14 +12,29 @@ pub data Context {
   forbids: List<Text> = [],  // The effects that mustn't happen inside it.
 }
 
+// A way of spawning a task. Of the contexts that the parent is in at that moment, the child gets
+// only those that are listed here.
+pub data Inheritance {
+  name: Text,
+  while_open: List<Text> = [],  // The child is out of these once their entries have been left.
+  for_life: List<Text> = [],    // The child stays in these until it ends.
+}
+
 // `user` is the name of the declaration that has the mistake.
-pub type PolicyError = declared_twice(name: Text) | unknown_effect(name: Text, user: Text)
+pub type PolicyError =
+  | declared_twice(name: Text)
+  | unknown_effect(name: Text, user: Text)
+  | unknown_context(name: Text, user: Text)
+  | passed_both_ways(name: Text, user: Text)
 
 PolicyError is Shown {
   fn text(self) -> Text {
     match self {
       :declared_twice(name) => "\"{name}\" is declared twice"
       :unknown_effect(name, user) => "\"{user}\" names the effect \"{name}\", which isn't declared"
+      :unknown_context(name, user) =>
+        "\"{user}\" names the context \"{name}\", which isn't declared"
+      :passed_both_ways(name, user) => "\"{user}\" passes \"{name}\" both while open and for life"
     }
   }
 }
@@ -28,8 +44,16 @@ PolicyError is Shown {
 pub fn Policy.check(self) fails PolicyError {
   check_distinct(@effects)
   check_distinct(@contexts.map(context => context.name))
+  check_distinct(@inheritances.map(inheritance => inheritance.name))
 
   for context in @contexts { @check_effects(context.forbids, context.name) }
+
+  for inheritance in @inheritances {
+    @check_contexts(inheritance.while_open + inheritance.for_life, inheritance.name)
+    if inheritance.while_open.first_where(name => inheritance.for_life.has(name)) is some(name) {
+      fail PolicyError.passed_both_ways(name, inheritance.name)
+    }
+  }
 }
 
 fn check_distinct(names: [Text]) {
@@ -45,4 +69,14 @@ fn Policy.check_effects(self, names: [Text], user: Str) {
   }
 }
 
+fn Policy.check_contexts(self, names: [Text], user: Str) {
+  for name in names {
+    if not @has_context(name) { fail PolicyError.unknown_context(name, user) }
+  }
+}
+
 pub fn Policy.has_context(self, name: Str) -> Bool { @contexts.any(each => each.name == name) }
+
+pub fn Policy.inheritance(self, name: Str) -> read Inheritance? {
+  @inheritances.first_where(each => each.name == name)
+}

@@ -22,5 +22,19 @@ test "a misspelled effect is refused" {
   expect policy.check() fails :unknown_effect("blok", "lock")
 }
 
+test "an inheritance passes declared contexts, each in one way" {
+  var policy = sound_policy()
+  policy.inheritances = [Inheritance { name: "fork", for_life: ["drawin"] }]
+  expect policy.check() fails :unknown_context("drawin", "fork")
+
+  policy.inheritances = [
+    Inheritance { name: "fork", while_open: ["drawing"], for_life: ["drawing"] },
+  ]
+  expect policy.check() fails :passed_both_ways("drawing", "fork")
+
+  policy.inheritances = [Inheritance { name: "fork" }, Inheritance { name: "fork" }]
+  expect policy.check() fails :declared_twice("fork")
+}
+
 expect "{PolicyError.unknown_effect("blok", "lock")}"
   == `"lock" names the effect "blok", which isn't declared`

@@ -21,3 +21,4 @@ pub type Problem =
   | open_at_trace_end(scope: Text, key: Text)
   | unknown_scope(name: Text)
   | unknown_effect(name: Text)
+  | unknown_inheritance(name: Text)

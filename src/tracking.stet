@@ -1,16 +1,28 @@
 // Reconstructs which tasks are running, and which scopes each of them is in.
 
 import ./entries { Entries, Entry }
-import ./events { Place }
+import ./origins { Lineage, Origin, Spawn }
+import ./policies { Inheritance }
 
-type Task { scopes: Map<Text, Entries> = Map() }
+type Task {
+  scopes: Map<Text, Entries> = Map(),      // Its own entries.
+  inherited: Map<Text, Heritage> = Map(),  // By context. It's fixed when the task is spawned.
+}
+
+// What a task got of one context from its ancestors.
+type Heritage {
+  lineage: Frozen<Lineage>,
+  for_life: Origin?,  // If there is one, it's older than any entry that's open for this task.
+  loans: List<Loan>,  // Oldest first.
+}
+
+// A loan is an ancestor's spawn, and stands for the entries that the ancestor had open at the time.
+// It's in force while one of those is still open.
+type Loan = Frozen<Lineage>
 
 pub type Tracker { running: Map<Text, Task> = Map() }
 
 pub data OpenScope { scope: Text, entry: Entry }
-
-// Why a task is in a context.
-pub data Origin { entered: Place }
 
 pub fn Tracker.new() -> Tracker { Tracker {} }
 
@@ -18,6 +30,44 @@ pub fn Tracker.is_running(self, task: Str) -> Bool { @running.has(task) }
 
 // Begins a task that's in no scope, in place of any that had its name.
 pub fn Tracker.start(edit self, task: Str) { @running[task] = Task {} }
+
+// Begins the child of a running task, in place of any task that had the child's name.
+pub fn Tracker.spawn(edit self, spawn: Spawn, inheritance: Inheritance) {
+  var inherited = Map<Text, Heritage>()
+  for context in inheritance.while_open {
+    if @bequest(spawn, context, is_for_life: false) is some(heritage) {
+      inherited[context] = heritage
+    }
+  }
+
+  for context in inheritance.for_life {
+    if @bequest(spawn, context, is_for_life: true) is some(heritage) {
+      inherited[context] = heritage
+    }
+  }
+
+  @running[spawn.child] = Task { inherited }
+}
+
+// Returns what the parent hands down of a context, or none if it isn't in it.
+fn Tracker.bequest(self, spawn: Spawn, context: Str, is_for_life: Bool) -> Heritage? {
+  parent = spawn.at.task
+  origin = try @origin(parent, context)
+  received = @running[parent].inherited.get(context)
+  lineage = Frozen.of(Lineage { spawn, earlier: received?.lineage })
+
+  var loans = List<Loan>()
+  if received is some(heritage) {
+    loans = heritage.loans.filter(loan => @lent(loan, context) is not none)
+  }
+
+  if @oldest_entry(parent, context) is not none { loans.push(lineage) }
+
+  // What the parent has for life, its child has for life too, since the child does part of its
+  // work.
+  lasts = is_for_life or (received is some(heritage) and heritage.for_life is not none)
+  Heritage { lineage, for_life: if lasts { origin.passed_down(lineage) } else { none }, loans }
+}
 
 pub fn Tracker.end(edit self, task: Str) { @running.swap_remove(task) }
 
@@ -34,8 +84,26 @@ pub fn Tracker.leave(edit self, task: Str, scope: Str, key: Str) -> Entry? {
 
 // Returns the oldest entry that keeps a running task in the context, or none if it's outside.
 pub fn Tracker.origin(self, task: Str, context: Str) -> Origin? {
-  entries = try @running[task].scopes.get(context)
-  Origin { entered: (try entries.oldest()).at }
+  if @running[task].inherited.get(context) is some(heritage) {
+    if heritage.for_life is some(origin) { return origin }
+    for loan in heritage.loans {
+      entry = @lent(loan, context) else continue
+      return Origin.own(entry.at).passed_down(loan).passed_down(heritage.lineage)
+    }
+  }
+
+  Origin.own((try @oldest_entry(task, context)).at)
+}
+
+// Returns the oldest of a loan's entries that's still open. If the lender has ended and another
+// task has its name, that task's entries are all too late to count.
+fn Tracker.lent(self, loan: Loan, context: Str) -> read Entry? {
+  entry = try @oldest_entry(loan.spawn.at.task, context)
+  if entry.at.number < loan.spawn.at.number { entry } else { none }
+}
+
+fn Tracker.oldest_entry(self, task: Str, scope: Str) -> read Entry? {
+  (try (try @running.get(task)).scopes.get(scope)).oldest()
 }
 
 pub fn Tracker.task_names(self) -> List<Text> { @running.keys() }

@@ -1,7 +1,7 @@
 // Broken rules, and how they're grouped by cause.
 
 import ./events { Place }
-import ./tracking { Origin }
+import ./origins { Origin }
 
 pub type Rule = forbidden  // The effect happened inside a context that forbids it.
 
@@ -10,7 +10,7 @@ pub data Violation {
   effect: Text,
   context: Text,
   at: Place,        // Where the effect happened.
-  origin: Origin?,  // Where the context began.
+  origin: Origin?,  // Where the context began, and how it was inherited.
 }
 
 // What the violations in a group have in common. It leaves out tasks and event numbers, so the same
@@ -19,12 +19,18 @@ pub data Cause {
   rule: Rule,
   effect: Text,
   context: Text,
-  site: Text,  // Where the context was entered.
+  site: Text,                    // Where the context was entered.
+  passed_by: SpawnSite? = none,  // Where it left the task that entered it, if it was inherited.
 }
+
+pub data SpawnSite { inheritance: Text, site: Text }
 
 pub fn Violation.cause(self) -> Cause {
   site = @origin?.entered.site else @at.site
-  Cause { rule: @rule, effect: @effect, context: @context, site }
+  first_spawn = if @origin is some(origin) { origin.first_spawn() } else { none }
+  passed_by =
+    first_spawn.map(spawn => SpawnSite { inheritance: spawn.inheritance, site: spawn.at.site })
+  Cause { rule: @rule, effect: @effect, context: @context, site, passed_by }
 }
 
 // The violations are in the order of the trace, and there's at least one.

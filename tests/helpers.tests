@@ -1,4 +1,4 @@
-import auditor { Context, Event, Policy, Problem, Report }
+import auditor { Context, Event, Inheritance, Policy, Problem, Report }
 
 pub fn policy() -> Policy {
   Policy {
@@ -7,6 +7,11 @@ pub fn policy() -> Policy {
       Context { name: "drawing", forbids: ["block"] },
       Context { name: "lock", forbids: ["block"] },
       Context { name: "transaction", forbids: ["mail"] },
+    ],
+    inheritances: [
+      Inheritance { name: "await", while_open: ["lock", "transaction"] },
+      Inheritance { name: "background", for_life: ["transaction"] },
+      Inheritance { name: "detach" },
     ],
   }
 }

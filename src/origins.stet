@@ -1,0 +1,39 @@
+// Where a context began, and how it reached a task.
+
+import ./events { Place }
+
+// The task of `at` is the parent.
+pub data Spawn { child: Text, inheritance: Text, at: Place }
+
+// The spawns that passed a context on, latest first. Descendants share their ancestors' part, so a
+// long line of tasks takes no more memory than its spawns do.
+pub data Lineage { spawn: Spawn, earlier: Frozen<Lineage>? }
+
+// Why a task is in a context.
+pub type Origin { pub readonly entered: Place, passage: Passage? }
+
+// The part of a lineage from the task that entered the context to the one that inherited it.
+type Passage { first: Frozen<Lineage>, last: Frozen<Lineage> }
+
+internal fn Origin.own(take entered: Place) -> Origin { Origin { entered, passage: none } }
+
+// Returns the origin for a child, whose lineage ends with a spawn by the task that has this origin.
+internal fn Origin.passed_down(self, take lineage: Frozen<Lineage>) -> Origin {
+  first = @passage?.first else lineage
+  Origin { entered: @entered, passage: Passage { first, last: lineage } }
+}
+
+// Returns the spawn by which the context left the task that entered it, if it was inherited.
+pub fn Origin.first_spawn(self) -> Spawn? { @passage?.first.spawn }
+
+// Returns every spawn that the context passed through, earliest first.
+pub fn Origin.route(self) -> List<Spawn> {
+  var route = List<Spawn>(), next = @passage?.last
+  while next is some(lineage) and lineage.spawn.at.number > @entered.number {
+    route.push(lineage.spawn)
+    next = lineage.earlier
+  }
+
+  route.reverse()
+  route
+}
