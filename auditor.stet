@@ -5,6 +5,7 @@ pub module
 
 import ./src/entries { Entry }
 import ./src/events
+import ./src/judging
 import ./src/origins
 import ./src/policies
 import ./src/reports
@@ -14,6 +15,7 @@ import ./src/violations { Groups }
 pub type Policy = policies.Policy
 pub type Context = policies.Context
 pub type Inheritance = policies.Inheritance
+pub type Exemption = policies.Exemption
 pub type PolicyError = policies.PolicyError
 
 pub type Event = events.Event
@@ -108,23 +110,19 @@ fn Auditor.report_if_running(edit self, task: Str, at: Place) {
 }
 
 fn Auditor.enter(edit self, scope: Str, key: Str, take at: Place) {
-  if not @policy.has_context(scope) { return @add_fault(:unknown_scope(scope), at) }
+  if not @policy.has_scope(scope) { return @add_fault(:unknown_scope(scope), at) }
   @tracker.enter(scope, Entry { key, at })
 }
 
 fn Auditor.exit(edit self, scope: Str, key: Str, at: Place) {
-  if not @policy.has_context(scope) { return @add_fault(:unknown_scope(scope), at) }
+  if not @policy.has_scope(scope) { return @add_fault(:unknown_scope(scope), at) }
   if @tracker.leave(at.task, scope, key) is none { @add_fault(:unmatched_exit(scope, key), at) }
 }
 
 fn Auditor.perform(edit self, effect: Str, at: Place) {
   if not @policy.effects.has(effect) { return @add_fault(:unknown_effect(effect), at) }
 
-  for context in @policy.contexts {
-    if context.forbids.has(effect) and @tracker.origin(at.task, context.name) is some(origin) {
-      @groups.add(Violation { rule: :forbidden, effect, context: context.name, at, origin })
-    }
-  }
+  for violation in judging.judge_effect(@policy, @tracker, effect, at) { @groups.add(violation) }
 }
 
 fn Auditor.end(edit self, task: Str) {

@@ -4,6 +4,7 @@ pub data Policy {
   effects: List<Text>,  // Every kind of effect that a trace may have.
   contexts: List<Context>,
   inheritances: List<Inheritance> = [],
+  exemptions: List<Exemption> = [],
 }
 
 // A state that a task enters and leaves, such as holding a lock or drawing a frame.
@@ -18,6 +19,19 @@ pub data Inheritance {
   name: Text,
   while_open: List<Text> = [],  // The child is out of these once their entries have been left.
   for_life: List<Text> = [],    // The child stays in these until it ends.
+}
+
+// A scope that a task enters and leaves as it does a context, and in which it may perform effects
+// that would otherwise be violations. It's never inherited.
+pub data Exemption {
+  name: Text,
+  allows: List<Text>,
+  only_for: List<Text>? = none,  // The contexts whose rules it lifts, or none for all of them.
+}
+
+pub fn Exemption.covers(self, effect: Str, context: Str) -> Bool {
+  if @only_for is some(contexts) and not contexts.has(context) { return false }
+  @allows.has(effect)
 }
 
 // `user` is the name of the declaration that has the mistake.
@@ -43,8 +57,10 @@ PolicyError is Shown {
 // a repeated one would leave it unclear which declaration counts.
 pub fn Policy.check(self) fails PolicyError {
   check_distinct(@effects)
-  check_distinct(@contexts.map(context => context.name))
-  check_distinct(@inheritances.map(inheritance => inheritance.name))
+  check_distinct(@inheritances.map(each => each.name))
+
+  // A trace enters contexts and exemptions alike, so they can't share a name.
+  check_distinct(@contexts.map(each => each.name) + @exemptions.map(each => each.name))
 
   for context in @contexts { @check_effects(context.forbids, context.name) }
 
@@ -53,6 +69,11 @@ pub fn Policy.check(self) fails PolicyError {
     if inheritance.while_open.first_where(name => inheritance.for_life.has(name)) is some(name) {
       fail PolicyError.passed_both_ways(name, inheritance.name)
     }
+  }
+
+  for exemption in @exemptions {
+    @check_effects(exemption.allows, exemption.name)
+    if exemption.only_for is some(contexts) { @check_contexts(contexts, exemption.name) }
   }
 }
 
@@ -75,7 +96,11 @@ fn Policy.check_contexts(self, names: [Text], user: Str) {
   }
 }
 
-pub fn Policy.has_context(self, name: Str) -> Bool { @contexts.any(each => each.name == name) }
+fn Policy.has_context(self, name: Str) -> Bool { @contexts.any(each => each.name == name) }
+
+pub fn Policy.has_scope(self, name: Str) -> Bool {
+  @has_context(name) or @exemptions.any(each => each.name == name)
+}
 
 pub fn Policy.inheritance(self, name: Str) -> read Inheritance? {
   @inheritances.first_where(each => each.name == name)

@@ -36,5 +36,21 @@ test "an inheritance passes declared contexts, each in one way" {
   expect policy.check() fails :declared_twice("fork")
 }
 
+test "an exemption names declared effects and contexts, and can't be inherited" {
+  var policy = sound_policy()
+  policy.exemptions = [Exemption { name: "splash", allows: ["blok"] }]
+  expect policy.check() fails :unknown_effect("blok", "splash")
+
+  policy.exemptions = [Exemption { name: "splash", allows: ["block"], only_for: ["lock"] }]
+  expect policy.check() fails :unknown_context("lock", "splash")
+
+  policy.exemptions = [Exemption { name: "drawing", allows: ["block"] }]
+  expect policy.check() fails :declared_twice("drawing")
+
+  policy.exemptions = [Exemption { name: "splash", allows: ["block"] }]
+  policy.inheritances = [Inheritance { name: "fork", while_open: ["splash"] }]
+  expect policy.check() fails :unknown_context("splash", "fork")
+}
+
 expect "{PolicyError.unknown_effect("blok", "lock")}"
   == `"lock" names the effect "blok", which isn't declared`

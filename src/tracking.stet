@@ -82,6 +82,11 @@ pub fn Tracker.leave(edit self, task: Str, scope: Str, key: Str) -> Entry? {
   entries.leave(key)
 }
 
+// Whether the task itself has entered the scope, and is still in it.
+pub fn Tracker.has_entered(self, task: Str, scope: Str) -> Bool {
+  @oldest_entry(task, scope) is not none
+}
+
 // Returns the oldest entry that keeps a running task in the context, or none if it's outside.
 pub fn Tracker.origin(self, task: Str, context: Str) -> Origin? {
   if @running[task].inherited.get(context) is some(heritage) {

@@ -1,4 +1,4 @@
-import auditor { Context, Event, Inheritance, Policy, Problem, Report }
+import auditor { Context, Event, Exemption, Inheritance, Policy, Problem, Report }
 
 pub fn policy() -> Policy {
   Policy {
@@ -12,6 +12,10 @@ pub fn policy() -> Policy {
       Inheritance { name: "await", while_open: ["lock", "transaction"] },
       Inheritance { name: "background", for_life: ["transaction"] },
       Inheritance { name: "detach" },
+    ],
+    exemptions: [
+      Exemption { name: "may_block", allows: ["block"] },
+      Exemption { name: "splash", allows: ["block"], only_for: ["drawing"] },
     ],
   }
 }
