@@ -116,13 +116,21 @@ fn Auditor.enter(edit self, scope: Str, key: Str, take at: Place) {
 
 fn Auditor.exit(edit self, scope: Str, key: Str, at: Place) {
   if not @policy.has_scope(scope) { return @add_fault(:unknown_scope(scope), at) }
-  if @tracker.leave(at.task, scope, key) is none { @add_fault(:unmatched_exit(scope, key), at) }
+  entry =
+    @tracker.leave(at.task, scope, key) else return @add_fault(:unmatched_exit(scope, key), at)
+
+  if @policy.context(scope) is some(context) {
+    for violation in judging.judge_exit(context, @tracker, entry.at, at) { @groups.add(violation) }
+  }
 }
 
 fn Auditor.perform(edit self, effect: Str, at: Place) {
   if not @policy.effects.has(effect) { return @add_fault(:unknown_effect(effect), at) }
 
   for violation in judging.judge_effect(@policy, @tracker, effect, at) { @groups.add(violation) }
+  for context in @policy.contexts {
+    if context.requires.has(effect) { @tracker.fulfill(context.name, effect, at) }
+  }
 }
 
 fn Auditor.end(edit self, task: Str) {

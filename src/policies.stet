@@ -10,7 +10,9 @@ pub data Policy {
 // A state that a task enters and leaves, such as holding a lock or drawing a frame.
 pub data Context {
   name: Text,
-  forbids: List<Text> = [],  // The effects that mustn't happen inside it.
+  forbids: List<Text> = [],       // The effects that mustn't happen inside it.
+  required_for: List<Text> = [],  // The effects that mustn't happen outside it.
+  requires: List<Text> = [],      // The effects that have to happen before each entry is left.
 }
 
 // A way of spawning a task. Of the contexts that the parent is in at that moment, the child gets
@@ -62,7 +64,9 @@ pub fn Policy.check(self) fails PolicyError {
   // A trace enters contexts and exemptions alike, so they can't share a name.
   check_distinct(@contexts.map(each => each.name) + @exemptions.map(each => each.name))
 
-  for context in @contexts { @check_effects(context.forbids, context.name) }
+  for context in @contexts {
+    @check_effects(context.forbids + context.required_for + context.requires, context.name)
+  }
 
   for inheritance in @inheritances {
     @check_contexts(inheritance.while_open + inheritance.for_life, inheritance.name)
@@ -92,14 +96,16 @@ fn Policy.check_effects(self, names: [Text], user: Str) {
 
 fn Policy.check_contexts(self, names: [Text], user: Str) {
   for name in names {
-    if not @has_context(name) { fail PolicyError.unknown_context(name, user) }
+    if @context(name) is none { fail PolicyError.unknown_context(name, user) }
   }
 }
 
-fn Policy.has_context(self, name: Str) -> Bool { @contexts.any(each => each.name == name) }
-
 pub fn Policy.has_scope(self, name: Str) -> Bool {
-  @has_context(name) or @exemptions.any(each => each.name == name)
+  @context(name) is not none or @exemptions.any(each => each.name == name)
+}
+
+pub fn Policy.context(self, name: Str) -> read Context? {
+  @contexts.first_where(each => each.name == name)
 }
 
 pub fn Policy.inheritance(self, name: Str) -> read Inheritance? {

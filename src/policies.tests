@@ -18,7 +18,13 @@ test "a name can't be declared twice" {
 
 test "a misspelled effect is refused" {
   var policy = sound_policy()
-  policy.contexts.push(Context { name: "lock", forbids: ["blok"] })
+  policy.contexts.push(
+    each(
+      Context { name: "lock", forbids: ["blok"] },
+      Context { name: "lock", required_for: ["blok"] },
+      Context { name: "lock", requires: ["blok"] },
+    )
+  )
   expect policy.check() fails :unknown_effect("blok", "lock")
 }
 

@@ -1,12 +1,16 @@
 // Reconstructs which tasks are running, and which scopes each of them is in.
 
 import ./entries { Entries, Entry }
+import ./events { Place }
 import ./origins { Lineage, Origin, Spawn }
 import ./policies { Inheritance }
 
 type Task {
   scopes: Map<Text, Entries> = Map(),      // Its own entries.
   inherited: Map<Text, Heritage> = Map(),  // By context. It's fixed when the task is spawned.
+
+  // For a context and an effect, the task's open entries with a lower number have had that effect.
+  fulfilled_before: Map<(Text, Text), Int> = Map(),
 }
 
 // What a task got of one context from its ancestors.
@@ -80,6 +84,28 @@ pub fn Tracker.enter(edit self, scope: Str, take entry: Entry) {
 pub fn Tracker.leave(edit self, task: Str, scope: Str, key: Str) -> Entry? {
   edit entries = try @running[task].scopes.get(scope)
   entries.leave(key)
+}
+
+// Credits an effect to every open entry into the context that the effect's task has or inherited.
+pub fn Tracker.fulfill(edit self, context: Str, effect: Str, at: Place) {
+  @running[at.task].fulfill_before(at.number, context, effect)
+
+  heritage = @running[at.task].inherited.get(context) else return
+  for loan in copy heritage.loans {
+    edit lender = @running.get(loan.spawn.at.task) else continue
+    lender.fulfill_before(loan.spawn.at.number, context, effect)
+  }
+}
+
+fn Task.fulfill_before(edit self, number: Int, context: Str, effect: Str) {
+  edit limit = @fulfilled_before.get_or_insert((context, effect), number)
+  limit = max(limit, number)
+}
+
+// Whether an entry that's open, or was left just now, has been credited with the effect.
+pub fn Tracker.is_fulfilled(self, entered: Place, context: Str, effect: Str) -> Bool {
+  limit = @running[entered.task].fulfilled_before.get((context, effect)) else return false
+  entered.number < limit
 }
 
 // Whether the task itself has entered the scope, and is still in it.

@@ -3,14 +3,17 @@
 import ./events { Place }
 import ./origins { Origin }
 
-pub type Rule = forbidden  // The effect happened inside a context that forbids it.
+pub type Rule =
+  | forbidden  // The effect happened inside a context that forbids it.
+  | outside    // The effect happened outside a context that's required for it.
+  | omitted    // An entry was left without an effect that its context requires.
 
 pub data Violation {
   rule: Rule,
   effect: Text,
   context: Text,
-  at: Place,        // Where the effect happened.
-  origin: Origin?,  // Where the context began, and how it was inherited.
+  at: Place,        // The effect, or the exit if the effect was omitted.
+  origin: Origin?,  // Where the context began, and how it was inherited. It's none for `outside`.
 }
 
 // What the violations in a group have in common. It leaves out tasks and event numbers, so the same
@@ -19,7 +22,7 @@ pub data Cause {
   rule: Rule,
   effect: Text,
   context: Text,
-  site: Text,                    // Where the context was entered.
+  site: Text,                    // Where the context was entered, or the effect's for `outside`.
   passed_by: SpawnSite? = none,  // Where it left the task that entered it, if it was inherited.
 }
 

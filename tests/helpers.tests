@@ -2,20 +2,22 @@ import auditor { Context, Event, Exemption, Inheritance, Policy, Problem, Report
 
 pub fn policy() -> Policy {
   Policy {
-    effects: ["block", "mail"],
+    effects: ["block", "mail", "write", "authorize"],
     contexts: [
       Context { name: "drawing", forbids: ["block"] },
       Context { name: "lock", forbids: ["block"] },
-      Context { name: "transaction", forbids: ["mail"] },
+      Context { name: "transaction", forbids: ["mail"], required_for: ["write"] },
+      Context { name: "request", requires: ["authorize"] },
     ],
     inheritances: [
-      Inheritance { name: "await", while_open: ["lock", "transaction"] },
+      Inheritance { name: "await", while_open: ["lock", "transaction", "request"] },
       Inheritance { name: "background", for_life: ["transaction"] },
       Inheritance { name: "detach" },
     ],
     exemptions: [
       Exemption { name: "may_block", allows: ["block"] },
       Exemption { name: "splash", allows: ["block"], only_for: ["drawing"] },
+      Exemption { name: "migration", allows: ["write", "authorize"] },
     ],
   }
 }

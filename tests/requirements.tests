@@ -1,0 +1,83 @@
+import auditor { Cause, Event }
+import ./helpers { broken, faults, run }
+
+test "an effect that needs a context is reported outside it, unless it's exempt" {
+  report = run([
+    Event.start("a"),
+    Event.enter("a", "transaction"),
+    Event.effect("a", "write"),
+    Event.exit("a", "transaction"),
+    Event.effect("a", "write", site: "stock:7"),
+    Event.enter("a", "migration"),
+    Event.effect("a", "write"),
+    Event.exit("a", "migration"),
+  ])
+
+  expect broken(report) == [(5, "transaction")]
+  expect report.groups[0].violations[0].origin is none
+  expect report.groups[0].cause
+    == Cause { rule: :outside, effect: "write", context: "transaction", site: "stock:7" }
+}
+
+test "a child has the context that it needs only while it inherits it" {
+  report = run([
+    Event.start("parent"),
+    Event.enter("parent", "transaction"),
+    Event.spawn("parent", "heir", "await"),
+    Event.spawn("parent", "stranger", "detach"),
+    Event.effect("heir", "write"),
+    Event.effect("stranger", "write"),
+    Event.exit("parent", "transaction"),
+    Event.effect("heir", "write"),
+  ])
+
+  expect broken(report) == [(6, "transaction"), (8, "transaction")]
+}
+
+test "a required effect counts for the entries that are open, and no later one" {
+  report = run([
+    Event.start("a"),
+    Event.enter("a", "request", site: "outer"),
+    Event.enter("a", "request", site: "checked"),
+    Event.effect("a", "authorize"),
+    Event.exit("a", "request"),
+    Event.enter("a", "request", site: "unchecked"),
+    Event.exit("a", "request"),
+    Event.exit("a", "request"),
+  ])
+
+  expect broken(report) == [(7, "request")]
+  expect report.groups[0].cause
+    == Cause { rule: :omitted, effect: "authorize", context: "request", site: "unchecked" }
+}
+
+test "a descendant can perform a required effect, but only for the entries that it inherited" {
+  inheritance = each("await", "detach")
+  report = run([
+    Event.start("a"),
+    Event.enter("a", "request"),
+    Event.spawn("a", "b", "await"),
+    Event.spawn("b", "c", inheritance),
+    Event.enter("a", "request"),
+    Event.effect("c", "authorize"),
+    Event.exit("a", "request"),
+    Event.exit("a", "request"),
+  ])
+
+  expect broken(report).map(each => each.0) == if inheritance == "await" { [7] } else { [7, 8] }
+}
+
+test "an exemption doesn't excuse an omission, and an entry that's never left is only a fault" {
+  report = run([
+    Event.start("a"),
+    Event.enter("a", "migration"),
+    Event.enter("a", "request"),
+    Event.exit("a", "request"),
+    Event.exit("a", "migration"),
+    Event.enter("a", "request"),
+    Event.end("a"),
+  ])
+
+  expect broken(report) == [(4, "request")]
+  expect faults(report) == [(6, :open_at_task_end("request", ""))]
+}
