@@ -1,0 +1,219 @@
+// Compares the auditor with a slow model, in which each task has its own list of every entry that
+// it made or inherited. The model uses the package's data types, and none of its logic.
+
+import auditor { Context, Event, Exemption, Fault, Inheritance, Place, Policy, Rule, Spawn }
+import random
+
+data ModelEntry { scope: Text, key: Text, at: Place, is_open: Bool = true, seen: List<Text> = [] }
+
+// `entry` is an index in the model's entries. A task's own entries have no route.
+data Hold { entry: Int, route: List<Spawn> = [], is_for_life: Bool = false }
+
+data Finding {
+  at: Place,
+  rule: Rule,
+  effect: Text,
+  context: Text,
+  entered: Place? = none,
+  route: List<Spawn> = [],
+}
+
+data Model {
+  policy: Policy,
+  entries: List<ModelEntry> = [],
+  holds: Map<Text, List<Hold>> = Map(),
+  findings: List<Finding> = [],
+  faults: List<Fault> = [],
+}
+
+fn Model.in_force(self, task: Str, scope: Str) -> List<Hold> {
+  @holds[task].filter(hold => {
+    entry = @entries[hold.entry]
+    entry.scope == scope and (entry.is_open or hold.is_for_life)
+  })
+}
+
+fn Model.push(edit self, event: Event, number: Int) {
+  at = Place { number, task: event.task, site: event.site }
+  if event.action is not :start and not @holds.has(at.task) {
+    @faults.push(Fault { problem: :not_running, at })
+    @holds[at.task] = []
+  }
+
+  match event.action {
+    :start => @begin(at.task, [], at)
+    :spawn(child, inheritance) => @spawn(Spawn { child, inheritance, at })
+    :enter(scope, key) => {
+      @holds[at.task].push(Hold { entry: @entries.size })
+      @entries.push(ModelEntry { scope, key, at })
+    }
+    :exit(scope, key) => @exit(scope, key, at)
+    :effect(name) => @perform(name, at)
+    :end => @end(at.task)
+  }
+}
+
+fn Model.begin(edit self, task: Str, take holds: List<Hold>, at: Place) {
+  if @holds.has(task) {
+    @faults.push(Fault { problem: :already_running(task), at })
+    @end(task)
+  }
+
+  @holds[task] = holds
+}
+
+fn Model.spawn(edit self, spawn: Spawn) {
+  kind = @policy.inheritances.first_where(each => each.name == spawn.inheritance)
+    else panic("the trace uses declared names")
+  var holds = List<Hold>()
+  for context in kind.while_open + kind.for_life {
+    for hold in @in_force(spawn.at.task, context) {
+      is_for_life = hold.is_for_life or kind.for_life.has(context)
+      holds.push(Hold { entry: hold.entry, route: hold.route + [spawn], is_for_life })
+    }
+  }
+
+  @begin(spawn.child, holds, spawn.at)
+}
+
+fn Model.exit(edit self, scope: Str, key: Str, at: Place) {
+  index = @entries.find_last_where(each => {
+    each.is_open and each.at.task == at.task and each.scope == scope and each.key == key
+  }) else return @faults.push(Fault { problem: :unmatched_exit(scope, key), at })
+
+  @entries[index].is_open = false
+  entry = @entries[index]
+  for context in @policy.contexts.filter(each => each.name == scope) {
+    for effect in context.requires.filter(each => not entry.seen.has(each)) {
+      @findings.push(Finding { at, rule: :omitted, effect, context: scope, entered: entry.at })
+    }
+  }
+}
+
+fn Model.perform(edit self, effect: Str, at: Place) {
+  for context in copy @policy.contexts {
+    holds = @in_force(at.task, context.name)
+    for hold in holds { @entries[hold.entry].seen.push(effect) }
+
+    is_exempt = @policy.exemptions.any(exemption => {
+      exemption.allows.has(effect)
+        and (exemption.only_for else [context.name]).has(context.name)
+        and not @in_force(at.task, exemption.name).is_empty()
+    })
+
+    if is_exempt { continue }
+
+    finding = Finding { at, rule: :outside, effect, context: context.name }
+    if holds.is_empty() and context.required_for.has(effect) { @findings.push(finding) }
+    if holds.min_by(hold => hold.entry) is some(oldest) and context.forbids.has(effect) {
+      entered = @entries[oldest.entry].at
+      @findings.push(Finding { ..finding, rule: :forbidden, entered, route: oldest.route })
+    }
+  }
+}
+
+fn Model.end(edit self, task: Str) {
+  @holds.swap_remove(task)
+  for edit entry in @entries {
+    if entry.is_open and entry.at.task == task {
+      entry.is_open = false
+      @faults.push(Fault { problem: :open_at_task_end(entry.scope, entry.key), at: entry.at })
+    }
+  }
+}
+
+fn run_model(policy: Policy, trace: [Event]) -> Model {
+  var model = Model { policy }
+  for index, event in trace { model.push(event, index + 1) }
+  for entry in model.entries.filter(each => each.is_open) {
+    model.faults.push(Fault { problem: :open_at_trace_end(entry.scope, entry.key), at: entry.at })
+  }
+
+  model
+}
+
+const effects: List<Text> = ["block", "mail"]
+const contexts: List<Text> = ["lock", "transaction"]
+const inheritances: List<Text> = ["await", "fork"]
+const exemptions: List<Text> = ["pass", "permit"]
+
+fn pick(edit rng: random.Rng, names: [Text]) -> Text { names[rng.below(names.size)] }
+
+fn some_of(edit rng: random.Rng, names: [Text]) -> List<Text> {
+  names.filter(_ => rng.below(2) == 0)
+}
+
+fn random_policy(edit rng: random.Rng) -> Policy {
+  var policy = Policy { effects, contexts: [] }
+  for name in contexts {
+    forbids = some_of(edit rng, effects)
+    required_for = some_of(edit rng, effects)
+    requires = some_of(edit rng, effects)
+    policy.contexts.push(Context { name, forbids, required_for, requires })
+  }
+
+  for name in inheritances {
+    while_open = some_of(edit rng, contexts)
+    for_life = some_of(edit rng, contexts.filter(each => not while_open.has(each)))
+    policy.inheritances.push(Inheritance { name, while_open, for_life })
+  }
+
+  for name in exemptions {
+    only_for: List<Text>? = if rng.below(2) == 0 { some_of(edit rng, contexts) } else { none }
+    policy.exemptions.push(Exemption { name, allows: some_of(edit rng, effects), only_for })
+  }
+
+  policy
+}
+
+// The names are few, so that exits often match and tasks' names are often used again.
+fn random_event(edit rng: random.Rng, tasks: [Text]) -> Event {
+  task = pick(edit rng, tasks)
+  site = pick(edit rng, ["here", "there"])
+  key = pick(edit rng, ["", "", "row"])
+  scope = pick(edit rng, contexts + contexts + exemptions)
+  match rng.below(40) {
+    0 => Event.start(task, site)
+    1 => Event.end(task, site)
+    2..=6 => Event.spawn(task, pick(edit rng, tasks), pick(edit rng, inheritances), site)
+    7..=17 => Event.enter(task, scope, site, key)
+    18..=30 => Event.exit(task, scope, site, key)
+    else => Event.effect(task, pick(edit rng, effects), site)
+  }
+}
+
+fn finding_of(violation: auditor.Violation) -> Finding {
+  Finding {
+    at: violation.at,
+    rule: violation.rule,
+    effect: violation.effect,
+    context: violation.context,
+    entered: violation.origin?.entered,
+    route: if violation.origin is some(origin) { origin.route() } else { [] },
+  }
+}
+
+fn cause_of(finding: Finding) -> auditor.Cause {
+  auditor.Cause {
+    rule: finding.rule,
+    effect: finding.effect,
+    context: finding.context,
+    site: (finding.entered else finding.at).site,
+    passed_by: finding.route.first().map(spawn => {
+      auditor.SpawnSite { inheritance: spawn.inheritance, site: spawn.at.site }
+    }),
+  }
+}
+
+test "the auditor finds what the model does, and groups it the same way" (seed: u64) {
+  var rng = random.new(seed)
+  policy = random_policy(edit rng)
+  tasks = List.filled_by(2 + rng.below(5), index => "task {index}")
+  trace = List.filled_by(rng.below(400), _ => random_event(edit rng, tasks))
+
+  report = auditor.audit(policy, trace)
+  model = run_model(policy, trace)
+  expect report.faults == model.faults.sorted_by(fault => fault.at.number)
+  expect report.groups.map(group => (group.cause, group.violations.map(finding_of)))
+    == model.findings.group_by(cause_of).into_list()
+}
