@@ -2,16 +2,25 @@
 
 import ./events { Place }
 import ./violations { Group }
+import ./wording
 
 pub data Report {
   groups: List<Group>,  // In the order of their first violations.
   faults: List<Fault>,  // In the order of the trace.
 }
 
+Report is Shown {
+  fn text(self) -> Text { wording.report_text(self) }
+}
+
 pub fn Report.is_clean(self) -> Bool { @groups.is_empty() and @faults.is_empty() }
 
 // Something wrong with the trace itself, which may hide violations or cause false ones.
 pub data Fault { problem: Problem, at: Place }
+
+Fault is Shown {
+  fn text(self) -> Text { wording.fault_text(self) }
+}
 
 pub type Problem =
   | not_running  // The task hasn't begun, or has ended.

@@ -2,6 +2,7 @@
 
 import ./events { Place }
 import ./origins { Origin }
+import ./wording
 
 pub type Rule =
   | forbidden  // The effect happened inside a context that forbids it.
@@ -36,8 +37,12 @@ pub fn Violation.cause(self) -> Cause {
   Cause { rule: @rule, effect: @effect, context: @context, site, passed_by }
 }
 
-// The violations are in the order of the trace, and there's at least one.
-pub data Group { cause: Cause, violations: List<Violation> }
+// The violations are in the order of the trace.
+pub data Group { cause: Cause, violations: List<Violation> } where not violations.is_empty()
+
+Group is Shown {
+  fn text(self) -> Text { wording.group_text(self) }
+}
 
 pub type Groups { by_cause: Map<Cause, List<Violation>> = Map() }
 

@@ -1,0 +1,84 @@
+// Puts what an audit finds into words.
+
+import printf
+import ./events { Place }
+import ./reports { Fault, Report }
+import ./violations { Cause, Group }
+
+// Names and sites come from the trace, so one could otherwise forge a line or steer a terminal.
+fn joined(lines: [Text]) -> Text {
+  lines.map(line => printf.replace_control_chars(line)).join("\n")
+}
+
+pub fn report_text(report: Report) -> Text {
+  if report.is_clean() { return "No violations, and no faults in the trace." }
+
+  var sections = report.groups.map(group_text)
+  if not report.faults.is_empty() {
+    heading = "The trace has {report.faults.size.with_noun("fault", "faults")}:"
+    sections.push(joined([heading] + report.faults.map(fault => "  {fault_text(fault)}")))
+  }
+
+  sections.join("\n\n")
+}
+
+// Tells the story of the group's first violation, and counts the rest by site.
+pub fn group_text(group: Group) -> Text {
+  count = group.violations.size.with_noun("violation", "violations")
+  var lines: List<Text> = ["{cause_text(group.cause)} ({count})"]
+
+  first = group.violations[0]
+  if first.origin is some(origin) {
+    lines.push("  entered {place_text(origin.entered)}")
+    for spawn in origin.route() {
+      lines.push("  passed to {spawn.child} through {spawn.inheritance} {place_text(spawn.at)}")
+    }
+  }
+
+  verb = if first.rule is :omitted { "left" } else { "performed" }
+  lines.push("  {verb} {place_text(first.at)}")
+
+  var repeats = Map<Text, Int>()
+  for violation in group.violations[1..] { repeats.increment(violation.at.site) }
+  for site, times in repeats {
+    lines.push("  {verb} {times.with_noun("more time", "more times")}{site_text(site)}")
+  }
+
+  joined(lines)
+}
+
+fn cause_text(cause: Cause) -> Text {
+  match cause.rule {
+    :forbidden => "{cause.effect} inside {cause.context}"
+    :outside => "{cause.effect} outside {cause.context}"
+    :omitted => "{cause.context} without {cause.effect}"
+  }
+}
+
+pub fn fault_text(fault: Fault) -> Text {
+  problem: Text = match fault.problem {
+    :not_running => "an event from a task that isn't running"
+    :already_running(task) => "a new task named {task} while one is still running"
+    :unmatched_exit(scope, key) => "an exit from {scope_text(scope, key)} with no open entry"
+    :open_at_task_end(scope, key) => "an entry into {scope_text(scope, key)} that outlasts its task"
+    :open_at_trace_end(scope, key) =>
+      "an entry into {scope_text(scope, key)} that outlasts the trace"
+    :unknown_scope(name) => "the undeclared context or exemption {name}"
+    :unknown_effect(name) => "the undeclared effect {name}"
+    :unknown_inheritance(name) => "the undeclared inheritance {name}"
+  }
+
+  printf.replace_control_chars("{problem}, {place_text(fault.at)}")
+}
+
+fn scope_text(scope: Str, key: Str) -> Text {
+  if key.is_empty() { scope } else { "{scope} ({key})" }
+}
+
+fn place_text(place: Place) -> Text {
+  "by {place.task}{site_text(place.site)} (event {place.number})"
+}
+
+fn site_text(site: Str) -> Text {
+  if site.is_empty() { "" } else { " at {site}" }
+}
