@@ -3,11 +3,13 @@
 
 pub module
 
+import json
 import ./src/entries { Entry }
 import ./src/events
 import ./src/judging
 import ./src/origins
 import ./src/policies
+import ./src/reading
 import ./src/reports
 import ./src/tracking { Tracker }
 import ./src/violations { Groups }
@@ -32,6 +34,17 @@ pub type Origin = origins.Origin
 pub type Spawn = origins.Spawn
 pub type Fault = reports.Fault
 pub type Problem = reports.Problem
+
+pub type BadLine = reading.BadLine
+
+// Reads a policy from JSON. Whether its names fit together is checked when an audit begins.
+pub fn read_policy(source: [u8]) -> Policy fails json.Error { reading.read_policy(source) }
+
+// Reads a trace that has one JSON event on each line. Blank lines are skipped.
+pub fn read_trace(source: [u8]) -> List<Event> fails BadLine { reading.read_trace(source) }
+
+// Reads one line of such a trace.
+pub fn read_event(source: [u8]) -> Event fails json.Error { reading.read_event(source) }
 
 // Audits a whole trace. It fails only for a mistake in the policy, since the report has the
 // trace's.

@@ -1,11 +1,15 @@
 // What the user declares, and the check that those declarations fit together.
 
+import json { Json }
+
 pub data Policy {
   effects: List<Text>,  // Every kind of effect that a trace may have.
   contexts: List<Context>,
   inheritances: List<Inheritance> = [],
   exemptions: List<Exemption> = [],
 }
+
+Policy is Json
 
 // A state that a task enters and leaves, such as holding a lock or drawing a frame.
 pub data Context {
