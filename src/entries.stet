@@ -10,24 +10,72 @@ pub type Entries {
   by_number: SortedMap<Int, Entry> = SortedMap.new(),
   stacks: Map<Text, List<Int>> = Map(),  // The numbers of each key's entries, oldest first.
 }
+  claim @by_number.is_valid()
 
-pub fn Entries.new() -> Entries { Entries {} }
+  // Each open entry is under its own number, and in its key's stack.
+  claim every number: Int {
+    if @by_number.value_of(number) is some(entry) {
+      entry.at.number == number and @stacks.get(entry.key) is some(stack) and stack.has(number)
+    }
+  }
 
-// The entry has to be later in the trace than any that's open.
+  // A stack rises, and has only open entries of its key.
+  claim every key, stack in @stacks {
+    every i in 0..stack.size {
+      (@by_number.value_of(stack[i]) is some(entry) and entry.key == key)
+        and every j in 0..i { stack[j] < stack[i] }
+    }
+  }
+
+// The open entry that the event with this number made, if there is one.
+pub spec fn Entries.open(self, number: Int) -> Entry? { @by_number.value_of(number) }
+
+pub fn Entries.new() -> Entries {
+  claim every number: Int { result.open(number) is none }
+
+  Entries {}
+}
+
 pub fn Entries.enter(edit self, take entry: Entry) {
+  require not (@by_number.last() is some(latest) and latest.key >= entry.at.number)
+
+  claim every number: Int {
+    @open(number)
+      == if number == (old entry).at.number { some(old entry) } else { (old self).open(number) }
+  }
+
   @stacks.get_or_insert(entry.key, []).push(entry.at.number)
   _ = @by_number.put(entry.at.number, entry)
 }
 
 // Closes the latest entry that has this key and returns it, or returns none if no entry has it.
 pub fn Entries.leave(edit self, key: Str) -> Entry? {
+  claim if result is some(left) { left.key == key and (old self).open(left.at.number) == left }
+  claim every number: Int {
+    if (old self).open(number) is some(entry) and entry.key == key {
+      result is some(left) and number <= left.at.number
+    }
+  }
+
+  // Every other entry stays open.
+  claim every number: Int {
+    @open(number) == if result?.at.number == number { none } else { (old self).open(number) }
+  }
+
   edit stack = try @stacks.get(key)
   number = try stack.pop()
   if stack.is_empty() { @stacks.swap_remove(key) }
   @by_number.remove(number)
 }
 
-pub fn Entries.oldest(self) -> read Entry? { (try @by_number.first()).value }
+pub fn Entries.oldest(self) -> read Entry? {
+  claim if result is some(oldest) { @open(oldest.at.number) == oldest }
+  claim every number: Int {
+    if @open(number) is not none { result is some(oldest) and oldest.at.number <= number }
+  }
+
+  (try @by_number.first()).value
+}
 
 // Returns the open entries, oldest first.
 pub fn Entries.list(self) -> List<Entry> { @by_number.values() }
