@@ -62,14 +62,28 @@ pub type Auditor {
   faults: List<Fault> = [],
   event_count: Size = 0,
 }
+  claim every pub method {
+    if (old self).is_in_order() { @is_in_order() }
+  }
 
 pub fn Auditor.new(take policy: Policy) -> Auditor fails PolicyError {
+  claim if succeeds { result.is_in_order() }
+
   policy.check()
   Auditor { policy }
 }
 
 // Takes the trace's next event. After a fault it carries on, so that one audit finds all it can.
 pub fn Auditor.push(edit self, event: Event) {
+  // A task gets into a context only by entering it, or by a spawn that's declared to pass it.
+  claim every task: Text {
+    every context: Text {
+      if (old self).is_in_order() and @tracker.is_inside(task, context) {
+        (old @tracker).is_inside(task, context) or (old self).admits(event, task, context)
+      }
+    }
+  }
+
   @event_count += 1
   at = Place { number: @event_count, task: event.task, site: event.site }
   if event.action is not :start and not @tracker.is_running(at.task) {
@@ -159,4 +173,18 @@ fn Auditor.report_open_entries(edit self, task: Str) {
 
 fn Auditor.add_fault(edit self, take problem: Problem, take at: Place) {
   @faults.push(Fault { problem, at })
+}
+
+// The claims above are written in these terms.
+
+spec fn Auditor.is_in_order(self) -> Bool { @tracker.is_before(@event_count + 1) }
+
+spec fn Auditor.admits(self, event: Event, task: Str, context: Str) -> Bool {
+  match event.action {
+    :enter(scope, _) => task == event.task and scope == context
+    :spawn(child, name) => task == child
+      and @tracker.is_inside(event.task, context)
+      and any each in @policy.inheritances { each.name == name and each.passes(context) }
+    else => false
+  }
 }

@@ -27,6 +27,10 @@ pub data Inheritance {
   for_life: List<Text> = [],    // The child stays in these until it ends.
 }
 
+pub spec fn Inheritance.passes(self, context: Str) -> Bool {
+  @while_open.has(context) or @for_life.has(context)
+}
+
 // A scope that a task enters and leaves as it does a context, and in which it may perform effects
 // that would otherwise be violations. It's never inherited.
 pub data Exemption {

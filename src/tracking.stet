@@ -25,29 +25,82 @@ type Heritage {
 type Loan = Frozen<Lineage>
 
 pub type Tracker { running: Map<Text, Task> = Map() }
+  // Only an entry or a spawn puts a task in a context.
+  claim every pub method except [enter, spawn] {
+    every task: Text {
+      every context: Text {
+        if @is_inside(task, context) { (old self).is_inside(task, context) }
+      }
+    }
+  }
+
+  claim every pub method except [enter, spawn] {
+    every number: Int {
+      if (old self).is_before(number) { @is_before(number) }
+    }
+  }
 
 pub data OpenScope { scope: Text, entry: Entry }
 
-pub fn Tracker.new() -> Tracker { Tracker {} }
+pub fn Tracker.new() -> Tracker {
+  claim every task: Text { not result.is_running(task) }
+  claim result.is_before(0)
+
+  Tracker {}
+}
 
 pub fn Tracker.is_running(self, task: Str) -> Bool { @running.has(task) }
 
 // Begins a task that's in no scope, in place of any that had its name.
-pub fn Tracker.start(edit self, task: Str) { @running[task] = Task {} }
+pub fn Tracker.start(edit self, task: Str) {
+  claim @is_running(task)
+  claim every context: Text { not @is_inside(task, context) }
+
+  @running[task] = Task {}
+}
 
 // Begins the child of a running task, in place of any task that had the child's name.
 pub fn Tracker.spawn(edit self, spawn: Spawn, inheritance: Inheritance) {
-  var inherited = Map<Text, Heritage>()
-  for context in inheritance.while_open {
-    if @bequest(spawn, context, is_for_life: false) is some(heritage) {
-      inherited[context] = heritage
+  claim every context: Text {
+    if @is_inside(spawn.child, context) {
+      inheritance.passes(context) and (old self).is_inside(spawn.at.task, context)
     }
   }
 
-  for context in inheritance.for_life {
-    if @bequest(spawn, context, is_for_life: true) is some(heritage) {
-      inherited[context] = heritage
+  claim every context: Text {
+    if (old self).is_before(spawn.at.number)
+        and not (old self).is_running(spawn.child)
+        and inheritance.passes(context)
+        and (old self).is_inside(spawn.at.task, context) {
+      @is_inside(spawn.child, context)
     }
+  }
+
+  claim every other: Text {
+    every context: Text {
+      if other != spawn.child and @is_inside(other, context) {
+        (old self).is_inside(other, context)
+      }
+    }
+  }
+
+  claim if (old self).is_before(spawn.at.number) { @is_before(spawn.at.number + 1) }
+
+  var inherited = Map<Text, Heritage>()
+  passed = inheritance.while_open + inheritance.for_life
+  for index, context in passed {
+    invariant every name, heritage in inherited {
+      inheritance.passes(name)
+        and @is_inside(spawn.at.task, name)
+        and @is_sound(heritage, name, spawn)
+    }
+
+    invariant every name in passed[..index] {
+      if @is_inside(spawn.at.task, name) { inherited.has(name) }
+    }
+
+    is_for_life = inheritance.for_life.has(context)
+    if @bequest(spawn, context, is_for_life) is some(heritage) { inherited[context] = heritage }
   }
 
   @running[spawn.child] = Task { inherited }
@@ -55,6 +108,9 @@ pub fn Tracker.spawn(edit self, spawn: Spawn, inheritance: Inheritance) {
 
 // Returns what the parent hands down of a context, or none if it isn't in it.
 fn Tracker.bequest(self, spawn: Spawn, context: Str, is_for_life: Bool) -> Heritage? {
+  claim (result is not none) == @is_inside(spawn.at.task, context)
+  claim if result is some(heritage) { @is_sound(heritage, context, spawn) }
+
   parent = spawn.at.task
   origin = try @origin(parent, context)
   received = @running[parent].inherited.get(context)
@@ -77,11 +133,43 @@ pub fn Tracker.end(edit self, task: Str) { @running.swap_remove(task) }
 
 // The entry's task has to be running.
 pub fn Tracker.enter(edit self, scope: Str, take entry: Entry) {
+  spec at = (old entry).at
+
+  claim @is_inside(at.task, scope)
+
+  // An entry reaches no task that's already running, not even a child that inherited the context.
+  claim every task: Text {
+    every context: Text {
+      if (old self).is_before(at.number) and (task != at.task or context != scope) {
+        @is_inside(task, context) == (old self).is_inside(task, context)
+      }
+    }
+  }
+
+  claim if (old self).is_before(at.number) { @is_before(at.number + 1) }
+
   @running[entry.at.task].scopes.get_or_insert_by(scope, () => Entries.new()).enter(entry)
 }
 
 // Closes the task's latest entry with this scope and key and returns it, if there is one.
 pub fn Tracker.leave(edit self, task: Str, scope: Str, key: Str) -> Entry? {
+  claim if result is some(left) {
+    left.key == key and (old self).open(task, scope, left.at.number) == left
+  }
+
+  claim every number: Int {
+    if (old self).open(task, scope, number) is some(entry) and entry.key == key {
+      result is some(left) and number <= left.at.number
+    }
+  }
+
+  // Any other entry stays open, and keeps the task inside.
+  claim every number: Int {
+    if (old self).open(task, scope, number) is not none and result?.at.number != number {
+      @open(task, scope, number) == (old self).open(task, scope, number) and @is_inside(task, scope)
+    }
+  }
+
   edit entries = try @running[task].scopes.get(scope)
   entries.leave(key)
 }
@@ -115,6 +203,8 @@ pub fn Tracker.has_entered(self, task: Str, scope: Str) -> Bool {
 
 // Returns the oldest entry that keeps a running task in the context, or none if it's outside.
 pub fn Tracker.origin(self, task: Str, context: Str) -> Origin? {
+  claim (result is not none) == @is_inside(task, context)
+
   if @running[task].inherited.get(context) is some(heritage) {
     if heritage.for_life is some(origin) { return origin }
     for loan in heritage.loans {
@@ -148,4 +238,42 @@ pub fn Tracker.open_scopes(self, task: Str) -> List<OpenScope> {
   }
 
   open
+}
+
+// The claims above are written in these terms.
+
+pub spec fn Tracker.is_inside(self, task: Str, context: Str) -> Bool {
+  state = @running.get(task) else return false
+  if @has_entered(task, context) { return true }
+  state.inherited.get(context) is some(heritage) and @keeps_inside(heritage, context)
+}
+
+spec fn Tracker.keeps_inside(self, heritage: Heritage, context: Str) -> Bool {
+  heritage.for_life is not none or any loan in heritage.loans { @lent(loan, context) is not none }
+}
+
+// What a spawn hands down is in force from the start, and comes from no later event.
+spec fn Tracker.is_sound(self, heritage: Heritage, context: Str, spawn: Spawn) -> Bool {
+  if not @is_before(spawn.at.number) { return true }
+  @keeps_inside(heritage, context)
+    and every loan in heritage.loans { loan.spawn.at.number <= spawn.at.number }
+}
+
+// The entry that the task made at the event with this number, if it's still open.
+pub spec fn Tracker.open(self, task: Str, scope: Str, number: Int) -> Entry? {
+  (try (try @running.get(task)).scopes.get(scope)).open(number)
+}
+
+// Every open entry and every loan comes from an event before the one with this number.
+pub spec fn Tracker.is_before(self, number: Int) -> Bool {
+  every _, state in @running {
+    (every _, entries in state.scopes {
+      every later: Int {
+        if later >= number { entries.open(later) is none }
+      }
+    })
+      and every _, heritage in state.inherited {
+        every loan in heritage.loans { loan.spawn.at.number < number }
+      }
+  }
 }
