@@ -198,6 +198,8 @@ pub fn Tracker.is_fulfilled(self, entered: Place, context: Str, effect: Str) -> 
 
 // Whether the task itself has entered the scope, and is still in it.
 pub fn Tracker.has_entered(self, task: Str, scope: Str) -> Bool {
+  claim result == any number: Int { @open(task, scope, number) is not none }
+
   @oldest_entry(task, scope) is not none
 }
 

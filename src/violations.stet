@@ -45,16 +45,32 @@ Group is Shown {
 }
 
 pub type Groups { by_cause: Map<Cause, List<Violation>> = Map() }
+  claim every cause, violations in @by_cause {
+    not violations.is_empty() and every violation in violations { violation.cause() == cause }
+  }
 
 pub fn Groups.new() -> Groups { Groups {} }
 
 pub fn Groups.add(edit self, take violation: Violation) {
+  claim every cause: Cause {
+    spec before = (old self).members(cause)
+    identical(
+      @members(cause),
+      if cause == (old violation).cause() { before + [old violation] } else { before },
+    )
+  }
+
   @by_cause.get_or_insert(violation.cause(), []).push(violation)
 }
 
 // Returns the groups in the order of their first violations.
 pub fn Groups.into_list(take self) -> List<Group> {
+  claim result.map(group => group.cause) == (old @by_cause).keys()
+  claim every group in result { identical(group.violations, (old self).members(group.cause)) }
+
   var groups = List<Group>()
   for (cause, violations) in take @by_cause.into_list() { groups.push(Group { cause, violations }) }
   groups
 }
+
+spec fn Groups.members(self, cause: Cause) -> [Violation] { @by_cause.get(cause) else [] }
