@@ -21,3 +21,26 @@
 5. A trace that's unbalanced, or uses a name that wasn't declared, is never called clean.
 6. Each violation is in just one group, with the others of its cause, and shows where its context
    really began and the spawns that really passed it on.
+
+## Other rules
+- An effect is one violation for each context whose rule it breaks, however many entries into that
+  context are in force. The oldest of those entries is the one that's shown.
+- An effect that several contexts are `required_for` needs all of them.
+- A context that's inherited for life also satisfies `required_for` after its entry has been left.
+  To forbid for life but permit only while open, declare two contexts and enter both.
+- An inherited context stays in force when a task between the entry and the heir ends.
+- A task can't leave an entry that it inherited. Trying to is an exit with no entry.
+- An effect counts toward `requires` for every open entry that its task made or inherited, even if
+  it's also a violation. An exemption doesn't excuse an omitted effect.
+- An exemption also covers contexts that are entered inside it.
+- A task's open entries close when it ends. Each is a fault, and isn't checked for `requires`.
+- A task may still be running when the trace ends.
+- An event from a task that isn't running is a fault, and begins that task with no parent.
+- Starting or spawning a name that's running is a fault, and ends the task that had the name.
+- A spawn with an undeclared inheritance is a fault, and its child inherits nothing.
+- Contexts and exemptions can't share a name.
+- Events are numbered from 1, and a blank line in a JSON trace isn't an event.
+- In JSON, a task, a child or a key may be a number, so `7` and `"7"` are the same task. An event's
+  unknown fields are skipped, and a policy's are refused.
+- A report's text shows the route of each group's first violation only, and replaces control
+  characters.
