@@ -74,7 +74,8 @@ For a trace that's too large to hold, make an `Auditor.new(policy)`, `push` each
 `finish()` for the report. `auditor.read_event` reads a single line.
 
 ## The report
-A `Report` prints as text, and `is_clean()` is true only if both of its lists are empty.
+A `Report` prints as text, as does a `Group`, a `Fault` or a `Place`. `is_clean()` is true only if
+both of its lists are empty.
 - **`groups`** has the violations. Those in a group have one `cause`: the same rule, effect and
   context, the same site of entry, and the same kind and site of spawn out of the task that entered.
   An effect outside a context that it needs is grouped by its own site. Each violation has its place

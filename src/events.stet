@@ -1,5 +1,7 @@
 // The events that make up a trace.
 
+import ./wording
+
 // Something that a task did. The site says where in the traced program, as in "cart.py:41".
 pub data Event { task: Text, action: Action, site: Text = "" }
 
@@ -33,3 +35,7 @@ pub fn Event.end(task: Str, site: Str = "") -> Event { Event { task, action: :en
 
 // Where an event was, both in the trace and in the program. The first event has the number 1.
 pub data Place { number: Int, task: Text, site: Text }
+
+Place is Shown {
+  fn text(self) -> Text { wording.place_text(self) }
+}

@@ -29,14 +29,14 @@ pub fn group_text(group: Group) -> Text {
 
   first = group.violations[0]
   if first.origin is some(origin) {
-    lines.push("  entered {place_text(origin.entered)}")
+    lines.push("  entered by {origin.entered}")
     for spawn in origin.route() {
-      lines.push("  passed to {spawn.child} through {spawn.inheritance} {place_text(spawn.at)}")
+      lines.push("  passed to {spawn.child} through {spawn.inheritance} by {spawn.at}")
     }
   }
 
   verb = if first.rule is :omitted { "left" } else { "performed" }
-  lines.push("  {verb} {place_text(first.at)}")
+  lines.push("  {verb} by {first.at}")
 
   var repeats = Map<Text, Int>()
   for violation in group.violations[1..] { repeats.increment(violation.at.site) }
@@ -68,15 +68,15 @@ pub fn fault_text(fault: Fault) -> Text {
     :unknown_inheritance(name) => "the undeclared inheritance {name}"
   }
 
-  printf.replace_control_chars("{problem}, {place_text(fault.at)}")
+  printf.replace_control_chars("{problem}, by {fault.at}")
 }
 
 fn scope_text(scope: Str, key: Str) -> Text {
   if key.is_empty() { scope } else { "{scope} ({key})" }
 }
 
-fn place_text(place: Place) -> Text {
-  "by {place.task}{site_text(place.site)} (event {place.number})"
+pub fn place_text(place: Place) -> Text {
+  printf.replace_control_chars("{place.task}{site_text(place.site)} (event {place.number})")
 }
 
 fn site_text(site: Str) -> Text {

@@ -1,7 +1,8 @@
-import auditor { Event }
+import auditor { Event, Place }
 import ./helpers { run }
 
 expect "{run([])}" == "No violations, and no faults in the trace."
+expect "{Place { number: 4, task: "ui", site: "view:3" }}" == "ui at view:3 (event 4)"
 
 test "a group tells its first violation in full, and counts the others by site" {
   report = run([
@@ -63,7 +64,7 @@ test "each kind of fault has a line" {
 
 test "a trace can't add lines or control characters to a report" {
   report = run([Event.effect("a\nb", "write", site: "\u{1b}[2J")])
-  for text in ["{report}", "{report.groups[0]}", "{report.faults[0]}"] {
+  for text in ["{report}", "{report.groups[0]}", "{report.faults[0]}", "{report.faults[0].at}"] {
     expect not text.contains("a\nb") and not text.contains("\u{1b}")
   }
 }
