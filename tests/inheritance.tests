@@ -127,3 +127,22 @@ test "a spawn needs a declared inheritance and a free name" {
   expect report.groups.is_empty()
   expect faults(report) == [(3, :unknown_inheritance("awayt")), (5, :already_running("b"))]
 }
+
+test "a spawn with an undeclared inheritance still ends the task that had the child's name" {
+  report = run([
+    Event.start("a"),
+    Event.start("b"),
+    Event.enter("b", "lock"),
+    Event.spawn("a", "b", "awayt"),
+    Event.effect("b", "block"),
+    Event.exit("b", "lock"),
+  ])
+
+  expect report.groups.is_empty()
+  expect faults(report) == [
+    (3, :open_at_task_end("lock", "")),
+    (4, :already_running("b")),
+    (4, :unknown_inheritance("awayt")),
+    (6, :unmatched_exit("lock", "")),
+  ]
+}

@@ -33,6 +33,11 @@ fn Model.in_force(self, task: Str, scope: Str) -> List<Hold> {
   })
 }
 
+fn Model.declares(self, scope: Str) -> Bool {
+  @policy.contexts.any(each => each.name == scope)
+    or @policy.exemptions.any(each => each.name == scope)
+}
+
 fn Model.push(edit self, event: Event, number: Int) {
   at = Place { number, task: event.task, site: event.site }
   if event.action is not :start and not @holds.has(at.task) {
@@ -43,6 +48,10 @@ fn Model.push(edit self, event: Event, number: Int) {
   match event.action {
     :start => @begin(at.task, [], at)
     :spawn(child, inheritance) => @spawn(Spawn { child, inheritance, at })
+    :enter(scope, _) | :exit(scope, _) if not @declares(scope) =>
+      @faults.push(Fault { problem: :unknown_scope(scope), at })
+    :effect(name) if not @policy.effects.has(name) =>
+      @faults.push(Fault { problem: :unknown_effect(name), at })
     :enter(scope, key) => {
       @holds[at.task].push(Hold { entry: @entries.size })
       @entries.push(ModelEntry { scope, key, at })
@@ -63,10 +72,13 @@ fn Model.begin(edit self, task: Str, take holds: List<Hold>, at: Place) {
 }
 
 fn Model.spawn(edit self, spawn: Spawn) {
-  kind = @policy.inheritances.first_where(each => each.name == spawn.inheritance)
-    else panic("the trace uses declared names")
+  kind = @policy.inheritances.first_where(each => each.name == spawn.inheritance) else {
+    @begin(spawn.child, [], spawn.at)
+    return @faults.push(Fault { problem: :unknown_inheritance(spawn.inheritance), at: spawn.at })
+  }
+
   var holds = List<Hold>()
-  for context in kind.while_open + kind.for_life {
+  for context in without_repeats(kind.while_open + kind.for_life) {
     for hold in @in_force(spawn.at.task, context) {
       is_for_life = hold.is_for_life or kind.for_life.has(context)
       holds.push(Hold { entry: hold.entry, route: hold.route + [spawn], is_for_life })
@@ -84,7 +96,7 @@ fn Model.exit(edit self, scope: Str, key: Str, at: Place) {
   @entries[index].is_open = false
   entry = @entries[index]
   for context in @policy.contexts.filter(each => each.name == scope) {
-    for effect in context.requires.filter(each => not entry.seen.has(each)) {
+    for effect in without_repeats(context.requires).filter(each => not entry.seen.has(each)) {
       @findings.push(Finding { at, rule: :omitted, effect, context: scope, entered: entry.at })
     }
   }
@@ -122,6 +134,12 @@ fn Model.end(edit self, task: Str) {
   }
 }
 
+fn without_repeats(names: [Text]) -> List<Text> {
+  var distinct = List<Text>()
+  for name in names { distinct.push_unique(name) }
+  distinct
+}
+
 fn run_model(policy: Policy, trace: [Event]) -> Model {
   var model = Model { policy }
   for index, event in trace { model.push(event, index + 1) }
@@ -139,8 +157,16 @@ const exemptions: List<Text> = ["pass", "permit"]
 
 fn pick(edit rng: random.Rng, names: [Text]) -> Text { names[rng.below(names.size)] }
 
+// The names come in any order, and may repeat.
 fn some_of(edit rng: random.Rng, names: [Text]) -> List<Text> {
-  names.filter(_ => rng.below(2) == 0)
+  if names.is_empty() { return [] }
+  List.filled_by(rng.below(4), _ => pick(edit rng, names))
+}
+
+// Now and then the name is undeclared, or is declared as something else.
+fn pick_or_mistake(edit rng: random.Rng, names: [Text]) -> Text {
+  if rng.below(12) > 0 { return pick(edit rng, names) }
+  pick(edit rng, ["", "Lock", "block", "lock", "await", "pass"])
 }
 
 fn random_policy(edit rng: random.Rng) -> Policy {
@@ -171,15 +197,46 @@ fn random_event(edit rng: random.Rng, tasks: [Text]) -> Event {
   task = pick(edit rng, tasks)
   site = pick(edit rng, ["here", "there"])
   key = pick(edit rng, ["", "", "row"])
-  scope = pick(edit rng, contexts + contexts + exemptions)
+  scope = pick_or_mistake(edit rng, contexts + contexts + exemptions)
   match rng.below(40) {
     0 => Event.start(task, site)
     1 => Event.end(task, site)
-    2..=6 => Event.spawn(task, pick(edit rng, tasks), pick(edit rng, inheritances), site)
+    2..=6 => Event.spawn(task, pick(edit rng, tasks), pick_or_mistake(edit rng, inheritances), site)
     7..=17 => Event.enter(task, scope, site, key)
     18..=30 => Event.exit(task, scope, site, key)
-    else => Event.effect(task, pick(edit rng, effects), site)
+    else => Event.effect(task, pick_or_mistake(edit rng, effects), site)
   }
+}
+
+// Makes a trace that has no faults. Its tasks last longer than those of `random_event`, so contexts
+// pass down longer lines of them.
+fn balanced_trace(edit rng: random.Rng) -> List<Event> {
+  var trace: List<Event> = [Event.start("root")], tasks: List<Text> = ["root"]
+  var exits = List<Event>()
+  for step in 0..rng.below(200) {
+    task = pick(edit rng, tasks.last_items(3))
+    site = pick(edit rng, ["here", "there"])
+    match rng.below(12) {
+      0..=1 => {
+        tasks.push("task {step}")
+        trace.push(Event.spawn(task, "task {step}", pick(edit rng, inheritances), site))
+      }
+      2..=4 => {
+        scope = pick(edit rng, contexts + contexts + exemptions)
+        key = pick(edit rng, ["", "row"])
+        trace.push(Event.enter(task, scope, site, key))
+        exits.push(Event.exit(task, scope, site, key))
+      }
+      5..=7 if not exits.is_empty() => trace.push(exits.remove(rng.below(exits.size)))
+      8 if task != "root" and exits.all(exit => exit.task != task) => {
+        tasks.retain(each => each != task)
+        trace.push(Event.end(task, site))
+      }
+      else => trace.push(Event.effect(task, pick(edit rng, effects), site))
+    }
+  }
+
+  trace + exits
 }
 
 fn finding_of(violation: auditor.Violation) -> Finding {
@@ -205,15 +262,25 @@ fn cause_of(finding: Finding) -> auditor.Cause {
   }
 }
 
-test "the auditor finds what the model does, and groups it the same way" (seed: u64) {
-  var rng = random.new(seed)
-  policy = random_policy(edit rng)
-  tasks = List.filled_by(2 + rng.below(5), index => "task {index}")
-  trace = List.filled_by(rng.below(400), _ => random_event(edit rng, tasks))
-
+fn expect_agreement(policy: Policy, trace: [Event]) {
   report = auditor.audit(policy, trace)
   model = run_model(policy, trace)
   expect report.faults == model.faults.sorted_by(fault => fault.at.number)
   expect report.groups.map(group => (group.cause, group.violations.map(finding_of)))
     == model.findings.group_by(cause_of).into_list()
+}
+
+test "the auditor finds what the model does, and groups it the same way" (seed: u64) {
+  var rng = random.new(seed)
+  policy = random_policy(edit rng)
+  tasks = List.filled_by(2 + rng.below(5), index => "task {index}")
+  expect_agreement(policy, List.filled_by(rng.below(400), _ => random_event(edit rng, tasks)))
+}
+
+test "a balanced trace has no faults, and has the model's violations" (seed: u64) {
+  var rng = random.new(seed)
+  policy = random_policy(edit rng)
+  trace = balanced_trace(edit rng)
+  expect auditor.audit(policy, trace).faults == []
+  expect_agreement(policy, trace)
 }

@@ -1,4 +1,4 @@
-import auditor { Cause, Event }
+import auditor { Cause, Context, Event, Policy }
 import ./helpers { broken, faults, run }
 
 test "an effect that needs a context is reported outside it, unless it's exempt" {
@@ -80,4 +80,15 @@ test "an exemption doesn't excuse an omission, and an entry that's never left is
 
   expect broken(report) == [(4, "request")]
   expect faults(report) == [(6, :open_at_task_end("request", ""))]
+}
+
+test "an effect that's required twice is omitted once" {
+  request = Context { name: "request", requires: ["authorize", "authorize"] }
+  report = auditor.audit(Policy { effects: ["authorize"], contexts: [request] }, [
+    Event.start("a"),
+    Event.enter("a", "request"),
+    Event.exit("a", "request"),
+  ])
+
+  expect broken(report) == [(3, "request")]
 }
