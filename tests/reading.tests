@@ -66,3 +66,81 @@ test "a line that isn't an event is refused with its number" {
   source = `{"task": "a", "type": "start"}` + "\n\n" + bad
   expect auditor.read_trace(source) fails BadLine { line_number: 3, .. }
 }
+
+// Writes an event of this type that has every field, with `value` as the JSON of one of them. That
+// field is left out if `value` is empty.
+fn line_with(kind: Str, field: Str, value: Str) -> Text {
+  var members: List<Text> = [`"type": "` + kind + `"`]
+  for name in ["task", "site", "child", "inheritance", "scope", "key", "effect"] {
+    if name != field { members.push("\"{name}\": \"the {name}\"") }
+  }
+
+  if not value.is_empty() { members.push("\"{field}\": {value}") }
+  `{` + members.join(", ") + `}`
+}
+
+test "a number names the same task, child or key as its digits do" {
+  (kind, field) = each(("start", "task"), ("spawn", "child"), ("enter", "key"), ("exit", "key"))
+  digits = each("0", "7", "-7", "18446744073709551615")
+  expect auditor.read_event(line_with(kind, field, digits))
+    == auditor.read_event(line_with(kind, field, "\"{digits}\""))
+}
+
+test "a field that an event needs is refused if it's missing or of the wrong type" {
+  (kind, field) = each(
+    ("end", "task"),
+    ("spawn", "child"),
+    ("spawn", "inheritance"),
+    ("enter", "scope"),
+    ("exit", "scope"),
+    ("effect", "effect"),
+  )
+
+  expect auditor.read_event(line_with(kind, field, `"a"`)) succeeds
+  value = each("", "null", "true", `["a"]`, `{}`)
+  expect auditor.read_event(line_with(kind, field, value)) fails json.Error { .. }
+}
+
+test "a key or a site may be missing or null, but not of the wrong type" {
+  kind = each("enter", "exit")
+  field = each("key", "site")
+  blank = auditor.read_event(line_with(kind, field, `""`))
+  for value in ["", "null"] {
+    expect auditor.read_event(line_with(kind, field, value)) == blank
+  }
+
+  for value in ["true", "false", `["a"]`, `{}`] {
+    expect auditor.read_event(line_with(kind, field, value)) fails json.Error { .. }
+  }
+}
+
+test "a declared name or a site can't be a number" {
+  (kind, field) = each(
+    ("spawn", "inheritance"),
+    ("enter", "scope"),
+    ("exit", "scope"),
+    ("effect", "effect"),
+    ("start", "site"),
+  )
+
+  expect auditor.read_event(line_with(kind, field, "7")) fails json.Error { .. }
+}
+
+fn line_of(event: Event) -> Text {
+  fields: List<(Text, Text)> = match event.action {
+    :start => [("type", "start")]
+    :spawn(child, kind) => [("type", "spawn"), ("child", child), ("inheritance", kind)]
+    :enter(scope, key) => [("type", "enter"), ("scope", scope), ("key", key)]
+    :exit(scope, key) => [("type", "exit"), ("scope", scope), ("key", key)]
+    :effect(name) => [("type", "effect"), ("effect", name)]
+    :end => [("type", "end")]
+  }
+
+  json.encode(Map.of_pairs(fields + [("task", event.task), ("site", event.site)]))
+}
+
+test "any trace reads back as it was written" (trace: List<Event>) {
+  expect auditor.read_trace(trace.map(line_of).join("\n")) == trace
+}
+
+expect "{BadLine { line_number: 3, reason: "it's cut off" }}" == "line 3: it's cut off"
