@@ -49,6 +49,8 @@ pub fn read_event(source: [u8]) -> Event fails json.Error { reading.read_event(s
 // Audits a whole trace. It fails only for a mistake in the policy, since the report has the
 // trace's.
 pub fn audit(policy: Policy, trace: [Event]) -> Report fails PolicyError {
+  claim succeeds == policy.is_valid()
+
   var auditor = Auditor.new(policy)
   for event in trace { auditor.push(event) }
   auditor.finish()
@@ -67,6 +69,7 @@ pub type Auditor {
   }
 
 pub fn Auditor.new(take policy: Policy) -> Auditor fails PolicyError {
+  claim succeeds == (old policy).is_valid()
   claim if succeeds { result.is_in_order() }
 
   policy.check()

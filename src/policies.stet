@@ -66,6 +66,8 @@ PolicyError is Shown {
 // Fails at the policy's first mistake. A misspelled name would turn a rule off without a word, and
 // a repeated one would leave it unclear which declaration counts.
 pub fn Policy.check(self) fails PolicyError {
+  claim succeeds == @is_valid()
+
   check_distinct(@effects)
   check_distinct(@inheritances.map(each => each.name))
 
@@ -90,6 +92,8 @@ pub fn Policy.check(self) fails PolicyError {
 }
 
 fn check_distinct(names: [Text]) {
+  claim succeeds == are_distinct(names)
+
   var seen = Set<Text>()
   for name in names {
     if not seen.add(name) { fail PolicyError.declared_twice(name) }
@@ -97,12 +101,16 @@ fn check_distinct(names: [Text]) {
 }
 
 fn Policy.check_effects(self, names: [Text], user: Str) {
+  claim succeeds == are_among(names, @effects)
+
   for name in names {
     if not @effects.has(name) { fail PolicyError.unknown_effect(name, user) }
   }
 }
 
 fn Policy.check_contexts(self, names: [Text], user: Str) {
+  claim succeeds == are_among(names, @contexts.map(each => each.name))
+
   for name in names {
     if @context(name) is none { fail PolicyError.unknown_context(name, user) }
   }
@@ -118,4 +126,34 @@ pub fn Policy.context(self, name: Str) -> read Context? {
 
 pub fn Policy.inheritance(self, name: Str) -> read Inheritance? {
   @inheritances.first_where(each => each.name == name)
+}
+
+// The claims above are written in these terms.
+
+pub spec fn Policy.is_valid(self) -> Bool {
+  contexts = @contexts.map(each => each.name)
+  are_distinct(@effects)
+    and are_distinct(@inheritances.map(each => each.name))
+    and are_distinct(contexts + @exemptions.map(each => each.name))
+    and (every context in @contexts {
+      are_among(context.forbids + context.required_for + context.requires, @effects)
+    })
+    and (every inheritance in @inheritances {
+      are_among(inheritance.while_open + inheritance.for_life, contexts)
+        and every name in inheritance.while_open { not inheritance.for_life.has(name) }
+    })
+    and every exemption in @exemptions {
+      are_among(exemption.allows, @effects)
+        and if exemption.only_for is some(names) { are_among(names, contexts) } else { true }
+    }
+}
+
+spec fn are_distinct(names: [Text]) -> Bool {
+  every j in 0..names.size {
+    every i in 0..j { names[i] != names[j] }
+  }
+}
+
+spec fn are_among(names: [Text], declared: [Text]) -> Bool {
+  every name in names { declared.has(name) }
 }

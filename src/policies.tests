@@ -60,3 +60,11 @@ test "an exemption names declared effects and contexts, and can't be inherited" 
 
 expect "{PolicyError.unknown_effect("blok", "lock")}"
   == `"lock" names the effect "blok", which isn't declared`
+
+expect "{PolicyError.unknown_context("lok", "fork")}"
+  == `"fork" names the context "lok", which isn't declared`
+
+expect "{PolicyError.passed_both_ways("lock", "fork")}"
+  == `"fork" passes "lock" both while open and for life`
+
+expect "{PolicyError.declared_twice("lock")}" == `"lock" is declared twice`
