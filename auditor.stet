@@ -3,6 +3,8 @@
 
 pub module
 
+must only panic explicitly
+
 import json
 import ./src/entries { Entry }
 import ./src/events
@@ -38,17 +40,31 @@ pub type Problem = reports.Problem
 pub type BadLine = reading.BadLine
 
 // Reads a policy from JSON. Whether its names fit together is checked when an audit begins.
-pub fn read_policy(source: [u8]) -> Policy fails json.Error { reading.read_policy(source) }
+pub fn read_policy(source: [u8]) -> Policy fails json.Error {
+  claim never panics
+
+  reading.read_policy(source)
+}
 
 // Reads a trace that has one JSON event on each line. Blank lines are skipped.
-pub fn read_trace(source: [u8]) -> List<Event> fails BadLine { reading.read_trace(source) }
+pub fn read_trace(source: [u8]) -> List<Event> fails BadLine {
+  claim never panics
+
+  reading.read_trace(source)
+}
 
 // Reads one line of such a trace.
-pub fn read_event(source: [u8]) -> Event fails json.Error { reading.read_event(source) }
+pub fn read_event(source: [u8]) -> Event fails json.Error {
+  claim never panics
+
+  reading.read_event(source)
+}
 
 // Audits a whole trace. It fails only for a mistake in the policy, since the report has the
 // trace's.
 pub fn audit(policy: Policy, trace: [Event]) -> Report fails PolicyError {
+  claim never panics except [Auditor.count_event, entries.too_many_entries]
+
   claim succeeds == policy.is_valid()
 
   var auditor = Auditor.new(policy)
@@ -64,13 +80,12 @@ pub type Auditor {
   faults: List<Fault> = [],
   event_count: Size = 0,
 }
-  claim every pub method {
-    if (old self).is_in_order() { @is_in_order() }
-  }
+  claim @tracker.is_before(@event_count + 1)
 
 pub fn Auditor.new(take policy: Policy) -> Auditor fails PolicyError {
+  claim never panics
+
   claim succeeds == (old policy).is_valid()
-  claim if succeeds { result.is_in_order() }
 
   policy.check()
   Auditor { policy }
@@ -78,16 +93,18 @@ pub fn Auditor.new(take policy: Policy) -> Auditor fails PolicyError {
 
 // Takes the trace's next event. After a fault it carries on, so that one audit finds all it can.
 pub fn Auditor.push(edit self, event: Event) {
+  claim never panics except [Auditor.count_event, entries.too_many_entries]
+
   // A task gets into a context only by entering it, or by a spawn that's declared to pass it.
   claim every task: Text {
     every context: Text {
-      if (old self).is_in_order() and @tracker.is_inside(task, context) {
+      if @tracker.is_inside(task, context) {
         (old @tracker).is_inside(task, context) or (old self).admits(event, task, context)
       }
     }
   }
 
-  @event_count += 1
+  @count_event()
   at = Place { number: @event_count, task: event.task, site: event.site }
   if event.action is not :start and not @tracker.is_running(at.task) {
     @add_fault(:not_running, at)
@@ -106,6 +123,8 @@ pub fn Auditor.push(edit self, event: Event) {
 
 // Ends the trace. Tasks may still be running, but an entry that's still open is a fault.
 pub fn Auditor.finish(take self) -> Report {
+  claim never panics
+
   for task in @tracker.task_names() {
     for open in @tracker.open_scopes(task) {
       @add_fault(:open_at_trace_end(open.scope, open.entry.key), open.entry.at)
@@ -116,12 +135,17 @@ pub fn Auditor.finish(take self) -> Report {
   Report { groups: @groups.into_list(), faults: @faults }
 }
 
+// This panics after 2^56 events.
+fn Auditor.count_event(edit self) { @event_count += 1 }
+
 fn Auditor.start(edit self, at: Place) {
   @report_if_running(at.task, at)
   @tracker.start(at.task)
 }
 
 fn Auditor.spawn(edit self, spawn: Spawn) {
+  proved require @is_current(spawn.at)
+
   @report_if_running(spawn.child, spawn.at)
   if @policy.inheritance(spawn.inheritance) is some(inheritance) {
     @tracker.spawn(spawn, inheritance)
@@ -140,11 +164,15 @@ fn Auditor.report_if_running(edit self, task: Str, at: Place) {
 }
 
 fn Auditor.enter(edit self, scope: Str, key: Str, take at: Place) {
+  proved require @is_current(at)
+
   if not @policy.has_scope(scope) { return @add_fault(:unknown_scope(scope), at) }
   @tracker.enter(scope, Entry { key, at })
 }
 
 fn Auditor.exit(edit self, scope: Str, key: Str, at: Place) {
+  proved require @is_current(at)
+
   if not @policy.has_scope(scope) { return @add_fault(:unknown_scope(scope), at) }
   entry =
     @tracker.leave(at.task, scope, key) else return @add_fault(:unmatched_exit(scope, key), at)
@@ -155,6 +183,8 @@ fn Auditor.exit(edit self, scope: Str, key: Str, at: Place) {
 }
 
 fn Auditor.perform(edit self, effect: Str, at: Place) {
+  proved require @is_current(at)
+
   if not @policy.effects.has(effect) { return @add_fault(:unknown_effect(effect), at) }
 
   for violation in judging.judge_effect(@policy, @tracker, effect, at) { @groups.add(violation) }
@@ -180,7 +210,10 @@ fn Auditor.add_fault(edit self, take problem: Problem, take at: Place) {
 
 // The claims above are written in these terms.
 
-spec fn Auditor.is_in_order(self) -> Bool { @tracker.is_before(@event_count + 1) }
+// The event at this place has been counted and its task is running, but it has done nothing yet.
+spec fn Auditor.is_current(self, at: Place) -> Bool {
+  at.number == @event_count and @tracker.is_before(at.number) and @tracker.is_running(at.task)
+}
 
 spec fn Auditor.admits(self, event: Event, task: Str, context: Str) -> Bool {
   match event.action {

@@ -44,9 +44,13 @@ pub fn Entries.enter(edit self, take entry: Entry) {
       == if number == (old entry).at.number { some(old entry) } else { (old self).open(number) }
   }
 
+  if @by_number.size >= Size.max_items() { too_many_entries() }
   @stacks.get_or_insert(entry.key, []).push(entry.at.number)
   _ = @by_number.put(entry.at.number, entry)
 }
+
+// A SortedMap would panic at the same size, but a claim can't name that panic to allow just it.
+pub fn too_many_entries() -> never { panic("a task has 2^48 open entries into one scope") }
 
 // Closes the latest entry that has this key and returns it, or returns none if no entry has it.
 pub fn Entries.leave(edit self, key: Str) -> Entry? {

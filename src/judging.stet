@@ -8,6 +8,8 @@ import ./violations { Rule, Violation }
 
 // Returns what a running task violates by performing an effect, in the order of the contexts.
 pub fn judge_effect(policy: Policy, tracker: Tracker, effect: Str, at: Place) -> List<Violation> {
+  proved require tracker.is_running(at.task)
+
   // Nothing is reported falsely.
   claim every violation in result {
     violation.effect == effect
@@ -36,6 +38,8 @@ pub fn judge_effect(policy: Policy, tracker: Tracker, effect: Str, at: Place) ->
 }
 
 fn breach(context: Context, tracker: Tracker, effect: Str, at: Place) -> Violation? {
+  proved require tracker.is_running(at.task)
+
   is_forbidden = context.forbids.has(effect)
   is_needed = context.required_for.has(effect)
   if not is_forbidden and not is_needed { return none }
@@ -63,6 +67,8 @@ pub fn judge_exit(
   entered: Place,
   at: Place,
 ) -> List<Violation> {
+  proved require tracker.is_running(entered.task)
+
   Set.of(context.requires).filter_map(effect => {
     if tracker.is_fulfilled(entered, context.name, effect) { return none }
     Violation { rule: :omitted, effect, context: context.name, at, origin: Origin.own(entered) }

@@ -25,6 +25,15 @@ type Heritage {
 type Loan = Frozen<Lineage>
 
 pub type Tracker { running: Map<Text, Task> = Map() }
+  // Each task has only the entries that it made.
+  claim every task, state in @running {
+    every _, entries in state.scopes {
+      every number: Int {
+        if entries.open(number) is some(entry) { entry.at.task == task }
+      }
+    }
+  }
+
   // Only an entry or a spawn puts a task in a context.
   claim every pub method except [enter, spawn] {
     every task: Text {
@@ -61,6 +70,8 @@ pub fn Tracker.start(edit self, task: Str) {
 
 // Begins the child of a running task, in place of any task that had the child's name.
 pub fn Tracker.spawn(edit self, spawn: Spawn, inheritance: Inheritance) {
+  proved require @is_running(spawn.at.task)
+
   claim every context: Text {
     if @is_inside(spawn.child, context) {
       inheritance.passes(context) and (old self).is_inside(spawn.at.task, context)
@@ -108,6 +119,8 @@ pub fn Tracker.spawn(edit self, spawn: Spawn, inheritance: Inheritance) {
 
 // Returns what the parent hands down of a context, or none if it isn't in it.
 fn Tracker.bequest(self, spawn: Spawn, context: Str, is_for_life: Bool) -> Heritage? {
+  proved require @is_running(spawn.at.task)
+
   claim (result is not none) == @is_inside(spawn.at.task, context)
   claim if result is some(heritage) { @is_sound(heritage, context, spawn) }
 
@@ -131,8 +144,9 @@ fn Tracker.bequest(self, spawn: Spawn, context: Str, is_for_life: Bool) -> Herit
 
 pub fn Tracker.end(edit self, task: Str) { @running.swap_remove(task) }
 
-// The entry's task has to be running.
 pub fn Tracker.enter(edit self, scope: Str, take entry: Entry) {
+  proved require @is_running(entry.at.task), @is_before(entry.at.number)
+
   spec at = (old entry).at
 
   claim @is_inside(at.task, scope)
@@ -153,6 +167,8 @@ pub fn Tracker.enter(edit self, scope: Str, take entry: Entry) {
 
 // Closes the task's latest entry with this scope and key and returns it, if there is one.
 pub fn Tracker.leave(edit self, task: Str, scope: Str, key: Str) -> Entry? {
+  proved require @is_running(task)
+
   claim if result is some(left) {
     left.key == key and (old self).open(task, scope, left.at.number) == left
   }
@@ -176,6 +192,8 @@ pub fn Tracker.leave(edit self, task: Str, scope: Str, key: Str) -> Entry? {
 
 // Credits an effect to every open entry into the context that the effect's task has or inherited.
 pub fn Tracker.fulfill(edit self, context: Str, effect: Str, at: Place) {
+  proved require @is_running(at.task)
+
   @running[at.task].fulfill_before(at.number, context, effect)
 
   heritage = @running[at.task].inherited.get(context) else return
@@ -192,6 +210,8 @@ fn Task.fulfill_before(edit self, number: Int, context: Str, effect: Str) {
 
 // Whether an entry that's open, or was left just now, has been credited with the effect.
 pub fn Tracker.is_fulfilled(self, entered: Place, context: Str, effect: Str) -> Bool {
+  proved require @is_running(entered.task)
+
   limit = @running[entered.task].fulfilled_before.get((context, effect)) else return false
   entered.number < limit
 }
@@ -205,6 +225,8 @@ pub fn Tracker.has_entered(self, task: Str, scope: Str) -> Bool {
 
 // Returns the oldest entry that keeps a running task in the context, or none if it's outside.
 pub fn Tracker.origin(self, task: Str, context: Str) -> Origin? {
+  proved require @is_running(task)
+
   claim (result is not none) == @is_inside(task, context)
 
   if @running[task].inherited.get(context) is some(heritage) {
