@@ -8,12 +8,13 @@ must only panic explicitly
 import json
 import ./src/entries { Entry }
 import ./src/events
+import ./src/histories { History }
 import ./src/judging
 import ./src/origins
 import ./src/policies
 import ./src/reading
 import ./src/reports
-import ./src/tracking { Tracker }
+import ./src/tracking { OpenScope, Tracker }
 import ./src/violations { Groups }
 
 pub type Policy = policies.Policy
@@ -67,8 +68,18 @@ pub fn audit(policy: Policy, trace: [Event]) -> Report fails PolicyError {
 
   claim succeeds == policy.is_valid()
 
+  spec history = History { policy, events: trace }
+  claim if succeeds {
+    every fault: Fault { result.faults.has(fault) == history.has_fault(fault) }
+  }
+
   var auditor = Auditor.new(policy)
-  for event in trace { auditor.push(event) }
+  for index, event in trace {
+    invariant auditor.event_count == index and auditor.follows(history, index)
+
+    auditor.push(event)
+  }
+
   auditor.finish()
 }
 
@@ -86,6 +97,11 @@ pub fn Auditor.new(take policy: Policy) -> Auditor fails PolicyError {
   claim never panics
 
   claim succeeds == (old policy).is_valid()
+  claim every history: History {
+    if succeeds and history.policy == old policy {
+      result.event_count == 0 and result.follows(history, 0)
+    }
+  }
 
   policy.check()
   Auditor { policy }
@@ -104,20 +120,23 @@ pub fn Auditor.push(edit self, event: Event) {
     }
   }
 
-  @count_event()
-  at = Place { number: @event_count, task: event.task, site: event.site }
-  if event.action is not :start and not @tracker.is_running(at.task) {
-    @add_fault(:not_running, at)
-    @tracker.start(at.task)
+  claim @event_count == old @event_count + 1
+  claim every history: History {
+    if (old self).follows(history, old @event_count) and history.event(@event_count) == event {
+      @follows(history, @event_count)
+    }
   }
 
+  @count_event()
+  at = Place { number: @event_count, task: event.task, site: event.site }
+  @start_if_missing(event.action, at)
   match event.action {
     :start => @start(at)
     :spawn(child, inheritance) => @spawn(Spawn { child, inheritance, at })
     :enter(scope, key) => @enter(scope, key, at)
     :exit(scope, key) => @exit(scope, key, at)
     :effect(name) => @perform(name, at)
-    :end => @end(at.task)
+    :end => @end(at)
   }
 }
 
@@ -125,8 +144,35 @@ pub fn Auditor.push(edit self, event: Event) {
 pub fn Auditor.finish(take self) -> Report {
   claim never panics
 
-  for task in @tracker.task_names() {
-    for open in @tracker.open_scopes(task) {
+  claim every history: History {
+    if (old self).follows(history, history.events.size) {
+      every fault: Fault { result.faults.has(fault) == history.has_fault(fault) }
+    }
+  }
+
+  tasks = @tracker.task_names()
+  for done, task in tasks {
+    invariant identical(self, Auditor { ..old self, faults: @faults })
+    invariant every fault: Fault {
+      @faults.has(fault)
+        == ((old @faults).has(fault)
+          or (fault.problem is :open_at_trace_end(scope, key)
+            and tasks[..done].has(fault.at.task)
+            and @tracker.open(fault.at.task, scope, fault.at.number)
+              == Entry { key, at: fault.at }))
+    }
+
+    spec before = @faults
+    scopes = @tracker.open_scopes(task)
+    for index, open in scopes {
+      invariant identical(self, Auditor { ..old self, faults: @faults })
+      invariant every fault: Fault {
+        @faults.has(fault)
+          == (before.has(fault)
+            or (fault.problem is :open_at_trace_end(scope, key)
+              and scopes[..index].has(OpenScope { scope, entry: Entry { key, at: fault.at } })))
+      }
+
       @add_fault(:open_at_trace_end(open.scope, open.entry.key), open.entry.at)
     }
   }
@@ -138,13 +184,38 @@ pub fn Auditor.finish(take self) -> Report {
 // This panics after 2^56 events.
 fn Auditor.count_event(edit self) { @event_count += 1 }
 
+fn Auditor.start_if_missing(edit self, action: Action, at: Place) {
+  claim every history: History {
+    if (old self).follows(history, at.number - 1) and history.has_event(action, at) {
+      @has_reached(history, action, at)
+    }
+  }
+
+  if action is not :start and not @tracker.is_running(at.task) {
+    @add_fault(:not_running, at)
+    @tracker.start(at.task)
+  }
+}
+
 fn Auditor.start(edit self, at: Place) {
+  claim @event_count == old @event_count
+  claim every history: History {
+    if (old self).has_reached(history, :start, at) { @follows(history, at.number) }
+  }
+
   @report_if_running(at.task, at)
   @tracker.start(at.task)
 }
 
 fn Auditor.spawn(edit self, spawn: Spawn) {
   proved require @is_current(spawn.at)
+
+  claim @event_count == old @event_count
+  claim every history: History {
+    if (old self).has_reached(history, :spawn(spawn.child, spawn.inheritance), spawn.at) {
+      @follows(history, spawn.at.number)
+    }
+  }
 
   @report_if_running(spawn.child, spawn.at)
   if @policy.inheritance(spawn.inheritance) is some(inheritance) {
@@ -165,6 +236,16 @@ fn Auditor.report_if_running(edit self, task: Str, at: Place) {
 
 fn Auditor.enter(edit self, scope: Str, key: Str, take at: Place) {
   proved require @is_current(at)
+  claim @event_count == old @event_count
+  claim every history: History {
+    if (old self).has_reached(history, :enter(scope, key), (old at)) {
+      @follows(history, (old at).number)
+    }
+  } by {
+    if not @policy.declares_scope(scope) {
+      tracking.still_follows(old @tracker, history, (old at).number)
+    }
+  }
 
   if not @policy.has_scope(scope) { return @add_fault(:unknown_scope(scope), at) }
   @tracker.enter(scope, Entry { key, at })
@@ -172,34 +253,92 @@ fn Auditor.enter(edit self, scope: Str, key: Str, take at: Place) {
 
 fn Auditor.exit(edit self, scope: Str, key: Str, at: Place) {
   proved require @is_current(at)
+  claim @event_count == old @event_count
+  claim every history: History {
+    if (old self).has_reached(history, :exit(scope, key), at) { @follows(history, at.number) }
+  } by {
+    if not @policy.declares_scope(scope) {
+      tracking.still_follows(old @tracker, history, at.number)
+    }
+  }
 
   if not @policy.has_scope(scope) { return @add_fault(:unknown_scope(scope), at) }
-  entry =
-    @tracker.leave(at.task, scope, key) else return @add_fault(:unmatched_exit(scope, key), at)
+  left = @tracker.leave(at.task, scope, key)
+  prove every history: History {
+    if (old self).has_reached(history, :exit(scope, key), at) {
+      @tracker.follows(history, at.number) and (left is none) == history.moves_no_task(at.number)
+    }
+  } by {
+    tracking.follows_exit(old @tracker, @tracker, history, scope, key, at, left)
+  }
 
+  entry = left else return @add_fault(:unmatched_exit(scope, key), at)
   if @policy.context(scope) is some(context) {
-    for violation in judging.judge_exit(context, @tracker, entry.at, at) { @groups.add(violation) }
+    @groups.add_all(judging.judge_exit(context, @tracker, entry.at, at))
   }
 }
 
 fn Auditor.perform(edit self, effect: Str, at: Place) {
   proved require @is_current(at)
+  claim @event_count == old @event_count
+  claim every task: Text {
+    every name: Text {
+      if @tracker.is_inside(task, name) { (old @tracker).is_inside(task, name) }
+    }
+  }
+
+  claim every history: History {
+    if (old self).has_reached(history, :effect(effect), at) { @follows(history, at.number) }
+  } by {
+    tracking.still_follows(old @tracker, history, at.number)
+  }
 
   if not @policy.effects.has(effect) { return @add_fault(:unknown_effect(effect), at) }
 
-  for violation in judging.judge_effect(@policy, @tracker, effect, at) { @groups.add(violation) }
+  @groups.add_all(judging.judge_effect(@policy, @tracker, effect, at))
   for context in @policy.contexts {
+    invariant @tracker.has_same_entries(old @tracker)
+    invariant every task: Text {
+      every name: Text {
+        if @tracker.is_inside(task, name) { (old @tracker).is_inside(task, name) }
+      }
+    }
+
+    invariant every task: Text { @tracker.is_running(task) == (old @tracker).is_running(task) }
+
     if context.requires.has(effect) { @tracker.fulfill(context.name, effect, at) }
   }
 }
 
-fn Auditor.end(edit self, task: Str) {
-  @report_open_entries(task)
-  @tracker.end(task)
+fn Auditor.end(edit self, at: Place) {
+  claim @event_count == old @event_count
+  claim every history: History {
+    if (old self).has_reached(history, :end, at) { @follows(history, at.number) }
+  }
+
+  @report_open_entries(at.task)
+  @tracker.end(at.task)
 }
 
 fn Auditor.report_open_entries(edit self, task: Str) {
-  for open in @tracker.open_scopes(task) {
+  claim identical(self, Auditor { ..old self, faults: @faults })
+  claim every fault: Fault {
+    @faults.has(fault)
+      == ((old @faults).has(fault)
+        or (fault.problem is :open_at_task_end(scope, key)
+          and @tracker.open(task, scope, fault.at.number) == Entry { key, at: fault.at }))
+  }
+
+  scopes = @tracker.open_scopes(task)
+  for index, open in scopes {
+    invariant identical(self, Auditor { ..old self, faults: @faults })
+    invariant every fault: Fault {
+      @faults.has(fault)
+        == ((old @faults).has(fault)
+          or (fault.problem is :open_at_task_end(scope, key)
+            and scopes[..index].has(OpenScope { scope, entry: Entry { key, at: fault.at } })))
+    }
+
     @add_fault(:open_at_task_end(open.scope, open.entry.key), open.entry.at)
   }
 }
@@ -223,4 +362,29 @@ spec fn Auditor.admits(self, event: Event, task: Str, context: Str) -> Bool {
       and any each in @policy.inheritances { each.name == name and each.passes(context) }
     else => false
   }
+}
+
+spec fn Auditor.follows(self, history: History, now: Int) -> Bool {
+  @policy == history.policy
+    and @tracker.has_tasks_of(history, now)
+    and @tracker.follows(history, now)
+    and every fault: Fault { @faults.has(fault) == history.has_revealed(fault, now) }
+}
+
+// It has followed the history up to this event, and begun the event's task if that was missing.
+spec fn Auditor.has_reached(self, history: History, action: Action, at: Place) -> Bool {
+  before = at.number - 1
+  @policy == history.policy
+    and history.has_event(action, at)
+    and @tracker.follows(history, before)
+    and (every task: Text {
+      @tracker.is_running(task)
+        == (history.is_running(task, before) or (task == at.task and action is not :start))
+    })
+    and every fault: Fault {
+      @faults.has(fault) == history.has_revealed(
+        fault,
+        if fault.problem is :not_running { at.number } else { before },
+      )
+    }
 }

@@ -82,4 +82,8 @@ pub fn Entries.oldest(self) -> read Entry? {
 }
 
 // Returns the open entries, oldest first.
-pub fn Entries.list(self) -> List<Entry> { @by_number.values() }
+pub fn Entries.list(self) -> List<Entry> {
+  claim every entry: Entry { result.has(entry) == (@open(entry.at.number) == entry) }
+
+  @by_number.values()
+}

@@ -117,6 +117,8 @@ fn Policy.check_contexts(self, names: [Text], user: Str) {
 }
 
 pub fn Policy.has_scope(self, name: Str) -> Bool {
+  claim result == @declares_scope(name)
+
   @context(name) is not none or @exemptions.any(each => each.name == name)
 }
 
@@ -146,6 +148,14 @@ pub spec fn Policy.is_valid(self) -> Bool {
       are_among(exemption.allows, @effects)
         and if exemption.only_for is some(names) { are_among(names, contexts) } else { true }
     }
+}
+
+pub spec fn Policy.declares_scope(self, name: Str) -> Bool {
+  (any each in @contexts { each.name == name }) or any each in @exemptions { each.name == name }
+}
+
+pub spec fn Policy.declares_inheritance(self, name: Str) -> Bool {
+  any each in @inheritances { each.name == name }
 }
 
 spec fn are_distinct(names: [Text]) -> Bool {

@@ -1,7 +1,10 @@
 // Reconstructs which tasks are running, and which scopes each of them is in.
 
+part proofs/tracking
+
 import ./entries { Entries, Entry }
 import ./events { Place }
+import ./histories { History }
 import ./origins { Lineage, Origin, Spawn }
 import ./policies { Inheritance }
 
@@ -49,6 +52,10 @@ pub type Tracker { running: Map<Text, Task> = Map() }
     }
   }
 
+  claim every pub method except [start, spawn, end] {
+    every task: Text { @is_running(task) == (old self).is_running(task) }
+  }
+
 pub data OpenScope { scope: Text, entry: Entry }
 
 pub fn Tracker.new() -> Tracker {
@@ -62,8 +69,28 @@ pub fn Tracker.is_running(self, task: Str) -> Bool { @running.has(task) }
 
 // Begins a task that's in no scope, in place of any that had its name.
 pub fn Tracker.start(edit self, task: Str) {
-  claim @is_running(task)
+  claim every other: Text {
+    @is_running(other) == (other == task or (old self).is_running(other))
+  }
+
+  claim @has_closed_all(old self, task)
   claim every context: Text { not @is_inside(task, context) }
+
+  claim every history: History {
+    every now: Int {
+      if (old self).follows(history, now - 1) and history.ends(now, task) { @follows(history, now) }
+    }
+  } by {
+    entries_after_end(old self, self, history, now, task)
+  }
+
+  claim every history: History {
+    every now: Int {
+      if (old self).follows(history, now) and not (old self).is_running(task) {
+        @follows(history, now)
+      }
+    }
+  }
 
   @running[task] = Task {}
 }
@@ -96,6 +123,20 @@ pub fn Tracker.spawn(edit self, spawn: Spawn, inheritance: Inheritance) {
   }
 
   claim if (old self).is_before(spawn.at.number) { @is_before(spawn.at.number + 1) }
+
+  claim @has_closed_all(old self, spawn.child)
+  claim every task: Text {
+    @is_running(task) == (task == spawn.child or (old self).is_running(task))
+  }
+
+  claim every history: History {
+    if (old self).follows(history, spawn.at.number - 1)
+        and history.has_event(:spawn(spawn.child, spawn.inheritance), spawn.at) {
+      @follows(history, spawn.at.number)
+    }
+  } by {
+    entries_after_end(old self, self, history, spawn.at.number, spawn.child)
+  }
 
   var inherited = Map<Text, Heritage>()
   passed = inheritance.while_open + inheritance.for_life
@@ -142,7 +183,23 @@ fn Tracker.bequest(self, spawn: Spawn, context: Str, is_for_life: Bool) -> Herit
   Heritage { lineage, for_life: if lasts { origin.passed_down(lineage) } else { none }, loans }
 }
 
-pub fn Tracker.end(edit self, task: Str) { @running.swap_remove(task) }
+pub fn Tracker.end(edit self, task: Str) {
+  claim every other: Text {
+    @is_running(other) == (other != task and (old self).is_running(other))
+  }
+
+  claim @has_closed_all(old self, task)
+
+  claim every history: History {
+    every now: Int {
+      if (old self).follows(history, now - 1) and history.ends(now, task) { @follows(history, now) }
+    }
+  } by {
+    entries_after_end(old self, self, history, now, task)
+  }
+
+  @running.swap_remove(task)
+}
 
 pub fn Tracker.enter(edit self, scope: Str, take entry: Entry) {
   proved require @is_running(entry.at.task), @is_before(entry.at.number)
@@ -150,6 +207,7 @@ pub fn Tracker.enter(edit self, scope: Str, take entry: Entry) {
   spec at = (old entry).at
 
   claim @is_inside(at.task, scope)
+  claim @has_changed_one(old self, scope, at, old entry)
 
   // An entry reaches no task that's already running, not even a child that inherited the context.
   claim every task: Text {
@@ -162,6 +220,16 @@ pub fn Tracker.enter(edit self, scope: Str, take entry: Entry) {
 
   claim if (old self).is_before(at.number) { @is_before(at.number + 1) }
 
+  claim every history: History {
+    if (old self).follows(history, at.number - 1)
+        and history.has_event(:enter(scope, (old entry).key), at)
+        and history.policy.declares_scope(scope) {
+      @follows(history, at.number)
+    }
+  } by {
+    entries_after_enter(old self, self, history, scope, old entry)
+  }
+
   @running[entry.at.task].scopes.get_or_insert_by(scope, () => Entries.new()).enter(entry)
 }
 
@@ -169,15 +237,7 @@ pub fn Tracker.enter(edit self, scope: Str, take entry: Entry) {
 pub fn Tracker.leave(edit self, task: Str, scope: Str, key: Str) -> Entry? {
   proved require @is_running(task)
 
-  claim if result is some(left) {
-    left.key == key and (old self).open(task, scope, left.at.number) == left
-  }
-
-  claim every number: Int {
-    if (old self).open(task, scope, number) is some(entry) and entry.key == key {
-      result is some(left) and number <= left.at.number
-    }
-  }
+  claim @has_left(old self, task, scope, key, result)
 
   // Any other entry stays open, and keeps the task inside.
   claim every number: Int {
@@ -193,6 +253,8 @@ pub fn Tracker.leave(edit self, task: Str, scope: Str, key: Str) -> Entry? {
 // Credits an effect to every open entry into the context that the effect's task has or inherited.
 pub fn Tracker.fulfill(edit self, context: Str, effect: Str, at: Place) {
   proved require @is_running(at.task)
+
+  claim @has_same_entries(old self)
 
   @running[at.task].fulfill_before(at.number, context, effect)
 
@@ -255,10 +317,29 @@ pub fn Tracker.task_names(self) -> List<Text> { @running.keys() }
 
 // Returns the entries that the task made and hasn't left. One that isn't running has none.
 pub fn Tracker.open_scopes(self, task: Str) -> List<OpenScope> {
+  claim every each: OpenScope {
+    result.has(each) == (@open(task, each.scope, each.entry.at.number) == each.entry)
+  }
+
   var open = List<OpenScope>()
   state = @running.get(task) else return open
   for scope, entries in state.scopes {
-    for entry in entries.list() { open.push(OpenScope { scope, entry }) }
+    invariant every each: OpenScope {
+      open.has(each)
+        == (not _rest.has(each.scope)
+          and @open(task, each.scope, each.entry.at.number) == each.entry)
+    }
+
+    spec before = open
+    listed = entries.list()
+    for index, entry in listed {
+      invariant every each: OpenScope {
+        open.has(each)
+          == (before.has(each) or (each.scope == scope and listed[..index].has(each.entry)))
+      }
+
+      open.push(OpenScope { scope, entry })
+    }
   }
 
   open
@@ -285,6 +366,12 @@ spec fn Tracker.is_sound(self, heritage: Heritage, context: Str, spawn: Spawn) -
 
 // The entry that the task made at the event with this number, if it's still open.
 pub spec fn Tracker.open(self, task: Str, scope: Str, number: Int) -> Entry? {
+  opaque
+
+  claim if result is some(entry) {
+    entry.at.task == task and entry.at.number == number and @is_running(task)
+  }
+
   (try (try @running.get(task)).scopes.get(scope)).open(number)
 }
 
@@ -300,4 +387,93 @@ pub spec fn Tracker.is_before(self, number: Int) -> Bool {
         every loan in heritage.loans { loan.spawn.at.number < number }
       }
   }
+}
+
+pub spec fn Tracker.has_same_entries(self, before: Tracker) -> Bool {
+  every task: Text {
+    every scope: Text {
+      every number: Int {
+        @open(task, scope, number) == before.open(task, scope, number)
+      }
+    }
+  }
+}
+
+spec fn Tracker.has_closed_all(self, before: Tracker, ended: Str) -> Bool {
+  every task: Text {
+    every scope: Text {
+      every number: Int {
+        @open(task, scope, number)
+          == if task == ended { none } else { before.open(task, scope, number) }
+      }
+    }
+  }
+}
+
+spec fn Tracker.has_changed_one(
+  self,
+  before: Tracker,
+  changed: Str,
+  at: Place,
+  entry: Entry?,
+) -> Bool {
+  every task: Text {
+    every scope: Text {
+      every number: Int {
+        is_changed = task == at.task and scope == changed and number == at.number
+        @open(task, scope, number)
+          == if is_changed { entry } else { before.open(task, scope, number) }
+      }
+    }
+  }
+}
+
+pub spec fn Tracker.has_tasks_of(self, history: History, now: Int) -> Bool {
+  every task: Text { @is_running(task) == history.is_running(task, now) }
+}
+
+pub spec fn Tracker.has_entries_of(self, history: History, now: Int) -> Bool {
+  (every task: Text {
+    every scope: Text {
+      every number: Int {
+        if @open(task, scope, number) is some(entry) {
+          history.is_open(number, now) and history.has_event(:enter(scope, entry.key), entry.at)
+        }
+      }
+    }
+  })
+    and every number: Int {
+      if history.is_open(number, now) {
+        history.event(number) is some(event)
+          and event.action is :enter(scope, _)
+          and @open(event.task, scope, number) is not none
+      }
+    }
+}
+
+// `left` was the task's latest open entry with this scope and key, and only it has been closed.
+pub spec fn Tracker.has_left(
+  self,
+  before: Tracker,
+  task: Str,
+  scope: Str,
+  key: Str,
+  left: Entry?,
+) -> Bool {
+  (every number: Int {
+    if before.open(task, scope, number) is some(entry) and entry.key == key {
+      left is some(latest) and number <= latest.at.number
+    }
+  })
+    and if left is some(entry) {
+      entry.key == key
+        and before.open(task, scope, entry.at.number) == entry
+        and @has_changed_one(before, scope, entry.at, none)
+    } else {
+      @has_same_entries(before)
+    }
+}
+
+pub spec fn Tracker.follows(self, history: History, now: Int) -> Bool {
+  @has_entries_of(history, now)
 }

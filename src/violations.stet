@@ -63,6 +63,10 @@ pub fn Groups.add(edit self, take violation: Violation) {
   @by_cause.get_or_insert(violation.cause(), []).push(violation)
 }
 
+pub fn Groups.add_all(edit self, take violations: List<Violation>) {
+  for violation in take violations { @add(violation) }
+}
+
 // Returns the groups in the order of their first violations.
 pub fn Groups.into_list(take self) -> List<Group> {
   claim result.map(group => group.cause) == (old @by_cause).keys()

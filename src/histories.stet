@@ -1,0 +1,127 @@
+// What an audit should find, defined from the policy and the trace alone. The claims on `audit` are
+// written in these terms. None of this runs, and it calls none of the code that it judges.
+//
+// An event or an entry is known by its number in the trace, from 1. A question about `now` is about
+// the moment just after the event with that number.
+
+import ./events { Action, Event, Place }
+import ./policies { Policy }
+import ./reports { Fault }
+
+pub data History { policy: Policy, events: List<Event> }
+
+pub spec fn History.event(self, number: Int) -> Event? {
+  if 1 <= number <= @events.size { @events[number - 1] } else { none }
+}
+
+pub spec fn History.has_event(self, action: Action, at: Place) -> Bool {
+  @event(at.number) == Event { task: at.task, action, site: at.site }
+}
+
+// Whether the event ends any task that has this name, which it also does by beginning another.
+pub spec fn History.ends(self, number: Int, task: Str) -> Bool {
+  event = @event(number) else return false
+  match event.action {
+    :start | :end => event.task == task
+    :spawn(child, _) => child == task
+    else => false
+  }
+}
+
+pub spec fn History.is_running(self, task: Str, now: Int) -> Bool {
+  decreases now
+
+  event = @event(now) else return false
+  if event.task == task { return event.action is not :end }
+  (event.action is :spawn(child, _) and child == task) or @is_running(task, now - 1)
+}
+
+// Whether one event is an entry, and the other is an exit with the same task, scope and key.
+pub spec fn History.matches(self, entry: Int, exit: Int) -> Bool {
+  entering = @event(entry) else return false
+  leaving = @event(exit) else return false
+  entering.task == leaving.task
+    and entering.action is :enter(scope, key)
+    and leaving.action == :exit(scope, key)
+}
+
+// An entry is open until its task ends, or until it's left.
+pub spec fn History.is_open(self, entry: Int, now: Int) -> Bool {
+  decreases (now, 1)
+  claim if result {
+    entry <= now
+      and @event(entry) is some(event)
+      and event.action is :enter(scope, _)
+      and @policy.declares_scope(scope)
+  }
+
+  event = @event(entry) else return false
+  :enter(scope, _) = event.action else return false
+  if now <= entry { return now == entry and @policy.declares_scope(scope) }
+
+  @is_open(entry, now - 1) and not @ends(now, event.task) and not @leaves(now, entry)
+}
+
+// An exit leaves the latest open entry that it matches.
+pub spec fn History.leaves(self, now: Int, entry: Int) -> Bool {
+  decreases (now, 0)
+
+  @matches(entry, now)
+    and @is_open(entry, now - 1)
+    and not any later in entry + 1..now { @is_open(later, now - 1) and @matches(later, now) }
+}
+
+// Whether the event leaves every task in the scopes that it was in.
+pub spec fn History.moves_no_task(self, now: Int) -> Bool {
+  event = @event(now) else return false
+  match event.action {
+    :effect(_) => true
+    :enter(scope, _) => not @policy.declares_scope(scope)
+    :exit(_, _) => not any entry in 1..now { @is_open(entry, now - 1) and @matches(entry, now) }
+    else => false
+  }
+}
+
+// Whether the event `now` is the one that shows the fault.
+pub spec fn History.reveals(self, now: Int, fault: Fault) -> Bool {
+  at = fault.at
+  event = @event(at.number) else return false
+  action = event.action
+  if not @has_event(action, at) { return false }
+
+  match fault.problem {
+    :open_at_task_end(scope, key) =>
+      action == :enter(scope, key) and @is_open(at.number, now - 1) and @ends(now, at.task)
+    :open_at_trace_end(_, _) => false
+    _ if at.number != now => false
+    :not_running => action is not :start and not @is_running(at.task, now - 1)
+    :already_running(task) => match action {
+      :start => task == at.task and @is_running(task, now - 1)
+      :spawn(child, _) => task == child and (task == at.task or @is_running(task, now - 1))
+      else => false
+    }
+    :unmatched_exit(scope, key) => action == :exit(scope, key)
+      and @policy.declares_scope(scope)
+      and not any entry in 1..now { @is_open(entry, now - 1) and @matches(entry, now) }
+    :unknown_scope(name) => match action {
+      :enter(scope, _) | :exit(scope, _) => name == scope and not @policy.declares_scope(name)
+      else => false
+    }
+    :unknown_effect(name) => action == :effect(name) and not @policy.effects.has(name)
+    :unknown_inheritance(name) =>
+      action is :spawn(_, used) and name == used and not @policy.declares_inheritance(name)
+  }
+}
+
+pub spec fn History.has_revealed(self, fault: Fault, now: Int) -> Bool {
+  decreases now
+
+  now >= 1 and (@reveals(now, fault) or @has_revealed(fault, now - 1))
+}
+
+pub spec fn History.has_fault(self, fault: Fault) -> Bool {
+  if @has_revealed(fault, @events.size) { return true }
+  fault.problem is :open_at_trace_end(scope, key)
+    and @has_event(:enter(scope, key), fault.at)
+    and @is_open(fault.at.number, @events.size)
+}
