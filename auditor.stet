@@ -91,7 +91,7 @@ pub type Auditor {
   faults: List<Fault> = [],
   event_count: Size = 0,
 }
-  claim @tracker.is_before(@event_count + 1)
+  claim @policy.is_valid(), @tracker.is_before(@event_count + 1)
 
 pub fn Auditor.new(take policy: Policy) -> Auditor fails PolicyError {
   claim never panics
@@ -189,6 +189,10 @@ fn Auditor.start_if_missing(edit self, action: Action, at: Place) {
     if (old self).follows(history, at.number - 1) and history.has_event(action, at) {
       @has_reached(history, action, at)
     }
+  } by {
+    if action is not :start and not (old @tracker).is_running(at.task) {
+      tracking.follows_late_start(old @tracker, @tracker, history, at.number - 1, at.task)
+    }
   }
 
   if action is not :start and not @tracker.is_running(at.task) {
@@ -201,6 +205,8 @@ fn Auditor.start(edit self, at: Place) {
   claim @event_count == old @event_count
   claim every history: History {
     if (old self).has_reached(history, :start, at) { @follows(history, at.number) }
+  } by {
+    tracking.follows_reset(old @tracker, @tracker, history, at.number, at.task)
   }
 
   @report_if_running(at.task, at)
@@ -214,6 +220,12 @@ fn Auditor.spawn(edit self, spawn: Spawn) {
   claim every history: History {
     if (old self).has_reached(history, :spawn(spawn.child, spawn.inheritance), spawn.at) {
       @follows(history, spawn.at.number)
+    }
+  } by {
+    if @policy.inheritance(spawn.inheritance) is some(inheritance) {
+      tracking.follows_spawn(old @tracker, @tracker, history, spawn, inheritance)
+    } else {
+      tracking.follows_reset(old @tracker, @tracker, history, spawn.at.number, spawn.child)
     }
   }
 
@@ -242,7 +254,9 @@ fn Auditor.enter(edit self, scope: Str, key: Str, take at: Place) {
       @follows(history, (old at).number)
     }
   } by {
-    if not @policy.declares_scope(scope) {
+    if @policy.declares_scope(scope) {
+      tracking.follows_enter(old @tracker, @tracker, history, scope, Entry { key, at: old at })
+    } else {
       tracking.still_follows(old @tracker, history, (old at).number)
     }
   }
@@ -291,13 +305,14 @@ fn Auditor.perform(edit self, effect: Str, at: Place) {
     if (old self).has_reached(history, :effect(effect), at) { @follows(history, at.number) }
   } by {
     tracking.still_follows(old @tracker, history, at.number)
+    tracking.follows_alike(old @tracker, @tracker, history, at.number)
   }
 
   if not @policy.effects.has(effect) { return @add_fault(:unknown_effect(effect), at) }
 
   @groups.add_all(judging.judge_effect(@policy, @tracker, effect, at))
   for context in @policy.contexts {
-    invariant @tracker.has_same_entries(old @tracker)
+    invariant @tracker.has_same_entries(old @tracker), @tracker.has_same_heritages(old @tracker)
     invariant every task: Text {
       every name: Text {
         if @tracker.is_inside(task, name) { (old @tracker).is_inside(task, name) }
@@ -314,6 +329,8 @@ fn Auditor.end(edit self, at: Place) {
   claim @event_count == old @event_count
   claim every history: History {
     if (old self).has_reached(history, :end, at) { @follows(history, at.number) }
+  } by {
+    tracking.follows_reset(old @tracker, @tracker, history, at.number, at.task)
   }
 
   @report_open_entries(at.task)

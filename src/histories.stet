@@ -14,6 +14,10 @@ pub spec fn History.event(self, number: Int) -> Event? {
   if 1 <= number <= @events.size { @events[number - 1] } else { none }
 }
 
+pub spec fn History.has_place(self, at: Place) -> Bool {
+  @event(at.number) is some(event) and event.task == at.task and event.site == at.site
+}
+
 pub spec fn History.has_event(self, action: Action, at: Place) -> Bool {
   @event(at.number) == Event { task: at.task, action, site: at.site }
 }
@@ -82,12 +86,48 @@ pub spec fn History.moves_no_task(self, now: Int) -> Bool {
   }
 }
 
+pub spec fn History.enters(self, entry: Int, scope: Str) -> Bool {
+  @event(entry) is some(event) and event.action is :enter(entered, _) and entered == scope
+}
+
+// Whether the task made the entry, or descends from the task that had made it by spawns that each
+// pass the context.
+pub spec fn History.reaches(self, task: Str, context: Str, entry: Int, now: Int) -> Bool {
+  decreases now
+
+  event = @event(now) else return false
+  if now <= entry { return now == entry and event.task == task }
+  if not @ends(now, task) { return @reaches(task, context, entry, now - 1) }
+
+  event.action is :spawn(_, inheritance)
+    and @policy.passes(inheritance, context)
+    and @reaches(event.task, context, entry, now - 1)
+}
+
+// Whether the entry is an open one into the context, which the task made or inherited.
+pub spec fn History.shares(self, task: Str, context: Str, entry: Int, now: Int) -> Bool {
+  @enters(entry, context) and @is_open(entry, now) and @reaches(task, context, entry, now)
+}
+
+// Whether the task has inherited the entry for life.
+pub spec fn History.keeps(self, task: Str, context: Str, entry: Int, now: Int) -> Bool {
+  decreases now
+
+  event = @event(now) else return false
+  if not @ends(now, task) { return @keeps(task, context, entry, now - 1) }
+
+  :spawn(_, inheritance) = event.action else return false
+  (@policy.passes(inheritance, context) and @keeps(event.task, context, entry, now - 1))
+    or (@policy.passes_for_life(inheritance, context)
+      and @shares(event.task, context, entry, now - 1))
+}
+
 // Whether the event `now` is the one that shows the fault.
 pub spec fn History.reveals(self, now: Int, fault: Fault) -> Bool {
   at = fault.at
   event = @event(at.number) else return false
   action = event.action
-  if not @has_event(action, at) { return false }
+  if not @has_place(at) { return false }
 
   match fault.problem {
     :open_at_task_end(scope, key) =>

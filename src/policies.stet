@@ -127,12 +127,16 @@ pub fn Policy.context(self, name: Str) -> read Context? {
 }
 
 pub fn Policy.inheritance(self, name: Str) -> read Inheritance? {
+  claim if result is some(found) and @is_valid() { found.name == name and @defines(found) }
+
   @inheritances.first_where(each => each.name == name)
 }
 
 // The claims above are written in these terms.
 
 pub spec fn Policy.is_valid(self) -> Bool {
+  opaque
+
   contexts = @contexts.map(each => each.name)
   are_distinct(@effects)
     and are_distinct(@inheritances.map(each => each.name))
@@ -156,6 +160,22 @@ pub spec fn Policy.declares_scope(self, name: Str) -> Bool {
 
 pub spec fn Policy.declares_inheritance(self, name: Str) -> Bool {
   any each in @inheritances { each.name == name }
+}
+
+pub spec fn Policy.passes(self, inheritance: Str, context: Str) -> Bool {
+  any each in @inheritances { each.name == inheritance and each.passes(context) }
+}
+
+pub spec fn Policy.passes_for_life(self, inheritance: Str, context: Str) -> Bool {
+  any each in @inheritances { each.name == inheritance and each.for_life.has(context) }
+}
+
+// Whether this is all that the policy says of the inheritance with its name.
+pub spec fn Policy.defines(self, inheritance: Inheritance) -> Bool {
+  every context: Text {
+    @passes(inheritance.name, context) == inheritance.passes(context)
+      and @passes_for_life(inheritance.name, context) == inheritance.for_life.has(context)
+  }
 }
 
 spec fn are_distinct(names: [Text]) -> Bool {

@@ -1,6 +1,6 @@
 // Reconstructs which tasks are running, and which scopes each of them is in.
 
-part proofs/tracking
+part proofs/tracking_terms, proofs/tracking
 
 import ./entries { Entries, Entry }
 import ./events { Place }
@@ -22,6 +22,10 @@ type Heritage {
   for_life: Origin?,  // If there is one, it's older than any entry that's open for this task.
   loans: List<Loan>,  // Oldest first.
 }
+  claim every loan in @loans { loan.spawn.at.number <= @lineage.spawn.at.number }
+  claim every j in 0..@loans.size {
+    every i in 0..j { @loans[i].spawn.at.number < @loans[j].spawn.at.number }
+  }
 
 // A loan is an ancestor's spawn, and stands for the entries that the ancestor had open at the time.
 // It's in force while one of those is still open.
@@ -53,7 +57,8 @@ pub type Tracker { running: Map<Text, Task> = Map() }
   }
 
   claim every pub method except [start, spawn, end] {
-    every task: Text { @is_running(task) == (old self).is_running(task) }
+    @has_same_heritages(old self)
+      and every task: Text { @is_running(task) == (old self).is_running(task) }
   }
 
 pub data OpenScope { scope: Text, entry: Entry }
@@ -73,31 +78,15 @@ pub fn Tracker.start(edit self, task: Str) {
     @is_running(other) == (other == task or (old self).is_running(other))
   }
 
-  claim @has_closed_all(old self, task)
+  claim @has_reset(old self, task)
   claim every context: Text { not @is_inside(task, context) }
-
-  claim every history: History {
-    every now: Int {
-      if (old self).follows(history, now - 1) and history.ends(now, task) { @follows(history, now) }
-    }
-  } by {
-    entries_after_end(old self, self, history, now, task)
-  }
-
-  claim every history: History {
-    every now: Int {
-      if (old self).follows(history, now) and not (old self).is_running(task) {
-        @follows(history, now)
-      }
-    }
-  }
 
   @running[task] = Task {}
 }
 
 // Begins the child of a running task, in place of any task that had the child's name.
 pub fn Tracker.spawn(edit self, spawn: Spawn, inheritance: Inheritance) {
-  proved require @is_running(spawn.at.task)
+  proved require @is_running(spawn.at.task), @is_before(spawn.at.number)
 
   claim every context: Text {
     if @is_inside(spawn.child, context) {
@@ -124,18 +113,9 @@ pub fn Tracker.spawn(edit self, spawn: Spawn, inheritance: Inheritance) {
 
   claim if (old self).is_before(spawn.at.number) { @is_before(spawn.at.number + 1) }
 
-  claim @has_closed_all(old self, spawn.child)
+  claim @has_spawned(old self, spawn, inheritance)
   claim every task: Text {
     @is_running(task) == (task == spawn.child or (old self).is_running(task))
-  }
-
-  claim every history: History {
-    if (old self).follows(history, spawn.at.number - 1)
-        and history.has_event(:spawn(spawn.child, spawn.inheritance), spawn.at) {
-      @follows(history, spawn.at.number)
-    }
-  } by {
-    entries_after_end(old self, self, history, spawn.at.number, spawn.child)
   }
 
   var inherited = Map<Text, Heritage>()
@@ -145,6 +125,10 @@ pub fn Tracker.spawn(edit self, spawn: Spawn, inheritance: Inheritance) {
       inheritance.passes(name)
         and @is_inside(spawn.at.task, name)
         and @is_sound(heritage, name, spawn)
+    }
+
+    invariant every name, heritage in inherited {
+      @is_bequest(heritage, spawn, name, inheritance.for_life.has(name))
     }
 
     invariant every name in passed[..index] {
@@ -160,10 +144,11 @@ pub fn Tracker.spawn(edit self, spawn: Spawn, inheritance: Inheritance) {
 
 // Returns what the parent hands down of a context, or none if it isn't in it.
 fn Tracker.bequest(self, spawn: Spawn, context: Str, is_for_life: Bool) -> Heritage? {
-  proved require @is_running(spawn.at.task)
+  proved require @is_running(spawn.at.task), @is_before(spawn.at.number)
 
   claim (result is not none) == @is_inside(spawn.at.task, context)
   claim if result is some(heritage) { @is_sound(heritage, context, spawn) }
+  claim if result is some(heritage) { @is_bequest(heritage, spawn, context, is_for_life) }
 
   parent = spawn.at.task
   origin = try @origin(parent, context)
@@ -177,6 +162,12 @@ fn Tracker.bequest(self, spawn: Spawn, context: Str, is_for_life: Bool) -> Herit
 
   if @oldest_entry(parent, context) is not none { loans.push(lineage) }
 
+  prove every number: Int {
+    (any loan in loans { @lends(loan, context, number) }) == @shares(parent, context, number)
+  }
+
+  proof if @is_ordered() { loans_stay_in_turn(self, loans, spawn, context) }
+
   // What the parent has for life, its child has for life too, since the child does part of its
   // work.
   lasts = is_for_life or (received is some(heritage) and heritage.for_life is not none)
@@ -188,15 +179,7 @@ pub fn Tracker.end(edit self, task: Str) {
     @is_running(other) == (other != task and (old self).is_running(other))
   }
 
-  claim @has_closed_all(old self, task)
-
-  claim every history: History {
-    every now: Int {
-      if (old self).follows(history, now - 1) and history.ends(now, task) { @follows(history, now) }
-    }
-  } by {
-    entries_after_end(old self, self, history, now, task)
-  }
+  claim @has_reset(old self, task)
 
   @running.swap_remove(task)
 }
@@ -219,16 +202,6 @@ pub fn Tracker.enter(edit self, scope: Str, take entry: Entry) {
   }
 
   claim if (old self).is_before(at.number) { @is_before(at.number + 1) }
-
-  claim every history: History {
-    if (old self).follows(history, at.number - 1)
-        and history.has_event(:enter(scope, (old entry).key), at)
-        and history.policy.declares_scope(scope) {
-      @follows(history, at.number)
-    }
-  } by {
-    entries_after_enter(old self, self, history, scope, old entry)
-  }
 
   @running[entry.at.task].scopes.get_or_insert_by(scope, () => Entries.new()).enter(entry)
 }
@@ -290,10 +263,13 @@ pub fn Tracker.origin(self, task: Str, context: Str) -> Origin? {
   proved require @is_running(task)
 
   claim (result is not none) == @is_inside(task, context)
+  claim if result is some(origin) and @is_ordered() { @is_oldest(origin.entered, task, context) }
 
   if @running[task].inherited.get(context) is some(heritage) {
     if heritage.for_life is some(origin) { return origin }
-    for loan in heritage.loans {
+    for index, loan in heritage.loans {
+      invariant every i in 0..index { @lent(heritage.loans[i], context) is none }
+
       entry = @lent(loan, context) else continue
       return Origin.own(entry.at).passed_down(loan).passed_down(heritage.lineage)
     }
@@ -305,11 +281,27 @@ pub fn Tracker.origin(self, task: Str, context: Str) -> Origin? {
 // Returns the oldest of a loan's entries that's still open. If the lender has ended and another
 // task has its name, that task's entries are all too late to count.
 fn Tracker.lent(self, loan: Loan, context: Str) -> read Entry? {
+  claim if result is some(oldest) {
+    @lends(loan, context, oldest.at.number)
+      and @open(loan.spawn.at.task, context, oldest.at.number) == oldest
+  }
+
+  claim every number: Int {
+    if @lends(loan, context, number) { result is some(oldest) and oldest.at.number <= number }
+  }
+
   entry = try @oldest_entry(loan.spawn.at.task, context)
   if entry.at.number < loan.spawn.at.number { entry } else { none }
 }
 
 fn Tracker.oldest_entry(self, task: Str, scope: Str) -> read Entry? {
+  claim if result is some(oldest) { @open(task, scope, oldest.at.number) == oldest }
+  claim every number: Int {
+    if @open(task, scope, number) is not none {
+      result is some(oldest) and oldest.at.number <= number
+    }
+  }
+
   (try (try @running.get(task)).scopes.get(scope)).oldest()
 }
 
@@ -343,137 +335,4 @@ pub fn Tracker.open_scopes(self, task: Str) -> List<OpenScope> {
   }
 
   open
-}
-
-// The claims above are written in these terms.
-
-pub spec fn Tracker.is_inside(self, task: Str, context: Str) -> Bool {
-  state = @running.get(task) else return false
-  if @has_entered(task, context) { return true }
-  state.inherited.get(context) is some(heritage) and @keeps_inside(heritage, context)
-}
-
-spec fn Tracker.keeps_inside(self, heritage: Heritage, context: Str) -> Bool {
-  heritage.for_life is not none or any loan in heritage.loans { @lent(loan, context) is not none }
-}
-
-// What a spawn hands down is in force from the start, and comes from no later event.
-spec fn Tracker.is_sound(self, heritage: Heritage, context: Str, spawn: Spawn) -> Bool {
-  if not @is_before(spawn.at.number) { return true }
-  @keeps_inside(heritage, context)
-    and every loan in heritage.loans { loan.spawn.at.number <= spawn.at.number }
-}
-
-// The entry that the task made at the event with this number, if it's still open.
-pub spec fn Tracker.open(self, task: Str, scope: Str, number: Int) -> Entry? {
-  opaque
-
-  claim if result is some(entry) {
-    entry.at.task == task and entry.at.number == number and @is_running(task)
-  }
-
-  (try (try @running.get(task)).scopes.get(scope)).open(number)
-}
-
-// Every open entry and every loan comes from an event before the one with this number.
-pub spec fn Tracker.is_before(self, number: Int) -> Bool {
-  every _, state in @running {
-    (every _, entries in state.scopes {
-      every later: Int {
-        if later >= number { entries.open(later) is none }
-      }
-    })
-      and every _, heritage in state.inherited {
-        every loan in heritage.loans { loan.spawn.at.number < number }
-      }
-  }
-}
-
-pub spec fn Tracker.has_same_entries(self, before: Tracker) -> Bool {
-  every task: Text {
-    every scope: Text {
-      every number: Int {
-        @open(task, scope, number) == before.open(task, scope, number)
-      }
-    }
-  }
-}
-
-spec fn Tracker.has_closed_all(self, before: Tracker, ended: Str) -> Bool {
-  every task: Text {
-    every scope: Text {
-      every number: Int {
-        @open(task, scope, number)
-          == if task == ended { none } else { before.open(task, scope, number) }
-      }
-    }
-  }
-}
-
-spec fn Tracker.has_changed_one(
-  self,
-  before: Tracker,
-  changed: Str,
-  at: Place,
-  entry: Entry?,
-) -> Bool {
-  every task: Text {
-    every scope: Text {
-      every number: Int {
-        is_changed = task == at.task and scope == changed and number == at.number
-        @open(task, scope, number)
-          == if is_changed { entry } else { before.open(task, scope, number) }
-      }
-    }
-  }
-}
-
-pub spec fn Tracker.has_tasks_of(self, history: History, now: Int) -> Bool {
-  every task: Text { @is_running(task) == history.is_running(task, now) }
-}
-
-pub spec fn Tracker.has_entries_of(self, history: History, now: Int) -> Bool {
-  (every task: Text {
-    every scope: Text {
-      every number: Int {
-        if @open(task, scope, number) is some(entry) {
-          history.is_open(number, now) and history.has_event(:enter(scope, entry.key), entry.at)
-        }
-      }
-    }
-  })
-    and every number: Int {
-      if history.is_open(number, now) {
-        history.event(number) is some(event)
-          and event.action is :enter(scope, _)
-          and @open(event.task, scope, number) is not none
-      }
-    }
-}
-
-// `left` was the task's latest open entry with this scope and key, and only it has been closed.
-pub spec fn Tracker.has_left(
-  self,
-  before: Tracker,
-  task: Str,
-  scope: Str,
-  key: Str,
-  left: Entry?,
-) -> Bool {
-  (every number: Int {
-    if before.open(task, scope, number) is some(entry) and entry.key == key {
-      left is some(latest) and number <= latest.at.number
-    }
-  })
-    and if left is some(entry) {
-      entry.key == key
-        and before.open(task, scope, entry.at.number) == entry
-        and @has_changed_one(before, scope, entry.at, none)
-    } else {
-      @has_same_entries(before)
-    }
-}
-
-pub spec fn Tracker.follows(self, history: History, now: Int) -> Bool {
-  @has_entries_of(history, now)
 }

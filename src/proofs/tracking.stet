@@ -63,6 +63,7 @@ pub proof fn still_follows(tracker: Tracker, history: History, now: Int) {
   claim tracker.follows(history, now)
 
   entries_after_nothing(tracker, tracker, history, now)
+  heritages_stay(tracker, tracker, history, now)
 }
 
 pub proof fn follows_exit(
@@ -75,7 +76,7 @@ pub proof fn follows_exit(
   left: Entry?,
 ) {
   require before.follows(history, at.number - 1), history.has_event(:exit(scope, key), at)
-  require after.has_left(before, at.task, scope, key, left)
+  require after.has_left(before, at.task, scope, key, left), after.has_same_heritages(before)
   claim after.follows(history, at.number)
   claim if left is some(entry) {
     history.leaves(at.number, entry.at.number) and history.has_event(:enter(scope, key), entry.at)
@@ -89,4 +90,166 @@ pub proof fn follows_exit(
   } else {
     entries_after_nothing(before, after, history, at.number)
   }
+
+  heritages_stay(before, after, history, at.number)
+}
+
+// Once an event has opened no entry, the same loans lend whichever entries are still open.
+proof fn only_closes(before: Tracker, after: Tracker, history: History, now: Int) {
+  require before.has_entries_of(history, now - 1), after.has_entries_of(history, now)
+  require not history.is_open(now, now)
+  claim every task: Text {
+    every context: Text {
+      every number: Int {
+        (after.open(task, context, number) is not none)
+          == (before.open(task, context, number) is not none and history.is_open(number, now))
+      }
+    }
+  }
+
+  claim every heritage: Heritage {
+    every context: Text {
+      every number: Int {
+        after.borrows(heritage, context, number)
+          == (before.borrows(heritage, context, number) and history.is_open(number, now))
+      }
+    }
+  }
+
+  claim every heritage: Heritage {
+    every context: Text {
+      if before.is_in_order(heritage, context) { after.is_in_order(heritage, context) }
+    }
+  }
+}
+
+proof fn heritages_stay(before: Tracker, after: Tracker, history: History, now: Int) {
+  require before.follows(history, now - 1), after.has_entries_of(history, now)
+  require after.has_same_heritages(before), history.event(now) is not none
+  require not history.is_open(now, now), every task: Text { not history.ends(now, task) }
+  claim after.follows(history, now)
+
+  only_closes(before, after, history, now)
+}
+
+pub proof fn follows_enter(
+  before: Tracker,
+  after: Tracker,
+  history: History,
+  scope: Str,
+  entry: Entry,
+) {
+  require before.follows(history, entry.at.number - 1), before.is_before(entry.at.number)
+  require after.has_changed_one(before, scope, entry.at, entry), after.has_same_heritages(before)
+  require history.has_event(:enter(scope, entry.key), entry.at),
+    history.policy.declares_scope(scope)
+  claim after.follows(history, entry.at.number)
+
+  entries_after_enter(before, after, history, scope, entry)
+  prove every task: Text {
+    every context: Text {
+      if before.heritage(task, context) is some(heritage) {
+        heritage.lineage.spawn.at.number < entry.at.number
+      }
+    }
+  }
+
+  prove every task: Text {
+    every context: Text {
+      every number: Int {
+        if before.heritage(task, context) is some(heritage) {
+          after.borrows(heritage, context, number) == before.borrows(heritage, context, number)
+        }
+      }
+    }
+  }
+}
+
+pub proof fn follows_reset(before: Tracker, after: Tracker, history: History, now: Int, task: Str) {
+  require before.follows(history, now - 1), after.has_reset(before, task), history.ends(now, task)
+  require not (history.event(now)?.action is some(:spawn(_, name))
+    and history.policy.declares_inheritance(name))
+  claim after.follows(history, now)
+
+  entries_after_end(before, after, history, now, task)
+  only_closes(before, after, history, now)
+}
+
+pub proof fn follows_late_start(
+  before: Tracker,
+  after: Tracker,
+  history: History,
+  now: Int,
+  task: Str,
+) {
+  require before.follows(history, now), after.has_reset(before, task), not before.is_running(task)
+  claim after.follows(history, now)
+
+  follows_alike(before, after, history, now)
+}
+
+pub proof fn follows_alike(before: Tracker, after: Tracker, history: History, now: Int) {
+  require before.follows(history, now),
+    after.has_same_entries(before),
+    after.has_same_heritages(before)
+  claim after.follows(history, now)
+
+  prove every task: Text {
+    every context: Text {
+      every number: Int {
+        after.shares(task, context, number) == before.shares(task, context, number)
+      }
+    }
+  }
+}
+
+proof fn outside_has_nothing(tracker: Tracker, task: Str) {
+  claim every context: Text {
+    if not tracker.is_inside(task, context) {
+      tracker.kept(task, context) is none
+        and every number: Int { not tracker.shares(task, context, number) }
+    }
+  }
+}
+
+pub proof fn follows_spawn(
+  before: Tracker,
+  after: Tracker,
+  history: History,
+  spawn: Spawn,
+  inheritance: Inheritance,
+) {
+  require before.follows(history, spawn.at.number - 1),
+    after.has_spawned(before, spawn, inheritance)
+  require history.has_event(:spawn(spawn.child, spawn.inheritance), spawn.at)
+  require inheritance.name == spawn.inheritance, history.policy.defines(inheritance)
+  claim after.follows(history, spawn.at.number)
+
+  now = spawn.at.number
+  entries_after_end(before, after, history, now, spawn.child)
+  only_closes(before, after, history, now)
+  outside_has_nothing(before, spawn.at.task)
+  prove every context: Text {
+    every number: Int {
+      after.shares(spawn.child, context, number)
+        == (inheritance.passes(context)
+          and before.shares(spawn.at.task, context, number)
+          and history.is_open(number, now))
+    }
+  }
+
+  prove every context: Text {
+    is_oldest_kept(after.kept(spawn.child, context), history, spawn.child, context, now)
+  }
+}
+
+proof fn loans_stay_in_turn(tracker: Tracker, loans: [Loan], spawn: Spawn, context: Str) {
+  require tracker.is_ordered(), tracker.is_before(spawn.at.number)
+  require every loan in loans {
+    loan.spawn == spawn
+      or (tracker.heritage(spawn.at.task, context) is some(heritage)
+        and any each in heritage.loans { each.spawn == loan.spawn })
+  }
+
+  claim tracker.lend_in_turn(loans, context)
 }

@@ -1,0 +1,303 @@
+// The terms in which the tracker's claims are written.
+
+part of tracking
+
+pub spec fn Tracker.is_inside(self, task: Str, context: Str) -> Bool {
+  state = @running.get(task) else return false
+  if @has_entered(task, context) { return true }
+  state.inherited.get(context) is some(heritage) and @keeps_inside(heritage, context)
+}
+
+spec fn Tracker.keeps_inside(self, heritage: Heritage, context: Str) -> Bool {
+  heritage.for_life is not none or any loan in heritage.loans { @lent(loan, context) is not none }
+}
+
+// What a spawn hands down is in force from the start, and comes from no later event.
+spec fn Tracker.is_sound(self, heritage: Heritage, context: Str, spawn: Spawn) -> Bool {
+  if not @is_before(spawn.at.number) { return true }
+  @keeps_inside(heritage, context)
+    and every loan in heritage.loans { loan.spawn.at.number <= spawn.at.number }
+}
+
+// The entry that the task made at the event with this number, if it's still open.
+pub spec fn Tracker.open(self, task: Str, scope: Str, number: Int) -> Entry? {
+  opaque
+
+  claim if result is some(entry) {
+    entry.at.task == task and entry.at.number == number and @is_running(task)
+  }
+
+  (try (try @running.get(task)).scopes.get(scope)).open(number)
+}
+
+// Every open entry and every loan comes from an event before the one with this number.
+pub spec fn Tracker.is_before(self, number: Int) -> Bool {
+  every _, state in @running {
+    (every _, entries in state.scopes {
+      every later: Int {
+        if later >= number { entries.open(later) is none }
+      }
+    }) and every _, heritage in state.inherited { heritage.lineage.spawn.at.number < number }
+  }
+}
+
+pub spec fn Tracker.has_same_entries(self, before: Tracker) -> Bool {
+  every task: Text {
+    every scope: Text {
+      every number: Int {
+        @open(task, scope, number) == before.open(task, scope, number)
+      }
+    }
+  }
+}
+
+spec fn Tracker.has_closed_all(self, before: Tracker, ended: Str) -> Bool {
+  every task: Text {
+    every scope: Text {
+      every number: Int {
+        @open(task, scope, number)
+          == if task == ended { none } else { before.open(task, scope, number) }
+      }
+    }
+  }
+}
+
+spec fn Tracker.has_changed_one(
+  self,
+  before: Tracker,
+  changed: Str,
+  at: Place,
+  entry: Entry?,
+) -> Bool {
+  every task: Text {
+    every scope: Text {
+      every number: Int {
+        is_changed = task == at.task and scope == changed and number == at.number
+        @open(task, scope, number)
+          == if is_changed { entry } else { before.open(task, scope, number) }
+      }
+    }
+  }
+}
+
+pub spec fn Tracker.has_tasks_of(self, history: History, now: Int) -> Bool {
+  every task: Text { @is_running(task) == history.is_running(task, now) }
+}
+
+pub spec fn Tracker.has_entries_of(self, history: History, now: Int) -> Bool {
+  (every task: Text {
+    every scope: Text {
+      every number: Int {
+        if @open(task, scope, number) is some(entry) {
+          history.is_open(number, now) and history.has_event(:enter(scope, entry.key), entry.at)
+        }
+      }
+    }
+  })
+    and every number: Int {
+      if history.is_open(number, now) {
+        history.event(number) is some(event)
+          and event.action is :enter(scope, _)
+          and @open(event.task, scope, number) is not none
+      }
+    }
+}
+
+// `left` was the task's latest open entry with this scope and key, and only it has been closed.
+pub spec fn Tracker.has_left(
+  self,
+  before: Tracker,
+  task: Str,
+  scope: Str,
+  key: Str,
+  left: Entry?,
+) -> Bool {
+  (every number: Int {
+    if before.open(task, scope, number) is some(entry) and entry.key == key {
+      left is some(latest) and number <= latest.at.number
+    }
+  })
+    and if left is some(entry) {
+      entry.key == key
+        and before.open(task, scope, entry.at.number) == entry
+        and @has_changed_one(before, scope, entry.at, none)
+    } else {
+      @has_same_entries(before)
+    }
+}
+
+spec fn Tracker.heritage(self, task: Str, context: Str) -> Heritage? {
+  opaque
+
+  claim if result is not none { @is_running(task) }
+
+  (try @running.get(task)).inherited.get(context)
+}
+
+spec fn Tracker.lends(self, loan: Loan, context: Str, number: Int) -> Bool {
+  @open(loan.spawn.at.task, context, number) is not none and number < loan.spawn.at.number
+}
+
+spec fn Tracker.borrows(self, heritage: Heritage, context: Str, number: Int) -> Bool {
+  any loan in heritage.loans { @lends(loan, context, number) }
+}
+
+// Whether the entry is an open one into the context, which the task made or inherited.
+spec fn Tracker.shares(self, task: Str, context: Str, number: Int) -> Bool {
+  @open(task, context, number) is not none
+    or (@heritage(task, context) is some(heritage) and @borrows(heritage, context, number))
+}
+
+// The oldest entry into the context that the task has for life.
+spec fn Tracker.kept(self, task: Str, context: Str) -> Place? {
+  (try (try @heritage(task, context)).for_life).entered
+}
+
+// Whether this is the oldest of the entries that keep the task in the context.
+spec fn Tracker.is_oldest(self, entered: Place, task: Str, context: Str) -> Bool {
+  (every number: Int {
+    if @shares(task, context, number) { entered.number <= number }
+  })
+    and if @kept(task, context) is some(kept) {
+      entered == kept
+    } else {
+      @shares(task, context, entered.number)
+        and @open(entered.task, context, entered.number)?.at == entered
+    }
+}
+
+// What a task has for life is oldest, then come each loan's entries in turn, and then its own.
+pub spec fn Tracker.is_ordered(self) -> Bool {
+  every task: Text {
+    every context: Text {
+      if @heritage(task, context) is some(heritage) {
+        @is_in_order(heritage, context) and every number: Int {
+          if @open(task, context, number) is not none { heritage.lineage.spawn.at.number < number }
+        }
+      }
+    }
+  }
+}
+
+spec fn Tracker.is_in_order(self, heritage: Heritage, context: Str) -> Bool {
+  @lend_in_turn(heritage.loans, context)
+    and if heritage.for_life is some(origin) {
+      origin.entered.number < heritage.lineage.spawn.at.number and every number: Int {
+        if @borrows(heritage, context, number) { origin.entered.number <= number }
+      }
+    } else {
+      true
+    }
+}
+
+spec fn Tracker.lend_in_turn(self, loans: [Loan], context: Str) -> Bool {
+  every earlier in loans {
+    every later in loans {
+      every number: Int {
+        if earlier.spawn.at.number < later.spawn.at.number and @lends(later, context, number) {
+          earlier.spawn.at.number < number
+        }
+      }
+    }
+  }
+}
+
+// A child borrows every entry that its parent shares, and may keep the oldest for life.
+spec fn Tracker.is_bequest(
+  self,
+  heritage: Heritage,
+  spawn: Spawn,
+  context: Str,
+  is_for_life: Bool,
+) -> Bool {
+  parent = spawn.at.task
+  if not @is_ordered() { return true }
+
+  heritage.lineage.spawn == spawn
+    and @is_in_order(heritage, context)
+    and (every number: Int {
+      @borrows(heritage, context, number) == @shares(parent, context, number)
+    })
+    and (heritage.for_life is not none) == (is_for_life or @kept(parent, context) is not none)
+    and if heritage.for_life is some(origin) {
+      @is_oldest(origin.entered, parent, context)
+    } else {
+      true
+    }
+}
+
+pub spec fn Tracker.has_same_heritages(self, before: Tracker) -> Bool {
+  every task: Text {
+    every context: Text {
+      identical(@heritage(task, context), before.heritage(task, context))
+    }
+  }
+}
+
+// The task has no open entries, and nothing about any other task has changed.
+spec fn Tracker.has_replaced(self, before: Tracker, replaced: Str) -> Bool {
+  @has_closed_all(before, replaced) and every task: Text {
+    every context: Text {
+      task == replaced or identical(@heritage(task, context), before.heritage(task, context))
+    }
+  }
+}
+
+pub spec fn Tracker.has_reset(self, before: Tracker, task: Str) -> Bool {
+  @has_replaced(before, task) and every context: Text { @heritage(task, context) is none }
+}
+
+pub spec fn Tracker.has_spawned(
+  self,
+  before: Tracker,
+  spawn: Spawn,
+  inheritance: Inheritance,
+) -> Bool {
+  @has_replaced(before, spawn.child) and every context: Text {
+    if @heritage(spawn.child, context) is some(heritage) {
+      inheritance.passes(context)
+        and before.is_bequest(heritage, spawn, context, inheritance.for_life.has(context))
+    } else {
+      not (inheritance.passes(context) and before.is_inside(spawn.at.task, context))
+    }
+  }
+}
+
+spec fn Tracker.has_shares_of(self, history: History, now: Int) -> Bool {
+  every task: Text {
+    every context: Text {
+      every number: Int {
+        @shares(task, context, number) == history.shares(task, context, number, now)
+      }
+    }
+  }
+}
+
+spec fn Tracker.has_kept_of(self, history: History, now: Int) -> Bool {
+  every task: Text {
+    every context: Text {
+      is_oldest_kept(@kept(task, context), history, task, context, now)
+    }
+  }
+}
+
+spec fn is_oldest_kept(kept: Place?, history: History, task: Str, context: Str, now: Int) -> Bool {
+  (every number: Int {
+    if history.keeps(task, context, number, now) {
+      kept is some(oldest) and oldest.number <= number
+    }
+  })
+    and if kept is some(at) {
+      history.has_place(at) and history.keeps(task, context, at.number, now)
+    } else {
+      true
+    }
+}
+
+// Whether the tracker has each task in just the scopes that the history does.
+pub spec fn Tracker.follows(self, history: History, now: Int) -> Bool {
+  @has_entries_of(history, now)
+    and @is_ordered()
+    and @has_shares_of(history, now)
+    and @has_kept_of(history, now)
+}
