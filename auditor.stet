@@ -305,21 +305,18 @@ fn Auditor.perform(edit self, effect: Str, at: Place) {
     if (old self).has_reached(history, :effect(effect), at) { @follows(history, at.number) }
   } by {
     tracking.still_follows(old @tracker, history, at.number)
+    if @policy.effects.has(effect) {
+      tracking.credits_after_effect(old @tracker, @tracker, history, effect, at)
+    }
+
     tracking.follows_alike(old @tracker, @tracker, history, at.number)
   }
 
   if not @policy.effects.has(effect) { return @add_fault(:unknown_effect(effect), at) }
 
   @groups.add_all(judging.judge_effect(@policy, @tracker, effect, at))
-  for context in @policy.contexts {
-    invariant @tracker.has_same_entries(old @tracker), @tracker.has_same_heritages(old @tracker)
-    invariant every task: Text {
-      every name: Text {
-        if @tracker.is_inside(task, name) { (old @tracker).is_inside(task, name) }
-      }
-    }
-
-    invariant every task: Text { @tracker.is_running(task) == (old @tracker).is_running(task) }
+  for index, context in @policy.contexts {
+    invariant @tracker.has_credited(old @tracker, @policy.contexts[..index], effect, at)
 
     if context.requires.has(effect) { @tracker.fulfill(context.name, effect, at) }
   }
@@ -385,6 +382,7 @@ spec fn Auditor.follows(self, history: History, now: Int) -> Bool {
   @policy == history.policy
     and @tracker.has_tasks_of(history, now)
     and @tracker.follows(history, now)
+    and @tracker.has_credits_of(history, now)
     and every fault: Fault { @faults.has(fault) == history.has_revealed(fault, now) }
 }
 
@@ -394,6 +392,7 @@ spec fn Auditor.has_reached(self, history: History, action: Action, at: Place) -
   @policy == history.policy
     and history.has_event(action, at)
     and @tracker.follows(history, before)
+    and @tracker.has_credits_of(history, before)
     and (every task: Text {
       @tracker.is_running(task)
         == (history.is_running(task, before) or (task == at.task and action is not :start))

@@ -122,6 +122,18 @@ pub spec fn History.keeps(self, task: Str, context: Str, entry: Int, now: Int) -
       and @shares(event.task, context, entry, now - 1))
 }
 
+// Whether a task has performed the effect while it shared the entry.
+pub spec fn History.has_had(self, context: Str, entry: Int, effect: Str, now: Int) -> Bool {
+  decreases now
+  claim if result { entry < now }
+
+  event = @event(now) else return false
+  (event.action is :effect(name)
+      and name == effect
+      and @shares(event.task, context, entry, now - 1))
+    or @has_had(context, entry, effect, now - 1)
+}
+
 // Whether the event `now` is the one that shows the fault.
 pub spec fn History.reveals(self, now: Int, fault: Fault) -> Bool {
   at = fault.at

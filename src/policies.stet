@@ -137,6 +137,10 @@ pub fn Policy.inheritance(self, name: Str) -> read Inheritance? {
 pub spec fn Policy.is_valid(self) -> Bool {
   opaque
 
+  claim if result {
+    every context in @contexts { are_among(context.requires, @effects) }
+  }
+
   contexts = @contexts.map(each => each.name)
   are_distinct(@effects)
     and are_distinct(@inheritances.map(each => each.name))
@@ -176,6 +180,10 @@ pub spec fn Policy.defines(self, inheritance: Inheritance) -> Bool {
     @passes(inheritance.name, context) == inheritance.passes(context)
       and @passes_for_life(inheritance.name, context) == inheritance.for_life.has(context)
   }
+}
+
+pub spec fn is_required(contexts: [Context], context: Str, effect: Str) -> Bool {
+  any each in contexts { each.name == context and each.requires.has(effect) }
 }
 
 spec fn are_distinct(names: [Text]) -> Bool {

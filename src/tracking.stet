@@ -6,7 +6,7 @@ import ./entries { Entries, Entry }
 import ./events { Place }
 import ./histories { History }
 import ./origins { Lineage, Origin, Spawn }
-import ./policies { Inheritance }
+import ./policies { Context, Inheritance, is_required }
 
 type Task {
   scopes: Map<Text, Entries> = Map(),      // Its own entries.
@@ -60,6 +60,8 @@ pub type Tracker { running: Map<Text, Task> = Map() }
     @has_same_heritages(old self)
       and every task: Text { @is_running(task) == (old self).is_running(task) }
   }
+
+  claim every pub method except [start, spawn, end, fulfill] { @has_same_credits(old self) }
 
 pub data OpenScope { scope: Text, entry: Entry }
 
@@ -139,7 +141,14 @@ pub fn Tracker.spawn(edit self, spawn: Spawn, inheritance: Inheritance) {
     if @bequest(spawn, context, is_for_life) is some(heritage) { inherited[context] = heritage }
   }
 
+  spec given = inherited
   @running[spawn.child] = Task { inherited }
+  prove every context: Text {
+    identical(@heritage(spawn.child, context), given.get(context))
+  }
+
+  prove @has_replaced(old self, spawn.child)
+  proof shares_after_replacing(old self, self, spawn.child)
 }
 
 // Returns what the parent hands down of a context, or none if it isn't in it.
@@ -228,24 +237,50 @@ pub fn Tracker.fulfill(edit self, context: Str, effect: Str, at: Place) {
   proved require @is_running(at.task)
 
   claim @has_same_entries(old self)
+  claim every credit: Credit {
+    @is_credited(credit)
+      == ((old self).is_credited(credit)
+        or (credit.context == context and credit.effect == effect and (old self).earns(at, credit)))
+  }
 
-  @running[at.task].fulfill_before(at.number, context, effect)
+  @fulfill_before(at, context, effect)
 
   heritage = @running[at.task].inherited.get(context) else return
-  for loan in copy heritage.loans {
-    edit lender = @running.get(loan.spawn.at.task) else continue
-    lender.fulfill_before(loan.spawn.at.number, context, effect)
+  loans = copy heritage.loans
+  for index, loan in loans {
+    invariant @has_same_scopes(old self)
+    invariant every credit: Credit {
+      is_earned = (credit.task == at.task and credit.number < at.number)
+        or (@is_running(credit.task) and any i in 0..index { stands_for(loans[i], credit) })
+      @is_credited(credit)
+        == ((old self).is_credited(credit)
+          or (credit.context == context and credit.effect == effect and is_earned))
+    }
+
+    @fulfill_before(loan.spawn.at, context, effect)
   }
 }
 
-fn Task.fulfill_before(edit self, number: Int, context: Str, effect: Str) {
-  edit limit = @fulfilled_before.get_or_insert((context, effect), number)
-  limit = max(limit, number)
+// Credits an effect to the entries that a task had made by this place, if it's still running.
+fn Tracker.fulfill_before(edit self, at: Place, context: Str, effect: Str) {
+  claim @has_same_scopes(old self)
+  claim every credit: Credit {
+    is_earned = credit.task == at.task and credit.number < at.number and @is_running(at.task)
+    @is_credited(credit)
+      == ((old self).is_credited(credit)
+        or (credit.context == context and credit.effect == effect and is_earned))
+  }
+
+  edit state = @running.get(at.task) else return
+  edit limit = state.fulfilled_before.get_or_insert((context, effect), at.number)
+  limit = max(limit, at.number)
 }
 
 // Whether an entry that's open, or was left just now, has been credited with the effect.
 pub fn Tracker.is_fulfilled(self, entered: Place, context: Str, effect: Str) -> Bool {
   proved require @is_running(entered.task)
+  claim result
+    == @is_credited(Credit { task: entered.task, context, number: entered.number, effect })
 
   limit = @running[entered.task].fulfilled_before.get((context, effect)) else return false
   entered.number < limit

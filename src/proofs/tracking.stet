@@ -253,3 +253,50 @@ proof fn loans_stay_in_turn(tracker: Tracker, loans: [Loan], spawn: Spawn, conte
 
   claim tracker.lend_in_turn(loans, context)
 }
+
+pub proof fn credits_after_effect(
+  before: Tracker,
+  after: Tracker,
+  history: History,
+  effect: Str,
+  at: Place,
+) {
+  require before.follows(history, at.number - 1), before.has_credits_of(history, at.number - 1)
+  require after.has_credited(before, history.policy.contexts, effect, at),
+    history.has_event(:effect(effect), at)
+  require before.is_before(at.number)
+  claim after.has_credits_of(history, at.number)
+
+  prove every credit: Credit {
+    if before.open(credit.task, credit.context, credit.number) is not none {
+      before.earns(at, credit) == before.shares(at.task, credit.context, credit.number)
+    }
+  }
+}
+
+proof fn shares_after_replacing(before: Tracker, after: Tracker, replaced: Str) {
+  require after.has_replaced(before, replaced)
+  claim every task: Text {
+    every context: Text {
+      if task != replaced and after.is_inside(task, context) { before.is_inside(task, context) }
+    }
+  }
+
+  claim every context: Text {
+    if not before.is_running(replaced)
+        and after.heritage(replaced, context) is some(heritage)
+        and before.keeps_inside(heritage, context) {
+      after.is_inside(replaced, context)
+    }
+  }
+
+  prove every context: Text {
+    every number: Int {
+      if not before.is_running(replaced)
+          and after.heritage(replaced, context) is some(heritage)
+          and before.borrows(heritage, context, number) {
+        after.shares(replaced, context, number)
+      }
+    }
+  }
+}

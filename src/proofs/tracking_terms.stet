@@ -3,20 +3,16 @@
 part of tracking
 
 pub spec fn Tracker.is_inside(self, task: Str, context: Str) -> Bool {
-  state = @running.get(task) else return false
-  if @has_entered(task, context) { return true }
-  state.inherited.get(context) is some(heritage) and @keeps_inside(heritage, context)
+  @kept(task, context) is not none or any number: Int { @shares(task, context, number) }
 }
 
 spec fn Tracker.keeps_inside(self, heritage: Heritage, context: Str) -> Bool {
-  heritage.for_life is not none or any loan in heritage.loans { @lent(loan, context) is not none }
+  heritage.for_life is not none or any number: Int { @borrows(heritage, context, number) }
 }
 
 // What a spawn hands down is in force from the start, and comes from no later event.
 spec fn Tracker.is_sound(self, heritage: Heritage, context: Str, spawn: Spawn) -> Bool {
-  if not @is_before(spawn.at.number) { return true }
-  @keeps_inside(heritage, context)
-    and every loan in heritage.loans { loan.spawn.at.number <= spawn.at.number }
+  @keeps_inside(heritage, context) and heritage.lineage.spawn == spawn
 }
 
 // The entry that the task made at the event with this number, if it's still open.
@@ -30,14 +26,19 @@ pub spec fn Tracker.open(self, task: Str, scope: Str, number: Int) -> Entry? {
   (try (try @running.get(task)).scopes.get(scope)).open(number)
 }
 
-// Every open entry and every loan comes from an event before the one with this number.
+// Every open entry and every heritage comes from an event before the one with this number.
 pub spec fn Tracker.is_before(self, number: Int) -> Bool {
-  every _, state in @running {
-    (every _, entries in state.scopes {
-      every later: Int {
-        if later >= number { entries.open(later) is none }
-      }
-    }) and every _, heritage in state.inherited { heritage.lineage.spawn.at.number < number }
+  every task: Text {
+    every scope: Text {
+      (every entry: Int {
+        if @open(task, scope, entry) is not none { entry < number }
+      })
+        and if @heritage(task, scope) is some(heritage) {
+          heritage.lineage.spawn.at.number < number
+        } else {
+          true
+        }
+    }
   }
 }
 
@@ -236,11 +237,13 @@ pub spec fn Tracker.has_same_heritages(self, before: Tracker) -> Bool {
 
 // The task has no open entries, and nothing about any other task has changed.
 spec fn Tracker.has_replaced(self, before: Tracker, replaced: Str) -> Bool {
-  @has_closed_all(before, replaced) and every task: Text {
-    every context: Text {
-      task == replaced or identical(@heritage(task, context), before.heritage(task, context))
+  @has_closed_all(before, replaced)
+    and @has_dropped_credits(before, replaced)
+    and every task: Text {
+      every context: Text {
+        task == replaced or identical(@heritage(task, context), before.heritage(task, context))
+      }
     }
-  }
 }
 
 pub spec fn Tracker.has_reset(self, before: Tracker, task: Str) -> Bool {
@@ -296,8 +299,83 @@ spec fn is_oldest_kept(kept: Place?, history: History, task: Str, context: Str, 
 
 // Whether the tracker has each task in just the scopes that the history does.
 pub spec fn Tracker.follows(self, history: History, now: Int) -> Bool {
+  opaque
+
+  claim if result { @has_entries_of(history, now) }
+
   @has_entries_of(history, now)
     and @is_ordered()
     and @has_shares_of(history, now)
     and @has_kept_of(history, now)
+}
+
+// That a task's entry with this number, if it has one, has had an effect.
+pub data Credit { task: Text, context: Text, number: Int, effect: Text }
+
+pub spec fn Tracker.is_credited(self, credit: Credit) -> Bool {
+  opaque
+
+  claim if result { @is_running(credit.task) }
+
+  @running.get(credit.task) is some(state)
+    and state.fulfilled_before.get((credit.context, credit.effect)) is some(limit)
+    and credit.number < limit
+}
+
+pub spec fn Tracker.has_same_credits(self, before: Tracker) -> Bool {
+  every credit: Credit { @is_credited(credit) == before.is_credited(credit) }
+}
+
+spec fn Tracker.has_dropped_credits(self, before: Tracker, task: Str) -> Bool {
+  every credit: Credit {
+    @is_credited(credit) == (credit.task != task and before.is_credited(credit))
+  }
+}
+
+// Whether an effect at this place counts for the credit's entry.
+pub spec fn Tracker.earns(self, at: Place, credit: Credit) -> Bool {
+  (credit.task == at.task and credit.number < at.number)
+    or (@is_running(credit.task)
+      and @heritage(at.task, credit.context) is some(heritage)
+      and any loan in heritage.loans { stands_for(loan, credit) })
+}
+
+spec fn stands_for(loan: Loan, credit: Credit) -> Bool {
+  credit.task == loan.spawn.at.task and credit.number < loan.spawn.at.number
+}
+
+pub spec fn Tracker.has_same_scopes(self, before: Tracker) -> Bool {
+  @has_same_entries(before)
+    and @has_same_heritages(before)
+    and every task: Text { @is_running(task) == before.is_running(task) }
+}
+
+// It has credited an effect in those of the contexts that require it, and changed nothing else.
+pub spec fn Tracker.has_credited(
+  self,
+  before: Tracker,
+  contexts: [Context],
+  effect: Str,
+  at: Place,
+) -> Bool {
+  @has_same_scopes(before) and every credit: Credit {
+    @is_credited(credit)
+      == (before.is_credited(credit)
+        or (credit.effect == effect
+          and is_required(contexts, credit.context, effect)
+          and before.earns(at, credit)))
+  }
+}
+
+pub spec fn Tracker.has_credits_of(self, history: History, now: Int) -> Bool {
+  every credit: Credit {
+    (if @is_credited(credit) { credit.number < now } else { true })
+      and if @open(credit.task, credit.context, credit.number) is not none
+          and is_required(history.policy.contexts, credit.context, credit.effect) {
+            @is_credited(credit)
+              == history.has_had(credit.context, credit.number, credit.effect, now)
+          } else {
+            true
+          }
+  }
 }
