@@ -5,6 +5,8 @@ pub module
 
 must only panic explicitly
 
+part src/proofs/auditor
+
 import json
 import ./src/entries { Entry }
 import ./src/events
@@ -15,7 +17,7 @@ import ./src/policies
 import ./src/reading
 import ./src/reports
 import ./src/tracking { OpenScope, Tracker }
-import ./src/violations { Groups }
+import ./src/violations { Groups, breach_of, times_in }
 
 pub type Policy = policies.Policy
 pub type Context = policies.Context
@@ -69,9 +71,7 @@ pub fn audit(policy: Policy, trace: [Event]) -> Report fails PolicyError {
   claim succeeds == policy.is_valid()
 
   spec history = History { policy, events: trace }
-  claim if succeeds {
-    every fault: Fault { result.faults.has(fault) == history.has_fault(fault) }
-  }
+  claim if succeeds { history.is_report(result) }
 
   var auditor = Auditor.new(policy)
   for index, event in trace {
@@ -145,9 +145,7 @@ pub fn Auditor.finish(take self) -> Report {
   claim never panics
 
   claim every history: History {
-    if (old self).follows(history, history.events.size) {
-      every fault: Fault { result.faults.has(fault) == history.has_fault(fault) }
-    }
+    if (old self).follows(history, history.events.size) { history.is_report(result) }
   }
 
   tasks = @tracker.task_names()
@@ -206,6 +204,7 @@ fn Auditor.start(edit self, at: Place) {
   claim every history: History {
     if (old self).has_reached(history, :start, at) { @follows(history, at.number) }
   } by {
+    breaks_nothing(@groups, history, :start, at)
     tracking.follows_reset(old @tracker, @tracker, history, at.number, at.task)
   }
 
@@ -222,6 +221,7 @@ fn Auditor.spawn(edit self, spawn: Spawn) {
       @follows(history, spawn.at.number)
     }
   } by {
+    breaks_nothing(@groups, history, :spawn(spawn.child, spawn.inheritance), spawn.at)
     if @policy.inheritance(spawn.inheritance) is some(inheritance) {
       tracking.follows_spawn(old @tracker, @tracker, history, spawn, inheritance)
     } else {
@@ -254,6 +254,7 @@ fn Auditor.enter(edit self, scope: Str, key: Str, take at: Place) {
       @follows(history, (old at).number)
     }
   } by {
+    breaks_nothing(@groups, history, :enter(scope, key), old at)
     if @policy.declares_scope(scope) {
       tracking.follows_enter(old @tracker, @tracker, history, scope, Entry { key, at: old at })
     } else {
@@ -274,22 +275,61 @@ fn Auditor.exit(edit self, scope: Str, key: Str, at: Place) {
     if not @policy.declares_scope(scope) {
       tracking.still_follows(old @tracker, history, at.number)
     }
+
+    if history.moves_no_task(at.number) {
+      breaks_nothing(old @groups, history, :exit(scope, key), at)
+    }
   }
 
   if not @policy.has_scope(scope) { return @add_fault(:unknown_scope(scope), at) }
   left = @tracker.leave(at.task, scope, key)
   prove every history: History {
     if (old self).has_reached(history, :exit(scope, key), at) {
-      @tracker.follows(history, at.number) and (left is none) == history.moves_no_task(at.number)
+      @tracker.follows(history, at.number)
+        and if left is some(entry) {
+          history.leaves(at.number, entry.at.number)
+            and history.has_event(:enter(scope, key), entry.at)
+        } else {
+          history.moves_no_task(at.number)
+        }
     }
   } by {
     tracking.follows_exit(old @tracker, @tracker, history, scope, key, at, left)
   }
 
   entry = left else return @add_fault(:unmatched_exit(scope, key), at)
-  if @policy.context(scope) is some(context) {
-    @groups.add_all(judging.judge_exit(context, @tracker, entry.at, at))
+  @report_omissions(scope, entry, at)
+}
+
+fn Auditor.report_omissions(edit self, scope: Str, left: Entry, at: Place) {
+  proved require @tracker.is_running(left.at.task)
+
+  claim identical(self, Auditor { ..old self, groups: @groups })
+  claim every history: History {
+    if (old self).has_left(history, scope, left, at) {
+      has_violations_of(@groups, history, at.number)
+    }
+  } by {
+    if @policy.context(scope) is none {
+      breaks_nothing(@groups, history, :exit(scope, left.key), at)
+    }
   }
+
+  context = @policy.context(scope) else return
+  found = judging.judge_exit(context, @tracker, left.at, at)
+  prove every effect: Text {
+    policies.is_required(@policy.contexts, scope, effect) == context.requires.has(effect)
+  }
+
+  prove every history: History {
+    if @has_left(history, scope, left, at) { judging.is_verdict(found, history, at.number) }
+  } by {
+    prove every entry: Int {
+      history.leaves(at.number, entry) == (entry == left.at.number)
+    }
+  }
+
+  @add_violations(found)
 }
 
 fn Auditor.perform(edit self, effect: Str, at: Place) {
@@ -307,6 +347,8 @@ fn Auditor.perform(edit self, effect: Str, at: Place) {
     tracking.still_follows(old @tracker, history, at.number)
     if @policy.effects.has(effect) {
       tracking.credits_after_effect(old @tracker, @tracker, history, effect, at)
+    } else {
+      breaks_nothing(@groups, history, :effect(effect), at)
     }
 
     tracking.follows_alike(old @tracker, @tracker, history, at.number)
@@ -314,7 +356,7 @@ fn Auditor.perform(edit self, effect: Str, at: Place) {
 
   if not @policy.effects.has(effect) { return @add_fault(:unknown_effect(effect), at) }
 
-  @groups.add_all(judging.judge_effect(@policy, @tracker, effect, at))
+  @add_violations(judging.judge_effect(@policy, @tracker, effect, at))
   for index, context in @policy.contexts {
     invariant @tracker.has_credited(old @tracker, @policy.contexts[..index], effect, at)
 
@@ -327,6 +369,7 @@ fn Auditor.end(edit self, at: Place) {
   claim every history: History {
     if (old self).has_reached(history, :end, at) { @follows(history, at.number) }
   } by {
+    breaks_nothing(@groups, history, :end, at)
     tracking.follows_reset(old @tracker, @tracker, history, at.number, at.task)
   }
 
@@ -357,50 +400,22 @@ fn Auditor.report_open_entries(edit self, task: Str) {
   }
 }
 
+fn Auditor.add_violations(edit self, take found: List<Violation>) {
+  claim identical(self, Auditor { ..old self, groups: @groups })
+  claim every history: History {
+    every now: Int {
+      if has_violations_of(old @groups, history, now - 1)
+          and judging.is_verdict(old found, history, now) {
+        has_violations_of(@groups, history, now)
+      }
+    }
+  } by {
+    adds_verdict(old @groups, @groups, old found, history, now)
+  }
+
+  @groups.add_all(found)
+}
+
 fn Auditor.add_fault(edit self, take problem: Problem, take at: Place) {
   @faults.push(Fault { problem, at })
-}
-
-// The claims above are written in these terms.
-
-// The event at this place has been counted and its task is running, but it has done nothing yet.
-spec fn Auditor.is_current(self, at: Place) -> Bool {
-  at.number == @event_count and @tracker.is_before(at.number) and @tracker.is_running(at.task)
-}
-
-spec fn Auditor.admits(self, event: Event, task: Str, context: Str) -> Bool {
-  match event.action {
-    :enter(scope, _) => task == event.task and scope == context
-    :spawn(child, name) => task == child
-      and @tracker.is_inside(event.task, context)
-      and any each in @policy.inheritances { each.name == name and each.passes(context) }
-    else => false
-  }
-}
-
-spec fn Auditor.follows(self, history: History, now: Int) -> Bool {
-  @policy == history.policy
-    and @tracker.has_tasks_of(history, now)
-    and @tracker.follows(history, now)
-    and @tracker.has_credits_of(history, now)
-    and every fault: Fault { @faults.has(fault) == history.has_revealed(fault, now) }
-}
-
-// It has followed the history up to this event, and begun the event's task if that was missing.
-spec fn Auditor.has_reached(self, history: History, action: Action, at: Place) -> Bool {
-  before = at.number - 1
-  @policy == history.policy
-    and history.has_event(action, at)
-    and @tracker.follows(history, before)
-    and @tracker.has_credits_of(history, before)
-    and (every task: Text {
-      @tracker.is_running(task)
-        == (history.is_running(task, before) or (task == at.task and action is not :start))
-    })
-    and every fault: Fault {
-      @faults.has(fault) == history.has_revealed(
-        fault,
-        if fault.problem is :not_running { at.number } else { before },
-      )
-    }
 }

@@ -5,10 +5,33 @@
 // the moment just after the event with that number.
 
 import ./events { Action, Event, Place }
-import ./policies { Policy }
-import ./reports { Fault }
+import ./origins { Origin }
+import ./policies { Policy, is_required }
+import ./reports { Fault, Report }
+import ./violations { Breach, Violation, times_in }
 
 pub data History { policy: Policy, events: List<Event> }
+
+pub spec fn History.is_report(self, report: Report) -> Bool {
+  groups = report.groups
+
+  // It has every fault of the trace, and no other.
+  (every fault: Fault { report.faults.has(fault) == @has_fault(fault) })
+    // It has one violation for each rule that an event broke, and no other.
+    and (every breach: Breach {
+      groups.sum(group => times_in(group.violations, breach))
+        == if @has_breach(breach) { 1 } else { 0 }
+    })
+    // Each violation tells the truth, and is in the only group that has its cause.
+    and (every group in groups {
+      every violation in group.violations {
+        @explains(violation) and violation.cause() == group.cause
+      }
+    })
+    and every j in 0..groups.size {
+      every i in 0..j { groups[i].cause != groups[j].cause }
+    }
+}
 
 pub spec fn History.event(self, number: Int) -> Event? {
   if 1 <= number <= @events.size { @events[number - 1] } else { none }
@@ -122,6 +145,29 @@ pub spec fn History.keeps(self, task: Str, context: Str, entry: Int, now: Int) -
       and @shares(event.task, context, entry, now - 1))
 }
 
+pub spec fn History.is_in_force(self, task: Str, context: Str, entry: Int, now: Int) -> Bool {
+  @shares(task, context, entry, now) or @keeps(task, context, entry, now)
+}
+
+pub spec fn History.is_inside(self, task: Str, context: Str, now: Int) -> Bool {
+  any entry: Int { @is_in_force(task, context, entry, now) }
+}
+
+// Whether the task has an open entry of its own into the scope.
+pub spec fn History.has_entered(self, task: Str, scope: Str, now: Int) -> Bool {
+  any entry: Int {
+    @is_open(entry, now) and @enters(entry, scope) and @event(entry)?.task == task
+  }
+}
+
+pub spec fn History.is_exempt(self, task: Str, effect: Str, context: Str, now: Int) -> Bool {
+  any exemption in @policy.exemptions {
+    exemption.allows.has(effect)
+      and (if exemption.only_for is some(contexts) { contexts.has(context) } else { true })
+      and @has_entered(task, exemption.name, now)
+  }
+}
+
 // Whether a task has performed the effect while it shared the entry.
 pub spec fn History.has_had(self, context: Str, entry: Int, effect: Str, now: Int) -> Bool {
   decreases now
@@ -132,6 +178,48 @@ pub spec fn History.has_had(self, context: Str, entry: Int, effect: Str, now: In
       and name == effect
       and @shares(event.task, context, entry, now - 1))
     or @has_had(context, entry, effect, now - 1)
+}
+
+pub spec fn History.has_breach(self, breach: Breach) -> Bool {
+  Breach { number, rule, effect, context } = breach
+  event = @event(number) else return false
+  before = number - 1
+  is_judged =
+    event.action == :effect(effect) and not @is_exempt(event.task, effect, context, before)
+
+  match rule {
+    :forbidden =>
+      is_judged and @policy.forbids(context, effect) and @is_inside(event.task, context, before)
+    :outside => is_judged
+      and @policy.confines(context, effect)
+      and not @is_inside(event.task, context, before)
+    :omitted => is_required(@policy.contexts, context, effect) and any entry: Int {
+      @leaves(number, entry)
+        and @enters(entry, context)
+        and not @has_had(context, entry, effect, before)
+    }
+  }
+}
+
+// Whether this is the oldest of the entries that keep the task in the context.
+pub spec fn History.is_origin(self, origin: Origin, task: Str, context: Str, now: Int) -> Bool {
+  entered = origin.entered
+  @has_place(entered) and @is_in_force(task, context, entered.number, now) and every entry: Int {
+    if @is_in_force(task, context, entry, now) { entered.number <= entry }
+  }
+}
+
+// Whether the violation shows where it really happened, and where its context really came from.
+pub spec fn History.explains(self, violation: Violation) -> Bool {
+  at = violation.at
+  @has_place(at) and match violation.rule {
+    :forbidden => violation.origin is some(origin)
+      and @is_origin(origin, at.task, violation.context, at.number - 1)
+    :outside => violation.origin is none
+    :omitted => violation.origin is some(origin)
+      and @has_place(origin.entered)
+      and @leaves(at.number, origin.entered.number)
+  }
 }
 
 // Whether the event `now` is the one that shows the fault.

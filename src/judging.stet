@@ -1,14 +1,15 @@
 // Decides which of a policy's rules an event breaks, from what's in force when it happens.
 
 import ./events { Place }
+import ./histories { History }
 import ./origins { Origin }
-import ./policies { Context, Policy }
-import ./tracking { Tracker }
-import ./violations { Rule, Violation }
+import ./policies { Context, Policy, is_required }
+import ./tracking { Credit, Tracker }
+import ./violations { Breach, Rule, Violation, breach_of }
 
 // Returns what a running task violates by performing an effect, in the order of the contexts.
 pub fn judge_effect(policy: Policy, tracker: Tracker, effect: Str, at: Place) -> List<Violation> {
-  proved require tracker.is_running(at.task)
+  proved require policy.is_valid(), tracker.is_running(at.task)
 
   // Nothing is reported falsely.
   claim every violation in result {
@@ -31,13 +32,35 @@ pub fn judge_effect(policy: Policy, tracker: Tracker, effect: Str, at: Place) ->
     }
   }
 
+  claim are_distinct(result)
+  claim every violation in result {
+    violation.origin == tracker.origin(at.task, violation.context)
+  }
+
+  claim every history: History {
+    if history.policy == policy
+        and history.has_event(:effect(effect), at)
+        and tracker.follows(history, at.number - 1) {
+      is_verdict(result, history, at.number)
+    }
+  } by {
+    tracking.answers_as_history(tracker, history, at.task, at.number - 1)
+    prove every context: Text {
+      is_covered(policy, tracker, at.task, effect, context)
+        == history.is_exempt(at.task, effect, context, at.number - 1)
+    }
+
+    prove every violation in result { history.has_breach(breach_of(violation)) }
+    prove every violation in result { history.explains(violation) }
+  }
+
   policy.contexts.filter_map(context => {
-    violation = try breach(context, tracker, effect, at)
+    violation = try violation_of(context, tracker, effect, at)
     if is_exempt(policy, tracker, at.task, effect, context.name) { none } else { violation }
   })
 }
 
-fn breach(context: Context, tracker: Tracker, effect: Str, at: Place) -> Violation? {
+fn violation_of(context: Context, tracker: Tracker, effect: Str, at: Place) -> Violation? {
   proved require tracker.is_running(at.task)
 
   is_forbidden = context.forbids.has(effect)
@@ -69,10 +92,49 @@ pub fn judge_exit(
 ) -> List<Violation> {
   proved require tracker.is_running(entered.task)
 
-  Set.of(context.requires).filter_map(effect => {
-    if tracker.is_fulfilled(entered, context.name, effect) { return none }
-    Violation { rule: :omitted, effect, context: context.name, at, origin: Origin.own(entered) }
-  })
+  claim are_distinct(result)
+  claim every violation in result {
+    violation.rule is :omitted
+      and violation.context == context.name
+      and violation.at == at
+      and violation.origin == Origin.own(entered)
+  }
+
+  claim every effect: Text {
+    credit = Credit { task: entered.task, context: context.name, number: entered.number, effect }
+    (any violation in result { violation.effect == effect })
+      == (context.requires.has(effect) and not tracker.is_credited(credit))
+  }
+
+  required = Set.of(context.requires).into_list()
+  var found = List<Violation>()
+  for index, effect in required {
+    invariant are_distinct(found)
+    invariant every violation in found {
+      violation.rule is :omitted
+        and violation.context == context.name
+        and violation.at == at
+        and violation.origin == Origin.own(entered)
+    }
+
+    invariant every name: Text {
+      credit = Credit {
+        task: entered.task,
+        context: context.name,
+        number: entered.number,
+        effect: name,
+      }
+
+      (any violation in found { violation.effect == name })
+        == (required[..index].has(name) and not tracker.is_credited(credit))
+    }
+
+    if tracker.is_fulfilled(entered, context.name, effect) { continue }
+    origin = Origin.own(entered)
+    found.push(Violation { rule: :omitted, effect, context: context.name, at, origin })
+  }
+
+  found
 }
 
 // The claims above are written in these terms.
@@ -92,4 +154,25 @@ spec fn is_covered(policy: Policy, tracker: Tracker, task: Str, effect: Str, con
       and (if exemption.only_for is some(contexts) { contexts.has(context) } else { true })
       and any number: Int { tracker.open(task, exemption.name, number) is not none }
   }
+}
+
+pub spec fn are_distinct(violations: [Violation]) -> Bool {
+  every j in 0..violations.size {
+    every i in 0..j { breach_of(violations[i]) != breach_of(violations[j]) }
+  }
+}
+
+// Whether these are just the violations of the event `now`.
+pub spec fn is_verdict(violations: [Violation], history: History, now: Int) -> Bool {
+  are_distinct(violations)
+    and (every violation in violations {
+      violation.at.number == now
+        and history.has_breach(breach_of(violation))
+        and history.explains(violation)
+    })
+    and every breach: Breach {
+      if breach.number == now and history.has_breach(breach) {
+        any violation in violations { breach_of(violation) == breach }
+      }
+    }
 }

@@ -138,7 +138,17 @@ pub spec fn Policy.is_valid(self) -> Bool {
   opaque
 
   claim if result {
-    every context in @contexts { are_among(context.requires, @effects) }
+    every context in @contexts {
+      are_among(context.requires, @effects)
+        and are_among(context.forbids, @effects)
+        and are_among(context.required_for, @effects)
+    }
+  }
+
+  claim if result {
+    every j in 0..@contexts.size {
+      every i in 0..j { @contexts[i].name != @contexts[j].name }
+    }
   }
 
   contexts = @contexts.map(each => each.name)
@@ -180,6 +190,14 @@ pub spec fn Policy.defines(self, inheritance: Inheritance) -> Bool {
     @passes(inheritance.name, context) == inheritance.passes(context)
       and @passes_for_life(inheritance.name, context) == inheritance.for_life.has(context)
   }
+}
+
+pub spec fn Policy.forbids(self, context: Str, effect: Str) -> Bool {
+  any each in @contexts { each.name == context and each.forbids.has(effect) }
+}
+
+pub spec fn Policy.confines(self, context: Str, effect: Str) -> Bool {
+  any each in @contexts { each.name == context and each.required_for.has(effect) }
 }
 
 pub spec fn is_required(contexts: [Context], context: Str, effect: Str) -> Bool {

@@ -300,6 +300,14 @@ pub fn Tracker.origin(self, task: Str, context: Str) -> Origin? {
   claim (result is not none) == @is_inside(task, context)
   claim if result is some(origin) and @is_ordered() { @is_oldest(origin.entered, task, context) }
 
+  claim every history: History {
+    every now: Int {
+      if result is some(origin) and @follows(history, now) {
+        history.is_origin(origin, task, context, now)
+      }
+    }
+  }
+
   if @running[task].inherited.get(context) is some(heritage) {
     if heritage.for_life is some(origin) { return origin }
     for index, loan in heritage.loans {

@@ -37,6 +37,18 @@ pub fn Violation.cause(self) -> Cause {
   Cause { rule: @rule, effect: @effect, context: @context, site, passed_by }
 }
 
+// The rule that an event broke, which is what tells a violation from the others.
+pub data Breach { number: Int, rule: Rule, effect: Text, context: Text }
+
+pub spec fn breach_of(violation: Violation) -> Breach {
+  Violation { rule, effect, context, at, .. } = violation
+  Breach { number: at.number, rule, effect, context }
+}
+
+pub spec fn times_in(violations: [Violation], breach: Breach) -> Int {
+  violations.count(violation => breach_of(violation) == breach)
+}
+
 // The violations are in the order of the trace.
 pub data Group { cause: Cause, violations: List<Violation> } where not violations.is_empty()
 
@@ -49,7 +61,12 @@ pub type Groups { by_cause: Map<Cause, List<Violation>> = Map() }
     not violations.is_empty() and every violation in violations { violation.cause() == cause }
   }
 
-pub fn Groups.new() -> Groups { Groups {} }
+pub fn Groups.new() -> Groups {
+  claim every breach: Breach { result.times(breach) == 0 }
+  claim every violation: Violation { not result.has(violation) }
+
+  Groups {}
+}
 
 pub fn Groups.add(edit self, take violation: Violation) {
   claim every cause: Cause {
@@ -60,17 +77,40 @@ pub fn Groups.add(edit self, take violation: Violation) {
     )
   }
 
+  claim every other: Violation {
+    @has(other) == ((old self).has(other) or other == old violation)
+  }
+
+  claim every breach: Breach {
+    @times(breach) == (old self).times(breach) + times_in([old violation], breach)
+  }
+
   @by_cause.get_or_insert(violation.cause(), []).push(violation)
 }
 
 pub fn Groups.add_all(edit self, take violations: List<Violation>) {
-  for violation in take violations { @add(violation) }
+  claim @has_added(old self, old violations)
+
+  for index, violation in take violations {
+    invariant @has_added(old self, (old violations)[..index])
+
+    @add(violation)
+  }
 }
 
 // Returns the groups in the order of their first violations.
 pub fn Groups.into_list(take self) -> List<Group> {
   claim result.map(group => group.cause) == (old @by_cause).keys()
   claim every group in result { identical(group.violations, (old self).members(group.cause)) }
+  claim every group in result {
+    every violation in group.violations {
+      (old self).has(violation) and violation.cause() == group.cause
+    }
+  }
+
+  claim every breach: Breach {
+    result.sum(group => times_in(group.violations, breach)) == (old self).times(breach)
+  }
 
   var groups = List<Group>()
   for (cause, violations) in take @by_cause.into_list() { groups.push(Group { cause, violations }) }
@@ -78,3 +118,20 @@ pub fn Groups.into_list(take self) -> List<Group> {
 }
 
 spec fn Groups.members(self, cause: Cause) -> [Violation] { @by_cause.get(cause) else [] }
+
+pub spec fn Groups.has(self, violation: Violation) -> Bool {
+  @members(violation.cause()).has(violation)
+}
+
+pub spec fn Groups.times(self, breach: Breach) -> Int {
+  @by_cause.values().sum(violations => times_in(violations, breach))
+}
+
+pub spec fn Groups.has_added(self, before: Groups, added: [Violation]) -> Bool {
+  (every violation: Violation {
+    @has(violation) == (before.has(violation) or added.has(violation))
+  })
+    and every breach: Breach {
+      @times(breach) == before.times(breach) + times_in(added, breach)
+    }
+}

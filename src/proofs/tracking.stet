@@ -300,3 +300,15 @@ proof fn shares_after_replacing(before: Tracker, after: Tracker, replaced: Str) 
     }
   }
 }
+
+pub proof fn answers_as_history(tracker: Tracker, history: History, task: Str, now: Int) {
+  require tracker.follows(history, now)
+  claim every context: Text {
+    tracker.is_inside(task, context) == history.is_inside(task, context, now)
+  }
+
+  claim every scope: Text {
+    (any number: Int { tracker.open(task, scope, number) is not none })
+      == history.has_entered(task, scope, now)
+  }
+}

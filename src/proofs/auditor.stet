@@ -1,0 +1,125 @@
+// The terms in which the auditor's claims are written, and the lemmas that they need.
+
+part of auditor
+
+// The event at this place has been counted and its task is running, but it has done nothing yet.
+spec fn Auditor.is_current(self, at: Place) -> Bool {
+  at.number == @event_count and @tracker.is_before(at.number) and @tracker.is_running(at.task)
+}
+
+spec fn Auditor.admits(self, event: Event, task: Str, context: Str) -> Bool {
+  match event.action {
+    :enter(scope, _) => task == event.task and scope == context
+    :spawn(child, name) => task == child
+      and @tracker.is_inside(event.task, context)
+      and any each in @policy.inheritances { each.name == name and each.passes(context) }
+    else => false
+  }
+}
+
+spec fn Auditor.follows(self, history: History, now: Int) -> Bool {
+  @policy == history.policy
+    and @tracker.has_tasks_of(history, now)
+    and @tracker.follows(history, now)
+    and @tracker.has_credits_of(history, now)
+    and has_violations_of(@groups, history, now)
+    and every fault: Fault { @faults.has(fault) == history.has_revealed(fault, now) }
+}
+
+// It has followed the history up to this event, and begun the event's task if that was missing.
+spec fn Auditor.has_reached(self, history: History, action: Action, at: Place) -> Bool {
+  before = at.number - 1
+  @policy == history.policy
+    and history.has_event(action, at)
+    and @tracker.follows(history, before)
+    and @tracker.has_credits_of(history, before)
+    and has_violations_of(@groups, history, before)
+    and (every task: Text {
+      @tracker.is_running(task)
+        == (history.is_running(task, before) or (task == at.task and action is not :start))
+    })
+    and every fault: Fault {
+      @faults.has(fault) == history.has_revealed(
+        fault,
+        if fault.problem is :not_running { at.number } else { before },
+      )
+    }
+}
+
+// It has closed the entry that this exit leaves, and has yet to judge it.
+spec fn Auditor.has_left(self, history: History, scope: Str, left: Entry, at: Place) -> Bool {
+  entry = left.at.number
+  @policy == history.policy
+    and history.has_event(:enter(scope, left.key), left.at)
+    and history.has_event(:exit(scope, left.key), at)
+    and history.leaves(at.number, entry)
+    and has_violations_of(@groups, history, at.number - 1)
+    and every effect: Text {
+      if policies.is_required(@policy.contexts, scope, effect) {
+        @tracker.is_credited(tracking.Credit {
+          task: left.at.task,
+          context: scope,
+          number: entry,
+          effect,
+        }) == history.has_had(scope, entry, effect, at.number - 1)
+      }
+    }
+}
+
+spec fn has_violations_of(groups: Groups, history: History, now: Int) -> Bool {
+  opaque
+
+  (every violation: Violation {
+    if groups.has(violation) { history.explains(violation) }
+  })
+    and every breach: violations.Breach {
+      groups.times(breach)
+        == if breach.number <= now and history.has_breach(breach) { 1 } else { 0 }
+    }
+}
+
+proof fn distinct_count_once(found: [Violation], breach: violations.Breach) {
+  require judging.are_distinct(found)
+  claim times_in(found, breach)
+    == if any violation in found { breach_of(violation) == breach } { 1 } else { 0 }
+
+  if found.size > 0 { distinct_count_once(found[..found.size - 1], breach) }
+}
+
+proof fn adds_verdict(
+  before: Groups,
+  after: Groups,
+  found: [Violation],
+  history: History,
+  now: Int,
+) {
+  require has_violations_of(before, history, now - 1),
+    after.has_added(before, found),
+    judging.is_verdict(found, history, now)
+  claim has_violations_of(after, history, now)
+
+  prove every breach: violations.Breach {
+    times_in(found, breach)
+      == if breach.number == now and history.has_breach(breach) { 1 } else { 0 }
+  } by {
+    distinct_count_once(found, breach)
+  }
+}
+
+// Only a declared effect, or an exit from a context's open entry, can break a rule.
+proof fn breaks_nothing(groups: Groups, history: History, action: Action, at: Place) {
+  require has_violations_of(groups, history, at.number - 1),
+    history.has_event(action, at),
+    history.policy.is_valid()
+  require match action {
+    :effect(name) => not history.policy.effects.has(name)
+    :exit(scope, _) => history.moves_no_task(at.number) or history.policy.context(scope) is none
+    else => true
+  }
+
+  claim has_violations_of(groups, history, at.number)
+
+  prove every breach: violations.Breach {
+    breach.number != at.number or not history.has_breach(breach)
+  }
+}
