@@ -5,10 +5,10 @@
 // the moment just after the event with that number.
 
 import ./events { Action, Event, Place }
-import ./origins { Origin }
+import ./origins { Origin, Spawn }
 import ./policies { Policy, is_required }
 import ./reports { Fault, Report }
-import ./violations { Breach, Violation, times_in }
+import ./violations { Breach, Cause, SpawnSite, Violation, times_in }
 
 pub data History { policy: Policy, events: List<Event> }
 
@@ -25,7 +25,7 @@ pub spec fn History.is_report(self, report: Report) -> Bool {
     // Each violation tells the truth, and is in the only group that has its cause.
     and (every group in groups {
       every violation in group.violations {
-        @explains(violation) and violation.cause() == group.cause
+        @explains(violation) and is_cause_of(group.cause, violation)
       }
     })
     and every j in 0..groups.size {
@@ -135,6 +135,7 @@ pub spec fn History.shares(self, task: Str, context: Str, entry: Int, now: Int) 
 // Whether the task has inherited the entry for life.
 pub spec fn History.keeps(self, task: Str, context: Str, entry: Int, now: Int) -> Bool {
   decreases now
+  claim if result { entry < now }
 
   event = @event(now) else return false
   if not @ends(now, task) { return @keeps(task, context, entry, now - 1) }
@@ -201,12 +202,52 @@ pub spec fn History.has_breach(self, breach: Breach) -> Bool {
   }
 }
 
-// Whether this is the oldest of the entries that keep the task in the context.
+// Whether this is the oldest of the entries that keep the task in the context, with its route.
 pub spec fn History.is_origin(self, origin: Origin, task: Str, context: Str, now: Int) -> Bool {
   entered = origin.entered
-  @has_place(entered) and @is_in_force(task, context, entered.number, now) and every entry: Int {
-    if @is_in_force(task, context, entry, now) { entered.number <= entry }
+  @has_place(entered)
+    and @is_route(origin.spawns(), task, context, entered.number, now)
+    and origin.first_spawn() == origin.spawns().first()
+    and @is_in_force(task, context, entered.number, now)
+    and every entry: Int {
+      if @is_in_force(task, context, entry, now) { entered.number <= entry }
+    }
+}
+
+// Whether these are all the spawns that led from the entry to the task, and each passes the
+// context.
+pub spec fn History.is_route(
+  self,
+  route: [Spawn],
+  task: Str,
+  context: Str,
+  entry: Int,
+  now: Int,
+) -> Bool {
+  decreases now
+
+  event = @event(now) else return false
+  if now <= entry {
+    return now == entry and event.task == task and route.is_empty()
   }
+
+  if not @ends(now, task) { return @is_route(route, task, context, entry, now - 1) }
+
+  spawn = route.last() else return false
+  spawn.at.number == now
+    and spawn.child == task
+    and @has_event(:spawn(spawn.child, spawn.inheritance), spawn.at)
+    and @policy.passes(spawn.inheritance, context)
+    and @is_route(route[..route.size - 1], event.task, context, entry, now - 1)
+}
+
+pub spec fn is_cause_of(cause: Cause, violation: Violation) -> Bool {
+  Violation { rule, effect, context, at, .. } = violation
+  origin = violation.origin else return cause == Cause { rule, effect, context, site: at.site }
+  passed_by = origin.spawns()
+    .first()
+    .map(spawn => SpawnSite { inheritance: spawn.inheritance, site: spawn.at.site })
+  cause == Cause { rule, effect, context, site: origin.entered.site, passed_by }
 }
 
 // Whether the violation shows where it really happened, and where its context really came from.
@@ -217,6 +258,7 @@ pub spec fn History.explains(self, violation: Violation) -> Bool {
       and @is_origin(origin, at.task, violation.context, at.number - 1)
     :outside => violation.origin is none
     :omitted => violation.origin is some(origin)
+      and origin.has_route([])
       and @has_place(origin.entered)
       and @leaves(at.number, origin.entered.number)
   }

@@ -28,12 +28,30 @@ pub fn Origin.first_spawn(self) -> Spawn? { @passage?.first.spawn }
 
 // Returns every spawn that the context passed through, earliest first.
 pub fn Origin.route(self) -> List<Spawn> {
+  claim result == @spawns()
+
   var route = List<Spawn>(), next = @passage?.last
   while next is some(lineage) and lineage.spawn.at.number > @entered.number {
+    invariant spawns_since(next, @entered.number) + route.reversed() == @spawns()
+
     route.push(lineage.spawn)
     next = lineage.earlier
   }
 
   route.reverse()
   route
+}
+
+// The claims about routes are written in these terms.
+
+pub spec fn Origin.spawns(self) -> [Spawn] { spawns_since(@passage?.last, @entered.number) }
+
+internal spec fn Origin.has_route(self, route: [Spawn]) -> Bool {
+  @spawns() == route and @first_spawn() == route.first()
+}
+
+pub spec fn spawns_since(lineage: Frozen<Lineage>?, number: Int) -> [Spawn] {
+  latest = lineage else return []
+  if latest.spawn.at.number <= number { return [] }
+  spawns_since(latest.earlier, number) + [latest.spawn]
 }

@@ -5,7 +5,7 @@ part proofs/tracking_terms, proofs/tracking
 import ./entries { Entries, Entry }
 import ./events { Place }
 import ./histories { History }
-import ./origins { Lineage, Origin, Spawn }
+import ./origins { Lineage, Origin, Spawn, spawns_since }
 import ./policies { Context, Inheritance, is_required }
 
 type Task {
@@ -175,7 +175,7 @@ fn Tracker.bequest(self, spawn: Spawn, context: Str, is_for_life: Bool) -> Herit
     (any loan in loans { @lends(loan, context, number) }) == @shares(parent, context, number)
   }
 
-  proof if @is_ordered() { loans_stay_in_turn(self, loans, spawn, context) }
+  proof if @is_ordered() { loans_stay_in_turn(self, loans, lineage, context) }
 
   // What the parent has for life, its child has for life too, since the child does part of its
   // work.
@@ -299,6 +299,10 @@ pub fn Tracker.origin(self, task: Str, context: Str) -> Origin? {
 
   claim (result is not none) == @is_inside(task, context)
   claim if result is some(origin) and @is_ordered() { @is_oldest(origin.entered, task, context) }
+
+  claim if result is some(origin) and @is_ordered() {
+    origin.has_route(@route(task, context, origin.entered.number))
+  }
 
   claim every history: History {
     every now: Int {

@@ -121,6 +121,12 @@ proof fn only_closes(before: Tracker, after: Tracker, history: History, now: Int
       if before.is_in_order(heritage, context) { after.is_in_order(heritage, context) }
     }
   }
+
+  claim every heritage: Heritage {
+    every context: Text {
+      if before.fits_lineage(heritage, context) { after.fits_lineage(heritage, context) }
+    }
+  }
 }
 
 proof fn heritages_stay(before: Tracker, after: Tracker, history: History, now: Int) {
@@ -130,6 +136,7 @@ proof fn heritages_stay(before: Tracker, after: Tracker, history: History, now: 
   claim after.follows(history, now)
 
   only_closes(before, after, history, now)
+  routes_after_event(before, after, history, now)
 }
 
 pub proof fn follows_enter(
@@ -163,6 +170,8 @@ pub proof fn follows_enter(
       }
     }
   }
+
+  routes_after_event(before, after, history, entry.at.number)
 }
 
 pub proof fn follows_reset(before: Tracker, after: Tracker, history: History, now: Int, task: Str) {
@@ -173,6 +182,7 @@ pub proof fn follows_reset(before: Tracker, after: Tracker, history: History, no
 
   entries_after_end(before, after, history, now, task)
   only_closes(before, after, history, now)
+  routes_after_event(before, after, history, now)
 }
 
 pub proof fn follows_late_start(
@@ -241,17 +251,54 @@ pub proof fn follows_spawn(
   prove every context: Text {
     is_oldest_kept(after.kept(spawn.child, context), history, spawn.child, context, now)
   }
+
+  prove every context: Text {
+    every number: Int {
+      if history.is_in_force(spawn.child, context, number, now) {
+        history.is_route(
+          after.route(spawn.child, context, number),
+          spawn.child,
+          context,
+          number,
+          now,
+        )
+      }
+    }
+  } by {
+    route_grows(before, history, spawn, context, number)
+    prove after.route(spawn.child, context, number)
+      == before.route(spawn.at.task, context, number) + [spawn]
+  }
+
+  routes_after_event(before, after, history, now)
 }
 
-proof fn loans_stay_in_turn(tracker: Tracker, loans: [Loan], spawn: Spawn, context: Str) {
-  require tracker.is_ordered(), tracker.is_before(spawn.at.number)
+// A child's loans are some of its parent's, and perhaps its own spawn.
+proof fn loans_stay_in_turn(
+  tracker: Tracker,
+  loans: [Loan],
+  lineage: Frozen<Lineage>,
+  context: Str,
+) {
+  spec spawn = lineage.spawn
+  spec received = tracker.heritage(spawn.at.task, context)
+
+  require tracker.is_ordered(),
+    tracker.is_before(spawn.at.number),
+    lineage.earlier == received?.lineage
   require every loan in loans {
     loan.spawn == spawn
-      or (tracker.heritage(spawn.at.task, context) is some(heritage)
-        and any each in heritage.loans { each.spawn == loan.spawn })
+      or (received is some(heritage) and any each in heritage.loans { each.spawn == loan.spawn })
   }
 
   claim tracker.lend_in_turn(loans, context)
+  claim every loan in loans {
+    every number: Int {
+      if tracker.lends(loan, context, number) {
+        spawns_since(lineage, number).first() == loan.spawn
+      }
+    }
+  }
 }
 
 pub proof fn credits_after_effect(
@@ -311,4 +358,37 @@ pub proof fn answers_as_history(tracker: Tracker, history: History, task: Str, n
     (any number: Int { tracker.open(task, scope, number) is not none })
       == history.has_entered(task, scope, now)
   }
+}
+
+proof fn routes_after_event(before: Tracker, after: Tracker, history: History, now: Int) {
+  require before.has_routes_of(history, now - 1), history.event(now) is not none
+  require after.has_entries_of(history, now), after.is_ordered()
+  require every task: Text {
+    every context: Text {
+      every number: Int {
+        route = after.route(task, context, number)
+        if not history.ends(now, task) {
+          route == before.route(task, context, number)
+        } else if history.is_in_force(task, context, number, now) {
+          history.is_route(route, task, context, number, now)
+        }
+      }
+    }
+  }
+
+  claim after.has_routes_of(history, now)
+}
+
+proof fn route_grows(before: Tracker, history: History, spawn: Spawn, context: Str, number: Int) {
+  spec now = spawn.at.number
+  spec route = before.route(spawn.at.task, context, number)
+
+  require before.has_routes_of(history, now - 1),
+    history.has_event(:spawn(spawn.child, spawn.inheritance), spawn.at)
+  require history.is_in_force(spawn.child, context, number, now)
+
+  claim number < now, history.is_route(route + [spawn], spawn.child, context, number, now)
+
+  prove history.is_in_force(spawn.at.task, context, number, now - 1)
+  prove (route + [spawn])[..route.size] == route
 }

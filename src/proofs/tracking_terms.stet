@@ -172,7 +172,7 @@ pub spec fn Tracker.is_ordered(self) -> Bool {
   every task: Text {
     every context: Text {
       if @heritage(task, context) is some(heritage) {
-        @is_in_order(heritage, context) and every number: Int {
+        @is_in_order(heritage, context) and @fits_lineage(heritage, context) and every number: Int {
           if @open(task, context, number) is not none { heritage.lineage.spawn.at.number < number }
         }
       }
@@ -215,7 +215,9 @@ spec fn Tracker.is_bequest(
   if not @is_ordered() { return true }
 
   heritage.lineage.spawn == spawn
+    and heritage.lineage.earlier == @heritage(parent, context)?.lineage
     and @is_in_order(heritage, context)
+    and @fits_lineage(heritage, context)
     and (every number: Int {
       @borrows(heritage, context, number) == @shares(parent, context, number)
     })
@@ -307,6 +309,7 @@ pub spec fn Tracker.follows(self, history: History, now: Int) -> Bool {
     and @is_ordered()
     and @has_shares_of(history, now)
     and @has_kept_of(history, now)
+    and @has_routes_of(history, now)
 }
 
 // That a task's entry with this number, if it has one, has had an effect.
@@ -377,5 +380,41 @@ pub spec fn Tracker.has_credits_of(self, history: History, now: Int) -> Bool {
           } else {
             true
           }
+  }
+}
+
+// The spawns that passed the context to the task since the entry with this number.
+spec fn Tracker.route(self, task: Str, context: Str, number: Int) -> [Spawn] {
+  spawns_since(@heritage(task, context)?.lineage, number)
+}
+
+// What's kept for life came by the heritage's lineage, and a lent entry's route begins with its
+// loan.
+spec fn Tracker.fits_lineage(self, heritage: Heritage, context: Str) -> Bool {
+  (every loan in heritage.loans {
+    every number: Int {
+      if @lends(loan, context, number) {
+        spawns_since(heritage.lineage, number).first() == loan.spawn
+      }
+    }
+  })
+    and if heritage.for_life is some(origin) {
+      origin.has_route(spawns_since(heritage.lineage, origin.entered.number))
+    } else {
+      true
+    }
+}
+
+spec fn Tracker.has_routes_of(self, history: History, now: Int) -> Bool {
+  opaque
+
+  every task: Text {
+    every context: Text {
+      every number: Int {
+        if history.is_in_force(task, context, number, now) {
+          history.is_route(@route(task, context, number), task, context, number, now)
+        }
+      }
+    }
   }
 }
