@@ -67,6 +67,7 @@ pub fn read_event(source: [u8]) -> Event fails json.Error {
 // trace's.
 pub fn audit(policy: Policy, trace: [Event]) -> Report fails PolicyError {
   claim never panics except [Auditor.count_event, entries.too_many_entries]
+  claim terminates
 
   claim succeeds == policy.is_valid()
 
@@ -110,6 +111,7 @@ pub fn Auditor.new(take policy: Policy) -> Auditor fails PolicyError {
 // Takes the trace's next event. After a fault it carries on, so that one audit finds all it can.
 pub fn Auditor.push(edit self, event: Event) {
   claim never panics except [Auditor.count_event, entries.too_many_entries]
+  claim terminates
 
   // A task gets into a context only by entering it, or by a spawn that's declared to pass it.
   claim every task: Text {
@@ -143,6 +145,7 @@ pub fn Auditor.push(edit self, event: Event) {
 // Ends the trace. Tasks may still be running, but an entry that's still open is a fault.
 pub fn Auditor.finish(take self) -> Report {
   claim never panics
+  claim terminates
 
   claim every history: History {
     if (old self).follows(history, history.events.size) { history.is_report(result) }

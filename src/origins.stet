@@ -28,6 +28,7 @@ pub fn Origin.first_spawn(self) -> Spawn? { @passage?.first.spawn }
 
 // Returns every spawn that the context passed through, earliest first.
 pub fn Origin.route(self) -> List<Spawn> {
+  claim never panics
   claim result == @spawns()
 
   var route = List<Spawn>(), next = @passage?.last

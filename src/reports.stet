@@ -10,7 +10,11 @@ pub data Report {
 }
 
 Report is Shown {
-  fn text(self) -> Text { wording.report_text(self) }
+  fn text(self) -> Text {
+    claim never panics
+
+    wording.report_text(self)
+  }
 }
 
 pub fn Report.is_clean(self) -> Bool { @groups.is_empty() and @faults.is_empty() }
