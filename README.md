@@ -91,20 +91,40 @@ takes time and memory for each ancestor that's still inside an entry that the ch
 shows only when thousands of tasks are nested in that way: 2,000 deep takes 0.1 s.
 
 ## What's proved
-- A task gets into a context only by entering it, or by being spawned from inside it through an
-  inheritance that's declared to pass it. A new child starts out in every context that's so passed.
-- An exit closes the task's latest open entry with its scope and key. Any other entry of that task
-  into the scope stays open, and keeps the task inside.
-- Given which scopes a task is in, an effect is judged a violation exactly when a context forbids it
-  inside or is required for it outside, and no exemption covers it. An exemption covers it only if
-  it names the effect, applies to that context, and is open in that very task.
-- Grouping loses no violation, and puts each in the one group that has its cause.
+These hold for the report of any policy and trace, whether it comes from `audit`, or from `push` and
+`finish`.
+- **Violations.** It has one violation for each rule that an event broke, and no other. That takes
+  in nested and overlapping entries, both kinds of inheritance and when they end, exemptions,
+  `required_for` and `requires`.
+- **Origins.** Each violation has its event's place. A forbidden effect shows the oldest entry that
+  was in force, and just the spawns that led from there, each of which is declared to pass the
+  context. An omitted effect shows the entry that was left.
+- **Groups.** Each violation is in the only group that has its cause.
+- **Faults.** It has every fault of the trace, each with its place, and no other.
+- **Policies.** An audit fails exactly when its policy has one of the mistakes listed above.
 
-These are proved of the parts that track, judge and group. That the auditor hands each event to the
-right part is only tested, apart from the first sentence, which is proved of `push` itself.
+Those proofs compare the auditor with the definitions in src/histories.stet, which say from the
+trace alone what's in force, what's a violation and what's a fault. They can't show that those
+definitions are what you meant. So proved.stet also proves three things that don't mention them. If
+a report is clean, then:
+- Every scope, effect and inheritance in the trace is declared.
+- No task has ever left a scope more often than it has entered it with that key, and the two counts
+  are equal at the task's `end` and at the end of the trace.
+- A task that performed a forbidden effect inside an entry of its own was also inside its own entry
+  into an exemption that names the effect.
+
+**Panics.** Reading JSON, auditing, `route()` and printing a report can't panic, except after 2^56
+events, or when one task has 2^48 open entries into one scope. `stet add` reports those limits as 1
+unproved guard and 2 calls of `panic`, one of which is a library's and is proved unreachable. An
+audit always ends. Running out of memory isn't covered, and the proofs assume the claims of Stet's
+own libraries.
 
 ## What's only tested
-When an inherited context ends, `requires`, what makes up a cause, the entry and the route that a
-violation shows, and the faults. Whole audits are compared with a slow model on random policies and
-traces. The check of a policy, undeclared names, JSON and the report's text have example tests, and
-test/scale.stet audits traces of up to a million events.
+- The order of a report's groups, violations and faults, and that no fault is listed twice. Whole
+  reports are compared with a slow model's, on random policies that repeat names in their lists, and
+  on random traces, both balanced ones and ones with every kind of fault.
+- What's read from JSON and what's refused. Random traces are written and read back, and each field
+  of an event is tried with values of the wrong type.
+- A report's text, which mistake a `PolicyError` names, and the functions that make an `Event`.
+- Size. test/scale.stet audits traces of up to a million events, and prints how long each took
+  without checking that.
