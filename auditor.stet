@@ -312,24 +312,13 @@ fn Auditor.report_omissions(edit self, scope: Str, left: Entry, at: Place) {
     if (old self).has_left(history, scope, left, at) {
       has_violations_of(@groups, history, at.number)
     }
-  } by {
-    if @policy.context(scope) is none {
-      breaks_nothing(@groups, history, :exit(scope, left.key), at)
-    }
   }
 
   context = @policy.context(scope) else return
   found = judging.judge_exit(context, @tracker, left.at, at)
-  prove every effect: Text {
-    policies.is_required(@policy.contexts, scope, effect) == context.requires.has(effect)
-  }
 
   prove every history: History {
     if @has_left(history, scope, left, at) { judging.is_verdict(found, history, at.number) }
-  } by {
-    prove every entry: Int {
-      history.leaves(at.number, entry) == (entry == left.at.number)
-    }
   }
 
   @add_violations(found)
@@ -391,7 +380,6 @@ fn Auditor.report_open_entries(edit self, task: Str) {
 
   scopes = @tracker.open_scopes(task)
   for index, open in scopes {
-    invariant identical(self, Auditor { ..old self, faults: @faults })
     invariant every fault: Fault {
       @faults.has(fault)
         == ((old @faults).has(fault)

@@ -30,7 +30,6 @@ pub proof fn a_clean_trace_is_balanced(
   }
 
   history = History { policy, events: trace }
-  clean_has_nothing(history)
   depth_counts_entries(history, task, scope, key, trace.size)
   prove every entry in 1..=trace.size {
     not is_open_as(history, task, scope, key, entry, trace.size)
@@ -62,7 +61,6 @@ pub proof fn a_clean_trace_has_declared_names(policy: Policy, trace: List<Event>
   claim has_declared_name(trace[index], policy)
 
   history = History { policy, events: trace }
-  clean_has_nothing(history)
   names_are_declared(history, index + 1)
 }
 
@@ -89,7 +87,6 @@ pub proof fn a_clean_trace_has_its_exemptions(
 
   history = History { policy, events: trace }
   task = trace[index].task
-  clean_has_nothing(history)
   depth_counts_entries(history, task, context, key, index)
   prove every entry: Int {
     if is_open_as(history, task, context, key, entry, index) {
@@ -100,7 +97,6 @@ pub proof fn a_clean_trace_has_its_exemptions(
   }
 
   prove not history.has_breach(Breach { number: index + 1, rule: :forbidden, effect, context })
-  prove history.is_exempt(task, effect, context, index)
   prove every entry: Int {
     if history.is_open(entry, index)
         and history.event(entry) is some(event)

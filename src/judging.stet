@@ -109,14 +109,8 @@ pub fn judge_exit(
   required = Set.of(context.requires).into_list()
   var found = List<Violation>()
   for index, effect in required {
+    // An effect that the policy lists twice is still one violation.
     invariant are_distinct(found)
-    invariant every violation in found {
-      violation.rule is :omitted
-        and violation.context == context.name
-        and violation.at == at
-        and violation.origin == Origin.own(entered)
-    }
-
     invariant every name: Text {
       credit = Credit {
         task: entered.task,

@@ -148,7 +148,6 @@ pub fn Tracker.spawn(edit self, spawn: Spawn, inheritance: Inheritance) {
   }
 
   prove @has_replaced(old self, spawn.child)
-  proof shares_after_replacing(old self, self, spawn.child)
 }
 
 // Returns what the parent hands down of a context, or none if it isn't in it.

@@ -78,14 +78,6 @@ spec fn has_violations_of(groups: Groups, history: History, now: Int) -> Bool {
     }
 }
 
-proof fn distinct_count_once(found: [Violation], breach: violations.Breach) {
-  require judging.are_distinct(found)
-  claim times_in(found, breach)
-    == if any violation in found { breach_of(violation) == breach } { 1 } else { 0 }
-
-  if found.size > 0 { distinct_count_once(found[..found.size - 1], breach) }
-}
-
 proof fn adds_verdict(
   before: Groups,
   after: Groups,
@@ -101,8 +93,6 @@ proof fn adds_verdict(
   prove every breach: violations.Breach {
     times_in(found, breach)
       == if breach.number == now and history.has_breach(breach) { 1 } else { 0 }
-  } by {
-    distinct_count_once(found, breach)
   }
 }
 
@@ -118,8 +108,4 @@ proof fn breaks_nothing(groups: Groups, history: History, action: Action, at: Pl
   }
 
   claim has_violations_of(groups, history, at.number)
-
-  prove every breach: violations.Breach {
-    breach.number != at.number or not history.has_breach(breach)
-  }
 }

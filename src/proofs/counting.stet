@@ -31,19 +31,6 @@ spec fn open_count(history: History, task: Str, scope: Str, key: Str, last: Int,
   if is_open_as(history, task, scope, key, last, now) { earlier + 1 } else { earlier }
 }
 
-proof fn clean_has_nothing(history: History) {
-  require audit(history.policy, history.events) returns report and report.is_clean()
-  claim is_faultless(history), every breach: Breach { not history.has_breach(breach) }
-}
-
-proof fn stays_revealed(history: History, fault: Fault, now: Int, later: Int) {
-  require history.reveals(now, fault), 1 <= now <= later
-  decreases later
-  claim history.has_revealed(fault, later)
-
-  if now < later { stays_revealed(history, fault, now, later - 1) }
-}
-
 spec fn fault_at(history: History, problem: Problem, number: Size) -> Fault {
   require history.event(number) is not none
 
@@ -55,10 +42,6 @@ proof fn rule_out(history: History, problem: Problem, number: Size, now: Size) {
   require is_faultless(history), 1 <= number <= now <= history.events.size
   claim not history.has_fault(fault_at(history, problem, number))
   claim not history.reveals(now, fault_at(history, problem, number))
-
-  fault = fault_at(history, problem, number)
-  prove not history.has_fault(fault)
-  if history.reveals(now, fault) { stays_revealed(history, fault, now, history.events.size) }
 }
 
 proof fn names_are_declared(history: History, now: Size) {
@@ -127,16 +110,10 @@ proof fn depth_counts_entries(history: History, task: Text, scope: Text, key: Te
   if history.ends(now, task) { ends_with_nothing_open(history, task, scope, key, now) }
 
   event = history.events[now - 1]
-  prove history.events[..now] == history.events[..now - 1] + [event]
   if event.task == task and event.action == :exit(scope, key) {
     rule_out(history, :unmatched_exit(scope, key), now, now)
     left = latest_open(history, task, scope, key, now - 1, now - 1)
-    prove every entry in 1..now {
-      is_open_as(history, task, scope, key, entry, now - 1)
-        == (history.is_open(entry, now - 1) and history.matches(entry, now))
-    }
 
-    prove history.leaves(now, left)
     closes_one(history, task, scope, key, now - 1, now, left)
   } else {
     closes_one(history, task, scope, key, now - 1, now, 0)
@@ -151,7 +128,6 @@ proof fn open_entry_has_depth(history: History, entry: Int, now: Size) {
 
   if history.event(entry) is some(event) and event.action is :enter(scope, key) {
     depth_counts_entries(history, event.task, scope, key, now)
-    prove is_open_as(history, event.task, scope, key, entry, now)
   }
 }
 

@@ -52,17 +52,12 @@ proof fn entries_after_nothing(before: Tracker, after: Tracker, history: History
   require before.has_entries_of(history, now - 1), after.has_same_entries(before)
   require history.moves_no_task(now)
   claim after.has_entries_of(history, now)
-
-  prove every number: Int {
-    history.is_open(number, now) == history.is_open(number, now - 1)
-  }
 }
 
 pub proof fn still_follows(tracker: Tracker, history: History, now: Int) {
   require tracker.follows(history, now - 1), history.moves_no_task(now)
   claim tracker.follows(history, now)
 
-  entries_after_nothing(tracker, tracker, history, now)
   heritages_stay(tracker, tracker, history, now)
 }
 
@@ -321,33 +316,6 @@ pub proof fn credits_after_effect(
   }
 }
 
-proof fn shares_after_replacing(before: Tracker, after: Tracker, replaced: Str) {
-  require after.has_replaced(before, replaced)
-  claim every task: Text {
-    every context: Text {
-      if task != replaced and after.is_inside(task, context) { before.is_inside(task, context) }
-    }
-  }
-
-  claim every context: Text {
-    if not before.is_running(replaced)
-        and after.heritage(replaced, context) is some(heritage)
-        and before.keeps_inside(heritage, context) {
-      after.is_inside(replaced, context)
-    }
-  }
-
-  prove every context: Text {
-    every number: Int {
-      if not before.is_running(replaced)
-          and after.heritage(replaced, context) is some(heritage)
-          and before.borrows(heritage, context, number) {
-        after.shares(replaced, context, number)
-      }
-    }
-  }
-}
-
 pub proof fn answers_as_history(tracker: Tracker, history: History, task: Str, now: Int) {
   require tracker.follows(history, now)
   claim every context: Text {
@@ -388,7 +356,4 @@ proof fn route_grows(before: Tracker, history: History, spawn: Spawn, context: S
   require history.is_in_force(spawn.child, context, number, now)
 
   claim number < now, history.is_route(route + [spawn], spawn.child, context, number, now)
-
-  prove history.is_in_force(spawn.at.task, context, number, now - 1)
-  prove (route + [spawn])[..route.size] == route
 }
