@@ -38,9 +38,11 @@
 - An event from a task that isn't running is a fault, and begins that task with no parent.
 - Starting or spawning a name that's running is a fault, and ends the task that had the name.
 - A spawn with an undeclared inheritance is a fault, and its child inherits nothing.
+- A name that's repeated in one list of a context, an inheritance or an exemption counts once.
 - Contexts and exemptions can't share a name.
 - Events are numbered from 1, and a blank line in a JSON trace isn't an event.
 - In JSON, a task, a child or a key may be a number, so `7` and `"7"` are the same task. An event's
   unknown fields are skipped, and a policy's are refused.
+- In JSON, a key or a site that's missing or null is empty. A field of the wrong type is refused.
 - A report's text shows the route of each group's first violation only, and replaces control
   characters.

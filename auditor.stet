@@ -17,7 +17,7 @@ import ./src/policies
 import ./src/reading
 import ./src/reports
 import ./src/tracking { OpenScope, Tracker }
-import ./src/violations { Groups, breach_of, times_in }
+import ./src/violations { Groups, times_in }
 
 pub type Policy = policies.Policy
 pub type Context = policies.Context
@@ -71,6 +71,7 @@ pub fn audit(policy: Policy, trace: [Event]) -> Report fails PolicyError {
 
   claim succeeds == policy.is_valid()
 
+  // The report has just the violations and faults that the trace has, and tells the truth of each.
   spec history = History { policy, events: trace }
   claim if succeeds { history.is_report(result) }
 
@@ -122,6 +123,7 @@ pub fn Auditor.push(edit self, event: Event) {
     }
   }
 
+  // If it agreed with a trace so far, and this is that trace's next event, it still agrees.
   claim @event_count == old @event_count + 1
   claim every history: History {
     if (old self).follows(history, old @event_count) and history.event(@event_count) == event {
@@ -147,6 +149,7 @@ pub fn Auditor.finish(take self) -> Report {
   claim never panics
   claim terminates
 
+  // Once every event of a trace has been pushed, this is the report that `audit` promises.
   claim every history: History {
     if (old self).follows(history, history.events.size) { history.is_report(result) }
   }
@@ -253,7 +256,7 @@ fn Auditor.enter(edit self, scope: Str, key: Str, take at: Place) {
   proved require @is_current(at)
   claim @event_count == old @event_count
   claim every history: History {
-    if (old self).has_reached(history, :enter(scope, key), (old at)) {
+    if (old self).has_reached(history, :enter(scope, key), old at) {
       @follows(history, (old at).number)
     }
   } by {

@@ -12,6 +12,7 @@ import ./violations { Breach, Cause, SpawnSite, Violation, times_in }
 
 pub data History { policy: Policy, events: List<Event> }
 
+// What `audit` promises of its report. The rest of this file defines the terms.
 pub spec fn History.is_report(self, report: Report) -> Bool {
   groups = report.groups
 

@@ -196,10 +196,12 @@ pub spec fn Policy.forbids(self, context: Str, effect: Str) -> Bool {
   any each in @contexts { each.name == context and each.forbids.has(effect) }
 }
 
+// Whether the effect may only happen inside the context.
 pub spec fn Policy.confines(self, context: Str, effect: Str) -> Bool {
   any each in @contexts { each.name == context and each.required_for.has(effect) }
 }
 
+// Whether the effect has to happen in each entry into the context.
 pub spec fn is_required(contexts: [Context], context: Str, effect: Str) -> Bool {
   any each in contexts { each.name == context and each.requires.has(effect) }
 }

@@ -17,6 +17,7 @@ spec fn Auditor.admits(self, event: Event, task: Str, context: Str) -> Bool {
   }
 }
 
+// Whether the auditor's state and findings are those of the history's events up to `now`.
 spec fn Auditor.follows(self, history: History, now: Int) -> Bool {
   @policy == history.policy
     and @tracker.has_tasks_of(history, now)

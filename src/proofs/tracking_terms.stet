@@ -370,6 +370,7 @@ pub spec fn Tracker.has_credited(
   }
 }
 
+// An open entry is credited with a required effect just if it has had it, and no later entry is.
 pub spec fn Tracker.has_credits_of(self, history: History, now: Int) -> Bool {
   every credit: Credit {
     (if @is_credited(credit) { credit.number < now } else { true })
