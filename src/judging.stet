@@ -52,6 +52,18 @@ pub fn judge_effect(policy: Policy, tracker: Tracker, effect: Str, at: Place) ->
 
     prove every violation in result { history.has_breach(breach_of(violation)) }
     prove every violation in result { history.explains(violation) }
+
+    // Whatever the history calls a breach here is one that the claims above say isn't missed.
+    prove every breach: Breach {
+      if breach.number == at.number and history.has_breach(breach) {
+        breach.effect == effect
+          and not is_covered(policy, tracker, at.task, effect, breach.context)
+          and any context in policy.contexts {
+            context.name == breach.context
+              and breaks(breach.rule, context, tracker, at.task, effect)
+          }
+      }
+    }
   }
 
   policy.contexts.filter_map(context => {
