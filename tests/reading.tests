@@ -67,6 +67,18 @@ test "a line that isn't an event is refused with its number" {
   expect auditor.read_trace(source) fails BadLine { line_number: 3, .. }
 }
 
+// Python writes such halves for the bytes of a file's name that aren't UTF-8.
+test "two keys that differ in half a surrogate pair can't make a trace look balanced" {
+  lines = [
+    `{"task": "a", "type": "start"}`,
+    `{"task": "a", "type": "enter", "scope": "lock", "key": "caf\udce9"}`,
+    `{"task": "a", "type": "exit", "scope": "lock", "key": "caf\udce8"}`,
+    `{"task": "a", "type": "effect", "effect": "block"}`,
+  ]
+
+  expect auditor.read_trace(lines.join("\n")) fails BadLine { line_number: 2, .. }
+}
+
 // Writes an event of this type that has every field, with `value` as the JSON of one of them. That
 // field is left out if `value` is empty.
 fn line_with(kind: Str, field: Str, value: Str) -> Text {
