@@ -138,6 +138,63 @@ test "a declared name or a site can't be a number" {
   expect auditor.read_event(line_with(kind, field, "7")) fails json.Error { .. }
 }
 
+// A JSON string is any sequence of UTF-16 units, so it can hold more than a Text can.
+table Unit     | escape: Str {
+  letter       | `\u0061`
+  capital      | `\u0041`
+  space        | `\u0020`
+  nul          | `\u0000`
+  backslash    | `\u005c`
+  replacement  | `\ufffd`
+  high_half    | `\ud83d`
+  low_half     | `\ude00`
+  low_half_too | `\udce9`
+}
+
+// Returns every string of up to three units.
+fn short_strings() -> List<List<Unit>> {
+  var strings: List<List<Unit>> = [[]]
+  for _ in 0..3 {
+    strings = [[]] + strings.flat_map(start => Unit.all.map(unit => start + [unit]))
+  }
+
+  strings
+}
+
+fn has_lone_half(units: [Unit]) -> Bool {
+  var needs_low_half = false
+  for unit in units {
+    if (unit is :low_half | :low_half_too) != needs_low_half { return true }
+    needs_low_half = unit is :high_half
+  }
+
+  needs_low_half
+}
+
+test "different strings are never read as one, and only a name with a lone half is refused" {
+  (kind, field) = each(
+    ("start", "task"),
+    ("start", "site"),
+    ("spawn", "child"),
+    ("spawn", "inheritance"),
+    ("enter", "scope"),
+    ("enter", "key"),
+    ("exit", "scope"),
+    ("exit", "key"),
+    ("effect", "effect"),
+  )
+
+  var seen = Set<Event>()
+  for units in short_strings() {
+    line = line_with(kind, field, `"` + units.map(unit => unit.escape).join("") + `"`)
+    if has_lone_half(units) and field != "site" {
+      expect auditor.read_event(line) fails json.Error { .. }
+    } else {
+      expect seen.add(auditor.read_event(line))
+    }
+  }
+}
+
 fn line_of(event: Event) -> Text {
   fields: List<(Text, Text)> = match event.action {
     :start => [("type", "start")]
