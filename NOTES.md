@@ -44,5 +44,7 @@
 - In JSON, a task, a child or a key may be a number, so `7` and `"7"` are the same task. An event's
   unknown fields are skipped, and a policy's are refused.
 - In JSON, a key or a site that's missing or null is empty. A field of the wrong type is refused.
+- In JSON, a name, a task or a key with half a surrogate pair, as in `"caf\udce9"`, is refused. A
+  site with one is kept as its JSON, quotes included.
 - A report's text shows the route of each group's first violation only, and replaces control
   characters.

@@ -15,25 +15,39 @@ pub fn read_event(source: [u8]) -> Event fails json.Error {
   line = json.parse(source)
   action: Action = match line.at("type").decode<EventType>() {
     :start => :start
-    :spawn => :spawn(read_id(line.at("child")), line.at("inheritance").text())
-    :enter => :enter(line.at("scope").text(), read_key(line))
-    :exit => :exit(line.at("scope").text(), read_key(line))
-    :effect => :effect(line.at("effect").text())
+    :spawn => :spawn(read_id(line.at("child")), read_name(line.at("inheritance")))
+    :enter => :enter(read_name(line.at("scope")), read_key(line.at("key")))
+    :exit => :exit(read_name(line.at("scope")), read_key(line.at("key")))
+    :effect => :effect(read_name(line.at("effect")))
     :end => :end
   }
 
-  Event { task: read_id(line.at("task")), action, site: line.at("site").opt_text() else "" }
+  Event { task: read_id(line.at("task")), action, site: read_site(line.at("site")) }
 }
+
+// This refuses half a surrogate pair. `text()` would read any such half as U+FFFD, and so take two
+// different names for one.
+fn read_name(node: json.Node) -> Text { node.decode_strict<Text>() }
 
 // Tracers often know a task or a lock only by a number. That may be an address too large for an
 // Int, so its digits are kept as text.
 fn read_id(node: json.Node) -> Text {
-  if node.value() is :number(digits) { digits } else { node.text() }
+  if node.value() is :number(digits) { digits } else { read_name(node) }
 }
 
-fn read_key(line: json.Doc) -> Text {
-  key = line.at("key")
-  if key.value() is :number(digits) { digits } else { key.opt_text() else "" }
+fn read_key(node: json.Node) -> Text {
+  if node.has_value() { read_id(node) } else { "" }
+}
+
+// A site can't change what's a violation, so one with half a surrogate pair isn't refused. It's
+// kept as its JSON, which still tells it from other sites.
+fn read_site(node: json.Node) -> Text {
+  site = node.opt_text() else return ""
+  if site.contains("\u{fffd}") and json.has_lone_surrogate(node.json()) {
+    node.json()
+  } else {
+    site
+  }
 }
 
 pub data BadLine { line_number: Int, reason: Text }

@@ -79,6 +79,11 @@ test "two keys that differ in half a surrogate pair can't make a trace look bala
   expect auditor.read_trace(lines.join("\n")) fails BadLine { line_number: 2, .. }
 }
 
+test "a site is kept as its JSON only if it has half a surrogate pair" {
+  expect auditor.read_event(line_with("end", "site", `"caf\udce9:3"`)).site == `"caf\udce9:3"`
+  expect auditor.read_event(line_with("end", "site", `"caf\ufffd:3"`)).site == "caf\u{fffd}:3"
+}
+
 // Writes an event of this type that has every field, with `value` as the JSON of one of them. That
 // field is left out if `value` is empty.
 fn line_with(kind: Str, field: Str, value: Str) -> Text {
