@@ -43,3 +43,75 @@ test "ancestors that have left a context don't slow a task down" {
   events = List.filled(2_000, step).flat_map(events => events)
   expect steps_to_push(edit deep, events) < 2 * steps_to_push(edit shallow, events)
 }
+
+type Leavers = nobody | everybody | outer_half | inner_half | all_but_the_ends | every_other
+
+fn Leavers.has(self, task: Int, depth: Int) -> Bool {
+  match self {
+    :nobody => false
+    :everybody => true
+    :outer_half => task < depth / 2
+    :inner_half => task >= depth / 2
+    :all_but_the_ends => 0 < task < depth - 1
+    :every_other => task % 2 == 0
+  }
+}
+
+type Job = perform | enter_and_perform | delegate
+type Jobs = List<Job> where 1 <= it.size <= 3
+
+fn Job.events(self, context: Str, effect: Str) -> List<Event> {
+  match self {
+    :perform => [Event.effect("leaf", effect)]
+    :enter_and_perform => [
+      Event.enter("leaf", context),
+      Event.effect("leaf", effect),
+      Event.exit("leaf", context),
+    ]
+    :delegate => [
+      Event.spawn("leaf", "job", "await"),
+      Event.effect("job", effect),
+      Event.end("job"),
+    ]
+  }
+}
+
+// The innermost of many nested tasks repeats some jobs, while its ancestors leave or after they
+// have. The unit of cost is an event of the same jobs under one ancestor.
+test "ancestors cost only at a spawn, and only while they're inside" (
+  leavers: Leavers,
+  leave_gradually: Bool,
+  jobs: Jobs,
+) {
+  set_time_limit(120s)
+  (context, inheritance, effect) = each(
+    ("lock", "await", "block"),
+    ("request", "await", "authorize"),
+    ("transaction", "await", "write"),
+    ("transaction", "background", "mail"),
+  )
+
+  depth = 200
+  round = jobs.flat_map(job => job.events(context, effect))
+  var shallow = nested(context, inheritance, 1), deep = nested(context, inheritance, depth)
+  unit = steps_to_push(edit shallow, round) / round.size
+
+  var exits = List
+    .filled_by(depth, task => task)
+    .filter(task => leavers.has(task, depth))
+    .map(task => Event.exit("{task}", context))
+    .reversed()
+  var inside = depth, steps = 0, allowed = 0
+  for _ in 0..depth {
+    while exits.pop() is some(exit) {
+      deep.push(exit)
+      inside -= 1
+      if leave_gradually { break }
+    }
+
+    steps += steps_to_push(edit deep, round)
+    allowed += unit * (2 * round.size + inside * jobs.count(job => job is :delegate))
+  }
+
+  expect steps <= allowed
+}
