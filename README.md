@@ -126,5 +126,5 @@ own libraries.
 - What's read from JSON and what's refused. Random traces are written and read back, and each field
   of an event is tried with values of the wrong type.
 - A report's text, which mistake a `PolicyError` names, and the functions that make an `Event`.
-- Size. test/scale.stet audits traces of up to a million events, and prints how long each took
-  without checking that.
+- Size. tests/cost.tests counts the steps that an audit takes. test/scale.stet audits traces of up
+  to a million events, and prints how long each took without checking that.

@@ -134,6 +134,7 @@ pub fn Auditor.push(edit self, event: Event) {
   @count_event()
   at = Place { number: @event_count, task: event.task, site: event.site }
   @start_if_missing(event.action, at)
+  @forget_ended_loans(event.action, at)
   match event.action {
     :start => @start(at)
     :spawn(child, inheritance) => @spawn(Spawn { child, inheritance, at })
@@ -189,6 +190,7 @@ pub fn Auditor.finish(take self) -> Report {
 fn Auditor.count_event(edit self) { @event_count += 1 }
 
 fn Auditor.start_if_missing(edit self, action: Action, at: Place) {
+  claim @tracker.has_admitted_none(old @tracker)
   claim every history: History {
     if (old self).follows(history, at.number - 1) and history.has_event(action, at) {
       @has_reached(history, action, at)
@@ -205,7 +207,31 @@ fn Auditor.start_if_missing(edit self, action: Action, at: Place) {
   }
 }
 
+// Spares this event and later ones from looking at ancestors that have left a context.
+fn Auditor.forget_ended_loans(edit self, action: Action, at: Place) {
+  proved require @tracker.is_running(at.task) or action is :start
+
+  claim identical(self, Auditor { ..old self, tracker: @tracker })
+  claim every task: Text { @tracker.is_running(task) == (old @tracker).is_running(task) }
+  claim if (old @tracker).is_before(at.number) { @tracker.is_before(at.number) }
+  claim @tracker.has_admitted_none(old @tracker)
+  claim every history: History {
+    if (old self).has_reached(history, action, at) { @has_reached(history, action, at) }
+  } by {
+    tracking.follows_drop(old @tracker, @tracker, history, at.number - 1)
+  }
+
+  match action {
+    :effect(_) => @tracker.skip_ended_loans(at.task)
+    :spawn(_, name) => if @policy.inheritance(name) is some(inheritance) {
+      @tracker.drop_ended_loans(at.task, inheritance)
+    }
+    else => {}
+  }
+}
+
 fn Auditor.start(edit self, at: Place) {
+  claim @tracker.has_admitted_none(old @tracker)
   claim @event_count == old @event_count
   claim every history: History {
     if (old self).has_reached(history, :start, at) { @follows(history, at.number) }
@@ -220,6 +246,15 @@ fn Auditor.start(edit self, at: Place) {
 
 fn Auditor.spawn(edit self, spawn: Spawn) {
   proved require @is_current(spawn.at)
+
+  spec event = Event { task: spawn.at.task, action: :spawn(spawn.child, spawn.inheritance) }
+  claim every task: Text {
+    every context: Text {
+      if @tracker.is_inside(task, context) {
+        (old @tracker).is_inside(task, context) or (old self).admits(event, task, context)
+      }
+    }
+  }
 
   claim @event_count == old @event_count
   claim every history: History {
@@ -274,6 +309,7 @@ fn Auditor.enter(edit self, scope: Str, key: Str, take at: Place) {
 
 fn Auditor.exit(edit self, scope: Str, key: Str, at: Place) {
   proved require @is_current(at)
+  claim @tracker.has_admitted_none(old @tracker)
   claim @event_count == old @event_count
   claim every history: History {
     if (old self).has_reached(history, :exit(scope, key), at) { @follows(history, at.number) }
@@ -330,12 +366,7 @@ fn Auditor.report_omissions(edit self, scope: Str, left: Entry, at: Place) {
 fn Auditor.perform(edit self, effect: Str, at: Place) {
   proved require @is_current(at)
   claim @event_count == old @event_count
-  claim every task: Text {
-    every name: Text {
-      if @tracker.is_inside(task, name) { (old @tracker).is_inside(task, name) }
-    }
-  }
-
+  claim @tracker.has_admitted_none(old @tracker)
   claim every history: History {
     if (old self).has_reached(history, :effect(effect), at) { @follows(history, at.number) }
   } by {
@@ -360,6 +391,7 @@ fn Auditor.perform(edit self, effect: Str, at: Place) {
 }
 
 fn Auditor.end(edit self, at: Place) {
+  claim @tracker.has_admitted_none(old @tracker)
   claim @event_count == old @event_count
   claim every history: History {
     if (old self).has_reached(history, :end, at) { @follows(history, at.number) }

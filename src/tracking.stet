@@ -10,10 +10,13 @@ import ./policies { Context, Inheritance, is_required }
 
 type Task {
   scopes: Map<Text, Entries> = Map(),      // Its own entries.
-  inherited: Map<Text, Heritage> = Map(),  // By context. It's fixed when the task is spawned.
+  inherited: Map<Text, Heritage> = Map(),  // By context. Nothing is added after its spawn.
 
   // For a context and an effect, the task's open entries with a lower number have had that effect.
   fulfilled_before: Map<(Text, Text), Int> = Map(),
+
+  // The contexts and effects that it has already credited to every entry that it inherited.
+  fulfilled_loans: Set<(Text, Text)> = Set(),
 }
 
 // What a task got of one context from its ancestors.
@@ -41,14 +44,10 @@ pub type Tracker { running: Map<Text, Task> = Map() }
     }
   }
 
+  claim @has_credited_loans()
+
   // Only an entry or a spawn puts a task in a context.
-  claim every pub method except [enter, spawn] {
-    every task: Text {
-      every context: Text {
-        if @is_inside(task, context) { (old self).is_inside(task, context) }
-      }
-    }
-  }
+  claim every pub method except [enter, spawn] { @has_admitted_none(old self) }
 
   claim every pub method except [enter, spawn] {
     every number: Int {
@@ -57,8 +56,11 @@ pub type Tracker { running: Map<Text, Task> = Map() }
   }
 
   claim every pub method except [start, spawn, end] {
+    every task: Text { @is_running(task) == (old self).is_running(task) }
+  }
+
+  claim every pub method except [start, spawn, end, drop_ended_loans, skip_ended_loans] {
     @has_same_heritages(old self)
-      and every task: Text { @is_running(task) == (old self).is_running(task) }
   }
 
   claim every pub method except [start, spawn, end, fulfill] { @has_same_credits(old self) }
@@ -164,10 +166,7 @@ fn Tracker.bequest(self, spawn: Spawn, context: Str, is_for_life: Bool) -> Herit
   lineage = Frozen.of(Lineage { spawn, earlier: received?.lineage })
 
   var loans = List<Loan>()
-  if received is some(heritage) {
-    loans = heritage.loans.filter(loan => @lent(loan, context) is not none)
-  }
-
+  if received is some(heritage) { loans = heritage.loans }
   if @oldest_entry(parent, context) is not none { loans.push(lineage) }
 
   prove every number: Int {
@@ -180,6 +179,57 @@ fn Tracker.bequest(self, spawn: Spawn, context: Str, is_for_life: Bool) -> Herit
   // work.
   lasts = is_for_life or (received is some(heritage) and heritage.for_life is not none)
   Heritage { lineage, for_life: if lasts { origin.passed_down(lineage) } else { none }, loans }
+}
+
+// Forgets the task's ended loans of the contexts that it's about to pass on. Otherwise each of its
+// children would get a copy of them.
+pub fn Tracker.drop_ended_loans(edit self, task: Str, inheritance: Inheritance) {
+  proved require @is_running(task)
+
+  claim @has_dropped_loans(old self)
+
+  for context in inheritance.while_open + inheritance.for_life {
+    invariant @has_dropped_loans(old self)
+
+    @drop_ended_loans_of(task, context)
+  }
+}
+
+fn Tracker.drop_ended_loans_of(edit self, task: Str, context: Str) {
+  proved require @is_running(task)
+
+  claim @has_dropped_loans(old self)
+
+  heritage = @running[task].inherited.get(context) else return
+  loans = heritage.loans.filter(loan => @lent(loan, context) is not none)
+  @running[task].inherited[context].loans = loans
+}
+
+// Forgets the task's loans up to the oldest that's in force, so that `origin` finds that one at
+// once. It leaves the rest, since looking at them would slow down every effect.
+pub fn Tracker.skip_ended_loans(edit self, task: Str) {
+  proved require @is_running(task)
+
+  claim @has_dropped_loans(old self)
+
+  for context in @running[task].inherited.keys() {
+    invariant @has_dropped_loans(old self)
+
+    @skip_ended_loans_of(task, context)
+  }
+}
+
+fn Tracker.skip_ended_loans_of(edit self, task: Str, context: Str) {
+  proved require @is_running(task)
+
+  claim @has_dropped_loans(old self)
+
+  heritage = @running[task].inherited.get(context) else return
+  ended =
+    heritage.loans.find_where(loan => @lent(loan, context) is not none) else heritage.loans.size
+  @running[task].inherited[context].loans.remove_range(0, ended)
+  prove @has_same_entries(old self) and @has_same_credits(old self)
+  prove @has_dropped_loans(old self)
 }
 
 pub fn Tracker.end(edit self, task: Str) {
@@ -212,6 +262,8 @@ pub fn Tracker.enter(edit self, scope: Str, take entry: Entry) {
   claim if (old self).is_before(at.number) { @is_before(at.number + 1) }
 
   @running[entry.at.task].scopes.get_or_insert_by(scope, () => Entries.new()).enter(entry)
+  prove @has_changed_one(old self, scope, at, old entry)
+  prove @has_same_heritages(old self) and @has_same_credits(old self)
 }
 
 // Closes the task's latest entry with this scope and key and returns it, if there is one.
@@ -237,14 +289,16 @@ pub fn Tracker.fulfill(edit self, context: Str, effect: Str, at: Place) {
 
   claim @has_same_entries(old self)
   claim every credit: Credit {
-    @is_credited(credit)
-      == ((old self).is_credited(credit)
-        or (credit.context == context and credit.effect == effect and (old self).earns(at, credit)))
+    is_earned =
+      credit.context == context and credit.effect == effect and (old self).earns(at, credit)
+    @has_settled(credit, (old self).is_credited(credit) or is_earned)
   }
 
   @fulfill_before(at, context, effect)
 
   heritage = @running[at.task].inherited.get(context) else return
+  if @running[at.task].fulfilled_loans.has((context, effect)) { return }
+
   loans = copy heritage.loans
   for index, loan in loans {
     invariant @has_same_scopes(old self)
@@ -258,6 +312,8 @@ pub fn Tracker.fulfill(edit self, context: Str, effect: Str, at: Place) {
 
     @fulfill_before(loan.spawn.at, context, effect)
   }
+
+  @running[at.task].fulfilled_loans.add((context, effect))
 }
 
 // Credits an effect to the entries that a task had made by this place, if it's still running.

@@ -83,7 +83,8 @@ fn relay(edit audit: Auditor, inheritance: Str) {
   audit.push(Event.effect("{count + 1}", "block"))
 }
 
-// Each task stays in an entry while all of its descendants run.
+// Each task stays in an entry while all of its descendants run. The last of them is busy, both
+// before and after the others leave.
 fn recursion(edit audit: Auditor, depth: Int) {
   for task in 1..=depth {
     audit.push(Event.spawn("{task - 1}", "{task}", "await"))
@@ -92,7 +93,12 @@ fn recursion(edit audit: Auditor, depth: Int) {
     audit.push(Event.effect("{task}", "log"))
   }
 
+  for _ in 0..count { audit.push(Event.effect("{depth}", "log")) }
   for task in reverse 1..=depth { audit.push(Event.exit("{task}", "lock")) }
+  for _ in 0..count {
+    audit.push(Event.spawn("{depth}", "job", "await"))
+    audit.push(Event.end("job"))
+  }
 }
 
 fn main() {

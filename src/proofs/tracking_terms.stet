@@ -6,6 +6,15 @@ pub spec fn Tracker.is_inside(self, task: Str, context: Str) -> Bool {
   @kept(task, context) is not none or any number: Int { @shares(task, context, number) }
 }
 
+// No task has got into a context.
+pub spec fn Tracker.has_admitted_none(self, before: Tracker) -> Bool {
+  every task: Text {
+    every context: Text {
+      if @is_inside(task, context) { before.is_inside(task, context) }
+    }
+  }
+}
+
 spec fn Tracker.keeps_inside(self, heritage: Heritage, context: Str) -> Bool {
   heritage.for_life is not none or any number: Int { @borrows(heritage, context, number) }
 }
@@ -237,6 +246,33 @@ pub spec fn Tracker.has_same_heritages(self, before: Tracker) -> Bool {
   }
 }
 
+// Nothing has changed, except that tasks may have forgotten loans that had ended.
+pub spec fn Tracker.has_dropped_loans(self, before: Tracker) -> Bool {
+  @has_same_entries(before)
+    and @has_same_credits(before)
+    and (every task: Text { @is_running(task) == before.is_running(task) })
+    and every task: Text {
+      every context: Text {
+        if before.heritage(task, context) is some(whole) {
+          @heritage(task, context) is some(rest) and before.is_rest_of(rest, whole, context)
+        } else {
+          @heritage(task, context) is none
+        }
+      }
+    }
+}
+
+spec fn Tracker.is_rest_of(self, rest: Heritage, whole: Heritage, context: Str) -> Bool {
+  identical(rest.lineage, whole.lineage)
+    and identical(rest.for_life, whole.for_life)
+    and (every loan in rest.loans { whole.loans.has(loan) })
+    and every loan in whole.loans {
+      every number: Int {
+        if @lends(loan, context, number) { rest.loans.has(loan) }
+      }
+    }
+}
+
 // The task has no open entries, and nothing about any other task has changed.
 spec fn Tracker.has_replaced(self, before: Tracker, replaced: Str) -> Bool {
   @has_closed_all(before, replaced)
@@ -347,6 +383,33 @@ spec fn stands_for(loan: Loan, credit: Credit) -> Bool {
   credit.task == loan.spawn.at.task and credit.number < loan.spawn.at.number
 }
 
+// An open entry has the credit just if it's due. Any other has none that isn't due.
+pub spec fn Tracker.has_settled(self, credit: Credit, is_due: Bool) -> Bool {
+  if @open(credit.task, credit.context, credit.number) is not none {
+    @is_credited(credit) == is_due
+  } else {
+    is_due or not @is_credited(credit)
+  }
+}
+
+spec fn Tracker.has_fulfilled_loans(self, task: Str, context: Str, effect: Str) -> Bool {
+  @running.get(task) is some(state) and state.fulfilled_loans.has((context, effect))
+}
+
+// What `fulfilled_loans` lists really has been credited to each entry that the task borrows.
+spec fn Tracker.has_credited_loans(self) -> Bool {
+  every task: Text {
+    every credit: Credit {
+      if @has_fulfilled_loans(task, credit.context, credit.effect)
+          and @open(credit.task, credit.context, credit.number) is not none
+          and @heritage(task, credit.context) is some(heritage)
+          and any loan in heritage.loans { stands_for(loan, credit) } {
+        @is_credited(credit)
+      }
+    }
+  }
+}
+
 pub spec fn Tracker.has_same_scopes(self, before: Tracker) -> Bool {
   @has_same_entries(before)
     and @has_same_heritages(before)
@@ -362,11 +425,10 @@ pub spec fn Tracker.has_credited(
   at: Place,
 ) -> Bool {
   @has_same_scopes(before) and every credit: Credit {
-    @is_credited(credit)
-      == (before.is_credited(credit)
-        or (credit.effect == effect
-          and is_required(contexts, credit.context, effect)
-          and before.earns(at, credit)))
+    is_earned = credit.effect == effect
+      and is_required(contexts, credit.context, effect)
+      and before.earns(at, credit)
+    @has_settled(credit, before.is_credited(credit) or is_earned)
   }
 }
 
