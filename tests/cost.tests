@@ -2,6 +2,7 @@
 
 import auditor { Auditor, Event }
 import runtime
+import tasks
 import ./helpers { policy }
 
 fn steps_to_push(edit audit: Auditor, events: [Event]) -> Int {
@@ -114,4 +115,24 @@ test "ancestors cost only at a spawn, and only while they're inside" (
   }
 
   expect steps <= allowed
+}
+
+// This is far less than it would take to keep something of each of a stream's turns.
+const small_memory = tasks.Limits { memory: 1 << 20 }
+
+test "a loop that schedules each turn from inside a lock can be audited in little memory" {
+  is_clean = tasks.isolated(limits: small_memory, () => {
+    var audit = Auditor.new(policy())
+    audit.push(Event.start("0"))
+    for turn in 0..40_000 {
+      audit.push(Event.enter("{turn}", "lock"))
+      audit.push(Event.spawn("{turn}", "{turn + 1}", "await"))
+      audit.push(Event.exit("{turn}", "lock"))
+      audit.push(Event.end("{turn}"))
+    }
+
+    audit.finish().is_clean()
+  })
+
+  expect is_clean
 }
