@@ -1,4 +1,4 @@
-// Checks how an audit's work grows. It counts steps, which are the same on any machine.
+// Checks how an audit's work and memory grow. Work is in steps, which are the same on any machine.
 
 import auditor { Auditor, Event }
 import runtime
@@ -117,11 +117,8 @@ test "ancestors cost only at a spawn, and only while they're inside" (
   expect steps <= allowed
 }
 
-// This is far less than it would take to keep something of each of a stream's turns.
-const small_memory = tasks.Limits { memory: 1 << 20 }
-
 test "a loop that schedules each turn from inside a lock can be audited in little memory" {
-  is_clean = tasks.isolated(limits: small_memory, () => {
+  is_clean = tasks.isolated(limits: tasks.Limits { memory: 1 << 20 }, () => {
     var audit = Auditor.new(policy())
     audit.push(Event.start("0"))
     for turn in 0..40_000 {
@@ -129,6 +126,49 @@ test "a loop that schedules each turn from inside a lock can be audited in littl
       audit.push(Event.spawn("{turn}", "{turn + 1}", "await"))
       audit.push(Event.exit("{turn}", "lock"))
       audit.push(Event.end("{turn}"))
+    }
+
+    audit.finish().is_clean()
+  })
+
+  expect is_clean
+}
+
+type Step = lock | request | exempt | hand_on | detach | delegate
+type Steps = List<Step> where it.size <= 6
+
+// Returns a clean turn of a loop, in which each name and key is new. The task that has the turn
+// last spawns the next turn's, and then every entry is left and the other tasks end.
+fn turn_events(steps: Steps, turn: Int) -> List<Event> {
+  var events = List<Event>(), task = "turn {turn}"
+  var unwinding: List<Event> = [Event.end(task)]
+  for index, step in steps {
+    name = "{turn}.{index}"
+    match step {
+      :lock | :request | :exempt => {
+        scope = if step is :exempt { "may_block" } else { step.name }
+        events.append([Event.enter(task, scope, key: name), Event.effect(task, "authorize")])
+        unwinding.push(Event.exit(task, scope, key: name))
+      }
+      :hand_on | :detach => {
+        events.push(Event.spawn(task, name, if step is :detach { "detach" } else { "await" }))
+        unwinding.push(Event.end(name))
+        task = name
+      }
+      :delegate => events.append([Event.spawn(task, name, "await"), Event.end(name)])
+    }
+  }
+
+  events + [Event.spawn(task, "turn {turn + 1}", "await")] + unwinding.reversed()
+}
+
+test "a clean stream keeps nothing of a turn whose entries have all been left" (steps: Steps) {
+  set_time_limit(120s)
+  is_clean = tasks.isolated(limits: tasks.Limits { memory: 128 << 10 }, () => {
+    var audit = Auditor.new(policy())
+    audit.push(Event.start("turn 0"))
+    for turn in 0..2_000 {
+      for event in turn_events(steps, turn) { audit.push(event) }
     }
 
     audit.finish().is_clean()
