@@ -86,9 +86,12 @@ both of its lists are empty.
 
 ## Size
 Auditing a million events under a small policy takes less than a second, plus the time to read them.
-An `Auditor` keeps the running tasks, the findings, and the spawns that led to them. A spawn also
-takes time and memory for each ancestor that's still inside an entry that the child inherits, which
-shows only when thousands of tasks are nested in that way: 2,000 deep takes 0.1 s.
+An `Auditor` keeps the running tasks, the findings, and the spawns that passed a context to them.
+Two shapes of trace take more:
+- **Deep nesting.** A spawn takes time and memory for each ancestor that's still inside an entry
+  that the child inherits. Nesting 2,000 tasks so takes 0.1 s, and 20,000 take 8 s and 2 GB.
+- **An unbroken line.** If each task passes a context on while the one that it inherited is still in
+  force, every spawn of the line is kept, at about 200 bytes each.
 
 ## What's proved
 These hold for the report of any policy and trace, whether it comes from `audit`, or from `push` and
@@ -126,5 +129,5 @@ own libraries.
 - What's read from JSON and what's refused. Random traces are written and read back, and each field
   of an event is tried with values of the wrong type.
 - A report's text, which mistake a `PolicyError` names, and the functions that make an `Event`.
-- Size. tests/cost.tests counts the steps that an audit takes. test/scale.stet audits traces of up
-  to a million events, and prints how long each took without checking that.
+- Size. tests/cost.tests limits the steps and the memory that an audit takes. test/scale.stet audits
+  traces of up to a million events, and prints how long each took without checking that.

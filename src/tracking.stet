@@ -202,7 +202,15 @@ fn Tracker.drop_ended_loans_of(edit self, task: Str, context: Str) {
 
   heritage = @running[task].inherited.get(context) else return
   loans = heritage.loans.filter(loan => @lent(loan, context) is not none)
-  @running[task].inherited[context].loans = loans
+  if loans.is_empty() and heritage.for_life is none {
+    // No route can pass through its lineage now, which would otherwise grow with each descendant.
+    @running[task].inherited.swap_remove(context)
+  } else {
+    @running[task].inherited[context].loans = loans
+  }
+
+  prove @has_same_entries(old self) and @has_same_credits(old self)
+  prove @has_dropped_loans(old self)
 }
 
 // Forgets the task's loans up to the oldest that's in force, so that `origin` finds that one at

@@ -246,7 +246,7 @@ pub spec fn Tracker.has_same_heritages(self, before: Tracker) -> Bool {
   }
 }
 
-// Nothing has changed, except that tasks may have forgotten loans that had ended.
+// Nothing has changed, except that tasks may have forgotten loans or heritages that had ended.
 pub spec fn Tracker.has_dropped_loans(self, before: Tracker) -> Bool {
   @has_same_entries(before)
     and @has_same_credits(before)
@@ -254,7 +254,11 @@ pub spec fn Tracker.has_dropped_loans(self, before: Tracker) -> Bool {
     and every task: Text {
       every context: Text {
         if before.heritage(task, context) is some(whole) {
-          @heritage(task, context) is some(rest) and before.is_rest_of(rest, whole, context)
+          if @heritage(task, context) is some(rest) {
+            before.is_rest_of(rest, whole, context)
+          } else {
+            not before.keeps_inside(whole, context)
+          }
         } else {
           @heritage(task, context) is none
         }
