@@ -1,6 +1,6 @@
 // Checks how an audit's work and memory grow. Work is in steps, which are the same on any machine.
 
-import auditor { Auditor, Event }
+import auditor { Auditor, Context, Event, Exemption, Inheritance, Policy }
 import runtime
 import tasks
 import ./helpers { policy }
@@ -115,6 +115,35 @@ test "ancestors cost only at a spawn, and only while they're inside" (
   }
 
   expect steps <= allowed
+}
+
+// The policy has this many more of each declaration, and "await" and "background" pass every
+// context.
+fn large_policy(size: Int) -> Policy {
+  var large = policy()
+  for index in 0..size {
+    context = "context {index}"
+    effect = "effect {index}"
+    large.effects.insert(0, effect)
+    large.contexts.insert(0, Context { name: context, forbids: [effect], requires: [effect] })
+    large.exemptions.insert(0, Exemption { name: "pass {index}", allows: [effect] })
+    large.inheritances[0].while_open.push(context)
+    large.inheritances[1].for_life.push(context)
+    large.inheritances.push(Inheritance { name: "way {index}" })
+  }
+
+  large
+}
+
+fn steps_under(size: Int, events: [Event]) -> Int {
+  var audit = Auditor.new(large_policy(size))
+  audit.push(Event.start("a"))
+  steps_to_push(edit audit, events)
+}
+
+test "a spawn doesn't compare each context that it passes for life with the others" {
+  events = [Event.spawn("a", "b", "background")]
+  expect steps_under(1_000, events) < 15 * steps_under(100, events)
 }
 
 test "a loop that schedules each turn from inside a lock can be audited in little memory" {
