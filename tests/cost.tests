@@ -135,15 +135,38 @@ fn large_policy(size: Int) -> Policy {
   large
 }
 
-fn steps_under(size: Int, events: [Event]) -> Int {
+fn steps_under(size: Int, events: [Event], before: [Event] = []) -> Int {
   var audit = Auditor.new(large_policy(size))
   audit.push(Event.start("a"))
+  for event in before { audit.push(event) }
   steps_to_push(edit audit, events)
 }
 
 test "a spawn doesn't compare each context that it passes for life with the others" {
   events = [Event.spawn("a", "b", "background")]
   expect steps_under(1_000, events) < 15 * steps_under(100, events)
+}
+
+test "ten times the policy makes no kind of event much more than ten times the work" {
+  inheritance = each("await", "background", "detach")
+  context = each("lock", "transaction", "request")
+  before = [
+    Event.enter("a", context),
+    Event.spawn("a", "b", inheritance),
+    Event.enter("b", context),
+  ]
+  event = each(
+    Event.start("c"),
+    Event.spawn("b", "c", inheritance),
+    Event.enter("b", "may_block"),
+    Event.exit("b", context),
+    Event.effect("b", "block"),
+    Event.effect("b", "write"),
+    Event.effect("b", "authorize"),
+    Event.end("b"),
+  )
+
+  expect steps_under(400, [event], before) < 15 * steps_under(40, [event], before)
 }
 
 test "a loop that schedules each turn from inside a lock can be audited in little memory" {
