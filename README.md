@@ -86,6 +86,7 @@ both of its lists are empty.
 
 ## Size
 Auditing a million events under a small policy takes less than a second, plus the time to read them.
+The time grows with the policy, to a few seconds for 1,000 contexts and effects.
 An `Auditor` keeps the running tasks, the findings, and the spawns that passed a context to them.
 Two shapes of trace take more:
 - **Deep nesting.** A spawn takes time and memory for each ancestor that's still inside an entry

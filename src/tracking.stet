@@ -139,8 +139,7 @@ pub fn Tracker.spawn(edit self, spawn: Spawn, inheritance: Inheritance) {
       if @is_inside(spawn.at.task, name) { inherited.has(name) }
     }
 
-    is_for_life = inheritance.for_life.has(context)
-    if @bequest(spawn, context, is_for_life) is some(heritage) { inherited[context] = heritage }
+    if @bequest(spawn, context, inheritance) is some(heritage) { inherited[context] = heritage }
   }
 
   spec given = inherited
@@ -153,12 +152,14 @@ pub fn Tracker.spawn(edit self, spawn: Spawn, inheritance: Inheritance) {
 }
 
 // Returns what the parent hands down of a context, or none if it isn't in it.
-fn Tracker.bequest(self, spawn: Spawn, context: Str, is_for_life: Bool) -> Heritage? {
+fn Tracker.bequest(self, spawn: Spawn, context: Str, inheritance: Inheritance) -> Heritage? {
   proved require @is_running(spawn.at.task), @is_before(spawn.at.number)
 
   claim (result is not none) == @is_inside(spawn.at.task, context)
   claim if result is some(heritage) { @is_sound(heritage, context, spawn) }
-  claim if result is some(heritage) { @is_bequest(heritage, spawn, context, is_for_life) }
+  claim if result is some(heritage) {
+    @is_bequest(heritage, spawn, context, inheritance.for_life.has(context))
+  }
 
   parent = spawn.at.task
   origin = try @origin(parent, context)
@@ -177,7 +178,8 @@ fn Tracker.bequest(self, spawn: Spawn, context: Str, is_for_life: Bool) -> Herit
 
   // What the parent has for life, its child has for life too, since the child does part of its
   // work.
-  lasts = is_for_life or (received is some(heritage) and heritage.for_life is not none)
+  lasts = inheritance.for_life.has(context)
+    or (received is some(heritage) and heritage.for_life is not none)
   Heritage { lineage, for_life: if lasts { origin.passed_down(lineage) } else { none }, loans }
 }
 
@@ -188,10 +190,11 @@ pub fn Tracker.drop_ended_loans(edit self, task: Str, inheritance: Inheritance) 
 
   claim @has_dropped_loans(old self)
 
-  for context in inheritance.while_open + inheritance.for_life {
+  for context in @running[task].inherited.keys() {
     invariant @has_dropped_loans(old self)
 
-    @drop_ended_loans_of(task, context)
+    is_passed = inheritance.while_open.has(context) or inheritance.for_life.has(context)
+    if is_passed { @drop_ended_loans_of(task, context) }
   }
 }
 
