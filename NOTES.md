@@ -12,6 +12,21 @@
   needs one enters it itself.
 - **How is an exemption "limited"?** By its effects, by its scope and, if it says so, by context.
   There's no limit on how often it's used.
+- **Should a context that's inherited for life satisfy `required_for` after its entry is left?** It
+  does. So if a transaction is passed for life and is required for writes, a child's write after the
+  commit is called clean. The alternative is to count only open entries, which would report a child
+  that rightly keeps a permission for life. For now, declare two contexts and enter both.
+- **Should one exemption cover the contexts that are entered inside it?** It does, so an exemption
+  for blocking around a whole job also hides a block inside a lock that the job takes, unless it has
+  `only_for`. The alternative is to cover only the entries that were already in force.
+- **Should a group's text show every route?** A cause has only the first spawn, so violations that
+  came by different later spawns share a group, and the text shows one route. That route has a line
+  for each spawn, however many there are. `route()` gives each violation's.
+- **Should an event's line be refused for what's in a field that's skipped?** It is, if that has a
+  repeated name or a NaN, as some loggers write. The alternative is to check only the fields that
+  are read.
+- **How deeply do real tasks nest, and how long do their lines get?** README.md's "Size" has the two
+  shapes that cost more. Making those cheap would take a new design for what a task inherits.
 
 ## What must always hold
 1. An effect that breaks a context's rule is reported, and one that breaks none isn't.
@@ -26,13 +41,10 @@
 - An effect is one violation for each context whose rule it breaks, however many entries into that
   context are in force. The oldest of those entries is the one that's shown.
 - An effect that several contexts are `required_for` needs all of them.
-- A context that's inherited for life also satisfies `required_for` after its entry has been left.
-  To forbid for life but permit only while open, declare two contexts and enter both.
 - An inherited context stays in force when a task between the entry and the heir ends.
 - A task can't leave an entry that it inherited. Trying to is an exit with no entry.
 - An effect counts toward `requires` for every open entry that its task made or inherited, even if
   it's also a violation. An exemption doesn't excuse an omitted effect.
-- An exemption also covers contexts that are entered inside it.
 - A task's open entries close when it ends. Each is a fault, and isn't checked for `requires`.
 - A task may still be running when the trace ends.
 - An event from a task that isn't running is a fault, and begins that task with no parent.
@@ -41,10 +53,9 @@
 - A name that's repeated in one list of a context, an inheritance or an exemption counts once.
 - Contexts and exemptions can't share a name.
 - Events are numbered from 1, and a blank line in a JSON trace isn't an event.
-- In JSON, a task, a child or a key may be a number, so `7` and `"7"` are the same task. An event's
-  unknown fields are skipped, and a policy's are refused.
+- In JSON, a task, a child or a key may be a number, so `7` and `"7"` are the same task, and `7.0`
+  is another. An event's unknown fields are skipped, and a policy's are refused.
 - In JSON, a key or a site that's missing or null is empty. A field of the wrong type is refused.
 - In JSON, a name, a task or a key with half a surrogate pair, as in `"caf\udce9"`, is refused. A
   site with one is kept as its JSON, quotes included.
-- A report's text shows the route of each group's first violation only, and replaces control
-  characters.
+- A report's text replaces control characters.

@@ -53,6 +53,8 @@ passes a context in both ways. `auditor.read_policy` reads JSON with the same fi
 | | `only_for` | If it's given, only these contexts' rules are lifted. |
 
 A child inherits what its parent is in at the moment of the spawn. It never inherits an exemption.
+A context that it has for life also satisfies `required_for` after the parent has left. To forbid
+for life but permit only while open, declare two contexts and enter both.
 
 ## The trace
 Events are in the order in which they happened. Each has a task, and may have a `site`, which says
@@ -87,10 +89,11 @@ both of its lists are empty.
 ## Size
 Auditing a million events under a small policy takes less than a second, plus the time to read them.
 The time grows with the policy, to a few seconds for 1,000 contexts and effects.
+
 An `Auditor` keeps the running tasks, the findings, and the spawns that passed a context to them.
 Two shapes of trace take more:
 - **Deep nesting.** A spawn takes time and memory for each ancestor that's still inside an entry
-  that the child inherits. Nesting 2,000 tasks so takes 0.1 s, and 20,000 take 8 s and 2 GB.
+  that the child inherits. 2,000 deep takes 0.1 s, and 20,000 deep takes 8 s and 2 GB.
 - **An unbroken line.** If each task passes a context on while the one that it inherited is still in
   force, every spawn of the line is kept, at about 200 bytes each.
 
@@ -128,7 +131,7 @@ own libraries.
   reports are compared with a slow model's, on random policies that repeat names in their lists, and
   on random traces, both balanced ones and ones with every kind of fault.
 - What's read from JSON and what's refused. Random traces are written and read back, and each field
-  of an event is tried with values of the wrong type.
+  of an event is tried with values of the wrong type, and with strings that could be confused.
 - A report's text, which mistake a `PolicyError` names, and the functions that make an `Event`.
 - Size. tests/cost.tests limits the steps and the memory that an audit takes. test/scale.stet audits
   traces of up to a million events, and prints how long each took without checking that.
