@@ -396,7 +396,6 @@ fn Auditor.end(edit self, at: Place) {
   claim every history: History {
     if (old self).has_reached(history, :end, at) { @follows(history, at.number) }
   } by {
-    breaks_nothing(@groups, history, :end, at)
     tracking.follows_reset(old @tracker, @tracker, history, at.number, at.task)
   }
 

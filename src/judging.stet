@@ -45,6 +45,8 @@ pub fn judge_effect(policy: Policy, tracker: Tracker, effect: Str, at: Place) ->
     }
   } by {
     tracking.answers_as_history(tracker, history, at.task, at.number - 1)
+
+    // The tracker and the history agree on what's exempt.
     prove every context: Text {
       is_covered(policy, tracker, at.task, effect, context)
         == history.is_exempt(at.task, effect, context, at.number - 1)

@@ -224,6 +224,7 @@ pub fn Tracker.skip_ended_loans(edit self, task: Str) {
   claim @has_dropped_loans(old self)
 
   for context in @running[task].inherited.keys() {
+    // Dropping the ended loans of one context after another still drops no others.
     invariant @has_dropped_loans(old self)
 
     @skip_ended_loans_of(task, context)
