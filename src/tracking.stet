@@ -292,7 +292,12 @@ pub fn Tracker.leave(edit self, task: Str, scope: Str, key: Str) -> Entry? {
   }
 
   edit entries = try @running[task].scopes.get(scope)
-  entries.leave(key)
+  left = entries.leave(key)
+
+  // Closing an entry takes no credit away from those that stay open.
+  prove @has_left(old self, task, scope, key, left)
+  prove @has_same_heritages(old self) and @has_same_credits(old self)
+  left
 }
 
 // Credits an effect to every open entry into the context that the effect's task has or inherited.
