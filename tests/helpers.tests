@@ -22,6 +22,19 @@ pub fn policy() -> Policy {
   }
 }
 
+// A policy with one context, which can be passed on in either way.
+pub fn txn_policy() -> Policy {
+  Policy {
+    effects: ["mail", "write"],
+    contexts: [Context { name: "txn", forbids: ["mail"], required_for: ["write"] }],
+    inheritances: [
+      Inheritance { name: "bg", for_life: ["txn"] },
+      Inheritance { name: "await", while_open: ["txn"] },
+    ],
+    exemptions: [Exemption { name: "repair", allows: ["write"] }],
+  }
+}
+
 pub fn run(trace: [Event]) -> Report { auditor.audit(policy(), trace) }
 
 // Returns each fault with the number of its event.
