@@ -64,6 +64,13 @@ pub proof fn a_clean_trace_has_declared_names(policy: Policy, trace: List<Event>
   names_are_declared(history, index + 1)
 }
 
+// The task has entered an exemption that names the effect more often than it has left it.
+spec fn is_excused(policy: Policy, trace: [Event], task: Str, effect: Str) -> Bool {
+  any exemption in policy.exemptions {
+    exemption.allows.has(effect) and any key: Text { depth(trace, task, exemption.name, key) > 0 }
+  }
+}
+
 // A task that has entered a context more often than it has left it can only get away with a
 // forbidden effect if the same is true of an exemption that names the effect.
 pub proof fn a_clean_trace_has_its_exemptions(
@@ -79,11 +86,7 @@ pub proof fn a_clean_trace_has_its_exemptions(
     trace[index].action == :effect(effect),
     policy.forbids(context, effect)
   require depth(trace[..index], trace[index].task, context, key) > 0
-  claim any exemption in policy.exemptions {
-    exemption.allows.has(effect) and any other: Text {
-      depth(trace[..index], trace[index].task, exemption.name, other) > 0
-    }
-  }
+  claim is_excused(policy, trace[..index], trace[index].task, effect)
 
   history = History { policy, events: trace }
   task = trace[index].task
@@ -103,6 +106,39 @@ pub proof fn a_clean_trace_has_its_exemptions(
         and event.task == task
         and event.action is :enter(scope, other) {
       depth(trace[..index], task, scope, other) > 0
+    }
+  } by {
+    open_entry_has_depth(history, entry, index)
+  }
+}
+
+// Once every entry into a context has been left, as after a commit, an effect that needs the
+// context takes an exemption, whatever its task has inherited.
+pub proof fn a_clean_trace_has_its_contexts(
+  policy: Policy,
+  trace: List<Event>,
+  index: Size,
+  effect: Text,
+  context: Text,
+) {
+  require audit(policy, trace) returns report and report.is_clean()
+  require index < trace.size,
+    trace[index].action == :effect(effect),
+    policy.confines(context, effect)
+  require every task: Text {
+    every key: Text { depth(trace[..index], task, context, key) <= 0 }
+  }
+
+  claim is_excused(policy, trace[..index], trace[index].task, effect)
+
+  history = History { policy, events: trace }
+  prove not history.has_breach(Breach { number: index + 1, rule: :forbidden, effect, context })
+  prove not history.has_breach(Breach { number: index + 1, rule: :outside, effect, context })
+  prove every entry: Int {
+    if history.is_open(entry, index)
+        and history.event(entry) is some(event)
+        and event.action is :enter(scope, key) {
+      depth(trace[..index], event.task, scope, key) > 0
     }
   } by {
     open_entry_has_depth(history, entry, index)

@@ -133,6 +133,11 @@ pub spec fn History.shares(self, task: Str, context: Str, entry: Int, now: Int) 
   @enters(entry, context) and @is_open(entry, now) and @reaches(task, context, entry, now)
 }
 
+// Only this satisfies `required_for`. A task can be inside a context without it, for life.
+pub spec fn History.has_open_entry(self, task: Str, context: Str, now: Int) -> Bool {
+  any entry: Int { @shares(task, context, entry, now) }
+}
+
 // Whether the task has inherited the entry for life.
 pub spec fn History.keeps(self, task: Str, context: Str, entry: Int, now: Int) -> Bool {
   decreases now
@@ -188,13 +193,15 @@ pub spec fn History.has_breach(self, breach: Breach) -> Bool {
   before = number - 1
   is_judged =
     event.action == :effect(effect) and not @is_exempt(event.task, effect, context, before)
+  is_forbidden = @policy.forbids(context, effect) and @is_inside(event.task, context, before)
 
   match rule {
-    :forbidden =>
-      is_judged and @policy.forbids(context, effect) and @is_inside(event.task, context, before)
+    :forbidden => is_judged and is_forbidden
+    // An effect is one violation for each context, and it's the forbidden one if it could be both.
     :outside => is_judged
       and @policy.confines(context, effect)
-      and not @is_inside(event.task, context, before)
+      and not @has_open_entry(event.task, context, before)
+      and not is_forbidden
     :omitted => is_required(@policy.contexts, context, effect) and any entry: Int {
       @leaves(number, entry)
         and @enters(entry, context)

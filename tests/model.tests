@@ -116,10 +116,12 @@ fn Model.perform(edit self, effect: Str, at: Place) {
     if is_exempt { continue }
 
     finding = Finding { at, rule: :outside, effect, context: context.name }
-    if holds.is_empty() and context.required_for.has(effect) { @findings.push(finding) }
     if holds.min_by(hold => hold.entry) is some(oldest) and context.forbids.has(effect) {
       entered = @entries[oldest.entry].at
       @findings.push(Finding { ..finding, rule: :forbidden, entered, route: oldest.route })
+    } else if context.required_for.has(effect)
+        and not holds.any(hold => @entries[hold.entry].is_open) {
+      @findings.push(finding)
     }
   }
 }
