@@ -12,10 +12,6 @@
   needs one enters it itself.
 - **How is an exemption "limited"?** By its effects, by its scope and, if it says so, by context.
   There's no limit on how often it's used.
-- **Should a context that's inherited for life satisfy `required_for` after its entry is left?** It
-  does. So if a transaction is passed for life and is required for writes, a child's write after the
-  commit is called clean. The alternative is to count only open entries, which would report a child
-  that rightly keeps a permission for life. For now, declare two contexts and enter both.
 - **Should one exemption cover the contexts that are entered inside it?** It does, so an exemption
   for blocking around a whole job also hides a block inside a lock that the job takes, unless it has
   `only_for`. The alternative is to cover only the entries that were already in force.
@@ -36,10 +32,14 @@
 5. A trace that's unbalanced, or uses a name that wasn't declared, is never called clean.
 6. Each violation is in just one group, with the others of its cause, and shows where its context
    really began and the spawns that really passed it on.
+7. An effect that needs a context is reported whenever its task has no open entry into it, its own
+   or inherited, unless an exemption covers it.
 
 ## Other rules
 - An effect is one violation for each context whose rule it breaks, however many entries into that
   context are in force. The oldest of those entries is the one that's shown.
+- If a task is in a context only for life, an effect that the context both forbids and is
+  `required_for` is the `forbidden` violation.
 - An effect that several contexts are `required_for` needs all of them.
 - An inherited context stays in force when a task between the entry and the heir ends.
 - A task can't leave an entry that it inherited. Trying to is an exit with no entry.

@@ -45,7 +45,7 @@ passes a context in both ways. `auditor.read_policy` reads JSON with the same fi
 | Declaration | Field | Meaning |
 |-|-|-|
 | `Context` | `forbids` | These effects mustn't happen inside it. |
-| | `required_for` | These effects mustn't happen outside it. |
+| | `required_for` | These effects need an open entry into it. |
 | | `requires` | These effects have to happen in each entry, before it's left. |
 | `Inheritance` | `while_open` | A child is in these contexts until the entries that it inherited are left. |
 | | `for_life` | A child is in these contexts until it ends, and so are descendants that inherit them. |
@@ -53,8 +53,11 @@ passes a context in both ways. `auditor.read_policy` reads JSON with the same fi
 | | `only_for` | If it's given, only these contexts' rules are lifted. |
 
 A child inherits what its parent is in at the moment of the spawn. It never inherits an exemption.
-A context that it has for life also satisfies `required_for` after the parent has left. To forbid
-for life but permit only while open, declare two contexts and enter both.
+
+Only an open entry satisfies `required_for`: one that the task made or inherited, in either way and
+through any number of spawns, and that its maker has neither left nor closed by ending. Any one is
+enough. So after a commit, a child that has the transaction for life still may not send mail, and
+may no longer write. A child that needs a lasting permission enters that context itself.
 
 ## The trace
 Events are in the order in which they happened. Each has a task, and may have a `site`, which says
@@ -112,13 +115,15 @@ These hold for the report of any policy and trace, whether it comes from `audit`
 
 Those proofs compare the auditor with the definitions in src/histories.stet, which say from the
 trace alone what's in force, what's a violation and what's a fault. They can't show that those
-definitions are what you meant. So proved.stet also proves three things that don't mention them. If
+definitions are what you meant. So proved.stet also proves four things that don't mention them. If
 a report is clean, then:
 - Every scope, effect and inheritance in the trace is declared.
 - No task has ever left a scope more often than it has entered it with that key, and the two counts
   are equal at the task's `end` and at the end of the trace.
 - A task that performed a forbidden effect inside an entry of its own was also inside its own entry
   into an exemption that names the effect.
+- So was a task that performed an effect that needs a context, when every entry that any task had
+  made into that context had been left.
 
 **Panics.** Reading JSON, auditing, `route()` and printing a report can't panic, except after 2^56
 events, or when one task has 2^48 open entries into one scope. `stet add` reports those limits as 1

@@ -34,7 +34,12 @@ pub fn judge_effect(policy: Policy, tracker: Tracker, effect: Str, at: Place) ->
 
   claim are_distinct(result)
   claim every violation in result {
-    violation.origin == tracker.origin(at.task, violation.context)
+    violation.origin
+      == if violation.rule is :forbidden {
+        tracker.origin(at.task, violation.context)
+      } else {
+        none
+      }
   }
 
   claim every history: History {
@@ -77,16 +82,15 @@ pub fn judge_effect(policy: Policy, tracker: Tracker, effect: Str, at: Place) ->
 fn violation_of(context: Context, tracker: Tracker, effect: Str, at: Place) -> Violation? {
   proved require tracker.is_running(at.task)
 
-  is_forbidden = context.forbids.has(effect)
-  is_needed = context.required_for.has(effect)
-  if not is_forbidden and not is_needed { return none }
+  if context.forbids.has(effect) and tracker.origin(at.task, context.name) is some(origin) {
+    return Violation { rule: :forbidden, effect, context: context.name, at, origin }
+  }
 
-  origin = tracker.origin(at.task, context.name)
-  is_inside = origin is not none
-  if not (if is_inside { is_forbidden } else { is_needed }) { return none }
+  if context.required_for.has(effect) and not tracker.has_open_entry(at.task, context.name) {
+    return Violation { rule: :outside, effect, context: context.name, at, origin: none }
+  }
 
-  rule: Rule = if is_inside { :forbidden } else { :outside }
-  Violation { rule, effect, context: context.name, at, origin }
+  none
 }
 
 fn is_exempt(policy: Policy, tracker: Tracker, task: Str, effect: Str, context: Str) -> Bool {
@@ -148,9 +152,12 @@ pub fn judge_exit(
 // The claims above are written in these terms.
 
 spec fn breaks(rule: Rule, context: Context, tracker: Tracker, task: Str, effect: Str) -> Bool {
+  is_forbidden = context.forbids.has(effect) and tracker.is_inside(task, context.name)
   match rule {
-    :forbidden => context.forbids.has(effect) and tracker.is_inside(task, context.name)
-    :outside => context.required_for.has(effect) and not tracker.is_inside(task, context.name)
+    :forbidden => is_forbidden
+    :outside => context.required_for.has(effect)
+      and not tracker.shares_any(task, context.name)
+      and not is_forbidden
     :omitted => false
   }
 }

@@ -15,7 +15,7 @@ Policy is Json
 pub data Context {
   name: Text,
   forbids: List<Text> = [],       // The effects that mustn't happen inside it.
-  required_for: List<Text> = [],  // The effects that mustn't happen outside it.
+  required_for: List<Text> = [],  // The effects that need an open entry into it.
   requires: List<Text> = [],      // The effects that have to happen before each entry is left.
 }
 

@@ -365,6 +365,17 @@ pub fn Tracker.has_entered(self, task: Str, scope: Str) -> Bool {
   @oldest_entry(task, scope) is not none
 }
 
+// Whether a running task made or inherited an entry into the context that's still open.
+pub fn Tracker.has_open_entry(self, task: Str, context: Str) -> Bool {
+  proved require @is_running(task)
+
+  claim result == @shares_any(task, context)
+
+  if @has_entered(task, context) { return true }
+  heritage = @running[task].inherited.get(context) else return false
+  heritage.loans.any(loan => @lent(loan, context) is not none)
+}
+
 // Returns the oldest entry that keeps a running task in the context, or none if it's outside.
 pub fn Tracker.origin(self, task: Str, context: Str) -> Origin? {
   proved require @is_running(task)

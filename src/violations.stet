@@ -6,7 +6,7 @@ import ./wording
 
 pub type Rule =
   | forbidden  // The effect happened inside a context that forbids it.
-  | outside    // The effect happened outside a context that's required for it.
+  | outside    // The effect's task had no open entry into a context that's required for it.
   | omitted    // An entry was left without an effect that its context requires.
 
 pub data Violation {

@@ -90,6 +90,7 @@ test "ancestors cost only at a spawn, and only while they're inside" (
     ("request", "await", "authorize"),
     ("transaction", "await", "write"),
     ("transaction", "background", "mail"),
+    ("transaction", "background", "write"),
   )
 
   depth = 200

@@ -335,6 +335,10 @@ pub proof fn answers_as_history(tracker: Tracker, history: History, task: Str, n
     tracker.is_inside(task, context) == history.is_inside(task, context, now)
   }
 
+  claim every context: Text {
+    tracker.shares_any(task, context) == history.has_open_entry(task, context, now)
+  }
+
   claim every scope: Text {
     (any number: Int { tracker.open(task, scope, number) is not none })
       == history.has_entered(task, scope, now)

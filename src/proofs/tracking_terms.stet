@@ -3,7 +3,11 @@
 part of tracking
 
 pub spec fn Tracker.is_inside(self, task: Str, context: Str) -> Bool {
-  @kept(task, context) is not none or any number: Int { @shares(task, context, number) }
+  @kept(task, context) is not none or @shares_any(task, context)
+}
+
+pub spec fn Tracker.shares_any(self, task: Str, context: Str) -> Bool {
+  any number: Int { @shares(task, context, number) }
 }
 
 // No task has got into a context.
