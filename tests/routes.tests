@@ -1,0 +1,68 @@
+// How the text of a report shows a long route.
+
+import auditor { Event, Group, Report, Spawn }
+import ./helpers { txn_policy }
+
+// t0 enters the transaction, a line of tasks passes it on, and the last of them sends mail.
+fn audit_line(spawns: Int) -> Report {
+  var trace: List<Event> = [Event.start("t0"), Event.enter("t0", "txn")]
+  for task in 0..spawns { trace.push(Event.spawn("t{task}", "t{task + 1}", "bg")) }
+  trace.append([Event.exit("t0", "txn"), Event.effect("t{spawns}", "mail")])
+  auditor.audit(txn_policy(), trace)
+}
+
+fn first_route(group: Group) -> List<Spawn> {
+  origin = group.violations[0].origin else panic("a forbidden effect has an origin")
+  origin.route()
+}
+
+test "a route of 11 spawns is printed whole" {
+  expect "{audit_line(11)}" == """
+    mail inside txn (1 violation)
+      entered by t0 (event 2)
+      passed to t1 through bg by t0 (event 3)
+      passed to t2 through bg by t1 (event 4)
+      passed to t3 through bg by t2 (event 5)
+      passed to t4 through bg by t3 (event 6)
+      passed to t5 through bg by t4 (event 7)
+      passed to t6 through bg by t5 (event 8)
+      passed to t7 through bg by t6 (event 9)
+      passed to t8 through bg by t7 (event 10)
+      passed to t9 through bg by t8 (event 11)
+      passed to t10 through bg by t9 (event 12)
+      passed to t11 through bg by t10 (event 13)
+      performed by t11 (event 15)
+    """
+}
+
+test "a route of 12 spawns shows its first five and its last five" {
+  report = audit_line(12)
+  expect first_route(report.groups[0]).size == 12
+  expect "{report}" == """
+    mail inside txn (1 violation)
+      entered by t0 (event 2)
+      passed to t1 through bg by t0 (event 3)
+      passed to t2 through bg by t1 (event 4)
+      passed to t3 through bg by t2 (event 5)
+      passed to t4 through bg by t3 (event 6)
+      passed to t5 through bg by t4 (event 7)
+      passed on 2 more times
+      passed to t8 through bg by t7 (event 10)
+      passed to t9 through bg by t8 (event 11)
+      passed to t10 through bg by t9 (event 12)
+      passed to t11 through bg by t10 (event 13)
+      passed to t12 through bg by t11 (event 14)
+      performed by t12 (event 16)
+    """
+}
+
+test "a route of 100,000 spawns takes no more lines, and is still there in full" {
+  set_time_limit(120s)
+  report = audit_line(100_000)
+  expect first_route(report.groups[0]).size == 100_000
+
+  text = "{report}"
+  lines = text.lines()
+  expect lines.size == 14
+  expect lines[7] == "  passed on 99990 more times"
+}
