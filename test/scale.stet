@@ -16,6 +16,7 @@ fn policy() -> Policy {
 }
 
 data WrongCounts { shape: Text, violations: Int, faults: Int }
+data LongGroup { shape: Text, lines: Int }
 
 // Audits the events that `produce` pushes while the task "0" is in an entry of its own.
 fn check(shape: Str, violations: Int, faults: Int, produce: fn(edit Auditor)) {
@@ -35,6 +36,12 @@ fn check(shape: Str, violations: Int, faults: Int, produce: fn(edit Auditor)) {
 
   lines = "{report}".lines().size
   Console.print("{shape}: {lines} lines of report in {Clock.monotonic() - started}")
+
+  // These traces have no sites, so a group has 11 lines about its route at most, and 4 others.
+  for group in report.groups {
+    size = "{group}".lines().size
+    if size > 15 { fail LongGroup { shape, lines: size } }
+  }
 }
 
 fn overlapping_entries(edit audit: Auditor) {

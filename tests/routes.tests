@@ -66,3 +66,51 @@ test "a route of 100,000 spawns takes no more lines, and is still there in full"
   expect lines.size == 14
   expect lines[7] == "  passed on 99990 more times"
 }
+
+// What a task does with the transaction before it spawns the next, which may reuse its name.
+type Turn { enters: Bool, mails: Bool, leaves: Bool, awaits: Bool, child: Text, site: Text }
+type Turns = List<Turn> where 1 <= it.size <= 6
+type Length = Int where 0 <= it <= 60
+
+// A line of tasks repeats some turns, so its groups have routes that begin and end anywhere on it.
+fn line_of(turns: Turns, length: Length) -> List<Event> {
+  var task: Text = "root", trace: List<Event> = [Event.start("root"), Event.enter("root", "txn")]
+  for index in 0..length {
+    turn = turns[index % turns.size]
+    if turn.enters { trace.push(Event.enter(task, "txn", turn.site)) }
+    if turn.mails and index > length / 2 { trace.push(Event.effect(task, "mail", turn.site)) }
+    trace.push(Event.spawn(task, turn.child, if turn.awaits { "await" } else { "bg" }, turn.site))
+    if turn.leaves { trace.push(Event.exit(task, "txn")) }
+    task = turn.child
+  }
+
+  trace + [Event.effect(task, "mail")]
+}
+
+test "a group has at most 11 lines about its route, which account for every spawn in order" (
+  turns: Turns,
+  length: Length,
+) {
+  report = auditor.audit(txn_policy(), line_of(turns, length))
+  for group in report.groups {
+    text = "{group}"
+    expect "{report}".contains(text)
+
+    route = first_route(group)
+    lines = text.lines().filter(line => line.starts_with("  passed "))
+    expect lines.size == min(route.size, 11)
+
+    var passed = 0
+    for index, line in lines {
+      if line.strip_prefix("  passed on ") is some(rest) {
+        expect index == 5 and route.size > 11
+        passed += rest.trim_suffix(" more times").to_int() else panic("a count is plain digits")
+      } else {
+        expect line.ends_with(" by {route[passed].at}")
+        passed += 1
+      }
+    }
+
+    expect passed == route.size
+  }
+}
