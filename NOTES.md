@@ -16,8 +16,8 @@
   for blocking around a whole job also hides a block inside a lock that the job takes, unless it has
   `only_for`. The alternative is to cover only the entries that were already in force.
 - **Should a group's text show every route?** A cause has only the first spawn, so violations that
-  came by different later spawns share a group, and the text shows one route. That route has a line
-  for each spawn, however many there are. `route()` gives each violation's.
+  came by different later spawns share a group, and the text shows one route. `route()` gives each
+  violation's.
 - **Should an event's line be refused for what's in a field that's skipped?** It is, if that has a
   repeated name or a NaN, as some loggers write. The alternative is to check only the fields that
   are read.
@@ -31,9 +31,11 @@
 4. Leaving one of two nested or overlapping entries into a context keeps the other in force.
 5. A trace that's unbalanced, or uses a name that wasn't declared, is never called clean.
 6. Each violation is in just one group, with the others of its cause, and shows where its context
-   really began and the spawns that really passed it on.
+   really began. Its `route()` has every spawn that really passed it on.
 7. An effect that needs a context is reported whenever its task has no open entry into it, its own
    or inherited, unless an exemption covers it.
+8. A group's text has at most 11 lines about its route, and the spawns that it shows and counts add
+   up to the whole route.
 
 ## Other rules
 - An effect is one violation for each context whose rule it breaks, however many entries into that

@@ -89,6 +89,10 @@ both of its lists are empty.
   left, an undeclared name, or a task that isn't running or is begun twice. The audit carries on
   after a fault, but may then miss violations or report false ones.
 
+The text shows a route of up to 11 spawns whole. A longer one has its first five spawns, then a line
+such as `passed on 99990 more times` for those that are left out, and then its last five. Only the
+text is shortened, so `route()` still gives them all.
+
 ## Size
 Auditing a million events under a small policy takes less than a second, plus the time to read them.
 The time grows with the policy, to a few seconds for 1,000 contexts and effects.
@@ -137,6 +141,7 @@ own libraries.
   on random traces, both balanced ones and ones with every kind of fault.
 - What's read from JSON and what's refused. Random traces are written and read back, and each field
   of an event is tried with values of the wrong type, and with strings that could be confused.
-- A report's text, which mistake a `PolicyError` names, and the functions that make an `Event`.
+- A report's text. Random routes are read back from it, and compared with `route()`.
+- Which mistake a `PolicyError` names, and the functions that make an `Event`.
 - Size. tests/cost.tests limits the steps and the memory that an audit takes. test/scale.stet audits
   traces of up to a million events, and prints how long each took without checking that.

@@ -2,6 +2,7 @@
 
 import printf
 import ./events { Place }
+import ./origins { Spawn }
 import ./reports { Fault, Report }
 import ./violations { Cause, Group }
 
@@ -30,9 +31,7 @@ pub fn group_text(group: Group) -> Text {
   first = group.violations[0]
   if first.origin is some(origin) {
     lines.push("  entered by {origin.entered}")
-    for spawn in origin.route() {
-      lines.push("  passed to {spawn.child} through {spawn.inheritance} by {spawn.at}")
-    }
+    lines.append(route_lines(origin.route()))
   }
 
   verb = if first.rule is :omitted { "left" } else { "performed" }
@@ -45,6 +44,25 @@ pub fn group_text(group: Group) -> Text {
   }
 
   joined(lines)
+}
+
+const spawns_at_each_end = 5
+
+// A long route shows where the context began and where it ended up, and counts the spawns between.
+fn route_lines(route: [Spawn]) -> List<Text> {
+  claim result.size == min(route.size, 11)
+
+  // Counting a single spawn would take as many lines as showing it.
+  left_out = route.size - 2 * spawns_at_each_end
+  if left_out <= 1 { return route.map(spawn_line) }
+
+  var lines = route.first_items(spawns_at_each_end).map(spawn_line)
+  lines.push("  passed on {left_out} more times")
+  lines + route.last_items(spawns_at_each_end).map(spawn_line)
+}
+
+fn spawn_line(spawn: Spawn) -> Text {
+  "  passed to {spawn.child} through {spawn.inheritance} by {spawn.at}"
 }
 
 fn cause_text(cause: Cause) -> Text {
