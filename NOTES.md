@@ -1,28 +1,7 @@
 # Notes
 
 ## Open questions
-- **What does it mean for a context to "require" an effect?** It could be that the effect has to
-  happen before the context is left (a request must check permissions), or that the effect may only
-  happen inside the context (a write needs a transaction). Both are offered, as `requires` and
-  `required_for`.
-- **Does a child stay in a context once its parent has left it?** That's right for a transaction
-  that may be retried, and wrong for a lock. So each kind of inheritance says which it is, for each
-  context.
-- **Can a child inherit an exemption?** "Its own scope" is read narrowly, so it can't. A child that
-  needs one enters it itself.
-- **How is an exemption "limited"?** By its effects, by its scope and, if it says so, by context.
-  There's no limit on how often it's used.
-- **Should one exemption cover the contexts that are entered inside it?** It does, so an exemption
-  for blocking around a whole job also hides a block inside a lock that the job takes, unless it has
-  `only_for`. The alternative is to cover only the entries that were already in force.
-- **Should a group's text show every route?** A cause has only the first spawn, so violations that
-  came by different later spawns share a group, and the text shows one route. `route()` gives each
-  violation's.
-- **Should an event's line be refused for what's in a field that's skipped?** It is, if that has a
-  repeated name or a NaN, as some loggers write. The alternative is to check only the fields that
-  are read.
-- **How deeply do real tasks nest, and how long do their lines get?** README.md's "Size" has the two
-  shapes that cost more. Making those cheap would take a new design for what a task inherits.
+None.
 
 ## What must always hold
 1. An effect that breaks a context's rule is reported, and one that breaks none isn't.
@@ -40,13 +19,14 @@
 ## Other rules
 - An effect is one violation for each context whose rule it breaks, however many entries into that
   context are in force. The oldest of those entries is the one that's shown.
-- If a task is in a context only for life, an effect that the context both forbids and is
-  `required_for` is the `forbidden` violation.
+- If a context both forbids an effect and is `required_for` it, a task that's in it has just the
+  `forbidden` violation, even if it's there for life and has no open entry.
 - An effect that several contexts are `required_for` needs all of them.
 - An inherited context stays in force when a task between the entry and the heir ends.
 - A task can't leave an entry that it inherited. Trying to is an exit with no entry.
 - An effect counts toward `requires` for every open entry that its task made or inherited, even if
   it's also a violation. An exemption doesn't excuse an omitted effect.
+- There's no limit on how often an exemption is used.
 - A task's open entries close when it ends. Each is a fault, and isn't checked for `requires`.
 - A task may still be running when the trace ends.
 - An event from a task that isn't running is a fault, and begins that task with no parent.

@@ -52,12 +52,17 @@ passes a context in both ways. `auditor.read_policy` reads JSON with the same fi
 | `Exemption` | `allows` | The task that's inside it may perform these effects. |
 | | `only_for` | If it's given, only these contexts' rules are lifted. |
 
-A child inherits what its parent is in at the moment of the spawn. It never inherits an exemption.
+A child inherits what its parent is in at the moment of the spawn. It never inherits an exemption,
+so a child that needs one enters it itself.
 
 Only an open entry satisfies `required_for`: one that the task made or inherited, in either way and
 through any number of spawns, and that its maker has neither left nor closed by ending. Any one is
 enough. So after a commit, a child that has the transaction for life still may not send mail, and
 may no longer write. A child that needs a lasting permission enters that context itself.
+
+**An exemption also covers contexts that are entered inside it.** One that allows blocking around a
+whole job also hides a block inside a lock that the job takes. To prevent that, list just the
+contexts that you mean in `only_for`.
 
 ## The trace
 Events are in the order in which they happened. Each has a task, and may have a `site`, which says
@@ -71,6 +76,9 @@ where in the traced program it was. `auditor.read_trace` reads a JSON object fro
 | `Event.exit(task, scope)` | `"type": "exit"`, `"scope"` | It leaves its latest open entry into that scope. |
 | `Event.effect(task, name)` | `"type": "effect"`, `"effect"` | It performs an effect. |
 | `Event.end(task)` | `"type": "end"` | It ends, and its name can be used again. |
+
+A line's other fields are skipped, but a repeated name or a NaN anywhere in it refuses the line, even
+in a field that's skipped.
 
 Scopes may nest or overlap. To leave two entries into one scope in any order, as with two locks,
 give each `enter` and its `exit` a `key`.
@@ -89,16 +97,17 @@ both of its lists are empty.
   left, an undeclared name, or a task that isn't running or is begun twice. The audit carries on
   after a fault, but may then miss violations or report false ones.
 
-The text shows a route of up to 11 spawns whole. A longer one has its first five spawns, then a line
-such as `passed on 99990 more times` for those that are left out, and then its last five. Only the
-text is shortened, so `route()` still gives them all.
+A group's text shows only its first violation's route, though the others may have come by different
+later spawns. A route of up to 11 spawns is printed whole. A longer one has its first five spawns,
+then a line such as `passed on 99990 more times` for those that are left out, and then its last
+five. Only the text is shortened, so `route()` gives every spawn of each violation.
 
 ## Size
 Auditing a million events under a small policy takes less than a second, plus the time to read them.
 The time grows with the policy, to a few seconds for 1,000 contexts and effects.
 
 An `Auditor` keeps the running tasks, the findings, and the spawns that passed a context to them.
-Two shapes of trace take more:
+Two shapes of trace take more, and are limits of the package:
 - **Deep nesting.** A spawn takes time and memory for each ancestor that's still inside an entry
   that the child inherits. 2,000 deep takes 0.1 s, and 20,000 deep takes 8 s and 2 GB.
 - **An unbroken line.** If each task passes a context on while the one that it inherited is still in

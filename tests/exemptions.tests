@@ -17,6 +17,19 @@ test "an exemption covers only its effects, and only until it's left" {
   expect broken(report) == [(4, "lock"), (7, "transaction"), (9, "lock")]
 }
 
+test "an exemption covers a context that's entered inside it" {
+  report = run([
+    Event.start("a"),
+    Event.enter("a", "may_block"),
+    Event.enter("a", "lock"),
+    Event.effect("a", "block"),
+    Event.exit("a", "lock"),
+    Event.exit("a", "may_block"),
+  ])
+
+  expect report.is_clean()
+}
+
 test "an exemption for one context leaves the others in force" {
   report = run([
     Event.start("a"),

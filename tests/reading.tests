@@ -67,6 +67,12 @@ test "a line that isn't an event is refused with its number" {
   expect auditor.read_trace(source) fails BadLine { line_number: 3, .. }
 }
 
+test "a repeated name or a NaN refuses a line, even in a field that's skipped" {
+  expect auditor.read_event(line_with("end", "extra", `{"a": 1, "b": [1.5]}`)) succeeds
+  value = each("NaN", `[NaN]`, `{"a": 1, "a": 2}`, `1, "extra": 2`)
+  expect auditor.read_event(line_with("end", "extra", value)) fails json.Error { .. }
+}
+
 // Python writes such halves for the bytes of a file's name that aren't UTF-8.
 test "two keys that differ in half a surrogate pair can't make a trace look balanced" {
   lines = [
