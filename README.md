@@ -77,8 +77,8 @@ where in the traced program it was. `auditor.read_trace` reads a JSON object fro
 | `Event.effect(task, name)` | `"type": "effect"`, `"effect"` | It performs an effect. |
 | `Event.end(task)` | `"type": "end"` | It ends, and its name can be used again. |
 
-A line's other fields are skipped, but a repeated name or a NaN anywhere in it refuses the line, even
-in a field that's skipped.
+A line's other fields are skipped, but a repeated name or a NaN anywhere in it refuses the line,
+even in a field that's skipped.
 
 Scopes may nest or overlap. To leave two entries into one scope in any order, as with two locks,
 give each `enter` and its `exit` a `key`.
