@@ -32,6 +32,11 @@ pub fn judge_effect(policy: Policy, tracker: Tracker, effect: Str, at: Place) ->
     }
   }
 
+  // An effect is at most one violation for each context, even if it's both forbidden and outside.
+  claim every j in 0..result.size {
+    every i in 0..j { result[i].context != result[j].context }
+  }
+
   claim are_distinct(result)
   claim every violation in result {
     violation.origin
