@@ -10,11 +10,16 @@ None.
 4. Leaving one of two nested or overlapping entries into a context keeps the other in force.
 5. A trace that's unbalanced, or uses a name that wasn't declared, is never called clean.
 6. Each violation is in just one group, with the others of its cause, and shows where its context
-   really began. Its `route()` has every spawn that really passed it on.
+   really began. Its `route()` has every spawn and job that really passed it on.
 7. An effect that needs a context is reported whenever its task has no open entry into it, its own
    or inherited, unless an exemption covers it.
-8. A group's text has at most 11 lines about its route, and the spawns that it shows and counts add
+8. A group's text has at most 11 lines about its route, and the steps that it shows and counts add
    up to the whole route.
+9. A job's contexts affect only the task that runs it, from run to done, and that task's heirs, each
+   through a declared inheritance.
+10. Finishing a job takes away nothing that the task has in another way.
+11. A trace whose runs and dones don't balance is never called clean.
+12. A trace without jobs pays nothing for them, in its report, its speed or what's proved of it.
 
 ## Other rules
 - An effect is one violation for each context whose rule it breaks, however many entries into that
@@ -31,13 +36,21 @@ None.
 - A task may still be running when the trace ends.
 - An event from a task that isn't running is a fault, and begins that task with no parent.
 - Starting or spawning a name that's running is a fault, and ends the task that had the name.
-- A spawn with an undeclared inheritance is a fault, and its child inherits nothing.
+- A spawn or a submit with an undeclared inheritance is a fault, listed after the event's others.
+  Its child inherits nothing, and its job carries nothing.
+- Submitting a name that's waiting or being run, running a job that isn't waiting, and finishing one
+  that the task isn't running are faults, and change no job.
+- If a task ends in any way, or the trace does, each job that it's running is over, and is a fault
+  at the run's place. The job's name is then free.
+- A task that spawns its own name passes on its jobs' contexts before those jobs are over.
+- A job may still be waiting when its submitter or the trace ends.
+- Entries that a task makes during a job are its own, and stay open afterward.
 - A name that's repeated in one list of a context, an inheritance or an exemption counts once.
 - Contexts and exemptions can't share a name.
 - Events are numbered from 1, and a blank line in a JSON trace isn't an event.
-- In JSON, a task, a child or a key may be a number, so `7` and `"7"` are the same task, and `7.0`
-  is another. An event's unknown fields are skipped, and a policy's are refused.
+- In JSON, a task, a child, a job or a key may be a number, so `7` and `"7"` are the same task, and
+  `7.0` is another. An event's unknown fields are skipped, and a policy's are refused.
 - In JSON, a key or a site that's missing or null is empty. A field of the wrong type is refused.
-- In JSON, a name, a task or a key with half a surrogate pair, as in `"caf\udce9"`, is refused. A
-  site with one is kept as its JSON, quotes included.
+- In JSON, a name, a task, a job or a key with half a surrogate pair, as in `"caf\udce9"`, is
+  refused. A site with one is kept as its JSON, quotes included.
 - A report's text replaces control characters.
