@@ -11,6 +11,7 @@ import json
 import ./src/entries { Entry }
 import ./src/events
 import ./src/histories { History }
+import ./src/jobs { Jobs }
 import ./src/judging
 import ./src/origins
 import ./src/policies
@@ -89,6 +90,7 @@ pub fn audit(policy: Policy, trace: [Event]) -> Report fails PolicyError {
 pub type Auditor {
   policy: Policy,
   tracker: Tracker = Tracker.new(),
+  jobs: Jobs = Jobs.new(),
   groups: Groups = Groups.new(),
   faults: List<Fault> = [],
   event_count: Size = 0,
@@ -142,10 +144,14 @@ pub fn Auditor.push(edit self, event: Event) {
     :exit(scope, key) => @exit(scope, key, at)
     :effect(name) => @perform(name, at)
     :end => @end(at)
+    :submit(job, inheritance) => @submit(Spawn { child: job, inheritance, at })
+    :run(job) => @run(job, at)
+    :done(job) => @finish_job(job, at)
   }
 }
 
-// Ends the trace. Tasks may still be running, but an entry that's still open is a fault.
+// Ends the trace. Tasks may still be running and jobs waiting, but an entry that's still open is a
+// fault, and so is a job that's being run.
 pub fn Auditor.finish(take self) -> Report {
   claim never panics
   claim terminates
@@ -181,6 +187,8 @@ pub fn Auditor.finish(take self) -> Report {
       @add_fault(:open_at_trace_end(open.scope, open.entry.key), open.entry.at)
     }
   }
+
+  for run in @jobs.runs() { @add_fault(:run_at_trace_end(run.job), run.at) }
 
   @faults.sort_by_int(fault => fault.at.number)
   Report { groups: @groups.into_list(), faults: @faults }
@@ -284,6 +292,7 @@ fn Auditor.report_if_running(edit self, task: Str, at: Place) {
   if @tracker.is_running(task) {
     @add_fault(:already_running(task), at)
     @report_open_entries(task)
+    @abandon_jobs(task)
   }
 }
 
@@ -400,7 +409,27 @@ fn Auditor.end(edit self, at: Place) {
   }
 
   @report_open_entries(at.task)
+  @abandon_jobs(at.task)
   @tracker.end(at.task)
+}
+
+fn Auditor.submit(edit self, job: Spawn) {
+  if not @jobs.submit(job) { @add_fault(:already_submitted(job.child), job.at) }
+  if @policy.inheritance(job.inheritance) is none {
+    @add_fault(:unknown_inheritance(job.inheritance), job.at)
+  }
+}
+
+fn Auditor.run(edit self, name: Str, at: Place) {
+  if @jobs.run(name, at) is none { @add_fault(:not_waiting(name), at) }
+}
+
+fn Auditor.finish_job(edit self, name: Str, at: Place) {
+  if @jobs.finish(name, at.task) is none { @add_fault(:unmatched_done(name), at) }
+}
+
+fn Auditor.abandon_jobs(edit self, task: Str) {
+  for run in @jobs.abandon(task) { @add_fault(:run_at_task_end(run.job), run.at) }
 }
 
 fn Auditor.report_open_entries(edit self, task: Str) {

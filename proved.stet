@@ -47,11 +47,11 @@ pub proof fn a_clean_trace_is_balanced(
 
 spec fn has_declared_name(event: Event, policy: Policy) -> Bool {
   match event.action {
-    :spawn(_, name) => policy.inheritances.any(each => each.name == name)
+    :spawn(_, name) | :submit(_, name) => policy.inheritances.any(each => each.name == name)
     :enter(name, _) | :exit(name, _) => policy.contexts.any(each => each.name == name)
       or policy.exemptions.any(each => each.name == name)
     :effect(name) => policy.effects.has(name)
-    :start | :end => true
+    :start | :end | :run(_) | :done(_) => true
   }
 }
 

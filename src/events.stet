@@ -12,6 +12,9 @@ pub type Action =
   | exit(scope: Text, key: Text)  // Leaves the task's latest open entry with that scope and key.
   | effect(name: Text)
   | end
+  | submit(job: Text, inheritance: Text)  // The task hands over a job, which waits.
+  | run(job: Text)                        // The task begins a waiting job.
+  | done(job: Text)                       // The task finishes a job that it's running.
 
 pub fn Event.start(task: Str, site: Str = "") -> Event { Event { task, action: :start, site } }
 
@@ -32,6 +35,18 @@ pub fn Event.effect(task: Str, name: Str, site: Str = "") -> Event {
 }
 
 pub fn Event.end(task: Str, site: Str = "") -> Event { Event { task, action: :end, site } }
+
+pub fn Event.submit(task: Str, job: Str, inheritance: Str, site: Str = "") -> Event {
+  Event { task, action: :submit(job, inheritance), site }
+}
+
+pub fn Event.run(task: Str, job: Str, site: Str = "") -> Event {
+  Event { task, action: :run(job), site }
+}
+
+pub fn Event.done(task: Str, job: Str, site: Str = "") -> Event {
+  Event { task, action: :done(job), site }
+}
 
 // Where an event was, both in the trace and in the program. The first event has the number 1.
 pub data Place { number: Int, task: Text, site: Text }

@@ -64,6 +64,29 @@ pub spec fn History.is_running(self, task: Str, now: Int) -> Bool {
   (event.action is :spawn(child, _) and child == task) or @is_running(task, now - 1)
 }
 
+// The job with this name that's waiting or being run, if there is one.
+pub spec fn History.job(self, name: Str, now: Int) -> Spawn? {
+  decreases now
+
+  event = try @event(now)
+  at = Place { number: now, task: event.task, site: event.site }
+  job = @job(name, now - 1) else {
+    :submit(child, inheritance) = event.action else return none
+    return if child == name { Spawn { child, inheritance, at } } else { none }
+  }
+
+  run = job.run else return if event.action == :run(name) { Spawn { ..job, run: at } } else { job }
+  is_done = event.task == run.task and event.action == :done(name)
+  if is_done or @ends(now, run.task) { none } else { job }
+}
+
+pub spec fn History.is_waiting(self, name: Str, now: Int) -> Bool {
+  @job(name, now) is some(job) and job.run is none
+}
+
+// Where the job was begun, if a task is running it.
+pub spec fn History.run_of(self, name: Str, now: Int) -> Place? { (try @job(name, now)).run }
+
 // Whether one event is an entry, and the other is an exit with the same task, scope and key.
 pub spec fn History.matches(self, entry: Int, exit: Int) -> Bool {
   entering = @event(entry) else return false
@@ -99,11 +122,11 @@ pub spec fn History.leaves(self, now: Int, entry: Int) -> Bool {
     and not any later in entry + 1..now { @is_open(later, now - 1) and @matches(later, now) }
 }
 
-// Whether the event leaves every task in the scopes that it was in.
+// Whether the event begins and ends no task, and opens and closes no entry.
 pub spec fn History.moves_no_task(self, now: Int) -> Bool {
   event = @event(now) else return false
   match event.action {
-    :effect(_) => true
+    :effect(_) | :submit(_, _) | :run(_) | :done(_) => true
     :enter(scope, _) => not @policy.declares_scope(scope)
     :exit(_, _) => not any entry in 1..now { @is_open(entry, now - 1) and @matches(entry, now) }
     else => false
@@ -282,7 +305,8 @@ pub spec fn History.reveals(self, now: Int, fault: Fault) -> Bool {
   match fault.problem {
     :open_at_task_end(scope, key) =>
       action == :enter(scope, key) and @is_open(at.number, now - 1) and @ends(now, at.task)
-    :open_at_trace_end(_, _) => false
+    :run_at_task_end(job) => @run_of(job, now - 1) == at and @ends(now, at.task)
+    :open_at_trace_end(_, _) | :run_at_trace_end(_) => false
     _ if at.number != now => false
     :not_running => action is not :start and not @is_running(at.task, now - 1)
     :already_running(task) => match action {
@@ -298,8 +322,13 @@ pub spec fn History.reveals(self, now: Int, fault: Fault) -> Bool {
       else => false
     }
     :unknown_effect(name) => action == :effect(name) and not @policy.effects.has(name)
-    :unknown_inheritance(name) =>
-      action is :spawn(_, used) and name == used and not @policy.declares_inheritance(name)
+    :unknown_inheritance(name) => action is :spawn(_, used) | :submit(_, used)
+      and name == used
+      and not @policy.declares_inheritance(name)
+    :already_submitted(job) =>
+      action is :submit(name, _) and name == job and @job(job, now - 1) is not none
+    :not_waiting(job) => action == :run(job) and not @is_waiting(job, now - 1)
+    :unmatched_done(job) => action == :done(job) and @run_of(job, now - 1)?.task != at.task
   }
 }
 
@@ -311,6 +340,7 @@ pub spec fn History.has_revealed(self, fault: Fault, now: Int) -> Bool {
 
 pub spec fn History.has_fault(self, fault: Fault) -> Bool {
   if @has_revealed(fault, @events.size) { return true }
+  if fault.problem is :run_at_trace_end(job) { return @run_of(job, @events.size) == fault.at }
   fault.problem is :open_at_trace_end(scope, key)
     and @has_event(:enter(scope, key), fault.at)
     and @is_open(fault.at.number, @events.size)

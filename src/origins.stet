@@ -2,8 +2,13 @@
 
 import ./events { Place }
 
-// The task of `at` is the parent.
-pub data Spawn { child: Text, inheritance: Text, at: Place }
+// A step of a route, which is a spawn, or a job if it has a run.
+pub data Spawn {
+  child: Text,  // The name of the new task, or of the job.
+  inheritance: Text,
+  at: Place,           // The spawn, or the submit.
+  run: Place? = none,  // Where a task began the job.
+}
 
 // The spawns that passed a context on, latest first. Descendants share their ancestors' part, so a
 // long line of tasks takes no more memory than its spawns do.

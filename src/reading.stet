@@ -7,7 +7,7 @@ import ./policies { Policy }
 // Unknown fields are refused, since a misspelled "forbids" would turn a rule off.
 pub fn read_policy(source: [u8]) -> Policy fails json.Error { json.decode_strict<Policy>(source) }
 
-type EventType = start | spawn | enter | exit | effect | end
+type EventType = start | spawn | enter | exit | effect | end | submit | run | done
 EventType is Json
 
 // Unknown fields are skipped, since tracers add their own, such as a timestamp.
@@ -20,6 +20,9 @@ pub fn read_event(source: [u8]) -> Event fails json.Error {
     :exit => :exit(read_name(line.at("scope")), read_key(line.at("key")))
     :effect => :effect(read_name(line.at("effect")))
     :end => :end
+    :submit => :submit(read_id(line.at("job")), read_name(line.at("inheritance")))
+    :run => :run(read_id(line.at("job")))
+    :done => :done(read_id(line.at("job")))
   }
 
   Event { task: read_id(line.at("task")), action, site: read_site(line.at("site")) }
@@ -29,8 +32,8 @@ pub fn read_event(source: [u8]) -> Event fails json.Error {
 // different names for one.
 fn read_name(node: json.Node) -> Text { node.decode_strict<Text>() }
 
-// Tracers often know a task or a lock only by a number. That may be an address too large for an
-// Int, so its digits are kept as text.
+// Tracers often know a task, a job or a lock only by a number. That may be an address too large for
+// an Int, so its digits are kept as text.
 fn read_id(node: json.Node) -> Text {
   if node.value() is :number(digits) { digits } else { read_name(node) }
 }

@@ -35,3 +35,8 @@ pub type Problem =
   | unknown_scope(name: Text)
   | unknown_effect(name: Text)
   | unknown_inheritance(name: Text)
+  | already_submitted(job: Text)  // A job with that name is waiting or being run.
+  | not_waiting(job: Text)
+  | unmatched_done(job: Text)
+  | run_at_task_end(job: Text)  // For this and the next, the place is the run's.
+  | run_at_trace_end(job: Text)

@@ -84,6 +84,11 @@ pub fn fault_text(fault: Fault) -> Text {
     :unknown_scope(name) => "the undeclared context or exemption {name}"
     :unknown_effect(name) => "the undeclared effect {name}"
     :unknown_inheritance(name) => "the undeclared inheritance {name}"
+    :already_submitted(job) => "a new job named {job} while one is unfinished"
+    :not_waiting(job) => "a run of job {job} that isn't waiting"
+    :unmatched_done(job) => "an end of job {job} that its task isn't running"
+    :run_at_task_end(job) => "a run of job {job} that outlasts its task"
+    :run_at_trace_end(job) => "a run of job {job} that outlasts the trace"
   }
 
   printf.replace_control_chars("{problem}, by {fault.at}")

@@ -37,6 +37,25 @@ pub fn txn_policy() -> Policy {
 
 pub fn run(trace: [Event]) -> Report { auditor.audit(policy(), trace) }
 
+// A policy for pools and event loops.
+pub fn job_policy() -> Policy {
+  Policy {
+    effects: ["mail", "write", "block", "auth"],
+    contexts: [
+      Context { name: "txn", forbids: ["mail"], required_for: ["write"] },
+      Context { name: "loop", forbids: ["block"] },
+      Context { name: "request", requires: ["auth"] },
+    ],
+    inheritances: [
+      Inheritance { name: "pool", for_life: ["txn"] },
+      Inheritance { name: "await", while_open: ["txn", "request"] },
+    ],
+    exemptions: [Exemption { name: "notice", allows: ["mail"] }],
+  }
+}
+
+pub fn run_jobs(trace: [Event]) -> Report { auditor.audit(job_policy(), trace) }
+
 // Returns each fault with the number of its event.
 pub fn faults(report: Report) -> List<(Int, Problem)> {
   report.faults.map(fault => (fault.at.number, fault.problem))

@@ -9,6 +9,8 @@ data ModelEntry { scope: Text, key: Text, at: Place, is_open: Bool = true, seen:
 // `entry` is an index in the model's entries. A task's own entries have no route.
 data Hold { entry: Int, route: List<Spawn> = [], is_for_life: Bool = false }
 
+data ModelJob { step: Spawn }
+
 data Finding {
   at: Place,
   rule: Rule,
@@ -22,6 +24,7 @@ data Model {
   policy: Policy,
   entries: List<ModelEntry> = [],
   holds: Map<Text, List<Hold>> = Map(),
+  jobs: List<ModelJob> = [],
   findings: List<Finding> = [],
   faults: List<Fault> = [],
 }
@@ -59,6 +62,9 @@ fn Model.push(edit self, event: Event, number: Int) {
     :exit(scope, key) => @exit(scope, key, at)
     :effect(name) => @perform(name, at)
     :end => @end(at.task)
+    :submit(job, inheritance) => @submit(Spawn { child: job, inheritance, at })
+    :run(job) => @run(job, at)
+    :done(job) => @finish(job, at)
   }
 }
 
@@ -86,6 +92,30 @@ fn Model.spawn(edit self, spawn: Spawn) {
   }
 
   @begin(spawn.child, holds, spawn.at)
+}
+
+fn Model.submit(edit self, step: Spawn) {
+  if @jobs.any(job => job.step.child == step.child) {
+    @faults.push(Fault { problem: :already_submitted(step.child), at: step.at })
+  } else {
+    @jobs.push(ModelJob { step })
+  }
+
+  if not @policy.inheritances.any(each => each.name == step.inheritance) {
+    @faults.push(Fault { problem: :unknown_inheritance(step.inheritance), at: step.at })
+  }
+}
+
+fn Model.run(edit self, name: Str, at: Place) {
+  index = @jobs.find_where(job => job.step.child == name and job.step.run is none)
+    else return @faults.push(Fault { problem: :not_waiting(name), at })
+  @jobs[index].step.run = at
+}
+
+fn Model.finish(edit self, name: Str, at: Place) {
+  index = @jobs.find_where(job => job.step.child == name and job.step.run?.task == at.task)
+    else return @faults.push(Fault { problem: :unmatched_done(name), at })
+  _ = @jobs.remove(index)
 }
 
 fn Model.exit(edit self, scope: Str, key: Str, at: Place) {
@@ -134,6 +164,14 @@ fn Model.end(edit self, task: Str) {
       @faults.push(Fault { problem: :open_at_task_end(entry.scope, entry.key), at: entry.at })
     }
   }
+
+  for job in @jobs {
+    if job.step.run is some(at) and at.task == task {
+      @faults.push(Fault { problem: :run_at_task_end(job.step.child), at })
+    }
+  }
+
+  @jobs.retain(job => job.step.run?.task != task)
 }
 
 fn without_repeats(names: [Text]) -> List<Text> {
@@ -147,6 +185,12 @@ fn run_model(policy: Policy, trace: [Event]) -> Model {
   for index, event in trace { model.push(event, index + 1) }
   for entry in model.entries.filter(each => each.is_open) {
     model.faults.push(Fault { problem: :open_at_trace_end(entry.scope, entry.key), at: entry.at })
+  }
+
+  for job in model.jobs {
+    if job.step.run is some(at) {
+      model.faults.push(Fault { problem: :run_at_trace_end(job.step.child), at })
+    }
   }
 
   model
@@ -241,6 +285,57 @@ fn balanced_trace(edit rng: random.Rng) -> List<Event> {
   trace + exits
 }
 
+// Jobs have the names that tasks do, with which they mustn't be confused.
+fn random_job_event(edit rng: random.Rng, tasks: [Text]) -> Event {
+  task = pick(edit rng, tasks)
+  job = pick(edit rng, tasks)
+  site = pick(edit rng, ["here", "there"])
+  match rng.below(4) {
+    0 => Event.submit(task, job, pick_or_mistake(edit rng, inheritances), site)
+    1 => Event.run(task, job, site)
+    else => Event.done(task, job, site)
+  }
+}
+
+// Adds jobs to a balanced trace, which stays balanced. Any running task may submit or run one.
+fn with_jobs(edit rng: random.Rng, balanced: [Event]) -> List<Event> {
+  var trace = List<Event>(), tasks = List<Text>(), waiting = List<Text>(), dones = List<Event>()
+  for event in balanced {
+    match event.action {
+      :start => tasks.push(event.task)
+      :spawn(child, _) => tasks.push(child)
+      :end => {
+        trace.append(dones.filter(done => done.task == event.task))
+        dones.retain(done => done.task != event.task)
+        tasks.retain(task => task != event.task)
+      }
+      else => {}
+    }
+
+    trace.push(event)
+    for _ in 0..rng.below(3) {
+      task = pick(edit rng, tasks.last_items(4))
+      site = pick(edit rng, ["here", "there"])
+      match rng.below(3) {
+        0 => {
+          job = "job {trace.size}"
+          trace.push(Event.submit(task, job, pick(edit rng, inheritances), site))
+          waiting.push(job)
+        }
+        1 if not waiting.is_empty() => {
+          job = waiting.remove(rng.below(waiting.size))
+          trace.push(Event.run(task, job, site))
+          dones.push(Event.done(task, job, site))
+        }
+        2 if not dones.is_empty() => trace.push(dones.remove(rng.below(dones.size)))
+        else => {}
+      }
+    }
+  }
+
+  trace + dones
+}
+
 fn finding_of(violation: auditor.Violation) -> Finding {
   Finding {
     at: violation.at,
@@ -283,6 +378,30 @@ test "a balanced trace has no faults, and has the model's violations" (seed: u64
   var rng = random.new(seed)
   policy = random_policy(edit rng)
   trace = balanced_trace(edit rng)
+  expect auditor.audit(policy, trace).faults == []
+  expect_agreement(policy, trace)
+}
+
+test "the auditor finds what the model does in a trace with jobs" (seed: u64) {
+  var rng = random.new(seed)
+  policy = random_policy(edit rng)
+  tasks = List.filled_by(2 + rng.below(5), index => "task {index}")
+  trace = List.filled_by(rng.below(400), _ => {
+    if rng.below(3) == 0 {
+      random_job_event(edit rng, tasks)
+    } else {
+      random_event(edit rng, tasks)
+    }
+  })
+
+  expect_agreement(policy, trace)
+}
+
+test "a trace with balanced jobs has no faults, and has the model's violations" (seed: u64) {
+  var rng = random.new(seed)
+  policy = random_policy(edit rng)
+  balanced = balanced_trace(edit rng)
+  trace = with_jobs(edit rng, balanced)
   expect auditor.audit(policy, trace).faults == []
   expect_agreement(policy, trace)
 }

@@ -34,6 +34,9 @@ test "every kind of event is read, past blank lines and extra fields" {
     `{"task": "b", "type": "effect", "effect": "block"}`,
     `{"task": "a", "type": "exit", "scope": "lock"}`,
     `{"task": "a", "type": "end"}`,
+    `{"task": "b", "type": "submit", "job": "j", "inheritance": "pool", "site": "cart:5"}`,
+    `{"task": "b", "type": "run", "job": "j", "site": "pool:9"}`,
+    `{"task": "b", "type": "done", "job": "j", "site": "pool:11"}`,
     "",
   ]
 
@@ -44,6 +47,9 @@ test "every kind of event is read, past blank lines and extra fields" {
     Event.effect("b", "block"),
     Event.exit("a", "lock"),
     Event.end("a"),
+    Event.submit("b", "j", "pool", site: "cart:5"),
+    Event.run("b", "j", site: "pool:9"),
+    Event.done("b", "j", site: "pool:11"),
   ]
 }
 
@@ -94,7 +100,7 @@ test "a site is kept as its JSON only if it has half a surrogate pair" {
 // field is left out if `value` is empty.
 fn line_with(kind: Str, field: Str, value: Str) -> Text {
   var members: List<Text> = [`"type": "` + kind + `"`]
-  for name in ["task", "site", "child", "inheritance", "scope", "key", "effect"] {
+  for name in ["task", "site", "child", "inheritance", "scope", "key", "effect", "job"] {
     if name != field { members.push("\"{name}\": \"the {name}\"") }
   }
 
@@ -102,8 +108,16 @@ fn line_with(kind: Str, field: Str, value: Str) -> Text {
   `{` + members.join(", ") + `}`
 }
 
-test "a number names the same task, child or key as its digits do" {
-  (kind, field) = each(("start", "task"), ("spawn", "child"), ("enter", "key"), ("exit", "key"))
+test "a number names the same task, child, job or key as its digits do" {
+  (kind, field) = each(
+    ("start", "task"),
+    ("spawn", "child"),
+    ("enter", "key"),
+    ("exit", "key"),
+    ("submit", "job"),
+    ("run", "job"),
+    ("done", "job"),
+  )
   digits = each("0", "7", "-7", "18446744073709551615")
   expect auditor.read_event(line_with(kind, field, digits))
     == auditor.read_event(line_with(kind, field, "\"{digits}\""))
@@ -117,6 +131,10 @@ test "a field that an event needs is refused if it's missing or of the wrong typ
     ("enter", "scope"),
     ("exit", "scope"),
     ("effect", "effect"),
+    ("submit", "job"),
+    ("submit", "inheritance"),
+    ("run", "job"),
+    ("done", "job"),
   )
 
   expect auditor.read_event(line_with(kind, field, `"a"`)) succeeds
@@ -143,6 +161,7 @@ test "a declared name or a site can't be a number" {
     ("enter", "scope"),
     ("exit", "scope"),
     ("effect", "effect"),
+    ("submit", "inheritance"),
     ("start", "site"),
   )
 
@@ -193,6 +212,10 @@ test "different strings are never read as one, and only a name with a lone half 
     ("exit", "scope"),
     ("exit", "key"),
     ("effect", "effect"),
+    ("submit", "job"),
+    ("submit", "inheritance"),
+    ("run", "job"),
+    ("done", "job"),
   )
 
   var seen = Set<Event>()
@@ -214,6 +237,9 @@ fn line_of(event: Event) -> Text {
     :exit(scope, key) => [("type", "exit"), ("scope", scope), ("key", key)]
     :effect(name) => [("type", "effect"), ("effect", name)]
     :end => [("type", "end")]
+    :submit(job, kind) => [("type", "submit"), ("job", job), ("inheritance", kind)]
+    :run(job) => [("type", "run"), ("job", job)]
+    :done(job) => [("type", "done"), ("job", job)]
   }
 
   json.encode(Map.of_pairs(fields + [("task", event.task), ("site", event.site)]))
