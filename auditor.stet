@@ -11,6 +11,7 @@ import json
 import ./src/entries { Entry }
 import ./src/events
 import ./src/histories { History }
+import ./src/holdings { Holdings }
 import ./src/jobs { Jobs }
 import ./src/judging
 import ./src/origins
@@ -91,6 +92,7 @@ pub type Auditor {
   policy: Policy,
   tracker: Tracker = Tracker.new(),
   jobs: Jobs = Jobs.new(),
+  holdings: Holdings = Holdings.new(),
   groups: Groups = Groups.new(),
   faults: List<Fault> = [],
   event_count: Size = 0,
@@ -249,6 +251,7 @@ fn Auditor.start(edit self, at: Place) {
   }
 
   @report_if_running(at.task, at)
+  @holdings.end(at.task)
   @tracker.start(at.task)
 }
 
@@ -280,9 +283,11 @@ fn Auditor.spawn(edit self, spawn: Spawn) {
 
   @report_if_running(spawn.child, spawn.at)
   if @policy.inheritance(spawn.inheritance) is some(inheritance) {
+    @holdings.spawn(@tracker, spawn, inheritance)
     @tracker.spawn(spawn, inheritance)
   } else {
     @add_fault(:unknown_inheritance(spawn.inheritance), spawn.at)
+    @holdings.end(spawn.child)
     @tracker.start(spawn.child)
   }
 }
@@ -391,11 +396,14 @@ fn Auditor.perform(edit self, effect: Str, at: Place) {
 
   if not @policy.effects.has(effect) { return @add_fault(:unknown_effect(effect), at) }
 
-  @add_violations(judging.judge_effect(@policy, @tracker, effect, at))
+  @add_violations(judging.judge_effect(@policy, @tracker, @holdings, effect, at))
   for index, context in @policy.contexts {
     invariant @tracker.has_credited(old @tracker, @policy.contexts[..index], effect, at)
 
-    if context.requires.has(effect) { @tracker.fulfill(context.name, effect, at) }
+    if context.requires.has(effect) {
+      @tracker.fulfill(context.name, effect, at)
+      @holdings.fulfill(edit @tracker, at.task, context.name, effect)
+    }
   }
 }
 
@@ -410,22 +418,28 @@ fn Auditor.end(edit self, at: Place) {
 
   @report_open_entries(at.task)
   @abandon_jobs(at.task)
+  @holdings.end(at.task)
   @tracker.end(at.task)
 }
 
 fn Auditor.submit(edit self, job: Spawn) {
-  if not @jobs.submit(job) { @add_fault(:already_submitted(job.child), job.at) }
-  if @policy.inheritance(job.inheritance) is none {
-    @add_fault(:unknown_inheritance(job.inheritance), job.at)
-  }
+  proved require @is_current(job.at)
+
+  is_new = @jobs.submit(job)
+  if not is_new { @add_fault(:already_submitted(job.child), job.at) }
+  inheritance = @policy.inheritance(job.inheritance)
+    else return @add_fault(:unknown_inheritance(job.inheritance), job.at)
+  if is_new { @holdings.submit(@tracker, job, inheritance) }
 }
 
 fn Auditor.run(edit self, name: Str, at: Place) {
-  if @jobs.run(name, at) is none { @add_fault(:not_waiting(name), at) }
+  job = @jobs.run(name, at) else return @add_fault(:not_waiting(name), at)
+  @holdings.run(job, at)
 }
 
 fn Auditor.finish_job(edit self, name: Str, at: Place) {
-  if @jobs.finish(name, at.task) is none { @add_fault(:unmatched_done(name), at) }
+  run = @jobs.finish(name, at.task) else return @add_fault(:unmatched_done(name), at)
+  @holdings.finish(run)
 }
 
 fn Auditor.abandon_jobs(edit self, task: Str) {

@@ -2,13 +2,20 @@
 
 import ./events { Place }
 import ./histories { History }
+import ./holdings { Holdings }
 import ./origins { Origin }
 import ./policies { Context, Policy, is_required }
 import ./tracking { Credit, Tracker }
 import ./violations { Breach, Rule, Violation, breach_of }
 
 // Returns what a running task violates by performing an effect, in the order of the contexts.
-pub fn judge_effect(policy: Policy, tracker: Tracker, effect: Str, at: Place) -> List<Violation> {
+pub fn judge_effect(
+  policy: Policy,
+  tracker: Tracker,
+  holdings: Holdings,
+  effect: Str,
+  at: Place,
+) -> List<Violation> {
   proved require policy.is_valid(), tracker.is_running(at.task)
 
   // Nothing is reported falsely.
@@ -18,14 +25,14 @@ pub fn judge_effect(policy: Policy, tracker: Tracker, effect: Str, at: Place) ->
       and not is_covered(policy, tracker, at.task, effect, violation.context)
       and any context in policy.contexts {
         context.name == violation.context
-          and breaks(violation.rule, context, tracker, at.task, effect)
+          and breaks(violation.rule, context, tracker, holdings, at.task, effect)
       }
   }
 
   // Nothing is missed, unless an exemption covers it.
   claim every context in policy.contexts {
     every rule: Rule {
-      if breaks(rule, context, tracker, at.task, effect)
+      if breaks(rule, context, tracker, holdings, at.task, effect)
           and not is_covered(policy, tracker, at.task, effect, context.name) {
         any violation in result { violation.context == context.name and violation.rule == rule }
       }
@@ -41,7 +48,7 @@ pub fn judge_effect(policy: Policy, tracker: Tracker, effect: Str, at: Place) ->
   claim every violation in result {
     violation.origin
       == if violation.rule is :forbidden {
-        tracker.origin(at.task, violation.context)
+        holdings.origin(tracker, at.task, violation.context)
       } else {
         none
       }
@@ -72,26 +79,34 @@ pub fn judge_effect(policy: Policy, tracker: Tracker, effect: Str, at: Place) ->
           and not is_covered(policy, tracker, at.task, effect, breach.context)
           and any context in policy.contexts {
             context.name == breach.context
-              and breaks(breach.rule, context, tracker, at.task, effect)
+              and breaks(breach.rule, context, tracker, holdings, at.task, effect)
           }
       }
     }
   }
 
   policy.contexts.filter_map(context => {
-    violation = try violation_of(context, tracker, effect, at)
+    violation = try violation_of(context, tracker, holdings, effect, at)
     if is_exempt(policy, tracker, at.task, effect, context.name) { none } else { violation }
   })
 }
 
-fn violation_of(context: Context, tracker: Tracker, effect: Str, at: Place) -> Violation? {
+fn violation_of(
+  context: Context,
+  tracker: Tracker,
+  holdings: Holdings,
+  effect: Str,
+  at: Place,
+) -> Violation? {
   proved require tracker.is_running(at.task)
 
-  if context.forbids.has(effect) and tracker.origin(at.task, context.name) is some(origin) {
+  if context.forbids.has(effect)
+      and holdings.origin(tracker, at.task, context.name) is some(origin) {
     return Violation { rule: :forbidden, effect, context: context.name, at, origin }
   }
 
-  if context.required_for.has(effect) and not tracker.has_open_entry(at.task, context.name) {
+  if context.required_for.has(effect)
+      and not holdings.has_open_entry(tracker, at.task, context.name) {
     return Violation { rule: :outside, effect, context: context.name, at, origin: none }
   }
 
@@ -156,12 +171,20 @@ pub fn judge_exit(
 
 // The claims above are written in these terms.
 
-spec fn breaks(rule: Rule, context: Context, tracker: Tracker, task: Str, effect: Str) -> Bool {
-  is_forbidden = context.forbids.has(effect) and tracker.is_inside(task, context.name)
+spec fn breaks(
+  rule: Rule,
+  context: Context,
+  tracker: Tracker,
+  holdings: Holdings,
+  task: Str,
+  effect: Str,
+) -> Bool {
+  is_forbidden =
+    context.forbids.has(effect) and holdings.origin(tracker, task, context.name) is not none
   match rule {
     :forbidden => is_forbidden
     :outside => context.required_for.has(effect)
-      and not tracker.shares_any(task, context.name)
+      and not holdings.has_open_entry(tracker, task, context.name)
       and not is_forbidden
     :omitted => false
   }

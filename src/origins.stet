@@ -28,10 +28,45 @@ internal fn Origin.passed_down(self, take lineage: Frozen<Lineage>) -> Origin {
   Origin { entered: @entered, passage: Passage { first, last: lineage } }
 }
 
-// Returns the spawn by which the context left the task that entered it, if it was inherited.
+// Returns the origin for an heir that's one step further on.
+internal fn Origin.followed_by(self, step: Spawn) -> Origin {
+  Origin { entered: @entered, passage: extended(@passage, step) }
+}
+
+fn extended(passage: Passage?, step: Spawn) -> Passage {
+  last = Frozen.of(Lineage { spawn: step, earlier: passage?.last })
+  Passage { first: passage?.first else last, last }
+}
+
+// Returns the origin that has the older entry, or the first if they have the same one.
+internal fn older(take first: Origin?, take second: Origin?) -> Origin? {
+  first_number = first?.entered.number else return second
+  second_number = second?.entered.number else return first
+  if first_number <= second_number { first } else { second }
+}
+
+// The route of the entries that a task had open at the place where it lent them.
+internal type Way { pub readonly lender: Frozen<Place>, passage: Passage? }
+
+internal fn Way.own(take lender: Place) -> Way { Way { lender: Frozen.of(lender), passage: none } }
+
+// The way down a lineage, from the spawn by which the entries were lent.
+internal fn Way.down(take first: Frozen<Lineage>, take last: Frozen<Lineage>) -> Way {
+  Way { lender: Frozen.of(first.spawn.at), passage: Passage { first, last } }
+}
+
+internal fn Way.followed_by(self, step: Spawn) -> Way {
+  Way { lender: @lender, passage: extended(@passage, step) }
+}
+
+internal fn Way.origin(self, take entered: Place) -> Origin {
+  Origin { entered, passage: @passage }
+}
+
+// Returns the step by which the context left the task that entered it, if it was inherited.
 pub fn Origin.first_spawn(self) -> Spawn? { @passage?.first.spawn }
 
-// Returns every spawn that the context passed through, earliest first.
+// Returns every spawn and job that the context passed through, earliest first.
 pub fn Origin.route(self) -> List<Spawn> {
   claim never panics
   claim result == @spawns()

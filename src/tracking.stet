@@ -1,11 +1,12 @@
-// Reconstructs which tasks are running, and which scopes each of them is in.
+// Reconstructs which tasks are running, and which scopes each of them is in by its own entries and
+// by spawns alone. What has passed through a job is in holdings.stet.
 
 part proofs/tracking_terms, proofs/tracking
 
 import ./entries { Entries, Entry }
 import ./events { Place }
 import ./histories { History }
-import ./origins { Lineage, Origin, Spawn, spawns_since }
+import ./origins { Lineage, Origin, Spawn, Way, spawns_since }
 import ./policies { Context, Inheritance, is_required }
 
 type Task {
@@ -63,7 +64,9 @@ pub type Tracker { running: Map<Text, Task> = Map() }
     @has_same_heritages(old self)
   }
 
-  claim every pub method except [start, spawn, end, fulfill] { @has_same_credits(old self) }
+  claim every pub method except [start, spawn, end, fulfill, fulfill_before] {
+    @has_same_credits(old self)
+  }
 
 pub data OpenScope { scope: Text, entry: Entry }
 
@@ -334,7 +337,7 @@ pub fn Tracker.fulfill(edit self, context: Str, effect: Str, at: Place) {
 }
 
 // Credits an effect to the entries that a task had made by this place, if it's still running.
-fn Tracker.fulfill_before(edit self, at: Place, context: Str, effect: Str) {
+pub fn Tracker.fulfill_before(edit self, at: Place, context: Str, effect: Str) {
   claim @has_same_scopes(old self)
   claim every credit: Credit {
     is_earned = credit.task == at.task and credit.number < at.number and @is_running(at.task)
@@ -420,8 +423,33 @@ fn Tracker.lent(self, loan: Loan, context: Str) -> read Entry? {
     if @lends(loan, context, number) { result is some(oldest) and oldest.at.number <= number }
   }
 
-  entry = try @oldest_entry(loan.spawn.at.task, context)
-  if entry.at.number < loan.spawn.at.number { entry } else { none }
+  @oldest_before(loan.spawn.at, context)
+}
+
+// Returns the oldest open entry into the context that a task had made by this place.
+pub fn Tracker.oldest_before(self, at: Place, context: Str) -> read Entry? {
+  entry = try @oldest_entry(at.task, context)
+  if entry.at.number < at.number { entry } else { none }
+}
+
+// Returns the ways of the open entries that the task at this place made or inherited.
+pub fn Tracker.ways(self, context: Str, at: Place) -> List<Way> {
+  proved require @is_running(at.task)
+
+  var ways = List<Way>()
+  if @running[at.task].inherited.get(context) is some(heritage) {
+    ways = heritage.loans.map(loan => Way.down(loan, heritage.lineage))
+  }
+
+  if @has_entered(at.task, context) { ways.push(Way.own(at)) }
+  ways
+}
+
+// Returns the oldest entry into the context that a running task has inherited for life.
+pub fn Tracker.for_life(self, task: Str, context: Str) -> Origin? {
+  proved require @is_running(task)
+
+  (try @running[task].inherited.get(context)).for_life
 }
 
 fn Tracker.oldest_entry(self, task: Str, scope: Str) -> read Entry? {

@@ -6,10 +6,11 @@ import random
 
 data ModelEntry { scope: Text, key: Text, at: Place, is_open: Bool = true, seen: List<Text> = [] }
 
-// `entry` is an index in the model's entries. A task's own entries have no route.
-data Hold { entry: Int, route: List<Spawn> = [], is_for_life: Bool = false }
+// `entry` is an index in the model's entries. A task's own entries have no route. A task has a hold
+// for every way by which an entry reached it, and those of one entry are in the order of arrival.
+data Hold { entry: Int, route: List<Spawn> = [], is_for_life: Bool = false, job: Text? = none }
 
-data ModelJob { step: Spawn }
+data ModelJob { step: Spawn, holds: List<Hold> }
 
 data Finding {
   at: Place,
@@ -77,45 +78,57 @@ fn Model.begin(edit self, task: Str, take holds: List<Hold>, at: Place) {
   @holds[task] = holds
 }
 
-fn Model.spawn(edit self, spawn: Spawn) {
-  kind = @policy.inheritances.first_where(each => each.name == spawn.inheritance) else {
-    @begin(spawn.child, [], spawn.at)
-    return @faults.push(Fault { problem: :unknown_inheritance(spawn.inheritance), at: spawn.at })
-  }
-
+// Returns what a child would inherit here, with routes that lack this step.
+fn Model.bequest(self, step: Spawn) -> List<Hold> {
   var holds = List<Hold>()
+  kind = @policy.inheritances.first_where(each => each.name == step.inheritance) else return holds
   for context in without_repeats(kind.while_open + kind.for_life) {
-    for hold in @in_force(spawn.at.task, context) {
+    for hold in @in_force(step.at.task, context) {
       is_for_life = hold.is_for_life or kind.for_life.has(context)
-      holds.push(Hold { entry: hold.entry, route: hold.route + [spawn], is_for_life })
+      holds.push(Hold { entry: hold.entry, route: hold.route, is_for_life })
     }
   }
 
+  holds
+}
+
+fn Model.check_inheritance(edit self, step: Spawn) {
+  if not @policy.inheritances.any(each => each.name == step.inheritance) {
+    @faults.push(Fault { problem: :unknown_inheritance(step.inheritance), at: step.at })
+  }
+}
+
+fn Model.spawn(edit self, spawn: Spawn) {
+  holds = @bequest(spawn).map(hold => Hold { ..hold, route: hold.route + [spawn] })
   @begin(spawn.child, holds, spawn.at)
+  @check_inheritance(spawn)
 }
 
 fn Model.submit(edit self, step: Spawn) {
   if @jobs.any(job => job.step.child == step.child) {
     @faults.push(Fault { problem: :already_submitted(step.child), at: step.at })
   } else {
-    @jobs.push(ModelJob { step })
+    @jobs.push(ModelJob { step, holds: @bequest(step) })
   }
 
-  if not @policy.inheritances.any(each => each.name == step.inheritance) {
-    @faults.push(Fault { problem: :unknown_inheritance(step.inheritance), at: step.at })
-  }
+  @check_inheritance(step)
 }
 
 fn Model.run(edit self, name: Str, at: Place) {
   index = @jobs.find_where(job => job.step.child == name and job.step.run is none)
     else return @faults.push(Fault { problem: :not_waiting(name), at })
   @jobs[index].step.run = at
+  job = @jobs[index]
+  for hold in job.holds {
+    @holds[at.task].push(Hold { ..hold, route: hold.route + [job.step], job: name })
+  }
 }
 
 fn Model.finish(edit self, name: Str, at: Place) {
   index = @jobs.find_where(job => job.step.child == name and job.step.run?.task == at.task)
     else return @faults.push(Fault { problem: :unmatched_done(name), at })
   _ = @jobs.remove(index)
+  @holds[at.task].retain(hold => hold.job != name)
 }
 
 fn Model.exit(edit self, scope: Str, key: Str, at: Place) {

@@ -1,0 +1,63 @@
+// What a job carries of one context, or what a child inherits of it from its parent's jobs.
+//
+// Spawns alone pass a context down a single line of tasks, which the tracker follows. Jobs make
+// lines meet, so here each lender has a route of its own, and an entry can come by several.
+
+import ./events { Place }
+import ./origins { Origin, Spawn, Way, older }
+import ./tracking { Tracker }
+
+pub type Load {
+  ways: List<Way> = [],      // An open entry is shown with the first of these that lends it.
+  for_life: Origin? = none,  // The oldest entry that's held for life, by the first way that does.
+}
+
+pub fn Load.empty() -> Load { Load {} }
+
+// Returns what the task at this place has of the context by its own entries and by spawns alone.
+pub fn Load.direct(tracker: Tracker, context: Str, at: Place) -> Load {
+  proved require tracker.is_running(at.task)
+
+  Load { ways: tracker.ways(context, at), for_life: tracker.for_life(at.task, context) }
+}
+
+pub fn Load.is_empty(self) -> Bool { @ways.is_empty() and @for_life is none }
+
+// Adds a load that came later, and whose ways therefore come after these.
+pub fn Load.join(edit self, later: Load) {
+  @ways.extend(later.ways)
+  @for_life = older(@for_life, later.for_life)
+}
+
+// Holds for life whatever is in force now.
+pub fn Load.keep_for_life(edit self, tracker: Tracker, context: Str) {
+  @for_life = @origin(tracker, context)
+}
+
+pub fn Load.passed_down(self, step: Spawn) -> Load {
+  Load {
+    ways: @ways.map(way => way.followed_by(step)),
+    for_life: @for_life.map(origin => origin.followed_by(step)),
+  }
+}
+
+// Returns the oldest entry that's in force, by the first way that is, or none if there's none.
+pub fn Load.origin(self, tracker: Tracker, context: Str) -> Origin? {
+  older(@oldest_open(tracker, context), @for_life)
+}
+
+pub fn Load.oldest_open(self, tracker: Tracker, context: Str) -> Origin? {
+  var oldest: Origin? = none
+  for way in @ways {
+    entry = tracker.oldest_before(way.lender.value, context) else continue
+    if oldest is some(origin) and origin.entered.number <= entry.at.number { continue }
+    oldest = way.origin(entry.at)
+  }
+
+  oldest
+}
+
+// Credits an effect to every open entry that the load lends.
+pub fn Load.fulfill(self, edit tracker: Tracker, context: Str, effect: Str) {
+  for way in @ways { tracker.fulfill_before(way.lender.value, context, effect) }
+}
