@@ -19,7 +19,7 @@ None.
    through a declared inheritance.
 10. Finishing a job takes away nothing that the task has in another way.
 11. A trace whose runs and dones don't balance is never called clean.
-12. A trace without jobs pays nothing for them, in its report, its speed or what's proved of it.
+12. Jobs don't change the report of a trace that has none, its speed, or what's proved of it.
 
 ## Other rules
 - An effect is one violation for each context whose rule it breaks, however many entries into that

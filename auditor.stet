@@ -141,7 +141,7 @@ pub fn Auditor.push(edit self, event: Event) {
   @forget_ended_loans(event.action, at)
   match event.action {
     :start => @start(at)
-    :spawn(child, inheritance) => @spawn(Spawn { child, inheritance, at })
+    :spawn(child, inheritance) => @spawn(Frozen.of(Spawn { child, inheritance, at }))
     :enter(scope, key) => @enter(scope, key, at)
     :exit(scope, key) => @exit(scope, key, at)
     :effect(name) => @perform(name, at)
@@ -232,9 +232,13 @@ fn Auditor.forget_ended_loans(edit self, action: Action, at: Place) {
   }
 
   match action {
-    :effect(_) => @tracker.skip_ended_loans(at.task)
-    :spawn(_, name) => if @policy.inheritance(name) is some(inheritance) {
+    :effect(_) => {
+      @tracker.skip_ended_loans(at.task)
+      @holdings.refresh(@tracker, at.task, passing: none)
+    }
+    :spawn(_, name) | :submit(_, name) => if @policy.inheritance(name) is some(inheritance) {
       @tracker.drop_ended_loans(at.task, inheritance)
+      @holdings.refresh(@tracker, at.task, passing: inheritance)
     }
     else => {}
   }
@@ -255,7 +259,7 @@ fn Auditor.start(edit self, at: Place) {
   @tracker.start(at.task)
 }
 
-fn Auditor.spawn(edit self, spawn: Spawn) {
+fn Auditor.spawn(edit self, spawn: Frozen<Spawn>) {
   proved require @is_current(spawn.at)
 
   spec event = Event { task: spawn.at.task, action: :spawn(spawn.child, spawn.inheritance) }
@@ -275,7 +279,7 @@ fn Auditor.spawn(edit self, spawn: Spawn) {
   } by {
     breaks_nothing(@groups, history, :spawn(spawn.child, spawn.inheritance), spawn.at)
     if @policy.inheritance(spawn.inheritance) is some(inheritance) {
-      tracking.follows_spawn(old @tracker, @tracker, history, spawn, inheritance)
+      tracking.follows_spawn(old @tracker, @tracker, history, spawn.value, inheritance)
     } else {
       tracking.follows_reset(old @tracker, @tracker, history, spawn.at.number, spawn.child)
     }
@@ -405,6 +409,8 @@ fn Auditor.perform(edit self, effect: Str, at: Place) {
       @holdings.fulfill(edit @tracker, at.task, context.name, effect)
     }
   }
+
+  @holdings.note_effect(effect, at)
 }
 
 fn Auditor.end(edit self, at: Place) {

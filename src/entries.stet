@@ -81,6 +81,20 @@ pub fn Entries.oldest(self) -> read Entry? {
   (try @by_number.first()).value
 }
 
+pub fn Entries.has(self, number: Int) -> Bool {
+  claim result == (@open(number) is not none)
+
+  @by_number.has(number)
+}
+
+// Whether an open entry's number is at least `from`, and less than `to`.
+pub fn Entries.has_between(self, from: Int, to: Int) -> Bool {
+  claim result == any number in from..to { @open(number) is not none }
+
+  var later = @by_number.iter().at_least(from)
+  later.next() is some(first) and first.key < to
+}
+
 // Returns the open entries, oldest first.
 pub fn Entries.list(self) -> List<Entry> {
   claim every entry: Entry { result.has(entry) == (@open(entry.at.number) == entry) }

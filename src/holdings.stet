@@ -9,8 +9,13 @@ import ./tracking { Tracker }
 // All that a job carries, or that a child inherited from its parent's jobs, by context.
 type Cargo = Map<Text, Load>
 
-// A cargo's arrival is the number of the run, or of the spawn, that brought it to the task.
-type Holder { by_arrival: Map<Int, Cargo> = Map() }
+type Holder {
+  // A cargo's arrival is the number of the run, or of the spawn, that brought it to the task.
+  by_arrival: Map<Int, Cargo> = Map(),
+
+  // When the task last performed each effect. The cargoes that it had by then have had that effect.
+  performed_at: Map<Text, Int> = Map(),
+}
 
 // An empty cargo is left out, so a trace without jobs has nothing here.
 pub type Holdings {
@@ -29,9 +34,9 @@ pub fn Holdings.submit(edit self, tracker: Tracker, job: Spawn, inheritance: Inh
 }
 
 // Gives a job's cargo to the task that has begun it.
-pub fn Holdings.run(edit self, job: Spawn, at: Place) {
+pub fn Holdings.run(edit self, take job: Spawn, at: Place) {
   cargo = @waiting.swap_remove(job.child) else return
-  @deliver(cargo, job, at.task, at.number)
+  @deliver(cargo, Frozen.of(job), at.task, at.number)
 }
 
 // Takes away what came by the run at this place, and nothing else.
@@ -41,7 +46,7 @@ pub fn Holdings.finish(edit self, run: Place) {
 }
 
 // Gives a child what it inherits from its parent's jobs, in place of all that its name held.
-pub fn Holdings.spawn(edit self, tracker: Tracker, spawn: Spawn, inheritance: Inheritance) {
+pub fn Holdings.spawn(edit self, tracker: Tracker, spawn: Frozen<Spawn>, inheritance: Inheritance) {
   proved require tracker.is_running(spawn.at.task)
 
   if not @holders.has(spawn.at.task) { return @end(spawn.child) }
@@ -52,7 +57,7 @@ pub fn Holdings.spawn(edit self, tracker: Tracker, spawn: Spawn, inheritance: In
 
 pub fn Holdings.end(edit self, task: Str) { @holders.swap_remove(task) }
 
-fn Holdings.deliver(edit self, cargo: Cargo, step: Spawn, task: Str, arrival: Int) {
+fn Holdings.deliver(edit self, cargo: Cargo, step: Frozen<Spawn>, task: Str, arrival: Int) {
   var delivered = Cargo()
   for context, load in cargo { delivered[context] = load.passed_down(step) }
   @holders.get_or_insert_by(task, () => Holder {}).by_arrival[arrival] = delivered
@@ -72,6 +77,7 @@ fn Holdings.pack(self, tracker: Tracker, at: Place, inheritance: Inheritance, he
       if @load(at.task, arrival, context) is some(later) { load.join(later) }
     }
 
+    load.drop_needless_ways(tracker, context)
     if load.is_empty() { continue }
     if inheritance.for_life.has(context) { load.keep_for_life(tracker, context) }
     cargo[context] = load
@@ -105,8 +111,31 @@ pub fn Holdings.has_open_entry(self, tracker: Tracker, task: Str, context: Str) 
 
 // Credits an effect to every open entry into the context that jobs have brought to the task.
 pub fn Holdings.fulfill(self, edit tracker: Tracker, task: Str, context: Str, effect: Str) {
+  holder = @holders.get(task) else return
+  since = holder.performed_at.get(effect) else 0
   for arrival in @arrivals(task) {
-    if @load(task, arrival, context) is some(load) { load.fulfill(edit tracker, context, effect) }
+    if arrival >= since and @load(task, arrival, context) is some(load) {
+      load.fulfill(edit tracker, context, effect)
+    }
+  }
+}
+
+// Spares `fulfill` from crediting the same effect to the same cargoes again.
+pub fn Holdings.note_effect(edit self, effect: Str, at: Place) {
+  edit holder = @holders.get(at.task) else return
+  holder.performed_at[effect] = at.number
+}
+
+// Refreshes the task's loads that need it, and those that it's about to pass on. Looking at every
+// way of the others would slow down each effect.
+pub fn Holdings.refresh(edit self, tracker: Tracker, task: Str, passing: read Inheritance?) {
+  edit holder = @holders.get(task) else return
+  for _, edit cargo in holder.by_arrival {
+    for context, edit load in cargo {
+      is_passed = passing is some(inheritance)
+        and (inheritance.while_open.has(context) or inheritance.for_life.has(context))
+      if is_passed or not load.is_fresh(tracker, context) { load.refresh(tracker, context) }
+    }
   }
 }
 

@@ -10,6 +10,9 @@ import ./tracking { Tracker }
 pub type Load {
   ways: List<Way> = [],      // An open entry is shown with the first of these that lends it.
   for_life: Origin? = none,  // The oldest entry that's held for life, by the first way that does.
+
+  // What `oldest_open` found last. A load gains no entries, so that holds until the entry closes.
+  last_oldest: Origin? = none,
 }
 
 pub fn Load.empty() -> Load { Load {} }
@@ -27,6 +30,23 @@ pub fn Load.is_empty(self) -> Bool { @ways.is_empty() and @for_life is none }
 pub fn Load.join(edit self, later: Load) {
   @ways.extend(later.ways)
   @for_life = older(@for_life, later.for_life)
+  @last_oldest = none
+}
+
+// Drops each way that's first for no open entry. Otherwise a task that submits each job from its
+// last would give every one of them another way for each of its own entries.
+pub fn Load.drop_needless_ways(edit self, tracker: Tracker, context: Str) {
+  var needed = List<Way>(), lent_before = Map<Text, Int>()
+  for way in @ways {
+    lender = way.lender
+    from = lent_before.get(lender.task) else 0
+    if tracker.has_entered_between(lender.task, context, from, lender.number) {
+      lent_before[lender.task] = lender.number
+      needed.push(way)
+    }
+  }
+
+  @ways = needed
 }
 
 // Holds for life whatever is in force now.
@@ -34,7 +54,7 @@ pub fn Load.keep_for_life(edit self, tracker: Tracker, context: Str) {
   @for_life = @origin(tracker, context)
 }
 
-pub fn Load.passed_down(self, step: Spawn) -> Load {
+pub fn Load.passed_down(self, step: Frozen<Spawn>) -> Load {
   Load {
     ways: @ways.map(way => way.followed_by(step)),
     for_life: @for_life.map(origin => origin.followed_by(step)),
@@ -47,14 +67,28 @@ pub fn Load.origin(self, tracker: Tracker, context: Str) -> Origin? {
 }
 
 pub fn Load.oldest_open(self, tracker: Tracker, context: Str) -> Origin? {
-  var oldest: Origin? = none
+  if @is_fresh(tracker, context) { return @last_oldest }
+
+  var oldest: (read Way, read Place)? = none
   for way in @ways {
     entry = tracker.oldest_before(way.lender.value, context) else continue
-    if oldest is some(origin) and origin.entered.number <= entry.at.number { continue }
-    oldest = way.origin(entry.at)
+    if oldest is some((_, at)) and at.number <= entry.at.number { continue }
+    oldest = (way, entry.at)
   }
 
-  oldest
+  (way, entered) = try oldest
+  way.origin(entered)
+}
+
+// Whether `oldest_open` can answer without looking at the ways.
+pub fn Load.is_fresh(self, tracker: Tracker, context: Str) -> Bool {
+  @last_oldest is some(origin) and tracker.is_open(origin.entered, context)
+}
+
+// Forgets the ways whose entries have all closed, and remembers the oldest entry that hasn't.
+pub fn Load.refresh(edit self, tracker: Tracker, context: Str) {
+  @ways.retain(way => tracker.oldest_before(way.lender.value, context) is not none)
+  @last_oldest = @oldest_open(tracker, context)
 }
 
 // Credits an effect to every open entry that the load lends.

@@ -12,7 +12,7 @@ pub data Spawn {
 
 // The spawns that passed a context on, latest first. Descendants share their ancestors' part, so a
 // long line of tasks takes no more memory than its spawns do.
-pub data Lineage { spawn: Spawn, earlier: Frozen<Lineage>? }
+pub data Lineage { spawn: Frozen<Spawn>, earlier: Frozen<Lineage>? }
 
 // Why a task is in a context.
 pub type Origin { pub readonly entered: Place, passage: Passage? }
@@ -29,11 +29,11 @@ internal fn Origin.passed_down(self, take lineage: Frozen<Lineage>) -> Origin {
 }
 
 // Returns the origin for an heir that's one step further on.
-internal fn Origin.followed_by(self, step: Spawn) -> Origin {
+internal fn Origin.followed_by(self, step: Frozen<Spawn>) -> Origin {
   Origin { entered: @entered, passage: extended(@passage, step) }
 }
 
-fn extended(passage: Passage?, step: Spawn) -> Passage {
+fn extended(passage: Passage?, step: Frozen<Spawn>) -> Passage {
   last = Frozen.of(Lineage { spawn: step, earlier: passage?.last })
   Passage { first: passage?.first else last, last }
 }
@@ -55,7 +55,7 @@ internal fn Way.down(take first: Frozen<Lineage>, take last: Frozen<Lineage>) ->
   Way { lender: Frozen.of(first.spawn.at), passage: Passage { first, last } }
 }
 
-internal fn Way.followed_by(self, step: Spawn) -> Way {
+internal fn Way.followed_by(self, step: Frozen<Spawn>) -> Way {
   Way { lender: @lender, passage: extended(@passage, step) }
 }
 
@@ -64,7 +64,7 @@ internal fn Way.origin(self, take entered: Place) -> Origin {
 }
 
 // Returns the step by which the context left the task that entered it, if it was inherited.
-pub fn Origin.first_spawn(self) -> Spawn? { @passage?.first.spawn }
+pub fn Origin.first_spawn(self) -> Spawn? { @passage?.first.spawn.value }
 
 // Returns every spawn and job that the context passed through, earliest first.
 pub fn Origin.route(self) -> List<Spawn> {
@@ -75,7 +75,7 @@ pub fn Origin.route(self) -> List<Spawn> {
   while next is some(lineage) and lineage.spawn.at.number > @entered.number {
     invariant spawns_since(next, @entered.number) + route.reversed() == @spawns()
 
-    route.push(lineage.spawn)
+    route.push(lineage.spawn.value)
     next = lineage.earlier
   }
 
@@ -94,5 +94,5 @@ internal spec fn Origin.has_route(self, route: [Spawn]) -> Bool {
 pub spec fn spawns_since(lineage: Frozen<Lineage>?, number: Int) -> [Spawn] {
   latest = lineage else return []
   if latest.spawn.at.number <= number { return [] }
-  spawns_since(latest.earlier, number) + [latest.spawn]
+  spawns_since(latest.earlier, number) + [latest.spawn.value]
 }

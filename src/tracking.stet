@@ -92,7 +92,7 @@ pub fn Tracker.start(edit self, task: Str) {
 }
 
 // Begins the child of a running task, in place of any task that had the child's name.
-pub fn Tracker.spawn(edit self, spawn: Spawn, inheritance: Inheritance) {
+pub fn Tracker.spawn(edit self, spawn: Frozen<Spawn>, inheritance: Inheritance) {
   proved require @is_running(spawn.at.task), @is_before(spawn.at.number)
 
   claim every context: Text {
@@ -120,7 +120,7 @@ pub fn Tracker.spawn(edit self, spawn: Spawn, inheritance: Inheritance) {
 
   claim if (old self).is_before(spawn.at.number) { @is_before(spawn.at.number + 1) }
 
-  claim @has_spawned(old self, spawn, inheritance)
+  claim @has_spawned(old self, spawn.value, inheritance)
   claim every task: Text {
     @is_running(task) == (task == spawn.child or (old self).is_running(task))
   }
@@ -131,11 +131,11 @@ pub fn Tracker.spawn(edit self, spawn: Spawn, inheritance: Inheritance) {
     invariant every name, heritage in inherited {
       inheritance.passes(name)
         and @is_inside(spawn.at.task, name)
-        and @is_sound(heritage, name, spawn)
+        and @is_sound(heritage, name, spawn.value)
     }
 
     invariant every name, heritage in inherited {
-      @is_bequest(heritage, spawn, name, inheritance.for_life.has(name))
+      @is_bequest(heritage, spawn.value, name, inheritance.for_life.has(name))
     }
 
     invariant every name in passed[..index] {
@@ -155,18 +155,23 @@ pub fn Tracker.spawn(edit self, spawn: Spawn, inheritance: Inheritance) {
 }
 
 // Returns what the parent hands down of a context, or none if it isn't in it.
-fn Tracker.bequest(self, spawn: Spawn, context: Str, inheritance: Inheritance) -> Heritage? {
+fn Tracker.bequest(
+  self,
+  spawn: Frozen<Spawn>,
+  context: Str,
+  inheritance: Inheritance,
+) -> Heritage? {
   proved require @is_running(spawn.at.task), @is_before(spawn.at.number)
 
   claim (result is not none) == @is_inside(spawn.at.task, context)
-  claim if result is some(heritage) { @is_sound(heritage, context, spawn) }
+  claim if result is some(heritage) { @is_sound(heritage, context, spawn.value) }
   claim if result is some(heritage) {
-    @is_bequest(heritage, spawn, context, inheritance.for_life.has(context))
+    @is_bequest(heritage, spawn.value, context, inheritance.for_life.has(context))
   }
 
   parent = spawn.at.task
   origin = try @origin(parent, context)
-  received = @running[parent].inherited.get(context)
+  received: read Heritage? = @running[parent].inherited.get(context)
   lineage = Frozen.of(Lineage { spawn, earlier: received?.lineage })
 
   var loans = List<Loan>()
@@ -211,7 +216,7 @@ fn Tracker.drop_ended_loans_of(edit self, task: Str, context: Str) {
   if loans.is_empty() and heritage.for_life is none {
     // No route can pass through its lineage now, which would otherwise grow with each descendant.
     @running[task].inherited.swap_remove(context)
-  } else {
+  } else if loans.size < heritage.loans.size {
     @running[task].inherited[context].loans = loans
   }
 
@@ -242,6 +247,7 @@ fn Tracker.skip_ended_loans_of(edit self, task: Str, context: Str) {
   heritage = @running[task].inherited.get(context) else return
   ended =
     heritage.loans.find_where(loan => @lent(loan, context) is not none) else heritage.loans.size
+  if ended == 0 { return }
   @running[task].inherited[context].loans.remove_range(0, ended)
   prove @has_same_entries(old self) and @has_same_credits(old self)
   prove @has_dropped_loans(old self)
@@ -430,6 +436,21 @@ fn Tracker.lent(self, loan: Loan, context: Str) -> read Entry? {
 pub fn Tracker.oldest_before(self, at: Place, context: Str) -> read Entry? {
   entry = try @oldest_entry(at.task, context)
   if entry.at.number < at.number { entry } else { none }
+}
+
+pub fn Tracker.is_open(self, entered: Place, scope: Str) -> Bool {
+  claim result == (@open(entered.task, scope, entered.number) is not none)
+
+  state = @running.get(entered.task) else return false
+  state.scopes.get(scope) is some(entries) and entries.has(entered.number)
+}
+
+// Whether the task has an open entry of its own with a number from `from` up to, but not, `to`.
+pub fn Tracker.has_entered_between(self, task: Str, scope: Str, from: Int, to: Int) -> Bool {
+  claim result == any number in from..to { @open(task, scope, number) is not none }
+
+  state = @running.get(task) else return false
+  state.scopes.get(scope) is some(entries) and entries.has_between(from, to)
 }
 
 // Returns the ways of the open entries that the task at this place made or inherited.

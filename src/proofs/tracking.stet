@@ -288,14 +288,14 @@ proof fn loans_stay_in_turn(
   lineage: Frozen<Lineage>,
   context: Str,
 ) {
-  spec spawn = lineage.spawn
+  spec spawn = lineage.spawn.value
   spec received = tracker.heritage(spawn.at.task, context)
 
   require tracker.is_ordered(),
     tracker.is_before(spawn.at.number),
     lineage.earlier == received?.lineage
   require every loan in loans {
-    loan.spawn == spawn
+    loan.spawn.value == spawn
       or (received is some(heritage) and any each in heritage.loans { each.spawn == loan.spawn })
   }
 
@@ -303,7 +303,7 @@ proof fn loans_stay_in_turn(
   claim every loan in loans {
     every number: Int {
       if tracker.lends(loan, context, number) {
-        spawns_since(lineage, number).first() == loan.spawn
+        spawns_since(lineage, number).first() == loan.spawn.value
       }
     }
   }

@@ -25,7 +25,7 @@ spec fn Tracker.keeps_inside(self, heritage: Heritage, context: Str) -> Bool {
 
 // What a spawn hands down is in force from the start, and comes from no later event.
 spec fn Tracker.is_sound(self, heritage: Heritage, context: Str, spawn: Spawn) -> Bool {
-  @keeps_inside(heritage, context) and heritage.lineage.spawn == spawn
+  @keeps_inside(heritage, context) and heritage.lineage.spawn.value == spawn
 }
 
 // The entry that the task made at the event with this number, if it's still open.
@@ -227,7 +227,7 @@ spec fn Tracker.is_bequest(
   parent = spawn.at.task
   if not @is_ordered() { return true }
 
-  heritage.lineage.spawn == spawn
+  heritage.lineage.spawn.value == spawn
     and heritage.lineage.earlier == @heritage(parent, context)?.lineage
     and @is_in_order(heritage, context)
     and @fits_lineage(heritage, context)
@@ -465,7 +465,7 @@ spec fn Tracker.fits_lineage(self, heritage: Heritage, context: Str) -> Bool {
   (every loan in heritage.loans {
     every number: Int {
       if @lends(loan, context, number) {
-        spawns_since(heritage.lineage, number).first() == loan.spawn
+        spawns_since(heritage.lineage, number).first() == loan.spawn.value
       }
     }
   })
