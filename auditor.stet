@@ -12,7 +12,7 @@ import ./src/entries { Entry }
 import ./src/events
 import ./src/histories { History }
 import ./src/holdings { Holdings }
-import ./src/jobs { Jobs }
+import ./src/jobs { Jobs, Run }
 import ./src/judging
 import ./src/origins
 import ./src/policies
@@ -190,7 +190,7 @@ pub fn Auditor.finish(take self) -> Report {
     }
   }
 
-  for run in @jobs.runs() { @add_fault(:run_at_trace_end(run.job), run.at) }
+  @report_unfinished_runs()
 
   @faults.sort_by_int(fault => fault.at.number)
   Report { groups: @groups.into_list(), faults: @faults }
@@ -221,7 +221,7 @@ fn Auditor.start_if_missing(edit self, action: Action, at: Place) {
 fn Auditor.forget_ended_loans(edit self, action: Action, at: Place) {
   proved require @tracker.is_running(at.task) or action is :start
 
-  claim identical(self, Auditor { ..old self, tracker: @tracker })
+  claim identical(self, Auditor { ..old self, tracker: @tracker, holdings: @holdings })
   claim every task: Text { @tracker.is_running(task) == (old @tracker).is_running(task) }
   claim if (old @tracker).is_before(at.number) { @tracker.is_before(at.number) }
   claim @tracker.has_admitted_none(old @tracker)
@@ -229,6 +229,7 @@ fn Auditor.forget_ended_loans(edit self, action: Action, at: Place) {
     if (old self).has_reached(history, action, at) { @has_reached(history, action, at) }
   } by {
     tracking.follows_drop(old @tracker, @tracker, history, at.number - 1)
+    holdings.follows_refresh(old @holdings, @holdings, @tracker, history, at.number - 1)
   }
 
   match action {
@@ -252,6 +253,7 @@ fn Auditor.start(edit self, at: Place) {
   } by {
     breaks_nothing(@groups, history, :start, at)
     tracking.follows_reset(old @tracker, @tracker, history, at.number, at.task)
+    holdings.follows_end(old @holdings, @holdings, history, at.number, at.task)
   }
 
   @report_if_running(at.task, at)
@@ -260,7 +262,7 @@ fn Auditor.start(edit self, at: Place) {
 }
 
 fn Auditor.spawn(edit self, spawn: Frozen<Spawn>) {
-  proved require @is_current(spawn.at)
+  proved require @is_current(spawn.at), spawn.run is none
 
   spec event = Event { task: spawn.at.task, action: :spawn(spawn.child, spawn.inheritance) }
   claim every task: Text {
@@ -282,6 +284,7 @@ fn Auditor.spawn(edit self, spawn: Frozen<Spawn>) {
       tracking.follows_spawn(old @tracker, @tracker, history, spawn.value, inheritance)
     } else {
       tracking.follows_reset(old @tracker, @tracker, history, spawn.at.number, spawn.child)
+      holdings.follows_end(old @holdings, @holdings, history, spawn.at.number, spawn.child)
     }
   }
 
@@ -298,6 +301,19 @@ fn Auditor.spawn(edit self, spawn: Frozen<Spawn>) {
 
 // A new task is about to take this name, which ends any task that has it.
 fn Auditor.report_if_running(edit self, task: Str, at: Place) {
+  claim identical(self, Auditor { ..old self, jobs: @jobs, faults: @faults })
+  claim every history: History {
+    every action: Action {
+      if (old self).has_reached(history, action, at)
+          and action is not :end
+          and history.ends(at.number, task) {
+        @jobs.follows(history, at.number) and @has_faults_of_beginning(history, at.number)
+      }
+    }
+  } by {
+    jobs.follows_end(old @jobs, @jobs, history, at.number, task)
+  }
+
   if @tracker.is_running(task) {
     @add_fault(:already_running(task), at)
     @report_open_entries(task)
@@ -314,6 +330,7 @@ fn Auditor.enter(edit self, scope: Str, key: Str, take at: Place) {
     }
   } by {
     breaks_nothing(@groups, history, :enter(scope, key), old at)
+    holdings.still_follows(@holdings, history, (old at).number)
     if @policy.declares_scope(scope) {
       tracking.follows_enter(old @tracker, @tracker, history, scope, Entry { key, at: old at })
     } else {
@@ -332,6 +349,7 @@ fn Auditor.exit(edit self, scope: Str, key: Str, at: Place) {
   claim every history: History {
     if (old self).has_reached(history, :exit(scope, key), at) { @follows(history, at.number) }
   } by {
+    holdings.still_follows(@holdings, history, at.number)
     if not @policy.declares_scope(scope) {
       tracking.still_follows(old @tracker, history, at.number)
     }
@@ -389,9 +407,8 @@ fn Auditor.perform(edit self, effect: Str, at: Place) {
     if (old self).has_reached(history, :effect(effect), at) { @follows(history, at.number) }
   } by {
     tracking.still_follows(old @tracker, history, at.number)
-    if @policy.effects.has(effect) {
-      tracking.credits_after_effect(old @tracker, @tracker, history, effect, at)
-    } else {
+    if not @policy.effects.has(effect) {
+      holdings.still_follows(@holdings, history, at.number)
       breaks_nothing(@groups, history, :effect(effect), at)
     }
 
@@ -404,13 +421,27 @@ fn Auditor.perform(edit self, effect: Str, at: Place) {
   for index, context in @policy.contexts {
     invariant @tracker.has_credited(old @tracker, @policy.contexts[..index], effect, at)
 
-    if context.requires.has(effect) {
-      @tracker.fulfill(context.name, effect, at)
-      @holdings.fulfill(edit @tracker, at.task, context.name, effect)
-    }
+    if context.requires.has(effect) { @tracker.fulfill(context.name, effect, at) }
   }
 
-  @holdings.note_effect(effect, at)
+  spec direct = @tracker
+  @holdings.fulfill(edit @tracker, @policy.contexts, effect, at)
+  prove every history: History {
+    if (old self).has_reached(history, :effect(effect), at) {
+      @tracker.has_credits_of(history, at.number) and @holdings.follows(history, at.number)
+    }
+  } by {
+    holdings.credits_after_effect(
+      old @holdings,
+      old @tracker,
+      direct,
+      @tracker,
+      history,
+      effect,
+      at,
+    )
+    holdings.follows_effect(old @holdings, @holdings, history, effect, at)
+  }
 }
 
 fn Auditor.end(edit self, at: Place) {
@@ -420,6 +451,8 @@ fn Auditor.end(edit self, at: Place) {
     if (old self).has_reached(history, :end, at) { @follows(history, at.number) }
   } by {
     tracking.follows_reset(old @tracker, @tracker, history, at.number, at.task)
+    holdings.follows_end(old @holdings, @holdings, history, at.number, at.task)
+    jobs.follows_end(old @jobs, @jobs, history, at.number, at.task)
   }
 
   @report_open_entries(at.task)
@@ -429,7 +462,19 @@ fn Auditor.end(edit self, at: Place) {
 }
 
 fn Auditor.submit(edit self, job: Spawn) {
-  proved require @is_current(job.at)
+  proved require @is_current(job.at), job.run is none
+  claim @event_count == old @event_count, identical(@tracker, old @tracker)
+  claim every history: History {
+    if (old self).has_reached(history, :submit(job.child, job.inheritance), job.at) {
+      @follows(history, job.at.number)
+    }
+  } by {
+    breaks_nothing(@groups, history, :submit(job.child, job.inheritance), job.at)
+    tracking.still_follows(@tracker, history, job.at.number)
+    if holdings.moves_no_cargo(history, job.at.number) {
+      holdings.still_follows(old @holdings, history, job.at.number)
+    }
+  }
 
   is_new = @jobs.submit(job)
   if not is_new { @add_fault(:already_submitted(job.child), job.at) }
@@ -439,17 +484,82 @@ fn Auditor.submit(edit self, job: Spawn) {
 }
 
 fn Auditor.run(edit self, name: Str, at: Place) {
+  claim @event_count == old @event_count, identical(@tracker, old @tracker)
+  claim every history: History {
+    if (old self).has_reached(history, :run(name), at) { @follows(history, at.number) }
+  } by {
+    breaks_nothing(@groups, history, :run(name), at)
+    tracking.still_follows(@tracker, history, at.number)
+    if holdings.moves_no_cargo(history, at.number) {
+      holdings.still_follows(old @holdings, history, at.number)
+    }
+  }
+
   job = @jobs.run(name, at) else return @add_fault(:not_waiting(name), at)
-  @holdings.run(job, at)
+  @holdings.run(Frozen.of(job), at)
 }
 
 fn Auditor.finish_job(edit self, name: Str, at: Place) {
+  claim @event_count == old @event_count, identical(@tracker, old @tracker)
+  claim every history: History {
+    if (old self).has_reached(history, :done(name), at) { @follows(history, at.number) }
+  } by {
+    breaks_nothing(@groups, history, :done(name), at)
+    tracking.still_follows(@tracker, history, at.number)
+    if history.run_of(name, at.number - 1) is some(run) and run.task == at.task {
+      holdings.follows_done(old @holdings, @holdings, history, name, run, at)
+    } else {
+      holdings.still_follows(old @holdings, history, at.number)
+    }
+  }
+
   run = @jobs.finish(name, at.task) else return @add_fault(:unmatched_done(name), at)
   @holdings.finish(run)
 }
 
 fn Auditor.abandon_jobs(edit self, task: Str) {
-  for run in @jobs.abandon(task) { @add_fault(:run_at_task_end(run.job), run.at) }
+  claim identical(self, Auditor { ..old self, jobs: @jobs, faults: @faults })
+  claim @jobs.has_abandoned(old @jobs, task)
+  claim every fault: Fault {
+    @faults.has(fault)
+      == ((old @faults).has(fault)
+        or (fault.problem is :run_at_task_end(job)
+          and fault.at.task == task
+          and (old @jobs).run_of(job) == fault.at))
+  }
+
+  runs = @jobs.abandon(task)
+  for index, run in runs {
+    invariant every fault: Fault {
+      @faults.has(fault)
+        == ((old @faults).has(fault)
+          or (fault.problem is :run_at_task_end(job)
+            and runs[..index].has(Run { job, at: fault.at })))
+    }
+
+    @add_fault(:run_at_task_end(run.job), run.at)
+  }
+}
+
+fn Auditor.report_unfinished_runs(edit self) {
+  claim identical(self, Auditor { ..old self, faults: @faults })
+  claim every fault: Fault {
+    @faults.has(fault)
+      == ((old @faults).has(fault)
+        or (fault.problem is :run_at_trace_end(job) and @jobs.run_of(job) == fault.at))
+  }
+
+  runs = @jobs.runs()
+  for index, run in runs {
+    invariant every fault: Fault {
+      @faults.has(fault)
+        == ((old @faults).has(fault)
+          or (fault.problem is :run_at_trace_end(job)
+            and runs[..index].has(Run { job, at: fault.at })))
+    }
+
+    @add_fault(:run_at_trace_end(run.job), run.at)
+  }
 }
 
 fn Auditor.report_open_entries(edit self, task: Str) {

@@ -38,6 +38,14 @@ pub spec fn History.event(self, number: Int) -> Event? {
   if 1 <= number <= @events.size { @events[number - 1] } else { none }
 }
 
+pub spec fn History.place(self, number: Int) -> Place? {
+  claim (result is not none) == (@event(number) is not none)
+  claim if result is some(at) { at.number == number and @has_place(at) }
+
+  if not (1 <= number <= @events.size) { return none }
+  Place { number, task: @events[number - 1].task, site: @events[number - 1].site }
+}
+
 pub spec fn History.has_place(self, at: Place) -> Bool {
   @event(at.number) is some(event) and event.task == at.task and event.site == at.site
 }
@@ -67,9 +75,18 @@ pub spec fn History.is_running(self, task: Str, now: Int) -> Bool {
 // The job with this name that's waiting or being run, if there is one.
 pub spec fn History.job(self, name: Str, now: Int) -> Spawn? {
   decreases now
+  claim if result is some(job) {
+    job.child == name
+      and @has_event(:submit(name, job.inheritance), job.at)
+      and job.at.number <= now
+  }
+
+  claim if result is some(job) and job.run is some(run) {
+    @has_event(:run(name), run) and job.at.number < run.number <= now and @is_running(run.task, now)
+  }
 
   event = try @event(now)
-  at = Place { number: now, task: event.task, site: event.site }
+  at = try @place(now)
   job = @job(name, now - 1) else {
     :submit(child, inheritance) = event.action else return none
     return if child == name { Spawn { child, inheritance, at } } else { none }
@@ -137,10 +154,26 @@ pub spec fn History.enters(self, entry: Int, scope: Str) -> Bool {
   @event(entry) is some(event) and event.action is :enter(entered, _) and entered == scope
 }
 
+// The step by which an event brings contexts to a task, if it's a spawn or it begins a job.
+pub spec fn History.step(self, arrival: Int) -> Spawn? {
+  claim if result is some(step) { 1 <= step.at.number <= arrival }
+
+  event = try @event(arrival)
+  at = try @place(arrival)
+  match event.action {
+    :spawn(child, inheritance) => Spawn { child, inheritance, at }
+    :run(name) if @is_waiting(name, arrival - 1) => @job(name, arrival)
+    else => none
+  }
+}
+
+// An entry reaches a task directly if no job lies between them. The next four are about that.
+
 // Whether the task made the entry, or descends from the task that had made it by spawns that each
 // pass the context.
 pub spec fn History.reaches(self, task: Str, context: Str, entry: Int, now: Int) -> Bool {
   decreases now
+  claim if result { entry <= now }
 
   event = @event(now) else return false
   if now <= entry { return now == entry and event.task == task }
@@ -151,20 +184,17 @@ pub spec fn History.reaches(self, task: Str, context: Str, entry: Int, now: Int)
     and @reaches(event.task, context, entry, now - 1)
 }
 
-// Whether the entry is an open one into the context, which the task made or inherited.
+// Whether the entry is an open one into the context, which the task made or inherited directly.
 pub spec fn History.shares(self, task: Str, context: Str, entry: Int, now: Int) -> Bool {
   @enters(entry, context) and @is_open(entry, now) and @reaches(task, context, entry, now)
 }
 
-// Only this satisfies `required_for`. A task can be inside a context without it, for life.
-pub spec fn History.has_open_entry(self, task: Str, context: Str, now: Int) -> Bool {
-  any entry: Int { @shares(task, context, entry, now) }
-}
-
-// Whether the task has inherited the entry for life.
+// Whether the task has directly inherited the entry for life.
 pub spec fn History.keeps(self, task: Str, context: Str, entry: Int, now: Int) -> Bool {
   decreases now
-  claim if result { entry < now }
+  claim if result {
+    entry < now and @enters(entry, context) and @reaches(task, context, entry, now)
+  }
 
   event = @event(now) else return false
   if not @ends(now, task) { return @keeps(task, context, entry, now - 1) }
@@ -175,8 +205,147 @@ pub spec fn History.keeps(self, task: Str, context: Str, entry: Int, now: Int) -
       and @shares(event.task, context, entry, now - 1))
 }
 
+// The spawns that have led to the task since the entry.
+pub spec fn History.spawns(self, task: Str, entry: Int, now: Int) -> [Spawn] {
+  decreases now
+
+  if now <= entry or @event(now) is none { return [] }
+  if not @ends(now, task) { return @spawns(task, entry, now - 1) }
+  spawn = @step(now) else return []
+  @spawns(spawn.at.task, entry, now - 1) + [spawn]
+}
+
+// With jobs, an entry can reach a task in several ways. Each of the next five gives the steps of
+// the first of some of those ways. With `for_life`, it counts only ways that outlast the entry.
+
+// A task's own way comes first, and heirs keep the order, so a direct way comes before any other.
+pub spec fn History.way(
+  self,
+  task: Str,
+  context: Str,
+  entry: Int,
+  for_life: Bool,
+  now: Int,
+) -> [Spawn]? {
+  decreases (now, 3)
+  claim if result is not none { entry <= now and @enters(entry, context) }
+
+  @direct_way(task, context, entry, for_life, now)
+    else @job_way(task, context, entry, for_life, now, now)
+}
+
+pub spec fn History.direct_way(
+  self,
+  task: Str,
+  context: Str,
+  entry: Int,
+  for_life: Bool,
+  now: Int,
+) -> [Spawn]? {
+  claim if result is not none { entry <= now and @enters(entry, context) }
+
+  is_direct = if for_life {
+    @keeps(task, context, entry, now)
+  } else {
+    @enters(entry, context) and @reaches(task, context, entry, now)
+  }
+
+  if is_direct { some(@spawns(task, entry, now)) } else { none }
+}
+
+// The ways through a job that had come to the task by the event `last`, and that it still holds.
+pub spec fn History.job_way(
+  self,
+  task: Str,
+  context: Str,
+  entry: Int,
+  for_life: Bool,
+  last: Int,
+  now: Int,
+) -> [Spawn]? {
+  decreases (last, 2)
+  claim if result is not none { entry < last and @enters(entry, context) }
+
+  if last < 1 { return none }
+  if @job_way(task, context, entry, for_life, last - 1, now) is some(way) { return way }
+  if @holds(task, last, now) { @brought(last, context, entry, for_life) } else { none }
+}
+
+// The ways through a job that a spawn or a run brought to its task.
+pub spec fn History.brought(
+  self,
+  arrival: Int,
+  context: Str,
+  entry: Int,
+  for_life: Bool,
+) -> [Spawn]? {
+  decreases (arrival, 1)
+  claim if result is not none { entry < arrival and @enters(entry, context) }
+
+  step = try @step(arrival)
+  (try @handed(step.at.number, context, entry, for_life)) + [step]
+}
+
+// What a submit hands to its job, or a spawn to its child beside the direct way, without that step.
+pub spec fn History.handed(
+  self,
+  number: Int,
+  context: Str,
+  entry: Int,
+  for_life: Bool,
+) -> [Spawn]? {
+  decreases (number, 0)
+  claim if result is not none { entry < number and @enters(entry, context) }
+
+  event = try @event(number)
+  :spawn(_, inheritance) | :submit(_, inheritance) = event.action else return none
+  if not @policy.passes(inheritance, context) { return none }
+
+  // Every way of an open entry outlasts it once it's passed on for life.
+  before = number - 1
+  had_for_life =
+    for_life and not (@policy.passes_for_life(inheritance, context) and @is_open(entry, before))
+  if event.action is :submit(_, _) {
+    @way(event.task, context, entry, had_for_life, before)
+  } else {
+    @job_way(event.task, context, entry, had_for_life, before, before)
+  }
+}
+
+// A task holds what its spawn brought until it ends, and what a run brought until that job is over.
+pub spec fn History.holds(self, task: Str, arrival: Int, now: Int) -> Bool {
+  decreases now
+  claim if result { 1 <= arrival <= now }
+
+  event = @event(now) else return false
+  if now <= arrival {
+    return now == arrival and @step(now) is some(step) and (step.run?.task else step.child) == task
+  }
+
+  is_done = event.task == task
+    and event.action is :done(name)
+    and @run_of(name, now - 1) is some(run)
+    and run.task == task
+    and run.number == arrival
+  @holds(task, arrival, now - 1) and not @ends(now, task) and not is_done
+}
+
+// The first way by which the entry keeps the task in the context, if there is one.
+pub spec fn History.route(self, task: Str, context: Str, entry: Int, now: Int) -> [Spawn]? {
+  @way(task, context, entry, not @is_open(entry, now), now)
+}
+
 pub spec fn History.is_in_force(self, task: Str, context: Str, entry: Int, now: Int) -> Bool {
-  @shares(task, context, entry, now) or @keeps(task, context, entry, now)
+  @route(task, context, entry, now) is not none
+}
+
+pub spec fn History.is_open_for(self, task: Str, context: Str, entry: Int, now: Int) -> Bool {
+  @is_open(entry, now) and @is_in_force(task, context, entry, now)
+}
+
+// Only this satisfies `required_for`. A task can be inside a context without it, for life.
+pub spec fn History.has_open_entry(self, task: Str, context: Str, now: Int) -> Bool {
+  any entry: Int { @is_open_for(task, context, entry, now) }
 }
 
 pub spec fn History.is_inside(self, task: Str, context: Str, now: Int) -> Bool {
@@ -198,7 +367,7 @@ pub spec fn History.is_exempt(self, task: Str, effect: Str, context: Str, now: I
   }
 }
 
-// Whether a task has performed the effect while it shared the entry.
+// Whether a task has performed the effect while the entry was open for it.
 pub spec fn History.has_had(self, context: Str, entry: Int, effect: Str, now: Int) -> Bool {
   decreases now
   claim if result { entry < now }
@@ -206,7 +375,7 @@ pub spec fn History.has_had(self, context: Str, entry: Int, effect: Str, now: In
   event = @event(now) else return false
   (event.action is :effect(name)
       and name == effect
-      and @shares(event.task, context, entry, now - 1))
+      and @is_open_for(event.task, context, entry, now - 1))
     or @has_had(context, entry, effect, now - 1)
 }
 
@@ -237,39 +406,11 @@ pub spec fn History.has_breach(self, breach: Breach) -> Bool {
 pub spec fn History.is_origin(self, origin: Origin, task: Str, context: Str, now: Int) -> Bool {
   entered = origin.entered
   @has_place(entered)
-    and @is_route(origin.spawns(), task, context, entered.number, now)
-    and origin.first_spawn() == origin.spawns().first()
-    and @is_in_force(task, context, entered.number, now)
+    and @route(task, context, entered.number, now) is some(route)
+    and origin.has_route(route)
     and every entry: Int {
       if @is_in_force(task, context, entry, now) { entered.number <= entry }
     }
-}
-
-// Whether these are all the spawns that led from the entry to the task, and each passes the
-// context.
-pub spec fn History.is_route(
-  self,
-  route: [Spawn],
-  task: Str,
-  context: Str,
-  entry: Int,
-  now: Int,
-) -> Bool {
-  decreases now
-
-  event = @event(now) else return false
-  if now <= entry {
-    return now == entry and event.task == task and route.is_empty()
-  }
-
-  if not @ends(now, task) { return @is_route(route, task, context, entry, now - 1) }
-
-  spawn = route.last() else return false
-  spawn.at.number == now
-    and spawn.child == task
-    and @has_event(:spawn(spawn.child, spawn.inheritance), spawn.at)
-    and @policy.passes(spawn.inheritance, context)
-    and @is_route(route[..route.size - 1], event.task, context, entry, now - 1)
 }
 
 pub spec fn is_cause_of(cause: Cause, violation: Violation) -> Bool {

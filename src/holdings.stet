@@ -1,10 +1,14 @@
 // Keeps the contexts that jobs carry, both while they wait and once they've reached a task.
 
+part proofs/holding_terms, proofs/holdings
+
 import ./events { Place }
+import ./histories { History }
 import ./loads { Load }
 import ./origins { Origin, Spawn, older }
-import ./policies { Inheritance }
-import ./tracking { Tracker }
+import ./policies { Context, Inheritance, is_required }
+import ./sources { Source }
+import ./tracking { Credit, Tracker }
 
 // All that a job carries, or that a child inherited from its parent's jobs, by context.
 type Cargo = Map<Text, Load>
@@ -23,31 +27,84 @@ pub type Holdings {
   holders: Map<Text, Holder> = Map(),  // By task.
 }
 
-pub fn Holdings.new() -> Holdings { Holdings {} }
+pub fn Holdings.new() -> Holdings {
+  claim every history: History { result.follows(history, 0) }
+
+  Holdings {}
+}
 
 // Gives a new job what a child that was spawned in its place would inherit.
 pub fn Holdings.submit(edit self, tracker: Tracker, job: Spawn, inheritance: Inheritance) {
-  proved require tracker.is_running(job.at.task)
+  proved require tracker.is_running(job.at.task), tracker.is_before(job.at.number)
+
+  claim every history: History {
+    if (old self).is_handing_on(tracker, history, job.at, inheritance, :job)
+        and history.has_event(:submit(job.child, job.inheritance), job.at)
+        and history.job(job.child, job.at.number - 1) is none {
+      @follows(history, job.at.number)
+    }
+  } by {
+    follows_submit(
+      old self,
+      self,
+      history,
+      job,
+      (old self).pack(tracker, job.at, inheritance, :job),
+    )
+  }
 
   cargo = @pack(tracker, job.at, inheritance, :job)
   if not cargo.is_empty() { @waiting[job.child] = cargo }
 }
 
 // Gives a job's cargo to the task that has begun it.
-pub fn Holdings.run(edit self, take job: Spawn, at: Place) {
+pub fn Holdings.run(edit self, job: Frozen<Spawn>, at: Place) {
+  claim every history: History {
+    if (old self).follows(history, at.number - 1)
+        and history.has_event(:run(job.child), at)
+        and history.step(at.number) == job.value {
+      @follows(history, at.number)
+    }
+  } by {
+    follows_run(old self, self, history, job, at)
+  }
+
   cargo = @waiting.swap_remove(job.child) else return
-  @deliver(cargo, Frozen.of(job), at.task, at.number)
+  @deliver(cargo, job, at.task, at.number)
 }
 
 // Takes away what came by the run at this place, and nothing else.
 pub fn Holdings.finish(edit self, run: Place) {
+  claim @has_finished(old self, run)
+
   edit holder = @holders.get(run.task) else return
   holder.by_arrival.swap_remove(run.number)
 }
 
 // Gives a child what it inherits from its parent's jobs, in place of all that its name held.
 pub fn Holdings.spawn(edit self, tracker: Tracker, spawn: Frozen<Spawn>, inheritance: Inheritance) {
-  proved require tracker.is_running(spawn.at.task)
+  proved require tracker.is_running(spawn.at.task), tracker.is_before(spawn.at.number)
+
+  claim every history: History {
+    if (old self).is_handing_on(tracker, history, spawn.at, inheritance, :child)
+        and history.has_event(:spawn(spawn.child, spawn.inheritance), spawn.at)
+        and spawn.run is none {
+      @follows(history, spawn.at.number)
+    }
+  } by {
+    if (old @holders).has(spawn.at.task) {
+      follows_spawn(
+        old self,
+        self,
+        history,
+        spawn,
+        (old self).pack(tracker, spawn.at, inheritance, :child),
+      )
+    } else {
+      hands_on_nothing(old self, tracker, history, spawn.at, inheritance)
+      follows_spawn(old self, self, history, spawn, none)
+    }
+  }
 
   if not @holders.has(spawn.at.task) { return @end(spawn.child) }
   cargo = @pack(tracker, spawn.at, inheritance, :child)
@@ -55,35 +112,183 @@ pub fn Holdings.spawn(edit self, tracker: Tracker, spawn: Frozen<Spawn>, inherit
   if not cargo.is_empty() { @deliver(cargo, spawn, spawn.child, spawn.at.number) }
 }
 
-pub fn Holdings.end(edit self, task: Str) { @holders.swap_remove(task) }
+pub fn Holdings.end(edit self, task: Str) {
+  claim @has_ended(old self, task)
+
+  @holders.swap_remove(task)
+}
 
 fn Holdings.deliver(edit self, cargo: Cargo, step: Frozen<Spawn>, task: Str, arrival: Int) {
+  claim identical(@waiting, old @waiting), @has_same_effects(old self)
+  claim is_step_from(@cargo(task, arrival), cargo, step)
+  claim every other: Text {
+    every number: Int {
+      (other == task and number == arrival)
+        or identical(@cargo(other, number), (old self).cargo(other, number))
+    }
+  }
+
   var delivered = Cargo()
-  for context, load in cargo { delivered[context] = load.passed_down(step) }
+  for context, load in cargo {
+    invariant every name: Text {
+      if cargo.get(name) is some(before) and not _rest.has(name) {
+        delivered.get(name) is some(after) and after.is_step_from(before, step)
+      } else {
+        not delivered.has(name)
+      }
+    }
+
+    delivered[context] = load.passed_down(step)
+  }
+
   @holders.get_or_insert_by(task, () => Holder {}).by_arrival[arrival] = delivered
 }
 
 // The tracker gives a child what came by no job, so only a job's cargo has that too.
-type Heir = job | child
+pub type Heir = job | child
 
 // Returns what the task at this place passes on through an inheritance.
 fn Holdings.pack(self, tracker: Tracker, at: Place, inheritance: Inheritance, heir: Heir) -> Cargo {
-  proved require tracker.is_running(at.task)
+  proved require tracker.is_running(at.task), tracker.is_before(at.number)
+
+  claim every history: History {
+    if @is_handing_on(tracker, history, at, inheritance, heir) {
+      carries(result, :handed(at.number), history, at.number - 1)
+    }
+  } by {
+    prove every context: Text {
+      if not inheritance.passes(context) {
+        loads.fits(none, :handed(at.number), history, context, at.number - 1)
+      }
+    } by {
+      loads.nothing_fits(:handed(at.number), history, context, at.number - 1)
+    }
+  }
 
   var cargo = Cargo()
-  for context in inheritance.while_open + inheritance.for_life {
-    var load = if heir is :job { Load.direct(tracker, context, at) } else { Load.empty() }
-    for arrival in @arrivals(at.task) {
-      if @load(at.task, arrival, context) is some(later) { load.join(later) }
+  passed = inheritance.while_open + inheritance.for_life
+  for index, context in passed {
+    invariant every name, _ in cargo { passed[..index].has(name) }
+    invariant every history: History {
+      every name in passed[..index] {
+        if @is_handing_on(tracker, history, at, inheritance, heir) {
+          loads.fits(cargo.get(name), :handed(at.number), history, name, at.number - 1)
+        }
+      }
     }
 
-    load.drop_needless_ways(tracker, context)
-    if load.is_empty() { continue }
-    if inheritance.for_life.has(context) { load.keep_for_life(tracker, context) }
-    cargo[context] = load
+    if @bequest(tracker, context, at, inheritance, heir) is some(load) { cargo[context] = load }
   }
 
   cargo
+}
+
+// Returns what the task passes on of one context, or none if that's nothing.
+fn Holdings.bequest(
+  self,
+  tracker: Tracker,
+  context: Str,
+  at: Place,
+  inheritance: Inheritance,
+  heir: Heir,
+) -> Load? {
+  proved require tracker.is_running(at.task),
+    tracker.is_before(at.number),
+    inheritance.passes(context)
+
+  spec now = at.number - 1
+  spec all = Source.task(at.task, heir is :job, now, now)
+
+  claim every history: History {
+    if @is_handing_on(tracker, history, at, inheritance, heir) {
+      loads.fits(result, :handed(at.number), history, context, now)
+    }
+  }
+
+  var load = @gather(tracker, context, at, heir)
+  spec whole = load
+  load.drop_needless_ways(tracker, context)
+  spec needed = load
+  prove every history: History {
+    if @is_handing_on(tracker, history, at, inheritance, heir) {
+      load.fits(all, history, context, now)
+    }
+  } by {
+    loads.rest_fits(load, whole, tracker, all, history, context, now)
+  }
+
+  if not load.is_empty() and inheritance.for_life.has(context) {
+    load.keep_for_life(tracker, context)
+  }
+
+  prove every history: History {
+    if @is_handing_on(tracker, history, at, inheritance, heir) {
+      load.fits(:handed(at.number), history, context, now)
+    }
+  } by {
+    is_for_life = inheritance.for_life.has(context)
+    hands_on_all(history, at, inheritance, heir, context)
+    loads.handed_fits(load, needed, is_for_life, :handed(at.number), all, history, context, now)
+  }
+
+  if load.is_empty() { none } else { load }
+}
+
+// Returns every way by which the task has the context, in order.
+fn Holdings.gather(self, tracker: Tracker, context: Str, at: Place, heir: Heir) -> Load {
+  proved require tracker.is_running(at.task), tracker.is_before(at.number)
+
+  spec now = at.number - 1
+
+  claim every history: History {
+    if tracker.follows(history, now) and @follows(history, now) {
+      result.fits(:task(at.task, heir is :job, now, now), history, context, now)
+    }
+  } by {
+    arrivals = @arrivals(at.task)
+    last_arrival(self, history, at.task, heir is :job, context, arrivals, now)
+    loads.like_fits(
+      result,
+      :task(at.task, heir is :job, now, now),
+      up_to(at.task, heir is :job, arrivals, arrivals.size, now),
+      history,
+      context,
+      now,
+    )
+  }
+
+  var load = if heir is :job { Load.direct(tracker, context, at) } else { Load.empty() }
+  arrivals = @arrivals(at.task)
+  for index, arrival in arrivals {
+    invariant every history: History {
+      if tracker.follows(history, now) and @follows(history, now) {
+        load.fits(up_to(at.task, heir is :job, arrivals, index, now), history, context, now)
+      }
+    }
+
+    spec before = load
+    if @load(at.task, arrival, context) is some(later) { load.join(later) }
+    prove every history: History {
+      if tracker.follows(history, now) and @follows(history, now) {
+        load.fits(up_to(at.task, heir is :job, arrivals, index + 1, now), history, context, now)
+      }
+    } by {
+      next_arrival(self, history, at.task, heir is :job, context, arrivals, index, now)
+      loads.join_fits(
+        load,
+        before,
+        @load(at.task, arrival, context),
+        up_to(at.task, heir is :job, arrivals, index + 1, now),
+        up_to(at.task, heir is :job, arrivals, index, now),
+        :brought(arrival),
+        history,
+        context,
+        now,
+      )
+    }
+  }
+
+  load
 }
 
 // Returns the oldest entry that keeps a running task in the context, or none if it's outside. Its
@@ -91,10 +296,66 @@ fn Holdings.pack(self, tracker: Tracker, at: Place, inheritance: Inheritance, he
 pub fn Holdings.origin(self, tracker: Tracker, task: Str, context: Str) -> Origin? {
   proved require tracker.is_running(task)
 
+  claim every history: History {
+    every now: Int {
+      if tracker.follows(history, now) and @follows(history, now) {
+        if result is some(origin) {
+          history.is_origin(origin, task, context, now)
+        } else {
+          not history.is_inside(task, context, now)
+        }
+      }
+    }
+  } by {
+    oldest_is_origin(self, result, history, task, context, @arrivals(task), now)
+  }
+
   var oldest = tracker.origin(task, context)
-  for arrival in @arrivals(task) {
-    load = @load(task, arrival, context) else continue
-    oldest = older(oldest, load.origin(tracker, context))
+  arrivals = @arrivals(task)
+  for index, arrival in arrivals {
+    invariant every history: History {
+      every now: Int {
+        if tracker.follows(history, now) and @follows(history, now) {
+          up_to(task, true, arrivals, index, now)
+            .has_oldest(oldest, history, context, :in_force, now)
+        }
+      }
+    }
+
+    spec before = oldest
+    found = if @load(task, arrival, context) is some(load) {
+      load.origin(tracker, context)
+    } else {
+      none
+    }
+
+    spec brought = found
+    oldest = older(oldest, found)
+    prove every history: History {
+      every now: Int {
+        if tracker.follows(history, now) and @follows(history, now) {
+          up_to(task, true, arrivals, index + 1, now)
+            .has_oldest(oldest, history, context, :in_force, now)
+        }
+      }
+    } by {
+      next_arrival(self, history, task, true, context, arrivals, index, now)
+      if @load(task, arrival, context) is none {
+        loads.none_has_nothing(:brought(arrival), history, context, now)
+      }
+
+      sources.older_is_oldest(
+        up_to(task, true, arrivals, index + 1, now),
+        up_to(task, true, arrivals, index, now),
+        :brought(arrival),
+        before,
+        brought,
+        history,
+        context,
+        :in_force,
+        now,
+      )
+    }
   }
 
   oldest
@@ -104,43 +365,153 @@ pub fn Holdings.origin(self, tracker: Tracker, task: Str, context: Str) -> Origi
 pub fn Holdings.has_open_entry(self, tracker: Tracker, task: Str, context: Str) -> Bool {
   proved require tracker.is_running(task)
 
-  tracker.has_open_entry(task, context) or @arrivals(task).any(arrival => {
-    @load(task, arrival, context) is some(load) and load.oldest_open(tracker, context) is not none
-  })
+  claim every history: History {
+    every now: Int {
+      if tracker.follows(history, now) and @follows(history, now) {
+        result == history.has_open_entry(task, context, now)
+      }
+    }
+  } by {
+    tracking.answers_as_history(tracker, history, task, now)
+    open_ways(history, task, context, now)
+    prove every arrival: Int {
+      @brings_open_entry(tracker, task, arrival, context)
+        == (history.holds(task, arrival, now) and any entry: Int {
+          history.is_open(entry, now)
+            and history.brought(arrival, context, entry, false) is not none
+        })
+    }
+  }
+
+  tracker.has_open_entry(task, context)
+    or @arrivals(task).any(arrival => @brings_open_entry(tracker, task, arrival, context))
 }
 
-// Credits an effect to every open entry into the context that jobs have brought to the task.
-pub fn Holdings.fulfill(self, edit tracker: Tracker, task: Str, context: Str, effect: Str) {
-  holder = @holders.get(task) else return
-  since = holder.performed_at.get(effect) else 0
-  for arrival in @arrivals(task) {
+fn Holdings.brings_open_entry(
+  self,
+  tracker: Tracker,
+  task: Str,
+  arrival: Int,
+  context: Str,
+) -> Bool {
+  claim if result { @cargo(task, arrival) is not none }
+  claim every history: History {
+    every now: Int {
+      if tracker.has_entries_of(history, now) and @follows(history, now) {
+        result
+          == (history.holds(task, arrival, now) and any entry: Int {
+            history.is_open(entry, now)
+              and history.brought(arrival, context, entry, false) is not none
+          })
+      }
+    }
+  } by {
+    if history.holds(task, arrival, now) {
+      held_load_fits(self, history, task, arrival, context, now)
+      if @load(task, arrival, context) is some(load) {
+        sources.has_any_open(
+          :brought(arrival),
+          load.oldest_open(tracker, context),
+          history,
+          context,
+          now,
+        )
+      } else {
+        loads.none_has_nothing(:brought(arrival), history, context, now)
+      }
+    }
+  }
+
+  @load(task, arrival, context) is some(load) and load.oldest_open(tracker, context) is not none
+}
+
+// Credits an effect to the open entries that jobs have brought to its task, in each of the contexts
+// that requires it.
+pub fn Holdings.fulfill(
+  edit self,
+  edit tracker: Tracker,
+  contexts: [Context],
+  effect: Str,
+  at: Place,
+) {
+  claim @has_noted(old self, effect, at)
+  claim (old self).has_credited(tracker, old tracker, contexts, effect, at.task)
+
+  if not @holders.has(at.task) { return }
+  for index, context in contexts {
+    invariant @has_credited(tracker, old tracker, contexts[..index], effect, at.task)
+
+    if context.requires.has(effect) { @fulfill_in(edit tracker, context.name, effect, at.task) }
+  }
+
+  @holders[at.task].performed_at[effect] = at.number
+}
+
+fn Holdings.fulfill_in(self, edit tracker: Tracker, context: Str, effect: Str, task: Str) {
+  proved require @holders.has(task)
+
+  claim tracker.has_same_scopes(old tracker)
+  claim every credit: Credit {
+    is_earned = credit.context == context and credit.effect == effect and @earns(task, credit)
+    tracker.is_credited(credit)
+      == ((old tracker).is_credited(credit) or (is_earned and tracker.is_running(credit.task)))
+  }
+
+  since = @holders[task].performed_at.get(effect) else 0
+  arrivals = @arrivals(task)
+  for index, arrival in arrivals {
+    invariant tracker.has_same_scopes(old tracker)
+    invariant every credit: Credit {
+      is_earned = credit.context == context
+        and credit.effect == effect
+        and any i in 0..index { @earns_by(task, arrivals[i], credit) }
+      tracker.is_credited(credit)
+        == ((old tracker).is_credited(credit) or (is_earned and tracker.is_running(credit.task)))
+    }
+
     if arrival >= since and @load(task, arrival, context) is some(load) {
       load.fulfill(edit tracker, context, effect)
     }
   }
 }
 
-// Spares `fulfill` from crediting the same effect to the same cargoes again.
-pub fn Holdings.note_effect(edit self, effect: Str, at: Place) {
-  edit holder = @holders.get(at.task) else return
-  holder.performed_at[effect] = at.number
-}
-
 // Refreshes the task's loads that need it, and those that it's about to pass on. Looking at every
 // way of the others would slow down each effect.
 pub fn Holdings.refresh(edit self, tracker: Tracker, task: Str, passing: read Inheritance?) {
+  claim @has_refreshed(old self, tracker)
+
   edit holder = @holders.get(task) else return
-  for _, edit cargo in holder.by_arrival {
-    for context, edit load in cargo {
-      is_passed = passing is some(inheritance)
-        and (inheritance.while_open.has(context) or inheritance.for_life.has(context))
-      if is_passed or not load.is_fresh(tracker, context) { load.refresh(tracker, context) }
+  spec before = holder.by_arrival
+  for _, edit cargo in holder.by_arrival { refresh_cargo(edit cargo, tracker, passing) }
+  prove every arrival: Int {
+    is_rest_of(holder.by_arrival.get(arrival), before.get(arrival), tracker)
+  }
+
+  prove every other: Text {
+    every arrival: Int {
+      if other == task {
+        is_rest_of(@cargo(other, arrival), (old self).cargo(other, arrival), tracker)
+      } else {
+        identical(@cargo(other, arrival), (old self).cargo(other, arrival))
+      }
     }
+  }
+}
+
+fn refresh_cargo(edit cargo: Cargo, tracker: Tracker, passing: read Inheritance?) {
+  claim is_rest_of(cargo, old cargo, tracker)
+
+  for context, edit load in cargo {
+    is_passed = passing is some(inheritance)
+      and (inheritance.while_open.has(context) or inheritance.for_life.has(context))
+    if is_passed or not load.is_fresh(tracker, context) { load.refresh(tracker, context) }
   }
 }
 
 // Returns the arrivals of the task's cargoes, earliest first.
 fn Holdings.arrivals(self, task: Str) -> List<Int> {
+  claim @has_arrivals(task, result)
+
   holder = @holders.get(task) else return []
   var arrivals = holder.by_arrival.keys()
   arrivals.sort()
@@ -148,5 +519,7 @@ fn Holdings.arrivals(self, task: Str) -> List<Int> {
 }
 
 fn Holdings.load(self, task: Str, arrival: Int, context: Str) -> read Load? {
+  claim result == load_in(@cargo(task, arrival), context)
+
   (try (try @holders.get(task)).by_arrival.get(arrival)).get(context)
 }

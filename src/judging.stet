@@ -57,7 +57,8 @@ pub fn judge_effect(
   claim every history: History {
     if history.policy == policy
         and history.has_event(:effect(effect), at)
-        and tracker.follows(history, at.number - 1) {
+        and tracker.follows(history, at.number - 1)
+        and holdings.follows(history, at.number - 1) {
       is_verdict(result, history, at.number)
     }
   } by {

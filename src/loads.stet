@@ -3,9 +3,13 @@
 // Spawns alone pass a context down a single line of tasks, which the tracker follows. Jobs make
 // lines meet, so here each lender has a route of its own, and an entry can come by several.
 
+part proofs/loads
+
 import ./events { Place }
-import ./origins { Origin, Spawn, Way, older }
-import ./tracking { Tracker }
+import ./histories { History }
+import ./origins { Origin, Spawn, Way, older, origin_by }
+import ./sources { Source }
+import ./tracking { Credit, Tracker }
 
 pub type Load {
   ways: List<Way> = [],      // An open entry is shown with the first of these that lends it.
@@ -19,7 +23,14 @@ pub fn Load.empty() -> Load { Load {} }
 
 // Returns what the task at this place has of the context by its own entries and by spawns alone.
 pub fn Load.direct(tracker: Tracker, context: Str, at: Place) -> Load {
-  proved require tracker.is_running(at.task)
+  proved require tracker.is_running(at.task), tracker.is_before(at.number)
+
+  claim every history: History {
+    now = at.number - 1
+    if tracker.follows(history, now) {
+      result.fits(Source.direct(at.task, now), history, context, now)
+    }
+  }
 
   Load { ways: tracker.ways(context, at), for_life: tracker.for_life(at.task, context) }
 }
@@ -28,6 +39,8 @@ pub fn Load.is_empty(self) -> Bool { @ways.is_empty() and @for_life is none }
 
 // Adds a load that came later, and whose ways therefore come after these.
 pub fn Load.join(edit self, later: Load) {
+  claim @is_join_of(old self, later)
+
   @ways.extend(later.ways)
   @for_life = older(@for_life, later.for_life)
   @last_oldest = none
@@ -36,10 +49,17 @@ pub fn Load.join(edit self, later: Load) {
 // Drops each way that's first for no open entry. Otherwise a task that submits each job from its
 // last would give every one of them another way for each of its own entries.
 pub fn Load.drop_needless_ways(edit self, tracker: Tracker, context: Str) {
+  claim @is_rest_of(old self, tracker, context)
+
   var needed = List<Way>(), lent_before = Map<Text, Int>()
-  for way in @ways {
+  for index, way in @ways {
+    invariant have_same_origins(needed, @ways[..index], tracker, context)
+    invariant every task, number in lent_before {
+      any each in needed { each.lender.task == task and each.lender.number == number }
+    }
+
     lender = way.lender
-    from = lent_before.get(lender.task) else 0
+    from = lent_before.get(lender.task) else Int.min_value()
     if tracker.has_entered_between(lender.task, context, from, lender.number) {
       lent_before[lender.task] = lender.number
       needed.push(way)
@@ -51,10 +71,23 @@ pub fn Load.drop_needless_ways(edit self, tracker: Tracker, context: Str) {
 
 // Holds for life whatever is in force now.
 pub fn Load.keep_for_life(edit self, tracker: Tracker, context: Str) {
+  claim identical(self, Load { ..old self, for_life: @for_life })
+  claim every history: History {
+    every source: Source {
+      every now: Int {
+        if tracker.has_entries_of(history, now) and (old self).fits(source, history, context, now) {
+          source.has_oldest(@for_life, history, context, :in_force, now)
+        }
+      }
+    }
+  }
+
   @for_life = @origin(tracker, context)
 }
 
 pub fn Load.passed_down(self, step: Frozen<Spawn>) -> Load {
+  claim result.is_step_from(self, step)
+
   Load {
     ways: @ways.map(way => way.followed_by(step)),
     for_life: @for_life.map(origin => origin.followed_by(step)),
@@ -63,14 +96,58 @@ pub fn Load.passed_down(self, step: Frozen<Spawn>) -> Load {
 
 // Returns the oldest entry that's in force, by the first way that is, or none if there's none.
 pub fn Load.origin(self, tracker: Tracker, context: Str) -> Origin? {
+  claim every history: History {
+    every source: Source {
+      every now: Int {
+        if tracker.has_entries_of(history, now) and @fits(source, history, context, now) {
+          source.has_oldest(result, history, context, :in_force, now)
+        }
+      }
+    }
+  } by {
+    sources.oldest_in_force(
+      source,
+      @oldest_open(tracker, context),
+      @for_life,
+      history,
+      context,
+      now,
+    )
+  }
+
   older(@oldest_open(tracker, context), @for_life)
 }
 
 pub fn Load.oldest_open(self, tracker: Tracker, context: Str) -> Origin? {
-  if @is_fresh(tracker, context) { return @last_oldest }
+  claim every history: History {
+    every source: Source {
+      every now: Int {
+        if tracker.has_entries_of(history, now) and @fits(source, history, context, now) {
+          source.has_oldest(result, history, context, :open, now)
+        }
+      }
+    }
+  } by {
+    if not @is_fresh(tracker, context) {
+      oldest_lent_is_oldest(result, @ways, tracker, source, history, context, now)
+    }
+  }
+
+  if @is_fresh(tracker, context) { @last_oldest } else { oldest_lent(@ways, tracker, context) }
+}
+
+fn oldest_lent(ways: [Way], tracker: Tracker, context: Str) -> Origin? {
+  claim is_oldest_lent(result, ways, tracker, context)
 
   var oldest: (read Way, read Place)? = none
-  for way in @ways {
+  for index, way in ways {
+    invariant is_oldest_lent(
+      oldest.map(((first, at)) => first.origin(at)),
+      ways[..index],
+      tracker,
+      context,
+    )
+
     entry = tracker.oldest_before(way.lender.value, context) else continue
     if oldest is some((_, at)) and at.number <= entry.at.number { continue }
     oldest = (way, entry.at)
@@ -87,11 +164,33 @@ pub fn Load.is_fresh(self, tracker: Tracker, context: Str) -> Bool {
 
 // Forgets the ways whose entries have all closed, and remembers the oldest entry that hasn't.
 pub fn Load.refresh(edit self, tracker: Tracker, context: Str) {
+  claim @is_rest_of(old self, tracker, context)
+
   @ways.retain(way => tracker.oldest_before(way.lender.value, context) is not none)
-  @last_oldest = @oldest_open(tracker, context)
+  proof ended_ways_lend_nothing(@ways, old @ways, tracker, context)
+  @last_oldest = oldest_lent(@ways, tracker, context)
 }
 
 // Credits an effect to every open entry that the load lends.
 pub fn Load.fulfill(self, edit tracker: Tracker, context: Str, effect: Str) {
-  for way in @ways { tracker.fulfill_before(way.lender.value, context, effect) }
+  claim tracker.has_same_scopes(old tracker)
+  claim every credit: Credit {
+    is_earned =
+      credit.context == context and credit.effect == effect and @lends(credit.task, credit.number)
+    tracker.is_credited(credit)
+      == ((old tracker).is_credited(credit) or (is_earned and tracker.is_running(credit.task)))
+  }
+
+  for index, way in @ways {
+    invariant tracker.has_same_scopes(old tracker)
+    invariant every credit: Credit {
+      is_earned = credit.context == context
+        and credit.effect == effect
+        and any i in 0..index { @ways[i].lends(credit.task, credit.number) }
+      tracker.is_credited(credit)
+        == ((old tracker).is_credited(credit) or (is_earned and tracker.is_running(credit.task)))
+    }
+
+    tracker.fulfill_before(way.lender.value, context, effect)
+  }
 }

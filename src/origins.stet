@@ -96,3 +96,22 @@ pub spec fn spawns_since(lineage: Frozen<Lineage>?, number: Int) -> [Spawn] {
   if latest.spawn.at.number <= number { return [] }
   spawns_since(latest.earlier, number) + [latest.spawn.value]
 }
+
+internal spec fn Way.lends(self, task: Str, entry: Int) -> Bool {
+  task == @lender.task and entry < @lender.number
+}
+
+// The origin that the first of these ways to lend an entry gives it.
+internal spec fn origin_by(ways: [Way], entered: Place) -> Origin? {
+  decreases ways.size
+  claim (result is not none) == any way in ways { way.lends(entered.task, entered.number) }
+  claim if result is some(origin) {
+    any way in ways {
+      way.lends(entered.task, entered.number) and origin == way.origin(entered)
+    }
+  }
+
+  way = try ways.last()
+  if origin_by(ways[..ways.size - 1], entered) is some(origin) { return origin }
+  if way.lends(entered.task, entered.number) { way.origin(entered) } else { none }
+}

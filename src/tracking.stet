@@ -8,6 +8,7 @@ import ./events { Place }
 import ./histories { History }
 import ./origins { Lineage, Origin, Spawn, Way, spawns_since }
 import ./policies { Context, Inheritance, is_required }
+import ./sources { Source }
 
 type Task {
   scopes: Map<Text, Entries> = Map(),      // Its own entries.
@@ -398,8 +399,8 @@ pub fn Tracker.origin(self, task: Str, context: Str) -> Origin? {
 
   claim every history: History {
     every now: Int {
-      if result is some(origin) and @follows(history, now) {
-        history.is_origin(origin, task, context, now)
+      if @follows(history, now) {
+        Source.direct(task, now).has_oldest(result, history, context, :in_force, now)
       }
     }
   }
@@ -434,6 +435,16 @@ fn Tracker.lent(self, loan: Loan, context: Str) -> read Entry? {
 
 // Returns the oldest open entry into the context that a task had made by this place.
 pub fn Tracker.oldest_before(self, at: Place, context: Str) -> read Entry? {
+  claim if result is some(oldest) {
+    @open(at.task, context, oldest.at.number) == oldest and oldest.at.number < at.number
+  }
+
+  claim every number: Int {
+    if @open(at.task, context, number) is not none and number < at.number {
+      result is some(oldest) and oldest.at.number <= number
+    }
+  }
+
   entry = try @oldest_entry(at.task, context)
   if entry.at.number < at.number { entry } else { none }
 }
@@ -455,13 +466,34 @@ pub fn Tracker.has_entered_between(self, task: Str, scope: Str, from: Int, to: I
 
 // Returns the ways of the open entries that the task at this place made or inherited.
 pub fn Tracker.ways(self, context: Str, at: Place) -> List<Way> {
-  proved require @is_running(at.task)
+  proved require @is_running(at.task), @is_before(at.number)
+
+  claim every way in result { way.lender.number <= at.number }
+  claim if @is_ordered() { @are_ways_of(result, at.task, context) }
+  claim every history: History {
+    now = at.number - 1
+    if @follows(history, now) {
+      Source.direct(at.task, now).has_ways(result, history, context, now)
+    }
+  } by {
+    ways_as_history(self, result, history, at.task, context, at.number - 1)
+  }
 
   var ways = List<Way>()
   if @running[at.task].inherited.get(context) is some(heritage) {
     ways = heritage.loans.map(loan => Way.down(loan, heritage.lineage))
   }
 
+  prove every task: Text {
+    every number: Int {
+      (any way in ways { way.lends(task, number) })
+        == (@heritage(at.task, context) is some(heritage) and any loan in heritage.loans {
+          task == loan.spawn.at.task and number < loan.spawn.at.number
+        })
+    }
+  }
+
+  prove every way in ways { way.lender.number <= at.number }
   if @has_entered(at.task, context) { ways.push(Way.own(at)) }
   ways
 }
@@ -469,6 +501,16 @@ pub fn Tracker.ways(self, context: Str, at: Place) -> List<Way> {
 // Returns the oldest entry into the context that a running task has inherited for life.
 pub fn Tracker.for_life(self, task: Str, context: Str) -> Origin? {
   proved require @is_running(task)
+
+  claim result
+    == (if @heritage(task, context) is some(heritage) { heritage.for_life } else { none })
+  claim every history: History {
+    every now: Int {
+      if @follows(history, now) {
+        Source.direct(task, now).has_oldest(result, history, context, :for_life, now)
+      }
+    }
+  }
 
   (try @running[task].inherited.get(context)).for_life
 }

@@ -23,6 +23,8 @@ spec fn Auditor.follows(self, history: History, now: Int) -> Bool {
     and @tracker.has_tasks_of(history, now)
     and @tracker.follows(history, now)
     and @tracker.has_credits_of(history, now)
+    and @jobs.follows(history, now)
+    and @holdings.follows(history, now)
     and has_violations_of(@groups, history, now)
     and every fault: Fault { @faults.has(fault) == history.has_revealed(fault, now) }
 }
@@ -34,6 +36,8 @@ spec fn Auditor.has_reached(self, history: History, action: Action, at: Place) -
     and history.has_event(action, at)
     and @tracker.follows(history, before)
     and @tracker.has_credits_of(history, before)
+    and @jobs.follows(history, before)
+    and @holdings.follows(history, before)
     and has_violations_of(@groups, history, before)
     and (every task: Text {
       @tracker.is_running(task)
@@ -45,6 +49,17 @@ spec fn Auditor.has_reached(self, history: History, action: Action, at: Place) -
         if fault.problem is :not_running { at.number } else { before },
       )
     }
+}
+
+// It has the faults up to an event that begins a task, except that it hasn't checked an
+// inheritance.
+spec fn Auditor.has_faults_of_beginning(self, history: History, now: Int) -> Bool {
+  every fault: Fault {
+    @faults.has(fault) == history.has_revealed(
+      fault,
+      if fault.problem is :unknown_inheritance(_) { now - 1 } else { now },
+    )
+  }
 }
 
 // It has closed the entry that this exit leaves, and has yet to judge it.

@@ -49,7 +49,10 @@ proof fn names_are_declared(history: History, now: Size) {
   claim has_declared_name(history.events[now - 1], history.policy)
 
   action = history.events[now - 1].action
-  if action is :spawn(_, name) { rule_out(history, :unknown_inheritance(name), now, now) }
+  if action is :spawn(_, name) | :submit(_, name) {
+    rule_out(history, :unknown_inheritance(name), now, now)
+  }
+
   if action is :enter(name, _) | :exit(name, _) {
     rule_out(history, :unknown_scope(name), now, now)
   }

@@ -239,7 +239,7 @@ pub proof fn follows_spawn(
 ) {
   require before.follows(history, spawn.at.number - 1),
     after.has_spawned(before, spawn, inheritance)
-  require history.has_event(:spawn(spawn.child, spawn.inheritance), spawn.at)
+  require history.has_event(:spawn(spawn.child, spawn.inheritance), spawn.at), spawn.run is none
   require inheritance.name == spawn.inheritance, history.policy.defines(inheritance)
   claim after.follows(history, spawn.at.number)
 
@@ -262,14 +262,8 @@ pub proof fn follows_spawn(
 
   prove every context: Text {
     every number: Int {
-      if history.is_in_force(spawn.child, context, number, now) {
-        history.is_route(
-          after.route(spawn.child, context, number),
-          spawn.child,
-          context,
-          number,
-          now,
-        )
+      if is_direct(history, spawn.child, context, number, now) {
+        after.route(spawn.child, context, number) == history.spawns(spawn.child, number, now)
       }
     }
   } by {
@@ -309,22 +303,22 @@ proof fn loans_stay_in_turn(
   }
 }
 
-pub proof fn credits_after_effect(
-  before: Tracker,
-  after: Tracker,
-  history: History,
-  effect: Str,
-  at: Place,
-) {
-  require before.follows(history, at.number - 1), before.has_credits_of(history, at.number - 1)
-  require after.has_credited(before, history.policy.contexts, effect, at),
-    history.has_event(:effect(effect), at)
-  require before.is_before(at.number)
-  claim after.has_credits_of(history, at.number)
+pub proof fn earns_as_history(tracker: Tracker, history: History, at: Place) {
+  require tracker.follows(history, at.number - 1), tracker.is_before(at.number)
+  claim every credit: Credit {
+    if tracker.open(credit.task, credit.context, credit.number) is not none {
+      tracker.earns(at, credit)
+        == history.shares(at.task, credit.context, credit.number, at.number - 1)
+    }
+  }
+
+  claim every credit: Credit {
+    if tracker.earns(at, credit) { credit.number < at.number }
+  }
 
   prove every credit: Credit {
-    if before.open(credit.task, credit.context, credit.number) is not none {
-      before.earns(at, credit) == before.shares(at.task, credit.context, credit.number)
+    if tracker.open(credit.task, credit.context, credit.number) is not none {
+      tracker.earns(at, credit) == tracker.shares(at.task, credit.context, credit.number)
     }
   }
 }
@@ -332,11 +326,8 @@ pub proof fn credits_after_effect(
 pub proof fn answers_as_history(tracker: Tracker, history: History, task: Str, now: Int) {
   require tracker.follows(history, now)
   claim every context: Text {
-    tracker.is_inside(task, context) == history.is_inside(task, context, now)
-  }
-
-  claim every context: Text {
-    tracker.shares_any(task, context) == history.has_open_entry(task, context, now)
+    tracker.shares_any(task, context)
+      == any entry: Int { history.shares(task, context, entry, now) }
   }
 
   claim every scope: Text {
@@ -354,8 +345,8 @@ proof fn routes_after_event(before: Tracker, after: Tracker, history: History, n
         route = after.route(task, context, number)
         if not history.ends(now, task) {
           route == before.route(task, context, number)
-        } else if history.is_in_force(task, context, number, now) {
-          history.is_route(route, task, context, number, now)
+        } else if is_direct(history, task, context, number, now) {
+          route == history.spawns(task, number, now)
         }
       }
     }
@@ -370,13 +361,38 @@ proof fn route_grows(before: Tracker, history: History, spawn: Spawn, context: S
 
   require before.has_routes_of(history, now - 1),
     history.has_event(:spawn(spawn.child, spawn.inheritance), spawn.at)
-  require history.is_in_force(spawn.child, context, number, now)
+  require is_direct(history, spawn.child, context, number, now), spawn.run is none
 
-  claim number < now, history.is_route(route + [spawn], spawn.child, context, number, now)
+  claim number < now, route + [spawn] == history.spawns(spawn.child, number, now)
 
   // The entry was in force for the parent, which therefore had a route.
-  prove history.is_in_force(spawn.at.task, context, number, now - 1)
+  prove is_direct(history, spawn.at.task, context, number, now - 1)
+}
 
-  // That route is the child's, less its last spawn.
-  prove (route + [spawn])[..route.size] == route
+// The tracker's entries are at the places of the history's.
+pub proof fn has_open_places(tracker: Tracker, history: History, context: Str, now: Int) {
+  require tracker.has_entries_of(history, now)
+  claim every at: Place {
+    tracker.is_open_at(at, context) == sources.is_open_at(history, at, context, now)
+  }
+
+  claim every entry: Int {
+    if history.is_open(entry, now) and history.enters(entry, context) {
+      any at: Place { at.number == entry and tracker.is_open_at(at, context) }
+    }
+  }
+}
+
+proof fn ways_as_history(
+  tracker: Tracker,
+  ways: [Way],
+  history: History,
+  task: Str,
+  context: Str,
+  now: Int,
+) {
+  require tracker.follows(history, now), tracker.are_ways_of(ways, task, context)
+  claim Source.direct(task, now).has_ways(ways, history, context, now)
+
+  has_open_places(tracker, history, context, now)
 }

@@ -482,10 +482,37 @@ spec fn Tracker.has_routes_of(self, history: History, now: Int) -> Bool {
   every task: Text {
     every context: Text {
       every number: Int {
-        if history.is_in_force(task, context, number, now) {
-          history.is_route(@route(task, context, number), task, context, number, now)
+        if is_direct(history, task, context, number, now) {
+          @route(task, context, number) == history.spawns(task, number, now)
         }
       }
+    }
+  }
+}
+
+spec fn is_direct(history: History, task: Str, context: Str, entry: Int, now: Int) -> Bool {
+  history.shares(task, context, entry, now) or history.keeps(task, context, entry, now)
+}
+
+// Whether an entry into the context was made at just this place, and is still open.
+pub spec fn Tracker.is_open_at(self, at: Place, context: Str) -> Bool {
+  @open(at.task, context, at.number)?.at == at
+}
+
+// These ways lend just the open entries that the task made or inherited, each by its route.
+spec fn Tracker.are_ways_of(self, ways: [Way], task: Str, context: Str) -> Bool {
+  every at: Place {
+    if @is_open_at(at, context) {
+      is_borrowed = @heritage(task, context) is some(heritage) and any loan in heritage.loans {
+        loan.spawn.at.task == at.task and @lends(loan, context, at.number)
+      }
+
+      (any way in ways { way.lends(at.task, at.number) }) == (at.task == task or is_borrowed)
+        and every way in ways {
+          if way.lends(at.task, at.number) {
+            way.origin(at).has_route(@route(task, context, at.number))
+          }
+        }
     }
   }
 }

@@ -1,0 +1,346 @@
+// The terms in which a load's claims are written, and why a load that fits a history goes on to.
+
+part of loads
+
+// Whether the load has just what the source gives of the context, after the event `now`.
+pub spec fn Load.fits(self, source: Source, history: History, context: Str, now: Int) -> Bool {
+  source.has_ways(@ways, history, context, now)
+    and (every way in @ways { way.lender.number <= now + 1 })
+    and source.has_oldest(@for_life, history, context, :for_life, now)
+    and if @last_oldest is some(origin) {
+      origin.entered.number <= now
+        and (not history.is_open(origin.entered.number, now)
+          or source.has_oldest(origin, history, context, :open, now))
+    } else {
+      true
+    }
+}
+
+// A load that's missing stands for an empty one.
+pub spec fn fits(load: Load?, source: Source, history: History, context: Str, now: Int) -> Bool {
+  opaque
+
+  claim if load is some(found) { result == found.fits(source, history, context, now) }
+
+  if load is some(found) { return found.fits(source, history, context, now) }
+  Load {}.fits(source, history, context, now)
+}
+
+pub spec fn Load.lends(self, task: Str, entry: Int) -> Bool {
+  any way in @ways { way.lends(task, entry) }
+}
+
+pub spec fn Load.is_join_of(self, first: Load, second: Load) -> Bool {
+  @ways == first.ways + second.ways
+    and @for_life == older(first.for_life, second.for_life)
+    and @last_oldest is none
+}
+
+pub spec fn Load.is_step_from(self, before: Load, step: Frozen<Spawn>) -> Bool {
+  are_steps_from(@ways, before.ways, step)
+    and @for_life == before.for_life.map(origin => origin.followed_by(step))
+    and @last_oldest is none
+}
+
+spec fn are_steps_from(ways: [Way], before: [Way], step: Frozen<Spawn>) -> Bool {
+  ways.size == before.size and every i in 0..ways.size { ways[i] == before[i].followed_by(step) }
+}
+
+// Nothing has changed that bears on an entry that's in force.
+pub spec fn Load.is_rest_of(self, whole: Load, tracker: Tracker, context: Str) -> Bool {
+  have_same_origins(@ways, whole.ways, tracker, context)
+    and @for_life == whole.for_life
+    and (@last_oldest == whole.last_oldest or is_oldest_lent(@last_oldest, @ways, tracker, context))
+}
+
+spec fn have_same_origins(rest: [Way], whole: [Way], tracker: Tracker, context: Str) -> Bool {
+  (every way in rest { whole.has(way) }) and every at: Place {
+    if tracker.is_open_at(at, context) { origin_by(rest, at) == origin_by(whole, at) }
+  }
+}
+
+spec fn is_oldest_lent(oldest: Origin?, ways: [Way], tracker: Tracker, context: Str) -> Bool {
+  (if oldest is some(origin) {
+    tracker.is_open_at(origin.entered, context) and origin_by(ways, origin.entered) == origin
+  } else {
+    true
+  })
+    and every at: Place {
+      if tracker.is_open_at(at, context) and origin_by(ways, at) is not none {
+        oldest is some(origin) and origin.entered.number <= at.number
+      }
+    }
+}
+
+proof fn oldest_lent_is_oldest(
+  oldest: Origin?,
+  ways: [Way],
+  tracker: Tracker,
+  source: Source,
+  history: History,
+  context: Str,
+  now: Int,
+) {
+  require is_oldest_lent(oldest, ways, tracker, context), tracker.has_entries_of(history, now)
+  require source.has_ways(ways, history, context, now)
+  claim source.has_oldest(oldest, history, context, :open, now)
+
+  tracking.has_open_places(tracker, history, context, now)
+}
+
+proof fn ended_ways_lend_nothing(rest: [Way], whole: [Way], tracker: Tracker, context: Str) {
+  decreases whole.size
+  require rest == whole.filter(way => tracker.oldest_before(way.lender.value, context) is not none)
+  claim have_same_origins(rest, whole, tracker, context)
+
+  if whole.is_empty() { return }
+  earlier = whole[..whole.size - 1]
+  kept = earlier.filter(way => tracker.oldest_before(way.lender.value, context) is not none)
+  ended_ways_lend_nothing(kept, earlier, tracker, context)
+}
+
+pub proof fn rest_fits(
+  rest: Load,
+  whole: Load,
+  tracker: Tracker,
+  source: Source,
+  history: History,
+  context: Str,
+  now: Int,
+) {
+  require rest.is_rest_of(whole, tracker, context), tracker.has_entries_of(history, now)
+  require whole.fits(source, history, context, now)
+  claim rest.fits(source, history, context, now)
+
+  tracking.has_open_places(tracker, history, context, now)
+  prove source.has_ways(rest.ways, history, context, now)
+  if rest.last_oldest != whole.last_oldest {
+    oldest_lent_is_oldest(rest.last_oldest, rest.ways, tracker, source, history, context, now)
+  }
+}
+
+pub proof fn nothing_fits(source: Source, history: History, context: Str, now: Int) {
+  require every entry: Int {
+    source.way(history, context, entry, false) is none
+      and source.way(history, context, entry, true) is none
+  }
+
+  claim fits(none, source, history, context, now)
+}
+
+pub proof fn none_has_nothing(source: Source, history: History, context: Str, now: Int) {
+  require fits(none, source, history, context, now)
+  claim every entry: Int {
+    every kind: sources.Kind { source.route(history, context, entry, kind, now) is none }
+  }
+
+  claim every entry: Int {
+    if history.is_open(entry, now) { source.way(history, context, entry, false) is none }
+  }
+
+  prove every entry: Int {
+    source.route(history, context, entry, :for_life, now) is none
+  }
+
+  prove every entry: Int {
+    if history.is_open(entry, now) { source.way(history, context, entry, false) is none }
+  } by {
+    if history.place(entry) is some(at) {
+      prove not sources.is_open_at(history, at, context, now)
+        or source.way(history, context, at.number, false) is none
+    }
+  }
+}
+
+pub proof fn like_fits(
+  load: Load,
+  source: Source,
+  like: Source,
+  history: History,
+  context: Str,
+  now: Int,
+) {
+  require source.is_like(like, history, context, now), load.fits(like, history, context, now)
+  claim load.fits(source, history, context, now)
+
+  prove every entry: Int {
+    source.route(history, context, entry, :open, now)
+      == like.route(history, context, entry, :open, now)
+  }
+
+  prove every entry: Int {
+    if history.is_open(entry, now) {
+      source.way(history, context, entry, false) == like.way(history, context, entry, false)
+    }
+  } by {
+    prove source.route(history, context, entry, :open, now)
+      == like.route(history, context, entry, :open, now)
+  }
+}
+
+proof fn origin_by_joined(first: [Way], second: [Way], at: Place) {
+  decreases second.size
+  claim origin_by(first + second, at) == (origin_by(first, at) else origin_by(second, at))
+
+  if second.is_empty() { return }
+  origin_by_joined(first, second[..second.size - 1], at)
+  prove (first + second)[..first.size + second.size - 1] == first + second[..second.size - 1]
+}
+
+pub proof fn join_fits(
+  load: Load,
+  earlier: Load,
+  later: Load?,
+  source: Source,
+  first: Source,
+  second: Source,
+  history: History,
+  context: Str,
+  now: Int,
+) {
+  require if later is some(added) { load.is_join_of(earlier, added) } else { load == earlier }
+  require source.joins(first, second, history, context, now)
+  require earlier.fits(first, history, context, now), fits(later, second, history, context, now)
+  claim load.fits(source, history, context, now)
+
+  added = later else {
+    none_has_nothing(second, history, context, now)
+    return like_fits(load, source, first, history, context, now)
+  }
+
+  sources.older_is_oldest(
+    source, first, second, earlier.for_life, added.for_life, history, context, :for_life, now,
+  )
+  prove every at: Place {
+    if sources.is_open_at(history, at, context, now) {
+      sources.shows(origin_by(load.ways, at), source.way(history, context, at.number, false))
+    }
+  } by {
+    origin_by_joined(earlier.ways, added.ways, at)
+    prove source.route(history, context, at.number, :open, now)
+      == (first.route(history, context, at.number, :open, now)
+        else second.route(history, context, at.number, :open, now))
+  }
+}
+
+pub spec fn Load.is_handed_from(
+  self,
+  had: Load,
+  is_for_life: Bool,
+  all: Source,
+  history: History,
+  context: Str,
+  now: Int,
+) -> Bool {
+  if had.is_empty() or not is_for_life { return self == had }
+  identical(self, Load { ..had, for_life: @for_life })
+    and all.has_oldest(@for_life, history, context, :in_force, now)
+}
+
+pub proof fn handed_fits(
+  load: Load,
+  had: Load,
+  is_for_life: Bool,
+  handed: Source,
+  all: Source,
+  history: History,
+  context: Str,
+  now: Int,
+) {
+  require had.fits(all, history, context, now),
+    handed.passes_on(all, is_for_life, history, context, now)
+  require load.is_handed_from(had, is_for_life, all, history, context, now)
+  claim load.fits(handed, history, context, now)
+
+  if had.is_empty() {
+    prove fits(none, all, history, context, now)
+    none_has_nothing(all, history, context, now)
+  }
+}
+
+proof fn origin_by_step(ways: [Way], before: [Way], step: Frozen<Spawn>, at: Place) {
+  decreases ways.size
+  require are_steps_from(ways, before, step)
+  claim origin_by(ways, at) == origin_by(before, at).map(origin => origin.followed_by(step))
+
+  if ways.is_empty() { return }
+  origin_by_step(ways[..ways.size - 1], before[..ways.size - 1], step, at)
+}
+
+pub proof fn step_fits(
+  load: Load?,
+  before: Load?,
+  step: Frozen<Spawn>,
+  arrival: Int,
+  history: History,
+  context: Str,
+  now: Int,
+) {
+  require if before is some(had) {
+    load is some(has) and has.is_step_from(had, step)
+  } else {
+    load is none
+  }
+
+  require history.step(arrival) == step.value,
+    fits(before, :handed(step.at.number), history, context, now)
+  claim fits(load, :brought(arrival), history, context, now)
+
+  handed = Source.handed(step.at.number)
+  brought = Source.brought(arrival)
+  prove every entry: Int {
+    (brought.route(history, context, entry, :for_life, now) is none)
+      == (handed.route(history, context, entry, :for_life, now) is none)
+  }
+
+  if before is some(had) and load is some(has) {
+    prove every at: Place {
+      if sources.is_open_at(history, at, context, now) {
+        sources.shows(origin_by(has.ways, at), brought.way(history, context, at.number, false))
+      }
+    } by {
+      origin_by_step(has.ways, had.ways, step, at)
+      prove sources.shows(origin_by(had.ways, at), handed.way(history, context, at.number, false))
+    }
+
+    prove brought.has_oldest(has.for_life, history, context, :for_life, now)
+  }
+}
+
+// What a handoff gave doesn't change, and a later event can only close some of it.
+pub proof fn still_fits(load: Load?, source: Source, history: History, context: Str, now: Int) {
+  require fits(load, source, history, context, now - 1)
+  require source is :handed(number) | :brought(number) and number <= now
+  claim fits(load, source, history, context, now)
+
+  prove every entry: Int {
+    if history.is_open(entry, now) and entry < now { history.is_open(entry, now - 1) }
+  }
+
+  prove every entry: Int {
+    source.route(history, context, entry, :for_life, now)
+      == source.route(history, context, entry, :for_life, now - 1)
+  }
+
+  prove every entry: Int {
+    source.route(history, context, entry, :open, now)
+      == if history.is_open(entry, now) {
+        source.route(history, context, entry, :open, now - 1)
+      } else {
+        none
+      }
+  }
+}
+
+pub proof fn lends_as_source(
+  load: Load?,
+  source: Source,
+  at: Place,
+  history: History,
+  context: Str,
+  now: Int,
+) {
+  require fits(load, source, history, context, now), sources.is_open_at(history, at, context, now)
+  claim (load is some(found) and found.lends(at.task, at.number))
+    == (source.way(history, context, at.number, false) is not none)
+}

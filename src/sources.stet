@@ -1,0 +1,250 @@
+// The terms in which claims compare origins and loads with a history. None of this runs.
+
+import ./events { Place }
+import ./histories { History }
+import ./origins { Origin, Spawn, Way, older, origin_by }
+
+// Some of the ways by which entries get to a task or a job.
+pub spec type Source =
+  // What had come to a task through jobs by the event `last`, perhaps after what it has directly.
+  | task(name: Text, with_direct: Bool, last: Int, now: Int)
+  | handed(number: Int)
+  | brought(arrival: Int)
+
+pub spec fn Source.direct(task: Str, now: Int) -> Source { :task(task, true, 0, now) }
+
+pub spec fn Source.way(
+  self,
+  history: History,
+  context: Str,
+  entry: Int,
+  for_life: Bool,
+) -> [Spawn]? {
+  claim if result is not none { history.enters(entry, context) }
+
+  match self {
+    :task(name, with_direct, last, now) => {
+      if with_direct and history.direct_way(name, context, entry, for_life, now) is some(way) {
+        return way
+      }
+
+      history.job_way(name, context, entry, for_life, last, now)
+    }
+    :handed(number) => history.handed(number, context, entry, for_life)
+    :brought(arrival) => history.brought(arrival, context, entry, for_life)
+  }
+}
+
+// Which of a source's entries count.
+pub type Kind = open | for_life | in_force
+
+pub spec fn Source.route(
+  self,
+  history: History,
+  context: Str,
+  entry: Int,
+  kind: Kind,
+  now: Int,
+) -> [Spawn]? {
+  is_open = history.is_open(entry, now)
+  match kind {
+    :open => if is_open { @way(history, context, entry, false) } else { none }
+    :for_life => @way(history, context, entry, true)
+    :in_force => if is_open {
+      @way(history, context, entry, false)
+    } else {
+      @way(history, context, entry, true)
+    }
+  }
+}
+
+pub spec fn shows(origin: Origin?, route: [Spawn]?) -> Bool {
+  if origin is some(found) {
+    route is some(steps) and found.has_route(steps)
+  } else {
+    route is none
+  }
+}
+
+// Whether this is the source's oldest entry of a kind, with its route, or none if there's none.
+pub spec fn Source.has_oldest(
+  self,
+  oldest: Origin?,
+  history: History,
+  context: Str,
+  kind: Kind,
+  now: Int,
+) -> Bool {
+  (if oldest is some(origin) {
+    history.has_place(origin.entered)
+      and shows(origin, @route(history, context, origin.entered.number, kind, now))
+  } else {
+    true
+  })
+    and every entry: Int {
+      if @route(history, context, entry, kind, now) is not none {
+        oldest is some(origin) and origin.entered.number <= entry
+      }
+    }
+}
+
+pub spec fn is_open_at(history: History, at: Place, context: Str, now: Int) -> Bool {
+  history.has_place(at) and history.enters(at.number, context) and history.is_open(at.number, now)
+}
+
+// Whether these ways lend just the source's open entries, and the first to lend one has its route.
+pub spec fn Source.has_ways(self, ways: [Way], history: History, context: Str, now: Int) -> Bool {
+  every at: Place {
+    if is_open_at(history, at, context, now) {
+      shows(origin_by(ways, at), @way(history, context, at.number, false))
+    }
+  }
+}
+
+// Whether the source has the ways of `first`, and then those of `second`.
+pub spec fn Source.joins(
+  self,
+  first: Source,
+  second: Source,
+  history: History,
+  context: Str,
+  now: Int,
+) -> Bool {
+  every entry: Int {
+    every kind: Kind {
+      @route(history, context, entry, kind, now)
+        == (first.route(history, context, entry, kind, now)
+          else second.route(history, context, entry, kind, now))
+    }
+  }
+}
+
+// Whether the two sources differ only in ways that are no longer in force.
+pub spec fn Source.is_like(self, other: Source, history: History, context: Str, now: Int) -> Bool {
+  every entry: Int {
+    every kind: Kind {
+      @route(history, context, entry, kind, now) == other.route(history, context, entry, kind, now)
+    }
+  }
+}
+
+// Whether the source has the ways of `had`, and perhaps has for life all that are in force.
+pub spec fn Source.passes_on(
+  self,
+  had: Source,
+  is_for_life: Bool,
+  history: History,
+  context: Str,
+  now: Int,
+) -> Bool {
+  every entry: Int {
+    lasting: Kind = if is_for_life { :in_force } else { :for_life }
+    @way(history, context, entry, false) == had.way(history, context, entry, false)
+      and @way(history, context, entry, true) == had.route(history, context, entry, lasting, now)
+  }
+}
+
+pub proof fn older_is_oldest(
+  source: Source,
+  first: Source,
+  second: Source,
+  of_first: Origin?,
+  of_second: Origin?,
+  history: History,
+  context: Str,
+  kind: Kind,
+  now: Int,
+) {
+  require source.joins(first, second, history, context, now)
+  require first.has_oldest(of_first, history, context, kind, now),
+    second.has_oldest(of_second, history, context, kind, now)
+  claim source.has_oldest(older(of_first, of_second), history, context, kind, now)
+}
+
+pub proof fn oldest_in_force(
+  source: Source,
+  open: Origin?,
+  for_life: Origin?,
+  history: History,
+  context: Str,
+  now: Int,
+) {
+  require source.has_oldest(open, history, context, :open, now),
+    source.has_oldest(for_life, history, context, :for_life, now)
+  claim source.has_oldest(older(open, for_life), history, context, :in_force, now)
+
+  if for_life is some(origin) {
+    lasting_is_a_way(source, history, context, origin.entered.number)
+  }
+
+  prove every entry: Int {
+    source.route(history, context, entry, :in_force, now) is none
+      or source.route(history, context, entry, :open, now) is not none
+      or source.route(history, context, entry, :for_life, now) is not none
+  }
+
+  if for_life is some(origin) and history.is_open(origin.entered.number, now) {
+    prove source.route(history, context, origin.entered.number, :open, now) is not none
+  }
+}
+
+pub proof fn has_any_open(
+  source: Source,
+  oldest: Origin?,
+  history: History,
+  context: Str,
+  now: Int,
+) {
+  require source.has_oldest(oldest, history, context, :open, now)
+  claim (oldest is not none) == any entry: Int {
+    history.is_open(entry, now) and source.way(history, context, entry, false) is not none
+  }
+
+  prove every entry: Int {
+    (source.route(history, context, entry, :open, now) is not none)
+      == (history.is_open(entry, now) and source.way(history, context, entry, false) is not none)
+  }
+}
+
+// A way that outlasts its entry is also a way while the entry is open.
+proof fn lasting_is_a_way(source: Source, history: History, context: Str, entry: Int) {
+  require source.way(history, context, entry, true) is not none
+  claim source.way(history, context, entry, false) is not none
+
+  match source {
+    :task(name, _, last, now) => lasting_job_way(history, name, context, entry, last, now)
+    :handed(number) => lasting_handed(history, number, context, entry)
+    :brought(arrival) => if history.step(arrival) is some(step) {
+      lasting_handed(history, step.at.number, context, entry)
+    }
+  }
+}
+
+proof fn lasting_job_way(
+  history: History,
+  task: Str,
+  context: Str,
+  entry: Int,
+  last: Int,
+  now: Int,
+) {
+  decreases (last, 1)
+  claim if history.job_way(task, context, entry, true, last, now) is not none {
+    history.job_way(task, context, entry, false, last, now) is not none
+  }
+
+  if last < 1 { return }
+  lasting_job_way(history, task, context, entry, last - 1, now)
+  if history.step(last) is some(step) { lasting_handed(history, step.at.number, context, entry) }
+}
+
+proof fn lasting_handed(history: History, number: Int, context: Str, entry: Int) {
+  decreases (number, 0)
+  claim if history.handed(number, context, entry, true) is not none {
+    history.handed(number, context, entry, false) is not none
+  }
+
+  if history.event(number) is some(event) {
+    lasting_job_way(history, event.task, context, entry, number - 1, number - 1)
+  }
+}
