@@ -118,7 +118,8 @@ pub fn Auditor.push(edit self, event: Event) {
   claim never panics except [Auditor.count_event, entries.too_many_entries]
   claim terminates
 
-  // A task gets into a context only by entering it, or by a spawn that's declared to pass it.
+  // Apart from jobs, a task gets into a context only by entering it, or by a spawn that's declared
+  // to pass it.
   claim every task: Text {
     every context: Text {
       if @tracker.is_inside(task, context) {

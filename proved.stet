@@ -1,10 +1,11 @@
-// What a clean report must never hide. These claims only count a trace's events, so they would
-// catch a mistake that the auditor shared with src/histories.stet.
+// What a report must never hide or invent. These claims only count and look up a trace's events, so
+// they would catch a mistake that the auditor shared with src/histories.stet.
 
-part src/proofs/counting
+part src/proofs/counting, src/proofs/following
 
-import ./auditor { Action, Event, Fault, Place, Policy, Problem, audit }
+import ./auditor { Action, Event, Fault, Place, Policy, Problem, Spawn, audit }
 import ./src/histories { History }
+import ./src/sources
 import ./src/violations { Breach }
 
 // How many more times the task has entered the scope with this key than it has left it.
@@ -142,5 +143,179 @@ pub proof fn a_clean_trace_has_its_contexts(
     }
   } by {
     open_entry_has_depth(history, entry, index)
+  }
+}
+
+// How many more times the task has begun the job than it has finished it.
+spec fn runs_left(trace: [Event], task: Str, job: Str) -> Int {
+  trace.count(event => event.task == task and event.action == :run(job))
+    - trace.count(event => event.task == task and event.action == :done(job))
+}
+
+// A task's runs and dones of a job take turns, and are level at its end and at the trace's.
+pub proof fn a_clean_trace_finishes_its_jobs(
+  policy: Policy,
+  trace: List<Event>,
+  task: Text,
+  job: Text,
+  index: Size,
+) {
+  require audit(policy, trace) returns report and report.is_clean()
+  claim runs_left(trace, task, job) == 0
+  claim if trace.get(index) is some(event) {
+    left = runs_left(trace[..index], task, job)
+    if event.task == task and event.action is :end { left == 0 } else { 0 <= left <= 1 }
+  }
+
+  history = History { policy, events: trace }
+  counts_runs(history, task, job, trace.size)
+  if history.run_of(job, trace.size) is some(at) {
+    prove history.has_fault(Fault { problem: :run_at_trace_end(job), at })
+  }
+
+  if index < trace.size {
+    counts_runs(history, task, job, index)
+    outlasts_no_task(history, job, index + 1)
+  }
+}
+
+// A job that was submitted inside a context, and has it for life, keeps its worker there until a
+// done of that job. It does so whatever else has been left or finished by then.
+pub proof fn a_clean_trace_answers_for_its_jobs(
+  policy: Policy,
+  trace: List<Event>,
+  submit: Size,
+  run: Size,
+  index: Size,
+  job: Text,
+  inheritance: Text,
+  effect: Text,
+  context: Text,
+  key: Text,
+) {
+  require audit(policy, trace) returns report and report.is_clean()
+  require submit < run < index < trace.size
+  require trace[submit].action == :submit(job, inheritance),
+    policy.passes_for_life(inheritance, context),
+    depth(trace[..submit], trace[submit].task, context, key) > 0
+  require trace[run].action == :run(job), every i in submit..index { trace[i].action != :done(job) }
+  require trace[index].task == trace[run].task,
+    trace[index].action == :effect(effect),
+    policy.forbids(context, effect)
+  claim is_excused(policy, trace[..index], trace[index].task, effect)
+
+  history = History { policy, events: trace }
+  task = trace[index].task
+  depth_counts_entries(history, trace[submit].task, context, key, submit)
+  stays_unfinished(history, job, submit + 1, index)
+  prove history.run_of(job, index)?.number == run + 1
+  prove every entry: Int {
+    if is_open_as(history, trace[submit].task, context, key, entry, submit) {
+      history.is_in_force(task, context, entry, index)
+    }
+  } by {
+    own_entry_reaches(history, trace[submit].task, context, entry, submit)
+    job_keeps_inside(history, job, task, context, entry, index)
+  }
+
+  prove not history.has_breach(Breach { number: index + 1, rule: :forbidden, effect, context })
+  prove every entry: Int {
+    if history.is_open(entry, index)
+        and history.event(entry) is some(event)
+        and event.task == task
+        and event.action is :enter(scope, other) {
+      depth(trace[..index], task, scope, other) > 0
+    }
+  } by {
+    open_entry_has_depth(history, entry, index)
+  }
+}
+
+spec fn has_happened(trace: [Event], action: Action, at: Place) -> Bool {
+  1 <= at.number <= trace.size
+    and trace[at.number - 1] == Event { task: at.task, action, site: at.site }
+}
+
+// Whether the step gave the task something by the event `now`, and the task hasn't let it go.
+spec fn is_held(trace: [Event], step: Spawn, task: Str, now: Int) -> Bool {
+  run = step.run
+    else return has_happened(trace, :spawn(step.child, step.inheritance), step.at)
+      and step.child == task
+      and step.at.number <= now
+
+  has_happened(trace, :submit(step.child, step.inheritance), step.at)
+    and has_happened(trace, :run(step.child), run)
+    and run.task == task
+    and step.at.number < run.number <= now <= trace.size
+    and every i in run.number..now {
+      trace[i].task != task
+        or (trace[i].action != :done(step.child) and trace[i].action is not :end)
+    }
+}
+
+// Whether the steps lead from an entry's task to this one, and each is declared to pass the
+// context.
+spec fn is_chain(
+  policy: Policy,
+  trace: [Event],
+  context: Str,
+  entry: Int,
+  steps: [Spawn],
+  task: Str,
+  now: Int,
+) -> Bool {
+  decreases steps.size
+
+  step =
+    steps.last() else return 1 <= entry <= min(now, trace.size) and trace[entry - 1].task == task
+  is_held(trace, step, task, now)
+    and policy.passes(step.inheritance, context)
+    and is_chain(
+      policy,
+      trace,
+      context,
+      entry,
+      steps[..steps.size - 1],
+      step.at.task,
+      step.at.number - 1,
+    )
+}
+
+// A forbidden effect is only laid to a context that real spawns and jobs passed to its task, and a
+// job passes it only from its run to its done.
+pub proof fn a_route_is_a_chain(
+  policy: Policy,
+  trace: List<Event>,
+  report: auditor.Report,
+  violation: auditor.Violation,
+) {
+  require audit(policy, trace) returns found and found == report
+  require any group in report.groups { group.violations.has(violation) },
+    violation.rule is :forbidden
+
+  claim violation.origin is some(origin)
+    and is_chain(
+      policy,
+      trace,
+      violation.context,
+      origin.entered.number,
+      origin.spawns(),
+      violation.at.task,
+      violation.at.number - 1,
+    )
+
+  history = History { policy, events: trace }
+  prove history.explains(violation)
+  if violation.origin is some(origin) {
+    entry = origin.entered.number
+    now = violation.at.number - 1
+    way_is_chain(
+      history,
+      violation.at.task,
+      violation.context,
+      entry,
+      not history.is_open(entry, now),
+      now,
+    )
   }
 }

@@ -206,6 +206,28 @@ pub proof fn has_any_open(
   }
 }
 
+pub proof fn has_job_way(
+  history: History,
+  task: Str,
+  context: Str,
+  entry: Int,
+  for_life: Bool,
+  last: Int,
+  now: Int,
+) {
+  decreases last
+  claim (history.job_way(task, context, entry, for_life, last, now) is not none)
+    == any arrival: Int {
+      arrival <= last
+        and history.holds(task, arrival, now)
+        and history.brought(arrival, context, entry, for_life) is not none
+    }
+
+  if last >= 1 {
+    has_job_way(history, task, context, entry, for_life, last - 1, now)
+  }
+}
+
 // A way that outlasts its entry is also a way while the entry is open.
 proof fn lasting_is_a_way(source: Source, history: History, context: Str, entry: Int) {
   require source.way(history, context, entry, true) is not none

@@ -507,17 +507,6 @@ proof fn oldest_is_origin(
   }
 }
 
-proof fn has_job_way(history: History, task: Str, context: Str, entry: Int, last: Int, now: Int) {
-  decreases last
-  claim (history.job_way(task, context, entry, false, last, now) is not none) == any arrival: Int {
-    arrival <= last
-      and history.holds(task, arrival, now)
-      and history.brought(arrival, context, entry, false) is not none
-  }
-
-  if last >= 1 { has_job_way(history, task, context, entry, last - 1, now) }
-}
-
 proof fn open_ways(history: History, task: Str, context: Str, now: Int) {
   claim every entry: Int {
     history.is_open_for(task, context, entry, now)
@@ -527,7 +516,7 @@ proof fn open_ways(history: History, task: Str, context: Str, now: Int) {
             and history.brought(arrival, context, entry, false) is not none
         }))
   } by {
-    has_job_way(history, task, context, entry, now, now)
+    sources.has_job_way(history, task, context, entry, false, now, now)
   }
 }
 
@@ -553,7 +542,7 @@ proof fn has_had_since(
   if performed < now {
     has_had_since(history, task, context, entry, effect, arrival, performed, now - 1)
   } else {
-    has_job_way(history, task, context, entry, now - 1, now - 1)
+    sources.has_job_way(history, task, context, entry, false, now - 1, now - 1)
     prove history.holds(task, arrival, now - 1), history.is_open(entry, now - 1)
   }
 }

@@ -205,7 +205,8 @@ pub proof fn join_fits(
 
   added = later else {
     none_has_nothing(second, history, context, now)
-    return like_fits(load, source, first, history, context, now)
+    like_fits(load, source, first, history, context, now)
+    return
   }
 
   sources.older_is_oldest(

@@ -1,0 +1,200 @@
+// Why the history's jobs and ways are what the trace's submits, runs and dones say.
+
+part of proved
+
+proof fn outlasts_no_task(history: History, job: Text, now: Size) {
+  require is_faultless(history)
+  claim if history.run_of(job, now - 1) is some(run) { not history.ends(now, run.task) }
+
+  if history.run_of(job, now - 1) is some(run) and now <= history.events.size {
+    rule_out(history, :run_at_task_end(job), run.number, now)
+  }
+}
+
+proof fn counts_runs(history: History, task: Text, job: Text, now: Size) {
+  require is_faultless(history), now <= history.events.size
+  claim runs_left(history.events[..now], task, job)
+    == if history.run_of(job, now)?.task == task { 1 } else { 0 }
+
+  if now == 0 { return }
+  counts_runs(history, task, job, now - 1)
+  outlasts_no_task(history, job, now)
+  rule_out(history, :not_waiting(job), now, now)
+  rule_out(history, :unmatched_done(job), now, now)
+}
+
+// In a trace with no faults, only a done ends a job, and any run before then is that job's.
+proof fn stays_unfinished(history: History, name: Text, submit: Size, now: Size) {
+  require is_faultless(history), 1 <= submit <= now <= history.events.size
+  require history.events[submit - 1].action is :submit(submitted, _) and submitted == name
+  require every i in submit..now { history.events[i].action != :done(name) }
+  claim history.job(name, now)?.at.number == submit
+  claim every i in submit..now {
+    if history.events[i].action == :run(name) { history.run_of(name, now)?.number == i + 1 }
+  }
+
+  rule_out(history, :already_submitted(name), now, now)
+  if now == submit { return }
+  stays_unfinished(history, name, submit, now - 1)
+  outlasts_no_task(history, name, now)
+  rule_out(history, :not_waiting(name), now, now)
+}
+
+proof fn holds_its_job(history: History, name: Text, now: Size) {
+  claim if history.run_of(name, now) is some(run) {
+    history.holds(run.task, run.number, now) and history.step(run.number) == history.job(name, now)
+  }
+
+  if now > 0 { holds_its_job(history, name, now - 1) }
+}
+
+proof fn job_keeps_inside(
+  history: History,
+  name: Text,
+  task: Text,
+  context: Text,
+  entry: Int,
+  now: Size,
+) {
+  require history.job(name, now) is some(job)
+    and job.run?.task == task
+    and history.policy.passes_for_life(job.inheritance, context)
+    and history.shares(job.at.task, context, entry, job.at.number - 1)
+  claim history.is_in_force(task, context, entry, now)
+
+  for_life = not history.is_open(entry, now)
+  holds_its_job(history, name, now)
+  sources.has_job_way(history, task, context, entry, for_life, now, now)
+  if history.job(name, now) is some(job) and job.run is some(run) {
+    prove history.handed(job.at.number, context, entry, for_life) is not none
+    prove history.brought(run.number, context, entry, for_life) is not none
+  }
+}
+
+spec fn leads(
+  history: History,
+  steps: [Spawn]?,
+  task: Str,
+  context: Str,
+  entry: Int,
+  now: Int,
+) -> Bool {
+  way = steps else return true
+  is_chain(history.policy, history.events, context, entry, way, task, now)
+}
+
+proof fn way_is_chain(
+  history: History,
+  task: Str,
+  context: Str,
+  entry: Int,
+  for_life: Bool,
+  now: Int,
+) {
+  decreases (now, 2)
+  claim leads(history, history.way(task, context, entry, for_life, now), task, context, entry, now)
+
+  if history.reaches(task, context, entry, now) {
+    spawns_are_chain(history, task, context, entry, now)
+  }
+
+  job_way_is_chain(history, task, context, entry, for_life, now, now)
+}
+
+proof fn spawns_are_chain(history: History, task: Str, context: Str, entry: Int, now: Int) {
+  decreases now
+  require history.reaches(task, context, entry, now)
+  claim leads(history, history.spawns(task, entry, now), task, context, entry, now)
+  claim every step in history.spawns(task, entry, now) { step.run is none }
+
+  if now <= entry { return }
+  if not history.ends(now, task) {
+    spawns_are_chain(history, task, context, entry, now - 1)
+  } else if history.step(now) is some(step) {
+    spawns_are_chain(history, step.at.task, context, entry, now - 1)
+    chain_grows(
+      history,
+      history.spawns(step.at.task, entry, now - 1),
+      step,
+      task,
+      context,
+      entry,
+      now,
+    )
+  }
+}
+
+proof fn job_way_is_chain(
+  history: History,
+  task: Str,
+  context: Str,
+  entry: Int,
+  for_life: Bool,
+  last: Int,
+  now: Int,
+) {
+  decreases (last, 1)
+  claim leads(
+    history,
+    history.job_way(task, context, entry, for_life, last, now),
+    task,
+    context,
+    entry,
+    now,
+  )
+
+  if last < 1 { return }
+  job_way_is_chain(history, task, context, entry, for_life, last - 1, now)
+  if history.holds(task, last, now)
+      and history.step(last) is some(step)
+      and history.handed(step.at.number, context, entry, for_life) is some(way) {
+    step_is_held(history, task, last, now)
+    handed_is_chain(history, step.at, context, entry, for_life)
+    chain_grows(history, way, step, task, context, entry, now)
+  }
+}
+
+proof fn handed_is_chain(history: History, at: Place, context: Str, entry: Int, for_life: Bool) {
+  decreases (at.number, 0)
+  require history.has_place(at)
+  claim leads(
+    history,
+    history.handed(at.number, context, entry, for_life),
+    at.task,
+    context,
+    entry,
+    at.number - 1,
+  )
+
+  before = at.number - 1
+  way_is_chain(history, at.task, context, entry, false, before)
+  way_is_chain(history, at.task, context, entry, true, before)
+  job_way_is_chain(history, at.task, context, entry, false, before, before)
+  job_way_is_chain(history, at.task, context, entry, true, before, before)
+}
+
+proof fn chain_grows(
+  history: History,
+  way: [Spawn],
+  step: Spawn,
+  task: Str,
+  context: Str,
+  entry: Int,
+  now: Int,
+) {
+  require leads(history, way, step.at.task, context, entry, step.at.number - 1)
+  require is_held(history.events, step, task, now), history.policy.passes(step.inheritance, context)
+  claim leads(history, way + [step], task, context, entry, now)
+
+  prove (way + [step])[..way.size] == way
+}
+
+proof fn step_is_held(history: History, task: Str, arrival: Int, now: Int) {
+  decreases now
+  require history.holds(task, arrival, now)
+  claim history.step(arrival) is some(step)
+    and is_held(history.events, step, task, now)
+    and (step.run is none or (step.run?.number == arrival and history.job(step.child, now) == step))
+
+  if arrival < now { step_is_held(history, task, arrival, now - 1) }
+}
