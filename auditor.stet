@@ -252,7 +252,6 @@ fn Auditor.start(edit self, at: Place) {
   claim every history: History {
     if (old self).has_reached(history, :start, at) { @follows(history, at.number) }
   } by {
-    breaks_nothing(@groups, history, :start, at)
     tracking.follows_reset(old @tracker, @tracker, history, at.number, at.task)
     holdings.follows_end(old @holdings, @holdings, history, at.number, at.task)
   }

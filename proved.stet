@@ -305,7 +305,6 @@ pub proof fn a_route_is_a_chain(
     )
 
   history = History { policy, events: trace }
-  prove history.explains(violation)
   if violation.origin is some(origin) {
     entry = origin.entered.number
     now = violation.at.number - 1

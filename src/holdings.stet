@@ -206,15 +206,12 @@ fn Holdings.bequest(
   }
 
   var load = @gather(tracker, context, at, heir)
-  spec whole = load
   load.drop_needless_ways(tracker, context)
   spec needed = load
   prove every history: History {
     if @is_handing_on(tracker, history, at, inheritance, heir) {
       load.fits(all, history, context, now)
     }
-  } by {
-    loads.rest_fits(load, whole, tracker, all, history, context, now)
   }
 
   if not load.is_empty() and inheritance.for_life.has(context) {
@@ -407,7 +404,6 @@ fn Holdings.brings_open_entry(
     }
   } by {
     if history.holds(task, arrival, now) {
-      held_load_fits(self, history, task, arrival, context, now)
       if @load(task, arrival, context) is some(load) {
         sources.has_any_open(
           :brought(arrival),
@@ -438,9 +434,7 @@ pub fn Holdings.fulfill(
   claim (old self).has_credited(tracker, old tracker, contexts, effect, at.task)
 
   if not @holders.has(at.task) { return }
-  for index, context in contexts {
-    invariant @has_credited(tracker, old tracker, contexts[..index], effect, at.task)
-
+  for context in contexts {
     if context.requires.has(effect) { @fulfill_in(edit tracker, context.name, effect, at.task) }
   }
 

@@ -62,8 +62,6 @@ pub fn judge_effect(
       is_verdict(result, history, at.number)
     }
   } by {
-    tracking.answers_as_history(tracker, history, at.task, at.number - 1)
-
     // The tracker and the history agree on what's exempt.
     prove every context: Text {
       is_covered(policy, tracker, at.task, effect, context)

@@ -53,6 +53,7 @@ pub fn Load.drop_needless_ways(edit self, tracker: Tracker, context: Str) {
 
   var needed = List<Way>(), lent_before = Map<Text, Int>()
   for index, way in @ways {
+    // A way that's dropped lends only what an earlier way from the same task does.
     invariant have_same_origins(needed, @ways[..index], tracker, context)
     invariant every task, number in lent_before {
       any each in needed { each.lender.task == task and each.lender.number == number }
@@ -181,16 +182,5 @@ pub fn Load.fulfill(self, edit tracker: Tracker, context: Str, effect: Str) {
       == ((old tracker).is_credited(credit) or (is_earned and tracker.is_running(credit.task)))
   }
 
-  for index, way in @ways {
-    invariant tracker.has_same_scopes(old tracker)
-    invariant every credit: Credit {
-      is_earned = credit.context == context
-        and credit.effect == effect
-        and any i in 0..index { @ways[i].lends(credit.task, credit.number) }
-      tracker.is_credited(credit)
-        == ((old tracker).is_credited(credit) or (is_earned and tracker.is_running(credit.task)))
-    }
-
-    tracker.fulfill_before(way.lender.value, context, effect)
-  }
+  for way in @ways { tracker.fulfill_before(way.lender.value, context, effect) }
 }

@@ -176,16 +176,6 @@ pub proof fn oldest_in_force(
   if for_life is some(origin) {
     lasting_is_a_way(source, history, context, origin.entered.number)
   }
-
-  prove every entry: Int {
-    source.route(history, context, entry, :in_force, now) is none
-      or source.route(history, context, entry, :open, now) is not none
-      or source.route(history, context, entry, :for_life, now) is not none
-  }
-
-  if for_life is some(origin) and history.is_open(origin.entered.number, now) {
-    prove source.route(history, context, origin.entered.number, :open, now) is not none
-  }
 }
 
 pub proof fn has_any_open(
@@ -198,11 +188,6 @@ pub proof fn has_any_open(
   require source.has_oldest(oldest, history, context, :open, now)
   claim (oldest is not none) == any entry: Int {
     history.is_open(entry, now) and source.way(history, context, entry, false) is not none
-  }
-
-  prove every entry: Int {
-    (source.route(history, context, entry, :open, now) is not none)
-      == (history.is_open(entry, now) and source.way(history, context, entry, false) is not none)
   }
 }
 

@@ -2,16 +2,11 @@
 
 part of holdings
 
+// What a handoff gave doesn't change, and a later event can only close some of it.
 proof fn still_carries(cargo: Cargo?, source: Source, history: History, now: Int) {
   require carries(cargo, source, history, now - 1)
   require source is :handed(number) | :brought(number) and number <= now
   claim carries(cargo, source, history, now)
-
-  prove every context: Text {
-    loads.fits(load_in(cargo, context), source, history, context, now)
-  } by {
-    loads.still_fits(load_in(cargo, context), source, history, context, now)
-  }
 }
 
 // Once the cargoes are in their new places, they're right for the new moment too.
@@ -30,16 +25,6 @@ proof fn catches_up(holdings: Holdings, history: History, now: Int) {
   } by {
     still_carries(holdings.cargo(task, arrival), :brought(arrival), history, now)
   }
-
-  prove every name: Text {
-    if history.job(name, now) is some(job) and job.run is none {
-      carries(holdings.waiting.get(name), :handed(job.at.number), history, now)
-    }
-  } by {
-    if history.job(name, now) is some(job) {
-      still_carries(holdings.waiting.get(name), :handed(job.at.number), history, now)
-    }
-  }
 }
 
 proof fn carries_nothing(source: Source, history: History, now: Int) {
@@ -51,10 +36,6 @@ proof fn carries_nothing(source: Source, history: History, now: Int) {
   }
 
   claim carries(none, source, history, now)
-
-  prove every context: Text { loads.fits(none, source, history, context, now) } by {
-    loads.nothing_fits(source, history, context, now)
-  }
 }
 
 proof fn carries_on(
@@ -173,8 +154,6 @@ proof fn follows_submit(
 
   claim after.follows(history, now)
 
-  prove carries(after.waiting.get(job.child), :handed(now), history, now - 1)
-  prove after.has_same_cargoes(before), after.has_same_effects(before)
   catches_up(after, history, now)
 }
 
@@ -211,7 +190,6 @@ proof fn follows_run(
 
   claim after.follows(history, now)
 
-  prove not history.holds(at.task, now, now - 1), before.cargo(at.task, now) is none
   carries_on(after.cargo(at.task, now), before.waiting.get(job.child), job, now, history, now - 1)
   catches_up(after, history, now)
 }
@@ -266,7 +244,6 @@ proof fn hands_on_nothing(
       skips(holdings, history, at.task, false, context, 0, now, now)
       loads.nothing_fits(:task(at.task, false, 0, now), history, context, now)
       loads.like_fits(Load.empty(), all, :task(at.task, false, 0, now), history, context, now)
-      hands_on_all(history, at, inheritance, :child, context)
       loads.handed_fits(
         Load.empty(),
         Load.empty(),
@@ -277,8 +254,6 @@ proof fn hands_on_nothing(
         context,
         now,
       )
-    } else {
-      loads.nothing_fits(:handed(at.number), history, context, now)
     }
   }
 }
@@ -329,7 +304,6 @@ proof fn rest_carries(
   prove every context: Text {
     loads.fits(load_in(rest, context), source, history, context, now)
   } by {
-    prove loads.fits(load_in(whole, context), source, history, context, now)
     if load_in(whole, context) is some(had) and load_in(rest, context) is some(has) {
       loads.rest_fits(has, had, tracker, source, history, context, now)
     }
@@ -401,24 +375,7 @@ proof fn skips(
   if history.holds(task, to, now) {
     held_load_fits(holdings, history, task, to, context, now)
     loads.none_has_nothing(:brought(to), history, context, now)
-    adds_arrival(history, task, with_direct, context, to, now)
   }
-
-  prove Source.task(task, with_direct, to, now)
-    .is_like(:task(task, with_direct, to - 1, now), history, context, now)
-}
-
-proof fn adds_arrival(
-  history: History,
-  task: Str,
-  with_direct: Bool,
-  context: Str,
-  arrival: Int,
-  now: Int,
-) {
-  require history.holds(task, arrival, now)
-  claim Source.task(task, with_direct, arrival, now)
-    .joins(:task(task, with_direct, arrival - 1, now), :brought(arrival), history, context, now)
 }
 
 proof fn next_arrival(
@@ -450,8 +407,6 @@ proof fn next_arrival(
   prove every each in arrivals { history.holds(task, each, now) }
   from = if index == 0 { 0 } else { arrivals[index - 1] }
   skips(holdings, history, task, with_direct, context, from, arrival - 1, now)
-  adds_arrival(history, task, with_direct, context, arrival, now)
-  held_load_fits(holdings, history, task, arrival, context, now)
 }
 
 proof fn last_arrival(
@@ -468,8 +423,6 @@ proof fn last_arrival(
     now <= Int.max_value()
   claim Source.task(task, with_direct, now, now)
     .is_like(up_to(task, with_direct, arrivals, arrivals.size, now), history, context, now)
-
-  prove every each in arrivals { history.holds(task, each, now) }
 
   if now >= 0 {
     skips(holdings, history, task, with_direct, context, arrivals.last() else 0, now, now)
@@ -497,14 +450,6 @@ proof fn oldest_is_origin(
   }
 
   last_arrival(holdings, history, task, true, context, arrivals, now)
-  prove every entry: Int {
-    history.route(task, context, entry, now)
-      == up_to(task, true, arrivals, arrivals.size, now)
-        .route(history, context, entry, :in_force, now)
-  } by {
-    prove history.route(task, context, entry, now)
-      == Source.task(task, true, now, now).route(history, context, entry, :in_force, now)
-  }
 }
 
 proof fn open_ways(history: History, task: Str, context: Str, now: Int) {
@@ -543,7 +488,6 @@ proof fn has_had_since(
     has_had_since(history, task, context, entry, effect, arrival, performed, now - 1)
   } else {
     sources.has_job_way(history, task, context, entry, false, now - 1, now - 1)
-    prove history.holds(task, arrival, now - 1), history.is_open(entry, now - 1)
   }
 }
 
