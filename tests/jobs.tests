@@ -177,6 +177,47 @@ test "a job's entry may be older than one that its worker has for life" {
     ]
 }
 
+test "finishing a task's first job leaves the others in the order that it ran them" {
+  submits = ["j1", "j2", "j3"].map(job => Event.submit("a", job, "pool"))
+  runs = ["j1", "j2", "j3"].map(job => Event.run("w", job))
+  expect stories(
+    [Event.start("w"), Event.start("a"), Event.enter("a", "txn")] + submits + runs + [
+      Event.done("w", "j1"),
+      Event.effect("w", "mail"),
+      Event.done("w", "j2"),
+      Event.done("w", "j3"),
+      Event.exit("a", "txn"),
+    ]
+  ) == [["11: forbidden mail txn from 3 > job j2 5-8"]]
+}
+
+test "an heir of two jobs from one submitter has each entry by the first job that carried it" {
+  expect stories([
+    Event.start("w"),
+    Event.start("a"),
+    Event.enter("a", "txn", key: "outer"),
+    Event.submit("a", "j1", "await"),
+    Event.enter("a", "txn", key: "inner"),
+    Event.submit("a", "j2", "await"),
+    Event.run("w", "j1"),
+    Event.run("w", "j2"),
+    Event.spawn("w", "c", "await"),
+    Event.done("w", "j1"),
+    Event.done("w", "j2"),
+    Event.effect("c", "mail"),
+    Event.exit("a", "txn", key: "outer"),
+    Event.effect("c", "mail"),
+    Event.exit("a", "txn", key: "inner"),
+    Event.effect("c", "mail"),
+  ])
+    == [
+      [
+        "12: forbidden mail txn from 3 > job j1 4-7 > c 9",
+        "14: forbidden mail txn from 5 > job j2 6-8 > c 9",
+      ],
+    ]
+}
+
 test "an entry that's made during a job stays open after it" {
   expect stories([
     Event.start("w"),
