@@ -244,7 +244,7 @@ spec fn is_held(trace: [Event], step: Spawn, task: Str, now: Int) -> Bool {
       and step.at.number <= now
 
   has_happened(trace, :submit(step.child, step.inheritance), step.at)
-    and has_happened(trace, :run(step.child), run)
+    and has_happened(trace, :run(step.child), run.value)
     and run.task == task
     and step.at.number < run.number <= now <= trace.size
     and every i in run.number..now {

@@ -82,7 +82,9 @@ pub spec fn History.job(self, name: Str, now: Int) -> Spawn? {
   }
 
   claim if result is some(job) and job.run is some(run) {
-    @has_event(:run(name), run) and job.at.number < run.number <= now and @is_running(run.task, now)
+    @has_event(:run(name), run.value)
+      and job.at.number < run.number <= now
+      and @is_running(run.task, now)
   }
 
   event = try @event(now)
@@ -92,7 +94,8 @@ pub spec fn History.job(self, name: Str, now: Int) -> Spawn? {
     return if child == name { Spawn { child, inheritance, at } } else { none }
   }
 
-  run = job.run else return if event.action == :run(name) { Spawn { ..job, run: at } } else { job }
+  run = job.run
+    else return if event.action == :run(name) { Spawn { ..job, run: Frozen.of(at) } } else { job }
   is_done = event.task == run.task and event.action == :done(name)
   if is_done or @ends(now, run.task) { none } else { job }
 }
@@ -102,7 +105,7 @@ pub spec fn History.is_waiting(self, name: Str, now: Int) -> Bool {
 }
 
 // Where the job was begun, if a task is running it.
-pub spec fn History.run_of(self, name: Str, now: Int) -> Place? { (try @job(name, now)).run }
+pub spec fn History.run_of(self, name: Str, now: Int) -> Place? { (try @job(name, now)).run?.value }
 
 // Whether one event is an entry, and the other is an exit with the same task, scope and key.
 pub spec fn History.matches(self, entry: Int, exit: Int) -> Bool {

@@ -40,7 +40,7 @@ pub fn Jobs.submit(edit self, job: Spawn) -> Bool {
 pub fn Jobs.run(edit self, name: Str, at: Place) -> Spawn? {
   claim result
     == if (old self).job(name) is some(job) and job.run is none {
-      some(Spawn { ..job, run: at })
+      some(Spawn { ..job, run: Frozen.of(at) })
     } else {
       none
     }
@@ -51,7 +51,7 @@ pub fn Jobs.run(edit self, name: Str, at: Place) -> Spawn? {
 
   edit job = try @unfinished.get(name)
   if job.run is not none { return none }
-  job.run = at
+  job.run = Frozen.of(at)
   @by_task.get_or_insert_by(at.task, () => Set()).add(name)
   job
 }
@@ -65,7 +65,7 @@ pub fn Jobs.finish(edit self, name: Str, task: Str) -> Place? {
 
   edit names = try @by_task.get(task)
   if not names.swap_remove(name) { return none }
-  (try @unfinished.swap_remove(name)).run
+  (try @unfinished.swap_remove(name)).run?.value
 }
 
 // Forgets the jobs that a task was running when it ended, and returns their runs.
@@ -88,7 +88,7 @@ pub fn Jobs.abandon(edit self, task: Str) -> List<Run> {
         == (names.has(run.job) and not _rest.has(run.job) and (old self).run_of(run.job) == run.at)
     }
 
-    if @unfinished.swap_remove(name)?.run is some(at) { runs.push(Run { job: name, at }) }
+    if @unfinished.swap_remove(name)?.run?.value is some(at) { runs.push(Run { job: name, at }) }
   }
 
   runs
@@ -98,14 +98,14 @@ pub fn Jobs.abandon(edit self, task: Str) -> List<Run> {
 pub fn Jobs.runs(self) -> List<Run> {
   claim every run: Run { result.has(run) == (@run_of(run.job) == run.at) }
 
-  @unfinished.filter_map((name, job) => job.run.map(at => Run { job: name, at }))
+  @unfinished.filter_map((name, job) => job.run.map(at => Run { job: name, at: at.value }))
 }
 
 // The claims above are written in these terms.
 
 pub spec fn Jobs.job(self, name: Str) -> Spawn? { @unfinished.get(name) }
 
-pub spec fn Jobs.run_of(self, name: Str) -> Place? { (try @job(name)).run }
+pub spec fn Jobs.run_of(self, name: Str) -> Place? { (try @job(name)).run?.value }
 
 pub spec fn Jobs.is_running(self, task: Str, name: Str) -> Bool {
   @run_of(name) is some(run) and run.task == task

@@ -6,8 +6,10 @@ import ./events { Place }
 pub data Spawn {
   child: Text,  // The name of the new task, or of the job.
   inheritance: Text,
-  at: Place,           // The spawn, or the submit.
-  run: Place? = none,  // Where a task began the job.
+  at: Place,  // The spawn, or the submit.
+
+  // Where a task began the job. It's kept apart so that a long line of spawns needn't make room.
+  run: Frozen<Place>? = none,
 }
 
 // The spawns that passed a context on, latest first. Descendants share their ancestors' part, so a

@@ -217,7 +217,7 @@ fn Tracker.drop_ended_loans_of(edit self, task: Str, context: Str) {
   if loans.is_empty() and heritage.for_life is none {
     // No route can pass through its lineage now, which would otherwise grow with each descendant.
     @running[task].inherited.swap_remove(context)
-  } else if loans.size < heritage.loans.size {
+  } else {
     @running[task].inherited[context].loans = loans
   }
 

@@ -63,7 +63,11 @@ fn route_lines(route: [Spawn]) -> List<Text> {
 
 fn spawn_line(spawn: Spawn) -> Text {
   how = "{spawn.child} through {spawn.inheritance} by {spawn.at}"
-  if spawn.run is some(run) { "  passed to job {how}, run by {run}" } else { "  passed to {how}" }
+  if spawn.run is some(run) {
+    "  passed to job {how}, run by {run.value}"
+  } else {
+    "  passed to {how}"
+  }
 }
 
 fn cause_text(cause: Cause) -> Text {

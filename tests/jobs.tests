@@ -59,7 +59,7 @@ test "jobs from one submit have one cause, whichever worker ran them" {
 
   expect report.groups[0].cause.passed_by == SpawnSite { inheritance: "pool", site: "o.py:2" }
   at = Place { number: 6, task: "a", site: "o.py:2" }
-  run = Place { number: 9, task: "w", site: "pool.py:9" }
+  run = Frozen.of(Place { number: 9, task: "w", site: "pool.py:9" })
   expect first_route(report) == [Spawn { child: "j2", inheritance: "pool", at, run }]
 }
 

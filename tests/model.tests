@@ -117,7 +117,7 @@ fn Model.submit(edit self, step: Spawn) {
 fn Model.run(edit self, name: Str, at: Place) {
   index = @jobs.find_where(job => job.step.child == name and job.step.run is none)
     else return @faults.push(Fault { problem: :not_waiting(name), at })
-  @jobs[index].step.run = at
+  @jobs[index].step.run = Frozen.of(at)
   job = @jobs[index]
   for hold in job.holds {
     @holds[at.task].push(Hold { ..hold, route: hold.route + [job.step], job: name })
@@ -179,7 +179,7 @@ fn Model.end(edit self, task: Str) {
   }
 
   for job in @jobs {
-    if job.step.run is some(at) and at.task == task {
+    if job.step.run?.value is some(at) and at.task == task {
       @faults.push(Fault { problem: :run_at_task_end(job.step.child), at })
     }
   }
@@ -201,7 +201,7 @@ fn run_model(policy: Policy, trace: [Event]) -> Model {
   }
 
   for job in model.jobs {
-    if job.step.run is some(at) {
+    if job.step.run?.value is some(at) {
       model.faults.push(Fault { problem: :run_at_trace_end(job.step.child), at })
     }
   }
