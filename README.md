@@ -76,6 +76,9 @@ where in the traced program it was. `auditor.read_trace` reads a JSON object fro
 | `Event.exit(task, scope)` | `"type": "exit"`, `"scope"` | It leaves its latest open entry into that scope. |
 | `Event.effect(task, name)` | `"type": "effect"`, `"effect"` | It performs an effect. |
 | `Event.end(task)` | `"type": "end"` | It ends, and its name can be used again. |
+| `Event.submit(task, job, inheritance)` | `"type": "submit"`, `"job"`, `"inheritance"` | It hands over a job, which waits. |
+| `Event.run(task, job)` | `"type": "run"`, `"job"` | It begins a waiting job, which may be its own. |
+| `Event.done(task, job)` | `"type": "done"`, `"job"` | It finishes the job, whose name can be used again. |
 
 A line's other fields are skipped, but a repeated name or a NaN anywhere in it refuses the line,
 even in a field that's skipped.
@@ -86,50 +89,97 @@ give each `enter` and its `exit` a `key`.
 For a trace that's too large to hold, make an `Auditor.new(policy)`, `push` each event, and call
 `finish()` for the report. `auditor.read_event` reads a single line.
 
+## Pools, queues and event loops
+Trace work that's handed to a task that's already running as a job. Under the policy above:
+
+```stet
+trace = [
+  Event.start("worker"),
+  Event.start("shop"),
+  Event.enter("shop", "transaction", site: "orders.py:12"),
+  Event.submit("shop", "receipt", "background", site: "orders.py:15"),
+  Event.exit("shop", "transaction"),
+  Event.run("worker", "receipt", site: "pool.py:9"),
+  Event.effect("worker", "mail", site: "mail.py:8"),
+  Event.done("worker", "receipt"),
+  Event.effect("worker", "mail", site: "digest.py:3"),  // This is outside the job, so it's allowed.
+]
+```
+```text
+mail inside transaction (1 violation)
+  entered by shop at orders.py:12 (event 3)
+  passed to job receipt through background by shop at orders.py:15 (event 4), run by worker at pool.py:9 (event 6)
+  performed by worker at mail.py:8 (event 7)
+```
+A job carries just what a child spawned at its submit would inherit, for as long as that child would
+have it. From run to done, the worker has those contexts as well as its own, and they count as
+inherited. Children that it spawns and jobs that it submits meanwhile can inherit them, and don't
+lose them at that done. The worker's own exemptions apply as usual.
+
+A task may run several jobs at once, and finish them in any order. All of them then bear on each of
+its effects. Jobs' names never clash with tasks'.
+
 ## The report
 A `Report` prints as text, as does a `Group`, a `Fault` or a `Place`. `is_clean()` is true only if
 both of its lists are empty.
 - **`groups`** has the violations. Those in a group have one `cause`: the same rule, effect and
-  context, the same site of entry, and the same kind and site of spawn out of the task that entered.
-  An effect outside a context that it needs is grouped by its own site. Each violation has its place
-  (`at`), and an `origin` with the entry (`entered`) and every spawn on the way (`route()`).
+  context, the same site of entry, and the same kind and site of spawn or submit out of the task
+  that entered. An effect outside a context that it needs is grouped by its own site. Each violation
+  has its place (`at`), and an `origin` with the entry (`entered`) and each step since (`route()`).
 - **`faults`** has what's wrong with the trace itself: an exit with no entry, an entry that's never
-  left, an undeclared name, or a task that isn't running or is begun twice. The audit carries on
-  after a fault, but may then miss violations or report false ones.
+  left, an undeclared name, a task that isn't running or is begun twice, a submit, run or done out
+  of turn, or a run that's never done. A job that's still waiting isn't a fault. The audit carries
+  on after a fault, but may then miss violations or report false ones.
+
+A step is a `Spawn`. For a job, its `child` is the job's name, `at` is the submit, and `run` holds
+the place of the run, as in `step.run?.value`. For a spawn, `run` is none.
+
+A forbidden effect shows the oldest entry in force. If that reaches the task in several ways, the
+route is the first that's still in force: the task's own or spawned one, and then its jobs' in the
+order that it ran them. Heirs keep that order.
 
 A group's text shows only its first violation's route, though the others may have come by different
-later spawns. A route of up to 11 spawns is printed whole. A longer one has its first five spawns,
+later steps. A route of up to 11 steps is printed whole. A longer one has its first five steps,
 then a line such as `passed on 99990 more times` for those that are left out, and then its last
-five. Only the text is shortened, so `route()` gives every spawn of each violation.
+five. Only the text is shortened, so `route()` gives every step of each violation.
 
 ## Size
 Auditing a million events under a small policy takes less than a second, plus the time to read them.
-The time grows with the policy, to a few seconds for 1,000 contexts and effects.
+The time grows with the policy, to a few seconds for 1,000 contexts and effects. A job takes about
+as long as a spawn, however many others are waiting or done.
 
-An `Auditor` keeps the running tasks, the findings, and the spawns that passed a context to them.
-Two shapes of trace take more, and are limits of the package:
+An `Auditor` keeps the running tasks, the unfinished jobs, the findings, and the steps that passed a
+context to them. A waiting job that carries a context takes about 700 bytes. Three shapes of trace
+take more, and are limits of the package:
 - **Deep nesting.** A spawn takes time and memory for each ancestor that's still inside an entry
-  that the child inherits. 2,000 deep takes 0.1 s, and 20,000 deep takes 8 s and 2 GB.
-- **An unbroken line.** If each task passes a context on while the one that it inherited is still in
-  force, every spawn of the line is kept, at about 200 bytes each.
+  that the child inherits. 2,000 deep takes 0.1 s, and 20,000 deep takes 8 s and 2 GB. So does a
+  job, at a higher price: 2,000 workers that each stay inside an entry while the next runs their job
+  take 0.5 s, and 10,000 take 20 s and 3 GB.
+- **An unbroken line.** If each task or job passes a context on while the one that it inherited is
+  still in force, every step of the line may be kept, at about 200 bytes a spawn and 300 a job.
+- **Many jobs at once in one task.** An effect, a spawn or a submit takes time for each job that its
+  task is running and that carries a context. With 1,000 of them, 10,000 submits and effects take
+  0.7 s. So a long trace that has lost its dones is slow.
 
 ## What's proved
 These hold for the report of any policy and trace, whether it comes from `audit`, or from `push` and
 `finish`.
 - **Violations.** It has one violation for each rule that an event broke, and no other. That takes
-  in nested and overlapping entries, both kinds of inheritance and when they end, exemptions,
+  in nested and overlapping entries, both kinds of inheritance and when they end, jobs, exemptions,
   `required_for` and `requires`.
 - **Origins.** Each violation has its event's place. A forbidden effect shows the oldest entry that
-  was in force, and just the spawns that led from there, each of which is declared to pass the
-  context. An omitted effect shows the entry that was left.
+  was in force, and just the spawns and jobs of its first way that was in force. An omitted effect
+  shows the entry that was left.
 - **Groups.** Each violation is in the only group that has its cause.
 - **Faults.** It has every fault of the trace, each with its place, and no other.
 - **Policies.** An audit fails exactly when its policy has one of the mistakes listed above.
 
 Those proofs compare the auditor with the definitions in src/histories.stet, which say from the
 trace alone what's in force, what's a violation and what's a fault. They can't show that those
-definitions are what you meant. So proved.stet also proves four things that don't mention them. If
-a report is clean, then:
+definitions are what you meant. So proved.stet also proves seven things that don't mention them. A
+forbidden effect's route is a chain of real spawns and jobs from the entry's task, and each is
+declared to pass the context. Each job on it had been run, and wasn't yet done, when its worker took
+the next step or performed the effect. And if a report is clean, then:
 - Every scope, effect and inheritance in the trace is declared.
 - No task has ever left a scope more often than it has entered it with that key, and the two counts
   are equal at the task's `end` and at the end of the trace.
@@ -137,6 +187,10 @@ a report is clean, then:
   into an exemption that names the effect.
 - So was a task that performed an effect that needs a context, when every entry that any task had
   made into that context had been left.
+- So was a task that performed a forbidden effect between its run of a job and that job's done, if
+  the job was submitted inside the submitter's own entry, by an inheritance that passes it for life.
+- A task's runs and dones of each job take turns, and are equal in number at the task's `end` and at
+  the end of the trace.
 
 **Panics.** Reading JSON, auditing, `route()` and printing a report can't panic, except after 2^56
 events, or when one task has 2^48 open entries into one scope. `stet add` reports those limits as 1
@@ -147,10 +201,11 @@ own libraries.
 ## What's only tested
 - The order of a report's groups, violations and faults, and that no fault is listed twice. Whole
   reports are compared with a slow model's, on random policies that repeat names in their lists, and
-  on random traces, both balanced ones and ones with every kind of fault.
+  on random traces, with and without jobs, both balanced ones and ones with every kind of fault.
 - What's read from JSON and what's refused. Random traces are written and read back, and each field
   of an event is tried with values of the wrong type, and with strings that could be confused.
 - A report's text. Random routes are read back from it, and compared with `route()`.
 - Which mistake a `PolicyError` names, and the functions that make an `Event`.
-- Size. tests/cost.tests limits the steps and the memory that an audit takes. test/scale.stet audits
-  traces of up to a million events, and prints how long each took without checking that.
+- Size. tests/cost.tests limits the steps and the memory that an audit takes. test/scale.stet and
+  test/job_scale.stet audit traces of a million events or so, and print how long each took without
+  checking that.

@@ -27,6 +27,7 @@ pub data Cause {
   passed_by: SpawnSite? = none,  // Where it left the task that entered it, if it was inherited.
 }
 
+// Of a spawn, or of a job's submit.
 pub data SpawnSite { inheritance: Text, site: Text }
 
 pub fn Violation.cause(self) -> Cause {

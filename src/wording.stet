@@ -48,11 +48,11 @@ pub fn group_text(group: Group) -> Text {
 
 const spawns_at_each_end = 5
 
-// A long route shows where the context began and where it ended up, and counts the spawns between.
+// A long route shows where the context began and where it ended up, and counts the steps between.
 fn route_lines(route: [Spawn]) -> List<Text> {
   claim result.size == min(route.size, 11)
 
-  // Counting a single spawn would take as many lines as showing it.
+  // Counting a single step would take as many lines as showing it.
   left_out = route.size - 2 * spawns_at_each_end
   if left_out <= 1 { return route.map(spawn_line) }
 
