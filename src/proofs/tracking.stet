@@ -326,6 +326,11 @@ pub proof fn earns_as_history(tracker: Tracker, history: History, at: Place) {
 pub proof fn answers_as_history(tracker: Tracker, history: History, task: Str, now: Int) {
   require tracker.follows(history, now)
   claim every context: Text {
+    tracker.is_inside(task, context)
+      == any entry: Int { is_direct(history, task, context, entry, now) }
+  }
+
+  claim every context: Text {
     tracker.shares_any(task, context)
       == any entry: Int { history.shares(task, context, entry, now) }
   }

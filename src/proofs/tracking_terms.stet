@@ -490,7 +490,7 @@ spec fn Tracker.has_routes_of(self, history: History, now: Int) -> Bool {
   }
 }
 
-spec fn is_direct(history: History, task: Str, context: Str, entry: Int, now: Int) -> Bool {
+pub spec fn is_direct(history: History, task: Str, context: Str, entry: Int, now: Int) -> Bool {
   history.shares(task, context, entry, now) or history.keeps(task, context, entry, now)
 }
 
