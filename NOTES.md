@@ -1,12 +1,18 @@
 # Notes
 
 ## Open questions
-None.
+- **Should an inherited exemption outlast the entry that it came from?** The ticket says that a
+  worker has a job's exemptions "from run to done", and none of its cases leaves the entry before
+  an heir's effect. SPEC.md says that an exemption covers effects only "within its own scope" (rule
+  3), so for now it ends for every heir when that entry closes, as a `while_open` context does. The
+  price: a job that has `txn` for life, and mails after its submitter has left `notice`, is
+  reported. Otherwise a worker that was spawned inside a brief exemption would be excused for good.
 
 ## What must always hold
 1. An effect that breaks a context's rule is reported, and one that breaks none isn't.
 2. A context affects another task only through a declared kind of inheritance.
-3. An exemption covers only its named effects, within its own scope.
+3. An exemption covers only its named effects, within its own scope. Once an entry into it has
+   closed, that entry excuses no task, not even one that inherited it.
 4. Leaving one of two nested or overlapping entries into a context keeps the other in force.
 5. A trace that's unbalanced, or uses a name that wasn't declared, is never called clean.
 6. Each violation is in just one group, with the others of its cause, and shows where its context
@@ -15,11 +21,14 @@ None.
    or inherited, unless an exemption covers it.
 8. A group's text has at most 11 lines about its route, and the steps that it shows and counts add
    up to the whole route.
-9. A job's contexts affect only the task that runs it, from run to done, and that task's heirs, each
-   through a declared inheritance.
+9. A job's contexts and exemptions affect only the task that runs it, from run to done, and that
+   task's heirs, each through a declared inheritance.
 10. Finishing a job takes away nothing that the task has in another way.
 11. A trace whose runs and dones don't balance is never called clean.
 12. Jobs don't change the report of a trace that has none, its speed, or what's proved of it.
+13. An exemption reaches another task only through an inheritance that lists it.
+14. Inherited exemptions don't change the reports of a policy that lists none, its speed, or what's
+    proved of it.
 
 ## Other rules
 - An effect is one violation for each context whose rule it breaks, however many entries into that
@@ -27,7 +36,9 @@ None.
 - If a context both forbids an effect and is `required_for` it, a task that's in it has just the
   `forbidden` violation, even if it's there for life and has no open entry.
 - An effect that several contexts are `required_for` needs all of them.
-- An inherited context stays in force when a task between the entry and the heir ends.
+- An inherited context or exemption stays in force when a task between the entry and the heir ends.
+- An heir has only the entries into an exemption that were open at its spawn or submit. If the
+  parent leaves the exemption and enters it again, the heir doesn't get it back.
 - A task can't leave an entry that it inherited. Trying to is an exit with no entry.
 - An effect counts toward `requires` for every open entry that its task made or inherited, even if
   it's also a violation. An exemption doesn't excuse an omitted effect.
@@ -42,7 +53,7 @@ None.
   that the task isn't running are faults, and change no job.
 - If a task ends in any way, or the trace does, each job that it's running is over, and is a fault
   at the run's place. The job's name is then free.
-- A task that spawns its own name passes on its jobs' contexts before those jobs are over.
+- A task that spawns its own name passes on what its jobs carry before those jobs are over.
 - A job may still be waiting when its submitter or the trace ends.
 - Entries that a task makes during a job are its own, and stay open afterward.
 - A name that's repeated in one list of a context, an inheritance or an exemption counts once.
