@@ -19,12 +19,13 @@ pub data Context {
   requires: List<Text> = [],      // The effects that have to happen before each entry is left.
 }
 
-// A way of spawning a task. Of the contexts that the parent is in at that moment, the child gets
-// only those that are listed here.
+// A way of spawning a task. Of the contexts and exemptions that the parent is in at that moment,
+// the child gets only those that are listed here.
 pub data Inheritance {
   name: Text,
   while_open: List<Text> = [],  // The child is out of these once their entries have been left.
   for_life: List<Text> = [],    // The child stays in these until it ends.
+  exemptions: List<Text> = [],  // The child has these until their entries have been left.
 }
 
 pub spec fn Inheritance.passes(self, context: Str) -> Bool {
@@ -50,6 +51,7 @@ pub type PolicyError =
   | unknown_effect(name: Text, user: Text)
   | unknown_context(name: Text, user: Text)
   | passed_both_ways(name: Text, user: Text)
+  | unknown_exemption(name: Text, user: Text)
 
 PolicyError is Shown {
   fn text(self) -> Text {
@@ -59,6 +61,8 @@ PolicyError is Shown {
       :unknown_context(name, user) =>
         "\"{user}\" names the context \"{name}\", which isn't declared"
       :passed_both_ways(name, user) => "\"{user}\" passes \"{name}\" both while open and for life"
+      :unknown_exemption(name, user) =>
+        "\"{user}\" names the exemption \"{name}\", which isn't declared"
     }
   }
 }
@@ -83,6 +87,8 @@ pub fn Policy.check(self) fails PolicyError {
     if inheritance.while_open.first_where(name => inheritance.for_life.has(name)) is some(name) {
       fail PolicyError.passed_both_ways(name, inheritance.name)
     }
+
+    @check_exemptions(inheritance.exemptions, inheritance.name)
   }
 
   for exemption in @exemptions {
@@ -113,6 +119,16 @@ fn Policy.check_contexts(self, names: [Text], user: Str) {
 
   for name in names {
     if @context(name) is none { fail PolicyError.unknown_context(name, user) }
+  }
+}
+
+fn Policy.check_exemptions(self, names: [Text], user: Str) {
+  claim succeeds == are_among(names, @exemptions.map(each => each.name))
+
+  for name in names {
+    if not @exemptions.any(each => each.name == name) {
+      fail PolicyError.unknown_exemption(name, user)
+    }
   }
 }
 
@@ -160,6 +176,7 @@ pub spec fn Policy.is_valid(self) -> Bool {
     })
     and (every inheritance in @inheritances {
       are_among(inheritance.while_open + inheritance.for_life, contexts)
+        and are_among(inheritance.exemptions, @exemptions.map(each => each.name))
         and every name in inheritance.while_open { not inheritance.for_life.has(name) }
     })
     and every exemption in @exemptions {

@@ -42,7 +42,7 @@ test "an inheritance passes declared contexts, each in one way" {
   expect policy.check() fails :declared_twice("fork")
 }
 
-test "an exemption names declared effects and contexts, and can't be inherited" {
+test "an exemption names declared effects and contexts, and can't be passed as a context" {
   var policy = sound_policy()
   policy.exemptions = [Exemption { name: "splash", allows: ["blok"] }]
   expect policy.check() fails :unknown_effect("blok", "splash")
@@ -56,6 +56,20 @@ test "an exemption names declared effects and contexts, and can't be inherited" 
   policy.exemptions = [Exemption { name: "splash", allows: ["block"] }]
   policy.inheritances = [Inheritance { name: "fork", while_open: ["splash"] }]
   expect policy.check() fails :unknown_context("splash", "fork")
+
+  policy.inheritances = [Inheritance { name: "fork", for_life: ["splash"] }]
+  expect policy.check() fails :unknown_context("splash", "fork")
+}
+
+test "an inheritance lists declared exemptions, and may repeat them" {
+  var policy = sound_policy()
+  policy.exemptions = [Exemption { name: "splash", allows: ["block"] }]
+  policy.inheritances = [Inheritance { name: "fork", exemptions: ["splash", "splash"] }]
+  policy.check()
+
+  name = each("splsh", "", "drawing", "block", "fork")
+  policy.inheritances[0].exemptions.push(name)
+  expect policy.check() fails :unknown_exemption(unknown, "fork") and unknown == name
 }
 
 expect "{PolicyError.unknown_effect("blok", "lock")}"
@@ -63,6 +77,9 @@ expect "{PolicyError.unknown_effect("blok", "lock")}"
 
 expect "{PolicyError.unknown_context("lok", "fork")}"
   == `"fork" names the context "lok", which isn't declared`
+
+expect "{PolicyError.unknown_exemption("nope", "pool")}"
+  == `"pool" names the exemption "nope", which isn't declared`
 
 expect "{PolicyError.passed_both_ways("lock", "fork")}"
   == `"fork" passes "lock" both while open and for life`

@@ -6,7 +6,10 @@ test "a policy's JSON has the fields of its records" {
     {
       "effects": ["block", "write"],
       "contexts": [{"name": "lock", "forbids": ["block"], "required_for": ["write"]}],
-      "inheritances": [{"name": "await", "while_open": ["lock"]}],
+      "inheritances": [
+        {"name": "await", "while_open": ["lock"]},
+        {"name": "pool", "exemptions": ["may_block"]}
+      ],
       "exemptions": [{"name": "may_block", "allows": ["block"], "only_for": ["lock"]}]
     }
     `
@@ -14,7 +17,10 @@ test "a policy's JSON has the fields of its records" {
   expect auditor.read_policy(source) == Policy {
     effects: ["block", "write"],
     contexts: [Context { name: "lock", forbids: ["block"], required_for: ["write"] }],
-    inheritances: [Inheritance { name: "await", while_open: ["lock"] }],
+    inheritances: [
+      Inheritance { name: "await", while_open: ["lock"], exemptions: [] },
+      Inheritance { name: "pool", exemptions: ["may_block"] },
+    ],
     exemptions: [Exemption { name: "may_block", allows: ["block"], only_for: ["lock"] }],
   }
 }
