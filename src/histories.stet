@@ -362,11 +362,12 @@ pub spec fn History.has_entered(self, task: Str, scope: Str, now: Int) -> Bool {
   }
 }
 
+// An exemption is inherited as a context is, but only counts while its entry is open.
 pub spec fn History.is_exempt(self, task: Str, effect: Str, context: Str, now: Int) -> Bool {
   any exemption in @policy.exemptions {
     exemption.allows.has(effect)
       and (if exemption.only_for is some(contexts) { contexts.has(context) } else { true })
-      and @has_entered(task, exemption.name, now)
+      and @has_open_entry(task, exemption.name, now)
   }
 }
 

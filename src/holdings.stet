@@ -1,4 +1,5 @@
-// Keeps the contexts that jobs carry, both while they wait and once they've reached a task.
+// Keeps the contexts and exemptions that jobs carry, both while they wait and once they've reached
+// a task.
 
 part proofs/holding_terms, proofs/holdings
 
@@ -166,7 +167,7 @@ fn Holdings.pack(self, tracker: Tracker, at: Place, inheritance: Inheritance, he
   }
 
   var cargo = Cargo()
-  passed = inheritance.while_open + inheritance.for_life
+  passed = inheritance.scopes()
   for index, context in passed {
     invariant every name, _ in cargo { passed[..index].has(name) }
     invariant every history: History {
@@ -496,8 +497,7 @@ fn refresh_cargo(edit cargo: Cargo, tracker: Tracker, passing: read Inheritance?
   claim is_rest_of(cargo, old cargo, tracker)
 
   for context, edit load in cargo {
-    is_passed = passing is some(inheritance)
-      and (inheritance.while_open.has(context) or inheritance.for_life.has(context))
+    is_passed = passing is some(inheritance) and inheritance.has_scope(context)
     if is_passed or not load.is_fresh(tracker, context) { load.refresh(tracker, context) }
   }
 }

@@ -22,7 +22,7 @@ pub fn judge_effect(
   claim every violation in result {
     violation.effect == effect
       and violation.at == at
-      and not is_covered(policy, tracker, at.task, effect, violation.context)
+      and not is_covered(policy, tracker, holdings, at.task, effect, violation.context)
       and any context in policy.contexts {
         context.name == violation.context
           and breaks(violation.rule, context, tracker, holdings, at.task, effect)
@@ -33,7 +33,7 @@ pub fn judge_effect(
   claim every context in policy.contexts {
     every rule: Rule {
       if breaks(rule, context, tracker, holdings, at.task, effect)
-          and not is_covered(policy, tracker, at.task, effect, context.name) {
+          and not is_covered(policy, tracker, holdings, at.task, effect, context.name) {
         any violation in result { violation.context == context.name and violation.rule == rule }
       }
     }
@@ -64,7 +64,7 @@ pub fn judge_effect(
   } by {
     // The tracker and the history agree on what's exempt.
     prove every context: Text {
-      is_covered(policy, tracker, at.task, effect, context)
+      is_covered(policy, tracker, holdings, at.task, effect, context)
         == history.is_exempt(at.task, effect, context, at.number - 1)
     }
 
@@ -75,7 +75,7 @@ pub fn judge_effect(
     prove every breach: Breach {
       if breach.number == at.number and history.has_breach(breach) {
         breach.effect == effect
-          and not is_covered(policy, tracker, at.task, effect, breach.context)
+          and not is_covered(policy, tracker, holdings, at.task, effect, breach.context)
           and any context in policy.contexts {
             context.name == breach.context
               and breaks(breach.rule, context, tracker, holdings, at.task, effect)
@@ -86,7 +86,11 @@ pub fn judge_effect(
 
   policy.contexts.filter_map(context => {
     violation = try violation_of(context, tracker, holdings, effect, at)
-    if is_exempt(policy, tracker, at.task, effect, context.name) { none } else { violation }
+    if is_exempt(policy, tracker, holdings, at.task, effect, context.name) {
+      none
+    } else {
+      violation
+    }
   })
 }
 
@@ -112,11 +116,20 @@ fn violation_of(
   none
 }
 
-fn is_exempt(policy: Policy, tracker: Tracker, task: Str, effect: Str, context: Str) -> Bool {
-  claim result == is_covered(policy, tracker, task, effect, context)
+fn is_exempt(
+  policy: Policy,
+  tracker: Tracker,
+  holdings: Holdings,
+  task: Str,
+  effect: Str,
+  context: Str,
+) -> Bool {
+  proved require tracker.is_running(task)
+
+  claim result == is_covered(policy, tracker, holdings, task, effect, context)
 
   policy.exemptions.any(
-    each => each.covers(effect, context) and tracker.has_entered(task, each.name)
+    each => each.covers(effect, context) and holdings.has_open_entry(tracker, task, each.name)
   )
 }
 
@@ -189,12 +202,20 @@ spec fn breaks(
   }
 }
 
-// The task itself has an open entry into an exemption that names the effect and suits the context.
-spec fn is_covered(policy: Policy, tracker: Tracker, task: Str, effect: Str, context: Str) -> Bool {
+// The task has an open entry, its own or inherited, into an exemption that names the effect and
+// suits the context.
+spec fn is_covered(
+  policy: Policy,
+  tracker: Tracker,
+  holdings: Holdings,
+  task: Str,
+  effect: Str,
+  context: Str,
+) -> Bool {
   any exemption in policy.exemptions {
     exemption.allows.has(effect)
       and (if exemption.only_for is some(contexts) { contexts.has(context) } else { true })
-      and any number: Int { tracker.open(task, exemption.name, number) is not none }
+      and holdings.has_open_entry(tracker, task, exemption.name)
   }
 }
 

@@ -28,12 +28,19 @@ pub data Inheritance {
   exemptions: List<Text> = [],  // The child has these until their entries have been left.
 }
 
-pub spec fn Inheritance.passes(self, context: Str) -> Bool {
-  @while_open.has(context) or @for_life.has(context)
+// Returns every context and exemption that it passes. A name may be repeated.
+internal fn Inheritance.scopes(self) -> List<Text> { @while_open + @for_life + @exemptions }
+
+internal fn Inheritance.has_scope(self, name: Str) -> Bool {
+  @while_open.has(name) or @for_life.has(name) or @exemptions.has(name)
+}
+
+pub spec fn Inheritance.passes(self, scope: Str) -> Bool {
+  @while_open.has(scope) or @for_life.has(scope) or @exemptions.has(scope)
 }
 
 // A scope that a task enters and leaves as it does a context, and in which it may perform effects
-// that would otherwise be violations. It's never inherited.
+// that would otherwise be violations. It's inherited as a context is while open.
 pub data Exemption {
   name: Text,
   allows: List<Text>,
@@ -193,8 +200,8 @@ pub spec fn Policy.declares_inheritance(self, name: Str) -> Bool {
   any each in @inheritances { each.name == name }
 }
 
-pub spec fn Policy.passes(self, inheritance: Str, context: Str) -> Bool {
-  any each in @inheritances { each.name == inheritance and each.passes(context) }
+pub spec fn Policy.passes(self, inheritance: Str, scope: Str) -> Bool {
+  any each in @inheritances { each.name == inheritance and each.passes(scope) }
 }
 
 pub spec fn Policy.passes_for_life(self, inheritance: Str, context: Str) -> Bool {

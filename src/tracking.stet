@@ -1,5 +1,8 @@
 // Reconstructs which tasks are running, and which scopes each of them is in by its own entries and
 // by spawns alone. What has passed through a job is in holdings.stet.
+//
+// An exemption is passed on just as a context is while open, so where this file, holdings.stet and
+// loads.stet speak of inheriting a context, it may be an exemption.
 
 part proofs/tracking_terms, proofs/tracking
 
@@ -127,7 +130,7 @@ pub fn Tracker.spawn(edit self, spawn: Frozen<Spawn>, inheritance: Inheritance) 
   }
 
   var inherited = Map<Text, Heritage>()
-  passed = inheritance.while_open + inheritance.for_life
+  passed = inheritance.scopes()
   for index, context in passed {
     invariant every name, heritage in inherited {
       inheritance.passes(name)
@@ -202,8 +205,7 @@ pub fn Tracker.drop_ended_loans(edit self, task: Str, inheritance: Inheritance) 
   for context in @running[task].inherited.keys() {
     invariant @has_dropped_loans(old self)
 
-    is_passed = inheritance.while_open.has(context) or inheritance.for_life.has(context)
-    if is_passed { @drop_ended_loans_of(task, context) }
+    if inheritance.has_scope(context) { @drop_ended_loans_of(task, context) }
   }
 }
 

@@ -42,7 +42,7 @@ test "an exemption for one context leaves the others in force" {
   expect broken(report) == [(5, "lock")]
 }
 
-test "an exemption covers neither its task's child nor its parent" {
+test "an exemption that isn't listed covers neither its task's child nor its parent" {
   report = run([
     Event.start("parent"),
     Event.enter("parent", "lock"),

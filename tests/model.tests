@@ -89,6 +89,11 @@ fn Model.bequest(self, step: Spawn) -> List<Hold> {
     }
   }
 
+  // No report shows an exemption's route, and none is held for life.
+  for exemption in without_repeats(kind.exemptions) {
+    for hold in @in_force(step.at.task, exemption) { holds.push(Hold { entry: hold.entry }) }
+  }
+
   holds
 }
 
@@ -237,10 +242,12 @@ fn random_policy(edit rng: random.Rng) -> Policy {
     policy.contexts.push(Context { name, forbids, required_for, requires })
   }
 
+  lists_exemptions = rng.below(3) > 0
   for name in inheritances {
     while_open = some_of(edit rng, contexts)
     for_life = some_of(edit rng, contexts.filter(each => not while_open.has(each)))
-    policy.inheritances.push(Inheritance { name, while_open, for_life })
+    listed = some_of(edit rng, if lists_exemptions { exemptions } else { [] })
+    policy.inheritances.push(Inheritance { name, while_open, for_life, exemptions: listed })
   }
 
   for name in exemptions {
