@@ -90,6 +90,7 @@ pub fn audit(policy: Policy, trace: [Event]) -> Report fails PolicyError {
 // Audits a trace an event at a time, so that it needn't all be in memory.
 pub type Auditor {
   policy: Policy,
+  listed_exemptions: Set<Text>,  // No other exemption can be inherited.
   tracker: Tracker = Tracker.new(),
   jobs: Jobs = Jobs.new(),
   holdings: Holdings = Holdings.new(),
@@ -110,7 +111,7 @@ pub fn Auditor.new(take policy: Policy) -> Auditor fails PolicyError {
   }
 
   policy.check()
-  Auditor { policy }
+  Auditor { listed_exemptions: policies.listed_exemptions(policy), policy }
 }
 
 // Takes the trace's next event. After a fault it carries on, so that one audit finds all it can.
@@ -417,7 +418,9 @@ fn Auditor.perform(edit self, effect: Str, at: Place) {
 
   if not @policy.effects.has(effect) { return @add_fault(:unknown_effect(effect), at) }
 
-  @add_violations(judging.judge_effect(@policy, @tracker, @holdings, effect, at))
+  @add_violations(
+    judging.judge_effect(@policy, @listed_exemptions, @tracker, @holdings, effect, at)
+  )
   for index, context in @policy.contexts {
     invariant @tracker.has_credited(old @tracker, @policy.contexts[..index], effect, at)
 

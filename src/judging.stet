@@ -11,6 +11,7 @@ import ./violations { Breach, Rule, Violation, breach_of }
 // Returns what a running task violates by performing an effect, in the order of the contexts.
 pub fn judge_effect(
   policy: Policy,
+  listed_exemptions: Set<Text>,
   tracker: Tracker,
   holdings: Holdings,
   effect: Str,
@@ -86,7 +87,7 @@ pub fn judge_effect(
 
   policy.contexts.filter_map(context => {
     violation = try violation_of(context, tracker, holdings, effect, at)
-    if is_exempt(policy, tracker, holdings, at.task, effect, context.name) {
+    if is_exempt(policy, listed_exemptions, tracker, holdings, at.task, effect, context.name) {
       none
     } else {
       violation
@@ -118,6 +119,7 @@ fn violation_of(
 
 fn is_exempt(
   policy: Policy,
+  listed_exemptions: Set<Text>,
   tracker: Tracker,
   holdings: Holdings,
   task: Str,
@@ -128,9 +130,13 @@ fn is_exempt(
 
   claim result == is_covered(policy, tracker, holdings, task, effect, context)
 
-  policy.exemptions.any(
-    each => each.covers(effect, context) and holdings.has_open_entry(tracker, task, each.name)
-  )
+  policy.exemptions.any(each => {
+    if not each.covers(effect, context) { return false }
+
+    // Looking through the task's jobs takes time, and only a listed exemption can be in one.
+    if not listed_exemptions.has(each.name) { return tracker.has_entered(task, each.name) }
+    holdings.has_open_entry(tracker, task, each.name)
+  })
 }
 
 // Returns a violation for each required effect that an entry lacked when it was left.

@@ -145,6 +145,11 @@ pub fn Policy.has_scope(self, name: Str) -> Bool {
   @context(name) is not none or @exemptions.any(each => each.name == name)
 }
 
+// Returns the exemptions that some inheritance lists.
+pub fn listed_exemptions(policy: Policy) -> Set<Text> {
+  Set.of(policy.inheritances.flat_map(each => each.exemptions))
+}
+
 pub fn Policy.context(self, name: Str) -> read Context? {
   @contexts.first_where(each => each.name == name)
 }

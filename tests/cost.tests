@@ -357,3 +357,27 @@ test "a finished job is forgotten if no route needs it" {
 
   expect faults == open_at_end
 }
+
+// The policy has this many more exemptions that allow mail, and no inheritance lists them.
+fn steps_to_mail_from_many_jobs(exemptions: Int) -> Int {
+  var lenient = policy()
+  for index in 0..exemptions {
+    lenient.exemptions.push(Exemption { name: "pass {index}", allows: ["mail"] })
+  }
+
+  var audit = Auditor.new(lenient)
+  for event in [Event.start("w"), Event.start("a"), Event.enter("a", "transaction")] {
+    audit.push(event)
+  }
+
+  for job in 0..200 {
+    audit.push(Event.submit("a", "{job}", "background"))
+    audit.push(Event.run("w", "{job}"))
+  }
+
+  steps_to_push(edit audit, List.filled(20, Event.effect("w", "mail")))
+}
+
+test "an exemption that no inheritance lists isn't looked for in a task's jobs" {
+  expect steps_to_mail_from_many_jobs(20) < steps_to_mail_from_many_jobs(0) * 11 / 10
+}
