@@ -99,6 +99,7 @@ pub type Auditor {
   event_count: Size = 0,
 }
   claim @policy.is_valid(), @tracker.is_before(@event_count + 1)
+  claim @policy.lists_just(@listed_exemptions)
 
 pub fn Auditor.new(take policy: Policy) -> Auditor fails PolicyError {
   claim never panics

@@ -3,8 +3,9 @@
 
 part src/proofs/counting, src/proofs/following
 
-import ./auditor { Action, Event, Fault, Place, Policy, Problem, Spawn, audit }
+import ./auditor { Action, Event, Exemption, Fault, Place, Policy, Problem, Spawn, audit }
 import ./src/histories { History }
+import ./src/policies
 import ./src/sources
 import ./src/violations { Breach }
 
@@ -65,15 +66,56 @@ pub proof fn a_clean_trace_has_declared_names(policy: Policy, trace: List<Event>
   names_are_declared(history, index + 1)
 }
 
-// The task has entered an exemption that names the effect more often than it has left it.
-spec fn is_excused(policy: Policy, trace: [Event], task: Str, effect: Str) -> Bool {
-  any exemption in policy.exemptions {
-    exemption.allows.has(effect) and any key: Text { depth(trace, task, exemption.name, key) > 0 }
+// After the event `now`, the task has an exemption that names the effect. Either it has entered
+// that more often than it has left it, or it has inherited it.
+spec fn is_excused(policy: Policy, trace: [Event], task: Str, effect: Str, now: Size) -> Bool {
+  now <= trace.size and any exemption in policy.exemptions {
+    exemption.allows.has(effect)
+      and ((any key: Text { depth(trace[..now], task, exemption.name, key) > 0 })
+        or has_inherited(policy, trace, task, exemption.name, now))
+  }
+}
+
+// Real spawns and jobs lead to the task from an entry into the exemption, each by an inheritance
+// that lists it, and the task that made the entry has been inside ever since.
+spec fn has_inherited(
+  policy: Policy,
+  trace: [Event],
+  task: Str,
+  exemption: Str,
+  now: Size,
+) -> Bool {
+  any chain: Chain {
+    is_chain(policy, trace, exemption, chain.entry, chain.steps, task, now)
+      and not chain.steps.is_empty()
+      and are_listed(policy, chain.steps, exemption)
+      and has_stayed_inside(trace, exemption, chain.entry, now)
+  }
+}
+
+spec data Chain { entry: Int, steps: List<Spawn> }
+
+// The event `entry` enters the scope, and its task's exits haven't caught up with its entries
+// since.
+spec fn has_stayed_inside(trace: [Event], scope: Str, entry: Int, now: Size) -> Bool {
+  1 <= entry <= now <= trace.size
+    and trace[entry - 1].action is :enter(entered, key)
+    and entered == scope
+    and every moment in entry..=now {
+      depth(trace[..moment], trace[entry - 1].task, scope, key) > 0
+    }
+}
+
+spec fn are_listed(policy: Policy, steps: [Spawn], exemption: Str) -> Bool {
+  every step in steps {
+    any each in policy.inheritances {
+      each.name == step.inheritance and each.exemptions.has(exemption)
+    }
   }
 }
 
 // A task that has entered a context more often than it has left it can only get away with a
-// forbidden effect if the same is true of an exemption that names the effect.
+// forbidden effect if it has an exemption that names the effect.
 pub proof fn a_clean_trace_has_its_exemptions(
   policy: Policy,
   trace: List<Event>,
@@ -87,7 +129,7 @@ pub proof fn a_clean_trace_has_its_exemptions(
     trace[index].action == :effect(effect),
     policy.forbids(context, effect)
   require depth(trace[..index], trace[index].task, context, key) > 0
-  claim is_excused(policy, trace[..index], trace[index].task, effect)
+  claim is_excused(policy, trace, trace[index].task, effect, index)
 
   history = History { policy, events: trace }
   task = trace[index].task
@@ -101,16 +143,7 @@ pub proof fn a_clean_trace_has_its_exemptions(
   }
 
   prove not history.has_breach(Breach { number: index + 1, rule: :forbidden, effect, context })
-  prove every entry: Int {
-    if history.is_open(entry, index)
-        and history.event(entry) is some(event)
-        and event.task == task
-        and event.action is :enter(scope, other) {
-      depth(trace[..index], task, scope, other) > 0
-    }
-  } by {
-    open_entry_has_depth(history, entry, index)
-  }
+  exempt_is_excused(history, task, effect, context, index)
 }
 
 // Once every entry into a context has been left, as after a commit, an effect that needs the
@@ -130,7 +163,7 @@ pub proof fn a_clean_trace_has_its_contexts(
     every key: Text { depth(trace[..index], task, context, key) <= 0 }
   }
 
-  claim is_excused(policy, trace[..index], trace[index].task, effect)
+  claim is_excused(policy, trace, trace[index].task, effect, index)
 
   history = History { policy, events: trace }
   prove not history.has_breach(Breach { number: index + 1, rule: :forbidden, effect, context })
@@ -144,6 +177,8 @@ pub proof fn a_clean_trace_has_its_contexts(
   } by {
     open_entry_has_depth(history, entry, index)
   }
+
+  exempt_is_excused(history, trace[index].task, effect, context, index)
 }
 
 // How many more times the task has begun the job than it has finished it.
@@ -202,7 +237,7 @@ pub proof fn a_clean_trace_answers_for_its_jobs(
   require trace[index].task == trace[run].task,
     trace[index].action == :effect(effect),
     policy.forbids(context, effect)
-  claim is_excused(policy, trace[..index], trace[index].task, effect)
+  claim is_excused(policy, trace, trace[index].task, effect, index)
 
   history = History { policy, events: trace }
   task = trace[index].task
@@ -219,16 +254,7 @@ pub proof fn a_clean_trace_answers_for_its_jobs(
   }
 
   prove not history.has_breach(Breach { number: index + 1, rule: :forbidden, effect, context })
-  prove every entry: Int {
-    if history.is_open(entry, index)
-        and history.event(entry) is some(event)
-        and event.task == task
-        and event.action is :enter(scope, other) {
-      depth(trace[..index], task, scope, other) > 0
-    }
-  } by {
-    open_entry_has_depth(history, entry, index)
-  }
+  exempt_is_excused(history, task, effect, context, index)
 }
 
 spec fn has_happened(trace: [Event], action: Action, at: Place) -> Bool {

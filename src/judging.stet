@@ -7,6 +7,7 @@ import ./origins { Origin }
 import ./policies { Context, Policy, is_required }
 import ./tracking { Credit, Tracker }
 import ./violations { Breach, Rule, Violation, breach_of }
+import ./sources
 
 // Returns what a running task violates by performing an effect, in the order of the contexts.
 pub fn judge_effect(
@@ -17,7 +18,9 @@ pub fn judge_effect(
   effect: Str,
   at: Place,
 ) -> List<Violation> {
-  proved require policy.is_valid(), tracker.is_running(at.task)
+  proved require policy.is_valid(),
+    policy.lists_just(listed_exemptions),
+    tracker.is_running(at.task)
 
   // Nothing is reported falsely.
   claim every violation in result {
@@ -64,6 +67,16 @@ pub fn judge_effect(
     }
   } by {
     // The tracker and the history agree on what's exempt.
+    prove every exemption in policy.exemptions {
+      if not policy.lists(exemption.name) {
+        history.has_open_entry(at.task, exemption.name, at.number - 1)
+          == history.has_entered(at.task, exemption.name, at.number - 1)
+      }
+    } by {
+      policies.passed_only_if_listed(policy, exemption)
+      sources.stays_with_its_task(history, at.task, exemption.name, at.number - 1)
+    }
+
     prove every context: Text {
       is_covered(policy, tracker, holdings, at.task, effect, context)
         == history.is_exempt(at.task, effect, context, at.number - 1)
@@ -85,14 +98,29 @@ pub fn judge_effect(
     }
   }
 
-  policy.contexts.filter_map(context => {
-    violation = try violation_of(context, tracker, holdings, effect, at)
-    if is_exempt(policy, listed_exemptions, tracker, holdings, at.task, effect, context.name) {
-      none
-    } else {
-      violation
+  var found = List<Violation>()
+  for index, context in policy.contexts {
+    invariant every violation in found {
+      violation.effect == effect
+        and violation.at == at
+        and not is_covered(policy, tracker, holdings, at.task, effect, violation.context)
+        and any each in policy.contexts[..index] {
+          each.name == violation.context
+            and breaks(violation.rule, each, tracker, holdings, at.task, effect)
+        }
     }
-  })
+
+    invariant every j in 0..found.size {
+      every i in 0..j { found[i].context != found[j].context }
+    }
+
+    violation = violation_of(context, tracker, holdings, effect, at) else continue
+    if not is_exempt(policy, listed_exemptions, tracker, holdings, at.task, effect, context.name) {
+      found.push(violation)
+    }
+  }
+
+  found
 }
 
 fn violation_of(
@@ -126,16 +154,18 @@ fn is_exempt(
   effect: Str,
   context: Str,
 ) -> Bool {
-  proved require tracker.is_running(task)
+  proved require policy.lists_just(listed_exemptions), tracker.is_running(task)
 
   claim result == is_covered(policy, tracker, holdings, task, effect, context)
 
+  // Looking through the task's jobs takes time, and only a listed exemption can be in one.
   policy.exemptions.any(each => {
-    if not each.covers(effect, context) { return false }
-
-    // Looking through the task's jobs takes time, and only a listed exemption can be in one.
-    if not listed_exemptions.has(each.name) { return tracker.has_entered(task, each.name) }
-    holdings.has_open_entry(tracker, task, each.name)
+    each.covers(effect, context)
+      and if listed_exemptions.has(each.name) {
+        holdings.has_open_entry(tracker, task, each.name)
+      } else {
+        tracker.has_entered(task, each.name)
+      }
   })
 }
 
@@ -221,7 +251,11 @@ spec fn is_covered(
   any exemption in policy.exemptions {
     exemption.allows.has(effect)
       and (if exemption.only_for is some(contexts) { contexts.has(context) } else { true })
-      and holdings.has_open_entry(tracker, task, exemption.name)
+      and if policy.lists(exemption.name) {
+        holdings.has_open_entry(tracker, task, exemption.name)
+      } else {
+        any number: Int { tracker.open(task, exemption.name, number) is not none }
+      }
   }
 }
 

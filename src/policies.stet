@@ -147,6 +147,8 @@ pub fn Policy.has_scope(self, name: Str) -> Bool {
 
 // Returns the exemptions that some inheritance lists.
 pub fn listed_exemptions(policy: Policy) -> Set<Text> {
+  claim policy.lists_just(result)
+
   Set.of(policy.inheritances.flat_map(each => each.exemptions))
 }
 
@@ -211,6 +213,23 @@ pub spec fn Policy.passes(self, inheritance: Str, scope: Str) -> Bool {
 
 pub spec fn Policy.passes_for_life(self, inheritance: Str, context: Str) -> Bool {
   any each in @inheritances { each.name == inheritance and each.for_life.has(context) }
+}
+
+// Whether any inheritance has the name in its `exemptions`.
+pub spec fn Policy.lists(self, exemption: Str) -> Bool {
+  any each in @inheritances { each.exemptions.has(exemption) }
+}
+
+pub spec fn Policy.lists_just(self, exemptions: Set<Text>) -> Bool {
+  every name: Text { exemptions.has(name) == @lists(name) }
+}
+
+// An exemption can't be passed as a context.
+pub proof fn passed_only_if_listed(policy: Policy, exemption: Exemption) {
+  require policy.is_valid(), policy.exemptions.has(exemption)
+  claim every each in policy.inheritances {
+    each.passes(exemption.name) == each.exemptions.has(exemption.name)
+  }
 }
 
 // Whether this is all that the policy says of the inheritance with its name.

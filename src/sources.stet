@@ -255,3 +255,29 @@ proof fn lasting_handed(history: History, number: Int, context: Str, entry: Int)
     lasting_job_way(history, event.task, context, entry, number - 1, number - 1)
   }
 }
+
+// A scope that no inheritance passes is open only for the task that entered it.
+pub proof fn stays_with_its_task(history: History, task: Str, scope: Str, now: Int) {
+  require every each in history.policy.inheritances { not each.passes(scope) }
+  require now <= history.events.size
+  claim history.has_open_entry(task, scope, now) == history.has_entered(task, scope, now)
+
+  prove every entry: Int {
+    if history.is_open(entry, now) {
+      history.is_in_force(task, scope, entry, now)
+        == (history.enters(entry, scope) and history.event(entry)?.task == task)
+    }
+  } by {
+    reaches_only_its_task(history, task, scope, entry, now)
+    has_job_way(history, task, scope, entry, false, now, now)
+  }
+}
+
+proof fn reaches_only_its_task(history: History, task: Str, scope: Str, entry: Int, now: Int) {
+  decreases now
+  require every each in history.policy.inheritances { not each.passes(scope) }
+  require history.is_open(entry, now), history.event(now) is not none
+  claim history.reaches(task, scope, entry, now) == (history.event(entry)?.task == task)
+
+  if entry < now { reaches_only_its_task(history, task, scope, entry, now - 1) }
+}
