@@ -3,11 +3,13 @@
 
 part src/proofs/counting, src/proofs/following
 
-import ./auditor { Action, Event, Exemption, Fault, Place, Policy, Problem, Spawn, audit }
+import ./auditor {
+  Action, Event, Exemption, Fault, Inheritance, Place, Policy, Problem, Spawn, audit,
+}
 import ./src/histories { History }
 import ./src/policies
 import ./src/sources
-import ./src/violations { Breach }
+import ./src/violations { Breach, breach_of, times_in }
 
 // How many more times the task has entered the scope with this key than it has left it.
 spec fn depth(trace: [Event], task: Str, scope: Str, key: Str) -> Int {
@@ -255,6 +257,56 @@ pub proof fn a_clean_trace_answers_for_its_jobs(
 
   prove not history.has_breach(Breach { number: index + 1, rule: :forbidden, effect, context })
   exempt_is_excused(history, task, effect, context, index)
+}
+
+// What was approved isn't reported. A job that was submitted inside a listed exemption excuses its
+// worker until a done of that job, so long as the submitter doesn't leave.
+pub proof fn an_approved_job_is_not_reported(
+  policy: Policy,
+  trace: List<Event>,
+  report: auditor.Report,
+  violation: auditor.Violation,
+  submit: Size,
+  run: Size,
+  index: Size,
+  job: Text,
+  inheritance: Inheritance,
+  exemption: Exemption,
+  key: Text,
+) {
+  require audit(policy, trace) returns found and found == report and report.faults.is_empty()
+  require policy.inheritances.has(inheritance),
+    policy.exemptions.has(exemption),
+    inheritance.exemptions.has(exemption.name)
+  require submit < run < index < trace.size
+  require trace[submit].action == :submit(job, inheritance.name),
+    depth(trace[..submit], trace[submit].task, exemption.name, key) > 0
+  require every i in submit..index {
+    trace[i].action != :done(job)
+      and not (trace[i].task == trace[submit].task
+        and trace[i].action == :exit(exemption.name, key))
+  }
+
+  require trace[run].action == :run(job),
+    trace[index].task == trace[run].task,
+    trace[index].action is :effect(effect) and exemption.allows.has(effect)
+  require any group in report.groups { group.violations.has(violation) },
+    violation.at.number == index + 1
+  claim exemption.only_for is some(contexts) and not contexts.has(violation.context)
+
+  history = History { policy, events: trace }
+  task = trace[index].task
+  submitter = trace[submit].task
+  depth_counts_entries(history, submitter, exemption.name, key, submit)
+  stays_unfinished(history, job, submit + 1, index)
+  prove history.run_of(job, index)?.number == run + 1
+
+  entry = latest_open(history, submitter, exemption.name, key, submit, submit)
+  own_entry_reaches(history, submitter, exemption.name, entry, submit)
+  stays_open(history, submitter, exemption.name, key, entry, submit, index)
+  job_keeps_inside(history, job, task, exemption.name, entry, index)
+  prove history.has_open_entry(task, exemption.name, index)
+  reported_is_breach(history, report, violation)
 }
 
 spec fn has_happened(trace: [Event], action: Action, at: Place) -> Bool {

@@ -142,3 +142,26 @@ proof fn own_entry_reaches(history: History, task: Text, context: Text, entry: I
 
   if entry < now { own_entry_reaches(history, task, context, entry, now - 1) }
 }
+
+// In a trace with no faults, only an exit closes an entry.
+proof fn stays_open(
+  history: History,
+  task: Text,
+  scope: Text,
+  key: Text,
+  entry: Int,
+  from: Size,
+  now: Size,
+) {
+  require is_faultless(history), from <= now <= history.events.size
+  require is_open_as(history, task, scope, key, entry, from)
+  require every i in from..now {
+    history.events[i].task != task or history.events[i].action != :exit(scope, key)
+  }
+
+  claim history.is_open(entry, now)
+
+  if from == now { return }
+  stays_open(history, task, scope, key, entry, from, now - 1)
+  if history.ends(now, task) { ends_with_nothing_open(history, task, scope, key, now) }
+}

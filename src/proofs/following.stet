@@ -58,7 +58,8 @@ proof fn job_keeps_inside(
 ) {
   require history.job(name, now) is some(job)
     and job.run?.task == task
-    and history.policy.passes_for_life(job.inheritance, context)
+    and history.policy.passes(job.inheritance, context)
+    and (history.is_open(entry, now) or history.policy.passes_for_life(job.inheritance, context))
     and history.shares(job.at.task, context, entry, job.at.number - 1)
   claim history.is_in_force(task, context, entry, now)
 
@@ -262,4 +263,15 @@ proof fn chain_is_listed(
     step.at.task,
     step.at.number - 1,
   )
+}
+
+proof fn reported_is_breach(
+  history: History,
+  report: auditor.Report,
+  violation: auditor.Violation,
+) {
+  require history.is_report(report), any group in report.groups { group.violations.has(violation) }
+  claim history.has_breach(breach_of(violation))
+
+  prove report.groups.sum(group => times_in(group.violations, breach_of(violation))) > 0
 }
