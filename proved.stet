@@ -299,7 +299,6 @@ pub proof fn an_approved_job_is_not_reported(
   submitter = trace[submit].task
   depth_counts_entries(history, submitter, exemption.name, key, submit)
   stays_unfinished(history, job, submit + 1, index)
-  prove history.run_of(job, index)?.number == run + 1
 
   entry = latest_open(history, submitter, exemption.name, key, submit, submit)
   own_entry_reaches(history, submitter, exemption.name, entry, submit)

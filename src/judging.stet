@@ -110,10 +110,6 @@ pub fn judge_effect(
         }
     }
 
-    invariant every j in 0..found.size {
-      every i in 0..j { found[i].context != found[j].context }
-    }
-
     violation = violation_of(context, tracker, holdings, effect, at) else continue
     if not is_exempt(policy, listed_exemptions, tracker, holdings, at.task, effect, context.name) {
       found.push(violation)

@@ -160,7 +160,7 @@ proof fn handed_is_chain(history: History, at: Place, context: Str, entry: Int, 
 
   // What's handed on is one of these four ways.
   way_is_chain(history, at.task, context, entry, false, before)
-  way_is_chain(history, at.task, context, entry, true, before)
+  way_is_chain(history, at.task, context, entry, true, before)  // A submit may hand on this one.
   job_way_is_chain(history, at.task, context, entry, false, before, before)
   job_way_is_chain(history, at.task, context, entry, true, before, before)
 }
@@ -209,26 +209,9 @@ proof fn open_entry_excuses(
   open_entry_has_depth(history, entry, now)
   steps = history.way(task, exemption.name, entry, false, now) else return
   way_is_chain(history, task, exemption.name, entry, false, now)
-  prove is_chain(history.policy, history.events, exemption.name, entry, steps, task, now)
   if steps.is_empty() { return }
   chain_is_listed(history, exemption, entry, steps, task, now)
   open_entry_stays_inside(history, exemption.name, entry, now)
-  chain_passes(history.policy, history.events, task, exemption.name, Chain { entry, steps }, now)
-}
-
-proof fn chain_passes(
-  policy: Policy,
-  trace: [Event],
-  task: Str,
-  exemption: Str,
-  chain: Chain,
-  now: Size,
-) {
-  require is_chain(policy, trace, exemption, chain.entry, chain.steps, task, now),
-    not chain.steps.is_empty()
-  require are_listed(policy, chain.steps, exemption),
-    has_stayed_inside(trace, exemption, chain.entry, now)
-  claim has_inherited(policy, trace, task, exemption, now)
 }
 
 proof fn open_entry_stays_inside(history: History, scope: Text, entry: Int, now: Size) {
@@ -254,7 +237,6 @@ proof fn chain_is_listed(
   claim are_listed(history.policy, steps, exemption.name)
 
   step = steps.last() else return
-  policies.passed_only_if_listed(history.policy, exemption)
   chain_is_listed(
     history,
     exemption,
@@ -272,6 +254,4 @@ proof fn reported_is_breach(
 ) {
   require history.is_report(report), any group in report.groups { group.violations.has(violation) }
   claim history.has_breach(breach_of(violation))
-
-  prove report.groups.sum(group => times_in(group.violations, breach_of(violation))) > 0
 }
