@@ -49,11 +49,17 @@ passes a context in both ways. `auditor.read_policy` reads JSON with the same fi
 | | `requires` | These effects have to happen in each entry, before it's left. |
 | `Inheritance` | `while_open` | A child is in these contexts until the entries that it inherited are left. |
 | | `for_life` | A child is in these contexts until it ends, and so are descendants that inherit them. |
+| | `exemptions` | A child has these exemptions until the entries that it inherited are left. |
 | `Exemption` | `allows` | The task that's inside it may perform these effects. |
 | | `only_for` | If it's given, only these contexts' rules are lifted. |
 
-A child inherits what its parent is in at the moment of the spawn. It never inherits an exemption,
-so a child that needs one enters it itself.
+A child inherits what its parent is in at the moment of the spawn, whether the parent entered it or
+inherited it. `while_open` and `for_life` take only contexts, and `exemptions` only exemptions.
+
+An inherited exemption excuses just what one that the task entered would, in the task's own contexts
+too, but the task can't leave it. **It ends when its maker leaves the entry, or ends,** even for an
+heir that has a context for life. So to cover work that's handed on, stay inside the exemption until
+that work is done.
 
 Only an open entry satisfies `required_for`: one that the task made or inherited, in either way and
 through any number of spawns, and that its maker has neither left nor closed by ending. Any one is
@@ -112,9 +118,12 @@ mail inside transaction (1 violation)
   performed by worker at mail.py:8 (event 7)
 ```
 A job carries just what a child spawned at its submit would inherit, for as long as that child would
-have it. From run to done, the worker has those contexts as well as its own, and they count as
-inherited. Children that it spawns and jobs that it submits meanwhile can inherit them, and don't
-lose them at that done. The worker's own exemptions apply as usual.
+have it. From run to done, the worker has those contexts and exemptions as well as its own, and they
+count as inherited. Children that it spawns and jobs that it submits meanwhile can inherit them, and
+don't lose them at that done.
+
+So to let a pool make a blocking call that was approved under a lock, list the exemption beside the
+lock, as in `Inheritance { name: "await", while_open: ["lock"], exemptions: ["flush"] }`.
 
 A task may run several jobs at once, and finish them in any order. All of them then bear on each of
 its effects. Jobs' names never clash with tasks'.
@@ -146,7 +155,8 @@ five. Only the text is shortened, so `route()` gives every step of each violatio
 ## Size
 Auditing a million events under a small policy takes less than a second, plus the time to read them.
 The time grows with the policy, to a few seconds for 1,000 contexts and effects. A job takes about
-as long as a spawn, however many others are waiting or done.
+as long as a spawn, however many others are waiting or done. Passing an exemption costs about as
+much as passing a context, so what follows goes for both.
 
 An `Auditor` keeps the running tasks, the unfinished jobs, the findings, and the steps that passed a
 context to them. A waiting job that carries a context takes about 700 bytes. Three shapes of trace
@@ -165,8 +175,8 @@ take more, and are limits of the package:
 These hold for the report of any policy and trace, whether it comes from `audit`, or from `push` and
 `finish`.
 - **Violations.** It has one violation for each rule that an event broke, and no other. That takes
-  in nested and overlapping entries, both kinds of inheritance and when they end, jobs, exemptions,
-  `required_for` and `requires`.
+  in nested and overlapping entries, both kinds of inheritance and when they end, jobs, exemptions
+  and their inheritance, `required_for` and `requires`.
 - **Origins.** Each violation has its event's place. A forbidden effect shows the oldest entry that
   was in force, and just the spawns and jobs of its first way that was in force. An omitted effect
   shows the entry that was left.
@@ -176,18 +186,26 @@ These hold for the report of any policy and trace, whether it comes from `audit`
 
 Those proofs compare the auditor with the definitions in src/histories.stet, which say from the
 trace alone what's in force, what's a violation and what's a fault. They can't show that those
-definitions are what you meant. So proved.stet also proves seven things that don't mention them. A
-forbidden effect's route is a chain of real spawns and jobs from the entry's task, and each is
+definitions are what you meant. So proved.stet also proves eight things that don't mention them.
+
+A forbidden effect's route is a chain of real spawns and jobs from the entry's task, and each is
 declared to pass the context. Each job on it had been run, and wasn't yet done, when its worker took
-the next step or performed the effect. And if a report is clean, then:
+the next step or performed the effect.
+
+In a trace with no faults, a job that's submitted inside the submitter's own entry into a listed
+exemption excuses its worker. Nothing that the exemption covers is reported from the run until the
+job is done, or the submitter has an exit from that exemption with that key.
+
+And if a report is clean, then:
 - Every scope, effect and inheritance in the trace is declared.
 - No task has ever left a scope more often than it has entered it with that key, and the two counts
   are equal at the task's `end` and at the end of the trace.
-- A task that performed a forbidden effect inside an entry of its own was also inside its own entry
-  into an exemption that names the effect.
-- So was a task that performed an effect that needs a context, when every entry that any task had
+- A task that performed a forbidden effect inside an entry of its own had an exemption that names
+  the effect. Either it was inside its own entry into that, or such a chain leads to it from an
+  entry whose task has been inside ever since, and each step's inheritance lists the exemption.
+- So had a task that performed an effect that needs a context, when every entry that any task had
   made into that context had been left.
-- So was a task that performed a forbidden effect between its run of a job and that job's done, if
+- So had a task that performed a forbidden effect between its run of a job and that job's done, if
   the job was submitted inside the submitter's own entry, by an inheritance that passes it for life.
 - A task's runs and dones of each job take turns, and are equal in number at the task's `end` and at
   the end of the trace.
@@ -206,6 +224,5 @@ own libraries.
   of an event is tried with values of the wrong type, and with strings that could be confused.
 - A report's text. Random routes are read back from it, and compared with `route()`.
 - Which mistake a `PolicyError` names, and the functions that make an `Event`.
-- Size. tests/cost.tests limits the steps and the memory that an audit takes. test/scale.stet and
-  test/job_scale.stet audit traces of a million events or so, and print how long each took without
-  checking that.
+- Size. tests/cost.tests limits the steps and the memory that an audit takes. The scripts in test/
+  audit traces of a million events or so, and print how long each took without checking that.
