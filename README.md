@@ -173,42 +173,44 @@ take more, and are limits of the package:
 
 ## What's proved
 These hold for the report of any policy and trace, whether it comes from `audit`, or from `push` and
-`finish`.
+`finish`. They're about the events as given, so they can't make up for one that a tracer lost.
 - **Violations.** It has one violation for each rule that an event broke, and no other. That takes
   in nested and overlapping entries, both kinds of inheritance and when they end, jobs, exemptions
-  and their inheritance, `required_for` and `requires`.
+  and their inheritance, `required_for` and `requires`. An entry that's never left is a fault, and
+  isn't checked for `requires`.
 - **Origins.** Each violation has its event's place. A forbidden effect shows the oldest entry that
-  was in force, and just the spawns and jobs of its first way that was in force. An omitted effect
-  shows the entry that was left.
+  was in force, and the spawns and jobs that brought it to the task. If it came by several routes,
+  the one shown is the first that was still in force. An omitted effect shows the entry that was
+  left.
 - **Groups.** Each violation is in the only group that has its cause.
 - **Faults.** It has every fault of the trace, each with its place, and no other.
-- **Policies.** An audit fails exactly when its policy has one of the mistakes listed above.
+- **Policies.** An audit fails exactly when its policy uses an undeclared name, declares a name
+  twice, or has an inheritance that passes a context both while open and for life.
 
 Those proofs compare the auditor with the definitions in src/histories.stet, which say from the
 trace alone what's in force, what's a violation and what's a fault. They can't show that those
-definitions are what you meant. So proved.stet also proves eight things that don't mention them.
+definitions are what you meant. So proved.stet also proves these, without mentioning them:
+- **A route is real.** A forbidden effect's route is a chain of the trace's spawns and jobs, from
+  the entry's task to the effect's, and each is declared to pass the context. Each job on it was
+  being run when its worker took the next step or performed the effect.
+- **An approved job isn't reported,** in a trace with no faults. Say that a task enters an
+  exemption, and from inside it submits a job through an inheritance that lists it. Then nothing
+  that the exemption covers is reported of the worker from run to done, so long as the submitter has
+  had no exit from that exemption, with the same key, since the submit.
+- **A clean trace uses only declared** scopes, effects and inheritances.
+- **A clean trace's entries balance.** No task has ever left a scope more often than it has entered
+  it with that key, and the two counts are equal at the task's `end` and at the end of the trace.
+- **A clean trace's jobs balance.** A task's runs and dones of each job take turns, and are equal in
+  number at the task's `end` and at the end of the trace.
+- **In a clean trace, a task had an exemption** that allows the effect, whenever it performed:
+  - a forbidden effect inside an entry of its own;
+  - a forbidden effect while it ran a job that was submitted inside the submitter's own entry,
+    through an inheritance that passes the context for life; or
+  - an effect that needs a context, when no task had an open entry into that context.
 
-A forbidden effect's route is a chain of real spawns and jobs from the entry's task, and each is
-declared to pass the context. Each job on it had been run, and wasn't yet done, when its worker took
-the next step or performed the effect.
-
-In a trace with no faults, a job that's submitted inside the submitter's own entry into a listed
-exemption excuses its worker. Nothing that the exemption covers is reported from the run until the
-job is done, or the submitter has an exit from that exemption with that key.
-
-And if a report is clean, then:
-- Every scope, effect and inheritance in the trace is declared.
-- No task has ever left a scope more often than it has entered it with that key, and the two counts
-  are equal at the task's `end` and at the end of the trace.
-- A task that performed a forbidden effect inside an entry of its own had an exemption that names
-  the effect. Either it was inside its own entry into that, or such a chain leads to it from an
-  entry whose task has been inside ever since, and each step's inheritance lists the exemption.
-- So had a task that performed an effect that needs a context, when every entry that any task had
-  made into that context had been left.
-- So had a task that performed a forbidden effect between its run of a job and that job's done, if
-  the job was submitted inside the submitter's own entry, by an inheritance that passes it for life.
-- A task's runs and dones of each job take turns, and are equal in number at the task's `end` and at
-  the end of the trace.
+  Either the task was inside its own entry into the exemption, or it inherited one from a task that
+  has been inside ever since, by real spawns and jobs whose inheritances each list it. This rule
+  doesn't look at `only_for`, which "Violations" covers.
 
 **Panics.** Reading JSON, auditing, `route()` and printing a report can't panic, except after 2^56
 events, or when one task has 2^48 open entries into one scope. `stet add` reports those limits as 1
