@@ -59,6 +59,15 @@ test "every kind of event is read, past blank lines and extra fields" {
   ]
 }
 
+const mark = "\u{feff}"
+
+test "a first line that has only a byte-order mark is blank" {
+  first = mark + each("\n", "\r\n")
+  expect auditor.read_trace(first + `{"task":"a","type":"start"}`) == [Event.start("a")]
+  expect auditor.read_trace(mark) == []
+  expect auditor.read_trace(first + "[1]") fails BadLine { line_number: 2, .. }
+}
+
 test "a task or a key can be a number, even a 64-bit address" {
   expect auditor.read_event(
     `{"task": -7, "type": "exit", "scope": "lock", "key": 18446744073709551615}`
