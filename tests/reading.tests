@@ -68,6 +68,26 @@ test "a first line that has only a byte-order mark is blank" {
   expect auditor.read_trace(first + "[1]") fails BadLine { line_number: 2, .. }
 }
 
+table Line | source: Str {
+  empty    | ""
+  spaces   | " \t"
+  event    | `{"task": "a", "type": "start"}`
+  indented | `  {"task": "a", "type": "end"}`
+  list     | "[1]"
+  cut_off  | `{"task": "a", "ty`
+}
+
+type Reading = events(List<Event>) | refused(line_number: Int)
+
+fn reading_of(source: Str) -> Reading {
+  :events(auditor.read_trace(source) catch e { return :refused(e.line_number) })
+}
+
+test "a byte-order mark doesn't change how any trace is read" (lines: List<Line>) {
+  source = lines.map(line => line.source).join(each("\n", "\r\n"))
+  expect reading_of(mark + source) == reading_of(source)
+}
+
 test "a task or a key can be a number, even a 64-bit address" {
   expect auditor.read_event(
     `{"task": -7, "type": "exit", "scope": "lock", "key": 18446744073709551615}`
