@@ -58,7 +58,8 @@
 - Entries that a task makes during a job are its own, and stay open afterward.
 - A name that's repeated in one list of a context, an inheritance or an exemption counts once.
 - Contexts and exemptions can't share a name.
-- Events are numbered from 1, and a blank line in a JSON trace isn't an event.
+- Events are numbered from 1, and a blank line in a JSON trace isn't an event. A byte-order mark is
+  skipped at the start of the trace, and at the start of any line that has an event.
 - In JSON, a task, a child, a job or a key may be a number, so `7` and `"7"` are the same task, and
   `7.0` is another. An event's unknown fields are skipped, and a policy's are refused.
 - In JSON, a key or a site that's missing or null is empty. A field of the wrong type is refused.

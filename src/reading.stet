@@ -63,9 +63,15 @@ pub fn read_trace(source: [u8]) -> List<Event> fails BadLine {
   var trace = List<Event>(), line_number = 0
   for line in source.split('\n') {
     line_number += 1
-    if line.trim().is_empty() { continue }
+    if is_blank(line, line_number) { continue }
     trace.push(read_event(line) catch e { fail BadLine { line_number, reason: "{e}" } })
   }
 
   trace
+}
+
+// A byte-order mark isn't part of the first line. The JSON parser skips one that's before an event.
+fn is_blank(line: [u8], line_number: Int) -> Bool {
+  content = if line_number == 1 { line.strip_prefix("\u{feff}") else line } else { line }
+  content.trim().is_empty()
 }
