@@ -78,8 +78,7 @@ spec fn is_excused(policy: Policy, trace: [Event], task: Str, effect: Str, now: 
   }
 }
 
-// Real spawns and jobs lead to the task from an entry into the exemption, each by an inheritance
-// that lists it, and the task that made the entry has been inside ever since.
+// The exemption came by the task's spawn, or else it's running jobs and it came by every one.
 spec fn has_inherited(
   policy: Policy,
   trace: [Event],
@@ -87,9 +86,36 @@ spec fn has_inherited(
   exemption: Str,
   now: Size,
 ) -> Bool {
+  came_by(policy, trace, task, exemption, none, now)
+    or ((any run: Int { is_under_way(trace, task, run, now) }) and every run: Int {
+      if is_under_way(trace, task, run, now) { came_by(policy, trace, task, exemption, run, now) }
+    })
+}
+
+// The task began a job at the event `run`, and has neither finished it nor ended.
+spec fn is_under_way(trace: [Event], task: Str, run: Int, now: Int) -> Bool {
+  1 <= run <= now <= trace.size
+    and trace[run - 1].task == task
+    and trace[run - 1].action is :run(job)
+    and every i in run..now {
+      trace[i].task != task or (trace[i].action != :done(job) and trace[i].action is not :end)
+    }
+}
+
+// Real spawns and jobs lead to the task from an entry into the exemption, each by an inheritance
+// that lists it, and the task that made the entry has been inside ever since. The last of them is
+// the job that was begun at `run`, or a spawn if that's none.
+spec fn came_by(
+  policy: Policy,
+  trace: [Event],
+  task: Str,
+  exemption: Str,
+  run: Int?,
+  now: Size,
+) -> Bool {
   any chain: Chain {
     is_chain(policy, trace, exemption, chain.entry, chain.steps, task, now)
-      and not chain.steps.is_empty()
+      and (chain.steps.last() is some(step) and step.run?.number == run)
       and are_listed(policy, chain.steps, exemption)
       and has_stayed_inside(trace, exemption, chain.entry, now)
   }

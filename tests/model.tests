@@ -37,6 +37,14 @@ fn Model.in_force(self, task: Str, scope: Str) -> List<Hold> {
   })
 }
 
+// A task has an exemption through its jobs only while every one of them carries an open entry.
+fn Model.excuses(self, task: Str, exemption: Str) -> List<Hold> {
+  holds = @in_force(task, exemption)
+  running = @jobs.filter(job => job.step.run?.task == task)
+  is_in_every_job = running.all(job => holds.any(hold => hold.job == job.step.child))
+  holds.filter(hold => hold.job is none or is_in_every_job)
+}
+
 fn Model.declares(self, scope: Str) -> Bool {
   @policy.contexts.any(each => each.name == scope)
     or @policy.exemptions.any(each => each.name == scope)
@@ -91,7 +99,7 @@ fn Model.bequest(self, step: Spawn) -> List<Hold> {
 
   // No report shows an exemption's route, and none is held for life.
   for exemption in without_repeats(kind.exemptions) {
-    for hold in @in_force(step.at.task, exemption) { holds.push(Hold { entry: hold.entry }) }
+    for hold in @excuses(step.at.task, exemption) { holds.push(Hold { entry: hold.entry }) }
   }
 
   holds
@@ -158,7 +166,7 @@ fn Model.perform(edit self, effect: Str, at: Place) {
     is_exempt = @policy.exemptions.any(exemption => {
       exemption.allows.has(effect)
         and (exemption.only_for else [context.name]).has(context.name)
-        and not @in_force(at.task, exemption.name).is_empty()
+        and not @excuses(at.task, exemption.name).is_empty()
     })
 
     if is_exempt { continue }
@@ -356,6 +364,49 @@ fn with_jobs(edit rng: random.Rng, balanced: [Event]) -> List<Event> {
   trace + dones
 }
 
+// Requests and two workers hand jobs to the workers, which keep up to `width` of them under way.
+// Most requests begin in the same scopes, so it often happens that all of a worker's jobs, or all
+// but one, have an exemption.
+fn event_loop_trace(edit rng: random.Rng, width: Int) -> List<Event> {
+  workers: List<Text> = ["w", "v"]
+  requests = List.filled_by(1 + rng.below(6), index => "request {index}")
+  var trace = (workers + requests).map(task => Event.start(task))
+  var exits = List<Event>(), dones = List<Event>()
+  usual = some_of(edit rng, contexts) + some_of(edit rng, exemptions)
+  for task in requests {
+    for scope in usual.filter(_ => rng.below(8) > 0) {
+      trace.push(Event.enter(task, scope))
+      exits.push(Event.exit(task, scope))
+    }
+  }
+
+  for step in 0..rng.below(120) {
+    worker = workers[rng.below(5) / 4]
+    task = if rng.below(2) == 0 { worker } else { pick(edit rng, requests) }
+    inheritance = inheritances[rng.below(8) / 7]
+    match rng.below(12) {
+      0..=3 if dones.size < width => {
+        trace.append([Event.submit(task, "{step}", inheritance), Event.run(worker, "{step}")])
+        dones.push(Event.done(worker, "{step}"))
+      }
+      0..=4 if not dones.is_empty() => trace.push(dones.remove(rng.below(dones.size)))
+      5 => {
+        scope = pick(edit rng, contexts + exemptions)
+        trace.push(Event.enter(task, scope, key: "{step}"))
+        exits.push(Event.exit(task, scope, key: "{step}"))
+      }
+      6 if not exits.is_empty() => trace.push(exits.remove(rng.below(exits.size)))
+      7 => trace.push(Event.spawn(worker, "child", inheritance))
+      8 => trace.push(Event.effect("child", pick(edit rng, effects)))
+      9 if rng.below(8) == 0 =>
+        trace.push(Event.spawn(worker, pick(edit rng, workers), inheritance))
+      else => trace.push(Event.effect(worker, pick(edit rng, effects)))
+    }
+  }
+
+  trace
+}
+
 fn finding_of(violation: auditor.Violation) -> Finding {
   Finding {
     at: violation.at,
@@ -424,4 +475,12 @@ test "a trace with balanced jobs has no faults, and has the model's violations" 
   trace = with_jobs(edit rng, balanced)
   expect auditor.audit(policy, trace).faults == []
   expect_agreement(policy, trace)
+}
+
+test "the auditor finds what the model does in an event loop" (seed: u64) {
+  var rng = random.new(seed)
+  var policy = random_policy(edit rng)
+  policy.inheritances[0].exemptions.push(pick(edit rng, exemptions))
+  width = 2 + rng.below(10)
+  expect_agreement(policy, event_loop_trace(edit rng, width))
 }
