@@ -1,13 +1,5 @@
 # Notes
 
-## Open questions
-- **Should an inherited exemption outlast the entry that it came from?** The ticket says that a
-  worker has a job's exemptions "from run to done", and none of its cases leaves the entry before
-  an heir's effect. SPEC.md says that an exemption covers effects only "within its own scope" (rule
-  3), so for now it ends for every heir when that entry closes, as a `while_open` context does. The
-  price: a job that has `txn` for life, and mails after its submitter has left `notice`, is
-  reported. Otherwise a worker that was spawned inside a brief exemption would be excused for good.
-
 ## What must always hold
 1. An effect that breaks a context's rule is reported, and one that breaks none isn't.
 2. A context affects another task only through a declared kind of inheritance.
@@ -29,6 +21,8 @@
 13. An exemption reaches another task only through an inheritance that lists it.
 14. Inherited exemptions don't change the reports of a policy that lists none, its speed, or what's
     proved of it.
+15. An exemption that a task has only through its running jobs excuses nothing, and reaches no heir,
+    while any of those jobs lacks it.
 
 ## Other rules
 - An effect is one violation for each context whose rule it breaks, however many entries into that
@@ -54,6 +48,11 @@
 - If a task ends in any way, or the trace does, each job that it's running is over, and is a fault
   at the run's place. The job's name is then free.
 - A task that spawns its own name passes on what its jobs carry before those jobs are over.
+- Each exemption is judged alone. Two jobs with different exemptions give their task neither, even
+  if both allow the same effect.
+- While one of its jobs lacks an exemption, a task passes on just the entries into it that it made,
+  or inherited at its spawn. When all of them have it, an heir gets every job's entries, and keeps
+  the exemption while any one is open.
 - A job may still be waiting when its submitter or the trace ends.
 - Entries that a task makes during a job are its own, and stay open afterward.
 - A name that's repeated in one list of a context, an inheritance or an exemption counts once.

@@ -125,8 +125,37 @@ don't lose them at that done.
 So to let a pool make a blocking call that was approved under a lock, list the exemption beside the
 lock, as in `Inheritance { name: "await", while_open: ["lock"], exemptions: ["flush"] }`.
 
-A task may run several jobs at once, and finish them in any order. All of them then bear on each of
-its effects. Jobs' names never clash with tasks'.
+Jobs' names never clash with tasks'.
+
+### Several jobs at once
+A task may run several jobs at once, and finish them in any order. A trace can't say which of them
+an effect belongs to, so the task is in every job's contexts, and these are limits of the package:
+- **A task has an exemption through its jobs only while every one of them carries an open entry into
+  it.** The entries needn't be the same, and a job that carries nothing counts. Otherwise the
+  exemption excuses nothing, and the task's spawns and submits don't pass it on. So an approved job
+  may be reported while its worker also runs one that isn't. An exemption that the task entered, or
+  inherited at its own spawn, counts whatever it's running.
+- **One job can meet another's requirements.** Its effect counts toward every job's `requires`, and
+  its entry satisfies every job's `required_for`. So a request that was never authorized can be
+  called clean.
+- **Whatever the task hands on can take every job's contexts.** If a timer's job submits its next
+  tick beside a job that has a context for life, every later tick can be in that context.
+
+To trace an event loop exactly, make each step a job that's done before the next is run. A step that
+waits submits the rest of its work as a new job, which carries just that request's contexts and
+exemptions:
+
+```stet
+Event.run("loop", "a.1"),
+Event.submit("loop", "a.2", "await"),  // Request a waits here.
+Event.done("loop", "a.1"),
+Event.run("loop", "b.1"),
+Event.effect("loop", "mail"),  // This is judged by what request b carries, and nothing of a's.
+Event.done("loop", "b.1"),
+Event.run("loop", "a.2"),
+Event.effect("loop", "mail"),
+Event.done("loop", "a.2"),
+```
 
 ## The report
 A `Report` prints as text, as does a `Group`, a `Fault` or a `Place`. `is_clean()` is true only if
@@ -196,7 +225,9 @@ definitions are what you meant. So proved.stet also proves these, without mentio
 - **An approved job isn't reported,** in a trace with no faults. Say that a task enters an
   exemption, and from inside it submits a job through an inheritance that lists it. Then nothing
   that the exemption covers is reported of the worker from run to done, so long as the submitter has
-  had no exit from that exemption, with the same key, since the submit.
+  had no exit from that exemption, with the same key, since the submit, and each other job that the
+  worker is running has the exemption too. Whether another job has it at second hand is the one
+  thing here that's taken from src/histories.stet.
 - **A clean trace uses only declared** scopes, effects and inheritances.
 - **A clean trace's entries balance.** No task has ever left a scope more often than it has entered
   it with that key, and the two counts are equal at the task's `end` and at the end of the trace.
@@ -209,8 +240,10 @@ definitions are what you meant. So proved.stet also proves these, without mentio
   - an effect that needs a context, when no task had an open entry into that context.
 
   Either the task was inside its own entry into the exemption, or it inherited one from a task that
-  has been inside ever since, by real spawns and jobs whose inheritances each list it. This rule
-  doesn't look at `only_for`, which "Violations" covers.
+  has been inside ever since, by real spawns and jobs whose inheritances each list it. If it
+  didn't come by the task's own spawn, it came in that way by every job that the task was running.
+  This rule doesn't look at `only_for`, or at what else the tasks along the way were running, which
+  "Violations" covers.
 
 **Panics.** Reading JSON, auditing, `route()` and printing a report can't panic, except after 2^56
 events, or when one task has 2^48 open entries into one scope. `stet add` reports those limits as 1

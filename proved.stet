@@ -3,9 +3,7 @@
 
 part src/proofs/counting, src/proofs/following
 
-import ./auditor {
-  Action, Event, Exemption, Fault, Inheritance, Place, Policy, Problem, Spawn, audit,
-}
+import ./auditor { Action, Event, Exemption, Fault, Place, Policy, Problem, Spawn, audit }
 import ./src/histories { History }
 import ./src/policies
 import ./src/sources
@@ -285,36 +283,60 @@ pub proof fn a_clean_trace_answers_for_its_jobs(
   exempt_is_excused(history, task, effect, context, index)
 }
 
-// What was approved isn't reported. A job that was submitted inside a listed exemption excuses its
-// worker until a done of that job, so long as the submitter doesn't leave.
+data Approval { submit: Size, key: Text }
+
+// The job that was begun at the event `run` was submitted inside the exemption, by an inheritance
+// that lists it. By `now` the job isn't done, and its submitter hasn't left.
+spec fn is_approved(policy: Policy, trace: [Event], exemption: Str, run: Int, now: Int) -> Bool {
+  any approval: Approval { approves(policy, trace, approval, exemption, run, now) }
+}
+
+spec fn approves(
+  policy: Policy,
+  trace: [Event],
+  approval: Approval,
+  exemption: Str,
+  run: Int,
+  now: Int,
+) -> Bool {
+  Approval { submit, key } = approval
+  submit + 1 < run <= now <= trace.size
+    and trace[submit].action is :submit(job, inheritance)
+    and trace[run - 1].action == :run(job)
+    and (any each in policy.inheritances {
+      each.name == inheritance and each.exemptions.has(exemption)
+    })
+    and depth(trace[..submit], trace[submit].task, exemption, key) > 0
+    and every i in submit..now {
+      trace[i].action != :done(job)
+        and not (trace[i].task == trace[submit].task and trace[i].action == :exit(exemption, key))
+    }
+}
+
+// What was approved isn't reported. An approved job excuses its worker, so long as each other job
+// that the worker is running has the exemption too.
 pub proof fn an_approved_job_is_not_reported(
   policy: Policy,
   trace: List<Event>,
   report: auditor.Report,
   violation: auditor.Violation,
-  submit: Size,
   run: Size,
   index: Size,
-  job: Text,
-  inheritance: Inheritance,
   exemption: Exemption,
-  key: Text,
 ) {
   require audit(policy, trace) returns found and found == report and report.faults.is_empty()
-  require policy.inheritances.has(inheritance),
-    policy.exemptions.has(exemption),
-    inheritance.exemptions.has(exemption.name)
-  require submit < run < index < trace.size
-  require trace[submit].action == :submit(job, inheritance.name),
-    depth(trace[..submit], trace[submit].task, exemption.name, key) > 0
-  require every i in submit..index {
-    trace[i].action != :done(job)
-      and not (trace[i].task == trace[submit].task
-        and trace[i].action == :exit(exemption.name, key))
+  require policy.exemptions.has(exemption), 1 <= run <= index < trace.size
+  require is_approved(policy, trace, exemption.name, run, index)
+
+  // Another job may also have it at second hand, which only the history's definitions can say.
+  require every other: Int {
+    if is_under_way(trace, trace[index].task, other, index) {
+      is_approved(policy, trace, exemption.name, other, index)
+        or History { policy, events: trace }.brings_open_entry(other, exemption.name, index)
+    }
   }
 
-  require trace[run].action == :run(job),
-    trace[index].task == trace[run].task,
+  require trace[index].task == trace[run - 1].task,
     trace[index].action is :effect(effect) and exemption.allows.has(effect)
   require any group in report.groups { group.violations.has(violation) },
     violation.at.number == index + 1
@@ -322,15 +344,19 @@ pub proof fn an_approved_job_is_not_reported(
 
   history = History { policy, events: trace }
   task = trace[index].task
-  submitter = trace[submit].task
-  depth_counts_entries(history, submitter, exemption.name, key, submit)
-  stays_unfinished(history, job, submit + 1, index)
+  approved_brings_entry(history, exemption.name, run, index)
+  prove every other: Int {
+    if history.is_on_job(task, other, index) {
+      history.brings_open_entry(other, exemption.name, index)
+    }
+  } by {
+    on_job_is_under_way(history, task, other, index)
+    if is_approved(policy, trace, exemption.name, other, index) {
+      approved_brings_entry(history, exemption.name, other, index)
+    }
+  }
 
-  entry = latest_open(history, submitter, exemption.name, key, submit, submit)
-  own_entry_reaches(history, submitter, exemption.name, entry, submit)
-  stays_open(history, submitter, exemption.name, key, entry, submit, index)
-  job_keeps_inside(history, job, task, exemption.name, entry, index)
-  prove history.has_open_entry(task, exemption.name, index)
+  all_jobs_bring_entry(history, task, exemption.name, run, index)
   reported_is_breach(history, report, violation)
 }
 

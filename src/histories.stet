@@ -230,11 +230,11 @@ pub spec fn History.way(
   for_life: Bool,
   now: Int,
 ) -> [Spawn]? {
-  decreases (now, 3)
+  decreases (now, 5)
   claim if result is not none { entry <= now and @enters(entry, context) }
 
   @direct_way(task, context, entry, for_life, now)
-    else @job_way(task, context, entry, for_life, now, now)
+    else @job_way(task, context, entry, for_life, @last_counted(task, context, now), now)
 }
 
 pub spec fn History.direct_way(
@@ -311,8 +311,49 @@ pub spec fn History.handed(
   if event.action is :submit(_, _) {
     @way(event.task, context, entry, had_for_life, before)
   } else {
-    @job_way(event.task, context, entry, had_for_life, before, before)
+    last = @last_counted(event.task, context, before)
+    @job_way(event.task, context, entry, had_for_life, last, before)
   }
+}
+
+// The last event by which a scope can have come to the task. An exemption that one of its jobs
+// lacks comes by none of them, which leaves only the task's spawn.
+pub spec fn History.last_counted(self, task: Str, scope: Str, now: Int) -> Int {
+  decreases (now, 4)
+  claim result <= now
+
+  is_withheld = @policy.declares_exemption(scope) and @has_job_without(task, scope, now)
+  if is_withheld { @beginning(task, now) } else { now }
+}
+
+// Whether the task is running a job that carries no open entry into the scope.
+pub spec fn History.has_job_without(self, task: Str, scope: Str, now: Int) -> Bool {
+  decreases (now, 3)
+
+  any run: Int {
+    run <= now and @is_on_job(task, run, now) and not @brings_open_entry(run, scope, now)
+  }
+}
+
+pub spec fn History.brings_open_entry(self, arrival: Int, scope: Str, now: Int) -> Bool {
+  decreases (arrival, 2)
+
+  any entry: Int {
+    @is_open(entry, now) and @brought(arrival, scope, entry, false) is not none
+  }
+}
+
+// Whether the task is running the job that it began at the event `run`.
+pub spec fn History.is_on_job(self, task: Str, run: Int, now: Int) -> Bool {
+  @holds(task, run, now) and @event(run)?.action is some(:run(_))
+}
+
+// The latest event that ended any task with this name, such as the spawn of the one that has it.
+pub spec fn History.beginning(self, task: Str, now: Int) -> Int {
+  decreases now
+  claim result <= now, result >= min(now, 0)
+
+  if now < 1 or @ends(now, task) { now } else { @beginning(task, now - 1) }
 }
 
 // A task holds what its spawn brought until it ends, and what a run brought until that job is over.
@@ -362,7 +403,8 @@ pub spec fn History.has_entered(self, task: Str, scope: Str, now: Int) -> Bool {
   }
 }
 
-// An exemption is inherited as a context is, but only counts while its entry is open.
+// An exemption only counts while its entry is open. It's inherited as a context is, but for what
+// `last_counted` leaves out.
 pub spec fn History.is_exempt(self, task: Str, effect: Str, context: Str, now: Int) -> Bool {
   any exemption in @policy.exemptions {
     exemption.allows.has(effect)

@@ -26,6 +26,9 @@ type Holder {
 pub type Holdings {
   waiting: Map<Text, Cargo> = Map(),   // By job. The routes lack the job's step until it's run.
   holders: Map<Text, Holder> = Map(),  // By task.
+
+  // The arrival of each job that a task is running, even if it carries nothing.
+  runs: Map<Text, Set<Int>> = Map(),
 }
 
 pub fn Holdings.new() -> Holdings {
@@ -70,6 +73,7 @@ pub fn Holdings.run(edit self, job: Frozen<Spawn>, at: Place) {
     follows_run(old self, self, history, job, at)
   }
 
+  @runs.get_or_insert_by(at.task, () => Set()).add(at.number)
   cargo = @waiting.swap_remove(job.child) else return
   @deliver(cargo, job, at.task, at.number)
 }
@@ -78,8 +82,8 @@ pub fn Holdings.run(edit self, job: Frozen<Spawn>, at: Place) {
 pub fn Holdings.finish(edit self, run: Place) {
   claim @has_finished(old self, run)
 
-  edit holder = @holders.get(run.task) else return
-  holder.by_arrival.swap_remove(run.number)
+  if edit @runs.get(run.task) is some(runs) { runs.swap_remove(run.number) }
+  if edit @holders.get(run.task) is some(holder) { holder.by_arrival.swap_remove(run.number) }
 }
 
 // Gives a child what it inherits from its parent's jobs, in place of all that its name held.
@@ -117,10 +121,12 @@ pub fn Holdings.end(edit self, task: Str) {
   claim @has_ended(old self, task)
 
   @holders.swap_remove(task)
+  @runs.swap_remove(task)
 }
 
 fn Holdings.deliver(edit self, cargo: Cargo, step: Frozen<Spawn>, task: Str, arrival: Int) {
-  claim identical(@waiting, old @waiting), @has_same_effects(old self)
+  claim identical(@waiting, old @waiting), identical(@runs, old @runs)
+  claim @has_same_effects(old self)
   claim is_step_from(@cargo(task, arrival), cargo, step)
   claim every other: Text {
     every number: Int {
@@ -198,7 +204,6 @@ fn Holdings.bequest(
     inheritance.passes(context)
 
   spec now = at.number - 1
-  spec all = Source.task(at.task, heir is :job, now, now)
 
   claim every history: History {
     if @is_handing_on(tracker, history, at, inheritance, heir) {
@@ -206,12 +211,13 @@ fn Holdings.bequest(
     }
   }
 
-  var load = @gather(tracker, context, at, heir)
+  arrivals = @arrivals_of(tracker, at.task, context, inheritance.exemptions.has(context))
+  var load = @gather(tracker, context, at, heir, arrivals)
   load.drop_needless_ways(tracker, context)
   spec needed = load
   prove every history: History {
     if @is_handing_on(tracker, history, at, inheritance, heir) {
-      load.fits(all, history, context, now)
+      load.fits(all_of(history, at.task, heir is :job, context, now), history, context, now)
     }
   }
 
@@ -225,6 +231,7 @@ fn Holdings.bequest(
     }
   } by {
     is_for_life = inheritance.for_life.has(context)
+    all = all_of(history, at.task, heir is :job, context, now)
     hands_on_all(history, at, inheritance, heir, context)
     loads.handed_fits(load, needed, is_for_life, :handed(at.number), all, history, context, now)
   }
@@ -233,21 +240,27 @@ fn Holdings.bequest(
 }
 
 // Returns every way by which the task has the context, in order.
-fn Holdings.gather(self, tracker: Tracker, context: Str, at: Place, heir: Heir) -> Load {
+fn Holdings.gather(
+  self,
+  tracker: Tracker,
+  context: Str,
+  at: Place,
+  heir: Heir,
+  arrivals: List<Int>,
+) -> Load {
   proved require tracker.is_running(at.task), tracker.is_before(at.number)
 
   spec now = at.number - 1
 
   claim every history: History {
-    if tracker.follows(history, now) and @follows(history, now) {
-      result.fits(:task(at.task, heir is :job, now, now), history, context, now)
+    if tracker.follows(history, now) and @counts(arrivals, history, at.task, context, now) {
+      result.fits(all_of(history, at.task, heir is :job, context, now), history, context, now)
     }
   } by {
-    arrivals = @arrivals(at.task)
     last_arrival(self, history, at.task, heir is :job, context, arrivals, now)
     loads.like_fits(
       result,
-      :task(at.task, heir is :job, now, now),
+      all_of(history, at.task, heir is :job, context, now),
       up_to(at.task, heir is :job, arrivals, arrivals.size, now),
       history,
       context,
@@ -256,10 +269,9 @@ fn Holdings.gather(self, tracker: Tracker, context: Str, at: Place, heir: Heir) 
   }
 
   var load = if heir is :job { Load.direct(tracker, context, at) } else { Load.empty() }
-  arrivals = @arrivals(at.task)
   for index, arrival in arrivals {
     invariant every history: History {
-      if tracker.follows(history, now) and @follows(history, now) {
+      if tracker.follows(history, now) and @counts(arrivals, history, at.task, context, now) {
         load.fits(up_to(at.task, heir is :job, arrivals, index, now), history, context, now)
       }
     }
@@ -267,7 +279,7 @@ fn Holdings.gather(self, tracker: Tracker, context: Str, at: Place, heir: Heir) 
     spec before = load
     if @load(at.task, arrival, context) is some(later) { load.join(later) }
     prove every history: History {
-      if tracker.follows(history, now) and @follows(history, now) {
+      if tracker.follows(history, now) and @counts(arrivals, history, at.task, context, now) {
         load.fits(up_to(at.task, heir is :job, arrivals, index + 1, now), history, context, now)
       }
     } by {
@@ -296,7 +308,7 @@ pub fn Holdings.origin(self, tracker: Tracker, task: Str, context: Str) -> Origi
 
   claim every history: History {
     every now: Int {
-      if tracker.follows(history, now) and @follows(history, now) {
+      if @can_answer(tracker, history, context, now) {
         if result is some(origin) {
           history.is_origin(origin, task, context, now)
         } else {
@@ -313,7 +325,7 @@ pub fn Holdings.origin(self, tracker: Tracker, task: Str, context: Str) -> Origi
   for index, arrival in arrivals {
     invariant every history: History {
       every now: Int {
-        if tracker.follows(history, now) and @follows(history, now) {
+        if @can_answer(tracker, history, context, now) {
           up_to(task, true, arrivals, index, now)
             .has_oldest(oldest, history, context, :in_force, now)
         }
@@ -331,7 +343,7 @@ pub fn Holdings.origin(self, tracker: Tracker, task: Str, context: Str) -> Origi
     oldest = older(oldest, found)
     prove every history: History {
       every now: Int {
-        if tracker.follows(history, now) and @follows(history, now) {
+        if @can_answer(tracker, history, context, now) {
           up_to(task, true, arrivals, index + 1, now)
             .has_oldest(oldest, history, context, :in_force, now)
         }
@@ -359,30 +371,116 @@ pub fn Holdings.origin(self, tracker: Tracker, task: Str, context: Str) -> Origi
   oldest
 }
 
-// Whether a running task has an open entry into the context, in any way.
-pub fn Holdings.has_open_entry(self, tracker: Tracker, task: Str, context: Str) -> Bool {
+// Whether a running task has an open entry into the scope, in any way that counts.
+pub fn Holdings.has_open_entry(
+  self,
+  tracker: Tracker,
+  task: Str,
+  scope: Str,
+  is_exemption: Bool,
+) -> Bool {
   proved require tracker.is_running(task)
 
   claim every history: History {
     every now: Int {
-      if tracker.follows(history, now) and @follows(history, now) {
-        result == history.has_open_entry(task, context, now)
+      if tracker.follows(history, now)
+          and @follows(history, now)
+          and is_exemption == history.policy.declares_exemption(scope) {
+        result == history.has_open_entry(task, scope, now)
       }
     }
   } by {
     tracking.answers_as_history(tracker, history, task, now)
-    open_ways(history, task, context, now)
+    has_open_way(history, task, scope, now)
+    prove @counts(@arrivals_of(tracker, task, scope, is_exemption), history, task, scope, now)
     prove every arrival: Int {
-      @brings_open_entry(tracker, task, arrival, context)
-        == (history.holds(task, arrival, now) and any entry: Int {
-          history.is_open(entry, now)
-            and history.brought(arrival, context, entry, false) is not none
-        })
+      @brings_open_entry(tracker, task, arrival, scope)
+        == (history.holds(task, arrival, now) and history.brings_open_entry(arrival, scope, now))
     }
   }
 
-  tracker.has_open_entry(task, context)
-    or @arrivals(task).any(arrival => @brings_open_entry(tracker, task, arrival, context))
+  tracker.has_open_entry(task, scope)
+    or @arrivals_of(tracker, task, scope, is_exemption)
+      .any(arrival => @brings_open_entry(tracker, task, arrival, scope))
+}
+
+// Returns the arrivals by which the scope can have come to the task, earliest first. A trace can't
+// say which job an effect belongs to, so an exemption comes by all of the task's jobs or by none.
+fn Holdings.arrivals_of(
+  self,
+  tracker: Tracker,
+  task: Str,
+  scope: Str,
+  is_exemption: Bool,
+) -> List<Int> {
+  claim every history: History {
+    every now: Int {
+      if tracker.has_entries_of(history, now)
+          and @follows(history, now)
+          and is_exemption == history.policy.declares_exemption(scope) {
+        @counts(result, history, task, scope, now)
+      }
+    }
+  } by {
+    prove every arrival: Int {
+      if history.holds(task, arrival, now) {
+        history.is_on_job(task, arrival, now) == (history.beginning(task, now) < arrival)
+      }
+    } by {
+      sources.jobs_follow_beginning(history, task, arrival, now)
+    }
+
+    prove history.last_counted(task, scope, now)
+      == if is_exemption and @has_job_without(tracker, task, scope) {
+        history.beginning(task, now)
+      } else {
+        now
+      }
+
+    prove every arrival: Int {
+      @has_run(task, arrival) == history.is_on_job(task, arrival, now)
+        and (@cargo(task, arrival) is none or history.holds(task, arrival, now))
+    }
+  }
+
+  var arrivals = @arrivals(task)
+  if is_exemption and @has_job_without(tracker, task, scope) {
+    arrivals.retain(arrival => not @has_run(task, arrival))
+  }
+
+  prove every arrival: Int {
+    arrivals.has(arrival)
+      == (@cargo(task, arrival) is not none
+        and not (is_exemption
+          and @has_job_without(tracker, task, scope)
+          and @has_run(task, arrival)))
+  }
+
+  arrivals
+}
+
+// Whether the task is running a job that carries no open entry into the scope.
+fn Holdings.has_job_without(self, tracker: Tracker, task: Str, scope: Str) -> Bool {
+  claim every history: History {
+    every now: Int {
+      if tracker.has_entries_of(history, now) and @follows(history, now) {
+        result == history.has_job_without(task, scope, now)
+      }
+    }
+  } by {
+    prove every run: Int { @has_run(task, run) == history.is_on_job(task, run, now) }
+    prove every run: Int {
+      @brings_open_entry(tracker, task, run, scope)
+        == (history.holds(task, run, now) and history.brings_open_entry(run, scope, now))
+    }
+  }
+
+  runs = @runs.get(task) else return false
+  runs.any(run => not @brings_open_entry(tracker, task, run, scope))
+}
+
+fn Holdings.has_run(self, task: Str, arrival: Int) -> Bool {
+  @runs.get(task) is some(runs) and runs.has(arrival)
 }
 
 fn Holdings.brings_open_entry(
@@ -397,10 +495,8 @@ fn Holdings.brings_open_entry(
     every now: Int {
       if tracker.has_entries_of(history, now) and @follows(history, now) {
         result
-          == (history.holds(task, arrival, now) and any entry: Int {
-            history.is_open(entry, now)
-              and history.brought(arrival, context, entry, false) is not none
-          })
+          == (history.holds(task, arrival, now)
+            and history.brings_open_entry(arrival, context, now))
       }
     }
   } by {
@@ -504,7 +600,7 @@ fn refresh_cargo(edit cargo: Cargo, tracker: Tracker, passing: read Inheritance?
 
 // Returns the arrivals of the task's cargoes, earliest first.
 fn Holdings.arrivals(self, task: Str) -> List<Int> {
-  claim @has_arrivals(task, result)
+  claim @has_arrivals(task, result, Int.max_value())
 
   holder = @holders.get(task) else return []
   var arrivals = holder.by_arrival.keys()

@@ -134,7 +134,7 @@ fn violation_of(
   }
 
   if context.required_for.has(effect)
-      and not holdings.has_open_entry(tracker, at.task, context.name) {
+      and not holdings.has_open_entry(tracker, at.task, context.name, is_exemption: false) {
     return Violation { rule: :outside, effect, context: context.name, at, origin: none }
   }
 
@@ -158,7 +158,7 @@ fn is_exempt(
   policy.exemptions.any(each => {
     each.covers(effect, context)
       and if listed_exemptions.has(each.name) {
-        holdings.has_open_entry(tracker, task, each.name)
+        holdings.has_open_entry(tracker, task, each.name, is_exemption: true)
       } else {
         tracker.has_entered(task, each.name)
       }
@@ -228,7 +228,7 @@ spec fn breaks(
   match rule {
     :forbidden => is_forbidden
     :outside => context.required_for.has(effect)
-      and not holdings.has_open_entry(tracker, task, context.name)
+      and not holdings.has_open_entry(tracker, task, context.name, is_exemption: false)
       and not is_forbidden
     :omitted => false
   }
@@ -248,7 +248,7 @@ spec fn is_covered(
     exemption.allows.has(effect)
       and (if exemption.only_for is some(contexts) { contexts.has(context) } else { true })
       and if policy.lists(exemption.name) {
-        holdings.has_open_entry(tracker, task, exemption.name)
+        holdings.has_open_entry(tracker, task, exemption.name, is_exemption: true)
       } else {
         any number: Int { tracker.open(task, exemption.name, number) is not none }
       }

@@ -40,7 +40,8 @@ pub spec fn Inheritance.passes(self, scope: Str) -> Bool {
 }
 
 // A scope that a task enters and leaves as it does a context, and in which it may perform effects
-// that would otherwise be violations. It's inherited as a context is while open.
+// that would otherwise be violations. It's inherited as a context is while open, except that a task
+// has it through its jobs only while all of them do.
 pub data Exemption {
   name: Text,
   allows: List<Text>,
@@ -181,6 +182,10 @@ pub spec fn Policy.is_valid(self) -> Bool {
     }
   }
 
+  claim if result {
+    every context in @contexts { not @declares_exemption(context.name) }
+  }
+
   contexts = @contexts.map(each => each.name)
   are_distinct(@effects)
     and are_distinct(@inheritances.map(each => each.name))
@@ -201,6 +206,10 @@ pub spec fn Policy.is_valid(self) -> Bool {
 
 pub spec fn Policy.declares_scope(self, name: Str) -> Bool {
   (any each in @contexts { each.name == name }) or any each in @exemptions { each.name == name }
+}
+
+pub spec fn Policy.declares_exemption(self, name: Str) -> Bool {
+  any each in @exemptions { each.name == name }
 }
 
 pub spec fn Policy.declares_inheritance(self, name: Str) -> Bool {
@@ -237,6 +246,8 @@ pub spec fn Policy.defines(self, inheritance: Inheritance) -> Bool {
   every context: Text {
     @passes(inheritance.name, context) == inheritance.passes(context)
       and @passes_for_life(inheritance.name, context) == inheritance.for_life.has(context)
+      and (inheritance.passes(context) and @declares_exemption(context))
+        == inheritance.exemptions.has(context)
   }
 }
 

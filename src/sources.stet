@@ -213,6 +213,15 @@ pub proof fn has_job_way(
   }
 }
 
+// What a task holds came by its spawn, or else by a job that it has run since.
+pub proof fn jobs_follow_beginning(history: History, task: Str, arrival: Int, now: Int) {
+  decreases now
+  require history.holds(task, arrival, now)
+  claim history.is_on_job(task, arrival, now) == (history.beginning(task, now) < arrival)
+
+  if arrival < now { jobs_follow_beginning(history, task, arrival, now - 1) }
+}
+
 // A way that outlasts its entry is also a way while the entry is open.
 proof fn lasting_is_a_way(source: Source, history: History, context: Str, entry: Int) {
   require source.way(history, context, entry, true) is not none
@@ -252,7 +261,8 @@ proof fn lasting_handed(history: History, number: Int, context: Str, entry: Int)
   }
 
   if history.event(number) is some(event) {
-    lasting_job_way(history, event.task, context, entry, number - 1, number - 1)
+    last = history.last_counted(event.task, context, number - 1)
+    lasting_job_way(history, event.task, context, entry, last, number - 1)
   }
 }
 
@@ -269,7 +279,7 @@ pub proof fn stays_with_its_task(history: History, task: Str, scope: Str, now: I
     }
   } by {
     reaches_only_its_task(history, task, scope, entry, now)
-    has_job_way(history, task, scope, entry, false, now, now)
+    has_job_way(history, task, scope, entry, false, history.last_counted(task, scope, now), now)
   }
 }
 

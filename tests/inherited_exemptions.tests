@@ -205,10 +205,11 @@ test "a job that's submitted during another keeps the exemption after that one's
     Event.run("w", "listed"),
     Event.effect("w", "mail"),
     Event.done("w", "unlisted"),
+    Event.effect("w", "mail"),
     Event.done("w", "listed"),
     Event.exit("a", "notice"),
     Event.exit("w", "txn"),
-  ]) == [(11, "txn")]
+  ]) == [(11, "txn"), (13, "txn")]
 }
 
 test "an inherited exemption lifts `required_for`, but not `requires`" {

@@ -33,6 +33,28 @@ pub spec fn Holdings.follows(self, history: History, now: Int) -> Bool {
   @has_cargoes_of(history, now, now)
     and @has_waiting_of(history, now, now)
     and @has_effects_of(history, now)
+    and @has_runs_of(history, now)
+}
+
+// It and the tracker have followed the history, in which this scope isn't an exemption.
+pub spec fn Holdings.can_answer(
+  self,
+  tracker: Tracker,
+  history: History,
+  context: Str,
+  now: Int,
+) -> Bool {
+  tracker.follows(history, now)
+    and @follows(history, now)
+    and not history.policy.declares_exemption(context)
+}
+
+spec fn Holdings.has_runs_of(self, history: History, now: Int) -> Bool {
+  every task: Text {
+    every arrival: Int {
+      @has_run(task, arrival) == history.is_on_job(task, arrival, now)
+    }
+  }
 }
 
 // In this and the next, the cargoes are those of `now`, and their entries are as of `then`.
@@ -94,11 +116,31 @@ pub spec fn is_handoff(history: History, at: Place, inheritance: Inheritance, he
   }
 }
 
-spec fn Holdings.has_arrivals(self, task: Str, arrivals: [Int]) -> Bool {
-  (every arrival: Int { arrivals.has(arrival) == (@cargo(task, arrival) is not none) })
+// It has followed the history, and these are the arrivals by which the task can have the scope.
+spec fn Holdings.counts(
+  self,
+  arrivals: [Int],
+  history: History,
+  task: Str,
+  scope: Str,
+  now: Int,
+) -> Bool {
+  @follows(history, now) and @has_arrivals(task, arrivals, history.last_counted(task, scope, now))
+}
+
+// These are the arrivals of the task's cargoes up to `last`, in order.
+spec fn Holdings.has_arrivals(self, task: Str, arrivals: [Int], last: Int) -> Bool {
+  (every arrival: Int {
+    arrivals.has(arrival) == (@cargo(task, arrival) is not none and arrival <= last)
+  })
     and every j in 0..arrivals.size {
       every i in 0..j { arrivals[i] < arrivals[j] }
     }
+}
+
+// All that the task has of the scope.
+spec fn all_of(history: History, task: Str, with_direct: Bool, scope: Str, now: Int) -> Source {
+  :task(task, with_direct, history.last_counted(task, scope, now), now)
 }
 
 // What the first `count` of the task's arrivals brought.
@@ -123,11 +165,14 @@ spec fn Holdings.has_no_new_effects(self, before: Holdings) -> Bool {
   }
 }
 
+spec fn Holdings.has_same_arrival(self, before: Holdings, task: Str, arrival: Int) -> Bool {
+  identical(@cargo(task, arrival), before.cargo(task, arrival))
+    and @has_run(task, arrival) == before.has_run(task, arrival)
+}
+
 spec fn Holdings.has_same_cargoes(self, before: Holdings) -> Bool {
   every task: Text {
-    every arrival: Int {
-      identical(@cargo(task, arrival), before.cargo(task, arrival))
-    }
+    every arrival: Int { @has_same_arrival(before, task, arrival) }
   }
 }
 
@@ -135,9 +180,9 @@ pub spec fn Holdings.has_finished(self, before: Holdings, run: Place) -> Bool {
   identical(@waiting, before.waiting) and @has_same_effects(before) and every task: Text {
     every arrival: Int {
       if task == run.task and arrival == run.number {
-        @cargo(task, arrival) is none
+        @cargo(task, arrival) is none and not @has_run(task, arrival)
       } else {
-        identical(@cargo(task, arrival), before.cargo(task, arrival))
+        @has_same_arrival(before, task, arrival)
       }
     }
   }
@@ -147,9 +192,9 @@ pub spec fn Holdings.has_ended(self, before: Holdings, ended: Str) -> Bool {
   identical(@waiting, before.waiting) and @has_no_new_effects(before) and every task: Text {
     every arrival: Int {
       if task == ended {
-        @cargo(task, arrival) is none
+        @cargo(task, arrival) is none and not @has_run(task, arrival)
       } else {
-        identical(@cargo(task, arrival), before.cargo(task, arrival))
+        @has_same_arrival(before, task, arrival)
       }
     }
   }
@@ -183,6 +228,7 @@ pub spec fn Holdings.has_refreshed(self, before: Holdings, tracker: Tracker) -> 
   identical(@waiting, before.waiting) and @has_same_effects(before) and every task: Text {
     every arrival: Int {
       is_rest_of(@cargo(task, arrival), before.cargo(task, arrival), tracker)
+        and @has_run(task, arrival) == before.has_run(task, arrival)
     }
   }
 }

@@ -13,7 +13,7 @@ proof fn still_carries(cargo: Cargo?, source: Source, history: History, now: Int
 proof fn catches_up(holdings: Holdings, history: History, now: Int) {
   require holdings.has_cargoes_of(history, now, now - 1),
     holdings.has_waiting_of(history, now, now - 1)
-  require holdings.has_effects_of(history, now)
+  require holdings.has_effects_of(history, now), holdings.has_runs_of(history, now)
   claim holdings.follows(history, now)
 
   prove every task: Text {
@@ -144,6 +144,7 @@ proof fn follows_submit(
   require history.has_event(:submit(job.child, job.inheritance), job.at),
     history.job(job.child, now - 1) is none
   require identical(after.holders, before.holders),
+    identical(after.runs, before.runs),
     every name: Text {
       if name == job.child and not cargo.is_empty() {
         identical(after.waiting.get(name), some(cargo))
@@ -188,6 +189,13 @@ proof fn follows_run(
     }
   }
 
+  require every task: Text {
+    every arrival: Int {
+      after.has_run(task, arrival)
+        == (before.has_run(task, arrival) or (task == at.task and arrival == now))
+    }
+  }
+
   claim after.follows(history, now)
 
   carries_on(after.cargo(at.task, now), before.waiting.get(job.child), job, now, history, now - 1)
@@ -210,9 +218,10 @@ proof fn follows_spawn(
     every task: Text {
       every arrival: Int {
         if task == spawn.child {
-          arrival == now or after.cargo(task, arrival) is none
+          (arrival == now or after.cargo(task, arrival) is none)
+            and not after.has_run(task, arrival)
         } else {
-          identical(after.cargo(task, arrival), before.cargo(task, arrival))
+          after.has_same_arrival(before, task, arrival)
         }
       }
     }
@@ -240,8 +249,8 @@ proof fn hands_on_nothing(
 
   prove every context: Text { loads.fits(none, :handed(at.number), history, context, now) } by {
     if inheritance.passes(context) {
-      all = Source.task(at.task, false, now, now)
-      skips(holdings, history, at.task, false, context, 0, now, now)
+      all = all_of(history, at.task, false, context, now)
+      last_arrival(holdings, history, at.task, false, context, [], now)
       loads.nothing_fits(:task(at.task, false, 0, now), history, context, now)
       loads.like_fits(Load.empty(), all, :task(at.task, false, 0, now), history, context, now)
       loads.handed_fits(
@@ -322,7 +331,7 @@ proof fn hands_on_all(
   require is_handoff(history, at, inheritance, heir), inheritance.passes(context)
 
   claim Source.handed(at.number).passes_on(
-    :task(at.task, heir is :job, now, now),
+    all_of(history, at.task, heir is :job, context, now),
     inheritance.for_life.has(context),
     history,
     context,
@@ -388,9 +397,7 @@ proof fn next_arrival(
   index: Int,
   now: Int,
 ) {
-  require holdings.follows(history, now),
-    holdings.has_arrivals(task, arrivals),
-    0 <= index < arrivals.size
+  require holdings.counts(arrivals, history, task, context, now), 0 <= index < arrivals.size
 
   spec arrival = arrivals[index]
 
@@ -418,14 +425,13 @@ proof fn last_arrival(
   arrivals: List<Int>,
   now: Int,
 ) {
-  require holdings.follows(history, now),
-    holdings.has_arrivals(task, arrivals),
-    now <= Int.max_value()
-  claim Source.task(task, with_direct, now, now)
+  require holdings.counts(arrivals, history, task, context, now), now <= Int.max_value()
+  claim all_of(history, task, with_direct, context, now)
     .is_like(up_to(task, with_direct, arrivals, arrivals.size, now), history, context, now)
 
   if now >= 0 {
-    skips(holdings, history, task, with_direct, context, arrivals.last() else 0, now, now)
+    last = history.last_counted(task, context, now)
+    skips(holdings, history, task, with_direct, context, arrivals.last() else 0, last, now)
   }
 }
 
@@ -438,9 +444,7 @@ proof fn oldest_is_origin(
   arrivals: List<Int>,
   now: Int,
 ) {
-  require holdings.follows(history, now),
-    holdings.has_arrivals(task, arrivals),
-    now <= Int.max_value()
+  require holdings.counts(arrivals, history, task, context, now), now <= Int.max_value()
   require up_to(task, true, arrivals, arrivals.size, now)
     .has_oldest(oldest, history, context, :in_force, now)
   claim if oldest is some(origin) {
@@ -453,16 +457,30 @@ proof fn oldest_is_origin(
 }
 
 proof fn open_ways(history: History, task: Str, context: Str, now: Int) {
+  spec last = history.last_counted(task, context, now)
+
   claim every entry: Int {
     history.is_open_for(task, context, entry, now)
       == (history.shares(task, context, entry, now)
         or (history.is_open(entry, now) and any arrival: Int {
-          history.holds(task, arrival, now)
+          arrival <= last
+            and history.holds(task, arrival, now)
             and history.brought(arrival, context, entry, false) is not none
         }))
   } by {
-    sources.has_job_way(history, task, context, entry, false, now, now)
+    sources.has_job_way(history, task, context, entry, false, last, now)
   }
+}
+
+proof fn has_open_way(history: History, task: Str, scope: Str, now: Int) {
+  claim history.has_open_entry(task, scope, now)
+    == ((any entry: Int { history.shares(task, scope, entry, now) }) or any arrival: Int {
+      arrival <= history.last_counted(task, scope, now)
+        and history.holds(task, arrival, now)
+        and history.brings_open_entry(arrival, scope, now)
+    })
+
+  open_ways(history, task, scope, now)
 }
 
 // An effect since a cargo's arrival counted for the entries that the cargo brought.
@@ -478,7 +496,8 @@ proof fn has_had_since(
 ) {
   decreases now
   require history.holds(task, arrival, now), history.is_open(entry, now), arrival < performed <= now
-  require history.brought(arrival, context, entry, false) is not none
+  require history.brought(arrival, context, entry, false) is not none,
+    not history.policy.declares_exemption(context)
   require history.event(performed) is some(event)
     and event.task == task
     and event.action == :effect(effect)
@@ -503,6 +522,7 @@ proof fn earns_as_history(
 ) {
   require holdings.follows(history, now), sources.is_open_at(history, entered, credit.context, now)
   require entered.task == credit.task, entered.number == credit.number
+  require not history.policy.declares_exemption(credit.context)
   claim history.has_had(credit.context, credit.number, credit.effect, now)
     or history.is_open_for(task, credit.context, credit.number, now)
       == (history.shares(task, credit.context, credit.number, now) or holdings.earns(task, credit))
@@ -551,6 +571,7 @@ pub proof fn credits_after_effect(
     before.has_credits_of(history, now),
     before.is_before(at.number)
   require holdings.follows(history, now), history.has_event(:effect(effect), at)
+  require history.policy.is_valid()
   require direct.has_credited(before, history.policy.contexts, effect, at)
   require holdings.has_credited(after, direct, history.policy.contexts, effect, at.task)
 
