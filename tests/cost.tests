@@ -1,19 +1,8 @@
 // Checks how an audit's work and memory grow. Work is in steps, which are the same on any machine.
 
 import auditor { Auditor, Context, Event, Exemption, Inheritance, Policy }
-import runtime
 import tasks
-import ./helpers { policy }
-
-fn steps_to_push(edit audit: Auditor, events: [Event]) -> Int {
-  before = steps_so_far()
-  for event in events { audit.push(event) }
-  steps_so_far() - before
-}
-
-fn steps_so_far() -> Int {
-  runtime.read(:test_steps) else panic("a test counts its steps")
-}
+import ./helpers { policy, steps_to_push }
 
 // Each task enters the context and spawns the next, and the last one is "leaf".
 fn nested(context: Str, inheritance: Str, depth: Int) -> Auditor {

@@ -1,4 +1,5 @@
-import auditor { Context, Event, Exemption, Inheritance, Policy, Problem, Report }
+import auditor { Auditor, Context, Event, Exemption, Inheritance, Policy, Problem, Report }
+import runtime
 
 pub fn policy() -> Policy {
   Policy {
@@ -65,4 +66,15 @@ pub fn faults(report: Report) -> List<(Int, Problem)> {
 pub fn broken(report: Report) -> List<(Int, Text)> {
   all = report.groups.flat_map(group => group.violations)
   all.map(violation => (violation.at.number, violation.context)).sorted()
+}
+
+// Steps measure work, and are the same on any machine.
+pub fn steps_to_push(edit audit: Auditor, events: [Event]) -> Int {
+  before = steps_so_far()
+  for event in events { audit.push(event) }
+  steps_so_far() - before
+}
+
+fn steps_so_far() -> Int {
+  runtime.read(:test_steps) else panic("a test counts its steps")
 }

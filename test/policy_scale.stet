@@ -1,0 +1,40 @@
+// Audits a million effects under policies of 1,000 contexts and effects, whose lists are long.
+
+import auditor { Auditor, Context, Event, Policy }
+
+const count = 1_000_000
+const size = 1_000
+const time_limit = 10s
+
+data NotClean { shape: Text }
+data TooSlow { shape: Text, took: Duration }
+
+// One task performs every effect in turn, after the events of `before`, and before those of
+// `after`.
+fn check(shape: Str, policy: Policy, before: [Event] = [], after: [Event] = []) {
+  started = Clock.monotonic()
+  var audit = Auditor.new(policy)
+  audit.push(Event.start("a"))
+  for event in before { audit.push(event) }
+  for index in 0..count { audit.push(Event.effect("a", policy.effects[index % size])) }
+  for event in after { audit.push(event) }
+  if not audit.finish().is_clean() { fail NotClean { shape } }
+
+  took = Clock.monotonic() - started
+  Console.print("{shape}: {took}")
+  if took > time_limit { fail TooSlow { shape, took } }
+}
+
+fn effect_name(index: Int) -> Text { "effect_{index.zero_pad(4)}" }
+
+// Each context forbids one effect in every `stride`.
+fn forbidding(stride: Int) -> Policy {
+  contexts = List.filled_by(size, index => Context {
+    name: "context_{index.zero_pad(4)}",
+    forbids: List.filled_by(size / stride, step => effect_name(index % stride + step * stride)),
+  })
+
+  Policy { effects: List.filled_by(size, effect_name), contexts }
+}
+
+fn main() { check("each context forbids 100 effects", forbidding(10)) }
