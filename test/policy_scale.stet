@@ -1,6 +1,6 @@
 // Audits a million effects under policies of 1,000 contexts and effects, whose lists are long.
 
-import auditor { Auditor, Context, Event, Policy }
+import auditor { Auditor, Context, Event, Exemption, Policy }
 
 const count = 1_000_000
 const size = 1_000
@@ -37,4 +37,34 @@ fn forbidding(stride: Int) -> Policy {
   Policy { effects: List.filled_by(size, effect_name), contexts }
 }
 
-fn main() { check("each context forbids 100 effects", forbidding(10)) }
+fn requiring(stride: Int) -> Policy {
+  var policy = forbidding(stride)
+  for edit context in policy.contexts { swap(edit context.forbids, edit context.requires) }
+  policy
+}
+
+// Each context has an exemption that allows just what it forbids.
+fn allowing(stride: Int) -> Policy {
+  policy = forbidding(stride)
+  exemptions =
+    policy.contexts.map(each => Exemption { name: "not {each.name}", allows: each.forbids })
+  Policy { ..policy, exemptions }
+}
+
+fn main() {
+  check("each context forbids 100 effects", forbidding(10))
+  check("each context requires 100 effects", requiring(10))
+
+  dense = forbidding(1)
+  visits =
+    dense.contexts.flat_map(each => [Event.enter("a", each.name), Event.exit("a", each.name)])
+  check("each context forbids every effect, and has been left", dense, before: visits)
+
+  scopes = ["context_0999", "not context_0999"]
+  check(
+    "each exemption allows 100 effects",
+    allowing(10),
+    before: scopes.map(scope => Event.enter("a", scope)),
+    after: scopes.map(scope => Event.exit("a", scope)),
+  )
+}

@@ -484,3 +484,26 @@ test "the auditor finds what the model does in an event loop" (seed: u64) {
   width = 2 + rng.below(10)
   expect_agreement(policy, event_loop_trace(edit rng, width))
 }
+
+// Adds scopes that no task enters, before and after those that the policy has.
+fn pad(edit rng: random.Rng, edit policy: Policy) {
+  for index in 0..rng.below(40) {
+    context = Context {
+      name: "context {index}",
+      forbids: some_of(edit rng, effects),
+      required_for: if rng.below(20) == 0 { some_of(edit rng, effects) } else { [] },
+      requires: some_of(edit rng, effects),
+    }
+
+    policy.contexts.insert(rng.below(policy.contexts.size + 1), context)
+    policy.exemptions.push(Exemption { name: "pass {index}", allows: some_of(edit rng, effects) })
+  }
+}
+
+test "the auditor finds what the model does under a large policy" (seed: u64) {
+  var rng = random.new(seed)
+  var policy = random_policy(edit rng)
+  pad(edit rng, edit policy)
+  balanced = balanced_trace(edit rng)
+  expect_agreement(policy, with_jobs(edit rng, balanced.first_items(40)))
+}
