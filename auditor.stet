@@ -18,6 +18,7 @@ import ./src/origins
 import ./src/policies
 import ./src/reading
 import ./src/reports
+import ./src/rules { Rulebook }
 import ./src/tracking { OpenScope, Tracker }
 import ./src/violations { Groups, times_in }
 
@@ -90,7 +91,7 @@ pub fn audit(policy: Policy, trace: [Event]) -> Report fails PolicyError {
 // Audits a trace an event at a time, so that it needn't all be in memory.
 pub type Auditor {
   policy: Policy,
-  listed_exemptions: Set<Text>,  // No other exemption can be inherited.
+  rulebook: Rulebook,
   tracker: Tracker = Tracker.new(),
   jobs: Jobs = Jobs.new(),
   holdings: Holdings = Holdings.new(),
@@ -99,7 +100,7 @@ pub type Auditor {
   event_count: Size = 0,
 }
   claim @policy.is_valid(), @tracker.is_before(@event_count + 1)
-  claim @policy.lists_just(@listed_exemptions)
+  claim rules.is_rulebook(@rulebook, @policy)
 
 pub fn Auditor.new(take policy: Policy) -> Auditor fails PolicyError {
   claim never panics
@@ -112,7 +113,7 @@ pub fn Auditor.new(take policy: Policy) -> Auditor fails PolicyError {
   }
 
   policy.check()
-  Auditor { listed_exemptions: policies.listed_exemptions(policy), policy }
+  Auditor { rulebook: rules.rulebook(policy), policy }
 }
 
 // Takes the trace's next event. After a fault it carries on, so that one audit finds all it can.
@@ -417,19 +418,20 @@ fn Auditor.perform(edit self, effect: Str, at: Place) {
     tracking.follows_alike(old @tracker, @tracker, history, at.number)
   }
 
-  if not @policy.effects.has(effect) { return @add_fault(:unknown_effect(effect), at) }
+  all = @rulebook.get(effect) else return @add_fault(:unknown_effect(effect), at)
+  relevant = judging.rules_for(all, @tracker, @holdings, at.task)
 
   @add_violations(
-    judging.judge_effect(@policy, @listed_exemptions, @tracker, @holdings, effect, at)
+    judging.judge_effect(proof_only(@policy), relevant.value, @tracker, @holdings, effect, at)
   )
-  for index, context in @policy.contexts {
-    invariant @tracker.has_credited(old @tracker, @policy.contexts[..index], effect, at)
+  for index, context in relevant.requiring {
+    invariant @tracker.has_credited(old @tracker, relevant.requiring[..index], effect, at)
 
-    if context.requires.has(effect) { @tracker.fulfill(context.name, effect, at) }
+    @tracker.fulfill(context, effect, at)
   }
 
   spec direct = @tracker
-  @holdings.fulfill(edit @tracker, @policy.contexts, effect, at)
+  @holdings.fulfill(edit @tracker, relevant.requiring, effect, at)
   prove every history: History {
     if (old self).has_reached(history, :effect(effect), at) {
       @tracker.has_credits_of(history, at.number) and @holdings.follows(history, at.number)
@@ -441,6 +443,7 @@ fn Auditor.perform(edit self, effect: Str, at: Place) {
       direct,
       @tracker,
       history,
+      relevant.requiring,
       effect,
       at,
     )

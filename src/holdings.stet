@@ -7,7 +7,7 @@ import ./events { Place }
 import ./histories { History }
 import ./loads { Load }
 import ./origins { Origin, Spawn, older }
-import ./policies { Context, Inheritance, is_required }
+import ./policies { Inheritance, is_required }
 import ./sources { Source }
 import ./tracking { Credit, Tracker }
 
@@ -306,6 +306,7 @@ fn Holdings.gather(
 pub fn Holdings.origin(self, tracker: Tracker, task: Str, context: Str) -> Origin? {
   proved require tracker.is_running(task)
 
+  claim if @lacks(tracker, task, context) { result is none }
   claim every history: History {
     every now: Int {
       if @can_answer(tracker, history, context, now) {
@@ -323,6 +324,7 @@ pub fn Holdings.origin(self, tracker: Tracker, task: Str, context: Str) -> Origi
   var oldest = tracker.origin(task, context)
   arrivals = @arrivals(task)
   for index, arrival in arrivals {
+    invariant if @lacks(tracker, task, context) { oldest is none }
     invariant every history: History {
       every now: Int {
         if @can_answer(tracker, history, context, now) {
@@ -381,6 +383,7 @@ pub fn Holdings.has_open_entry(
 ) -> Bool {
   proved require tracker.is_running(task)
 
+  claim if @lacks(tracker, task, scope) { not result }
   claim every history: History {
     every now: Int {
       if tracker.follows(history, now)
@@ -490,7 +493,7 @@ fn Holdings.brings_open_entry(
   arrival: Int,
   context: Str,
 ) -> Bool {
-  claim if result { @cargo(task, arrival) is not none }
+  claim if result { load_in(@cargo(task, arrival), context) is not none }
   claim every history: History {
     every now: Int {
       if tracker.has_entries_of(history, now) and @follows(history, now) {
@@ -518,12 +521,11 @@ fn Holdings.brings_open_entry(
   @load(task, arrival, context) is some(load) and load.oldest_open(tracker, context) is not none
 }
 
-// Credits an effect to the open entries that jobs have brought to its task, in each of the contexts
-// that requires it.
+// Credits an effect to the open entries that jobs have brought to its task, in these contexts.
 pub fn Holdings.fulfill(
   edit self,
   edit tracker: Tracker,
-  contexts: [Context],
+  contexts: [Text],
   effect: Str,
   at: Place,
 ) {
@@ -531,10 +533,7 @@ pub fn Holdings.fulfill(
   claim (old self).has_credited(tracker, old tracker, contexts, effect, at.task)
 
   if not @holders.has(at.task) { return }
-  for context in contexts {
-    if context.requires.has(effect) { @fulfill_in(edit tracker, context.name, effect, at.task) }
-  }
-
+  for context in contexts { @fulfill_in(edit tracker, context, effect, at.task) }
   @holders[at.task].performed_at[effect] = at.number
 }
 
@@ -597,6 +596,34 @@ fn refresh_cargo(edit cargo: Cargo, tracker: Tracker, passing: read Inheritance?
     if is_passed or not load.is_fresh(tracker, context) { load.refresh(tracker, context) }
   }
 }
+
+// Returns every scope that jobs have brought to the task.
+pub fn Holdings.scopes(self, task: Str) -> List<Text> {
+  claim every scope: Text { result.has(scope) or @has_no_load(task, scope) }
+
+  holder = @holders.get(task) else return []
+  var scopes = Set<Text>()
+  for _, cargo in holder.by_arrival {
+    invariant every arrival: Int {
+      every scope: Text {
+        _rest.has(arrival) or scopes.has(scope) or load_in(@cargo(task, arrival), scope) is none
+      }
+    }
+
+    spec before = scopes
+    for scope, _ in cargo {
+      invariant every name: Text {
+        if before.has(name) or (cargo.has(name) and not _rest.has(name)) { scopes.has(name) }
+      }
+
+      scopes.add(scope)
+    }
+  }
+
+  scopes.into_list()
+}
+
+pub fn Holdings.cargo_count(self, task: Str) -> Size { @holders.get(task)?.by_arrival.size else 0 }
 
 // Returns the arrivals of the task's cargoes, earliest first.
 fn Holdings.arrivals(self, task: Str) -> List<Int> {

@@ -5,21 +5,51 @@ import ./histories { History }
 import ./holdings { Holdings }
 import ./origins { Origin }
 import ./policies { Context, Policy, is_required }
+import ./rules { Clause, Rules, is_clause, is_permit }
 import ./tracking { Credit, Tracker }
 import ./violations { Breach, Rule, Violation, breach_of }
 import ./sources
 
+// Looking up this many contexts and exemptions takes about as long as picking out a task's.
+const few_rules = 8
+
+// Returns the effect's rules, perhaps without those of the scopes that the task isn't in.
+pub fn rules_for(
+  take all: Frozen<Rules>,
+  tracker: Tracker,
+  holdings: Holdings,
+  task: Str,
+) -> Frozen<Rules> {
+  claim every policy: Policy {
+    every effect: Text {
+      if (old all).are_of(policy, effect) {
+        suffice(result.value, policy, effect, tracker, holdings, task)
+      }
+    }
+  }
+
+  if not are_worth_narrowing(all.value, tracker, holdings, task) { return all }
+  Frozen.of(all.within(tracker.scopes(task) + holdings.scopes(task)))
+}
+
+// A context is looked for in each of the task's cargoes, but most exemptions aren't.
+fn are_worth_narrowing(all: Rules, tracker: Tracker, holdings: Holdings, task: Str) -> Bool {
+  if max(all.local_contexts(), all.permits.size) <= few_rules { return false }
+  usual = few_rules + tracker.scope_count(task)
+  all.local_contexts() > usual or all.permits.size > usual + holdings.cargo_count(task)
+}
+
 // Returns what a running task violates by performing an effect, in the order of the contexts.
 pub fn judge_effect(
-  policy: Policy,
-  listed_exemptions: Set<Text>,
+  policy: ProofOnly<Policy>,
+  rules: Rules,
   tracker: Tracker,
   holdings: Holdings,
   effect: Str,
   at: Place,
 ) -> List<Violation> {
   proved require policy.is_valid(),
-    policy.lists_just(listed_exemptions),
+    suffice(rules, policy, effect, tracker, holdings, at.task),
     tracker.is_running(at.task)
 
   // Nothing is reported falsely.
@@ -99,28 +129,41 @@ pub fn judge_effect(
   }
 
   var found = List<Violation>()
-  for index, context in policy.contexts {
+  for context, clause in rules.clauses {
     invariant every violation in found {
-      violation.effect == effect
-        and violation.at == at
-        and not is_covered(policy, tracker, holdings, at.task, effect, violation.context)
-        and any each in policy.contexts[..index] {
-          each.name == violation.context
-            and breaks(violation.rule, each, tracker, holdings, at.task, effect)
-        }
+      not _rest.has(violation.context)
+        and rules.clauses.get(violation.context) is some(each)
+        and violation_of(violation.context, each, tracker, holdings, effect, at) == violation
+        and not is_exempt(rules, tracker, holdings, at.task, violation.context)
     }
 
-    violation = violation_of(context, tracker, holdings, effect, at) else continue
-    if not is_exempt(policy, listed_exemptions, tracker, holdings, at.task, effect, context.name) {
-      found.push(violation)
+    invariant every name, each in rules.clauses {
+      if not _rest.has(name)
+          and violation_of(name, each, tracker, holdings, effect, at) is some(violation)
+          and not is_exempt(rules, tracker, holdings, at.task, name) {
+        found.has(violation)
+      }
     }
+
+    invariant every j in 0..found.size {
+      every i in 0..j { found[i].context != found[j].context }
+    }
+
+    violation = violation_of(context, clause, tracker, holdings, effect, at) else continue
+    if not is_exempt(rules, tracker, holdings, at.task, context) { found.push(violation) }
+  }
+
+  prove every context: Text {
+    is_exempt(rules, tracker, holdings, at.task, context)
+      == is_covered(policy, tracker, holdings, at.task, effect, context)
   }
 
   found
 }
 
 fn violation_of(
-  context: Context,
+  context: Str,
+  clause: Clause,
   tracker: Tracker,
   holdings: Holdings,
   effect: Str,
@@ -128,39 +171,36 @@ fn violation_of(
 ) -> Violation? {
   proved require tracker.is_running(at.task)
 
-  if context.forbids.has(effect)
-      and holdings.origin(tracker, at.task, context.name) is some(origin) {
-    return Violation { rule: :forbidden, effect, context: context.name, at, origin }
+  if clause.forbids and holdings.origin(tracker, at.task, context) is some(origin) {
+    return Violation { rule: :forbidden, effect, context, at, origin }
   }
 
-  if context.required_for.has(effect)
-      and not holdings.has_open_entry(tracker, at.task, context.name, is_exemption: false) {
-    return Violation { rule: :outside, effect, context: context.name, at, origin: none }
+  if clause.required_for
+      and not holdings.has_open_entry(tracker, at.task, context, is_exemption: false) {
+    return Violation { rule: :outside, effect, context, at, origin: none }
   }
 
   none
 }
 
-fn is_exempt(
-  policy: Policy,
-  listed_exemptions: Set<Text>,
-  tracker: Tracker,
-  holdings: Holdings,
-  task: Str,
-  effect: Str,
-  context: Str,
-) -> Bool {
-  proved require policy.lists_just(listed_exemptions), tracker.is_running(task)
+fn is_exempt(rules: Rules, tracker: Tracker, holdings: Holdings, task: Str, context: Str) -> Bool {
+  proved require tracker.is_running(task)
 
-  claim result == is_covered(policy, tracker, holdings, task, effect, context)
+  claim every policy: Policy {
+    every effect: Text {
+      if suffice(rules, policy, effect, tracker, holdings, task) {
+        result == is_covered(policy, tracker, holdings, task, effect, context)
+      }
+    }
+  }
 
   // Looking through the task's jobs takes time, and only a listed exemption can be in one.
-  policy.exemptions.any(each => {
-    each.covers(effect, context)
-      and if listed_exemptions.has(each.name) {
-        holdings.has_open_entry(tracker, task, each.name, is_exemption: true)
+  rules.permits.any((name, permit) => {
+    permit.lifts(context)
+      and if permit.is_listed {
+        holdings.has_open_entry(tracker, task, name, is_exemption: true)
       } else {
-        tracker.has_entered(task, each.name)
+        tracker.has_entered(task, name)
       }
   })
 }
@@ -214,6 +254,28 @@ pub fn judge_exit(
 }
 
 // The claims above are written in these terms.
+
+// The rules say what the policy does of the effect, but may leave out scopes that the task lacks.
+pub spec fn suffice(
+  rules: Rules,
+  policy: Policy,
+  effect: Str,
+  tracker: Tracker,
+  holdings: Holdings,
+  task: Str,
+) -> Bool {
+  rules.are_declared_by(policy)
+    and (every context in policy.contexts {
+      is_clause(rules.clauses.get(context.name), context, effect)
+        or (not rules.clauses.has(context.name)
+          and not context.required_for.has(effect)
+          and holdings.lacks(tracker, task, context.name))
+    })
+    and every exemption in policy.exemptions {
+      is_permit(rules.permits.get(exemption.name), policy, exemption, effect)
+        or (not rules.permits.has(exemption.name) and holdings.lacks(tracker, task, exemption.name))
+    }
+}
 
 spec fn breaks(
   rule: Rule,

@@ -86,8 +86,9 @@ pub fn Policy.check(self) fails PolicyError {
   // A trace enters contexts and exemptions alike, so they can't share a name.
   check_distinct(@contexts.map(each => each.name) + @exemptions.map(each => each.name))
 
+  effects = Set.of(@effects)
   for context in @contexts {
-    @check_effects(context.forbids + context.required_for + context.requires, context.name)
+    check_effects(context.forbids + context.required_for + context.requires, effects, context.name)
   }
 
   for inheritance in @inheritances {
@@ -100,7 +101,7 @@ pub fn Policy.check(self) fails PolicyError {
   }
 
   for exemption in @exemptions {
-    @check_effects(exemption.allows, exemption.name)
+    check_effects(exemption.allows, effects, exemption.name)
     if exemption.only_for is some(contexts) { @check_contexts(contexts, exemption.name) }
   }
 }
@@ -114,11 +115,11 @@ fn check_distinct(names: [Text]) {
   }
 }
 
-fn Policy.check_effects(self, names: [Text], user: Str) {
-  claim succeeds == are_among(names, @effects)
+fn check_effects(names: [Text], effects: Set<Text>, user: Str) {
+  claim succeeds == every name in names { effects.has(name) }
 
   for name in names {
-    if not @effects.has(name) { fail PolicyError.unknown_effect(name, user) }
+    if not effects.has(name) { fail PolicyError.unknown_effect(name, user) }
   }
 }
 
@@ -184,6 +185,12 @@ pub spec fn Policy.is_valid(self) -> Bool {
 
   claim if result {
     every context in @contexts { not @declares_exemption(context.name) }
+  }
+
+  claim if result {
+    every j in 0..@exemptions.size {
+      every i in 0..j { @exemptions[i].name != @exemptions[j].name }
+    }
   }
 
   contexts = @contexts.map(each => each.name)

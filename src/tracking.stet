@@ -10,8 +10,11 @@ import ./entries { Entries, Entry }
 import ./events { Place }
 import ./histories { History }
 import ./origins { Lineage, Origin, Spawn, Way, spawns_since }
-import ./policies { Context, Inheritance, is_required }
+import ./policies { Inheritance, is_required }
 import ./sources { Source }
+
+// A task keeps room in this many scopes that it has left, since it's likely to enter them again.
+const kept_scopes = 4
 
 type Task {
   scopes: Map<Text, Entries> = Map(),      // Its own entries.
@@ -305,6 +308,9 @@ pub fn Tracker.leave(edit self, task: Str, scope: Str, key: Str) -> Entry? {
 
   edit entries = try @running[task].scopes.get(scope)
   left = entries.leave(key)
+  if entries.oldest() is none and @running[task].scopes.size > kept_scopes {
+    @running[task].scopes.swap_remove(scope)
+  }
 
   // Closing an entry takes no credit away from those that stay open.
   prove @has_left(old self, task, scope, key, left)
@@ -526,6 +532,21 @@ fn Tracker.oldest_entry(self, task: Str, scope: Str) -> read Entry? {
   }
 
   (try (try @running.get(task)).scopes.get(scope)).oldest()
+}
+
+// Returns every scope that the task made or inherited an entry into, and perhaps some that it's
+// left.
+pub fn Tracker.scopes(self, task: Str) -> List<Text> {
+  claim every scope: Text { result.has(scope) or @lacks(task, scope) }
+
+  state = @running.get(task) else return []
+  state.scopes.keys() + state.inherited.keys()
+}
+
+// How many `scopes` would return.
+pub fn Tracker.scope_count(self, task: Str) -> Int {
+  state = @running.get(task) else return 0
+  state.scopes.size + state.inherited.size
 }
 
 pub fn Tracker.task_names(self) -> List<Text> { @running.keys() }

@@ -79,5 +79,5 @@ test "an effect takes no longer for more declarations that its task isn't in" (
   names: List<Text> = ["lock", "transaction", "request", "may_block", "splash"]
   scopes = List.filled_by(5, index => index).filter(index => is_inside[index]).map(i => names[i])
   before = arrival.events(scopes)
-  expect steps_under(padding, 60, before) < steps_under(padding, 15, before) * 5 / 4
+  expect steps_under(padding, 96, before) < steps_under(padding, 24, before) * 5 / 4
 }

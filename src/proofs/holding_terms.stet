@@ -18,6 +18,15 @@ spec fn Holdings.performed_at(self, task: Str, effect: Str) -> Int? {
 
 spec fn load_in(cargo: Cargo?, context: Str) -> Load? { (try cargo).get(context) }
 
+// The task has nothing of the scope, in any way.
+pub spec fn Holdings.lacks(self, tracker: Tracker, task: Str, scope: Str) -> Bool {
+  tracker.lacks(task, scope) and @has_no_load(task, scope)
+}
+
+pub spec fn Holdings.has_no_load(self, task: Str, scope: Str) -> Bool {
+  every arrival: Int { load_in(@cargo(task, arrival), scope) is none }
+}
+
 spec fn carries(cargo: Cargo?, source: Source, history: History, now: Int) -> Bool {
   opaque
 
@@ -253,19 +262,17 @@ spec fn Holdings.earns_by(self, task: Str, arrival: Int, credit: Credit) -> Bool
     and load.lends(credit.task, credit.number)
 }
 
-// The tracker has the effect's credits in the contexts that require it, and no other change.
+// The tracker has the effect's credits in these contexts, and no other change.
 pub spec fn Holdings.has_credited(
   self,
   tracker: Tracker,
   before: Tracker,
-  contexts: [Context],
+  contexts: [Text],
   effect: Str,
   task: Str,
 ) -> Bool {
   tracker.has_same_scopes(before) and every credit: Credit {
-    is_earned = credit.effect == effect
-      and is_required(contexts, credit.context, effect)
-      and @earns(task, credit)
+    is_earned = credit.effect == effect and contexts.has(credit.context) and @earns(task, credit)
     tracker.is_credited(credit)
       == (before.is_credited(credit) or (is_earned and before.is_running(credit.task)))
   }

@@ -562,6 +562,7 @@ pub proof fn credits_after_effect(
   direct: Tracker,
   after: Tracker,
   history: History,
+  contexts: [Text],
   effect: Str,
   at: Place,
 ) {
@@ -572,8 +573,13 @@ pub proof fn credits_after_effect(
     before.is_before(at.number)
   require holdings.follows(history, now), history.has_event(:effect(effect), at)
   require history.policy.is_valid()
-  require direct.has_credited(before, history.policy.contexts, effect, at)
-  require holdings.has_credited(after, direct, history.policy.contexts, effect, at.task)
+  require direct.has_credited(before, contexts, effect, at)
+  require holdings.has_credited(after, direct, contexts, effect, at.task)
+  require every context: Text {
+    if is_required(history.policy.contexts, context, effect) {
+      contexts.has(context) or holdings.lacks(before, at.task, context)
+    }
+  }
 
   claim after.has_credits_of(history, at.number)
 

@@ -10,6 +10,11 @@ pub spec fn Tracker.shares_any(self, task: Str, context: Str) -> Bool {
   any number: Int { @shares(task, context, number) }
 }
 
+// The task has no entry into the scope, and has inherited none.
+pub spec fn Tracker.lacks(self, task: Str, scope: Str) -> Bool {
+  @heritage(task, scope) is none and every number: Int { @open(task, scope, number) is none }
+}
+
 // No task has got into a context.
 pub spec fn Tracker.has_admitted_none(self, before: Tracker) -> Bool {
   every task: Text {
@@ -424,18 +429,17 @@ pub spec fn Tracker.has_same_scopes(self, before: Tracker) -> Bool {
     and every task: Text { @is_running(task) == before.is_running(task) }
 }
 
-// It has credited an effect in those of the contexts that require it, and changed nothing else.
+// It has credited an effect in these contexts, and changed nothing else.
 pub spec fn Tracker.has_credited(
   self,
   before: Tracker,
-  contexts: [Context],
+  contexts: [Text],
   effect: Str,
   at: Place,
 ) -> Bool {
   @has_same_scopes(before) and every credit: Credit {
-    is_earned = credit.effect == effect
-      and is_required(contexts, credit.context, effect)
-      and before.earns(at, credit)
+    is_earned =
+      credit.effect == effect and contexts.has(credit.context) and before.earns(at, credit)
     @has_settled(credit, before.is_credited(credit) or is_earned)
   }
 }
