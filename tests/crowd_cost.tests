@@ -1,6 +1,7 @@
 // Checks how an audit's work grows when many requests' entries meet in one task.
 
-import auditor { Auditor, Event }
+import auditor { Auditor, Event, Policy }
+import random
 import ./helpers { policy, steps_to_push }
 
 // A batcher gathers a job from each request into one, and its worker answers them oldest first.
@@ -23,4 +24,68 @@ fn steps_to_answer_in_order(size: Int) -> Int {
 
 test "answering a batch in order takes about the same time for each request, whatever its size" {
   expect steps_to_answer_in_order(400) < 15 * steps_to_answer_in_order(40)
+}
+
+// What each request is inside, how that's passed on, and an effect that has to look it up.
+table Cargo  | scope: Str    | inheritance: Str | effect: Str {
+  forbidding | "lock"        | "await"          | "block"
+  needed     | "transaction" | "await"          | "write"
+  requiring  | "request"     | "await"          | "authorize"
+  for_life   | "transaction" | "background"     | "mail"
+  exemption  | "migration"   | "await"          | "write"
+}
+
+fn passing_policy() -> Policy {
+  var passing = policy()
+  passing.inheritances[0].exemptions.push("migration")
+  passing
+}
+
+type Order = oldest_first | newest_first | shuffled | every_other_first
+
+fn Order.arrange(self, edit events: List<Event>) {
+  var rng = random.new(1)
+  match self {
+    :oldest_first => {}
+    :newest_first => events.reverse()
+    :shuffled => rng.shuffle(edit events)
+    :every_other_first => events = events.chunks(2).filter_map(pair => pair.first())
+      + events.chunks(2).filter_map(pair => pair.get(1))
+  }
+}
+
+data Batch { cargo: Cargo, order: Order, is_spawned: Bool, has_second_entries: Bool }
+
+// "w" gets every request's entries at once, and performs an effect before each is left.
+fn Batch.steps_to_answer(self, size: Int) -> Int {
+  scope = @cargo.scope
+  var audit = Auditor.new(passing_policy()), exits = List<Event>()
+  for key in if @has_second_entries { ["first", "second"][..] } else { ["first"][..] } {
+    for request in 0..size {
+      audit.push(Event.enter("{request}", scope, key: key))
+      exits.push(Event.exit("{request}", scope, key: key))
+    }
+  }
+
+  for request in 0..size {
+    audit.push(Event.submit("{request}", "{request}", @cargo.inheritance))
+    audit.push(Event.run("batcher", "{request}"))
+  }
+
+  if @is_spawned {
+    audit.push(Event.spawn("batcher", "w", @cargo.inheritance))
+  } else {
+    audit.push(Event.submit("batcher", "flush", @cargo.inheritance))
+    audit.push(Event.run("w", "flush"))
+  }
+
+  @order.arrange(edit exits)
+  steps_to_push(edit audit, exits.flat_map(exit => [Event.effect("w", @cargo.effect), exit]))
+}
+
+test "an effect takes no longer for the entries that came with one handoff, however they're left" (
+  batch: Batch,
+) {
+  set_time_limit(120s)
+  expect batch.steps_to_answer(200) < 15 * batch.steps_to_answer(20)
 }
