@@ -81,18 +81,19 @@ pub fn Entries.oldest(self) -> read Entry? {
   (try @by_number.first()).value
 }
 
-pub fn Entries.has(self, number: Int) -> Bool {
-  claim result == (@open(number) is not none)
+// Returns the oldest open entry whose number is at least `from`, and less than `to`.
+pub fn Entries.oldest_between(self, from: Int, to: Int) -> read Entry? {
+  claim if result is some(oldest) {
+    @open(oldest.at.number) == oldest and from <= oldest.at.number < to
+  }
 
-  @by_number.has(number)
-}
-
-// Whether an open entry's number is at least `from`, and less than `to`.
-pub fn Entries.has_between(self, from: Int, to: Int) -> Bool {
-  claim result == any number in from..to { @open(number) is not none }
+  claim every number in from..to {
+    if @open(number) is not none { result is some(oldest) and oldest.at.number <= number }
+  }
 
   var later = @by_number.iter().at_least(from)
-  later.next() is some(first) and first.key < to
+  first = try later.next()
+  if first.key < to { first.value } else { none }
 }
 
 // Returns the open entries, oldest first.

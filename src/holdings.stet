@@ -565,8 +565,8 @@ fn Holdings.fulfill_in(self, edit tracker: Tracker, context: Str, effect: Str, t
   }
 }
 
-// Refreshes the task's loads that need it, and those that it's about to pass on. Looking at every
-// way of the others would slow down each effect.
+// Refreshes the task's loads before an effect. Before a handoff, it drops the ended ways of those
+// that are about to be passed on, which later handoffs then needn't look at.
 pub fn Holdings.refresh(edit self, tracker: Tracker, task: Str, passing: read Inheritance?) {
   claim @has_refreshed(old self, tracker)
 
@@ -592,8 +592,11 @@ fn refresh_cargo(edit cargo: Cargo, tracker: Tracker, passing: read Inheritance?
   claim is_rest_of(cargo, old cargo, tracker)
 
   for context, edit load in cargo {
-    is_passed = passing is some(inheritance) and inheritance.has_scope(context)
-    if is_passed or not load.is_fresh(tracker, context) { load.refresh(tracker, context) }
+    if passing is some(inheritance) and inheritance.has_scope(context) {
+      load.drop_ended_ways(tracker, context)
+    } else {
+      load.refresh(tracker, context)
+    }
   }
 }
 

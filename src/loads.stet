@@ -8,6 +8,7 @@ part proofs/loads
 import ./events { Place }
 import ./histories { History }
 import ./origins { Origin, Spawn, Way, older, origin_by }
+import ./rankings { Ranking, is_oldest_lent }
 import ./sources { Source }
 import ./tracking { Credit, Tracker }
 
@@ -15,9 +16,10 @@ pub type Load {
   ways: List<Way> = [],      // An open entry is shown with the first of these that lends it.
   for_life: Origin? = none,  // The oldest entry that's held for life, by the first way that does.
 
-  // What `oldest_open` found last. A load gains no entries, so that holds until the entry closes.
-  last_oldest: Origin? = none,
+  // Spares `oldest_open` from looking at every way. It's made when an effect first needs it.
+  ranking: Ranking? = none,
 }
+  claim if @ranking is some(ranking) { ranking.is_within(@ways) }
 
 pub fn Load.empty() -> Load { Load {} }
 
@@ -43,7 +45,7 @@ pub fn Load.join(edit self, later: Load) {
 
   @ways.extend(later.ways)
   @for_life = older(@for_life, later.for_life)
-  @last_oldest = none
+  @ranking = none
 }
 
 // Drops each way that's first for no open entry. Otherwise a task that submits each job from its
@@ -61,13 +63,14 @@ pub fn Load.drop_needless_ways(edit self, tracker: Tracker, context: Str) {
 
     lender = way.lender
     from = lent_before.get(lender.task) else Int.min_value()
-    if tracker.has_entered_between(lender.task, context, from, lender.number) {
+    if tracker.oldest_between(lender.task, context, from, lender.number) is not none {
       lent_before[lender.task] = lender.number
       needed.push(way)
     }
   }
 
   @ways = needed
+  @ranking = none
 }
 
 // Holds for life whatever is in force now.
@@ -129,12 +132,15 @@ pub fn Load.oldest_open(self, tracker: Tracker, context: Str) -> Origin? {
       }
     }
   } by {
-    if not @is_fresh(tracker, context) {
-      oldest_lent_is_oldest(result, @ways, tracker, source, history, context, now)
-    }
+    tracking.has_open_places(tracker, history, context, now)
+    oldest_lent_is_oldest(result, @ways, tracker, source, history, context, now)
   }
 
-  if @is_fresh(tracker, context) { @last_oldest } else { oldest_lent(@ways, tracker, context) }
+  if @ranking is some(ranking) and ranking.oldest(@ways, tracker, context) is some(origin) {
+    return origin
+  }
+
+  oldest_lent(@ways, tracker, context)
 }
 
 fn oldest_lent(ways: [Way], tracker: Tracker, context: Str) -> Origin? {
@@ -158,18 +164,28 @@ fn oldest_lent(ways: [Way], tracker: Tracker, context: Str) -> Origin? {
   way.origin(entered)
 }
 
-// Whether `oldest_open` can answer without looking at the ways.
-pub fn Load.is_fresh(self, tracker: Tracker, context: Str) -> Bool {
-  @last_oldest is some(origin) and tracker.is_open(origin.entered, context)
-}
-
-// Forgets the ways whose entries have all closed, and remembers the oldest entry that hasn't.
+// Makes the next `oldest_open` quick. Over a load's life, that takes time for each of its ways, and
+// for each entry that closes.
 pub fn Load.refresh(edit self, tracker: Tracker, context: Str) {
   claim @is_rest_of(old self, tracker, context)
 
+  if edit @ranking is some(ranking) {
+    ranking.catch_up(@ways, tracker, context)
+    if not ranking.is_empty() { return }
+  }
+
+  @drop_ended_ways(tracker, context)
+  if @ways.size > 1 { @ranking = Ranking.of(@ways, tracker, context) }
+}
+
+// Forgets the ways whose entries have all closed.
+pub fn Load.drop_ended_ways(edit self, tracker: Tracker, context: Str) {
+  claim @is_rest_of(old self, tracker, context)
+
+  if @ways.all(way => tracker.oldest_before(way.lender.value, context) is not none) { return }
+  @ranking = none
   @ways.retain(way => tracker.oldest_before(way.lender.value, context) is not none)
   proof ended_ways_lend_nothing(@ways, old @ways, tracker, context)
-  @last_oldest = oldest_lent(@ways, tracker, context)
 }
 
 // Credits an effect to every open entry that the load lends.

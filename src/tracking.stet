@@ -457,19 +457,19 @@ pub fn Tracker.oldest_before(self, at: Place, context: Str) -> read Entry? {
   if entry.at.number < at.number { entry } else { none }
 }
 
-pub fn Tracker.is_open(self, entered: Place, scope: Str) -> Bool {
-  claim result == (@open(entered.task, scope, entered.number) is not none)
+// Returns the task's oldest open entry of its own with a number from `from` up to, but not, `to`.
+pub fn Tracker.oldest_between(self, task: Str, scope: Str, from: Int, to: Int) -> read Entry? {
+  claim if result is some(oldest) {
+    @open(task, scope, oldest.at.number) == oldest and from <= oldest.at.number < to
+  }
 
-  state = @running.get(entered.task) else return false
-  state.scopes.get(scope) is some(entries) and entries.has(entered.number)
-}
+  claim every number in from..to {
+    if @open(task, scope, number) is not none {
+      result is some(oldest) and oldest.at.number <= number
+    }
+  }
 
-// Whether the task has an open entry of its own with a number from `from` up to, but not, `to`.
-pub fn Tracker.has_entered_between(self, task: Str, scope: Str, from: Int, to: Int) -> Bool {
-  claim result == any number in from..to { @open(task, scope, number) is not none }
-
-  state = @running.get(task) else return false
-  state.scopes.get(scope) is some(entries) and entries.has_between(from, to)
+  (try (try @running.get(task)).scopes.get(scope)).oldest_between(from, to)
 }
 
 // Returns the ways of the open entries that the task at this place made or inherited.

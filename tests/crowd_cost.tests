@@ -54,22 +54,28 @@ fn Order.arrange(self, edit events: List<Event>) {
   }
 }
 
-data Batch { cargo: Cargo, order: Order, is_spawned: Bool, has_second_entries: Bool }
+// Each request is a task with one entry or two, or else they're all entries of one task.
+type Requests = tasks | tasks_with_two_entries | keys
+
+data Batch { cargo: Cargo, order: Order, is_spawned: Bool, requests: Requests }
 
 // "w" gets every request's entries at once, and performs an effect before each is left.
 fn Batch.steps_to_answer(self, size: Int) -> Int {
   scope = @cargo.scope
   var audit = Auditor.new(passing_policy()), exits = List<Event>()
-  for key in if @has_second_entries { ["first", "second"][..] } else { ["first"][..] } {
+  if @requests is :tasks_with_two_entries {
     for request in 0..size {
-      audit.push(Event.enter("{request}", scope, key: key))
-      exits.push(Event.exit("{request}", scope, key: key))
+      audit.push(Event.enter("{request}", scope))
+      exits.push(Event.exit("{request}", scope))
     }
   }
 
   for request in 0..size {
-    audit.push(Event.submit("{request}", "{request}", @cargo.inheritance))
+    task: Text = if @requests is :keys { "server" } else { "{request}" }
+    audit.push(Event.enter(task, scope, key: "{request}"))
+    audit.push(Event.submit(task, "{request}", @cargo.inheritance))
     audit.push(Event.run("batcher", "{request}"))
+    exits.push(Event.exit(task, scope, key: "{request}"))
   }
 
   if @is_spawned {
@@ -87,5 +93,5 @@ test "an effect takes no longer for the entries that came with one handoff, howe
   batch: Batch,
 ) {
   set_time_limit(120s)
-  expect batch.steps_to_answer(200) < 15 * batch.steps_to_answer(20)
+  expect batch.steps_to_answer(1_000) < 15 * batch.steps_to_answer(100)
 }

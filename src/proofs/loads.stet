@@ -7,12 +7,10 @@ pub spec fn Load.fits(self, source: Source, history: History, context: Str, now:
   source.has_ways(@ways, history, context, now)
     and (every way in @ways { way.lender.number <= now + 1 })
     and source.has_oldest(@for_life, history, context, :for_life, now)
-    and if @last_oldest is some(origin) {
-      origin.entered.number <= now
-        and (not history.is_open(origin.entered.number, now)
-          or source.has_oldest(origin, history, context, :open, now))
-    } else {
-      true
+    and every at: Place {
+      if @ranking is some(ranking) and sources.is_open_at(history, at, context, now) {
+        ranking.bounds(@ways, at)
+      }
     }
 }
 
@@ -33,13 +31,13 @@ pub spec fn Load.lends(self, task: Str, entry: Int) -> Bool {
 pub spec fn Load.is_join_of(self, first: Load, second: Load) -> Bool {
   @ways == first.ways + second.ways
     and @for_life == older(first.for_life, second.for_life)
-    and @last_oldest is none
+    and @ranking is none
 }
 
 pub spec fn Load.is_step_from(self, before: Load, step: Frozen<Spawn>) -> Bool {
   are_steps_from(@ways, before.ways, step)
     and @for_life == before.for_life.map(origin => origin.followed_by(step))
-    and @last_oldest is none
+    and @ranking is none
 }
 
 spec fn are_steps_from(ways: [Way], before: [Way], step: Frozen<Spawn>) -> Bool {
@@ -50,26 +48,17 @@ spec fn are_steps_from(ways: [Way], before: [Way], step: Frozen<Spawn>) -> Bool 
 pub spec fn Load.is_rest_of(self, whole: Load, tracker: Tracker, context: Str) -> Bool {
   have_same_origins(@ways, whole.ways, tracker, context)
     and @for_life == whole.for_life
-    and (@last_oldest == whole.last_oldest or is_oldest_lent(@last_oldest, @ways, tracker, context))
+    and (@is_ranked(tracker, context) or not whole.is_ranked(tracker, context))
+}
+
+spec fn Load.is_ranked(self, tracker: Tracker, context: Str) -> Bool {
+  if @ranking is some(ranking) { ranking.covers(@ways, tracker, context) } else { true }
 }
 
 spec fn have_same_origins(rest: [Way], whole: [Way], tracker: Tracker, context: Str) -> Bool {
   (every way in rest { whole.has(way) }) and every at: Place {
     if tracker.is_open_at(at, context) { origin_by(rest, at) == origin_by(whole, at) }
   }
-}
-
-spec fn is_oldest_lent(oldest: Origin?, ways: [Way], tracker: Tracker, context: Str) -> Bool {
-  (if oldest is some(origin) {
-    tracker.is_open_at(origin.entered, context) and origin_by(ways, origin.entered) == origin
-  } else {
-    true
-  })
-    and every at: Place {
-      if tracker.is_open_at(at, context) and origin_by(ways, at) is not none {
-        oldest is some(origin) and origin.entered.number <= at.number
-      }
-    }
 }
 
 proof fn oldest_lent_is_oldest(
@@ -113,9 +102,6 @@ pub proof fn rest_fits(
   claim rest.fits(source, history, context, now)
 
   tracking.has_open_places(tracker, history, context, now)
-  if rest.last_oldest != whole.last_oldest {
-    oldest_lent_is_oldest(rest.last_oldest, rest.ways, tracker, source, history, context, now)
-  }
 }
 
 pub proof fn nothing_fits(source: Source, history: History, context: Str, now: Int) {
@@ -182,7 +168,12 @@ pub proof fn join_fits(
   context: Str,
   now: Int,
 ) {
-  require if later is some(added) { load.is_join_of(earlier, added) } else { load == earlier }
+  require if later is some(added) {
+    load.is_join_of(earlier, added)
+  } else {
+    identical(load, earlier)
+  }
+
   require source.joins(first, second, history, context, now)
   require earlier.fits(first, history, context, now), fits(later, second, history, context, now)
   claim load.fits(source, history, context, now)
@@ -214,7 +205,7 @@ pub spec fn Load.is_handed_from(
   context: Str,
   now: Int,
 ) -> Bool {
-  if had.is_empty() or not is_for_life { return self == had }
+  if had.is_empty() or not is_for_life { return identical(self, had) }
   identical(self, Load { ..had, for_life: @for_life })
     and all.has_oldest(@for_life, history, context, :in_force, now)
 }
