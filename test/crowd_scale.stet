@@ -1,6 +1,6 @@
 // Audits large traces in which many requests' entries meet in one task.
 
-import auditor { Auditor, Context, Event, Inheritance, Policy }
+import auditor { Auditor, Context, Event, Exemption, Inheritance, Policy }
 import random
 
 const time_limit = 10s
@@ -9,7 +9,11 @@ fn policy() -> Policy {
   Policy {
     effects: ["mail", "log"],
     contexts: [Context { name: "txn", forbids: ["mail"] }],
-    inheritances: [Inheritance { name: "await", while_open: ["txn"] }],
+    inheritances: [
+      Inheritance { name: "await", while_open: ["txn"], exemptions: ["notice"] },
+      Inheritance { name: "pool", for_life: ["txn"] },
+    ],
+    exemptions: [Exemption { name: "notice", allows: ["mail"] }],
   }
 }
 
@@ -75,7 +79,51 @@ fn batch(edit audit: Auditor, order: Order, handoff: Handoff) {
   audit.push(Event.end("writer"))
 }
 
+// "w" submits the next step of a job before it finishes that job.
+fn step(edit audit: Auditor, job: Str, next: Str, inheritance: Str) {
+  audit.push(Event.effect("w", "log"))
+  audit.push(Event.submit("w", next, inheritance))
+  audit.push(Event.done("w", job))
+  audit.push(Event.run("w", next))
+}
+
+// Each of 1,000 requests has one job under way, for 10,000 steps in all.
+fn event_loop(edit audit: Auditor, scope: Str, inheritance: Str) {
+  width = 1_000
+  steps = 10_000
+  for request in 0..width { begin(edit audit, "{request}", scope, inheritance) }
+  for job in 0..steps { step(edit audit, "{job}", "{job + width}", inheritance) }
+  for job in steps..steps + width { audit.push(Event.done("w", "{job}")) }
+  for request in 0..width { end(edit audit, "{request}", scope) }
+}
+
+// 2,000 requests take three steps each. The second thousand begin as the first end.
+fn short_requests(edit audit: Auditor) {
+  width = 1_000
+  for request in 0..width { begin(edit audit, "{request}", "txn", "await") }
+  for first in [0, width] {
+    for (from, to) in [("", ".1"), (".1", ".2"), (".2", ".3")] {
+      for request in first..first + width {
+        step(edit audit, "{request}{from}", "{request}{to}", "await")
+      }
+    }
+
+    for request in first..first + width {
+      audit.push(Event.effect("w", "log"))
+      audit.push(Event.done("w", "{request}.3"))
+      end(edit audit, "{request}", "txn")
+      if first == 0 { begin(edit audit, "{request + width}", "txn", "await") }
+    }
+  }
+}
+
 fn main() {
+  for (scope, inheritance) in [("txn", "await"), ("txn", "pool"), ("notice", "await")] {
+    shape = "an event loop that passes {scope} through {inheritance}"
+    check(shape, (edit audit) => event_loop(edit audit, scope, inheritance))
+  }
+
+  check("an event loop of short requests", short_requests)
   for order in Order.all {
     for handoff in Handoff.all {
       check("two batches by a {handoff}, {order}", (edit audit) => {

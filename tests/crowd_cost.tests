@@ -95,3 +95,30 @@ test "an effect takes no longer for the entries that came with one handoff, howe
   set_time_limit(120s)
   expect batch.steps_to_answer(1_000) < 15 * batch.steps_to_answer(100)
 }
+
+// Each request has one job under way on "w", which submits the job's next step before finishing it.
+// Returns the work of a round of steps, once every job carries every request's entry.
+fn steps_for_a_round(width: Int) -> Int {
+  var audit = Auditor.new(policy()), steps = 0
+  for request in 0..width {
+    audit.push(Event.enter("{request}", "transaction"))
+    audit.push(Event.submit("{request}", "{request}", "await"))
+    audit.push(Event.run("w", "{request}"))
+  }
+
+  for job in 0..2 * width {
+    taken = steps_to_push(edit audit, [
+      Event.submit("w", "{job + width}", "await"),
+      Event.done("w", "{job}"),
+      Event.run("w", "{job + width}"),
+    ])
+
+    if job >= width { steps += taken }
+  }
+
+  steps
+}
+
+test "a step of an event loop takes time for each running job, and not for each pair of them" {
+  expect steps_for_a_round(80) / 80 < 15 * steps_for_a_round(8) / 8
+}
