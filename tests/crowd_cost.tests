@@ -2,6 +2,7 @@
 
 import auditor { Auditor, Event, Policy }
 import random
+import tasks
 import ./helpers { policy, steps_to_push }
 
 // A batcher gathers a job from each request into one, and its worker answers them oldest first.
@@ -121,4 +122,91 @@ fn steps_for_a_round(width: Int) -> Int {
 
 test "a step of an event loop takes time for each running job, and not for each pair of them" {
   expect steps_for_a_round(80) / 80 < 15 * steps_for_a_round(8) / 8
+}
+
+// Where a loop's jobs come from. In a relay, "v" makes each one afresh from every request's.
+type Feed = itself | turnover | relay
+
+data Loop { cargo: Cargo, feed: Feed, is_shuffled: Bool, has_two_workers: Bool, spawns: Bool }
+
+fn Loop.request(self, name: Str, job: Str, worker: Str) -> List<Event> {
+  [
+    Event.enter(name, @cargo.scope),
+    Event.submit(name, job, @cargo.inheritance),
+    Event.run(worker, job),
+  ]
+}
+
+// Workers keep `width` jobs under way, and hand on work from each. Returns the work of a step, once
+// the jobs have had time to carry every request's entry.
+fn Loop.steps_for_each_step(self, width: Int) -> Int {
+  var audit = Auditor.new(passing_policy()), rng = random.new(1), steps = 0
+  var dones = List<Event>()
+  for request in 0..width {
+    _ = steps_to_push(edit audit, @request("{request}", "first {request}", "w"))
+    dones.push(Event.done("w", "first {request}"))
+  }
+
+  for step in 0..3 * width {
+    done = dones.remove(if @is_shuffled { rng.below(width) } else { 0 })
+    worker = if @has_two_workers and step % 2 == 0 { "u" } else { "w" }
+    job = "step {step}"
+    var events: List<Event> = [Event.effect(done.task, @cargo.effect)]
+    if @spawns {
+      events.append([Event.spawn(done.task, "c", @cargo.inheritance), Event.end("c")])
+    }
+
+    match @feed {
+      :turnover if step % 3 == 0 => {
+        events.push(Event.exit("{step / 3}", @cargo.scope))
+        events.append(@request("{width + step / 3}", job, worker))
+      }
+      :itself | :turnover =>
+        events.append([Event.submit(done.task, job, @cargo.inheritance), Event.run(worker, job)])
+      :relay => {
+        _ = steps_to_push(edit audit, @relay(width, job))
+        events.append([Event.submit(done.task, "idle {step}", @cargo.inheritance)])
+        events.push(Event.run(worker, job))
+      }
+    }
+
+    taken = steps_to_push(edit audit, events + [done])
+    if step >= 2 * width { steps += taken }
+    dones.push(Event.done(worker, job))
+  }
+
+  steps / width
+}
+
+fn Loop.relay(self, width: Int, job: Str) -> List<Event> {
+  requests = List.filled_by(width, request => "{request}")
+  requests.flat_map(name => [Event.submit(name, name, @cargo.inheritance), Event.run("v", name)])
+    + [Event.submit("v", job, @cargo.inheritance)]
+    + requests.map(name => Event.done("v", name))
+}
+
+test "a step takes time for each running job and each entry, but not for each entry of each job" (
+  shape: Loop,
+) {
+  set_time_limit(120s)
+  expect shape.steps_for_each_step(60) < 6 * shape.steps_for_each_step(15)
+}
+
+test "an event loop keeps nothing of its finished steps, even behind a job that outlasts them" {
+  set_time_limit(120s)
+  faults = tasks.isolated(limits: tasks.Limits { memory: 256 << 10 }, () => {
+    var audit = Auditor.new(policy())
+    for task in ["w", "a"] { audit.push(Event.start(task)) }
+    audit.push(Event.enter("a", "lock"))
+    for job in 0..5_000 {
+      audit.push(Event.submit(if job < 10 { "a" } else { "w" }, "{job}", "await"))
+      audit.push(Event.run("w", "{job}"))
+      if job > 10 { audit.push(Event.done("w", "{job - 1}")) }
+    }
+
+    audit.finish().faults.size
+  })
+
+  // The entry and eleven jobs are still open.
+  expect faults == 12
 }
