@@ -233,17 +233,23 @@ fn Auditor.forget_ended_loans(edit self, action: Action, at: Place) {
     if (old self).has_reached(history, action, at) { @has_reached(history, action, at) }
   } by {
     tracking.follows_drop(old @tracker, @tracker, history, at.number - 1)
-    holdings.follows_refresh(old @holdings, @holdings, @tracker, history, at.number - 1)
+    if action is :effect(_) {
+      holdings.follows_refresh(old @holdings, @holdings, @tracker, history, at.number - 1)
+    }
   }
 
   match action {
-    :effect(_) => {
+    :effect(name) => {
       @tracker.skip_ended_loans(at.task)
-      @holdings.refresh(@tracker, at.task, passing: none)
+      if @holdings.cargo_count(at.task) > 0
+          and @rulebook.get(name) is some(all)
+          and all.name_a_context() {
+        @holdings.refresh(@tracker, at.task, passing: none)
+      }
     }
     :spawn(_, name) | :submit(_, name) => if @policy.inheritance(name) is some(inheritance) {
       @tracker.drop_ended_loans(at.task, inheritance)
-      @holdings.refresh(@tracker, at.task, passing: inheritance)
+      @holdings.prepare(@tracker, at.task, inheritance)
     }
     else => {}
   }

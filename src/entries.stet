@@ -91,9 +91,29 @@ pub fn Entries.oldest_between(self, from: Int, to: Int) -> read Entry? {
     if @open(number) is not none { result is some(oldest) and oldest.at.number <= number }
   }
 
+  // The oldest of all is usually the one, and is much quicker to find.
+  oldest = try @oldest()
+  if from <= oldest.at.number {
+    return if oldest.at.number < to { oldest } else { none }
+  }
+
   var later = @by_number.iter().at_least(from)
   first = try later.next()
   if first.key < to { first.value } else { none }
+}
+
+// Returns the number of the latest open entry that's less than `to`.
+pub fn Entries.latest_before(self, to: Int) -> Int? {
+  claim if result is some(latest) { @open(latest) is not none and latest < to }
+  claim every number: Int {
+    if @open(number) is not none and number < to { result is some(latest) and number <= latest }
+  }
+
+  latest = (try @by_number.last()).key
+  if latest < to { return latest }
+
+  var earlier = @by_number.iter().less_than(to).descending()
+  (try earlier.next()).key
 }
 
 // Returns the open entries, oldest first.

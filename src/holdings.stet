@@ -5,14 +5,15 @@ part proofs/holding_terms, proofs/holdings
 
 import ./events { Place }
 import ./histories { History }
-import ./loads { Load }
+import ./lenders { Lenders, View }
+import ./loads { Cargo, Load, load_in }
 import ./origins { Origin, Spawn, older }
 import ./policies { Inheritance, is_required }
 import ./sources { Source }
 import ./tracking { Credit, Tracker }
 
-// All that a job carries, or that a child inherited from its parent's jobs, by context.
-type Cargo = Map<Text, Load>
+// If more of a task's cargoes than this have several ways of a context, they're worth indexing.
+const few_cargoes = 4
 
 type Holder {
   // A cargo's arrival is the number of the run, or of the spawn, that brought it to the task.
@@ -20,6 +21,8 @@ type Holder {
 
   // When the task last performed each effect. The cargoes that it had by then have had that effect.
   performed_at: Map<Text, Int> = Map(),
+
+  lenders: Map<Text, Lenders> = Map(),  // By context. It's empty while the task has few cargoes.
 }
 
 // An empty cargo is left out, so a trace without jobs has nothing here.
@@ -83,7 +86,9 @@ pub fn Holdings.finish(edit self, run: Place) {
   claim @has_finished(old self, run)
 
   if edit @runs.get(run.task) is some(runs) { runs.swap_remove(run.number) }
-  if edit @holders.get(run.task) is some(holder) { holder.by_arrival.swap_remove(run.number) }
+  edit holder = @holders.get(run.task) else return
+  holder.by_arrival.swap_remove(run.number)
+  if holder.by_arrival.size <= few_cargoes { holder.lenders.clear() }
 }
 
 // Gives a child what it inherits from its parent's jobs, in place of all that its name held.
@@ -126,7 +131,7 @@ pub fn Holdings.end(edit self, task: Str) {
 
 fn Holdings.deliver(edit self, cargo: Cargo, step: Frozen<Spawn>, task: Str, arrival: Int) {
   claim identical(@waiting, old @waiting), identical(@runs, old @runs)
-  claim @has_same_effects(old self)
+  claim @has_same_effects(old self), @has_no_new_lenders(old self)
   claim is_step_from(@cargo(task, arrival), cargo, step)
   claim every other: Text {
     every number: Int {
@@ -269,6 +274,30 @@ fn Holdings.gather(
   }
 
   var load = if heir is :job { Load.direct(tracker, context, at) } else { Load.empty() }
+  if @gather_by_index(at.task, context, arrivals) is some(held) {
+    spec direct = load
+    load.join(held)
+    prove every history: History {
+      if tracker.follows(history, now) and @counts(arrivals, history, at.task, context, now) {
+        load.fits(up_to(at.task, heir is :job, arrivals, arrivals.size, now), history, context, now)
+      }
+    } by {
+      loads.join_fits(
+        load,
+        direct,
+        held,
+        up_to(at.task, heir is :job, arrivals, arrivals.size, now),
+        up_to(at.task, heir is :job, arrivals, 0, now),
+        up_to(at.task, false, arrivals, arrivals.size, now),
+        history,
+        context,
+        now,
+      )
+    }
+
+    return load
+  }
+
   for index, arrival in arrivals {
     invariant every history: History {
       if tracker.follows(history, now) and @counts(arrivals, history, at.task, context, now) {
@@ -299,6 +328,80 @@ fn Holdings.gather(
   }
 
   load
+}
+
+// Returns what came by these arrivals, less repeated ways, or none if they haven't been indexed.
+fn Holdings.gather_by_index(self, task: Str, context: Str, arrivals: List<Int>) -> Load? {
+  claim every history: History {
+    every now: Int {
+      if result is some(load) and @counts(arrivals, history, task, context, now) {
+        load.fits(up_to(task, false, arrivals, arrivals.size, now), history, context, now)
+      }
+    }
+  } by {
+    view = View { history, task, context, now }
+    is_in_view(self, view)
+    prove @lenders(task, context) is some(index) and index.fits(view)
+  }
+
+  holder = try @holders.get(task)
+  index = try holder.lenders.get(context)
+  last = try arrivals.last()
+  if last > index.last_arrival { return none }
+  Load.of(index.ways(holder.by_arrival, last), @oldest_for_life(task, context, arrivals))
+}
+
+fn Holdings.oldest_for_life(self, task: Str, context: Str, arrivals: List<Int>) -> Origin? {
+  claim every history: History {
+    every now: Int {
+      if @counts(arrivals, history, task, context, now) {
+        up_to(task, false, arrivals, arrivals.size, now)
+          .has_oldest(result, history, context, :for_life, now)
+      }
+    }
+  }
+
+  var oldest: Origin? = none
+  for index, arrival in arrivals {
+    invariant every history: History {
+      every now: Int {
+        if @counts(arrivals, history, task, context, now) {
+          up_to(task, false, arrivals, index, now)
+            .has_oldest(oldest, history, context, :for_life, now)
+        }
+      }
+    }
+
+    spec before = oldest
+    oldest = older(oldest, @load(task, arrival, context)?.for_life)
+    prove every history: History {
+      every now: Int {
+        if @counts(arrivals, history, task, context, now) {
+          up_to(task, false, arrivals, index + 1, now)
+            .has_oldest(oldest, history, context, :for_life, now)
+        }
+      }
+    } by {
+      next_arrival(self, history, task, false, context, arrivals, index, now)
+      if @load(task, arrival, context) is none {
+        loads.none_has_nothing(:brought(arrival), history, context, now)
+      }
+
+      sources.older_is_oldest(
+        up_to(task, false, arrivals, index + 1, now),
+        up_to(task, false, arrivals, index, now),
+        :brought(arrival),
+        before,
+        @load(task, arrival, context)?.for_life,
+        history,
+        context,
+        :for_life,
+        now,
+      )
+    }
+  }
+
+  oldest
 }
 
 // Returns the oldest entry that keeps a running task in the context, or none if it's outside. Its
@@ -565,8 +668,86 @@ fn Holdings.fulfill_in(self, edit tracker: Tracker, context: Str, effect: Str, t
   }
 }
 
-// Refreshes the task's loads before an effect. Before a handoff, it drops the ended ways of those
-// that are about to be passed on, which later handoffs then needn't look at.
+// Readies the task's loads for a handoff, so that it needn't look at ways that have ended, or at
+// the same entry's in many cargoes.
+pub fn Holdings.prepare(edit self, tracker: Tracker, task: Str, inheritance: Inheritance) {
+  claim every history: History {
+    every now: Int {
+      if tracker.has_entries_of(history, now) and (old self).follows(history, now) {
+        @follows(history, now)
+      }
+    }
+  }
+
+  is_crowded = @is_crowded(task)
+  if not is_crowded {
+    @refresh(tracker, task, passing: inheritance)
+  } else if @scopes(task).any(scope => inheritance.exemptions.has(scope)) {
+    @refresh(tracker, task, passing: none)  // Each job will be asked whether it has the exemption.
+  }
+
+  prove every history: History {
+    every now: Int {
+      if tracker.has_entries_of(history, now) and (old self).follows(history, now) {
+        @follows(history, now)
+      }
+    }
+  } by {
+    follows_refresh(old self, self, tracker, history, now)
+  }
+
+  if not is_crowded { return }
+  for context in @scopes(task) {
+    invariant every history: History {
+      every now: Int {
+        if tracker.has_entries_of(history, now) and (old self).follows(history, now) {
+          @follows(history, now)
+        }
+      }
+    }
+
+    if inheritance.has_scope(context) { @update_lenders(tracker, task, context) }
+  }
+}
+
+fn Holdings.is_crowded(self, task: Str) -> Bool {
+  holder = @holders.get(task) else return false
+  holder.by_arrival.size > few_cargoes
+    and holder.by_arrival.count((_, cargo) => cargo.any((_, load) => load.ways.size > 1))
+      > few_cargoes
+}
+
+fn Holdings.update_lenders(edit self, tracker: Tracker, task: Str, context: Str) {
+  claim every history: History {
+    every now: Int {
+      if tracker.has_entries_of(history, now) and (old self).follows(history, now) {
+        @follows(history, now)
+      }
+    }
+  } by {
+    view = View { history, task, context, now }
+    is_in_view(old self, view)
+    lenders.empty_fits(Lenders.new(), view)
+    prove if (old self).lenders(task, context) is some(index) { index.fits(view) }
+    prove if @lenders(task, context) is some(index) { index.fits(view) }
+    prove @has_lenders_of(history, now)
+  }
+
+  arrivals = @arrivals(task)
+  edit holder = @holders.get(task) else return
+  holder.lenders
+    .get_or_insert_by(context, () => Lenders.new())
+    .update(holder.by_arrival, arrivals, tracker, context)
+  prove @has_same_cargoes(old self) and @has_same_effects(old self)
+  prove every other: Text {
+    every name: Text {
+      (other == task and name == context)
+        or identical(@lenders(other, name), (old self).lenders(other, name))
+    }
+  }
+}
+
+// Refreshes the task's loads, but only drops the ended ways of any that are about to be passed on.
 pub fn Holdings.refresh(edit self, tracker: Tracker, task: Str, passing: read Inheritance?) {
   claim @has_refreshed(old self, tracker)
 

@@ -12,9 +12,15 @@ import ./rankings { Ranking, is_oldest_lent }
 import ./sources { Source }
 import ./tracking { Credit, Tracker }
 
+// All that a job carries, or that a child inherited from its parent's jobs, by context.
+pub type Cargo = Map<Text, Load>
+
 pub type Load {
-  ways: List<Way> = [],      // An open entry is shown with the first of these that lends it.
-  for_life: Origin? = none,  // The oldest entry that's held for life, by the first way that does.
+  // An open entry is shown with the first of these that lends it.
+  pub readonly ways: List<Way> = [],
+
+  // The oldest entry that's held for life, by the first way that does.
+  pub readonly for_life: Origin? = none,
 
   // Spares `oldest_open` from looking at every way. It's made when an effect first needs it.
   ranking: Ranking? = none,
@@ -22,6 +28,8 @@ pub type Load {
   claim if @ranking is some(ranking) { ranking.is_within(@ways) }
 
 pub fn Load.empty() -> Load { Load {} }
+
+pub fn Load.of(take ways: List<Way>, take for_life: Origin?) -> Load { Load { ways, for_life } }
 
 // Returns what the task at this place has of the context by its own entries and by spawns alone.
 pub fn Load.direct(tracker: Tracker, context: Str, at: Place) -> Load {
@@ -169,6 +177,7 @@ fn oldest_lent(ways: [Way], tracker: Tracker, context: Str) -> Origin? {
 pub fn Load.refresh(edit self, tracker: Tracker, context: Str) {
   claim @is_rest_of(old self, tracker, context)
 
+  if @ways.size <= 1 { return }
   if edit @ranking is some(ranking) {
     ranking.catch_up(@ways, tracker, context)
     if not ranking.is_empty() { return }

@@ -115,7 +115,7 @@ spec fn has_bound(ranks: [Rank], position: Int, at: Place) -> Bool {
   any rank in ranks { rank.position == position and rank.entry <= at.number }
 }
 
-spec fn is_first(ways: [Way], position: Int, at: Place) -> Bool {
+pub spec fn is_first(ways: [Way], position: Int, at: Place) -> Bool {
   0 <= position < ways.size
     and ways[position].lends(at.task, at.number)
     and every earlier in 0..position { not ways[earlier].lends(at.task, at.number) }
@@ -134,7 +134,7 @@ pub spec fn is_oldest_lent(oldest: Origin?, ways: [Way], tracker: Tracker, conte
     }
 }
 
-proof fn has_first_way(ways: [Way], at: Place) {
+pub proof fn has_first_way(ways: [Way], at: Place) {
   decreases ways.size
   claim origin_by(ways, at) is none or any position in 0..ways.size {
     is_first(ways, position, at) and origin_by(ways, at) == ways[position].origin(at)

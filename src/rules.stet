@@ -35,6 +35,8 @@ fn Rules.new(take clauses: Map<Text, Clause>, take permits: Map<Text, Permit>) -
   Rules { clauses, permits, requiring, confining }
 }
 
+pub fn Rules.name_a_context(self) -> Bool { not @clauses.is_empty() }
+
 // How many of the contexts only matter to a task that's inside them.
 pub fn Rules.local_contexts(self) -> Int { @clauses.size - @confining.size }
 

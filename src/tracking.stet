@@ -457,6 +457,21 @@ pub fn Tracker.oldest_before(self, at: Place, context: Str) -> read Entry? {
   if entry.at.number < at.number { entry } else { none }
 }
 
+// Returns the number of the latest open entry into the context that a task had made by this place.
+pub fn Tracker.latest_before(self, at: Place, context: Str) -> Int? {
+  claim if result is some(latest) {
+    @open(at.task, context, latest) is not none and latest < at.number
+  }
+
+  claim every number: Int {
+    if @open(at.task, context, number) is not none and number < at.number {
+      result is some(latest) and number <= latest
+    }
+  }
+
+  (try (try @running.get(at.task)).scopes.get(context)).latest_before(at.number)
+}
+
 // Returns the task's oldest open entry of its own with a number from `from` up to, but not, `to`.
 pub fn Tracker.oldest_between(self, task: Str, scope: Str, from: Int, to: Int) -> read Entry? {
   claim if result is some(oldest) {

@@ -14,7 +14,21 @@ proof fn catches_up(holdings: Holdings, history: History, now: Int) {
   require holdings.has_cargoes_of(history, now, now - 1),
     holdings.has_waiting_of(history, now, now - 1)
   require holdings.has_effects_of(history, now), holdings.has_runs_of(history, now)
+  require holdings.has_lenders_of(history, now - 1), history.event(now) is not none
   claim holdings.follows(history, now)
+
+  prove every task: Text {
+    every context: Text {
+      if holdings.lenders(task, context) is some(index) {
+        index.fits(View { history, task, context, now })
+      }
+    }
+  } by {
+    if holdings.lenders(task, context) is some(index) {
+      view = View { history, task, context, now }
+      lenders.still_fits(index, View { ..view, now: now - 1 }, view)
+    }
+  }
 
   prove every task: Text {
     every arrival: Int {
@@ -171,6 +185,7 @@ proof fn follows_run(
     history.has_event(:run(job.child), at),
     history.step(now) == job.value
   require after.has_same_effects(before),
+    after.has_no_new_lenders(before),
     every name: Text {
       if name == job.child {
         not after.waiting.has(name)
@@ -214,6 +229,7 @@ proof fn follows_spawn(
   require before.follows(history, now - 1), carries(cargo, :handed(now), history, now - 1)
   require history.has_event(:spawn(spawn.child, spawn.inheritance), spawn.at), spawn.run is none
   require identical(after.waiting, before.waiting), after.has_no_new_effects(before)
+  require after.has_no_new_lenders(before)
   require is_step_from(after.cargo(spawn.child, now), cargo, spawn),
     every task: Text {
       every arrival: Int {
@@ -357,6 +373,25 @@ proof fn held_load_fits(
   )
 
   prove carries(holdings.cargo(task, arrival), :brought(arrival), history, now)
+}
+
+proof fn is_in_view(holdings: Holdings, view: View) {
+  require holdings.follows(view.history, view.now)
+  claim if holdings.holders.get(view.task) is some(holder) { view.has(holder.by_arrival) }
+
+  holder = holdings.holders.get(view.task) else return
+  prove every arrival: Int {
+    identical(holdings.cargo(view.task, arrival), holder.by_arrival.get(arrival))
+  }
+
+  prove every arrival: Int {
+    if view.history.holds(view.task, arrival, view.now) {
+      load = load_in(holder.by_arrival.get(arrival), view.context)
+      loads.fits(load, :brought(arrival), view.history, view.context, view.now)
+    }
+  } by {
+    held_load_fits(holdings, view.history, view.task, arrival, view.context, view.now)
+  }
 }
 
 // Events that left the task no cargo brought it nothing that's in force.

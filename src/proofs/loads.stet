@@ -24,6 +24,8 @@ pub spec fn fits(load: Load?, source: Source, history: History, context: Str, no
   Load {}.fits(source, history, context, now)
 }
 
+pub spec fn load_in(cargo: Cargo?, context: Str) -> Load? { (try cargo).get(context) }
+
 pub spec fn Load.lends(self, task: Str, entry: Int) -> Bool {
   any way in @ways { way.lends(task, entry) }
 }
