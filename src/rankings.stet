@@ -20,6 +20,7 @@ pub fn Ranking.of(ways: [Way], tracker: Tracker, context: Str) -> Ranking {
 
   // Were a way ranked by entries that an earlier one lends, each exit could move all of a task's.
   var ranks = List<Rank>(), lent_before = Map<Text, Int>()
+  ranks.reserve(ways.size)
   for position, way in ways {
     invariant every rank in ranks { rank.position < position }
     invariant every task, number in lent_before {
