@@ -363,15 +363,6 @@ fn Holdings.oldest_for_life(self, task: Str, context: Str, arrivals: List<Int>) 
 
   var oldest: Origin? = none
   for index, arrival in arrivals {
-    invariant every history: History {
-      every now: Int {
-        if @counts(arrivals, history, task, context, now) {
-          up_to(task, false, arrivals, index, now)
-            .has_oldest(oldest, history, context, :for_life, now)
-        }
-      }
-    }
-
     spec before = oldest
     oldest = older(oldest, @load(task, arrival, context)?.for_life)
     prove every history: History {
@@ -383,9 +374,6 @@ fn Holdings.oldest_for_life(self, task: Str, context: Str, arrivals: List<Int>) 
       }
     } by {
       next_arrival(self, history, task, false, context, arrivals, index, now)
-      if @load(task, arrival, context) is none {
-        loads.none_has_nothing(:brought(arrival), history, context, now)
-      }
 
       sources.older_is_oldest(
         up_to(task, false, arrivals, index + 1, now),
@@ -427,7 +415,6 @@ pub fn Holdings.origin(self, tracker: Tracker, task: Str, context: Str) -> Origi
   var oldest = tracker.origin(task, context)
   arrivals = @arrivals(task)
   for index, arrival in arrivals {
-    invariant if @lacks(tracker, task, context) { oldest is none }
     invariant every history: History {
       every now: Int {
         if @can_answer(tracker, history, context, now) {
@@ -535,18 +522,6 @@ fn Holdings.arrivals_of(
     } by {
       sources.jobs_follow_beginning(history, task, arrival, now)
     }
-
-    prove history.last_counted(task, scope, now)
-      == if is_exemption and @has_job_without(tracker, task, scope) {
-        history.beginning(task, now)
-      } else {
-        now
-      }
-
-    prove every arrival: Int {
-      @has_run(task, arrival) == history.is_on_job(task, arrival, now)
-        and (@cargo(task, arrival) is none or history.holds(task, arrival, now))
-    }
   }
 
   var arrivals = @arrivals(task)
@@ -574,7 +549,6 @@ fn Holdings.has_job_without(self, tracker: Tracker, task: Str, scope: Str) -> Bo
       }
     }
   } by {
-    prove every run: Int { @has_run(task, run) == history.is_on_job(task, run, now) }
     prove every run: Int {
       @brings_open_entry(tracker, task, run, scope)
         == (history.holds(task, run, now) and history.brings_open_entry(run, scope, now))
@@ -698,14 +672,6 @@ pub fn Holdings.prepare(edit self, tracker: Tracker, task: Str, inheritance: Inh
 
   if not is_crowded { return }
   for context in @scopes(task) {
-    invariant every history: History {
-      every now: Int {
-        if tracker.has_entries_of(history, now) and (old self).follows(history, now) {
-          @follows(history, now)
-        }
-      }
-    }
-
     if inheritance.has_scope(context) { @update_lenders(tracker, task, context) }
   }
 }
@@ -727,10 +693,8 @@ fn Holdings.update_lenders(edit self, tracker: Tracker, task: Str, context: Str)
   } by {
     view = View { history, task, context, now }
     is_in_view(old self, view)
-    lenders.empty_fits(Lenders.new(), view)
     prove if (old self).lenders(task, context) is some(index) { index.fits(view) }
     prove if @lenders(task, context) is some(index) { index.fits(view) }
-    prove @has_lenders_of(history, now)
   }
 
   arrivals = @arrivals(task)

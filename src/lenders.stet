@@ -49,6 +49,7 @@ pub fn Lenders.update(
   }
 
   for index, arrival in arrivals {
+    // No cargo is passed over, so the index is right for all of them up to the last that it has.
     invariant every i in 0..index { arrivals[i] <= @last_arrival }
     invariant every view: View {
       if view.sees(cargoes, tracker, context) and (old self).fits(view) { @fits(view) }
@@ -61,10 +62,6 @@ pub fn Lenders.update(
     prove every view: View {
       if view.sees(cargoes, tracker, context) and before.fits(view) { @fits(view) }
     } by {
-      prove every earlier: Int {
-        if before.last_arrival < earlier < arrival { not cargoes.has(earlier) }
-      }
-
       add_fits(self, before, cargoes, arrival, ways, tracker, view)
     }
   }
@@ -131,17 +128,13 @@ pub fn Lenders.ways(self, cargoes: Map<Int, Cargo>, last: Int) -> List<Way> {
   }
 
   var firsts = List<Offer>()
-  for key, queue in @queues {
+  for _, queue in @queues {
     invariant @are_held(firsts, cargoes, last)
     invariant every each: Int { _rest.has(each) or @has_first(firsts, each, cargoes, last) }
 
     spec before = firsts
-    if first_held(queue, cargoes) is some(first) and first.arrival <= last {
-      prove @has(key, first)
-      firsts.push(first)
-    }
+    if first_held(queue, cargoes) is some(first) and first.arrival <= last { firsts.push(first) }
 
-    prove @has_first(firsts, key, cargoes, last)
     prove every offer in before { firsts.has(offer) }
   }
 
@@ -167,8 +160,6 @@ fn first_held(queue: Deque<Offer>, cargoes: Map<Int, Cargo>) -> read Offer? {
   }
 
   for index in 0..queue.size {
-    invariant every i in 0..index { not cargoes.has(queue.items()[i].arrival) }
-
     if cargoes.has(queue[index].arrival) { return queue[index] }
   }
 

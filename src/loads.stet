@@ -140,7 +140,6 @@ pub fn Load.oldest_open(self, tracker: Tracker, context: Str) -> Origin? {
       }
     }
   } by {
-    tracking.has_open_places(tracker, history, context, now)
     oldest_lent_is_oldest(result, @ways, tracker, source, history, context, now)
   }
 

@@ -22,7 +22,6 @@ pub fn Ranking.of(ways: [Way], tracker: Tracker, context: Str) -> Ranking {
   var ranks = List<Rank>(), lent_before = Map<Text, Int>()
   ranks.reserve(ways.size)
   for position, way in ways {
-    invariant every rank in ranks { rank.position < position }
     invariant every task, number in lent_before {
       any i in 0..position {
         ways[i].lender.task == task and ways[i].lender.number == number
@@ -77,7 +76,6 @@ pub fn Ranking.oldest(self, ways: [Way], tracker: Tracker, context: Str) -> Orig
   claim if result is not none and @covers(ways, tracker, context) {
     is_oldest_lent(result, ways, tracker, context)
   } by {
-    heap_root_is_minimum(@ranks.items(), is_before)
     prove every at: Place {
       origin_by(ways, at) is none or any position in 0..ways.size {
         is_first(ways, position, at) and origin_by(ways, at) == ways[position].origin(at)

@@ -76,10 +76,8 @@ proof fn on_job_is_under_way(history: History, task: Text, run: Int, now: Size) 
   require is_faultless(history), now <= history.events.size
   claim history.is_on_job(task, run, now) == is_under_way(history.events, task, run, now)
 
-  if history.holds(task, run, now) { step_is_held(history, task, run, now) }
   if is_under_way(history.events, task, run, now) and history.events[run - 1].action is :run(job) {
     stays_under_way(history, task, job, run, now)
-    holds_its_job(history, job, now)
   }
 }
 
@@ -127,7 +125,6 @@ proof fn approval_brings_entry(
   :submit(job, _) = history.events[submit].action else return
   depth_counts_entries(history, submitter, exemption, key, submit)
   stays_unfinished(history, job, submit + 1, now)
-  prove history.run_of(job, now)?.number == run
   holds_its_job(history, job, now)
 
   entry = latest_open(history, submitter, exemption, key, submit, submit)
@@ -145,7 +142,6 @@ proof fn all_jobs_bring_entry(history: History, task: Text, scope: Text, run: Si
 
   claim history.has_open_entry(task, scope, now)
 
-  prove history.last_counted(task, scope, now) == now
   prove every entry: Int {
     if history.is_open(entry, now) and history.brought(run, scope, entry, false) is not none {
       history.is_open_for(task, scope, entry, now)
@@ -330,6 +326,8 @@ proof fn arrival_is_inherited(
   if not history.is_on_job(task, arrival, now) { return }
   sources.jobs_follow_beginning(history, task, arrival, now)
   on_job_is_under_way(history, task, arrival, now)
+
+  // One job counts only if they all do, so each of the others has a chain of its own.
   prove every run: Int {
     if is_under_way(history.events, task, run, now) {
       came_by(history.policy, history.events, task, exemption.name, run, now)
@@ -357,7 +355,6 @@ proof fn arrival_comes_by(
 
   step_is_held(history, task, arrival, now)
   step = history.step(arrival) else return
-  prove step.run?.number == run
   prove every entry: Int {
     if history.is_open(entry, now)
         and history.brought(arrival, exemption.name, entry, false) is not none {

@@ -96,11 +96,6 @@ pub proof fn still_follows(holdings: Holdings, history: History, now: Int) {
   require holdings.follows(history, now - 1), moves_no_cargo(history, now)
   claim holdings.follows(history, now)
 
-  if history.event(now)?.action is some(:submit(_, name))
-      and not history.policy.declares_inheritance(name) {
-    carries_nothing(:handed(now), history, now - 1)
-  }
-
   catches_up(holdings, history, now)
 }
 
@@ -267,7 +262,6 @@ proof fn hands_on_nothing(
     if inheritance.passes(context) {
       all = all_of(history, at.task, false, context, now)
       last_arrival(holdings, history, at.task, false, context, [], now)
-      loads.nothing_fits(:task(at.task, false, 0, now), history, context, now)
       loads.like_fits(Load.empty(), all, :task(at.task, false, 0, now), history, context, now)
       loads.handed_fits(
         Load.empty(),
@@ -389,8 +383,6 @@ proof fn is_in_view(holdings: Holdings, view: View) {
       load = load_in(holder.by_arrival.get(arrival), view.context)
       loads.fits(load, :brought(arrival), view.history, view.context, view.now)
     }
-  } by {
-    held_load_fits(holdings, view.history, view.task, arrival, view.context, view.now)
   }
 }
 

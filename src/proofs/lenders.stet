@@ -188,51 +188,17 @@ spec fn Lenders.has_first(
   }
 }
 
-pub proof fn empty_fits(lenders: Lenders, view: View) {
-  require lenders.is_empty()
-  claim lenders.fits(view)
-}
-
 // A later event can close an entry or finish a job, but it changes nothing that a job brought.
 pub proof fn still_fits(lenders: Lenders, before: View, view: View) {
   require lenders.fits(before), before.now + 1 == view.now
   require view == View { ..before, now: view.now }
   claim lenders.fits(view)
-
-  prove every key: Int {
-    every offer: Offer {
-      if lenders.has(key, offer) { lenders.is_sound(key, offer, view) }
-    }
-  } by {
-    prove lenders.is_sound(key, offer, before)
-    prove every at: Place {
-      if view.is_open(at) { before.is_open(at) or at.number == view.now }
-    }
-  }
-
-  prove every arrival: Int {
-    every at: Place {
-      if arrival <= lenders.last_arrival
-          and view.holds(arrival)
-          and view.is_open(at)
-          and view.brought(arrival, at) is not none {
-        lenders.has_route(arrival, at, view)
-      }
-    }
-  } by {
-    prove before.holds(arrival) and before.is_open(at)
-    prove lenders.has_route(arrival, at, before)
-  }
 }
 
 // What a task holds without a load brought it no open entry.
 proof fn has_load(view: View, cargoes: Map<Int, Cargo>, arrival: Int, at: Place) {
   require view.has(cargoes), view.holds(arrival), view.is_open(at)
   claim view.brought(arrival, at) is none or load_in(cargoes.get(arrival), view.context) is not none
-
-  if load_in(cargoes.get(arrival), view.context) is none {
-    loads.none_has_nothing(:brought(arrival), view.history, view.context, view.now)
-  }
 }
 
 proof fn add_fits(
@@ -254,8 +220,6 @@ proof fn add_fits(
 
   claim after.fits(view)
 
-  tracking.has_open_places(tracker, view.history, view.context, view.now)
-  prove view.holds(arrival)
   prove Source.brought(arrival).has_ways(ways, view.history, view.context, view.now)
     and every way in ways { way.lender.number <= view.now + 1 }
 
@@ -264,11 +228,7 @@ proof fn add_fits(
       if after.has(key, offer) { after.is_sound(key, offer, view) }
     }
   } by {
-    if before.has(key, offer) {
-      prove before.is_sound(key, offer, view)
-    } else {
-      new_offer_is_sound(after, key, offer, ways, tracker, view)
-    }
+    if not before.has(key, offer) { new_offer_is_sound(after, key, offer, ways, tracker, view) }
   }
 
   prove every each: Int {
@@ -283,10 +243,6 @@ proof fn add_fits(
   } by {
     has_load(view, cargoes, each, at)
     if each == arrival {
-      prove every key: Int {
-        every offer: Offer { not before.has(key, offer) or offer.arrival < arrival }
-      }
-
       new_arrival_has_route(after, before, arrival, ways, at, tracker, view)
     } else {
       prove before.has_route(each, at, view)
@@ -315,7 +271,6 @@ proof fn new_offer_is_sound(
   require tracker.latest_before(offer.way.lender.value, view.context) == key
   claim after.is_sound(key, offer, view)
 
-  tracking.has_open_places(tracker, view.history, view.context, view.now)
   prove view.history.event(key)?.task == offer.way.lender.task and key <= view.now
   prove every at: Place {
     if view.is_open(at) and offer.lends(at) { at.number <= key and origin_by(ways, at) is not none }
@@ -349,7 +304,6 @@ proof fn new_arrival_has_route(
   } by {
     offer = Offer { arrival, position, way: ways[position] }
     if tracker.latest_before(offer.way.lender.value, view.context) is some(key) {
-      prove after.has(key, offer)
       prove after.is_route(key, offer, at, view)
     }
   }
@@ -367,13 +321,10 @@ proof fn prune_fits(
   require after.has_pruned(before, cargoes, tracker, context)
   claim after.fits(view)
 
-  tracking.has_open_places(tracker, view.history, view.context, view.now)
   prove every key: Int {
     every offer: Offer {
       if after.has(key, offer) { after.is_sound(key, offer, view) }
     }
-  } by {
-    prove before.is_sound(key, offer, view)
   }
 
   prove every arrival: Int {
@@ -402,8 +353,6 @@ proof fn prune_fits(
       } by {
         prove before.is_sound(key, offer, view) and before.is_sound(key, other, view)
       }
-
-      prove after.has(key, offer)
     }
   }
 }
@@ -444,7 +393,6 @@ proof fn firsts_have_ways(
         any first in firsts { first.lends(at) and first.arrival <= arrival }
       }
     } by {
-      has_load(view, cargoes, arrival, at)
       first_is_no_later(lenders, firsts, cargoes, last, arrival, at, view)
     }
 
@@ -460,10 +408,6 @@ proof fn firsts_have_ways(
     } by {
       offer = firsts[position]
       prove every first in firsts { not (first.lends(at) and first.precedes(offer)) }
-      prove view.holds(offer.arrival) and view.brought(offer.arrival, at) is not none
-      prove every earlier: Int {
-        if earlier < offer.arrival and view.holds(earlier) { view.brought(earlier, at) is none }
-      }
 
       first_arrival_is_way(view, at, offer.arrival, last)
       earliest_has_route(lenders, firsts, cargoes, last, offer, at, view)
@@ -492,20 +436,6 @@ proof fn first_is_no_later(
   }
 
   prove lenders.has_route(arrival, at, view)
-  prove every key: Int {
-    every offer: Offer {
-      if offer.arrival == arrival and lenders.is_route(key, offer, at, view) {
-        any first in firsts { first.lends(at) and first.precedes_or_is(offer) }
-      }
-    }
-  } by {
-    prove lenders.has_first(firsts, key, cargoes, last)
-    prove every first in firsts {
-      if lenders.has(key, first) { first.lends(at) }
-    } by {
-      prove lenders.is_sound(key, offer, view) and lenders.is_sound(key, first, view)
-    }
-  }
 }
 
 proof fn earliest_has_route(
@@ -538,9 +468,5 @@ proof fn first_arrival_is_way(view: View, at: Place, arrival: Int, last: Int) {
   claim view.history.job_way(view.task, view.context, at.number, false, last, view.now)
     == view.brought(arrival, at)
 
-  if arrival < last {
-    first_arrival_is_way(view, at, arrival, last - 1)
-  } else {
-    sources.has_job_way(view.history, view.task, view.context, at.number, false, last - 1, view.now)
-  }
+  if arrival < last { first_arrival_is_way(view, at, arrival, last - 1) }
 }

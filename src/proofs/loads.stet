@@ -260,10 +260,6 @@ pub proof fn step_fits(
 
   handed = Source.handed(step.at.number)
   brought = Source.brought(arrival)
-  prove every entry: Int {
-    (brought.route(history, context, entry, :for_life, now) is none)
-      == (handed.route(history, context, entry, :for_life, now) is none)
-  }
 
   if before is some(had) and load is some(has) {
     prove every at: Place {
