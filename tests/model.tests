@@ -102,7 +102,14 @@ fn Model.bequest(self, step: Spawn) -> List<Hold> {
     for hold in @excuses(step.at.task, exemption) { holds.push(Hold { entry: hold.entry }) }
   }
 
-  holds
+  // An heir loses all of these together, so a repeat would never be shown. Keeping them would
+  // multiply the holds at each step of an event loop.
+  var seen = Set<(Int, Bool)>(), firsts = List<Hold>()
+  for hold in holds {
+    if seen.add((hold.entry, hold.is_for_life)) { firsts.push(hold) }
+  }
+
+  firsts
 }
 
 fn Model.check_inheritance(edit self, step: Spawn) {
@@ -506,4 +513,43 @@ test "the auditor finds what the model does under a large policy" (seed: u64) {
   pad(edit rng, edit policy)
   balanced = balanced_trace(edit rng)
   expect_agreement(policy, with_jobs(edit rng, balanced.first_items(40)))
+}
+
+// "w" always has `width` jobs under way, and submits most of them itself, so that each carries many
+// requests' entries. Requests keep entering and leaving, and an effect follows each change.
+fn crowded_trace(edit rng: random.Rng, width: Int) -> List<Event> {
+  var trace: List<Event> = [Event.start("w")], exits = List<Event>(), dones = List<Event>()
+  for step in 0..width + rng.below(30) {
+    request = "request {rng.below(5)}"
+    is_new = step < 3 or rng.below(4) == 0
+    for scope in contexts + exemptions.first_items(1) {
+      if not is_new or rng.below(8) == 0 { continue }
+      trace.push(Event.enter(request, scope, key: "{step}"))
+      exits.push(Event.exit(request, scope, key: "{step}"))
+    }
+
+    submitter = if is_new { request[..] } else { "w" }
+    trace.push(Event.submit(submitter, "{step}", inheritances[rng.below(10) / 9]))
+    trace.push(Event.run("w", "{step}"))
+    dones.push(Event.done("w", "{step}"))
+    if dones.size > width { trace.push(dones.remove(rng.below(dones.size))) }
+    if not exits.is_empty() and rng.below(2) == 0 {
+      trace.push(exits.remove(rng.below(min(exits.size, 4))))
+    }
+
+    trace.push(Event.spawn("w", "child", pick(edit rng, inheritances)))
+    for task in ["w", "child"] { trace.push(Event.effect(task, pick(edit rng, effects))) }
+    trace.push(Event.end("child"))
+  }
+
+  trace
+}
+
+test "the auditor finds what the model does when many jobs carry the same entries" (seed: u64) {
+  set_time_limit(120s)
+  var rng = random.new(seed)
+  var policy = random_policy(edit rng)
+  policy.inheritances[0] = Inheritance { name: "await", while_open: contexts, exemptions }
+  width = 5 + rng.below(5)
+  expect_agreement(policy, crowded_trace(edit rng, width))
 }
