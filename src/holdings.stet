@@ -654,9 +654,15 @@ pub fn Holdings.prepare(edit self, tracker: Tracker, task: Str, inheritance: Inh
   }
 
   is_crowded = @is_crowded(task)
+  indexed = if is_crowded {
+    @scopes(task).filter(scope => inheritance.has_scope(scope))
+  } else {
+    []
+  }
+
   if not is_crowded {
     @refresh(tracker, task, passing: inheritance)
-  } else if @scopes(task).any(scope => inheritance.exemptions.has(scope)) {
+  } else if indexed.any(scope => inheritance.exemptions.has(scope)) {
     @refresh(tracker, task, passing: none)  // Each job will be asked whether it has the exemption.
   }
 
@@ -670,17 +676,20 @@ pub fn Holdings.prepare(edit self, tracker: Tracker, task: Str, inheritance: Inh
     follows_refresh(old self, self, tracker, history, now)
   }
 
-  if not is_crowded { return }
-  for context in @scopes(task) {
-    if inheritance.has_scope(context) { @update_lenders(tracker, task, context) }
-  }
+  for context in indexed { @update_lenders(tracker, task, context) }
 }
 
 fn Holdings.is_crowded(self, task: Str) -> Bool {
   holder = @holders.get(task) else return false
-  holder.by_arrival.size > few_cargoes
-    and holder.by_arrival.count((_, cargo) => cargo.any((_, load) => load.ways.size > 1))
-      > few_cargoes
+  if holder.by_arrival.size <= few_cargoes { return false }
+
+  var count = 0
+  for _, cargo in holder.by_arrival {
+    if cargo.any((_, load) => load.ways.size > 1) { count += 1 }
+    if count > few_cargoes { return true }
+  }
+
+  false
 }
 
 fn Holdings.update_lenders(edit self, tracker: Tracker, task: Str, context: Str) {
