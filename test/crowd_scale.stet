@@ -3,7 +3,11 @@
 import auditor { Auditor, Context, Event, Exemption, Inheritance, Policy }
 import random
 
-const time_limit = 10s
+const batch_limit = 10s
+
+// Alone, a loop takes under 5 s. It mostly waits for memory, and takes over twice as long beside
+// the other scripts.
+const loop_limit = 40s
 
 fn policy() -> Policy {
   Policy {
@@ -20,7 +24,7 @@ fn policy() -> Policy {
 data NotClean { shape: Text }
 data TooSlow { shape: Text, took: Duration }
 
-fn check(shape: Str, produce: fn(edit Auditor)) {
+fn check(shape: Str, time_limit: Duration, produce: fn(edit Auditor)) {
   started = Clock.monotonic()
   var audit = Auditor.new(policy())
   audit.push(Event.start("w"))
@@ -120,13 +124,13 @@ fn short_requests(edit audit: Auditor) {
 fn main() {
   for (scope, inheritance) in [("txn", "await"), ("txn", "pool"), ("notice", "await")] {
     shape = "an event loop that passes {scope} through {inheritance}"
-    check(shape, (edit audit) => event_loop(edit audit, scope, inheritance))
+    check(shape, loop_limit, (edit audit) => event_loop(edit audit, scope, inheritance))
   }
 
-  check("an event loop of short requests", short_requests)
+  check("an event loop of short requests", loop_limit, short_requests)
   for order in Order.all {
     for handoff in Handoff.all {
-      check("two batches by a {handoff}, {order}", (edit audit) => {
+      check("two batches by a {handoff}, {order}", batch_limit, (edit audit) => {
         for _ in 0..2 { batch(edit audit, order, handoff) }
       })
     }
