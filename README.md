@@ -183,22 +183,34 @@ five. Only the text is shortened, so `route()` gives every step of each violatio
 
 ## Size
 Auditing a million events under a small policy takes less than a second, plus the time to read them.
-The time grows with the policy, to a few seconds for 1,000 contexts and effects. A job takes about
-as long as a spawn, however many others are waiting or done. Passing an exemption costs about as
-much as passing a context, so what follows goes for both.
+Under 1,000 contexts, exemptions and effects it takes a second or two, however many effects each one
+forbids, requires or allows. A job takes about as long as a spawn, however many others are waiting
+or done. Passing an exemption costs about as much as passing a context, so what follows goes for
+both.
 
 An `Auditor` keeps the running tasks, the unfinished jobs, the findings, and the steps that passed a
-context to them. A waiting job that carries a context takes about 700 bytes. Three shapes of trace
-take more, and are limits of the package:
-- **Deep nesting.** A spawn takes time and memory for each ancestor that's still inside an entry
-  that the child inherits. 2,000 deep takes 0.1 s, and 20,000 deep takes 8 s and 2 GB. So does a
-  job, at a higher price: 2,000 workers that each stay inside an entry while the next runs their job
-  take 0.5 s, and 10,000 take 20 s and 3 GB.
+context to them. A waiting job that carries one entry takes about 600 bytes. These take more, and
+are limits of the package:
+- **Many entries in one handoff.** A spawn, a submit or a run takes time and memory for each task
+  whose open entries it passes on, or for each entry if they came by separate jobs. That happens
+  when tasks nest, and when one task gathers many jobs. Spawns 2,000 deep take 0.1 s, and 20,000
+  deep take 8 s and 2 GB. Jobs cost more: 2,000 workers that each stay inside an entry while the
+  next runs their job take 0.5 s, and 10,000 take 20 s and 3.5 GB. The heir's effects stay quick, so
+  a batch of 50,000 requests can be gathered and answered, in any order, in 0.2 s.
 - **An unbroken line.** If each task or job passes a context on while the one that it inherited is
   still in force, every step of the line may be kept, at about 200 bytes a spawn and 300 a job.
 - **Many jobs at once in one task.** An effect, a spawn or a submit takes time for each job that its
   task is running and that carries a context. With 1,000 of them, 10,000 submits and effects take
-  0.7 s. So a long trace that has lost its dones is slow.
+  0.7 s. So a long trace that has lost its dones is slow. If the task submits its jobs' next steps
+  itself, each comes to carry every request's entry, and the 10,000 take 3 to 6 s and 400 MB.
+- **Many scopes in one event.** A spawn or a submit takes time for each name that its inheritance
+  lists, and a million events under one that lists 1,000 take 5 to 10 s. An effect takes time for
+  each scope that its task is in, and for each context that's `required_for` it. A million that each
+  need 100 contexts take 4 s.
+
+**These limits multiply.** A line of jobs keeps its steps for each entry that it carries, so 250,000
+of them under 500 nested tasks take 25 s and 4 GB. Each scope is paid for separately, so the event
+loop above takes 12 s if every request passes on both a context and an exemption.
 
 ## What's proved
 These hold for the report of any policy and trace, whether it comes from `audit`, or from `push` and
@@ -254,10 +266,12 @@ own libraries.
 ## What's only tested
 - The order of a report's groups, violations and faults, and that no fault is listed twice. Whole
   reports are compared with a slow model's, on random policies that repeat names in their lists, and
-  on random traces, with and without jobs, both balanced ones and ones with every kind of fault.
+  on random traces, with and without jobs: balanced ones, ones with every kind of fault, and event
+  loops.
 - What's read from JSON and what's refused. Random traces are written and read back, and each field
   of an event is tried with values of the wrong type, and with strings that could be confused.
 - A report's text. Random routes are read back from it, and compared with `route()`.
 - Which mistake a `PolicyError` names, and the functions that make an `Event`.
-- Size. tests/cost.tests limits the steps and the memory that an audit takes. The scripts in test/
-  audit traces of a million events or so, and print how long each took without checking that.
+- Size. The three files of cost tests in tests/ limit the steps and the memory that an audit takes.
+  The scripts in test/ audit large traces, and print how long each took. Those for event loops,
+  batches and long policies fail if one takes too long.
