@@ -241,6 +241,8 @@ fn Auditor.forget_ended_loans(edit self, action: Action, at: Place) {
   match action {
     :effect(name) => {
       @tracker.skip_ended_loans(at.task)
+
+      // An effect that no context names won't look in the task's jobs.
       if @holdings.cargo_count(at.task) > 0
           and @rulebook.get(name) is some(all)
           and all.name_a_context() {

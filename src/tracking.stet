@@ -2,7 +2,8 @@
 // by spawns alone. What has passed through a job is in holdings.stet.
 //
 // An exemption is passed on just as a context is while open, so where this file, holdings.stet and
-// loads.stet speak of inheriting a context, it may be an exemption.
+// loads.stet speak of inheriting a context, it may be an exemption. Only `Holdings.arrivals_of`
+// treats them differently.
 
 part proofs/tracking_terms, proofs/tracking
 
