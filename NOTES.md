@@ -1,43 +1,35 @@
 # Notes
 
 ## What must always hold
-1. An effect that breaks a context's rule is reported, and one that breaks none isn't.
-2. A context affects another task only through a declared kind of inheritance.
+1. An effect that breaks a context's rule is reported, and one that breaks none isn't. So an effect
+   that needs a context is reported whenever its task has no open entry into it, its own or
+   inherited, unless an exemption covers it.
+2. A context or an exemption reaches another task only through a declared inheritance that lists it.
+   What a job carries affects only the task that runs it, from run to done, and that task's heirs.
 3. An exemption covers only its named effects, within its own scope. Once an entry into it has
-   closed, that entry excuses no task, not even one that inherited it.
-4. Leaving one of two nested or overlapping entries into a context keeps the other in force.
-5. A trace that's unbalanced, or uses a name that wasn't declared, is never called clean.
+   closed, that entry excuses no task, not even one that inherited it. If a task has it only through
+   its running jobs, it excuses nothing, and reaches no heir, while any of those jobs lacks it.
+4. Leaving one of two nested or overlapping entries into a context keeps the other in force, and
+   finishing a job takes away nothing that the task has in another way.
+5. A trace is never called clean if its entries and exits don't balance, if its runs and dones
+   don't, or if it uses a name that wasn't declared.
 6. Each violation is in just one group, with the others of its cause, and shows where its context
    really began. Its `route()` has every spawn and job that really passed it on.
-7. An effect that needs a context is reported whenever its task has no open entry into it, its own
-   or inherited, unless an exemption covers it.
-8. A group's text has at most 11 lines about its route, and the steps that it shows and counts add
+7. A group's text has at most 11 lines about its route, and the steps that it shows and counts add
    up to the whole route.
-9. A job's contexts and exemptions affect only the task that runs it, from run to done, and that
-   task's heirs, each through a declared inheritance.
-10. Finishing a job takes away nothing that the task has in another way.
-11. A trace whose runs and dones don't balance is never called clean.
-12. Jobs don't change the report of a trace that has none, its speed, or what's proved of it.
-13. An exemption reaches another task only through an inheritance that lists it.
-14. Inherited exemptions don't change the reports of a policy that lists none, its speed, or what's
-    proved of it.
-15. An exemption that a task has only through its running jobs excuses nothing, and reaches no heir,
-    while any of those jobs lacks it.
 
 ## Other rules
 - An effect is one violation for each context whose rule it breaks, however many entries into that
-  context are in force. The oldest of those entries is the one that's shown.
+  context are in force.
 - If a context both forbids an effect and is `required_for` it, a task that's in it has just the
   `forbidden` violation, even if it's there for life and has no open entry.
 - An effect that several contexts are `required_for` needs all of them.
 - An inherited context or exemption stays in force when a task between the entry and the heir ends.
-- An heir has only the entries into an exemption that were open at its spawn or submit. If the
-  parent leaves the exemption and enters it again, the heir doesn't get it back.
+- If a parent leaves an exemption and enters it again, its heirs don't get it back.
 - A task can't leave an entry that it inherited. Trying to is an exit with no entry.
 - An effect counts toward `requires` for every open entry that its task made or inherited, even if
   it's also a violation. An exemption doesn't excuse an omitted effect.
 - There's no limit on how often an exemption is used.
-- A task's open entries close when it ends. Each is a fault, and isn't checked for `requires`.
 - A task may still be running when the trace ends.
 - An event from a task that isn't running is a fault, and begins that task with no parent.
 - Starting or spawning a name that's running is a fault, and ends the task that had the name.
@@ -53,7 +45,7 @@
 - While one of its jobs lacks an exemption, a task passes on just the entries into it that it made,
   or inherited at its spawn. When all of them have it, an heir gets every job's entries, and keeps
   the exemption while any one is open.
-- A job may still be waiting when its submitter or the trace ends.
+- A job goes on waiting when its submitter ends.
 - Entries that a task makes during a job are its own, and stay open afterward.
 - A name that's repeated in one list of a context, an inheritance or an exemption counts once.
 - Contexts and exemptions can't share a name.
