@@ -1,4 +1,4 @@
-import auditor { Event }
+import auditor { Context, Event, Exemption, Policy }
 import ./helpers { broken, faults, run }
 
 test "an exemption covers only its effects, and only until it's left" {
@@ -70,4 +70,50 @@ test "exemptions nest, and one that's never left is a fault" {
   ])
 
   expect report.groups.is_empty() and faults(report) == [(2, :open_at_trace_end("may_block", ""))]
+}
+
+test "`only_for` lifts `required_for` for just its contexts, and for none if it's empty" {
+  two_needs = Policy {
+    effects: ["write"],
+    contexts: [
+      Context { name: "txn", required_for: ["write"] },
+      Context { name: "lock", required_for: ["write"] },
+    ],
+    exemptions: [
+      Exemption { name: "repair", allows: ["write"], only_for: ["lock"] },
+      Exemption { name: "idle", allows: ["write"], only_for: [] },
+    ],
+  }
+
+  report = auditor.audit(two_needs, [
+    Event.start("a"),
+    Event.enter("a", "idle"),
+    Event.effect("a", "write"),
+    Event.enter("a", "repair"),
+    Event.effect("a", "write"),
+    Event.exit("a", "repair"),
+    Event.enter("a", "txn"),
+    Event.effect("a", "write"),
+    Event.enter("a", "lock"),
+    Event.effect("a", "write"),
+    Event.exit("a", "lock"),
+    Event.exit("a", "txn"),
+    Event.exit("a", "idle"),
+  ])
+
+  expect report.faults == []
+  expect report.groups.all(group => group.cause.rule is :outside)
+  expect report.groups.map(group => group.cause.context) == ["txn", "lock"]
+  expect report.groups.map(group => group.violations.map(each => each.at.number))
+    == [[3, 5], [3, 8]]
+}
+
+test "a caller can ask whether an exemption covers an effect in a context" {
+  limited = Exemption { name: "notice", allows: ["mail"], only_for: ["txn"] }
+  expect limited.covers("mail", "txn")
+  expect not limited.covers("mail", "lock") and not limited.covers("write", "txn")
+
+  general = Exemption { ..limited, only_for: none }
+  expect general.covers("mail", "txn") and general.covers("mail", "lock")
+  expect not general.covers("write", "txn")
 }

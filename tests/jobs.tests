@@ -277,3 +277,54 @@ test "a task that submits each job from its last has one long route" {
   expect lines[0] == "mail inside txn (1 violation)"
   expect lines[7] == "  passed on 99990 more times"
 }
+
+test "one effect counts for every job's request, and one job's entry permits a write" {
+  expect stories([
+    Event.start("w"),
+    Event.start("a"),
+    Event.start("b"),
+    Event.enter("a", "request"),
+    Event.enter("a", "txn"),
+    Event.submit("a", "j", "await"),
+    Event.enter("b", "request"),
+    Event.submit("b", "k", "await"),
+    Event.run("w", "j"),
+    Event.run("w", "k"),
+    Event.effect("w", "auth"),
+    Event.effect("w", "write"),
+    Event.done("w", "j"),
+    Event.effect("w", "write"),
+    Event.done("w", "k"),
+    Event.exit("a", "txn"),
+    Event.exit("a", "request"),
+    Event.exit("b", "request"),
+  ]) == [["14: outside write txn"]]
+}
+
+test "a timer's next tick takes the context of a job that was running beside it" {
+  report = run_jobs([
+    Event.start("w"),
+    Event.start("a"),
+    Event.submit("w", "t1", "await"),
+    Event.enter("a", "txn"),
+    Event.submit("a", "j", "pool"),
+    Event.exit("a", "txn"),
+    Event.run("w", "t1"),
+    Event.run("w", "j"),
+    Event.submit("w", "t2", "await"),
+    Event.done("w", "j"),
+    Event.done("w", "t1"),
+    Event.run("w", "t2"),
+    Event.effect("w", "mail"),
+    Event.done("w", "t2"),
+    Event.effect("w", "mail"),
+  ])
+
+  expect "{report}" == """
+    mail inside txn (1 violation)
+      entered by a (event 4)
+      passed to job j through pool by a (event 5), run by w (event 8)
+      passed to job t2 through await by w (event 9), run by w (event 12)
+      performed by w (event 13)
+    """
+}

@@ -194,3 +194,38 @@ test "an event loop whose steps don't overlap reports just the mails that weren'
   expect found.filter_map(violation => violation.origin?.entered.task)
     == List.filled_by(100, request => "{request}").filter(name => name != "7")
 }
+
+test "an heir of jobs that all have an exemption keeps it while any of their entries is open" {
+  report = auditor.audit(policy(), [
+    Event.start("w"),
+    Event.start("a"),
+    Event.start("b"),
+    Event.enter("w", "txn"),
+    Event.enter("a", "notice"),
+    Event.submit("a", "j", "await"),
+    Event.enter("b", "notice"),
+    Event.submit("b", "k", "await"),
+    Event.run("w", "j"),
+    Event.run("w", "k"),
+    Event.spawn("w", "c", "await"),
+    Event.exit("a", "notice"),
+    Event.effect("w", "mail"),
+    Event.effect("c", "mail"),
+    Event.exit("b", "notice"),
+    Event.effect("c", "mail"),
+    Event.done("w", "j"),
+    Event.done("w", "k"),
+    Event.exit("w", "txn"),
+  ])
+
+  expect "{report}" == """
+    mail inside txn (1 violation)
+      entered by w (event 4)
+      performed by w (event 13)
+
+    mail inside txn (1 violation)
+      entered by w (event 4)
+      passed to c through await by w (event 11)
+      performed by c (event 16)
+    """
+}

@@ -68,6 +68,16 @@ test "a first line that has only a byte-order mark is blank" {
   expect auditor.read_trace(first + "[1]") fails BadLine { line_number: 2, .. }
 }
 
+test "a later line may have a byte-order mark before its event, but not alone" {
+  first = `{"task":"a","type":"start"}` + "\n"
+  expect auditor.read_trace(first + mark + `{"task":"a","type":"end"}`)
+    == [Event.start("a"), Event.end("a")]
+  expect auditor.read_trace(first + mark) fails BadLine {
+    line_number: 2,
+    reason: "must be JSON, but is empty",
+  }
+}
+
 table Line | source: Str {
   empty    | ""
   spaces   | " \t"
@@ -94,6 +104,20 @@ test "a task or a key can be a number, even a 64-bit address" {
   ) == Event.exit("-7", "lock", key: "18446744073709551615")
 }
 
+test "7.0 is another task than 7, and a blank line takes no event's number" {
+  lines = [
+    `{"task":7,"type":"start"}`,
+    "",
+    `{"task":7.0,"type":"end"}`,
+    `{"task":"7","type":"end"}`,
+  ]
+
+  report = auditor.audit(Policy { effects: [], contexts: [] }, auditor.read_trace(lines.join("\n")))
+  expect report.groups.is_empty()
+  expect report.faults.map(fault => "{fault}")
+    == ["an event from a task that isn't running, by 7.0 (event 2)"]
+}
+
 test "a line that isn't an event is refused with its number" {
   bad = each(
     `{"task": "a", "type": "begin"}`,
@@ -112,6 +136,17 @@ test "a repeated name or a NaN refuses a line, even in a field that's skipped" {
   expect auditor.read_event(line_with("end", "extra", `{"a": 1, "b": [1.5]}`)) succeeds
   value = each("NaN", `[NaN]`, `{"a": 1, "a": 2}`, `1, "extra": 2`)
   expect auditor.read_event(line_with("end", "extra", value)) fails json.Error { .. }
+}
+
+fn line_with_nested(value: Str, arrays: Int) -> Text {
+  line_with("end", "extra", "[".repeat(arrays) + value + "]".repeat(arrays))
+}
+
+test "a repeated name goes unnoticed 100 levels deep in a skipped field, and a NaN doesn't" {
+  repeated = `{"a": 1, "a": 2}`
+  expect auditor.read_event(line_with_nested(repeated, 98)) fails json.Error { .. }
+  expect auditor.read_event(line_with_nested(repeated, 99)) succeeds
+  expect auditor.read_event(line_with_nested("NaN", 200)) fails json.Error { .. }
 }
 
 // Python writes such halves for the bytes of a file's name that aren't UTF-8.
