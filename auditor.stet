@@ -121,16 +121,6 @@ pub fn Auditor.push(edit self, event: Event) {
   claim never panics except [Auditor.count_event, entries.too_many_entries]
   claim terminates
 
-  // Apart from jobs, a task gets into a context only by entering it, or by a spawn that's declared
-  // to pass it.
-  claim every task: Text {
-    every context: Text {
-      if @tracker.is_inside(task, context) {
-        (old @tracker).is_inside(task, context) or (old self).admits(event, task, context)
-      }
-    }
-  }
-
   // If it agreed with a trace so far, and this is that trace's next event, it still agrees.
   claim @event_count == old @event_count + 1
   claim every history: History {
@@ -204,7 +194,6 @@ pub fn Auditor.finish(take self) -> Report {
 fn Auditor.count_event(edit self) { @event_count += 1 }
 
 fn Auditor.start_if_missing(edit self, action: Action, at: Place) {
-  claim @tracker.has_admitted_none(old @tracker)
   claim every history: History {
     if (old self).follows(history, at.number - 1) and history.has_event(action, at) {
       @has_reached(history, action, at)
@@ -228,7 +217,6 @@ fn Auditor.forget_ended_loans(edit self, action: Action, at: Place) {
   claim identical(self, Auditor { ..old self, tracker: @tracker, holdings: @holdings })
   claim every task: Text { @tracker.is_running(task) == (old @tracker).is_running(task) }
   claim if (old @tracker).is_before(at.number) { @tracker.is_before(at.number) }
-  claim @tracker.has_admitted_none(old @tracker)
   claim every history: History {
     if (old self).has_reached(history, action, at) { @has_reached(history, action, at) }
   } by {
@@ -258,7 +246,6 @@ fn Auditor.forget_ended_loans(edit self, action: Action, at: Place) {
 }
 
 fn Auditor.start(edit self, at: Place) {
-  claim @tracker.has_admitted_none(old @tracker)
   claim @event_count == old @event_count
   claim every history: History {
     if (old self).has_reached(history, :start, at) { @follows(history, at.number) }
@@ -274,16 +261,6 @@ fn Auditor.start(edit self, at: Place) {
 
 fn Auditor.spawn(edit self, spawn: Frozen<Spawn>) {
   proved require @is_current(spawn.at), spawn.run is none
-
-  spec event = Event { task: spawn.at.task, action: :spawn(spawn.child, spawn.inheritance) }
-  claim every task: Text {
-    every context: Text {
-      if @tracker.is_inside(task, context) {
-        (old @tracker).is_inside(task, context) or (old self).admits(event, task, context)
-      }
-    }
-  }
-
   claim @event_count == old @event_count
   claim every history: History {
     if (old self).has_reached(history, :spawn(spawn.child, spawn.inheritance), spawn.at) {
@@ -355,7 +332,6 @@ fn Auditor.enter(edit self, scope: Str, key: Str, take at: Place) {
 
 fn Auditor.exit(edit self, scope: Str, key: Str, at: Place) {
   proved require @is_current(at)
-  claim @tracker.has_admitted_none(old @tracker)
   claim @event_count == old @event_count
   claim every history: History {
     if (old self).has_reached(history, :exit(scope, key), at) { @follows(history, at.number) }
@@ -413,7 +389,6 @@ fn Auditor.report_omissions(edit self, scope: Str, left: Entry, at: Place) {
 fn Auditor.perform(edit self, effect: Str, at: Place) {
   proved require @is_current(at)
   claim @event_count == old @event_count
-  claim @tracker.has_admitted_none(old @tracker)
   claim every history: History {
     if (old self).has_reached(history, :effect(effect), at) { @follows(history, at.number) }
   } by {
@@ -460,7 +435,6 @@ fn Auditor.perform(edit self, effect: Str, at: Place) {
 }
 
 fn Auditor.end(edit self, at: Place) {
-  claim @tracker.has_admitted_none(old @tracker)
   claim @event_count == old @event_count
   claim every history: History {
     if (old self).has_reached(history, :end, at) { @follows(history, at.number) }

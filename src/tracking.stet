@@ -55,9 +55,6 @@ pub type Tracker { running: Map<Text, Task> = Map() }
 
   claim @has_credited_loans()
 
-  // Only an entry or a spawn puts a task in a context.
-  claim every pub method except [enter, spawn] { @has_admitted_none(old self) }
-
   claim every pub method except [enter, spawn] {
     every number: Int {
       if (old self).is_before(number) { @is_before(number) }

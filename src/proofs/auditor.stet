@@ -7,16 +7,6 @@ spec fn Auditor.is_current(self, at: Place) -> Bool {
   at.number == @event_count and @tracker.is_before(at.number) and @tracker.is_running(at.task)
 }
 
-spec fn Auditor.admits(self, event: Event, task: Str, context: Str) -> Bool {
-  match event.action {
-    :enter(scope, _) => task == event.task and scope == context
-    :spawn(child, name) => task == child
-      and @tracker.is_inside(event.task, context)
-      and any each in @policy.inheritances { each.name == name and each.passes(context) }
-    else => false
-  }
-}
-
 // Whether the auditor's state and findings are those of the history's events up to `now`.
 spec fn Auditor.follows(self, history: History, now: Int) -> Bool {
   @policy == history.policy

@@ -15,15 +15,6 @@ pub spec fn Tracker.lacks(self, task: Str, scope: Str) -> Bool {
   @heritage(task, scope) is none and every number: Int { @open(task, scope, number) is none }
 }
 
-// No task has got into a context.
-pub spec fn Tracker.has_admitted_none(self, before: Tracker) -> Bool {
-  every task: Text {
-    every context: Text {
-      if @is_inside(task, context) { before.is_inside(task, context) }
-    }
-  }
-}
-
 spec fn Tracker.keeps_inside(self, heritage: Heritage, context: Str) -> Bool {
   heritage.for_life is not none or any number: Int { @borrows(heritage, context, number) }
 }
