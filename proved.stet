@@ -382,12 +382,11 @@ spec fn is_held(trace: [Event], step: Spawn, task: Str, now: Int) -> Bool {
     }
 }
 
-// Whether the steps lead from an entry's task to this one, and each is declared to pass the
-// context.
+// Whether the steps lead from an entry's task to this one, and each is declared to pass the scope.
 spec fn is_chain(
   policy: Policy,
   trace: [Event],
-  context: Str,
+  scope: Str,
   entry: Int,
   steps: [Spawn],
   task: Str,
@@ -398,11 +397,11 @@ spec fn is_chain(
   step =
     steps.last() else return 1 <= entry <= min(now, trace.size) and trace[entry - 1].task == task
   is_held(trace, step, task, now)
-    and policy.passes(step.inheritance, context)
+    and policy.passes(step.inheritance, scope)
     and is_chain(
       policy,
       trace,
-      context,
+      scope,
       entry,
       steps[..steps.size - 1],
       step.at.task,

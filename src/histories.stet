@@ -2,7 +2,7 @@
 // written in these terms. None of this runs, and it calls none of the code that it judges.
 //
 // An event or an entry is known by its number in the trace, from 1. A question about `now` is about
-// the moment just after the event with that number.
+// the moment just after the event with that number. A scope is a context or an exemption.
 
 import ./events { Action, Event, Place }
 import ./origins { Origin, Spawn }
@@ -157,7 +157,7 @@ pub spec fn History.enters(self, entry: Int, scope: Str) -> Bool {
   @event(entry) is some(event) and event.action is :enter(entered, _) and entered == scope
 }
 
-// The step by which an event brings contexts to a task, if it's a spawn or it begins a job.
+// The step by which an event brings scopes to a task, if it's a spawn or it begins a job.
 pub spec fn History.step(self, arrival: Int) -> Spawn? {
   claim if result is some(step) { 1 <= step.at.number <= arrival }
 
@@ -173,39 +173,38 @@ pub spec fn History.step(self, arrival: Int) -> Spawn? {
 // An entry reaches a task directly if no job lies between them. The next four are about that.
 
 // Whether the task made the entry, or descends from the task that had made it by spawns that each
-// pass the context.
-pub spec fn History.reaches(self, task: Str, context: Str, entry: Int, now: Int) -> Bool {
+// pass the scope.
+pub spec fn History.reaches(self, task: Str, scope: Str, entry: Int, now: Int) -> Bool {
   decreases now
   claim if result { entry <= now }
 
   event = @event(now) else return false
   if now <= entry { return now == entry and event.task == task }
-  if not @ends(now, task) { return @reaches(task, context, entry, now - 1) }
+  if not @ends(now, task) { return @reaches(task, scope, entry, now - 1) }
 
   event.action is :spawn(_, inheritance)
-    and @policy.passes(inheritance, context)
-    and @reaches(event.task, context, entry, now - 1)
+    and @policy.passes(inheritance, scope)
+    and @reaches(event.task, scope, entry, now - 1)
 }
 
-// Whether the entry is an open one into the context, which the task made or inherited directly.
-pub spec fn History.shares(self, task: Str, context: Str, entry: Int, now: Int) -> Bool {
-  @enters(entry, context) and @is_open(entry, now) and @reaches(task, context, entry, now)
+// Whether the entry is an open one into the scope, which the task made or inherited directly.
+pub spec fn History.shares(self, task: Str, scope: Str, entry: Int, now: Int) -> Bool {
+  @enters(entry, scope) and @is_open(entry, now) and @reaches(task, scope, entry, now)
 }
 
 // Whether the task has directly inherited the entry for life.
-pub spec fn History.keeps(self, task: Str, context: Str, entry: Int, now: Int) -> Bool {
+pub spec fn History.keeps(self, task: Str, scope: Str, entry: Int, now: Int) -> Bool {
   decreases now
   claim if result {
-    entry < now and @enters(entry, context) and @reaches(task, context, entry, now)
+    entry < now and @enters(entry, scope) and @reaches(task, scope, entry, now)
   }
 
   event = @event(now) else return false
-  if not @ends(now, task) { return @keeps(task, context, entry, now - 1) }
+  if not @ends(now, task) { return @keeps(task, scope, entry, now - 1) }
 
   :spawn(_, inheritance) = event.action else return false
-  (@policy.passes(inheritance, context) and @keeps(event.task, context, entry, now - 1))
-    or (@policy.passes_for_life(inheritance, context)
-      and @shares(event.task, context, entry, now - 1))
+  (@policy.passes(inheritance, scope) and @keeps(event.task, scope, entry, now - 1))
+    or (@policy.passes_for_life(inheritance, scope) and @shares(event.task, scope, entry, now - 1))
 }
 
 // The spawns that have led to the task since the entry.
@@ -225,32 +224,32 @@ pub spec fn History.spawns(self, task: Str, entry: Int, now: Int) -> [Spawn] {
 pub spec fn History.way(
   self,
   task: Str,
-  context: Str,
+  scope: Str,
   entry: Int,
   for_life: Bool,
   now: Int,
 ) -> [Spawn]? {
   decreases (now, 5)
-  claim if result is not none { entry <= now and @enters(entry, context) }
+  claim if result is not none { entry <= now and @enters(entry, scope) }
 
-  @direct_way(task, context, entry, for_life, now)
-    else @job_way(task, context, entry, for_life, @last_counted(task, context, now), now)
+  @direct_way(task, scope, entry, for_life, now)
+    else @job_way(task, scope, entry, for_life, @last_counted(task, scope, now), now)
 }
 
 pub spec fn History.direct_way(
   self,
   task: Str,
-  context: Str,
+  scope: Str,
   entry: Int,
   for_life: Bool,
   now: Int,
 ) -> [Spawn]? {
-  claim if result is not none { entry <= now and @enters(entry, context) }
+  claim if result is not none { entry <= now and @enters(entry, scope) }
 
   is_direct = if for_life {
-    @keeps(task, context, entry, now)
+    @keeps(task, scope, entry, now)
   } else {
-    @enters(entry, context) and @reaches(task, context, entry, now)
+    @enters(entry, scope) and @reaches(task, scope, entry, now)
   }
 
   if is_direct { some(@spawns(task, entry, now)) } else { none }
@@ -260,59 +259,53 @@ pub spec fn History.direct_way(
 pub spec fn History.job_way(
   self,
   task: Str,
-  context: Str,
+  scope: Str,
   entry: Int,
   for_life: Bool,
   last: Int,
   now: Int,
 ) -> [Spawn]? {
   decreases (last, 2)
-  claim if result is not none { entry < last and @enters(entry, context) }
+  claim if result is not none { entry < last and @enters(entry, scope) }
 
   if last < 1 { return none }
-  if @job_way(task, context, entry, for_life, last - 1, now) is some(way) { return way }
-  if @holds(task, last, now) { @brought(last, context, entry, for_life) } else { none }
+  if @job_way(task, scope, entry, for_life, last - 1, now) is some(way) { return way }
+  if @holds(task, last, now) { @brought(last, scope, entry, for_life) } else { none }
 }
 
 // The ways through a job that a spawn or a run brought to its task.
 pub spec fn History.brought(
   self,
   arrival: Int,
-  context: Str,
+  scope: Str,
   entry: Int,
   for_life: Bool,
 ) -> [Spawn]? {
   decreases (arrival, 1)
-  claim if result is not none { entry < arrival and @enters(entry, context) }
+  claim if result is not none { entry < arrival and @enters(entry, scope) }
 
   step = try @step(arrival)
-  (try @handed(step.at.number, context, entry, for_life)) + [step]
+  (try @handed(step.at.number, scope, entry, for_life)) + [step]
 }
 
 // What a submit hands to its job, or a spawn to its child beside the direct way, without that step.
-pub spec fn History.handed(
-  self,
-  number: Int,
-  context: Str,
-  entry: Int,
-  for_life: Bool,
-) -> [Spawn]? {
+pub spec fn History.handed(self, number: Int, scope: Str, entry: Int, for_life: Bool) -> [Spawn]? {
   decreases (number, 0)
-  claim if result is not none { entry < number and @enters(entry, context) }
+  claim if result is not none { entry < number and @enters(entry, scope) }
 
   event = try @event(number)
   :spawn(_, inheritance) | :submit(_, inheritance) = event.action else return none
-  if not @policy.passes(inheritance, context) { return none }
+  if not @policy.passes(inheritance, scope) { return none }
 
   // Every way of an open entry outlasts it once it's passed on for life.
   before = number - 1
   had_for_life =
-    for_life and not (@policy.passes_for_life(inheritance, context) and @is_open(entry, before))
+    for_life and not (@policy.passes_for_life(inheritance, scope) and @is_open(entry, before))
   if event.action is :submit(_, _) {
-    @way(event.task, context, entry, had_for_life, before)
+    @way(event.task, scope, entry, had_for_life, before)
   } else {
-    last = @last_counted(event.task, context, before)
-    @job_way(event.task, context, entry, had_for_life, last, before)
+    last = @last_counted(event.task, scope, before)
+    @job_way(event.task, scope, entry, had_for_life, last, before)
   }
 }
 
@@ -374,22 +367,22 @@ pub spec fn History.holds(self, task: Str, arrival: Int, now: Int) -> Bool {
   @holds(task, arrival, now - 1) and not @ends(now, task) and not is_done
 }
 
-// The first way by which the entry keeps the task in the context, if there is one.
-pub spec fn History.route(self, task: Str, context: Str, entry: Int, now: Int) -> [Spawn]? {
-  @way(task, context, entry, not @is_open(entry, now), now)
+// The first way by which the entry keeps the task in the scope, if there is one.
+pub spec fn History.route(self, task: Str, scope: Str, entry: Int, now: Int) -> [Spawn]? {
+  @way(task, scope, entry, not @is_open(entry, now), now)
 }
 
-pub spec fn History.is_in_force(self, task: Str, context: Str, entry: Int, now: Int) -> Bool {
-  @route(task, context, entry, now) is not none
+pub spec fn History.is_in_force(self, task: Str, scope: Str, entry: Int, now: Int) -> Bool {
+  @route(task, scope, entry, now) is not none
 }
 
-pub spec fn History.is_open_for(self, task: Str, context: Str, entry: Int, now: Int) -> Bool {
-  @is_open(entry, now) and @is_in_force(task, context, entry, now)
+pub spec fn History.is_open_for(self, task: Str, scope: Str, entry: Int, now: Int) -> Bool {
+  @is_open(entry, now) and @is_in_force(task, scope, entry, now)
 }
 
 // Only this satisfies `required_for`. A task can be inside a context without it, for life.
-pub spec fn History.has_open_entry(self, task: Str, context: Str, now: Int) -> Bool {
-  any entry: Int { @is_open_for(task, context, entry, now) }
+pub spec fn History.has_open_entry(self, task: Str, scope: Str, now: Int) -> Bool {
+  any entry: Int { @is_open_for(task, scope, entry, now) }
 }
 
 pub spec fn History.is_inside(self, task: Str, context: Str, now: Int) -> Bool {

@@ -12,7 +12,7 @@ import ./policies { Inheritance, is_required }
 import ./sources { Source }
 import ./tracking { Credit, Tracker }
 
-// If more of a task's cargoes than this have several ways of a context, they're worth indexing.
+// If more of a task's cargoes than this have several ways of a scope, they're worth indexing.
 const few_cargoes = 4
 
 type Holder {
@@ -22,7 +22,7 @@ type Holder {
   // When the task last performed each effect. The cargoes that it had by then have had that effect.
   performed_at: Map<Text, Int> = Map(),
 
-  lenders: Map<Text, Lenders> = Map(),  // By context. It's empty while the task has few cargoes.
+  lenders: Map<Text, Lenders> = Map(),  // By scope. It's empty while the task has few cargoes.
 }
 
 // An empty cargo is left out, so a trace without jobs has nothing here.
@@ -141,7 +141,7 @@ fn Holdings.deliver(edit self, cargo: Cargo, step: Frozen<Spawn>, task: Str, arr
   }
 
   var delivered = Cargo()
-  for context, load in cargo {
+  for scope, load in cargo {
     invariant every name: Text {
       if cargo.get(name) is some(before) and not _rest.has(name) {
         delivered.get(name) is some(after) and after.is_step_from(before, step)
@@ -150,7 +150,7 @@ fn Holdings.deliver(edit self, cargo: Cargo, step: Frozen<Spawn>, task: Str, arr
       }
     }
 
-    delivered[context] = load.passed_down(step)
+    delivered[scope] = load.passed_down(step)
   }
 
   @holders.get_or_insert_by(task, () => Holder {}).by_arrival[arrival] = delivered
@@ -168,18 +168,18 @@ fn Holdings.pack(self, tracker: Tracker, at: Place, inheritance: Inheritance, he
       carries(result, :handed(at.number), history, at.number - 1)
     }
   } by {
-    prove every context: Text {
-      if not inheritance.passes(context) {
-        loads.fits(none, :handed(at.number), history, context, at.number - 1)
+    prove every scope: Text {
+      if not inheritance.passes(scope) {
+        loads.fits(none, :handed(at.number), history, scope, at.number - 1)
       }
     } by {
-      loads.nothing_fits(:handed(at.number), history, context, at.number - 1)
+      loads.nothing_fits(:handed(at.number), history, scope, at.number - 1)
     }
   }
 
   var cargo = Cargo()
   passed = inheritance.scopes()
-  for index, context in passed {
+  for index, scope in passed {
     invariant every name, _ in cargo { passed[..index].has(name) }
     invariant every history: History {
       every name in passed[..index] {
@@ -189,66 +189,64 @@ fn Holdings.pack(self, tracker: Tracker, at: Place, inheritance: Inheritance, he
       }
     }
 
-    if @bequest(tracker, context, at, inheritance, heir) is some(load) { cargo[context] = load }
+    if @bequest(tracker, scope, at, inheritance, heir) is some(load) { cargo[scope] = load }
   }
 
   cargo
 }
 
-// Returns what the task passes on of one context, or none if that's nothing.
+// Returns what the task passes on of one scope, or none if that's nothing.
 fn Holdings.bequest(
   self,
   tracker: Tracker,
-  context: Str,
+  scope: Str,
   at: Place,
   inheritance: Inheritance,
   heir: Heir,
 ) -> Load? {
   proved require tracker.is_running(at.task),
     tracker.is_before(at.number),
-    inheritance.passes(context)
+    inheritance.passes(scope)
 
   spec now = at.number - 1
 
   claim every history: History {
     if @is_handing_on(tracker, history, at, inheritance, heir) {
-      loads.fits(result, :handed(at.number), history, context, now)
+      loads.fits(result, :handed(at.number), history, scope, now)
     }
   }
 
-  arrivals = @arrivals_of(tracker, at.task, context, inheritance.exemptions.has(context))
-  var load = @gather(tracker, context, at, heir, arrivals)
-  load.drop_needless_ways(tracker, context)
+  arrivals = @arrivals_of(tracker, at.task, scope, inheritance.exemptions.has(scope))
+  var load = @gather(tracker, scope, at, heir, arrivals)
+  load.drop_needless_ways(tracker, scope)
   spec needed = load
   prove every history: History {
     if @is_handing_on(tracker, history, at, inheritance, heir) {
-      load.fits(all_of(history, at.task, heir is :job, context, now), history, context, now)
+      load.fits(all_of(history, at.task, heir is :job, scope, now), history, scope, now)
     }
   }
 
-  if not load.is_empty() and inheritance.for_life.has(context) {
-    load.keep_for_life(tracker, context)
-  }
+  if not load.is_empty() and inheritance.for_life.has(scope) { load.keep_for_life(tracker, scope) }
 
   prove every history: History {
     if @is_handing_on(tracker, history, at, inheritance, heir) {
-      load.fits(:handed(at.number), history, context, now)
+      load.fits(:handed(at.number), history, scope, now)
     }
   } by {
-    is_for_life = inheritance.for_life.has(context)
-    all = all_of(history, at.task, heir is :job, context, now)
-    hands_on_all(history, at, inheritance, heir, context)
-    loads.handed_fits(load, needed, is_for_life, :handed(at.number), all, history, context, now)
+    is_for_life = inheritance.for_life.has(scope)
+    all = all_of(history, at.task, heir is :job, scope, now)
+    hands_on_all(history, at, inheritance, heir, scope)
+    loads.handed_fits(load, needed, is_for_life, :handed(at.number), all, history, scope, now)
   }
 
   if load.is_empty() { none } else { load }
 }
 
-// Returns every way by which the task has the context, in order.
+// Returns every way by which the task has the scope, in order.
 fn Holdings.gather(
   self,
   tracker: Tracker,
-  context: Str,
+  scope: Str,
   at: Place,
   heir: Heir,
   arrivals: List<Int>,
@@ -258,28 +256,28 @@ fn Holdings.gather(
   spec now = at.number - 1
 
   claim every history: History {
-    if tracker.follows(history, now) and @counts(arrivals, history, at.task, context, now) {
-      result.fits(all_of(history, at.task, heir is :job, context, now), history, context, now)
+    if tracker.follows(history, now) and @counts(arrivals, history, at.task, scope, now) {
+      result.fits(all_of(history, at.task, heir is :job, scope, now), history, scope, now)
     }
   } by {
-    last_arrival(self, history, at.task, heir is :job, context, arrivals, now)
+    last_arrival(self, history, at.task, heir is :job, scope, arrivals, now)
     loads.like_fits(
       result,
-      all_of(history, at.task, heir is :job, context, now),
+      all_of(history, at.task, heir is :job, scope, now),
       up_to(at.task, heir is :job, arrivals, arrivals.size, now),
       history,
-      context,
+      scope,
       now,
     )
   }
 
-  var load = if heir is :job { Load.direct(tracker, context, at) } else { Load.empty() }
-  if @gather_by_index(at.task, context, arrivals) is some(held) {
+  var load = if heir is :job { Load.direct(tracker, scope, at) } else { Load.empty() }
+  if @gather_by_index(at.task, scope, arrivals) is some(held) {
     spec direct = load
     load.join(held)
     prove every history: History {
-      if tracker.follows(history, now) and @counts(arrivals, history, at.task, context, now) {
-        load.fits(up_to(at.task, heir is :job, arrivals, arrivals.size, now), history, context, now)
+      if tracker.follows(history, now) and @counts(arrivals, history, at.task, scope, now) {
+        load.fits(up_to(at.task, heir is :job, arrivals, arrivals.size, now), history, scope, now)
       }
     } by {
       loads.join_fits(
@@ -290,7 +288,7 @@ fn Holdings.gather(
         up_to(at.task, heir is :job, arrivals, 0, now),
         up_to(at.task, false, arrivals, arrivals.size, now),
         history,
-        context,
+        scope,
         now,
       )
     }
@@ -300,28 +298,28 @@ fn Holdings.gather(
 
   for index, arrival in arrivals {
     invariant every history: History {
-      if tracker.follows(history, now) and @counts(arrivals, history, at.task, context, now) {
-        load.fits(up_to(at.task, heir is :job, arrivals, index, now), history, context, now)
+      if tracker.follows(history, now) and @counts(arrivals, history, at.task, scope, now) {
+        load.fits(up_to(at.task, heir is :job, arrivals, index, now), history, scope, now)
       }
     }
 
     spec before = load
-    if @load(at.task, arrival, context) is some(later) { load.join(later) }
+    if @load(at.task, arrival, scope) is some(later) { load.join(later) }
     prove every history: History {
-      if tracker.follows(history, now) and @counts(arrivals, history, at.task, context, now) {
-        load.fits(up_to(at.task, heir is :job, arrivals, index + 1, now), history, context, now)
+      if tracker.follows(history, now) and @counts(arrivals, history, at.task, scope, now) {
+        load.fits(up_to(at.task, heir is :job, arrivals, index + 1, now), history, scope, now)
       }
     } by {
-      next_arrival(self, history, at.task, heir is :job, context, arrivals, index, now)
+      next_arrival(self, history, at.task, heir is :job, scope, arrivals, index, now)
       loads.join_fits(
         load,
         before,
-        @load(at.task, arrival, context),
+        @load(at.task, arrival, scope),
         up_to(at.task, heir is :job, arrivals, index + 1, now),
         up_to(at.task, heir is :job, arrivals, index, now),
         :brought(arrival),
         history,
-        context,
+        scope,
         now,
       )
     }
@@ -331,32 +329,32 @@ fn Holdings.gather(
 }
 
 // Returns what came by these arrivals, less repeated ways, or none if they haven't been indexed.
-fn Holdings.gather_by_index(self, task: Str, context: Str, arrivals: List<Int>) -> Load? {
+fn Holdings.gather_by_index(self, task: Str, scope: Str, arrivals: List<Int>) -> Load? {
   claim every history: History {
     every now: Int {
-      if result is some(load) and @counts(arrivals, history, task, context, now) {
-        load.fits(up_to(task, false, arrivals, arrivals.size, now), history, context, now)
+      if result is some(load) and @counts(arrivals, history, task, scope, now) {
+        load.fits(up_to(task, false, arrivals, arrivals.size, now), history, scope, now)
       }
     }
   } by {
-    view = View { history, task, context, now }
+    view = View { history, task, scope, now }
     is_in_view(self, view)
-    prove @lenders(task, context) is some(index) and index.fits(view)
+    prove @lenders(task, scope) is some(index) and index.fits(view)
   }
 
   holder = try @holders.get(task)
-  index = try holder.lenders.get(context)
+  index = try holder.lenders.get(scope)
   last = try arrivals.last()
   if last > index.last_arrival { return none }
-  Load.of(index.ways(holder.by_arrival, last), @oldest_for_life(task, context, arrivals))
+  Load.of(index.ways(holder.by_arrival, last), @oldest_for_life(task, scope, arrivals))
 }
 
-fn Holdings.oldest_for_life(self, task: Str, context: Str, arrivals: List<Int>) -> Origin? {
+fn Holdings.oldest_for_life(self, task: Str, scope: Str, arrivals: List<Int>) -> Origin? {
   claim every history: History {
     every now: Int {
-      if @counts(arrivals, history, task, context, now) {
+      if @counts(arrivals, history, task, scope, now) {
         up_to(task, false, arrivals, arrivals.size, now)
-          .has_oldest(result, history, context, :for_life, now)
+          .has_oldest(result, history, scope, :for_life, now)
       }
     }
   }
@@ -364,25 +362,25 @@ fn Holdings.oldest_for_life(self, task: Str, context: Str, arrivals: List<Int>) 
   var oldest: Origin? = none
   for index, arrival in arrivals {
     spec before = oldest
-    oldest = older(oldest, @load(task, arrival, context)?.for_life)
+    oldest = older(oldest, @load(task, arrival, scope)?.for_life)
     prove every history: History {
       every now: Int {
-        if @counts(arrivals, history, task, context, now) {
+        if @counts(arrivals, history, task, scope, now) {
           up_to(task, false, arrivals, index + 1, now)
-            .has_oldest(oldest, history, context, :for_life, now)
+            .has_oldest(oldest, history, scope, :for_life, now)
         }
       }
     } by {
-      next_arrival(self, history, task, false, context, arrivals, index, now)
+      next_arrival(self, history, task, false, scope, arrivals, index, now)
 
       sources.older_is_oldest(
         up_to(task, false, arrivals, index + 1, now),
         up_to(task, false, arrivals, index, now),
         :brought(arrival),
         before,
-        @load(task, arrival, context)?.for_life,
+        @load(task, arrival, scope)?.for_life,
         history,
-        context,
+        scope,
         :for_life,
         now,
       )
@@ -563,39 +561,32 @@ fn Holdings.has_run(self, task: Str, arrival: Int) -> Bool {
   @runs.get(task) is some(runs) and runs.has(arrival)
 }
 
-fn Holdings.brings_open_entry(
-  self,
-  tracker: Tracker,
-  task: Str,
-  arrival: Int,
-  context: Str,
-) -> Bool {
-  claim if result { load_in(@cargo(task, arrival), context) is not none }
+fn Holdings.brings_open_entry(self, tracker: Tracker, task: Str, arrival: Int, scope: Str) -> Bool {
+  claim if result { load_in(@cargo(task, arrival), scope) is not none }
   claim every history: History {
     every now: Int {
       if tracker.has_entries_of(history, now) and @follows(history, now) {
         result
-          == (history.holds(task, arrival, now)
-            and history.brings_open_entry(arrival, context, now))
+          == (history.holds(task, arrival, now) and history.brings_open_entry(arrival, scope, now))
       }
     }
   } by {
     if history.holds(task, arrival, now) {
-      if @load(task, arrival, context) is some(load) {
+      if @load(task, arrival, scope) is some(load) {
         sources.has_any_open(
           :brought(arrival),
-          load.oldest_open(tracker, context),
+          load.oldest_open(tracker, scope),
           history,
-          context,
+          scope,
           now,
         )
       } else {
-        loads.none_has_nothing(:brought(arrival), history, context, now)
+        loads.none_has_nothing(:brought(arrival), history, scope, now)
       }
     }
   }
 
-  @load(task, arrival, context) is some(load) and load.oldest_open(tracker, context) is not none
+  @load(task, arrival, scope) is some(load) and load.oldest_open(tracker, scope) is not none
 }
 
 // Credits an effect to the open entries that jobs have brought to its task, in these contexts.
@@ -676,7 +667,7 @@ pub fn Holdings.prepare(edit self, tracker: Tracker, task: Str, inheritance: Inh
     follows_refresh(old self, self, tracker, history, now)
   }
 
-  for context in indexed { @update_lenders(tracker, task, context) }
+  for scope in indexed { @update_lenders(tracker, task, scope) }
 }
 
 fn Holdings.is_crowded(self, task: Str) -> Bool {
@@ -692,7 +683,7 @@ fn Holdings.is_crowded(self, task: Str) -> Bool {
   false
 }
 
-fn Holdings.update_lenders(edit self, tracker: Tracker, task: Str, context: Str) {
+fn Holdings.update_lenders(edit self, tracker: Tracker, task: Str, scope: Str) {
   claim every history: History {
     every now: Int {
       if tracker.has_entries_of(history, now) and (old self).follows(history, now) {
@@ -700,21 +691,21 @@ fn Holdings.update_lenders(edit self, tracker: Tracker, task: Str, context: Str)
       }
     }
   } by {
-    view = View { history, task, context, now }
+    view = View { history, task, scope, now }
     is_in_view(old self, view)
-    prove if (old self).lenders(task, context) is some(index) { index.fits(view) }
-    prove if @lenders(task, context) is some(index) { index.fits(view) }
+    prove if (old self).lenders(task, scope) is some(index) { index.fits(view) }
+    prove if @lenders(task, scope) is some(index) { index.fits(view) }
   }
 
   arrivals = @arrivals(task)
   edit holder = @holders.get(task) else return
   holder.lenders
-    .get_or_insert_by(context, () => Lenders.new())
-    .update(holder.by_arrival, arrivals, tracker, context)
+    .get_or_insert_by(scope, () => Lenders.new())
+    .update(holder.by_arrival, arrivals, tracker, scope)
   prove @has_same_cargoes(old self) and @has_same_effects(old self)
   prove every other: Text {
     every name: Text {
-      (other == task and name == context)
+      (other == task and name == scope)
         or identical(@lenders(other, name), (old self).lenders(other, name))
     }
   }
@@ -745,11 +736,11 @@ pub fn Holdings.refresh(edit self, tracker: Tracker, task: Str, passing: read In
 fn refresh_cargo(edit cargo: Cargo, tracker: Tracker, passing: read Inheritance?) {
   claim is_rest_of(cargo, old cargo, tracker)
 
-  for context, edit load in cargo {
-    if passing is some(inheritance) and inheritance.has_scope(context) {
-      load.drop_ended_ways(tracker, context)
+  for scope, edit load in cargo {
+    if passing is some(inheritance) and inheritance.has_scope(scope) {
+      load.drop_ended_ways(tracker, scope)
     } else {
-      load.refresh(tracker, context)
+      load.refresh(tracker, scope)
     }
   }
 }
@@ -792,8 +783,8 @@ fn Holdings.arrivals(self, task: Str) -> List<Int> {
   arrivals
 }
 
-fn Holdings.load(self, task: Str, arrival: Int, context: Str) -> read Load? {
-  claim result == load_in(@cargo(task, arrival), context)
+fn Holdings.load(self, task: Str, arrival: Int, scope: Str) -> read Load? {
+  claim result == load_in(@cargo(task, arrival), scope)
 
-  (try (try @holders.get(task)).by_arrival.get(arrival)).get(context)
+  (try (try @holders.get(task)).by_arrival.get(arrival)).get(scope)
 }

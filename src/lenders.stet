@@ -1,4 +1,4 @@
-// Indexes the ways that a task holds of one context, by the entries that they lend.
+// Indexes the ways that a task holds of one scope, by the entries that they lend.
 //
 // When a task that's running many jobs submits their next steps, each new job carries every one's
 // entries. Only the first way of an entry is handed on, and this finds it without reading the rest.
@@ -40,45 +40,45 @@ pub fn Lenders.update(
   cargoes: Map<Int, Cargo>,
   arrivals: [Int],
   tracker: Tracker,
-  context: Str,
+  scope: Str,
 ) {
   proved require are_arrivals_of(arrivals, cargoes)
 
   claim every view: View {
-    if view.sees(cargoes, tracker, context) and (old self).fits(view) { @fits(view) }
+    if view.sees(cargoes, tracker, scope) and (old self).fits(view) { @fits(view) }
   }
 
   for index, arrival in arrivals {
     // No cargo is passed over, so the index is right for all of them up to the last that it has.
     invariant every i in 0..index { arrivals[i] <= @last_arrival }
     invariant every view: View {
-      if view.sees(cargoes, tracker, context) and (old self).fits(view) { @fits(view) }
+      if view.sees(cargoes, tracker, scope) and (old self).fits(view) { @fits(view) }
     }
 
     if arrival <= @last_arrival { continue }
     spec before = self
-    ways = if cargoes[arrival].get(context) is some(load) { load.ways[..] } else { [] }
-    @add(arrival, ways, tracker, context)
+    ways = if cargoes[arrival].get(scope) is some(load) { load.ways[..] } else { [] }
+    @add(arrival, ways, tracker, scope)
     prove every view: View {
-      if view.sees(cargoes, tracker, context) and before.fits(view) { @fits(view) }
+      if view.sees(cargoes, tracker, scope) and before.fits(view) { @fits(view) }
     } by {
       add_fits(self, before, cargoes, arrival, ways, tracker, view)
     }
   }
 
   spec whole = self
-  @prune(cargoes, tracker, context)
+  @prune(cargoes, tracker, scope)
   prove every view: View {
-    if view.sees(cargoes, tracker, context) and whole.fits(view) { @fits(view) }
+    if view.sees(cargoes, tracker, scope) and whole.fits(view) { @fits(view) }
   } by {
-    prune_fits(self, whole, cargoes, tracker, context, view)
+    prune_fits(self, whole, cargoes, tracker, scope, view)
   }
 }
 
-fn Lenders.add(edit self, arrival: Int, ways: [Way], tracker: Tracker, context: Str) {
+fn Lenders.add(edit self, arrival: Int, ways: [Way], tracker: Tracker, scope: Str) {
   proved require @last_arrival < arrival
 
-  claim @last_arrival == arrival, @has_added(old self, arrival, ways, tracker, context)
+  claim @last_arrival == arrival, @has_added(old self, arrival, ways, tracker, scope)
 
   @last_arrival = arrival
   for position, way in ways {
@@ -89,20 +89,20 @@ fn Lenders.add(edit self, arrival: Int, ways: [Way], tracker: Tracker, context: 
       }
     }
 
-    invariant @has_added(old self, arrival, ways[..position], tracker, context)
+    invariant @has_added(old self, arrival, ways[..position], tracker, scope)
 
-    latest = tracker.latest_before(way.lender.value, context) else continue
+    latest = tracker.latest_before(way.lender.value, scope) else continue
     @queues.get_or_insert_by(latest, () => Deque()).push_back(Offer { arrival, position, way })
   }
 }
 
-fn Lenders.prune(edit self, cargoes: Map<Int, Cargo>, tracker: Tracker, context: Str) {
-  claim @has_pruned(old self, cargoes, tracker, context)
+fn Lenders.prune(edit self, cargoes: Map<Int, Cargo>, tracker: Tracker, scope: Str) {
+  claim @has_pruned(old self, cargoes, tracker, scope)
 
   for _, edit queue in @queues { drop_finished(edit queue, cargoes) }
   @queues.retain((_, queue) => {
     queue.first() is some(first)
-      and tracker.oldest_before(first.way.lender.value, context) is not none
+      and tracker.oldest_before(first.way.lender.value, scope) is not none
   })
 }
 

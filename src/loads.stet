@@ -1,6 +1,6 @@
-// What a job carries of one context, or what a child inherits of it from its parent's jobs.
+// What a job carries of one scope, or what a child inherits of it from its parent's jobs.
 //
-// Spawns alone pass a context down a single line of tasks, which the tracker follows. Jobs make
+// Spawns alone pass a scope down a single line of tasks, which the tracker follows. Jobs make
 // lines meet, so here each lender has a route of its own, and an entry can come by several.
 
 part proofs/loads
@@ -12,7 +12,7 @@ import ./rankings { Ranking, is_oldest_lent }
 import ./sources { Source }
 import ./tracking { Credit, Tracker }
 
-// All that a job carries, or that a child inherited from its parent's jobs, by context.
+// All that a job carries, or that a child inherited from its parent's jobs, by scope.
 pub type Cargo = Map<Text, Load>
 
 pub type Load {
@@ -31,18 +31,18 @@ pub fn Load.empty() -> Load { Load {} }
 
 pub fn Load.of(take ways: List<Way>, take for_life: Origin?) -> Load { Load { ways, for_life } }
 
-// Returns what the task at this place has of the context by its own entries and by spawns alone.
-pub fn Load.direct(tracker: Tracker, context: Str, at: Place) -> Load {
+// Returns what the task at this place has of the scope by its own entries and by spawns alone.
+pub fn Load.direct(tracker: Tracker, scope: Str, at: Place) -> Load {
   proved require tracker.is_running(at.task), tracker.is_before(at.number)
 
   claim every history: History {
     now = at.number - 1
     if tracker.follows(history, now) {
-      result.fits(Source.direct(at.task, now), history, context, now)
+      result.fits(Source.direct(at.task, now), history, scope, now)
     }
   }
 
-  Load { ways: tracker.ways(context, at), for_life: tracker.for_life(at.task, context) }
+  Load { ways: tracker.ways(scope, at), for_life: tracker.for_life(at.task, scope) }
 }
 
 pub fn Load.is_empty(self) -> Bool { @ways.is_empty() and @for_life is none }
@@ -58,20 +58,20 @@ pub fn Load.join(edit self, later: Load) {
 
 // Drops each way that's first for no open entry. Otherwise a task that submits each job from its
 // last would give every one of them another way for each of its own entries.
-pub fn Load.drop_needless_ways(edit self, tracker: Tracker, context: Str) {
-  claim @is_rest_of(old self, tracker, context)
+pub fn Load.drop_needless_ways(edit self, tracker: Tracker, scope: Str) {
+  claim @is_rest_of(old self, tracker, scope)
 
   var needed = List<Way>(), lent_before = Map<Text, Int>()
   for index, way in @ways {
     // A way that's dropped lends only what an earlier way from the same task does.
-    invariant have_same_origins(needed, @ways[..index], tracker, context)
+    invariant have_same_origins(needed, @ways[..index], tracker, scope)
     invariant every task, number in lent_before {
       any each in needed { each.lender.task == task and each.lender.number == number }
     }
 
     lender = way.lender
     from = lent_before.get(lender.task) else Int.min_value()
-    if tracker.oldest_between(lender.task, context, from, lender.number) is not none {
+    if tracker.oldest_between(lender.task, scope, from, lender.number) is not none {
       lent_before[lender.task] = lender.number
       needed.push(way)
     }
@@ -82,19 +82,19 @@ pub fn Load.drop_needless_ways(edit self, tracker: Tracker, context: Str) {
 }
 
 // Holds for life whatever is in force now.
-pub fn Load.keep_for_life(edit self, tracker: Tracker, context: Str) {
+pub fn Load.keep_for_life(edit self, tracker: Tracker, scope: Str) {
   claim identical(self, Load { ..old self, for_life: @for_life })
   claim every history: History {
     every source: Source {
       every now: Int {
-        if tracker.has_entries_of(history, now) and (old self).fits(source, history, context, now) {
-          source.has_oldest(@for_life, history, context, :in_force, now)
+        if tracker.has_entries_of(history, now) and (old self).fits(source, history, scope, now) {
+          source.has_oldest(@for_life, history, scope, :in_force, now)
         }
       }
     }
   }
 
-  @for_life = @origin(tracker, context)
+  @for_life = @origin(tracker, scope)
 }
 
 pub fn Load.passed_down(self, step: Frozen<Spawn>) -> Load {
@@ -107,51 +107,44 @@ pub fn Load.passed_down(self, step: Frozen<Spawn>) -> Load {
 }
 
 // Returns the oldest entry that's in force, by the first way that is, or none if there's none.
-pub fn Load.origin(self, tracker: Tracker, context: Str) -> Origin? {
+pub fn Load.origin(self, tracker: Tracker, scope: Str) -> Origin? {
   claim every history: History {
     every source: Source {
       every now: Int {
-        if tracker.has_entries_of(history, now) and @fits(source, history, context, now) {
-          source.has_oldest(result, history, context, :in_force, now)
+        if tracker.has_entries_of(history, now) and @fits(source, history, scope, now) {
+          source.has_oldest(result, history, scope, :in_force, now)
         }
       }
     }
   } by {
-    sources.oldest_in_force(
-      source,
-      @oldest_open(tracker, context),
-      @for_life,
-      history,
-      context,
-      now,
-    )
+    sources.oldest_in_force(source, @oldest_open(tracker, scope), @for_life, history, scope, now)
   }
 
-  older(@oldest_open(tracker, context), @for_life)
+  older(@oldest_open(tracker, scope), @for_life)
 }
 
-pub fn Load.oldest_open(self, tracker: Tracker, context: Str) -> Origin? {
+pub fn Load.oldest_open(self, tracker: Tracker, scope: Str) -> Origin? {
   claim every history: History {
     every source: Source {
       every now: Int {
-        if tracker.has_entries_of(history, now) and @fits(source, history, context, now) {
-          source.has_oldest(result, history, context, :open, now)
+        if tracker.has_entries_of(history, now) and @fits(source, history, scope, now) {
+          source.has_oldest(result, history, scope, :open, now)
         }
       }
     }
   } by {
-    oldest_lent_is_oldest(result, @ways, tracker, source, history, context, now)
+    oldest_lent_is_oldest(result, @ways, tracker, source, history, scope, now)
   }
 
-  if @ranking is some(ranking) and ranking.oldest(@ways, tracker, context) is some(origin) {
+  if @ranking is some(ranking) and ranking.oldest(@ways, tracker, scope) is some(origin) {
     return origin
   }
 
-  oldest_lent(@ways, tracker, context)
+  oldest_lent(@ways, tracker, scope)
 }
 
-fn oldest_lent(ways: [Way], tracker: Tracker, context: Str) -> Origin? {
-  claim is_oldest_lent(result, ways, tracker, context)
+fn oldest_lent(ways: [Way], tracker: Tracker, scope: Str) -> Origin? {
+  claim is_oldest_lent(result, ways, tracker, scope)
 
   var oldest: (read Way, read Place)? = none
   for index, way in ways {
@@ -159,10 +152,10 @@ fn oldest_lent(ways: [Way], tracker: Tracker, context: Str) -> Origin? {
       oldest.map(((first, at)) => first.origin(at)),
       ways[..index],
       tracker,
-      context,
+      scope,
     )
 
-    entry = tracker.oldest_before(way.lender.value, context) else continue
+    entry = tracker.oldest_before(way.lender.value, scope) else continue
     if oldest is some((_, at)) and at.number <= entry.at.number { continue }
     oldest = (way, entry.at)
   }
@@ -173,27 +166,27 @@ fn oldest_lent(ways: [Way], tracker: Tracker, context: Str) -> Origin? {
 
 // Makes the next `oldest_open` quick. Over a load's life, that takes time for each of its ways, and
 // for each entry that closes.
-pub fn Load.refresh(edit self, tracker: Tracker, context: Str) {
-  claim @is_rest_of(old self, tracker, context)
+pub fn Load.refresh(edit self, tracker: Tracker, scope: Str) {
+  claim @is_rest_of(old self, tracker, scope)
 
   if @ways.size <= 1 { return }
   if edit @ranking is some(ranking) {
-    ranking.catch_up(@ways, tracker, context)
+    ranking.catch_up(@ways, tracker, scope)
     if not ranking.is_empty() { return }
   }
 
-  @drop_ended_ways(tracker, context)
-  if @ways.size > 1 { @ranking = Ranking.of(@ways, tracker, context) }
+  @drop_ended_ways(tracker, scope)
+  if @ways.size > 1 { @ranking = Ranking.of(@ways, tracker, scope) }
 }
 
 // Forgets the ways whose entries have all closed.
-pub fn Load.drop_ended_ways(edit self, tracker: Tracker, context: Str) {
-  claim @is_rest_of(old self, tracker, context)
+pub fn Load.drop_ended_ways(edit self, tracker: Tracker, scope: Str) {
+  claim @is_rest_of(old self, tracker, scope)
 
-  if @ways.all(way => tracker.oldest_before(way.lender.value, context) is not none) { return }
+  if @ways.all(way => tracker.oldest_before(way.lender.value, scope) is not none) { return }
   @ranking = none
-  @ways.retain(way => tracker.oldest_before(way.lender.value, context) is not none)
-  proof ended_ways_lend_nothing(@ways, old @ways, tracker, context)
+  @ways.retain(way => tracker.oldest_before(way.lender.value, scope) is not none)
+  proof ended_ways_lend_nothing(@ways, old @ways, tracker, scope)
 }
 
 // Credits an effect to every open entry that the load lends.

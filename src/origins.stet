@@ -1,4 +1,4 @@
-// Where a context began, and how it reached a task.
+// Where a task's entry into a scope began, and how it reached its heirs.
 
 import ./events { Place }
 
@@ -12,7 +12,7 @@ pub data Spawn {
   run: Frozen<Place>? = none,
 }
 
-// The spawns that passed a context on, latest first. Descendants share their ancestors' part, so a
+// The spawns that passed a scope on, latest first. Descendants share their ancestors' part, so a
 // long line of tasks takes no more memory than its spawns do.
 pub data Lineage { spawn: Frozen<Spawn>, earlier: Frozen<Lineage>? }
 

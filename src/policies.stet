@@ -250,11 +250,11 @@ pub proof fn passed_only_if_listed(policy: Policy, exemption: Exemption) {
 
 // Whether this is all that the policy says of the inheritance with its name.
 pub spec fn Policy.defines(self, inheritance: Inheritance) -> Bool {
-  every context: Text {
-    @passes(inheritance.name, context) == inheritance.passes(context)
-      and @passes_for_life(inheritance.name, context) == inheritance.for_life.has(context)
-      and (inheritance.passes(context) and @declares_exemption(context))
-        == inheritance.exemptions.has(context)
+  every scope: Text {
+    @passes(inheritance.name, scope) == inheritance.passes(scope)
+      and @passes_for_life(inheritance.name, scope) == inheritance.for_life.has(scope)
+      and (inheritance.passes(scope) and @declares_exemption(scope))
+        == inheritance.exemptions.has(scope)
   }
 }
 

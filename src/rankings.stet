@@ -15,8 +15,8 @@ fn is_before(first: Rank, second: Rank) -> Bool {
 pub type Ranking { ranks: Heap<Rank> }
   claim is_heap(@ranks.items(), is_before)
 
-pub fn Ranking.of(ways: [Way], tracker: Tracker, context: Str) -> Ranking {
-  claim result.is_within(ways), result.covers(ways, tracker, context)
+pub fn Ranking.of(ways: [Way], tracker: Tracker, scope: Str) -> Ranking {
+  claim result.is_within(ways), result.covers(ways, tracker, scope)
 
   // Were a way ranked by entries that an earlier one lends, each exit could move all of a task's.
   var ranks = List<Rank>(), lent_before = Map<Text, Int>()
@@ -30,13 +30,13 @@ pub fn Ranking.of(ways: [Way], tracker: Tracker, context: Str) -> Ranking {
 
     invariant every at: Place {
       every i in 0..position {
-        if tracker.is_open_at(at, context) and is_first(ways, i, at) { has_bound(ranks, i, at) }
+        if tracker.is_open_at(at, scope) and is_first(ways, i, at) { has_bound(ranks, i, at) }
       }
     }
 
     lender = way.lender
     from = lent_before.get(lender.task) else Int.min_value()
-    entry = tracker.oldest_between(lender.task, context, from, lender.number) else continue
+    entry = tracker.oldest_between(lender.task, scope, from, lender.number) else continue
     lent_before[lender.task] = lender.number
     ranks.push(Rank { entry: entry.at.number, position })
   }
@@ -48,20 +48,20 @@ pub fn Ranking.of(ways: [Way], tracker: Tracker, context: Str) -> Ranking {
 pub fn Ranking.is_empty(self) -> Bool { @ranks.is_empty() }
 
 // Ranks the first way again until its entry is one that's still open.
-pub fn Ranking.catch_up(edit self, ways: [Way], tracker: Tracker, context: Str) {
+pub fn Ranking.catch_up(edit self, ways: [Way], tracker: Tracker, scope: Str) {
   proved require @is_within(ways)
 
   claim @is_within(ways)
-  claim if (old self).covers(ways, tracker, context) { @covers(ways, tracker, context) }
+  claim if (old self).covers(ways, tracker, scope) { @covers(ways, tracker, scope) }
 
   // No way has to be ranked twice.
   for _ in 0..@ranks.size {
     invariant is_heap(@ranks.items(), is_before) and @is_within(ways)
-    invariant if (old self).covers(ways, tracker, context) { @covers(ways, tracker, context) }
+    invariant if (old self).covers(ways, tracker, scope) { @covers(ways, tracker, scope) }
 
     Rank { entry, position } = @ranks.peek() else return
     lender = ways[position].lender
-    oldest = tracker.oldest_between(lender.task, context, entry, lender.number)?.at.number
+    oldest = tracker.oldest_between(lender.task, scope, entry, lender.number)?.at.number
     if oldest == entry { return }
     @ranks.pop(is_before)
     if oldest is some(number) { @ranks.push(Rank { entry: number, position }, is_before) }
@@ -70,11 +70,11 @@ pub fn Ranking.catch_up(edit self, ways: [Way], tracker: Tracker, context: Str) 
 
 // Returns the oldest open entry by the first way that lends it. It's none if there isn't one, and
 // may be if the ranking hasn't caught up.
-pub fn Ranking.oldest(self, ways: [Way], tracker: Tracker, context: Str) -> Origin? {
+pub fn Ranking.oldest(self, ways: [Way], tracker: Tracker, scope: Str) -> Origin? {
   proved require @is_within(ways)
 
-  claim if result is not none and @covers(ways, tracker, context) {
-    is_oldest_lent(result, ways, tracker, context)
+  claim if result is not none and @covers(ways, tracker, scope) {
+    is_oldest_lent(result, ways, tracker, scope)
   } by {
     prove every at: Place {
       origin_by(ways, at) is none or any position in 0..ways.size {
@@ -87,7 +87,7 @@ pub fn Ranking.oldest(self, ways: [Way], tracker: Tracker, context: Str) -> Orig
 
   first = try @ranks.peek()
   way = ways[first.position]
-  entry = try tracker.oldest_between(way.lender.task, context, first.entry, way.lender.number)
+  entry = try tracker.oldest_between(way.lender.task, scope, first.entry, way.lender.number)
   if entry.at.number == first.entry { way.origin(entry.at) } else { none }
 }
 
@@ -97,9 +97,9 @@ pub spec fn Ranking.is_within(self, ways: [Way]) -> Bool {
   every rank in @ranks.items() { rank.position < ways.size }
 }
 
-pub spec fn Ranking.covers(self, ways: [Way], tracker: Tracker, context: Str) -> Bool {
+pub spec fn Ranking.covers(self, ways: [Way], tracker: Tracker, scope: Str) -> Bool {
   every at: Place {
-    if tracker.is_open_at(at, context) { @bounds(ways, at) }
+    if tracker.is_open_at(at, scope) { @bounds(ways, at) }
   }
 }
 
@@ -120,14 +120,14 @@ pub spec fn is_first(ways: [Way], position: Int, at: Place) -> Bool {
     and every earlier in 0..position { not ways[earlier].lends(at.task, at.number) }
 }
 
-pub spec fn is_oldest_lent(oldest: Origin?, ways: [Way], tracker: Tracker, context: Str) -> Bool {
+pub spec fn is_oldest_lent(oldest: Origin?, ways: [Way], tracker: Tracker, scope: Str) -> Bool {
   (if oldest is some(origin) {
-    tracker.is_open_at(origin.entered, context) and origin_by(ways, origin.entered) == origin
+    tracker.is_open_at(origin.entered, scope) and origin_by(ways, origin.entered) == origin
   } else {
     true
   })
     and every at: Place {
-      if tracker.is_open_at(at, context) and origin_by(ways, at) is not none {
+      if tracker.is_open_at(at, scope) and origin_by(ways, at) is not none {
         oldest is some(origin) and origin.entered.number <= at.number
       }
     }

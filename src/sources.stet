@@ -13,25 +13,19 @@ pub spec type Source =
 
 pub spec fn Source.direct(task: Str, now: Int) -> Source { :task(task, true, 0, now) }
 
-pub spec fn Source.way(
-  self,
-  history: History,
-  context: Str,
-  entry: Int,
-  for_life: Bool,
-) -> [Spawn]? {
-  claim if result is not none { history.enters(entry, context) }
+pub spec fn Source.way(self, history: History, scope: Str, entry: Int, for_life: Bool) -> [Spawn]? {
+  claim if result is not none { history.enters(entry, scope) }
 
   match self {
     :task(name, with_direct, last, now) => {
-      if with_direct and history.direct_way(name, context, entry, for_life, now) is some(way) {
+      if with_direct and history.direct_way(name, scope, entry, for_life, now) is some(way) {
         return way
       }
 
-      history.job_way(name, context, entry, for_life, last, now)
+      history.job_way(name, scope, entry, for_life, last, now)
     }
-    :handed(number) => history.handed(number, context, entry, for_life)
-    :brought(arrival) => history.brought(arrival, context, entry, for_life)
+    :handed(number) => history.handed(number, scope, entry, for_life)
+    :brought(arrival) => history.brought(arrival, scope, entry, for_life)
   }
 }
 
@@ -41,19 +35,19 @@ pub type Kind = open | for_life | in_force
 pub spec fn Source.route(
   self,
   history: History,
-  context: Str,
+  scope: Str,
   entry: Int,
   kind: Kind,
   now: Int,
 ) -> [Spawn]? {
   is_open = history.is_open(entry, now)
   match kind {
-    :open => if is_open { @way(history, context, entry, false) } else { none }
-    :for_life => @way(history, context, entry, true)
+    :open => if is_open { @way(history, scope, entry, false) } else { none }
+    :for_life => @way(history, scope, entry, true)
     :in_force => if is_open {
-      @way(history, context, entry, false)
+      @way(history, scope, entry, false)
     } else {
-      @way(history, context, entry, true)
+      @way(history, scope, entry, true)
     }
   }
 }
@@ -71,32 +65,32 @@ pub spec fn Source.has_oldest(
   self,
   oldest: Origin?,
   history: History,
-  context: Str,
+  scope: Str,
   kind: Kind,
   now: Int,
 ) -> Bool {
   (if oldest is some(origin) {
     history.has_place(origin.entered)
-      and shows(origin, @route(history, context, origin.entered.number, kind, now))
+      and shows(origin, @route(history, scope, origin.entered.number, kind, now))
   } else {
     true
   })
     and every entry: Int {
-      if @route(history, context, entry, kind, now) is not none {
+      if @route(history, scope, entry, kind, now) is not none {
         oldest is some(origin) and origin.entered.number <= entry
       }
     }
 }
 
-pub spec fn is_open_at(history: History, at: Place, context: Str, now: Int) -> Bool {
-  history.has_place(at) and history.enters(at.number, context) and history.is_open(at.number, now)
+pub spec fn is_open_at(history: History, at: Place, scope: Str, now: Int) -> Bool {
+  history.has_place(at) and history.enters(at.number, scope) and history.is_open(at.number, now)
 }
 
 // Whether these ways lend just the source's open entries, and the first to lend one has its route.
-pub spec fn Source.has_ways(self, ways: [Way], history: History, context: Str, now: Int) -> Bool {
+pub spec fn Source.has_ways(self, ways: [Way], history: History, scope: Str, now: Int) -> Bool {
   every at: Place {
-    if is_open_at(history, at, context, now) {
-      shows(origin_by(ways, at), @way(history, context, at.number, false))
+    if is_open_at(history, at, scope, now) {
+      shows(origin_by(ways, at), @way(history, scope, at.number, false))
     }
   }
 }
@@ -107,23 +101,23 @@ pub spec fn Source.joins(
   first: Source,
   second: Source,
   history: History,
-  context: Str,
+  scope: Str,
   now: Int,
 ) -> Bool {
   every entry: Int {
     every kind: Kind {
-      @route(history, context, entry, kind, now)
-        == (first.route(history, context, entry, kind, now)
-          else second.route(history, context, entry, kind, now))
+      @route(history, scope, entry, kind, now)
+        == (first.route(history, scope, entry, kind, now)
+          else second.route(history, scope, entry, kind, now))
     }
   }
 }
 
 // Whether the two sources differ only in ways that are no longer in force.
-pub spec fn Source.is_like(self, other: Source, history: History, context: Str, now: Int) -> Bool {
+pub spec fn Source.is_like(self, other: Source, history: History, scope: Str, now: Int) -> Bool {
   every entry: Int {
     every kind: Kind {
-      @route(history, context, entry, kind, now) == other.route(history, context, entry, kind, now)
+      @route(history, scope, entry, kind, now) == other.route(history, scope, entry, kind, now)
     }
   }
 }
@@ -134,13 +128,13 @@ pub spec fn Source.passes_on(
   had: Source,
   is_for_life: Bool,
   history: History,
-  context: Str,
+  scope: Str,
   now: Int,
 ) -> Bool {
   every entry: Int {
     lasting: Kind = if is_for_life { :in_force } else { :for_life }
-    @way(history, context, entry, false) == had.way(history, context, entry, false)
-      and @way(history, context, entry, true) == had.route(history, context, entry, lasting, now)
+    @way(history, scope, entry, false) == had.way(history, scope, entry, false)
+      and @way(history, scope, entry, true) == had.route(history, scope, entry, lasting, now)
   }
 }
 
@@ -151,14 +145,14 @@ pub proof fn older_is_oldest(
   of_first: Origin?,
   of_second: Origin?,
   history: History,
-  context: Str,
+  scope: Str,
   kind: Kind,
   now: Int,
 ) {
-  require source.joins(first, second, history, context, now)
-  require first.has_oldest(of_first, history, context, kind, now),
-    second.has_oldest(of_second, history, context, kind, now)
-  claim source.has_oldest(older(of_first, of_second), history, context, kind, now)
+  require source.joins(first, second, history, scope, now)
+  require first.has_oldest(of_first, history, scope, kind, now),
+    second.has_oldest(of_second, history, scope, kind, now)
+  claim source.has_oldest(older(of_first, of_second), history, scope, kind, now)
 }
 
 pub proof fn oldest_in_force(
@@ -166,50 +160,43 @@ pub proof fn oldest_in_force(
   open: Origin?,
   for_life: Origin?,
   history: History,
-  context: Str,
+  scope: Str,
   now: Int,
 ) {
-  require source.has_oldest(open, history, context, :open, now),
-    source.has_oldest(for_life, history, context, :for_life, now)
-  claim source.has_oldest(older(open, for_life), history, context, :in_force, now)
+  require source.has_oldest(open, history, scope, :open, now),
+    source.has_oldest(for_life, history, scope, :for_life, now)
+  claim source.has_oldest(older(open, for_life), history, scope, :in_force, now)
 
   if for_life is some(origin) {
-    lasting_is_a_way(source, history, context, origin.entered.number)
+    lasting_is_a_way(source, history, scope, origin.entered.number)
   }
 }
 
-pub proof fn has_any_open(
-  source: Source,
-  oldest: Origin?,
-  history: History,
-  context: Str,
-  now: Int,
-) {
-  require source.has_oldest(oldest, history, context, :open, now)
+pub proof fn has_any_open(source: Source, oldest: Origin?, history: History, scope: Str, now: Int) {
+  require source.has_oldest(oldest, history, scope, :open, now)
   claim (oldest is not none) == any entry: Int {
-    history.is_open(entry, now) and source.way(history, context, entry, false) is not none
+    history.is_open(entry, now) and source.way(history, scope, entry, false) is not none
   }
 }
 
 pub proof fn has_job_way(
   history: History,
   task: Str,
-  context: Str,
+  scope: Str,
   entry: Int,
   for_life: Bool,
   last: Int,
   now: Int,
 ) {
   decreases last
-  claim (history.job_way(task, context, entry, for_life, last, now) is not none)
-    == any arrival: Int {
-      arrival <= last
-        and history.holds(task, arrival, now)
-        and history.brought(arrival, context, entry, for_life) is not none
-    }
+  claim (history.job_way(task, scope, entry, for_life, last, now) is not none) == any arrival: Int {
+    arrival <= last
+      and history.holds(task, arrival, now)
+      and history.brought(arrival, scope, entry, for_life) is not none
+  }
 
   if last >= 1 {
-    has_job_way(history, task, context, entry, for_life, last - 1, now)
+    has_job_way(history, task, scope, entry, for_life, last - 1, now)
   }
 }
 
@@ -223,46 +210,39 @@ pub proof fn jobs_follow_beginning(history: History, task: Str, arrival: Int, no
 }
 
 // A way that outlasts its entry is also a way while the entry is open.
-proof fn lasting_is_a_way(source: Source, history: History, context: Str, entry: Int) {
-  require source.way(history, context, entry, true) is not none
-  claim source.way(history, context, entry, false) is not none
+proof fn lasting_is_a_way(source: Source, history: History, scope: Str, entry: Int) {
+  require source.way(history, scope, entry, true) is not none
+  claim source.way(history, scope, entry, false) is not none
 
   match source {
-    :task(name, _, last, now) => lasting_job_way(history, name, context, entry, last, now)
-    :handed(number) => lasting_handed(history, number, context, entry)
+    :task(name, _, last, now) => lasting_job_way(history, name, scope, entry, last, now)
+    :handed(number) => lasting_handed(history, number, scope, entry)
     :brought(arrival) => if history.step(arrival) is some(step) {
-      lasting_handed(history, step.at.number, context, entry)
+      lasting_handed(history, step.at.number, scope, entry)
     }
   }
 }
 
-proof fn lasting_job_way(
-  history: History,
-  task: Str,
-  context: Str,
-  entry: Int,
-  last: Int,
-  now: Int,
-) {
+proof fn lasting_job_way(history: History, task: Str, scope: Str, entry: Int, last: Int, now: Int) {
   decreases (last, 1)
-  claim if history.job_way(task, context, entry, true, last, now) is not none {
-    history.job_way(task, context, entry, false, last, now) is not none
+  claim if history.job_way(task, scope, entry, true, last, now) is not none {
+    history.job_way(task, scope, entry, false, last, now) is not none
   }
 
   if last < 1 { return }
-  lasting_job_way(history, task, context, entry, last - 1, now)
-  if history.step(last) is some(step) { lasting_handed(history, step.at.number, context, entry) }
+  lasting_job_way(history, task, scope, entry, last - 1, now)
+  if history.step(last) is some(step) { lasting_handed(history, step.at.number, scope, entry) }
 }
 
-proof fn lasting_handed(history: History, number: Int, context: Str, entry: Int) {
+proof fn lasting_handed(history: History, number: Int, scope: Str, entry: Int) {
   decreases (number, 0)
-  claim if history.handed(number, context, entry, true) is not none {
-    history.handed(number, context, entry, false) is not none
+  claim if history.handed(number, scope, entry, true) is not none {
+    history.handed(number, scope, entry, false) is not none
   }
 
   if history.event(number) is some(event) {
-    last = history.last_counted(event.task, context, number - 1)
-    lasting_job_way(history, event.task, context, entry, last, number - 1)
+    last = history.last_counted(event.task, scope, number - 1)
+    lasting_job_way(history, event.task, scope, entry, last, number - 1)
   }
 }
 

@@ -1,9 +1,8 @@
 // Reconstructs which tasks are running, and which scopes each of them is in by its own entries and
 // by spawns alone. What has passed through a job is in holdings.stet.
 //
-// An exemption is passed on just as a context is while open, so where this file, holdings.stet and
-// loads.stet speak of inheriting a context, it may be an exemption. Only `Holdings.arrivals_of`
-// treats them differently.
+// A scope is a context or an exemption. The tracker treats them alike, since an exemption is passed
+// on just as a context is while open.
 
 part proofs/tracking_terms, proofs/tracking
 
@@ -19,7 +18,7 @@ const kept_scopes = 4
 
 type Task {
   scopes: Map<Text, Entries> = Map(),      // Its own entries.
-  inherited: Map<Text, Heritage> = Map(),  // By context. Nothing is added after its spawn.
+  inherited: Map<Text, Heritage> = Map(),  // By scope. Nothing is added after its spawn.
 
   // For a context and an effect, the task's open entries with a lower number have had that effect.
   fulfilled_before: Map<(Text, Text), Int> = Map(),
@@ -28,7 +27,7 @@ type Task {
   fulfilled_loans: Set<(Text, Text)> = Set(),
 }
 
-// What a task got of one context from its ancestors.
+// What a task got of one scope from its ancestors.
 type Heritage {
   lineage: Frozen<Lineage>,
   for_life: Origin?,  // If there is one, it's older than any entry that's open for this task.
@@ -91,7 +90,7 @@ pub fn Tracker.start(edit self, task: Str) {
   }
 
   claim @has_reset(old self, task)
-  claim every context: Text { not @is_inside(task, context) }
+  claim every scope: Text { not @is_inside(task, scope) }
 
   @running[task] = Task {}
 }
@@ -100,26 +99,24 @@ pub fn Tracker.start(edit self, task: Str) {
 pub fn Tracker.spawn(edit self, spawn: Frozen<Spawn>, inheritance: Inheritance) {
   proved require @is_running(spawn.at.task), @is_before(spawn.at.number)
 
-  claim every context: Text {
-    if @is_inside(spawn.child, context) {
-      inheritance.passes(context) and (old self).is_inside(spawn.at.task, context)
+  claim every scope: Text {
+    if @is_inside(spawn.child, scope) {
+      inheritance.passes(scope) and (old self).is_inside(spawn.at.task, scope)
     }
   }
 
-  claim every context: Text {
+  claim every scope: Text {
     if (old self).is_before(spawn.at.number)
         and not (old self).is_running(spawn.child)
-        and inheritance.passes(context)
-        and (old self).is_inside(spawn.at.task, context) {
-      @is_inside(spawn.child, context)
+        and inheritance.passes(scope)
+        and (old self).is_inside(spawn.at.task, scope) {
+      @is_inside(spawn.child, scope)
     }
   }
 
   claim every other: Text {
-    every context: Text {
-      if other != spawn.child and @is_inside(other, context) {
-        (old self).is_inside(other, context)
-      }
+    every scope: Text {
+      if other != spawn.child and @is_inside(other, scope) { (old self).is_inside(other, scope) }
     }
   }
 
@@ -132,7 +129,7 @@ pub fn Tracker.spawn(edit self, spawn: Frozen<Spawn>, inheritance: Inheritance) 
 
   var inherited = Map<Text, Heritage>()
   passed = inheritance.scopes()
-  for index, context in passed {
+  for index, scope in passed {
     invariant every name, heritage in inherited {
       inheritance.passes(name)
         and @is_inside(spawn.at.task, name)
@@ -147,81 +144,74 @@ pub fn Tracker.spawn(edit self, spawn: Frozen<Spawn>, inheritance: Inheritance) 
       if @is_inside(spawn.at.task, name) { inherited.has(name) }
     }
 
-    if @bequest(spawn, context, inheritance) is some(heritage) { inherited[context] = heritage }
+    if @bequest(spawn, scope, inheritance) is some(heritage) { inherited[scope] = heritage }
   }
 
   spec given = inherited
   @running[spawn.child] = Task { inherited }
-  prove every context: Text {
-    identical(@heritage(spawn.child, context), given.get(context))
-  }
+  prove every scope: Text { identical(@heritage(spawn.child, scope), given.get(scope)) }
 
   prove @has_replaced(old self, spawn.child)
 }
 
-// Returns what the parent hands down of a context, or none if it isn't in it.
-fn Tracker.bequest(
-  self,
-  spawn: Frozen<Spawn>,
-  context: Str,
-  inheritance: Inheritance,
-) -> Heritage? {
+// Returns what the parent hands down of a scope, or none if it isn't in it.
+fn Tracker.bequest(self, spawn: Frozen<Spawn>, scope: Str, inheritance: Inheritance) -> Heritage? {
   proved require @is_running(spawn.at.task), @is_before(spawn.at.number)
 
-  claim (result is not none) == @is_inside(spawn.at.task, context)
-  claim if result is some(heritage) { @is_sound(heritage, context, spawn.value) }
+  claim (result is not none) == @is_inside(spawn.at.task, scope)
+  claim if result is some(heritage) { @is_sound(heritage, scope, spawn.value) }
   claim if result is some(heritage) {
-    @is_bequest(heritage, spawn.value, context, inheritance.for_life.has(context))
+    @is_bequest(heritage, spawn.value, scope, inheritance.for_life.has(scope))
   }
 
   parent = spawn.at.task
-  origin = try @origin(parent, context)
-  received: read Heritage? = @running[parent].inherited.get(context)
+  origin = try @origin(parent, scope)
+  received: read Heritage? = @running[parent].inherited.get(scope)
   lineage = Frozen.of(Lineage { spawn, earlier: received?.lineage })
 
   var loans = List<Loan>()
   if received is some(heritage) { loans = heritage.loans }
-  if @oldest_entry(parent, context) is not none { loans.push(lineage) }
+  if @oldest_entry(parent, scope) is not none { loans.push(lineage) }
 
   prove every number: Int {
-    (any loan in loans { @lends(loan, context, number) }) == @shares(parent, context, number)
+    (any loan in loans { @lends(loan, scope, number) }) == @shares(parent, scope, number)
   }
 
-  proof if @is_ordered() { loans_stay_in_turn(self, loans, lineage, context) }
+  proof if @is_ordered() { loans_stay_in_turn(self, loans, lineage, scope) }
 
   // What the parent has for life, its child has for life too, since the child does part of its
   // work.
-  lasts = inheritance.for_life.has(context)
+  lasts = inheritance.for_life.has(scope)
     or (received is some(heritage) and heritage.for_life is not none)
   Heritage { lineage, for_life: if lasts { origin.passed_down(lineage) } else { none }, loans }
 }
 
-// Forgets the task's ended loans of the contexts that it's about to pass on. Otherwise each of its
+// Forgets the task's ended loans of the scopes that it's about to pass on. Otherwise each of its
 // children would get a copy of them.
 pub fn Tracker.drop_ended_loans(edit self, task: Str, inheritance: Inheritance) {
   proved require @is_running(task)
 
   claim @has_dropped_loans(old self)
 
-  for context in @running[task].inherited.keys() {
+  for scope in @running[task].inherited.keys() {
     invariant @has_dropped_loans(old self)
 
-    if inheritance.has_scope(context) { @drop_ended_loans_of(task, context) }
+    if inheritance.has_scope(scope) { @drop_ended_loans_of(task, scope) }
   }
 }
 
-fn Tracker.drop_ended_loans_of(edit self, task: Str, context: Str) {
+fn Tracker.drop_ended_loans_of(edit self, task: Str, scope: Str) {
   proved require @is_running(task)
 
   claim @has_dropped_loans(old self)
 
-  heritage = @running[task].inherited.get(context) else return
-  loans = heritage.loans.filter(loan => @lent(loan, context) is not none)
+  heritage = @running[task].inherited.get(scope) else return
+  loans = heritage.loans.filter(loan => @lent(loan, scope) is not none)
   if loans.is_empty() and heritage.for_life is none {
     // No route can pass through its lineage now, which would otherwise grow with each descendant.
-    @running[task].inherited.swap_remove(context)
+    @running[task].inherited.swap_remove(scope)
   } else {
-    @running[task].inherited[context].loans = loans
+    @running[task].inherited[scope].loans = loans
   }
 
   prove @has_same_entries(old self) and @has_same_credits(old self)
@@ -235,24 +225,23 @@ pub fn Tracker.skip_ended_loans(edit self, task: Str) {
 
   claim @has_dropped_loans(old self)
 
-  for context in @running[task].inherited.keys() {
-    // Dropping the ended loans of one context after another still drops no others.
+  for scope in @running[task].inherited.keys() {
+    // Dropping the ended loans of one scope after another still drops no others.
     invariant @has_dropped_loans(old self)
 
-    @skip_ended_loans_of(task, context)
+    @skip_ended_loans_of(task, scope)
   }
 }
 
-fn Tracker.skip_ended_loans_of(edit self, task: Str, context: Str) {
+fn Tracker.skip_ended_loans_of(edit self, task: Str, scope: Str) {
   proved require @is_running(task)
 
   claim @has_dropped_loans(old self)
 
-  heritage = @running[task].inherited.get(context) else return
-  ended =
-    heritage.loans.find_where(loan => @lent(loan, context) is not none) else heritage.loans.size
+  heritage = @running[task].inherited.get(scope) else return
+  ended = heritage.loans.find_where(loan => @lent(loan, scope) is not none) else heritage.loans.size
   if ended == 0 { return }
-  @running[task].inherited[context].loans.remove_range(0, ended)
+  @running[task].inherited[scope].loans.remove_range(0, ended)
   prove @has_same_entries(old self) and @has_same_credits(old self)
   prove @has_dropped_loans(old self)
 }
@@ -275,11 +264,11 @@ pub fn Tracker.enter(edit self, scope: Str, take entry: Entry) {
   claim @is_inside(at.task, scope)
   claim @has_changed_one(old self, scope, at, old entry)
 
-  // An entry reaches no task that's already running, not even a child that inherited the context.
+  // An entry reaches no task that's already running, not even a child that inherited the scope.
   claim every task: Text {
-    every context: Text {
-      if (old self).is_before(at.number) and (task != at.task or context != scope) {
-        @is_inside(task, context) == (old self).is_inside(task, context)
+    every other: Text {
+      if (old self).is_before(at.number) and (task != at.task or other != scope) {
+        @is_inside(task, other) == (old self).is_inside(task, other)
       }
     }
   }
@@ -381,93 +370,93 @@ pub fn Tracker.has_entered(self, task: Str, scope: Str) -> Bool {
   @oldest_entry(task, scope) is not none
 }
 
-// Whether a running task made or inherited an entry into the context that's still open.
-pub fn Tracker.has_open_entry(self, task: Str, context: Str) -> Bool {
+// Whether a running task made or inherited an entry into the scope that's still open.
+pub fn Tracker.has_open_entry(self, task: Str, scope: Str) -> Bool {
   proved require @is_running(task)
 
-  claim result == @shares_any(task, context)
+  claim result == @shares_any(task, scope)
 
-  if @has_entered(task, context) { return true }
-  heritage = @running[task].inherited.get(context) else return false
-  heritage.loans.any(loan => @lent(loan, context) is not none)
+  if @has_entered(task, scope) { return true }
+  heritage = @running[task].inherited.get(scope) else return false
+  heritage.loans.any(loan => @lent(loan, scope) is not none)
 }
 
-// Returns the oldest entry that keeps a running task in the context, or none if it's outside.
-pub fn Tracker.origin(self, task: Str, context: Str) -> Origin? {
+// Returns the oldest entry that keeps a running task in the scope, or none if it's outside.
+pub fn Tracker.origin(self, task: Str, scope: Str) -> Origin? {
   proved require @is_running(task)
 
-  claim (result is not none) == @is_inside(task, context)
-  claim if result is some(origin) and @is_ordered() { @is_oldest(origin.entered, task, context) }
+  claim (result is not none) == @is_inside(task, scope)
+  claim if result is some(origin) and @is_ordered() { @is_oldest(origin.entered, task, scope) }
 
   claim if result is some(origin) and @is_ordered() {
-    origin.has_route(@route(task, context, origin.entered.number))
+    origin.has_route(@route(task, scope, origin.entered.number))
   }
 
   claim every history: History {
     every now: Int {
       if @follows(history, now) {
-        Source.direct(task, now).has_oldest(result, history, context, :in_force, now)
+        Source.direct(task, now).has_oldest(result, history, scope, :in_force, now)
       }
     }
   }
 
-  if @running[task].inherited.get(context) is some(heritage) {
+  if @running[task].inherited.get(scope) is some(heritage) {
     if heritage.for_life is some(origin) { return origin }
     for index, loan in heritage.loans {
-      invariant every i in 0..index { @lent(heritage.loans[i], context) is none }
+      invariant every i in 0..index { @lent(heritage.loans[i], scope) is none }
 
-      entry = @lent(loan, context) else continue
+      entry = @lent(loan, scope) else continue
       return Origin.own(entry.at).passed_down(loan).passed_down(heritage.lineage)
     }
   }
 
-  Origin.own((try @oldest_entry(task, context)).at)
+  Origin.own((try @oldest_entry(task, scope)).at)
 }
 
 // Returns the oldest of a loan's entries that's still open. If the lender has ended and another
 // task has its name, that task's entries are all too late to count.
-fn Tracker.lent(self, loan: Loan, context: Str) -> read Entry? {
+fn Tracker.lent(self, loan: Loan, scope: Str) -> read Entry? {
   claim if result is some(oldest) {
-    @lends(loan, context, oldest.at.number)
-      and @open(loan.spawn.at.task, context, oldest.at.number) == oldest
+    @lends(loan, scope, oldest.at.number)
+      and @open(loan.spawn.at.task, scope, oldest.at.number) == oldest
   }
 
   claim every number: Int {
-    if @lends(loan, context, number) { result is some(oldest) and oldest.at.number <= number }
+    if @lends(loan, scope, number) { result is some(oldest) and oldest.at.number <= number }
   }
 
-  @oldest_before(loan.spawn.at, context)
+  @oldest_before(loan.spawn.at, scope)
 }
 
-// Returns the oldest open entry into the context that a task had made by this place.
-pub fn Tracker.oldest_before(self, at: Place, context: Str) -> read Entry? {
+// Returns the oldest open entry into the scope that a task had made by this place.
+pub fn Tracker.oldest_before(self, at: Place, scope: Str) -> read Entry? {
   claim if result is some(oldest) {
-    @open(at.task, context, oldest.at.number) == oldest and oldest.at.number < at.number
+    @open(at.task, scope, oldest.at.number) == oldest and oldest.at.number < at.number
   }
 
   claim every number: Int {
-    if @open(at.task, context, number) is not none and number < at.number {
+    if @open(at.task, scope, number) is not none and number < at.number {
       result is some(oldest) and oldest.at.number <= number
     }
   }
 
-  entry = try @oldest_entry(at.task, context)
+  entry = try @oldest_entry(at.task, scope)
   if entry.at.number < at.number { entry } else { none }
 }
 
-// Returns the number of the latest open entry into the context that a task had made by this place.
-pub fn Tracker.latest_before(self, at: Place, context: Str) -> Int? {
+// Returns the number of the latest open entry into the scope that a task had made by this place.
+pub fn Tracker.latest_before(self, at: Place, scope: Str) -> Int? {
   claim if result is some(latest) {
-    @open(at.task, context, latest) is not none and latest < at.number
+    @open(at.task, scope, latest) is not none and latest < at.number
   }
 
   claim every number: Int {
-    if @open(at.task, context, number) is not none and number < at.number {
+    if @open(at.task, scope, number) is not none and number < at.number {
       result is some(latest) and number <= latest
     }
   }
 
-  (try (try @running.get(at.task)).scopes.get(context)).latest_before(at.number)
+  (try (try @running.get(at.task)).scopes.get(scope)).latest_before(at.number)
 }
 
 // Returns the task's oldest open entry of its own with a number from `from` up to, but not, `to`.
@@ -486,54 +475,53 @@ pub fn Tracker.oldest_between(self, task: Str, scope: Str, from: Int, to: Int) -
 }
 
 // Returns the ways of the open entries that the task at this place made or inherited.
-pub fn Tracker.ways(self, context: Str, at: Place) -> List<Way> {
+pub fn Tracker.ways(self, scope: Str, at: Place) -> List<Way> {
   proved require @is_running(at.task), @is_before(at.number)
 
   claim every way in result { way.lender.number <= at.number }
-  claim if @is_ordered() { @are_ways_of(result, at.task, context) }
+  claim if @is_ordered() { @are_ways_of(result, at.task, scope) }
   claim every history: History {
     now = at.number - 1
     if @follows(history, now) {
-      Source.direct(at.task, now).has_ways(result, history, context, now)
+      Source.direct(at.task, now).has_ways(result, history, scope, now)
     }
   } by {
-    ways_as_history(self, result, history, at.task, context, at.number - 1)
+    ways_as_history(self, result, history, at.task, scope, at.number - 1)
   }
 
   var ways = List<Way>()
-  if @running[at.task].inherited.get(context) is some(heritage) {
+  if @running[at.task].inherited.get(scope) is some(heritage) {
     ways = heritage.loans.map(loan => Way.down(loan, heritage.lineage))
   }
 
   prove every task: Text {
     every number: Int {
       (any way in ways { way.lends(task, number) })
-        == (@heritage(at.task, context) is some(heritage) and any loan in heritage.loans {
+        == (@heritage(at.task, scope) is some(heritage) and any loan in heritage.loans {
           task == loan.spawn.at.task and number < loan.spawn.at.number
         })
     }
   }
 
   prove every way in ways { way.lender.number <= at.number }
-  if @has_entered(at.task, context) { ways.push(Way.own(at)) }
+  if @has_entered(at.task, scope) { ways.push(Way.own(at)) }
   ways
 }
 
-// Returns the oldest entry into the context that a running task has inherited for life.
-pub fn Tracker.for_life(self, task: Str, context: Str) -> Origin? {
+// Returns the oldest entry into the scope that a running task has inherited for life.
+pub fn Tracker.for_life(self, task: Str, scope: Str) -> Origin? {
   proved require @is_running(task)
 
-  claim result
-    == (if @heritage(task, context) is some(heritage) { heritage.for_life } else { none })
+  claim result == (if @heritage(task, scope) is some(heritage) { heritage.for_life } else { none })
   claim every history: History {
     every now: Int {
       if @follows(history, now) {
-        Source.direct(task, now).has_oldest(result, history, context, :for_life, now)
+        Source.direct(task, now).has_oldest(result, history, scope, :for_life, now)
       }
     }
   }
 
-  (try @running[task].inherited.get(context)).for_life
+  (try @running[task].inherited.get(scope)).for_life
 }
 
 fn Tracker.oldest_entry(self, task: Str, scope: Str) -> read Entry? {

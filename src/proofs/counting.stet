@@ -134,13 +134,13 @@ proof fn open_entry_has_depth(history: History, entry: Int, now: Size) {
   }
 }
 
-proof fn own_entry_reaches(history: History, task: Text, context: Text, entry: Int, now: Size) {
+proof fn own_entry_reaches(history: History, task: Text, scope: Text, entry: Int, now: Size) {
   require history.is_open(entry, now),
     history.event(entry)?.task == task,
     now <= history.events.size
-  claim history.reaches(task, context, entry, now)
+  claim history.reaches(task, scope, entry, now)
 
-  if entry < now { own_entry_reaches(history, task, context, entry, now - 1) }
+  if entry < now { own_entry_reaches(history, task, scope, entry, now - 1) }
 }
 
 // In a trace with no faults, only an exit closes an entry.

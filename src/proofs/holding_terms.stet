@@ -16,10 +16,10 @@ spec fn Holdings.performed_at(self, task: Str, effect: Str) -> Int? {
   (try @holders.get(task)).performed_at.get(effect)
 }
 
-spec fn Holdings.lenders(self, task: Str, context: Str) -> Lenders? {
+spec fn Holdings.lenders(self, task: Str, scope: Str) -> Lenders? {
   opaque
 
-  (try @holders.get(task)).lenders.get(context)
+  (try @holders.get(task)).lenders.get(scope)
 }
 
 // The task has nothing of the scope, in any way.
@@ -34,8 +34,8 @@ pub spec fn Holdings.has_no_load(self, task: Str, scope: Str) -> Bool {
 spec fn carries(cargo: Cargo?, source: Source, history: History, now: Int) -> Bool {
   opaque
 
-  every context: Text {
-    loads.fits(load_in(cargo, context), source, history, context, now)
+  every scope: Text {
+    loads.fits(load_in(cargo, scope), source, history, scope, now)
   }
 }
 
@@ -52,8 +52,8 @@ pub spec fn Holdings.follows(self, history: History, now: Int) -> Bool {
 
 spec fn Holdings.has_lenders_of(self, history: History, now: Int) -> Bool {
   every task: Text {
-    every context: Text {
-      if @lenders(task, context) is some(index) { index.fits(View { history, task, context, now }) }
+    every scope: Text {
+      if @lenders(task, scope) is some(index) { index.fits(View { history, task, scope, now }) }
     }
   }
 }
@@ -194,9 +194,8 @@ spec fn Holdings.has_same_arrival(self, before: Holdings, task: Str, arrival: In
 
 spec fn Holdings.has_no_new_lenders(self, before: Holdings) -> Bool {
   every task: Text {
-    every context: Text {
-      @lenders(task, context) is none
-        or identical(@lenders(task, context), before.lenders(task, context))
+    every scope: Text {
+      @lenders(task, scope) is none or identical(@lenders(task, scope), before.lenders(task, scope))
     }
   }
 }
@@ -238,11 +237,11 @@ pub spec fn Holdings.has_ended(self, before: Holdings, ended: Str) -> Bool {
 }
 
 spec fn is_step_from(cargo: Cargo?, before: Cargo?, step: Frozen<Spawn>) -> Bool {
-  every context: Text {
-    if load_in(before, context) is some(had) {
-      load_in(cargo, context) is some(has) and has.is_step_from(had, step)
+  every scope: Text {
+    if load_in(before, scope) is some(had) {
+      load_in(cargo, scope) is some(has) and has.is_step_from(had, step)
     } else {
-      load_in(cargo, context) is none
+      load_in(cargo, scope) is none
     }
   }
 }
@@ -252,11 +251,11 @@ spec fn is_rest_of(rest: Cargo?, whole: Cargo?, tracker: Tracker) -> Bool {
 
   claim if identical(rest, whole) { result }
 
-  (rest is none) == (whole is none) and every context: Text {
-    if load_in(whole, context) is some(had) {
-      load_in(rest, context) is some(has) and has.is_rest_of(had, tracker, context)
+  (rest is none) == (whole is none) and every scope: Text {
+    if load_in(whole, scope) is some(had) {
+      load_in(rest, scope) is some(has) and has.is_rest_of(had, tracker, scope)
     } else {
-      load_in(rest, context) is none
+      load_in(rest, scope) is none
     }
   }
 }

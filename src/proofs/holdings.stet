@@ -18,14 +18,14 @@ proof fn catches_up(holdings: Holdings, history: History, now: Int) {
   claim holdings.follows(history, now)
 
   prove every task: Text {
-    every context: Text {
-      if holdings.lenders(task, context) is some(index) {
-        index.fits(View { history, task, context, now })
+    every scope: Text {
+      if holdings.lenders(task, scope) is some(index) {
+        index.fits(View { history, task, scope, now })
       }
     }
   } by {
-    if holdings.lenders(task, context) is some(index) {
-      view = View { history, task, context, now }
+    if holdings.lenders(task, scope) is some(index) {
+      view = View { history, task, scope, now }
       lenders.still_fits(index, View { ..view, now: now - 1 }, view)
     }
   }
@@ -42,10 +42,10 @@ proof fn catches_up(holdings: Holdings, history: History, now: Int) {
 }
 
 proof fn carries_nothing(source: Source, history: History, now: Int) {
-  require every context: Text {
+  require every scope: Text {
     every entry: Int {
-      source.way(history, context, entry, false) is none
-        and source.way(history, context, entry, true) is none
+      source.way(history, scope, entry, false) is none
+        and source.way(history, scope, entry, true) is none
     }
   }
 
@@ -64,16 +64,16 @@ proof fn carries_on(
   require carries(before, :handed(step.at.number), history, now)
   claim carries(cargo, :brought(arrival), history, now)
 
-  prove every context: Text {
-    loads.fits(load_in(cargo, context), :brought(arrival), history, context, now)
+  prove every scope: Text {
+    loads.fits(load_in(cargo, scope), :brought(arrival), history, scope, now)
   } by {
     loads.step_fits(
-      load_in(cargo, context),
-      load_in(before, context),
+      load_in(cargo, scope),
+      load_in(before, scope),
       step,
       arrival,
       history,
-      context,
+      scope,
       now,
     )
   }
@@ -258,19 +258,19 @@ proof fn hands_on_nothing(
 
   claim carries(none, :handed(at.number), history, now)
 
-  prove every context: Text { loads.fits(none, :handed(at.number), history, context, now) } by {
-    if inheritance.passes(context) {
-      all = all_of(history, at.task, false, context, now)
-      last_arrival(holdings, history, at.task, false, context, [], now)
-      loads.like_fits(Load.empty(), all, :task(at.task, false, 0, now), history, context, now)
+  prove every scope: Text { loads.fits(none, :handed(at.number), history, scope, now) } by {
+    if inheritance.passes(scope) {
+      all = all_of(history, at.task, false, scope, now)
+      last_arrival(holdings, history, at.task, false, scope, [], now)
+      loads.like_fits(Load.empty(), all, :task(at.task, false, 0, now), history, scope, now)
       loads.handed_fits(
         Load.empty(),
         Load.empty(),
-        inheritance.for_life.has(context),
+        inheritance.for_life.has(scope),
         :handed(at.number),
         all,
         history,
-        context,
+        scope,
         now,
       )
     }
@@ -320,11 +320,11 @@ proof fn rest_carries(
     tracker.has_entries_of(history, now)
   claim carries(rest, source, history, now)
 
-  prove every context: Text {
-    loads.fits(load_in(rest, context), source, history, context, now)
+  prove every scope: Text {
+    loads.fits(load_in(rest, scope), source, history, scope, now)
   } by {
-    if load_in(whole, context) is some(had) and load_in(rest, context) is some(has) {
-      loads.rest_fits(has, had, tracker, source, history, context, now)
+    if load_in(whole, scope) is some(had) and load_in(rest, scope) is some(has) {
+      loads.rest_fits(has, had, tracker, source, history, scope, now)
     }
   }
 }
@@ -334,17 +334,17 @@ proof fn hands_on_all(
   at: Place,
   inheritance: Inheritance,
   heir: Heir,
-  context: Str,
+  scope: Str,
 ) {
   spec now = at.number - 1
 
-  require is_handoff(history, at, inheritance, heir), inheritance.passes(context)
+  require is_handoff(history, at, inheritance, heir), inheritance.passes(scope)
 
   claim Source.handed(at.number).passes_on(
-    all_of(history, at.task, heir is :job, context, now),
-    inheritance.for_life.has(context),
+    all_of(history, at.task, heir is :job, scope, now),
+    inheritance.for_life.has(scope),
     history,
-    context,
+    scope,
     now,
   )
 }
@@ -354,15 +354,15 @@ proof fn held_load_fits(
   history: History,
   task: Str,
   arrival: Int,
-  context: Str,
+  scope: Str,
   now: Int,
 ) {
   require holdings.follows(history, now), history.holds(task, arrival, now)
   claim loads.fits(
-    load_in(holdings.cargo(task, arrival), context),
+    load_in(holdings.cargo(task, arrival), scope),
     :brought(arrival),
     history,
-    context,
+    scope,
     now,
   )
 
@@ -380,8 +380,8 @@ proof fn is_in_view(holdings: Holdings, view: View) {
 
   prove every arrival: Int {
     if view.history.holds(view.task, arrival, view.now) {
-      load = load_in(holder.by_arrival.get(arrival), view.context)
-      loads.fits(load, :brought(arrival), view.history, view.context, view.now)
+      load = load_in(holder.by_arrival.get(arrival), view.scope)
+      loads.fits(load, :brought(arrival), view.history, view.scope, view.now)
     }
   }
 }
@@ -392,7 +392,7 @@ proof fn skips(
   history: History,
   task: Str,
   with_direct: Bool,
-  context: Str,
+  scope: Str,
   from: Int,
   to: Int,
   now: Int,
@@ -404,13 +404,13 @@ proof fn skips(
   }
 
   claim Source.task(task, with_direct, to, now)
-    .is_like(:task(task, with_direct, from, now), history, context, now)
+    .is_like(:task(task, with_direct, from, now), history, scope, now)
 
   if from == to { return }
-  skips(holdings, history, task, with_direct, context, from, to - 1, now)
+  skips(holdings, history, task, with_direct, scope, from, to - 1, now)
   if history.holds(task, to, now) {
-    held_load_fits(holdings, history, task, to, context, now)
-    loads.none_has_nothing(:brought(to), history, context, now)
+    held_load_fits(holdings, history, task, to, scope, now)
+    loads.none_has_nothing(:brought(to), history, scope, now)
   }
 }
 
@@ -419,28 +419,28 @@ proof fn next_arrival(
   history: History,
   task: Str,
   with_direct: Bool,
-  context: Str,
+  scope: Str,
   arrivals: List<Int>,
   index: Int,
   now: Int,
 ) {
-  require holdings.counts(arrivals, history, task, context, now), 0 <= index < arrivals.size
+  require holdings.counts(arrivals, history, task, scope, now), 0 <= index < arrivals.size
 
   spec arrival = arrivals[index]
 
   claim up_to(task, with_direct, arrivals, index + 1, now)
-    .joins(up_to(task, with_direct, arrivals, index, now), :brought(arrival), history, context, now)
+    .joins(up_to(task, with_direct, arrivals, index, now), :brought(arrival), history, scope, now)
   claim loads.fits(
-    load_in(holdings.cargo(task, arrival), context),
+    load_in(holdings.cargo(task, arrival), scope),
     :brought(arrival),
     history,
-    context,
+    scope,
     now,
   )
 
   prove every each in arrivals { history.holds(task, each, now) }
   from = if index == 0 { 0 } else { arrivals[index - 1] }
-  skips(holdings, history, task, with_direct, context, from, arrival - 1, now)
+  skips(holdings, history, task, with_direct, scope, from, arrival - 1, now)
 }
 
 proof fn last_arrival(
@@ -448,17 +448,17 @@ proof fn last_arrival(
   history: History,
   task: Str,
   with_direct: Bool,
-  context: Str,
+  scope: Str,
   arrivals: List<Int>,
   now: Int,
 ) {
-  require holdings.counts(arrivals, history, task, context, now), now <= Int.max_value()
-  claim all_of(history, task, with_direct, context, now)
-    .is_like(up_to(task, with_direct, arrivals, arrivals.size, now), history, context, now)
+  require holdings.counts(arrivals, history, task, scope, now), now <= Int.max_value()
+  claim all_of(history, task, with_direct, scope, now)
+    .is_like(up_to(task, with_direct, arrivals, arrivals.size, now), history, scope, now)
 
   if now >= 0 {
-    last = history.last_counted(task, context, now)
-    skips(holdings, history, task, with_direct, context, arrivals.last() else 0, last, now)
+    last = history.last_counted(task, scope, now)
+    skips(holdings, history, task, with_direct, scope, arrivals.last() else 0, last, now)
   }
 }
 
@@ -483,19 +483,19 @@ proof fn oldest_is_origin(
   last_arrival(holdings, history, task, true, context, arrivals, now)
 }
 
-proof fn open_ways(history: History, task: Str, context: Str, now: Int) {
-  spec last = history.last_counted(task, context, now)
+proof fn open_ways(history: History, task: Str, scope: Str, now: Int) {
+  spec last = history.last_counted(task, scope, now)
 
   claim every entry: Int {
-    history.is_open_for(task, context, entry, now)
-      == (history.shares(task, context, entry, now)
+    history.is_open_for(task, scope, entry, now)
+      == (history.shares(task, scope, entry, now)
         or (history.is_open(entry, now) and any arrival: Int {
           arrival <= last
             and history.holds(task, arrival, now)
-            and history.brought(arrival, context, entry, false) is not none
+            and history.brought(arrival, scope, entry, false) is not none
         }))
   } by {
-    sources.has_job_way(history, task, context, entry, false, last, now)
+    sources.has_job_way(history, task, scope, entry, false, last, now)
   }
 }
 

@@ -2,41 +2,35 @@
 
 part of lenders
 
-// What a history says that a task holds of a context, after the event `now`.
-pub spec data View { history: History, task: Text, context: Text, now: Int }
+// What a history says that a task holds of a scope, after the event `now`.
+pub spec data View { history: History, task: Text, scope: Text, now: Int }
 
-spec fn View.is_open(self, at: Place) -> Bool { sources.is_open_at(@history, at, @context, @now) }
+spec fn View.is_open(self, at: Place) -> Bool { sources.is_open_at(@history, at, @scope, @now) }
 
 spec fn View.holds(self, arrival: Int) -> Bool { @history.holds(@task, arrival, @now) }
 
 spec fn View.brought(self, arrival: Int, at: Place) -> [Spawn]? {
-  @history.brought(arrival, @context, at.number, false)
+  @history.brought(arrival, @scope, at.number, false)
 }
 
 // Whether these are the cargoes that the task holds.
 pub spec fn View.has(self, cargoes: Map<Int, Cargo>) -> Bool {
   every arrival: Int {
     if @holds(arrival) {
-      loads.fits(
-        load_in(cargoes.get(arrival), @context),
-        :brought(arrival),
-        @history,
-        @context,
-        @now,
-      )
+      loads.fits(load_in(cargoes.get(arrival), @scope), :brought(arrival), @history, @scope, @now)
     } else {
       not cargoes.has(arrival)
     }
   }
 }
 
-pub spec fn View.sees(self, cargoes: Map<Int, Cargo>, tracker: Tracker, context: Str) -> Bool {
-  @context == context and @has(cargoes) and tracker.has_entries_of(@history, @now)
+pub spec fn View.sees(self, cargoes: Map<Int, Cargo>, tracker: Tracker, scope: Str) -> Bool {
+  @scope == scope and @has(cargoes) and tracker.has_entries_of(@history, @now)
 }
 
 // Whether these ways stand for all that had come to the task by the event `last`.
 pub spec fn View.has_ways(self, ways: [Way], last: Int) -> Bool {
-  Source.task(@task, false, last, @now).has_ways(ways, @history, @context, @now)
+  Source.task(@task, false, last, @now).has_ways(ways, @history, @scope, @now)
     and every way in ways { way.lender.number <= @now + 1 }
 }
 
@@ -128,13 +122,13 @@ spec fn Lenders.has_added(
   arrival: Int,
   ways: [Way],
   tracker: Tracker,
-  context: Str,
+  scope: Str,
 ) -> Bool {
   every key: Int {
     every offer: Offer {
       is_new = offer.arrival == arrival
         and ways.get(offer.position) == offer.way
-        and tracker.latest_before(offer.way.lender.value, context) == key
+        and tracker.latest_before(offer.way.lender.value, scope) == key
       @has(key, offer) == (before.has(key, offer) or is_new)
     }
   }
@@ -146,7 +140,7 @@ spec fn Lenders.has_pruned(
   before: Lenders,
   cargoes: Map<Int, Cargo>,
   tracker: Tracker,
-  context: Str,
+  scope: Str,
 ) -> Bool {
   @last_arrival == before.last_arrival and every key: Int {
     every offer: Offer {
@@ -154,7 +148,7 @@ spec fn Lenders.has_pruned(
         before.has(key, offer)
       } else if before.has(key, offer) and cargoes.has(offer.arrival) {
         any ended: Offer {
-          before.has(key, ended) and tracker.oldest_before(ended.way.lender.value, context) is none
+          before.has(key, ended) and tracker.oldest_before(ended.way.lender.value, scope) is none
         }
       }
     }
@@ -198,7 +192,7 @@ pub proof fn still_fits(lenders: Lenders, before: View, view: View) {
 // What a task holds without a load brought it no open entry.
 proof fn has_load(view: View, cargoes: Map<Int, Cargo>, arrival: Int, at: Place) {
   require view.has(cargoes), view.holds(arrival), view.is_open(at)
-  claim view.brought(arrival, at) is none or load_in(cargoes.get(arrival), view.context) is not none
+  claim view.brought(arrival, at) is none or load_in(cargoes.get(arrival), view.scope) is not none
 }
 
 proof fn add_fits(
@@ -210,17 +204,17 @@ proof fn add_fits(
   tracker: Tracker,
   view: View,
 ) {
-  require view.sees(cargoes, tracker, view.context), before.fits(view), cargoes.has(arrival)
+  require view.sees(cargoes, tracker, view.scope), before.fits(view), cargoes.has(arrival)
   require before.last_arrival < arrival, after.last_arrival == arrival
-  require ways == (load_in(cargoes.get(arrival), view.context)?.ways else [])
-  require after.has_added(before, arrival, ways, tracker, view.context)
+  require ways == (load_in(cargoes.get(arrival), view.scope)?.ways else [])
+  require after.has_added(before, arrival, ways, tracker, view.scope)
   require every earlier: Int {
     if before.last_arrival < earlier < arrival { not cargoes.has(earlier) }
   }
 
   claim after.fits(view)
 
-  prove Source.brought(arrival).has_ways(ways, view.history, view.context, view.now)
+  prove Source.brought(arrival).has_ways(ways, view.history, view.scope, view.now)
     and every way in ways { way.lender.number <= view.now + 1 }
 
   prove every key: Int {
@@ -266,9 +260,9 @@ proof fn new_offer_is_sound(
   view: View,
 ) {
   require tracker.has_entries_of(view.history, view.now), offer.arrival == after.last_arrival
-  require Source.brought(offer.arrival).has_ways(ways, view.history, view.context, view.now)
+  require Source.brought(offer.arrival).has_ways(ways, view.history, view.scope, view.now)
   require ways.get(offer.position) == offer.way, offer.way.lender.number <= view.now + 1
-  require tracker.latest_before(offer.way.lender.value, view.context) == key
+  require tracker.latest_before(offer.way.lender.value, view.scope) == key
   claim after.is_sound(key, offer, view)
 
   prove view.history.event(key)?.task == offer.way.lender.task and key <= view.now
@@ -286,12 +280,12 @@ proof fn new_arrival_has_route(
   tracker: Tracker,
   view: View,
 ) {
-  require after.has_added(before, arrival, ways, tracker, view.context)
+  require after.has_added(before, arrival, ways, tracker, view.scope)
   require every key: Int {
     every offer: Offer { not before.has(key, offer) or offer.arrival < arrival }
   }
 
-  require tracker.is_open_at(at, view.context), ways.size <= Size.max_items()
+  require tracker.is_open_at(at, view.scope), ways.size <= Size.max_items()
   require origin_by(ways, at) is not none,
     sources.shows(origin_by(ways, at), view.brought(arrival, at))
   claim after.has_route(arrival, at, view)
@@ -303,7 +297,7 @@ proof fn new_arrival_has_route(
     }
   } by {
     offer = Offer { arrival, position, way: ways[position] }
-    if tracker.latest_before(offer.way.lender.value, view.context) is some(key) {
+    if tracker.latest_before(offer.way.lender.value, view.scope) is some(key) {
       prove after.is_route(key, offer, at, view)
     }
   }
@@ -314,11 +308,11 @@ proof fn prune_fits(
   before: Lenders,
   cargoes: Map<Int, Cargo>,
   tracker: Tracker,
-  context: Str,
+  scope: Str,
   view: View,
 ) {
-  require view.sees(cargoes, tracker, context), before.fits(view)
-  require after.has_pruned(before, cargoes, tracker, context)
+  require view.sees(cargoes, tracker, scope), before.fits(view)
+  require after.has_pruned(before, cargoes, tracker, scope)
   claim after.fits(view)
 
   prove every key: Int {
@@ -348,7 +342,7 @@ proof fn prune_fits(
     } by {
       prove every other: Offer {
         if before.has(key, other) {
-          other.lends(at) and tracker.oldest_before(other.way.lender.value, context) is not none
+          other.lends(at) and tracker.oldest_before(other.way.lender.value, scope) is not none
         }
       } by {
         prove before.is_sound(key, offer, view) and before.is_sound(key, other, view)
@@ -383,7 +377,7 @@ proof fn firsts_have_ways(
     if view.is_open(at) {
       sources.shows(
         origin_by(ways, at),
-        view.history.job_way(view.task, view.context, at.number, false, last, view.now),
+        view.history.job_way(view.task, view.scope, at.number, false, last, view.now),
       )
     }
   } by {
@@ -397,12 +391,12 @@ proof fn firsts_have_ways(
     }
 
     rankings.has_first_way(ways, at)
-    sources.has_job_way(view.history, view.task, view.context, at.number, false, last, view.now)
+    sources.has_job_way(view.history, view.task, view.scope, at.number, false, last, view.now)
     prove every position in 0..ways.size {
       if rankings.is_first(ways, position, at) {
         sources.shows(
           ways[position].origin(at),
-          view.history.job_way(view.task, view.context, at.number, false, last, view.now),
+          view.history.job_way(view.task, view.scope, at.number, false, last, view.now),
         )
       }
     } by {
@@ -465,7 +459,7 @@ proof fn first_arrival_is_way(view: View, at: Place, arrival: Int, last: Int) {
     if earlier < arrival and view.holds(earlier) { view.brought(earlier, at) is none }
   }
 
-  claim view.history.job_way(view.task, view.context, at.number, false, last, view.now)
+  claim view.history.job_way(view.task, view.scope, at.number, false, last, view.now)
     == view.brought(arrival, at)
 
   if arrival < last { first_arrival_is_way(view, at, arrival, last - 1) }

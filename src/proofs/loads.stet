@@ -2,29 +2,29 @@
 
 part of loads
 
-// Whether the load has just what the source gives of the context, after the event `now`.
-pub spec fn Load.fits(self, source: Source, history: History, context: Str, now: Int) -> Bool {
-  source.has_ways(@ways, history, context, now)
+// Whether the load has just what the source gives of the scope, after the event `now`.
+pub spec fn Load.fits(self, source: Source, history: History, scope: Str, now: Int) -> Bool {
+  source.has_ways(@ways, history, scope, now)
     and (every way in @ways { way.lender.number <= now + 1 })
-    and source.has_oldest(@for_life, history, context, :for_life, now)
+    and source.has_oldest(@for_life, history, scope, :for_life, now)
     and every at: Place {
-      if @ranking is some(ranking) and sources.is_open_at(history, at, context, now) {
+      if @ranking is some(ranking) and sources.is_open_at(history, at, scope, now) {
         ranking.bounds(@ways, at)
       }
     }
 }
 
 // A load that's missing stands for an empty one.
-pub spec fn fits(load: Load?, source: Source, history: History, context: Str, now: Int) -> Bool {
+pub spec fn fits(load: Load?, source: Source, history: History, scope: Str, now: Int) -> Bool {
   opaque
 
-  claim if load is some(found) { result == found.fits(source, history, context, now) }
+  claim if load is some(found) { result == found.fits(source, history, scope, now) }
 
-  if load is some(found) { return found.fits(source, history, context, now) }
-  Load {}.fits(source, history, context, now)
+  if load is some(found) { return found.fits(source, history, scope, now) }
+  Load {}.fits(source, history, scope, now)
 }
 
-pub spec fn load_in(cargo: Cargo?, context: Str) -> Load? { (try cargo).get(context) }
+pub spec fn load_in(cargo: Cargo?, scope: Str) -> Load? { (try cargo).get(scope) }
 
 pub spec fn Load.lends(self, task: Str, entry: Int) -> Bool {
   any way in @ways { way.lends(task, entry) }
@@ -47,19 +47,19 @@ spec fn are_steps_from(ways: [Way], before: [Way], step: Frozen<Spawn>) -> Bool 
 }
 
 // Nothing has changed that bears on an entry that's in force.
-pub spec fn Load.is_rest_of(self, whole: Load, tracker: Tracker, context: Str) -> Bool {
-  have_same_origins(@ways, whole.ways, tracker, context)
+pub spec fn Load.is_rest_of(self, whole: Load, tracker: Tracker, scope: Str) -> Bool {
+  have_same_origins(@ways, whole.ways, tracker, scope)
     and @for_life == whole.for_life
-    and (@is_ranked(tracker, context) or not whole.is_ranked(tracker, context))
+    and (@is_ranked(tracker, scope) or not whole.is_ranked(tracker, scope))
 }
 
-spec fn Load.is_ranked(self, tracker: Tracker, context: Str) -> Bool {
-  if @ranking is some(ranking) { ranking.covers(@ways, tracker, context) } else { true }
+spec fn Load.is_ranked(self, tracker: Tracker, scope: Str) -> Bool {
+  if @ranking is some(ranking) { ranking.covers(@ways, tracker, scope) } else { true }
 }
 
-spec fn have_same_origins(rest: [Way], whole: [Way], tracker: Tracker, context: Str) -> Bool {
+spec fn have_same_origins(rest: [Way], whole: [Way], tracker: Tracker, scope: Str) -> Bool {
   (every way in rest { whole.has(way) }) and every at: Place {
-    if tracker.is_open_at(at, context) { origin_by(rest, at) == origin_by(whole, at) }
+    if tracker.is_open_at(at, scope) { origin_by(rest, at) == origin_by(whole, at) }
   }
 }
 
@@ -69,25 +69,25 @@ proof fn oldest_lent_is_oldest(
   tracker: Tracker,
   source: Source,
   history: History,
-  context: Str,
+  scope: Str,
   now: Int,
 ) {
-  require is_oldest_lent(oldest, ways, tracker, context), tracker.has_entries_of(history, now)
-  require source.has_ways(ways, history, context, now)
-  claim source.has_oldest(oldest, history, context, :open, now)
+  require is_oldest_lent(oldest, ways, tracker, scope), tracker.has_entries_of(history, now)
+  require source.has_ways(ways, history, scope, now)
+  claim source.has_oldest(oldest, history, scope, :open, now)
 
-  tracking.has_open_places(tracker, history, context, now)
+  tracking.has_open_places(tracker, history, scope, now)
 }
 
-proof fn ended_ways_lend_nothing(rest: [Way], whole: [Way], tracker: Tracker, context: Str) {
+proof fn ended_ways_lend_nothing(rest: [Way], whole: [Way], tracker: Tracker, scope: Str) {
   decreases whole.size
-  require rest == whole.filter(way => tracker.oldest_before(way.lender.value, context) is not none)
-  claim have_same_origins(rest, whole, tracker, context)
+  require rest == whole.filter(way => tracker.oldest_before(way.lender.value, scope) is not none)
+  claim have_same_origins(rest, whole, tracker, scope)
 
   if whole.is_empty() { return }
   earlier = whole[..whole.size - 1]
-  kept = earlier.filter(way => tracker.oldest_before(way.lender.value, context) is not none)
-  ended_ways_lend_nothing(kept, earlier, tracker, context)
+  kept = earlier.filter(way => tracker.oldest_before(way.lender.value, scope) is not none)
+  ended_ways_lend_nothing(kept, earlier, tracker, scope)
 }
 
 pub proof fn rest_fits(
@@ -96,45 +96,43 @@ pub proof fn rest_fits(
   tracker: Tracker,
   source: Source,
   history: History,
-  context: Str,
+  scope: Str,
   now: Int,
 ) {
-  require rest.is_rest_of(whole, tracker, context), tracker.has_entries_of(history, now)
-  require whole.fits(source, history, context, now)
-  claim rest.fits(source, history, context, now)
+  require rest.is_rest_of(whole, tracker, scope), tracker.has_entries_of(history, now)
+  require whole.fits(source, history, scope, now)
+  claim rest.fits(source, history, scope, now)
 
-  tracking.has_open_places(tracker, history, context, now)
+  tracking.has_open_places(tracker, history, scope, now)
 }
 
-pub proof fn nothing_fits(source: Source, history: History, context: Str, now: Int) {
+pub proof fn nothing_fits(source: Source, history: History, scope: Str, now: Int) {
   require every entry: Int {
-    source.way(history, context, entry, false) is none
-      and source.way(history, context, entry, true) is none
+    source.way(history, scope, entry, false) is none
+      and source.way(history, scope, entry, true) is none
   }
 
-  claim fits(none, source, history, context, now)
+  claim fits(none, source, history, scope, now)
 }
 
-pub proof fn none_has_nothing(source: Source, history: History, context: Str, now: Int) {
-  require fits(none, source, history, context, now)
+pub proof fn none_has_nothing(source: Source, history: History, scope: Str, now: Int) {
+  require fits(none, source, history, scope, now)
   claim every entry: Int {
-    every kind: sources.Kind { source.route(history, context, entry, kind, now) is none }
+    every kind: sources.Kind { source.route(history, scope, entry, kind, now) is none }
   }
 
   claim every entry: Int {
-    if history.is_open(entry, now) { source.way(history, context, entry, false) is none }
+    if history.is_open(entry, now) { source.way(history, scope, entry, false) is none }
   }
+
+  prove every entry: Int { source.route(history, scope, entry, :for_life, now) is none }
 
   prove every entry: Int {
-    source.route(history, context, entry, :for_life, now) is none
-  }
-
-  prove every entry: Int {
-    if history.is_open(entry, now) { source.way(history, context, entry, false) is none }
+    if history.is_open(entry, now) { source.way(history, scope, entry, false) is none }
   } by {
     if history.place(entry) is some(at) {
-      prove not sources.is_open_at(history, at, context, now)
-        or source.way(history, context, at.number, false) is none
+      prove not sources.is_open_at(history, at, scope, now)
+        or source.way(history, scope, at.number, false) is none
     }
   }
 }
@@ -144,11 +142,11 @@ pub proof fn like_fits(
   source: Source,
   like: Source,
   history: History,
-  context: Str,
+  scope: Str,
   now: Int,
 ) {
-  require source.is_like(like, history, context, now), load.fits(like, history, context, now)
-  claim load.fits(source, history, context, now)
+  require source.is_like(like, history, scope, now), load.fits(like, history, scope, now)
+  claim load.fits(source, history, scope, now)
 }
 
 proof fn origin_by_joined(first: [Way], second: [Way], at: Place) {
@@ -167,7 +165,7 @@ pub proof fn join_fits(
   first: Source,
   second: Source,
   history: History,
-  context: Str,
+  scope: Str,
   now: Int,
 ) {
   require if later is some(added) {
@@ -176,25 +174,25 @@ pub proof fn join_fits(
     identical(load, earlier)
   }
 
-  require source.joins(first, second, history, context, now)
-  require earlier.fits(first, history, context, now), fits(later, second, history, context, now)
-  claim load.fits(source, history, context, now)
+  require source.joins(first, second, history, scope, now)
+  require earlier.fits(first, history, scope, now), fits(later, second, history, scope, now)
+  claim load.fits(source, history, scope, now)
 
   added = later else {
-    none_has_nothing(second, history, context, now)
-    like_fits(load, source, first, history, context, now)
+    none_has_nothing(second, history, scope, now)
+    like_fits(load, source, first, history, scope, now)
     return
   }
 
   prove every at: Place {
-    if sources.is_open_at(history, at, context, now) {
-      sources.shows(origin_by(load.ways, at), source.way(history, context, at.number, false))
+    if sources.is_open_at(history, at, scope, now) {
+      sources.shows(origin_by(load.ways, at), source.way(history, scope, at.number, false))
     }
   } by {
     origin_by_joined(earlier.ways, added.ways, at)
-    prove source.route(history, context, at.number, :open, now)
-      == (first.route(history, context, at.number, :open, now)
-        else second.route(history, context, at.number, :open, now))
+    prove source.route(history, scope, at.number, :open, now)
+      == (first.route(history, scope, at.number, :open, now)
+        else second.route(history, scope, at.number, :open, now))
   }
 }
 
@@ -204,12 +202,12 @@ pub spec fn Load.is_handed_from(
   is_for_life: Bool,
   all: Source,
   history: History,
-  context: Str,
+  scope: Str,
   now: Int,
 ) -> Bool {
   if had.is_empty() or not is_for_life { return identical(self, had) }
   identical(self, Load { ..had, for_life: @for_life })
-    and all.has_oldest(@for_life, history, context, :in_force, now)
+    and all.has_oldest(@for_life, history, scope, :in_force, now)
 }
 
 pub proof fn handed_fits(
@@ -219,15 +217,15 @@ pub proof fn handed_fits(
   handed: Source,
   all: Source,
   history: History,
-  context: Str,
+  scope: Str,
   now: Int,
 ) {
-  require had.fits(all, history, context, now),
-    handed.passes_on(all, is_for_life, history, context, now)
-  require load.is_handed_from(had, is_for_life, all, history, context, now)
-  claim load.fits(handed, history, context, now)
+  require had.fits(all, history, scope, now),
+    handed.passes_on(all, is_for_life, history, scope, now)
+  require load.is_handed_from(had, is_for_life, all, history, scope, now)
+  claim load.fits(handed, history, scope, now)
 
-  if had.is_empty() { none_has_nothing(all, history, context, now) }
+  if had.is_empty() { none_has_nothing(all, history, scope, now) }
 }
 
 proof fn origin_by_step(ways: [Way], before: [Way], step: Frozen<Spawn>, at: Place) {
@@ -245,7 +243,7 @@ pub proof fn step_fits(
   step: Frozen<Spawn>,
   arrival: Int,
   history: History,
-  context: Str,
+  scope: Str,
   now: Int,
 ) {
   require if before is some(had) {
@@ -255,23 +253,23 @@ pub proof fn step_fits(
   }
 
   require history.step(arrival) == step.value,
-    fits(before, :handed(step.at.number), history, context, now)
-  claim fits(load, :brought(arrival), history, context, now)
+    fits(before, :handed(step.at.number), history, scope, now)
+  claim fits(load, :brought(arrival), history, scope, now)
 
   handed = Source.handed(step.at.number)
   brought = Source.brought(arrival)
 
   if before is some(had) and load is some(has) {
     prove every at: Place {
-      if sources.is_open_at(history, at, context, now) {
-        sources.shows(origin_by(has.ways, at), brought.way(history, context, at.number, false))
+      if sources.is_open_at(history, at, scope, now) {
+        sources.shows(origin_by(has.ways, at), brought.way(history, scope, at.number, false))
       }
     } by {
       origin_by_step(has.ways, had.ways, step, at)
-      prove sources.shows(origin_by(had.ways, at), handed.way(history, context, at.number, false))
+      prove sources.shows(origin_by(had.ways, at), handed.way(history, scope, at.number, false))
     }
 
-    prove brought.has_oldest(has.for_life, history, context, :for_life, now)
+    prove brought.has_oldest(has.for_life, history, scope, :for_life, now)
   }
 }
 
@@ -280,10 +278,10 @@ pub proof fn lends_as_source(
   source: Source,
   at: Place,
   history: History,
-  context: Str,
+  scope: Str,
   now: Int,
 ) {
-  require fits(load, source, history, context, now), sources.is_open_at(history, at, context, now)
+  require fits(load, source, history, scope, now), sources.is_open_at(history, at, scope, now)
   claim (load is some(found) and found.lends(at.task, at.number))
-    == (source.way(history, context, at.number, false) is not none)
+    == (source.way(history, scope, at.number, false) is not none)
 }

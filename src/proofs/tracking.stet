@@ -94,32 +94,32 @@ proof fn only_closes(before: Tracker, after: Tracker, history: History, now: Int
   require before.has_entries_of(history, now - 1), after.has_entries_of(history, now)
   require not history.is_open(now, now)
   claim every task: Text {
-    every context: Text {
+    every scope: Text {
       every number: Int {
-        (after.open(task, context, number) is not none)
-          == (before.open(task, context, number) is not none and history.is_open(number, now))
+        (after.open(task, scope, number) is not none)
+          == (before.open(task, scope, number) is not none and history.is_open(number, now))
       }
     }
   }
 
   claim every heritage: Heritage {
-    every context: Text {
+    every scope: Text {
       every number: Int {
-        after.borrows(heritage, context, number)
-          == (before.borrows(heritage, context, number) and history.is_open(number, now))
+        after.borrows(heritage, scope, number)
+          == (before.borrows(heritage, scope, number) and history.is_open(number, now))
       }
     }
   }
 
   claim every heritage: Heritage {
-    every context: Text {
-      if before.is_in_order(heritage, context) { after.is_in_order(heritage, context) }
+    every scope: Text {
+      if before.is_in_order(heritage, scope) { after.is_in_order(heritage, scope) }
     }
   }
 
   claim every heritage: Heritage {
-    every context: Text {
-      if before.fits_lineage(heritage, context) { after.fits_lineage(heritage, context) }
+    every scope: Text {
+      if before.fits_lineage(heritage, scope) { after.fits_lineage(heritage, scope) }
     }
   }
 }
@@ -149,18 +149,18 @@ pub proof fn follows_enter(
 
   entries_after_enter(before, after, history, scope, entry)
   prove every task: Text {
-    every context: Text {
-      if before.heritage(task, context) is some(heritage) {
+    every name: Text {
+      if before.heritage(task, name) is some(heritage) {
         heritage.lineage.spawn.at.number < entry.at.number
       }
     }
   }
 
   prove every task: Text {
-    every context: Text {
+    every name: Text {
       every number: Int {
-        if before.heritage(task, context) is some(heritage) {
-          after.borrows(heritage, context, number) == before.borrows(heritage, context, number)
+        if before.heritage(task, name) is some(heritage) {
+          after.borrows(heritage, name, number) == before.borrows(heritage, name, number)
         }
       }
     }
@@ -200,9 +200,9 @@ pub proof fn follows_alike(before: Tracker, after: Tracker, history: History, no
   claim after.follows(history, now)
 
   prove every task: Text {
-    every context: Text {
+    every scope: Text {
       every number: Int {
-        after.shares(task, context, number) == before.shares(task, context, number)
+        after.shares(task, scope, number) == before.shares(task, scope, number)
       }
     }
   }
@@ -213,19 +213,19 @@ pub proof fn follows_drop(before: Tracker, after: Tracker, history: History, now
   claim after.follows(history, now)
 
   prove every task: Text {
-    every context: Text {
+    every scope: Text {
       every number: Int {
-        after.shares(task, context, number) == before.shares(task, context, number)
+        after.shares(task, scope, number) == before.shares(task, scope, number)
       }
     }
   }
 }
 
 proof fn outside_has_nothing(tracker: Tracker, task: Str) {
-  claim every context: Text {
-    if not tracker.is_inside(task, context) {
-      tracker.kept(task, context) is none
-        and every number: Int { not tracker.shares(task, context, number) }
+  claim every scope: Text {
+    if not tracker.is_inside(task, scope) {
+      tracker.kept(task, scope) is none
+        and every number: Int { not tracker.shares(task, scope, number) }
     }
   }
 }
@@ -247,43 +247,38 @@ pub proof fn follows_spawn(
   entries_after_end(before, after, history, now, spawn.child)
   only_closes(before, after, history, now)
   outside_has_nothing(before, spawn.at.task)
-  prove every context: Text {
+  prove every scope: Text {
     every number: Int {
-      after.shares(spawn.child, context, number)
-        == (inheritance.passes(context)
-          and before.shares(spawn.at.task, context, number)
+      after.shares(spawn.child, scope, number)
+        == (inheritance.passes(scope)
+          and before.shares(spawn.at.task, scope, number)
           and history.is_open(number, now))
     }
   }
 
-  prove every context: Text {
-    is_oldest_kept(after.kept(spawn.child, context), history, spawn.child, context, now)
+  prove every scope: Text {
+    is_oldest_kept(after.kept(spawn.child, scope), history, spawn.child, scope, now)
   }
 
-  prove every context: Text {
+  prove every scope: Text {
     every number: Int {
-      if is_direct(history, spawn.child, context, number, now) {
-        after.route(spawn.child, context, number) == history.spawns(spawn.child, number, now)
+      if is_direct(history, spawn.child, scope, number, now) {
+        after.route(spawn.child, scope, number) == history.spawns(spawn.child, number, now)
       }
     }
   } by {
-    route_grows(before, history, spawn, context, number)
-    prove after.route(spawn.child, context, number)
-      == before.route(spawn.at.task, context, number) + [spawn]
+    route_grows(before, history, spawn, scope, number)
+    prove after.route(spawn.child, scope, number)
+      == before.route(spawn.at.task, scope, number) + [spawn]
   }
 
   routes_after_event(before, after, history, now)
 }
 
 // A child's loans are some of its parent's, and perhaps its own spawn.
-proof fn loans_stay_in_turn(
-  tracker: Tracker,
-  loans: [Loan],
-  lineage: Frozen<Lineage>,
-  context: Str,
-) {
+proof fn loans_stay_in_turn(tracker: Tracker, loans: [Loan], lineage: Frozen<Lineage>, scope: Str) {
   spec spawn = lineage.spawn.value
-  spec received = tracker.heritage(spawn.at.task, context)
+  spec received = tracker.heritage(spawn.at.task, scope)
 
   require tracker.is_ordered(),
     tracker.is_before(spawn.at.number),
@@ -293,10 +288,10 @@ proof fn loans_stay_in_turn(
       or (received is some(heritage) and any each in heritage.loans { each.spawn == loan.spawn })
   }
 
-  claim tracker.lend_in_turn(loans, context)
+  claim tracker.lend_in_turn(loans, scope)
   claim every loan in loans {
     every number: Int {
-      if tracker.lends(loan, context, number) {
+      if tracker.lends(loan, scope, number) {
         spawns_since(lineage, number).first() == loan.spawn.value
       }
     }
@@ -325,14 +320,12 @@ pub proof fn earns_as_history(tracker: Tracker, history: History, at: Place) {
 
 pub proof fn answers_as_history(tracker: Tracker, history: History, task: Str, now: Int) {
   require tracker.follows(history, now)
-  claim every context: Text {
-    tracker.is_inside(task, context)
-      == any entry: Int { is_direct(history, task, context, entry, now) }
+  claim every scope: Text {
+    tracker.is_inside(task, scope) == any entry: Int { is_direct(history, task, scope, entry, now) }
   }
 
-  claim every context: Text {
-    tracker.shares_any(task, context)
-      == any entry: Int { history.shares(task, context, entry, now) }
+  claim every scope: Text {
+    tracker.shares_any(task, scope) == any entry: Int { history.shares(task, scope, entry, now) }
   }
 
   claim every scope: Text {
@@ -345,12 +338,12 @@ proof fn routes_after_event(before: Tracker, after: Tracker, history: History, n
   require before.has_routes_of(history, now - 1), history.event(now) is not none
   require after.has_entries_of(history, now), after.is_ordered()
   require every task: Text {
-    every context: Text {
+    every scope: Text {
       every number: Int {
-        route = after.route(task, context, number)
+        route = after.route(task, scope, number)
         if not history.ends(now, task) {
-          route == before.route(task, context, number)
-        } else if is_direct(history, task, context, number, now) {
+          route == before.route(task, scope, number)
+        } else if is_direct(history, task, scope, number, now) {
           route == history.spawns(task, number, now)
         }
       }
@@ -360,30 +353,30 @@ proof fn routes_after_event(before: Tracker, after: Tracker, history: History, n
   claim after.has_routes_of(history, now)
 }
 
-proof fn route_grows(before: Tracker, history: History, spawn: Spawn, context: Str, number: Int) {
+proof fn route_grows(before: Tracker, history: History, spawn: Spawn, scope: Str, number: Int) {
   spec now = spawn.at.number
-  spec route = before.route(spawn.at.task, context, number)
+  spec route = before.route(spawn.at.task, scope, number)
 
   require before.has_routes_of(history, now - 1),
     history.has_event(:spawn(spawn.child, spawn.inheritance), spawn.at)
-  require is_direct(history, spawn.child, context, number, now), spawn.run is none
+  require is_direct(history, spawn.child, scope, number, now), spawn.run is none
 
   claim number < now, route + [spawn] == history.spawns(spawn.child, number, now)
 
   // The entry was in force for the parent, which therefore had a route.
-  prove is_direct(history, spawn.at.task, context, number, now - 1)
+  prove is_direct(history, spawn.at.task, scope, number, now - 1)
 }
 
 // The tracker's entries are at the places of the history's.
-pub proof fn has_open_places(tracker: Tracker, history: History, context: Str, now: Int) {
+pub proof fn has_open_places(tracker: Tracker, history: History, scope: Str, now: Int) {
   require tracker.has_entries_of(history, now)
   claim every at: Place {
-    tracker.is_open_at(at, context) == sources.is_open_at(history, at, context, now)
+    tracker.is_open_at(at, scope) == sources.is_open_at(history, at, scope, now)
   }
 
   claim every entry: Int {
-    if history.is_open(entry, now) and history.enters(entry, context) {
-      any at: Place { at.number == entry and tracker.is_open_at(at, context) }
+    if history.is_open(entry, now) and history.enters(entry, scope) {
+      any at: Place { at.number == entry and tracker.is_open_at(at, scope) }
     }
   }
 }
@@ -393,11 +386,11 @@ proof fn ways_as_history(
   ways: [Way],
   history: History,
   task: Str,
-  context: Str,
+  scope: Str,
   now: Int,
 ) {
-  require tracker.follows(history, now), tracker.are_ways_of(ways, task, context)
-  claim Source.direct(task, now).has_ways(ways, history, context, now)
+  require tracker.follows(history, now), tracker.are_ways_of(ways, task, scope)
+  claim Source.direct(task, now).has_ways(ways, history, scope, now)
 
-  has_open_places(tracker, history, context, now)
+  has_open_places(tracker, history, scope, now)
 }

@@ -2,12 +2,12 @@
 
 part of tracking
 
-pub spec fn Tracker.is_inside(self, task: Str, context: Str) -> Bool {
-  @kept(task, context) is not none or @shares_any(task, context)
+pub spec fn Tracker.is_inside(self, task: Str, scope: Str) -> Bool {
+  @kept(task, scope) is not none or @shares_any(task, scope)
 }
 
-pub spec fn Tracker.shares_any(self, task: Str, context: Str) -> Bool {
-  any number: Int { @shares(task, context, number) }
+pub spec fn Tracker.shares_any(self, task: Str, scope: Str) -> Bool {
+  any number: Int { @shares(task, scope, number) }
 }
 
 // The task has no entry into the scope, and has inherited none.
@@ -15,13 +15,13 @@ pub spec fn Tracker.lacks(self, task: Str, scope: Str) -> Bool {
   @heritage(task, scope) is none and every number: Int { @open(task, scope, number) is none }
 }
 
-spec fn Tracker.keeps_inside(self, heritage: Heritage, context: Str) -> Bool {
-  heritage.for_life is not none or any number: Int { @borrows(heritage, context, number) }
+spec fn Tracker.keeps_inside(self, heritage: Heritage, scope: Str) -> Bool {
+  heritage.for_life is not none or any number: Int { @borrows(heritage, scope, number) }
 }
 
 // What a spawn hands down is in force from the start, and comes from no later event.
-spec fn Tracker.is_sound(self, heritage: Heritage, context: Str, spawn: Spawn) -> Bool {
-  @keeps_inside(heritage, context) and heritage.lineage.spawn.value == spawn
+spec fn Tracker.is_sound(self, heritage: Heritage, scope: Str, spawn: Spawn) -> Bool {
+  @keeps_inside(heritage, scope) and heritage.lineage.spawn.value == spawn
 }
 
 // The entry that the task made at the event with this number, if it's still open.
@@ -136,75 +136,75 @@ pub spec fn Tracker.has_left(
     }
 }
 
-spec fn Tracker.heritage(self, task: Str, context: Str) -> Heritage? {
+spec fn Tracker.heritage(self, task: Str, scope: Str) -> Heritage? {
   opaque
 
   claim if result is not none { @is_running(task) }
 
-  (try @running.get(task)).inherited.get(context)
+  (try @running.get(task)).inherited.get(scope)
 }
 
-spec fn Tracker.lends(self, loan: Loan, context: Str, number: Int) -> Bool {
-  @open(loan.spawn.at.task, context, number) is not none and number < loan.spawn.at.number
+spec fn Tracker.lends(self, loan: Loan, scope: Str, number: Int) -> Bool {
+  @open(loan.spawn.at.task, scope, number) is not none and number < loan.spawn.at.number
 }
 
-spec fn Tracker.borrows(self, heritage: Heritage, context: Str, number: Int) -> Bool {
-  any loan in heritage.loans { @lends(loan, context, number) }
+spec fn Tracker.borrows(self, heritage: Heritage, scope: Str, number: Int) -> Bool {
+  any loan in heritage.loans { @lends(loan, scope, number) }
 }
 
-// Whether the entry is an open one into the context, which the task made or inherited.
-spec fn Tracker.shares(self, task: Str, context: Str, number: Int) -> Bool {
-  @open(task, context, number) is not none
-    or (@heritage(task, context) is some(heritage) and @borrows(heritage, context, number))
+// Whether the entry is an open one into the scope, which the task made or inherited.
+spec fn Tracker.shares(self, task: Str, scope: Str, number: Int) -> Bool {
+  @open(task, scope, number) is not none
+    or (@heritage(task, scope) is some(heritage) and @borrows(heritage, scope, number))
 }
 
-// The oldest entry into the context that the task has for life.
-spec fn Tracker.kept(self, task: Str, context: Str) -> Place? {
-  (try (try @heritage(task, context)).for_life).entered
+// The oldest entry into the scope that the task has for life.
+spec fn Tracker.kept(self, task: Str, scope: Str) -> Place? {
+  (try (try @heritage(task, scope)).for_life).entered
 }
 
-// Whether this is the oldest of the entries that keep the task in the context.
-spec fn Tracker.is_oldest(self, entered: Place, task: Str, context: Str) -> Bool {
+// Whether this is the oldest of the entries that keep the task in the scope.
+spec fn Tracker.is_oldest(self, entered: Place, task: Str, scope: Str) -> Bool {
   (every number: Int {
-    if @shares(task, context, number) { entered.number <= number }
+    if @shares(task, scope, number) { entered.number <= number }
   })
-    and if @kept(task, context) is some(kept) {
+    and if @kept(task, scope) is some(kept) {
       entered == kept
     } else {
-      @shares(task, context, entered.number)
-        and @open(entered.task, context, entered.number)?.at == entered
+      @shares(task, scope, entered.number)
+        and @open(entered.task, scope, entered.number)?.at == entered
     }
 }
 
 // What a task has for life is oldest, then come each loan's entries in turn, and then its own.
 pub spec fn Tracker.is_ordered(self) -> Bool {
   every task: Text {
-    every context: Text {
-      if @heritage(task, context) is some(heritage) {
-        @is_in_order(heritage, context) and @fits_lineage(heritage, context) and every number: Int {
-          if @open(task, context, number) is not none { heritage.lineage.spawn.at.number < number }
+    every scope: Text {
+      if @heritage(task, scope) is some(heritage) {
+        @is_in_order(heritage, scope) and @fits_lineage(heritage, scope) and every number: Int {
+          if @open(task, scope, number) is not none { heritage.lineage.spawn.at.number < number }
         }
       }
     }
   }
 }
 
-spec fn Tracker.is_in_order(self, heritage: Heritage, context: Str) -> Bool {
-  @lend_in_turn(heritage.loans, context)
+spec fn Tracker.is_in_order(self, heritage: Heritage, scope: Str) -> Bool {
+  @lend_in_turn(heritage.loans, scope)
     and if heritage.for_life is some(origin) {
       origin.entered.number < heritage.lineage.spawn.at.number and every number: Int {
-        if @borrows(heritage, context, number) { origin.entered.number <= number }
+        if @borrows(heritage, scope, number) { origin.entered.number <= number }
       }
     } else {
       true
     }
 }
 
-spec fn Tracker.lend_in_turn(self, loans: [Loan], context: Str) -> Bool {
+spec fn Tracker.lend_in_turn(self, loans: [Loan], scope: Str) -> Bool {
   every earlier in loans {
     every later in loans {
       every number: Int {
-        if earlier.spawn.at.number < later.spawn.at.number and @lends(later, context, number) {
+        if earlier.spawn.at.number < later.spawn.at.number and @lends(later, scope, number) {
           earlier.spawn.at.number < number
         }
       }
@@ -217,22 +217,22 @@ spec fn Tracker.is_bequest(
   self,
   heritage: Heritage,
   spawn: Spawn,
-  context: Str,
+  scope: Str,
   is_for_life: Bool,
 ) -> Bool {
   parent = spawn.at.task
   if not @is_ordered() { return true }
 
   heritage.lineage.spawn.value == spawn
-    and heritage.lineage.earlier == @heritage(parent, context)?.lineage
-    and @is_in_order(heritage, context)
-    and @fits_lineage(heritage, context)
+    and heritage.lineage.earlier == @heritage(parent, scope)?.lineage
+    and @is_in_order(heritage, scope)
+    and @fits_lineage(heritage, scope)
     and (every number: Int {
-      @borrows(heritage, context, number) == @shares(parent, context, number)
+      @borrows(heritage, scope, number) == @shares(parent, scope, number)
     })
-    and (heritage.for_life is not none) == (is_for_life or @kept(parent, context) is not none)
+    and (heritage.for_life is not none) == (is_for_life or @kept(parent, scope) is not none)
     and if heritage.for_life is some(origin) {
-      @is_oldest(origin.entered, parent, context)
+      @is_oldest(origin.entered, parent, scope)
     } else {
       true
     }
@@ -240,8 +240,8 @@ spec fn Tracker.is_bequest(
 
 pub spec fn Tracker.has_same_heritages(self, before: Tracker) -> Bool {
   every task: Text {
-    every context: Text {
-      identical(@heritage(task, context), before.heritage(task, context))
+    every scope: Text {
+      identical(@heritage(task, scope), before.heritage(task, scope))
     }
   }
 }
@@ -252,27 +252,27 @@ pub spec fn Tracker.has_dropped_loans(self, before: Tracker) -> Bool {
     and @has_same_credits(before)
     and (every task: Text { @is_running(task) == before.is_running(task) })
     and every task: Text {
-      every context: Text {
-        if before.heritage(task, context) is some(whole) {
-          if @heritage(task, context) is some(rest) {
-            before.is_rest_of(rest, whole, context)
+      every scope: Text {
+        if before.heritage(task, scope) is some(whole) {
+          if @heritage(task, scope) is some(rest) {
+            before.is_rest_of(rest, whole, scope)
           } else {
-            not before.keeps_inside(whole, context)
+            not before.keeps_inside(whole, scope)
           }
         } else {
-          @heritage(task, context) is none
+          @heritage(task, scope) is none
         }
       }
     }
 }
 
-spec fn Tracker.is_rest_of(self, rest: Heritage, whole: Heritage, context: Str) -> Bool {
+spec fn Tracker.is_rest_of(self, rest: Heritage, whole: Heritage, scope: Str) -> Bool {
   identical(rest.lineage, whole.lineage)
     and identical(rest.for_life, whole.for_life)
     and (every loan in rest.loans { whole.loans.has(loan) })
     and every loan in whole.loans {
       every number: Int {
-        if @lends(loan, context, number) { rest.loans.has(loan) }
+        if @lends(loan, scope, number) { rest.loans.has(loan) }
       }
     }
 }
@@ -282,14 +282,14 @@ spec fn Tracker.has_replaced(self, before: Tracker, replaced: Str) -> Bool {
   @has_closed_all(before, replaced)
     and @has_dropped_credits(before, replaced)
     and every task: Text {
-      every context: Text {
-        task == replaced or identical(@heritage(task, context), before.heritage(task, context))
+      every scope: Text {
+        task == replaced or identical(@heritage(task, scope), before.heritage(task, scope))
       }
     }
 }
 
 pub spec fn Tracker.has_reset(self, before: Tracker, task: Str) -> Bool {
-  @has_replaced(before, task) and every context: Text { @heritage(task, context) is none }
+  @has_replaced(before, task) and every scope: Text { @heritage(task, scope) is none }
 }
 
 pub spec fn Tracker.has_spawned(
@@ -298,21 +298,21 @@ pub spec fn Tracker.has_spawned(
   spawn: Spawn,
   inheritance: Inheritance,
 ) -> Bool {
-  @has_replaced(before, spawn.child) and every context: Text {
-    if @heritage(spawn.child, context) is some(heritage) {
-      inheritance.passes(context)
-        and before.is_bequest(heritage, spawn, context, inheritance.for_life.has(context))
+  @has_replaced(before, spawn.child) and every scope: Text {
+    if @heritage(spawn.child, scope) is some(heritage) {
+      inheritance.passes(scope)
+        and before.is_bequest(heritage, spawn, scope, inheritance.for_life.has(scope))
     } else {
-      not (inheritance.passes(context) and before.is_inside(spawn.at.task, context))
+      not (inheritance.passes(scope) and before.is_inside(spawn.at.task, scope))
     }
   }
 }
 
 spec fn Tracker.has_shares_of(self, history: History, now: Int) -> Bool {
   every task: Text {
-    every context: Text {
+    every scope: Text {
       every number: Int {
-        @shares(task, context, number) == history.shares(task, context, number, now)
+        @shares(task, scope, number) == history.shares(task, scope, number, now)
       }
     }
   }
@@ -320,20 +320,18 @@ spec fn Tracker.has_shares_of(self, history: History, now: Int) -> Bool {
 
 spec fn Tracker.has_kept_of(self, history: History, now: Int) -> Bool {
   every task: Text {
-    every context: Text {
-      is_oldest_kept(@kept(task, context), history, task, context, now)
+    every scope: Text {
+      is_oldest_kept(@kept(task, scope), history, task, scope, now)
     }
   }
 }
 
-spec fn is_oldest_kept(kept: Place?, history: History, task: Str, context: Str, now: Int) -> Bool {
+spec fn is_oldest_kept(kept: Place?, history: History, task: Str, scope: Str, now: Int) -> Bool {
   (every number: Int {
-    if history.keeps(task, context, number, now) {
-      kept is some(oldest) and oldest.number <= number
-    }
+    if history.keeps(task, scope, number, now) { kept is some(oldest) and oldest.number <= number }
   })
     and if kept is some(at) {
-      history.has_place(at) and history.keeps(task, context, at.number, now)
+      history.has_place(at) and history.keeps(task, scope, at.number, now)
     } else {
       true
     }
@@ -449,17 +447,17 @@ pub spec fn Tracker.has_credits_of(self, history: History, now: Int) -> Bool {
   }
 }
 
-// The spawns that passed the context to the task since the entry with this number.
-spec fn Tracker.route(self, task: Str, context: Str, number: Int) -> [Spawn] {
-  spawns_since(@heritage(task, context)?.lineage, number)
+// The spawns that passed the scope to the task since the entry with this number.
+spec fn Tracker.route(self, task: Str, scope: Str, number: Int) -> [Spawn] {
+  spawns_since(@heritage(task, scope)?.lineage, number)
 }
 
 // What's kept for life came by the heritage's lineage, and a lent entry's route begins with its
 // loan.
-spec fn Tracker.fits_lineage(self, heritage: Heritage, context: Str) -> Bool {
+spec fn Tracker.fits_lineage(self, heritage: Heritage, scope: Str) -> Bool {
   (every loan in heritage.loans {
     every number: Int {
-      if @lends(loan, context, number) {
+      if @lends(loan, scope, number) {
         spawns_since(heritage.lineage, number).first() == loan.spawn.value
       }
     }
@@ -475,37 +473,37 @@ spec fn Tracker.has_routes_of(self, history: History, now: Int) -> Bool {
   opaque
 
   every task: Text {
-    every context: Text {
+    every scope: Text {
       every number: Int {
-        if is_direct(history, task, context, number, now) {
-          @route(task, context, number) == history.spawns(task, number, now)
+        if is_direct(history, task, scope, number, now) {
+          @route(task, scope, number) == history.spawns(task, number, now)
         }
       }
     }
   }
 }
 
-pub spec fn is_direct(history: History, task: Str, context: Str, entry: Int, now: Int) -> Bool {
-  history.shares(task, context, entry, now) or history.keeps(task, context, entry, now)
+pub spec fn is_direct(history: History, task: Str, scope: Str, entry: Int, now: Int) -> Bool {
+  history.shares(task, scope, entry, now) or history.keeps(task, scope, entry, now)
 }
 
-// Whether an entry into the context was made at just this place, and is still open.
-pub spec fn Tracker.is_open_at(self, at: Place, context: Str) -> Bool {
-  @open(at.task, context, at.number)?.at == at
+// Whether an entry into the scope was made at just this place, and is still open.
+pub spec fn Tracker.is_open_at(self, at: Place, scope: Str) -> Bool {
+  @open(at.task, scope, at.number)?.at == at
 }
 
 // These ways lend just the open entries that the task made or inherited, each by its route.
-spec fn Tracker.are_ways_of(self, ways: [Way], task: Str, context: Str) -> Bool {
+spec fn Tracker.are_ways_of(self, ways: [Way], task: Str, scope: Str) -> Bool {
   every at: Place {
-    if @is_open_at(at, context) {
-      is_borrowed = @heritage(task, context) is some(heritage) and any loan in heritage.loans {
-        loan.spawn.at.task == at.task and @lends(loan, context, at.number)
+    if @is_open_at(at, scope) {
+      is_borrowed = @heritage(task, scope) is some(heritage) and any loan in heritage.loans {
+        loan.spawn.at.task == at.task and @lends(loan, scope, at.number)
       }
 
       (any way in ways { way.lends(at.task, at.number) }) == (at.task == task or is_borrowed)
         and every way in ways {
           if way.lends(at.task, at.number) {
-            way.origin(at).has_route(@route(task, context, at.number))
+            way.origin(at).has_route(@route(task, scope, at.number))
           }
         }
     }
