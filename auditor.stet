@@ -410,11 +410,11 @@ fn Auditor.perform(edit self, effect: Str, at: Place) {
   for index, context in relevant.requiring {
     invariant @tracker.has_credited(old @tracker, relevant.requiring[..index], effect, at)
 
-    @tracker.fulfill(context, effect, at)
+    @tracker.credit_effect(context, effect, at)
   }
 
   spec direct = @tracker
-  @holdings.fulfill(edit @tracker, relevant.requiring, effect, at)
+  @holdings.credit_effect(edit @tracker, relevant.requiring, effect, at)
   prove every history: History {
     if (old self).has_reached(history, :effect(effect), at) {
       @tracker.has_credits_of(history, at.number) and @holdings.follows(history, at.number)

@@ -590,7 +590,7 @@ fn Holdings.brings_open_entry(self, tracker: Tracker, task: Str, arrival: Int, s
 }
 
 // Credits an effect to the open entries that jobs have brought to its task, in these contexts.
-pub fn Holdings.fulfill(
+pub fn Holdings.credit_effect(
   edit self,
   edit tracker: Tracker,
   contexts: [Text],
@@ -601,11 +601,11 @@ pub fn Holdings.fulfill(
   claim (old self).has_credited(tracker, old tracker, contexts, effect, at.task)
 
   if not @holders.has(at.task) { return }
-  for context in contexts { @fulfill_in(edit tracker, context, effect, at.task) }
+  for context in contexts { @credit_effect_in(edit tracker, context, effect, at.task) }
   @holders[at.task].performed_at[effect] = at.number
 }
 
-fn Holdings.fulfill_in(self, edit tracker: Tracker, context: Str, effect: Str, task: Str) {
+fn Holdings.credit_effect_in(self, edit tracker: Tracker, context: Str, effect: Str, task: Str) {
   proved require @holders.has(task)
 
   claim tracker.has_same_scopes(old tracker)
@@ -628,7 +628,7 @@ fn Holdings.fulfill_in(self, edit tracker: Tracker, context: Str, effect: Str, t
     }
 
     if arrival >= since and @load(task, arrival, context) is some(load) {
-      load.fulfill(edit tracker, context, effect)
+      load.credit_effect(edit tracker, context, effect)
     }
   }
 }

@@ -245,7 +245,7 @@ pub fn judge_exit(
         == (required[..index].has(name) and not tracker.is_credited(credit))
     }
 
-    if tracker.is_fulfilled(entered, context.name, effect) { continue }
+    if tracker.has_credit(entered, context.name, effect) { continue }
     origin = Origin.own(entered)
     found.push(Violation { rule: :omitted, effect, context: context.name, at, origin })
   }

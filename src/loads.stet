@@ -190,7 +190,7 @@ pub fn Load.drop_ended_ways(edit self, tracker: Tracker, scope: Str) {
 }
 
 // Credits an effect to every open entry that the load lends.
-pub fn Load.fulfill(self, edit tracker: Tracker, context: Str, effect: Str) {
+pub fn Load.credit_effect(self, edit tracker: Tracker, context: Str, effect: Str) {
   claim tracker.has_same_scopes(old tracker)
   claim every credit: Credit {
     is_earned =
@@ -199,5 +199,5 @@ pub fn Load.fulfill(self, edit tracker: Tracker, context: Str, effect: Str) {
       == ((old tracker).is_credited(credit) or (is_earned and tracker.is_running(credit.task)))
   }
 
-  for way in @ways { tracker.fulfill_before(way.lender.value, context, effect) }
+  for way in @ways { tracker.credit_before(way.lender.value, context, effect) }
 }

@@ -262,7 +262,7 @@ pub spec fn Policy.forbids(self, context: Str, effect: Str) -> Bool {
   any each in @contexts { each.name == context and each.forbids.has(effect) }
 }
 
-// Whether the effect may only happen inside the context.
+// Whether the context is `required_for` the effect.
 pub spec fn Policy.confines(self, context: Str, effect: Str) -> Bool {
   any each in @contexts { each.name == context and each.required_for.has(effect) }
 }

@@ -16,29 +16,29 @@ pub fn Permit.lifts(self, context: Str) -> Bool {
 pub type Rules {
   pub readonly clauses: Map<Text, Clause>,  // By context, in the policy's order.
   pub readonly permits: Map<Text, Permit>,  // By exemption.
-  pub readonly requiring: List<Text>,       // The contexts that require it.
-  confining: List<Text>,                    // The contexts that are `required_for` it.
+  pub readonly requiring: List<Text>,       // The contexts that have it in `requires`.
+  required_for: List<Text>,                 // The contexts that have it in `required_for`.
 }
   claim every name, clause in @clauses {
     if clause.requires { @requiring.has(name) }
   }
 
   claim every name, clause in @clauses {
-    if clause.required_for { @confining.has(name) }
+    if clause.required_for { @required_for.has(name) }
   }
 
 fn Rules.new(take clauses: Map<Text, Clause>, take permits: Map<Text, Permit>) -> Rules {
   claim identical(result.clauses, old clauses), identical(result.permits, old permits)
 
-  confining = clauses.keys().filter(name => clauses[name].required_for)
+  required_for = clauses.keys().filter(name => clauses[name].required_for)
   requiring = clauses.keys().filter(name => clauses[name].requires)
-  Rules { clauses, permits, requiring, confining }
+  Rules { clauses, permits, requiring, required_for }
 }
 
 pub fn Rules.name_a_context(self) -> Bool { not @clauses.is_empty() }
 
 // How many of the contexts only matter to a task that's inside them.
-pub fn Rules.local_contexts(self) -> Int { @clauses.size - @confining.size }
+pub fn Rules.local_contexts(self) -> Int { @clauses.size - @required_for.size }
 
 // Returns the rules that can matter to a task that's in no scopes but these.
 pub fn Rules.within(self, scopes: [Text]) -> Rules {
@@ -56,7 +56,7 @@ pub fn Rules.within(self, scopes: [Text]) -> Rules {
     if @permits.get(name) is some(permit) { permits[name] = permit }
   }
 
-  var names = (@confining + scopes).filter(name => @clauses.has(name))
+  var names = (@required_for + scopes).filter(name => @clauses.has(name))
   names.sort_by_int(name => @clauses[name].position)
   var clauses = Map<Text, Clause>()
   for index, name in names {

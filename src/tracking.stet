@@ -21,10 +21,10 @@ type Task {
   inherited: Map<Text, Heritage> = Map(),  // By scope. Nothing is added after its spawn.
 
   // For a context and an effect, the task's open entries with a lower number have had that effect.
-  fulfilled_before: Map<(Text, Text), Int> = Map(),
+  credited_before: Map<(Text, Text), Int> = Map(),
 
   // The contexts and effects that it has already credited to every entry that it inherited.
-  fulfilled_loans: Set<(Text, Text)> = Set(),
+  credited_loans: Set<(Text, Text)> = Set(),
 }
 
 // What a task got of one scope from its ancestors.
@@ -68,7 +68,7 @@ pub type Tracker { running: Map<Text, Task> = Map() }
     @has_same_heritages(old self)
   }
 
-  claim every pub method except [start, spawn, end, fulfill, fulfill_before] {
+  claim every pub method except [start, spawn, end, credit_effect, credit_before] {
     @has_same_credits(old self)
   }
 
@@ -306,7 +306,7 @@ pub fn Tracker.leave(edit self, task: Str, scope: Str, key: Str) -> Entry? {
 }
 
 // Credits an effect to every open entry into the context that the effect's task has or inherited.
-pub fn Tracker.fulfill(edit self, context: Str, effect: Str, at: Place) {
+pub fn Tracker.credit_effect(edit self, context: Str, effect: Str, at: Place) {
   proved require @is_running(at.task)
 
   claim @has_same_entries(old self)
@@ -316,10 +316,10 @@ pub fn Tracker.fulfill(edit self, context: Str, effect: Str, at: Place) {
     @has_settled(credit, (old self).is_credited(credit) or is_earned)
   }
 
-  @fulfill_before(at, context, effect)
+  @credit_before(at, context, effect)
 
   heritage = @running[at.task].inherited.get(context) else return
-  if @running[at.task].fulfilled_loans.has((context, effect)) { return }
+  if @running[at.task].credited_loans.has((context, effect)) { return }
 
   loans = copy heritage.loans
   for index, loan in loans {
@@ -332,14 +332,14 @@ pub fn Tracker.fulfill(edit self, context: Str, effect: Str, at: Place) {
           or (credit.context == context and credit.effect == effect and is_earned))
     }
 
-    @fulfill_before(loan.spawn.at, context, effect)
+    @credit_before(loan.spawn.at, context, effect)
   }
 
-  @running[at.task].fulfilled_loans.add((context, effect))
+  @running[at.task].credited_loans.add((context, effect))
 }
 
 // Credits an effect to the entries that a task had made by this place, if it's still running.
-pub fn Tracker.fulfill_before(edit self, at: Place, context: Str, effect: Str) {
+pub fn Tracker.credit_before(edit self, at: Place, context: Str, effect: Str) {
   claim @has_same_scopes(old self)
   claim every credit: Credit {
     is_earned = credit.task == at.task and credit.number < at.number and @is_running(at.task)
@@ -349,17 +349,17 @@ pub fn Tracker.fulfill_before(edit self, at: Place, context: Str, effect: Str) {
   }
 
   edit state = @running.get(at.task) else return
-  edit limit = state.fulfilled_before.get_or_insert((context, effect), at.number)
+  edit limit = state.credited_before.get_or_insert((context, effect), at.number)
   limit = max(limit, at.number)
 }
 
 // Whether an entry that's open, or was left just now, has been credited with the effect.
-pub fn Tracker.is_fulfilled(self, entered: Place, context: Str, effect: Str) -> Bool {
+pub fn Tracker.has_credit(self, entered: Place, context: Str, effect: Str) -> Bool {
   proved require @is_running(entered.task)
   claim result
     == @is_credited(Credit { task: entered.task, context, number: entered.number, effect })
 
-  limit = @running[entered.task].fulfilled_before.get((context, effect)) else return false
+  limit = @running[entered.task].credited_before.get((context, effect)) else return false
   entered.number < limit
 }
 

@@ -359,7 +359,7 @@ pub spec fn Tracker.is_credited(self, credit: Credit) -> Bool {
   claim if result { @is_running(credit.task) }
 
   @running.get(credit.task) is some(state)
-    and state.fulfilled_before.get((credit.context, credit.effect)) is some(limit)
+    and state.credited_before.get((credit.context, credit.effect)) is some(limit)
     and credit.number < limit
 }
 
@@ -394,15 +394,15 @@ pub spec fn Tracker.has_settled(self, credit: Credit, is_due: Bool) -> Bool {
   }
 }
 
-spec fn Tracker.has_fulfilled_loans(self, task: Str, context: Str, effect: Str) -> Bool {
-  @running.get(task) is some(state) and state.fulfilled_loans.has((context, effect))
+spec fn Tracker.lists_loans_as_credited(self, task: Str, context: Str, effect: Str) -> Bool {
+  @running.get(task) is some(state) and state.credited_loans.has((context, effect))
 }
 
-// What `fulfilled_loans` lists really has been credited to each entry that the task borrows.
+// What `credited_loans` lists really has been credited to each entry that the task borrows.
 spec fn Tracker.has_credited_loans(self) -> Bool {
   every task: Text {
     every credit: Credit {
-      if @has_fulfilled_loans(task, credit.context, credit.effect)
+      if @lists_loans_as_credited(task, credit.context, credit.effect)
           and @open(credit.task, credit.context, credit.number) is not none
           and @heritage(task, credit.context) is some(heritage)
           and any loan in heritage.loans { stands_for(loan, credit) } {
