@@ -18,7 +18,7 @@ import ./src/origins
 import ./src/policies
 import ./src/reading
 import ./src/reports
-import ./src/rules { Rulebook }
+import ./src/rules { Rulebook, Rules }
 import ./src/tracking { OpenScope, Tracker }
 import ./src/violations { Groups, times_in }
 
@@ -132,15 +132,20 @@ pub fn Auditor.push(edit self, event: Event) {
   @count_event()
   at = Place { number: @event_count, task: event.task, site: event.site }
   @start_if_missing(event.action, at)
-  @forget_ended_loans(event.action, at)
   match event.action {
     :start => @start(at)
-    :spawn(child, inheritance) => @spawn(Frozen.of(Spawn { child, inheritance, at }))
+    :spawn(child, inheritance) => {
+      @prepare_for_handoff(inheritance, at)
+      @spawn(Frozen.of(Spawn { child, inheritance, at }))
+    }
     :enter(scope, key) => @enter(scope, key, at)
     :exit(scope, key) => @exit(scope, key, at)
     :effect(name) => @perform(name, at)
     :end => @end(at)
-    :submit(job, inheritance) => @submit(Spawn { child: job, inheritance, at })
+    :submit(job, inheritance) => {
+      @prepare_for_handoff(inheritance, at)
+      @submit(Spawn { child: job, inheritance, at })
+    }
     :run(job) => @run(job, at)
     :done(job) => @finish_job(job, at)
   }
@@ -210,39 +215,39 @@ fn Auditor.start_if_missing(edit self, action: Action, at: Place) {
   }
 }
 
-// Spares this event and later ones from looking at ancestors that have left a context.
-fn Auditor.forget_ended_loans(edit self, action: Action, at: Place) {
-  proved require @tracker.is_running(at.task) or action is :start
+// Does the upkeep that keeps a spawn or a submit quick. It changes no answer.
+fn Auditor.prepare_for_handoff(edit self, inheritance_name: Str, at: Place) {
+  proved require @is_current(at)
 
-  claim identical(self, Auditor { ..old self, tracker: @tracker, holdings: @holdings })
-  claim every task: Text { @tracker.is_running(task) == (old @tracker).is_running(task) }
-  claim if (old @tracker).is_before(at.number) { @tracker.is_before(at.number) }
+  claim @is_readied_from(old self, at)
   claim every history: History {
-    if (old self).has_reached(history, action, at) { @has_reached(history, action, at) }
+    every action: Action {
+      if (old self).has_reached(history, action, at) { @has_reached(history, action, at) }
+    }
   } by {
     tracking.follows_drop(old @tracker, @tracker, history, at.number - 1)
-    if action is :effect(_) {
-      holdings.follows_refresh(old @holdings, @holdings, @tracker, history, at.number - 1)
-    }
   }
 
-  match action {
-    :effect(name) => {
-      @tracker.skip_ended_loans(at.task)
+  inheritance = @policy.inheritance(inheritance_name) else return
+  @tracker.prepare_for_handoff(at.task, inheritance)
+  @holdings.prepare_for_handoff(@tracker, at.task, inheritance)
+}
 
-      // An effect that no context names won't look in the task's jobs.
-      if @holdings.cargo_count(at.task) > 0
-          and @rulebook.get(name) is some(all)
-          and all.name_a_context() {
-        @holdings.refresh(@tracker, at.task, passing: none)
-      }
+// Does the same for an effect.
+fn Auditor.prepare_for_effect(edit self, at: Place) {
+  proved require @is_current(at)
+
+  claim @is_readied_from(old self, at)
+  claim every history: History {
+    every action: Action {
+      if (old self).has_reached(history, action, at) { @has_reached(history, action, at) }
     }
-    :spawn(_, name) | :submit(_, name) => if @policy.inheritance(name) is some(inheritance) {
-      @tracker.drop_ended_loans(at.task, inheritance)
-      @holdings.prepare(@tracker, at.task, inheritance)
-    }
-    else => {}
+  } by {
+    tracking.follows_drop(old @tracker, @tracker, history, at.number - 1)
   }
+
+  @tracker.prepare_for_effect(at.task)
+  @holdings.prepare_for_effect(@tracker, at.task)
 }
 
 fn Auditor.start(edit self, at: Place) {
@@ -392,16 +397,30 @@ fn Auditor.perform(edit self, effect: Str, at: Place) {
   claim every history: History {
     if (old self).has_reached(history, :effect(effect), at) { @follows(history, at.number) }
   } by {
-    tracking.still_follows(old @tracker, history, at.number)
     if not @policy.effects.has(effect) {
+      tracking.still_follows(@tracker, history, at.number)
       holdings.still_follows(@holdings, history, at.number)
       breaks_nothing(@groups, history, :effect(effect), at)
     }
-
-    tracking.follows_alike(old @tracker, @tracker, history, at.number)
   }
 
   all = @rulebook.get(effect) else return @add_fault(:unknown_effect(effect), at)
+
+  // An effect that no context names looks up no scope, so upkeep would be wasted on it.
+  if all.name_a_context() { @prepare_for_effect(at) }
+  @judge_and_credit(all, effect, at)
+}
+
+fn Auditor.judge_and_credit(edit self, take all: Frozen<Rules>, effect: Str, at: Place) {
+  proved require @is_current(at), @policy.effects.has(effect), all.are_of(@policy, effect)
+  claim @event_count == old @event_count, @policy == old @policy
+  claim every history: History {
+    if (old self).has_reached(history, :effect(effect), at) { @follows(history, at.number) }
+  } by {
+    tracking.still_follows(old @tracker, history, at.number)
+    tracking.follows_alike(old @tracker, @tracker, history, at.number)
+  }
+
   relevant = judging.rules_for(all, @tracker, @holdings, at.task)
 
   @add_violations(

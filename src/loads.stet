@@ -166,7 +166,7 @@ fn oldest_lent(ways: [Way], tracker: Tracker, scope: Str) -> Origin? {
 
 // Makes the next `oldest_open` quick. Over a load's life, that takes time for each of its ways, and
 // for each entry that closes.
-pub fn Load.refresh(edit self, tracker: Tracker, scope: Str) {
+pub fn Load.rank(edit self, tracker: Tracker, scope: Str) {
   claim @is_rest_of(old self, tracker, scope)
 
   if @ways.size <= 1 { return }

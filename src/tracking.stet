@@ -64,7 +64,7 @@ pub type Tracker { running: Map<Text, Task> = Map() }
     every task: Text { @is_running(task) == (old self).is_running(task) }
   }
 
-  claim every pub method except [start, spawn, end, drop_ended_loans, skip_ended_loans] {
+  claim every pub method except [start, spawn, end, prepare_for_handoff, prepare_for_effect] {
     @has_same_heritages(old self)
   }
 
@@ -188,7 +188,7 @@ fn Tracker.bequest(self, spawn: Frozen<Spawn>, scope: Str, inheritance: Inherita
 
 // Forgets the task's ended loans of the scopes that it's about to pass on. Otherwise each of its
 // children would get a copy of them.
-pub fn Tracker.drop_ended_loans(edit self, task: Str, inheritance: Inheritance) {
+pub fn Tracker.prepare_for_handoff(edit self, task: Str, inheritance: Inheritance) {
   proved require @is_running(task)
 
   claim @has_dropped_loans(old self)
@@ -196,11 +196,12 @@ pub fn Tracker.drop_ended_loans(edit self, task: Str, inheritance: Inheritance) 
   for scope in @running[task].inherited.keys() {
     invariant @has_dropped_loans(old self)
 
-    if inheritance.has_scope(scope) { @drop_ended_loans_of(task, scope) }
+    if inheritance.has_scope(scope) { @drop_every_ended_loan(task, scope) }
   }
 }
 
-fn Tracker.drop_ended_loans_of(edit self, task: Str, scope: Str) {
+// This looks at every loan, which a handoff can afford, since it's about to copy them all.
+fn Tracker.drop_every_ended_loan(edit self, task: Str, scope: Str) {
   proved require @is_running(task)
 
   claim @has_dropped_loans(old self)
@@ -218,9 +219,8 @@ fn Tracker.drop_ended_loans_of(edit self, task: Str, scope: Str) {
   prove @has_dropped_loans(old self)
 }
 
-// Forgets the task's loans up to the oldest that's in force, so that `origin` finds that one at
-// once. It leaves the rest, since looking at them would slow down every effect.
-pub fn Tracker.skip_ended_loans(edit self, task: Str) {
+// Lets `origin` find the task's oldest loan that's in force at once.
+pub fn Tracker.prepare_for_effect(edit self, task: Str) {
   proved require @is_running(task)
 
   claim @has_dropped_loans(old self)
@@ -229,11 +229,13 @@ pub fn Tracker.skip_ended_loans(edit self, task: Str) {
     // Dropping the ended loans of one scope after another still drops no others.
     invariant @has_dropped_loans(old self)
 
-    @skip_ended_loans_of(task, scope)
+    @drop_leading_ended_loans(task, scope)
   }
 }
 
-fn Tracker.skip_ended_loans_of(edit self, task: Str, scope: Str) {
+// This stops at the first loan that's in force. If an effect looked at the rest, as a handoff does,
+// it would take time for each of its task's ancestors.
+fn Tracker.drop_leading_ended_loans(edit self, task: Str, scope: Str) {
   proved require @is_running(task)
 
   claim @has_dropped_loans(old self)

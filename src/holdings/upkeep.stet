@@ -1,45 +1,35 @@
-// Keeps a task's rankings and indexes up to date, so that its next event is quick.
+// Keeps up two indexes, which save time and change no answer. A load's ranking finds its oldest
+// open entry for an effect. A crowded task's lenders find each entry's first way for a handoff.
 
 part of holdings
 
 // If more of a task's cargoes than this have several ways of a scope, they're worth indexing.
 const few_cargoes = 4
 
-// Readies the task's loads for a handoff, so that it needn't look at ways that have ended, or at
-// the same entry's in many cargoes.
-pub fn Holdings.prepare(edit self, tracker: Tracker, task: Str, inheritance: Inheritance) {
-  claim every history: History {
-    every now: Int {
-      if tracker.has_entries_of(history, now) and (old self).follows(history, now) {
-        @follows(history, now)
-      }
-    }
-  }
+// Spares an effect from looking at every way of the task's loads.
+pub fn Holdings.prepare_for_effect(edit self, tracker: Tracker, task: Str) {
+  claim @follows_like(old self, tracker) by { follows_tidying(old self, self, tracker) }
 
-  is_crowded = @is_crowded(task)
-  indexed = if is_crowded {
-    @scopes(task).filter(scope => inheritance.has_scope(scope))
+  @rank_loads(tracker, task)
+}
+
+// Spares a spawn or a submit from looking at ways that have ended, or at the same entry's in many
+// cargoes.
+pub fn Holdings.prepare_for_handoff(
+  edit self,
+  tracker: Tracker,
+  task: Str,
+  inheritance: Inheritance,
+) {
+  claim @follows_like(old self, tracker)
+
+  if @is_crowded(task) {
+    @index_passed_scopes(tracker, task, inheritance)
   } else {
-    []
+    spec before = self
+    @trim_passed_loads(tracker, task, inheritance)
+    proof follows_tidying(before, self, tracker)
   }
-
-  if not is_crowded {
-    @refresh(tracker, task, passing: inheritance)
-  } else if indexed.any(scope => inheritance.exemptions.has(scope)) {
-    @refresh(tracker, task, passing: none)  // Each job will be asked whether it has the exemption.
-  }
-
-  prove every history: History {
-    every now: Int {
-      if tracker.has_entries_of(history, now) and (old self).follows(history, now) {
-        @follows(history, now)
-      }
-    }
-  } by {
-    follows_refresh(old self, self, tracker, history, now)
-  }
-
-  for scope in indexed { @update_lenders(tracker, task, scope) }
 }
 
 fn Holdings.is_crowded(self, task: Str) -> Bool {
@@ -53,6 +43,16 @@ fn Holdings.is_crowded(self, task: Str) -> Bool {
   }
 
   false
+}
+
+fn Holdings.index_passed_scopes(edit self, tracker: Tracker, task: Str, inheritance: Inheritance) {
+  claim @follows_like(old self, tracker)
+
+  passed = @scopes(task).filter(scope => inheritance.has_scope(scope))
+
+  // Each job will be asked whether it has the exemption, just as it is for an effect.
+  if passed.any(scope => inheritance.exemptions.has(scope)) { @prepare_for_effect(tracker, task) }
+  for scope in passed { @update_lenders(tracker, task, scope) }
 }
 
 fn Holdings.update_lenders(edit self, tracker: Tracker, task: Str, scope: Str) {
@@ -83,36 +83,48 @@ fn Holdings.update_lenders(edit self, tracker: Tracker, task: Str, scope: Str) {
   }
 }
 
-// Refreshes the task's loads, but only drops the ended ways of any that are about to be passed on.
-pub fn Holdings.refresh(edit self, tracker: Tracker, task: Str, passing: read Inheritance?) {
-  claim @has_refreshed(old self, tracker)
+fn Holdings.rank_loads(edit self, tracker: Tracker, task: Str) {
+  claim @has_tidied(old self, tracker)
 
   edit holder = @holders.get(task) else return
   spec before = holder.by_arrival
-  for _, edit cargo in holder.by_arrival { refresh_cargo(edit cargo, tracker, passing) }
+  for _, edit cargo in holder.by_arrival { rank_cargo(edit cargo, tracker) }
   prove every arrival: Int {
     is_rest_of(holder.by_arrival.get(arrival), before.get(arrival), tracker)
   }
 
-  prove every other: Text {
-    every arrival: Int {
-      if other == task {
-        is_rest_of(@cargo(other, arrival), (old self).cargo(other, arrival), tracker)
-      } else {
-        identical(@cargo(other, arrival), (old self).cargo(other, arrival))
-      }
-    }
-  }
+  prove @has_tidied_cargoes_of(old self, task, tracker)
 }
 
-fn refresh_cargo(edit cargo: Cargo, tracker: Tracker, passing: read Inheritance?) {
+fn rank_cargo(edit cargo: Cargo, tracker: Tracker) {
+  claim is_rest_of(cargo, old cargo, tracker)
+
+  for scope, edit load in cargo { load.rank(tracker, scope) }
+}
+
+fn Holdings.trim_passed_loads(edit self, tracker: Tracker, task: Str, inheritance: Inheritance) {
+  claim @has_tidied(old self, tracker)
+
+  edit holder = @holders.get(task) else return
+  spec before = holder.by_arrival
+  for _, edit cargo in holder.by_arrival { trim_cargo(edit cargo, tracker, inheritance) }
+  prove every arrival: Int {
+    is_rest_of(holder.by_arrival.get(arrival), before.get(arrival), tracker)
+  }
+
+  prove @has_tidied_cargoes_of(old self, task, tracker)
+}
+
+// The handoff will read every way of a load that it passes on, so it can afford to drop those that
+// have ended. Any other load is only ranked, which frees its ways once they have all ended.
+fn trim_cargo(edit cargo: Cargo, tracker: Tracker, inheritance: Inheritance) {
   claim is_rest_of(cargo, old cargo, tracker)
 
   for scope, edit load in cargo {
-    if passing is some(inheritance) and inheritance.has_scope(scope) {
+    if inheritance.has_scope(scope) {
       load.drop_ended_ways(tracker, scope)
     } else {
-      load.refresh(tracker, scope)
+      load.rank(tracker, scope)
     }
   }
 }

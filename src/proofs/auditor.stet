@@ -7,6 +7,11 @@ spec fn Auditor.is_current(self, at: Place) -> Bool {
   at.number == @event_count and @tracker.is_before(at.number) and @tracker.is_running(at.task)
 }
 
+// Upkeep has changed only the tracker and the holdings, and the event still has to do its work.
+spec fn Auditor.is_readied_from(self, before: Auditor, at: Place) -> Bool {
+  identical(self, Auditor { ..before, tracker: @tracker, holdings: @holdings }) and @is_current(at)
+}
+
 // Whether the auditor's state and findings are those of the history's events up to `now`.
 spec fn Auditor.follows(self, history: History, now: Int) -> Bool {
   @policy == history.policy

@@ -260,7 +260,36 @@ spec fn is_rest_of(rest: Cargo?, whole: Cargo?, tracker: Tracker) -> Bool {
   }
 }
 
-pub spec fn Holdings.has_refreshed(self, before: Holdings, tracker: Tracker) -> Bool {
+// It follows whichever history it did before, at the moment that the tracker has reached.
+pub spec fn Holdings.follows_like(self, before: Holdings, tracker: Tracker) -> Bool {
+  every history: History {
+    every now: Int {
+      if tracker.has_entries_of(history, now) and before.follows(history, now) {
+        @follows(history, now)
+      }
+    }
+  }
+}
+
+spec fn Holdings.has_tidied_cargoes_of(
+  self,
+  before: Holdings,
+  task: Str,
+  tracker: Tracker,
+) -> Bool {
+  every other: Text {
+    every arrival: Int {
+      if other == task {
+        is_rest_of(@cargo(other, arrival), before.cargo(other, arrival), tracker)
+      } else {
+        identical(@cargo(other, arrival), before.cargo(other, arrival))
+      }
+    }
+  }
+}
+
+// Nothing has changed but rankings, and ways that lend no open entry.
+spec fn Holdings.has_tidied(self, before: Holdings, tracker: Tracker) -> Bool {
   identical(@waiting, before.waiting)
     and @has_no_new_lenders(before)
     and @has_same_effects(before)

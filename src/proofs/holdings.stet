@@ -277,7 +277,22 @@ proof fn hands_on_nothing(
   }
 }
 
-pub proof fn follows_refresh(
+proof fn follows_tidying(before: Holdings, after: Holdings, tracker: Tracker) {
+  require after.has_tidied(before, tracker)
+  claim after.follows_like(before, tracker)
+
+  prove every history: History {
+    every now: Int {
+      if tracker.has_entries_of(history, now) and before.follows(history, now) {
+        after.follows(history, now)
+      }
+    }
+  } by {
+    tidied_follows(before, after, tracker, history, now)
+  }
+}
+
+proof fn tidied_follows(
   before: Holdings,
   after: Holdings,
   tracker: Tracker,
@@ -285,7 +300,7 @@ pub proof fn follows_refresh(
   now: Int,
 ) {
   require before.follows(history, now),
-    after.has_refreshed(before, tracker),
+    after.has_tidied(before, tracker),
     tracker.has_entries_of(history, now)
   claim after.follows(history, now)
 
