@@ -11,6 +11,7 @@ import ./origins { Origin, Spawn, Way, older, origin_by }
 import ./rankings { Ranking, is_oldest_lent }
 import ./sources { Source }
 import ./tracking { Credit, Tracker }
+import ./walks { Walk }
 
 // All that a job carries, or that a child inherited from its parent's jobs, by scope.
 pub type Cargo = Map<Text, Load>
@@ -61,20 +62,13 @@ pub fn Load.join(edit self, later: Load) {
 pub fn Load.drop_needless_ways(edit self, tracker: Tracker, scope: Str) {
   claim @is_rest_of(old self, tracker, scope)
 
-  var needed = List<Way>(), lent_before = Map<Text, Int>()
+  var needed = List<Way>(), walk = Walk.new()
   for index, way in @ways {
     // A way that's dropped lends only what an earlier way from the same task does.
     invariant have_same_origins(needed, @ways[..index], tracker, scope)
-    invariant every task, number in lent_before {
-      any each in needed { each.lender.task == task and each.lender.number == number }
-    }
+    invariant walk.is_backed_by(needed)
 
-    lender = way.lender
-    from = lent_before.get(lender.task) else Int.min_value()
-    if tracker.oldest_between(lender.task, scope, from, lender.number) is not none {
-      lent_before[lender.task] = lender.number
-      needed.push(way)
-    }
+    if walk.oldest_new_entry(way, tracker, scope) is not none { needed.push(way) }
   }
 
   @ways = needed

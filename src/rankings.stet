@@ -3,6 +3,7 @@
 import ./events { Place }
 import ./origins { Origin, Way, origin_by }
 import ./tracking { Tracker }
+import ./walks { Walk }
 
 // The way at this position is first for no open entry that's older than this one. A way gains no
 // entries, so that stays true after the entry has closed.
@@ -19,26 +20,18 @@ pub fn Ranking.of(ways: [Way], tracker: Tracker, scope: Str) -> Ranking {
   claim result.is_within(ways), result.covers(ways, tracker, scope)
 
   // Were a way ranked by entries that an earlier one lends, each exit could move all of a task's.
-  var ranks = List<Rank>(), lent_before = Map<Text, Int>()
+  var ranks = List<Rank>(), walk = Walk.new()
   ranks.reserve(ways.size)
   for position, way in ways {
-    invariant every task, number in lent_before {
-      any i in 0..position {
-        ways[i].lender.task == task and ways[i].lender.number == number
-      }
-    }
-
+    invariant walk.is_backed_by(ways[..position])
     invariant every at: Place {
       every i in 0..position {
         if tracker.is_open_at(at, scope) and is_first(ways, i, at) { has_bound(ranks, i, at) }
       }
     }
 
-    lender = way.lender
-    from = lent_before.get(lender.task) else Int.min_value()
-    entry = tracker.oldest_between(lender.task, scope, from, lender.number) else continue
-    lent_before[lender.task] = lender.number
-    ranks.push(Rank { entry: entry.at.number, position })
+    entry = walk.oldest_new_entry(way, tracker, scope) else continue
+    ranks.push(Rank { entry, position })
   }
 
   Ranking { ranks: Heap.of(ranks, is_before) }
