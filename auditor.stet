@@ -99,7 +99,7 @@ pub type Auditor {
   faults: List<Fault> = [],
   event_count: Size = 0,
 }
-  claim @policy.is_valid(), @tracker.is_before(@event_count + 1)
+  claim @policy.is_valid(), @tracker.is_before(@event_count + 1), @jobs.is_before(@event_count + 1)
   claim rules.is_rulebook(@rulebook, @policy)
 
 pub fn Auditor.new(take policy: Policy) -> Auditor fails PolicyError {
@@ -257,9 +257,11 @@ fn Auditor.start(edit self, at: Place) {
   } by {
     tracking.follows_reset(old @tracker, @tracker, history, at.number, at.task)
     holdings.follows_end(old @holdings, @holdings, history, at.number, at.task)
+    jobs.follows_end(old @jobs, @jobs, history, at.number, at.task)
   }
 
   @report_if_running(at.task, at)
+  @abandon_jobs(at.task)
   @holdings.end(at.task)
   @tracker.start(at.task)
 }
@@ -273,6 +275,7 @@ fn Auditor.spawn(edit self, spawn: Frozen<Spawn>) {
     }
   } by {
     breaks_nothing(@groups, history, :spawn(spawn.child, spawn.inheritance), spawn.at)
+    jobs.follows_end(old @jobs, @jobs, history, spawn.at.number, spawn.child)
     if @policy.inheritance(spawn.inheritance) is some(inheritance) {
       tracking.follows_spawn(old @tracker, @tracker, history, spawn.value, inheritance)
     } else {
@@ -283,34 +286,34 @@ fn Auditor.spawn(edit self, spawn: Frozen<Spawn>) {
 
   @report_if_running(spawn.child, spawn.at)
   if @policy.inheritance(spawn.inheritance) is some(inheritance) {
-    @holdings.spawn(@tracker, spawn, inheritance)
+    @holdings.spawn(@tracker, @jobs, spawn, inheritance)
     @tracker.spawn(spawn, inheritance)
   } else {
     @add_fault(:unknown_inheritance(spawn.inheritance), spawn.at)
     @holdings.end(spawn.child)
     @tracker.start(spawn.child)
   }
+
+  // This comes last, since a task that spawns its own name passes on what its jobs carry.
+  @abandon_jobs(spawn.child)
 }
 
 // A new task is about to take this name, which ends any task that has it.
 fn Auditor.report_if_running(edit self, task: Str, at: Place) {
-  claim identical(self, Auditor { ..old self, jobs: @jobs, faults: @faults })
+  claim identical(self, Auditor { ..old self, faults: @faults })
   claim every history: History {
     every action: Action {
       if (old self).has_reached(history, action, at)
           and action is not :end
           and history.ends(at.number, task) {
-        @jobs.follows(history, at.number) and @has_faults_of_beginning(history, at.number)
+        @has_faults_of_beginning(history, at.number)
       }
     }
-  } by {
-    jobs.follows_end(old @jobs, @jobs, history, at.number, task)
   }
 
   if @tracker.is_running(task) {
     @add_fault(:already_running(task), at)
     @report_open_entries(task)
-    @abandon_jobs(task)
   }
 }
 
@@ -424,7 +427,15 @@ fn Auditor.judge_and_credit(edit self, take all: Frozen<Rules>, effect: Str, at:
   relevant = judging.rules_for(all, @tracker, @holdings, at.task)
 
   @add_violations(
-    judging.judge_effect(proof_only(@policy), relevant.value, @tracker, @holdings, effect, at)
+    judging.judge_effect(
+      proof_only(@policy),
+      relevant.value,
+      @tracker,
+      @jobs,
+      @holdings,
+      effect,
+      at,
+    )
   )
   for index, context in relevant.requiring {
     invariant @tracker.has_credited(old @tracker, relevant.requiring[..index], effect, at)
@@ -488,10 +499,11 @@ fn Auditor.submit(edit self, job: Spawn) {
   if not is_new { @add_fault(:already_submitted(job.child), job.at) }
   inheritance = @policy.inheritance(job.inheritance)
     else return @add_fault(:unknown_inheritance(job.inheritance), job.at)
-  if is_new { @holdings.submit(@tracker, job, inheritance) }
+  if is_new { @holdings.submit(@tracker, @jobs, job, inheritance) }
 }
 
 fn Auditor.run(edit self, name: Str, at: Place) {
+  proved require @is_current(at)
   claim @event_count == old @event_count, identical(@tracker, old @tracker)
   claim every history: History {
     if (old self).has_reached(history, :run(name), at) { @follows(history, at.number) }

@@ -6,6 +6,7 @@ part proofs/holding_terms, proofs/holdings
 
 import ./events { Place }
 import ./histories { History }
+import ./jobs { Jobs }
 import ./lenders { Lenders, View }
 import ./loads { Cargo, Load, load_in }
 import ./origins { Origin, Spawn, older }
@@ -27,9 +28,6 @@ type Holder {
 pub type Holdings {
   waiting: Map<Text, Cargo> = Map(),   // By job. The routes lack the job's step until it's run.
   holders: Map<Text, Holder> = Map(),  // By task.
-
-  // The arrival of each job that a task is running, even if it carries nothing.
-  runs: Map<Text, Set<Int>> = Map(),
 }
 
 pub fn Holdings.new() -> Holdings {
@@ -39,11 +37,17 @@ pub fn Holdings.new() -> Holdings {
 }
 
 // Gives a new job what a child that was spawned in its place would inherit.
-pub fn Holdings.submit(edit self, tracker: Tracker, job: Spawn, inheritance: Inheritance) {
+pub fn Holdings.submit(
+  edit self,
+  tracker: Tracker,
+  jobs: Jobs,
+  job: Spawn,
+  inheritance: Inheritance,
+) {
   proved require tracker.is_running(job.at.task), tracker.is_before(job.at.number)
 
   claim every history: History {
-    if (old self).is_handing_on(tracker, history, job.at, inheritance, :job)
+    if (old self).is_handing_on(tracker, jobs, history, job.at, inheritance, :job)
         and history.has_event(:submit(job.child, job.inheritance), job.at)
         and history.job(job.child, job.at.number - 1) is none {
       @follows(history, job.at.number)
@@ -54,11 +58,11 @@ pub fn Holdings.submit(edit self, tracker: Tracker, job: Spawn, inheritance: Inh
       self,
       history,
       job,
-      (old self).pack(tracker, job.at, inheritance, :job),
+      (old self).pack(tracker, jobs, job.at, inheritance, :job),
     )
   }
 
-  cargo = @pack(tracker, job.at, inheritance, :job)
+  cargo = @pack(tracker, jobs, job.at, inheritance, :job)
   if not cargo.is_empty() { @waiting[job.child] = cargo }
 }
 
@@ -74,7 +78,6 @@ pub fn Holdings.run(edit self, job: Frozen<Spawn>, at: Place) {
     follows_run(old self, self, history, job, at)
   }
 
-  @runs.get_or_insert_by(at.task, () => Set()).add(at.number)
   cargo = @waiting.swap_remove(job.child) else return
   @deliver(cargo, job, at.task, at.number)
 }
@@ -83,18 +86,23 @@ pub fn Holdings.run(edit self, job: Frozen<Spawn>, at: Place) {
 pub fn Holdings.finish(edit self, run: Place) {
   claim @has_finished(old self, run)
 
-  if edit @runs.get(run.task) is some(runs) { runs.swap_remove(run.number) }
   edit holder = @holders.get(run.task) else return
   holder.by_arrival.swap_remove(run.number)
   if holder.by_arrival.size <= few_cargoes { holder.lenders.clear() }
 }
 
 // Gives a child what it inherits from its parent's jobs, in place of all that its name held.
-pub fn Holdings.spawn(edit self, tracker: Tracker, spawn: Frozen<Spawn>, inheritance: Inheritance) {
+pub fn Holdings.spawn(
+  edit self,
+  tracker: Tracker,
+  jobs: Jobs,
+  spawn: Frozen<Spawn>,
+  inheritance: Inheritance,
+) {
   proved require tracker.is_running(spawn.at.task), tracker.is_before(spawn.at.number)
 
   claim every history: History {
-    if (old self).is_handing_on(tracker, history, spawn.at, inheritance, :child)
+    if (old self).is_handing_on(tracker, jobs, history, spawn.at, inheritance, :child)
         and history.has_event(:spawn(spawn.child, spawn.inheritance), spawn.at)
         and spawn.run is none {
       @follows(history, spawn.at.number)
@@ -106,16 +114,16 @@ pub fn Holdings.spawn(edit self, tracker: Tracker, spawn: Frozen<Spawn>, inherit
         self,
         history,
         spawn,
-        (old self).pack(tracker, spawn.at, inheritance, :child),
+        (old self).pack(tracker, jobs, spawn.at, inheritance, :child),
       )
     } else {
-      hands_on_nothing(old self, tracker, history, spawn.at, inheritance)
+      hands_on_nothing(old self, tracker, jobs, history, spawn.at, inheritance)
       follows_spawn(old self, self, history, spawn, none)
     }
   }
 
   if not @holders.has(spawn.at.task) { return @end(spawn.child) }
-  cargo = @pack(tracker, spawn.at, inheritance, :child)
+  cargo = @pack(tracker, jobs, spawn.at, inheritance, :child)
   @end(spawn.child)
   if not cargo.is_empty() { @deliver(cargo, spawn, spawn.child, spawn.at.number) }
 }
@@ -124,11 +132,10 @@ pub fn Holdings.end(edit self, task: Str) {
   claim @has_ended(old self, task)
 
   @holders.swap_remove(task)
-  @runs.swap_remove(task)
 }
 
 fn Holdings.deliver(edit self, cargo: Cargo, step: Frozen<Spawn>, task: Str, arrival: Int) {
-  claim identical(@waiting, old @waiting), identical(@runs, old @runs)
+  claim identical(@waiting, old @waiting)
   claim @has_same_effects(old self), @has_no_new_lenders(old self)
   claim is_step_from(@cargo(task, arrival), cargo, step)
   claim every other: Text {

@@ -3,6 +3,7 @@
 import ./events { Place }
 import ./histories { History }
 import ./holdings { Holdings }
+import ./jobs { Jobs }
 import ./origins { Origin }
 import ./policies { Context, Policy, is_required }
 import ./rules { Clause, Rules, is_clause, is_permit }
@@ -44,6 +45,7 @@ pub fn judge_effect(
   policy: ProofOnly<Policy>,
   rules: Rules,
   tracker: Tracker,
+  jobs: Jobs,
   holdings: Holdings,
   effect: Str,
   at: Place,
@@ -56,7 +58,7 @@ pub fn judge_effect(
   claim every violation in result {
     violation.effect == effect
       and violation.at == at
-      and not is_covered(policy, tracker, holdings, at.task, effect, violation.context)
+      and not is_covered(policy, tracker, jobs, holdings, at.task, effect, violation.context)
       and any context in policy.contexts {
         context.name == violation.context
           and breaks(violation.rule, context, tracker, holdings, at.task, effect)
@@ -67,7 +69,7 @@ pub fn judge_effect(
   claim every context in policy.contexts {
     every rule: Rule {
       if breaks(rule, context, tracker, holdings, at.task, effect)
-          and not is_covered(policy, tracker, holdings, at.task, effect, context.name) {
+          and not is_covered(policy, tracker, jobs, holdings, at.task, effect, context.name) {
         any violation in result { violation.context == context.name and violation.rule == rule }
       }
     }
@@ -92,6 +94,7 @@ pub fn judge_effect(
     if history.policy == policy
         and history.has_event(:effect(effect), at)
         and tracker.follows(history, at.number - 1)
+        and jobs.has_runs_of(history, at.number - 1)
         and holdings.follows(history, at.number - 1) {
       is_verdict(result, history, at.number)
     }
@@ -108,7 +111,7 @@ pub fn judge_effect(
     }
 
     prove every context: Text {
-      is_covered(policy, tracker, holdings, at.task, effect, context)
+      is_covered(policy, tracker, jobs, holdings, at.task, effect, context)
         == history.is_exempt(at.task, effect, context, at.number - 1)
     }
 
@@ -119,7 +122,7 @@ pub fn judge_effect(
     prove every breach: Breach {
       if breach.number == at.number and history.has_breach(breach) {
         breach.effect == effect
-          and not is_covered(policy, tracker, holdings, at.task, effect, breach.context)
+          and not is_covered(policy, tracker, jobs, holdings, at.task, effect, breach.context)
           and any context in policy.contexts {
             context.name == breach.context
               and breaks(breach.rule, context, tracker, holdings, at.task, effect)
@@ -134,13 +137,13 @@ pub fn judge_effect(
       not _rest.has(violation.context)
         and rules.clauses.get(violation.context) is some(each)
         and violation_of(violation.context, each, tracker, holdings, effect, at) == violation
-        and not is_exempt(rules, tracker, holdings, at.task, violation.context)
+        and not is_exempt(rules, tracker, jobs, holdings, at.task, violation.context)
     }
 
     invariant every name, each in rules.clauses {
       if not _rest.has(name)
           and violation_of(name, each, tracker, holdings, effect, at) is some(violation)
-          and not is_exempt(rules, tracker, holdings, at.task, name) {
+          and not is_exempt(rules, tracker, jobs, holdings, at.task, name) {
         found.has(violation)
       }
     }
@@ -150,12 +153,12 @@ pub fn judge_effect(
     }
 
     violation = violation_of(context, clause, tracker, holdings, effect, at) else continue
-    if not is_exempt(rules, tracker, holdings, at.task, context) { found.push(violation) }
+    if not is_exempt(rules, tracker, jobs, holdings, at.task, context) { found.push(violation) }
   }
 
   prove every context: Text {
-    is_exempt(rules, tracker, holdings, at.task, context)
-      == is_covered(policy, tracker, holdings, at.task, effect, context)
+    is_exempt(rules, tracker, jobs, holdings, at.task, context)
+      == is_covered(policy, tracker, jobs, holdings, at.task, effect, context)
   }
 
   found
@@ -175,21 +178,27 @@ fn violation_of(
     return Violation { rule: :forbidden, effect, context, at, origin }
   }
 
-  if clause.required_for
-      and not holdings.has_open_entry(tracker, at.task, context, is_exemption: false) {
+  if clause.required_for and not holdings.has_open_entry(tracker, at.task, context) {
     return Violation { rule: :outside, effect, context, at, origin: none }
   }
 
   none
 }
 
-fn is_exempt(rules: Rules, tracker: Tracker, holdings: Holdings, task: Str, context: Str) -> Bool {
+fn is_exempt(
+  rules: Rules,
+  tracker: Tracker,
+  jobs: Jobs,
+  holdings: Holdings,
+  task: Str,
+  context: Str,
+) -> Bool {
   proved require tracker.is_running(task)
 
   claim every policy: Policy {
     every effect: Text {
       if suffice(rules, policy, effect, tracker, holdings, task) {
-        result == is_covered(policy, tracker, holdings, task, effect, context)
+        result == is_covered(policy, tracker, jobs, holdings, task, effect, context)
       }
     }
   }
@@ -198,7 +207,7 @@ fn is_exempt(rules: Rules, tracker: Tracker, holdings: Holdings, task: Str, cont
   rules.permits.any((name, permit) => {
     permit.lifts(context)
       and if permit.is_listed {
-        holdings.has_open_entry(tracker, task, name, is_exemption: true)
+        holdings.has_exemption(tracker, jobs, task, name)
       } else {
         tracker.has_entered(task, name)
       }
@@ -290,7 +299,7 @@ spec fn breaks(
   match rule {
     :forbidden => is_forbidden
     :outside => context.required_for.has(effect)
-      and not holdings.has_open_entry(tracker, task, context.name, is_exemption: false)
+      and not holdings.has_open_entry(tracker, task, context.name)
       and not is_forbidden
     :omitted => false
   }
@@ -301,6 +310,7 @@ spec fn breaks(
 spec fn is_covered(
   policy: Policy,
   tracker: Tracker,
+  jobs: Jobs,
   holdings: Holdings,
   task: Str,
   effect: Str,
@@ -310,7 +320,7 @@ spec fn is_covered(
     exemption.allows.has(effect)
       and (if exemption.only_for is some(contexts) { contexts.has(context) } else { true })
       and if policy.lists(exemption.name) {
-        holdings.has_open_entry(tracker, task, exemption.name, is_exemption: true)
+        holdings.has_exemption(tracker, jobs, task, exemption.name)
       } else {
         any number: Int { tracker.open(task, exemption.name, number) is not none }
       }

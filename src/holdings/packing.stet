@@ -6,11 +6,18 @@ part of holdings
 pub type Heir = job | child
 
 // Returns what the task at this place passes on through an inheritance.
-fn Holdings.pack(self, tracker: Tracker, at: Place, inheritance: Inheritance, heir: Heir) -> Cargo {
+fn Holdings.pack(
+  self,
+  tracker: Tracker,
+  jobs: Jobs,
+  at: Place,
+  inheritance: Inheritance,
+  heir: Heir,
+) -> Cargo {
   proved require tracker.is_running(at.task), tracker.is_before(at.number)
 
   claim every history: History {
-    if @is_handing_on(tracker, history, at, inheritance, heir) {
+    if @is_handing_on(tracker, jobs, history, at, inheritance, heir) {
       carries(result, :handed(at.number), history, at.number - 1)
     }
   } by {
@@ -29,13 +36,13 @@ fn Holdings.pack(self, tracker: Tracker, at: Place, inheritance: Inheritance, he
     invariant every name, _ in cargo { passed[..index].has(name) }
     invariant every history: History {
       every name in passed[..index] {
-        if @is_handing_on(tracker, history, at, inheritance, heir) {
+        if @is_handing_on(tracker, jobs, history, at, inheritance, heir) {
           loads.fits(cargo.get(name), :handed(at.number), history, name, at.number - 1)
         }
       }
     }
 
-    if @bequest(tracker, scope, at, inheritance, heir) is some(load) { cargo[scope] = load }
+    if @bequest(tracker, jobs, scope, at, inheritance, heir) is some(load) { cargo[scope] = load }
   }
 
   cargo
@@ -45,6 +52,7 @@ fn Holdings.pack(self, tracker: Tracker, at: Place, inheritance: Inheritance, he
 fn Holdings.bequest(
   self,
   tracker: Tracker,
+  jobs: Jobs,
   scope: Str,
   at: Place,
   inheritance: Inheritance,
@@ -57,17 +65,22 @@ fn Holdings.bequest(
   spec now = at.number - 1
 
   claim every history: History {
-    if @is_handing_on(tracker, history, at, inheritance, heir) {
+    if @is_handing_on(tracker, jobs, history, at, inheritance, heir) {
       loads.fits(result, :handed(at.number), history, scope, now)
     }
   }
 
-  arrivals = @arrivals_of(tracker, at.task, scope, inheritance.exemptions.has(scope))
+  arrivals = if inheritance.exemptions.has(scope) {
+    @exemption_arrivals(tracker, jobs, at.task, scope)
+  } else {
+    @arrivals(at.task)
+  }
+
   var load = @gather(tracker, scope, at, heir, arrivals)
   load.drop_needless_ways(tracker, scope)
   spec needed = load
   prove every history: History {
-    if @is_handing_on(tracker, history, at, inheritance, heir) {
+    if @is_handing_on(tracker, jobs, history, at, inheritance, heir) {
       load.fits(all_of(history, at.task, heir is :job, scope, now), history, scope, now)
     }
   }
@@ -75,7 +88,7 @@ fn Holdings.bequest(
   if not load.is_empty() and inheritance.for_life.has(scope) { load.keep_for_life(tracker, scope) }
 
   prove every history: History {
-    if @is_handing_on(tracker, history, at, inheritance, heir) {
+    if @is_handing_on(tracker, jobs, history, at, inheritance, heir) {
       load.fits(:handed(at.number), history, scope, now)
     }
   } by {

@@ -73,55 +73,71 @@ pub fn Holdings.origin(self, tracker: Tracker, task: Str, context: Str) -> Origi
   oldest
 }
 
-// Whether a running task has an open entry into the scope, in any way that counts.
-pub fn Holdings.has_open_entry(
-  self,
-  tracker: Tracker,
-  task: Str,
-  scope: Str,
-  is_exemption: Bool,
-) -> Bool {
+// Whether a running task has an open entry into the context, its own or inherited.
+pub fn Holdings.has_open_entry(self, tracker: Tracker, task: Str, context: Str) -> Bool {
   proved require tracker.is_running(task)
 
-  claim if @lacks(tracker, task, scope) { not result }
+  claim if @lacks(tracker, task, context) { not result }
   claim every history: History {
     every now: Int {
-      if tracker.follows(history, now)
-          and @follows(history, now)
-          and is_exemption == history.policy.declares_exemption(scope) {
-        result == history.has_open_entry(task, scope, now)
+      if @can_answer(tracker, history, context, now) {
+        result == history.has_open_entry(task, context, now)
       }
     }
   } by {
-    tracking.answers_as_history(tracker, history, task, now)
-    has_open_way(history, task, scope, now)
-    prove @counts(@arrivals_of(tracker, task, scope, is_exemption), history, task, scope, now)
-    prove every arrival: Int {
-      @brings_open_entry(tracker, task, arrival, scope)
-        == (history.holds(task, arrival, now) and history.brings_open_entry(arrival, scope, now))
-    }
+    open_entry_as_history(self, tracker, history, task, context, @arrivals(task), now)
   }
 
-  tracker.has_open_entry(task, scope)
-    or @arrivals_of(tracker, task, scope, is_exemption)
-      .any(arrival => @brings_open_entry(tracker, task, arrival, scope))
+  tracker.has_open_entry(task, context)
+    or @arrivals(task).any(arrival => @brings_open_entry(tracker, task, arrival, context))
 }
 
-// Returns the arrivals by which the scope can have come to the task, earliest first. A trace can't
-// say which job an effect belongs to, so an exemption comes by all of the task's jobs or by none.
-fn Holdings.arrivals_of(
+// Whether a running task has an open entry into the exemption, in any way that counts.
+pub fn Holdings.has_exemption(
   self,
   tracker: Tracker,
+  jobs: Jobs,
   task: Str,
-  scope: Str,
-  is_exemption: Bool,
+  exemption: Str,
+) -> Bool {
+  proved require tracker.is_running(task)
+
+  claim if @lacks(tracker, task, exemption) { not result }
+  claim every history: History {
+    every now: Int {
+      if tracker.follows(history, now)
+          and jobs.has_runs_of(history, now)
+          and @follows(history, now)
+          and history.policy.declares_exemption(exemption) {
+        result == history.has_open_entry(task, exemption, now)
+      }
+    }
+  } by {
+    arrivals = @exemption_arrivals(tracker, jobs, task, exemption)
+    open_entry_as_history(self, tracker, history, task, exemption, arrivals, now)
+  }
+
+  tracker.has_open_entry(task, exemption)
+    or @exemption_arrivals(tracker, jobs, task, exemption)
+      .any(arrival => @brings_open_entry(tracker, task, arrival, exemption))
+}
+
+// Returns the arrivals by which the exemption can have come to the task, earliest first. A trace
+// can't say which job an effect belongs to, so it comes by all of the task's jobs or by none.
+fn Holdings.exemption_arrivals(
+  self,
+  tracker: Tracker,
+  jobs: Jobs,
+  task: Str,
+  exemption: Str,
 ) -> List<Int> {
   claim every history: History {
     every now: Int {
       if tracker.has_entries_of(history, now)
+          and jobs.has_runs_of(history, now)
           and @follows(history, now)
-          and is_exemption == history.policy.declares_exemption(scope) {
-        @counts(result, history, task, scope, now)
+          and history.policy.declares_exemption(exemption) {
+        @counts(result, history, task, exemption, now)
       }
     }
   } by {
@@ -135,26 +151,26 @@ fn Holdings.arrivals_of(
   }
 
   var arrivals = @arrivals(task)
-  if is_exemption and @has_job_without(tracker, task, scope) {
-    arrivals.retain(arrival => not @has_run(task, arrival))
+  if @has_job_without(tracker, jobs, task, exemption) {
+    arrivals.retain(arrival => not jobs.has_run(task, arrival))
   }
 
   prove every arrival: Int {
     arrivals.has(arrival)
       == (@cargo(task, arrival) is not none
-        and not (is_exemption
-          and @has_job_without(tracker, task, scope)
-          and @has_run(task, arrival)))
+        and not (@has_job_without(tracker, jobs, task, exemption) and jobs.has_run(task, arrival)))
   }
 
   arrivals
 }
 
 // Whether the task is running a job that carries no open entry into the scope.
-fn Holdings.has_job_without(self, tracker: Tracker, task: Str, scope: Str) -> Bool {
+fn Holdings.has_job_without(self, tracker: Tracker, jobs: Jobs, task: Str, scope: Str) -> Bool {
   claim every history: History {
     every now: Int {
-      if tracker.has_entries_of(history, now) and @follows(history, now) {
+      if tracker.has_entries_of(history, now)
+          and jobs.has_runs_of(history, now)
+          and @follows(history, now) {
         result == history.has_job_without(task, scope, now)
       }
     }
@@ -165,12 +181,8 @@ fn Holdings.has_job_without(self, tracker: Tracker, task: Str, scope: Str) -> Bo
     }
   }
 
-  runs = @runs.get(task) else return false
-  runs.any(run => not @brings_open_entry(tracker, task, run, scope))
-}
-
-fn Holdings.has_run(self, task: Str, arrival: Int) -> Bool {
-  @runs.get(task) is some(runs) and runs.has(arrival)
+  running = jobs.of_task(task) else return false
+  running.any((run, _) => not @brings_open_entry(tracker, task, run, scope))
 }
 
 fn Holdings.brings_open_entry(self, tracker: Tracker, task: Str, arrival: Int, scope: Str) -> Bool {

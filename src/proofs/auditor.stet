@@ -4,7 +4,10 @@ part of auditor
 
 // The event at this place has been counted and its task is running, but it has done nothing yet.
 spec fn Auditor.is_current(self, at: Place) -> Bool {
-  at.number == @event_count and @tracker.is_before(at.number) and @tracker.is_running(at.task)
+  at.number == @event_count
+    and @tracker.is_before(at.number)
+    and @jobs.is_before(at.number)
+    and @tracker.is_running(at.task)
 }
 
 // Upkeep has changed only the tracker and the holdings, and the event still has to do its work.
@@ -47,12 +50,12 @@ spec fn Auditor.has_reached(self, history: History, action: Action, at: Place) -
 }
 
 // It has the faults up to an event that begins a task, except that it hasn't checked an
-// inheritance.
+// inheritance, or abandoned the jobs of a task that had the name.
 spec fn Auditor.has_faults_of_beginning(self, history: History, now: Int) -> Bool {
   every fault: Fault {
     @faults.has(fault) == history.has_revealed(
       fault,
-      if fault.problem is :unknown_inheritance(_) { now - 1 } else { now },
+      if fault.problem is :unknown_inheritance(_) | :run_at_task_end(_) { now - 1 } else { now },
     )
   }
 }

@@ -46,7 +46,6 @@ pub spec fn Holdings.follows(self, history: History, now: Int) -> Bool {
   @has_cargoes_of(history, now, now)
     and @has_waiting_of(history, now, now)
     and @has_effects_of(history, now)
-    and @has_runs_of(history, now)
     and @has_lenders_of(history, now)
 }
 
@@ -69,14 +68,6 @@ pub spec fn Holdings.can_answer(
   tracker.follows(history, now)
     and @follows(history, now)
     and not history.policy.declares_exemption(context)
-}
-
-spec fn Holdings.has_runs_of(self, history: History, now: Int) -> Bool {
-  every task: Text {
-    every arrival: Int {
-      @has_run(task, arrival) == history.is_on_job(task, arrival, now)
-    }
-  }
 }
 
 // In this and the next, the cargoes are those of `now`, and their entries are as of `then`.
@@ -119,12 +110,14 @@ spec fn Holdings.has_effects_of(self, history: History, now: Int) -> Bool {
 pub spec fn Holdings.is_handing_on(
   self,
   tracker: Tracker,
+  jobs: Jobs,
   history: History,
   at: Place,
   inheritance: Inheritance,
   heir: Heir,
 ) -> Bool {
   tracker.follows(history, at.number - 1)
+    and jobs.has_runs_of(history, at.number - 1)
     and @follows(history, at.number - 1)
     and is_handoff(history, at, inheritance, heir)
 }
@@ -189,7 +182,6 @@ spec fn Holdings.has_no_new_effects(self, before: Holdings) -> Bool {
 
 spec fn Holdings.has_same_arrival(self, before: Holdings, task: Str, arrival: Int) -> Bool {
   identical(@cargo(task, arrival), before.cargo(task, arrival))
-    and @has_run(task, arrival) == before.has_run(task, arrival)
 }
 
 spec fn Holdings.has_no_new_lenders(self, before: Holdings) -> Bool {
@@ -213,7 +205,7 @@ pub spec fn Holdings.has_finished(self, before: Holdings, run: Place) -> Bool {
     and every task: Text {
       every arrival: Int {
         if task == run.task and arrival == run.number {
-          @cargo(task, arrival) is none and not @has_run(task, arrival)
+          @cargo(task, arrival) is none
         } else {
           @has_same_arrival(before, task, arrival)
         }
@@ -228,7 +220,7 @@ pub spec fn Holdings.has_ended(self, before: Holdings, ended: Str) -> Bool {
     and every task: Text {
       every arrival: Int {
         if task == ended {
-          @cargo(task, arrival) is none and not @has_run(task, arrival)
+          @cargo(task, arrival) is none
         } else {
           @has_same_arrival(before, task, arrival)
         }
@@ -296,7 +288,6 @@ spec fn Holdings.has_tidied(self, before: Holdings, tracker: Tracker) -> Bool {
     and every task: Text {
       every arrival: Int {
         is_rest_of(@cargo(task, arrival), before.cargo(task, arrival), tracker)
-          and @has_run(task, arrival) == before.has_run(task, arrival)
       }
     }
 }

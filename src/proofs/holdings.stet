@@ -13,7 +13,7 @@ proof fn still_carries(cargo: Cargo?, source: Source, history: History, now: Int
 proof fn catches_up(holdings: Holdings, history: History, now: Int) {
   require holdings.has_cargoes_of(history, now, now - 1),
     holdings.has_waiting_of(history, now, now - 1)
-  require holdings.has_effects_of(history, now), holdings.has_runs_of(history, now)
+  require holdings.has_effects_of(history, now)
   require holdings.has_lenders_of(history, now - 1), history.event(now) is not none
   claim holdings.follows(history, now)
 
@@ -153,7 +153,6 @@ proof fn follows_submit(
   require history.has_event(:submit(job.child, job.inheritance), job.at),
     history.job(job.child, now - 1) is none
   require identical(after.holders, before.holders),
-    identical(after.runs, before.runs),
     every name: Text {
       if name == job.child and not cargo.is_empty() {
         identical(after.waiting.get(name), some(cargo))
@@ -199,13 +198,6 @@ proof fn follows_run(
     }
   }
 
-  require every task: Text {
-    every arrival: Int {
-      after.has_run(task, arrival)
-        == (before.has_run(task, arrival) or (task == at.task and arrival == now))
-    }
-  }
-
   claim after.follows(history, now)
 
   carries_on(after.cargo(at.task, now), before.waiting.get(job.child), job, now, history, now - 1)
@@ -229,8 +221,7 @@ proof fn follows_spawn(
     every task: Text {
       every arrival: Int {
         if task == spawn.child {
-          (arrival == now or after.cargo(task, arrival) is none)
-            and not after.has_run(task, arrival)
+          arrival == now or after.cargo(task, arrival) is none
         } else {
           after.has_same_arrival(before, task, arrival)
         }
@@ -247,13 +238,14 @@ proof fn follows_spawn(
 proof fn hands_on_nothing(
   holdings: Holdings,
   tracker: Tracker,
+  jobs: Jobs,
   history: History,
   at: Place,
   inheritance: Inheritance,
 ) {
   spec now = at.number - 1
 
-  require holdings.is_handing_on(tracker, history, at, inheritance, :child),
+  require holdings.is_handing_on(tracker, jobs, history, at, inheritance, :child),
     not holdings.holders.has(at.task)
 
   claim carries(none, :handed(at.number), history, now)
@@ -523,6 +515,35 @@ proof fn has_open_way(history: History, task: Str, scope: Str, now: Int) {
     })
 
   open_ways(history, task, scope, now)
+}
+
+proof fn open_entry_as_history(
+  holdings: Holdings,
+  tracker: Tracker,
+  history: History,
+  task: Str,
+  scope: Str,
+  arrivals: List<Int>,
+  now: Int,
+) {
+  require tracker.follows(history, now), holdings.counts(arrivals, history, task, scope, now)
+  claim history.has_open_entry(task, scope, now)
+    == (tracker.shares_any(task, scope) or any arrival in arrivals {
+      history.holds(task, arrival, now) and history.brings_open_entry(arrival, scope, now)
+    })
+
+  tracking.answers_as_history(tracker, history, task, now)
+  has_open_way(history, task, scope, now)
+  prove every arrival: Int {
+    if history.holds(task, arrival, now) and history.brings_open_entry(arrival, scope, now) {
+      holdings.cargo(task, arrival) is not none
+    }
+  } by {
+    held_load_fits(holdings, history, task, arrival, scope, now)
+    if holdings.cargo(task, arrival) is none {
+      loads.none_has_nothing(:brought(arrival), history, scope, now)
+    }
+  }
 }
 
 // An effect since a cargo's arrival counted for the entries that the cargo brought.
