@@ -1,15 +1,15 @@
-import auditor { Event, Policy }
-import ./helpers { faults, run }
+import auditor { Event, Policy, audit }
+import ./helpers { faults, policy }
 
-test "an empty trace is clean" { expect run([]).is_clean() }
+test "an empty trace is clean" { expect audit(policy(), []).is_clean() }
 
 test "a policy with a mistake audits nothing" {
-  policy = Policy { effects: ["mail", "mail"], contexts: [] }
-  expect auditor.audit(policy, []) fails :declared_twice("mail")
+  mistaken = Policy { effects: ["mail", "mail"], contexts: [] }
+  expect audit(mistaken, []) fails :declared_twice("mail")
 }
 
 test "scopes may overlap, and a task may outlast the trace" {
-  report = run([
+  report = audit(policy(), [
     Event.start("main"),
     Event.enter("main", "lock"),
     Event.enter("main", "drawing"),
@@ -21,7 +21,7 @@ test "scopes may overlap, and a task may outlast the trace" {
 }
 
 test "an exit has to match an entry's task, scope and key" {
-  report = run([
+  report = audit(policy(), [
     Event.start("a"),
     Event.start("b"),
     Event.enter("a", "lock", key: "cart"),
@@ -42,7 +42,7 @@ test "an exit has to match an entry's task, scope and key" {
 }
 
 test "an entry that's never left is reported where it began" {
-  report = run([
+  report = audit(policy(), [
     Event.start("a"),
     Event.start("b"),
     Event.enter("a", "lock", site: "outer"),
@@ -58,12 +58,17 @@ test "an entry that's never left is reported where it began" {
 }
 
 test "a task that isn't running is reported once, and then followed" {
-  report = run([Event.enter("a", "lock"), Event.exit("a", "lock"), Event.end("a"), Event.end("a")])
+  report = audit(policy(), [
+    Event.enter("a", "lock"),
+    Event.exit("a", "lock"),
+    Event.end("a"),
+    Event.end("a"),
+  ])
   expect faults(report) == [(1, :not_running), (4, :not_running)]
 }
 
 test "a name can be used again once its task has ended, but not before" {
-  report = run([
+  report = audit(policy(), [
     Event.start("a"),
     Event.end("a"),
     Event.start("a"),
@@ -75,7 +80,7 @@ test "a name can be used again once its task has ended, but not before" {
 }
 
 test "names that weren't declared are reported" {
-  report = run([
+  report = audit(policy(), [
     Event.start("a"),
     Event.enter("a", "lok"),
     Event.effect("a", "blok"),

@@ -1,16 +1,14 @@
 // A task can be in a context for life after its entries have closed. That forbids, and no longer
 // permits.
 
-import auditor { Event, Report }
-import ./helpers { txn_policy }
-
-fn audit(trace: [Event]) -> Report { auditor.audit(txn_policy(), trace) }
+import auditor { Event, audit }
+import ./helpers { policy }
 
 test "a write after the commit is outside the transaction" {
-  report = audit([
+  report = audit(policy(), [
     Event.start("a"),
     Event.enter("a", "txn"),
-    Event.spawn("a", "b", "bg"),
+    Event.spawn("a", "b", "pool"),
     Event.effect("b", "write"),
     Event.exit("a", "txn"),
     Event.effect("b", "write", site: "db.py:7"),
@@ -23,10 +21,10 @@ test "a write after the commit is outside the transaction" {
 }
 
 test "a closed entry that's passed on still forbids mail, and doesn't permit a write" {
-  report = audit([
+  report = audit(policy(), [
     Event.start("a"),
     Event.enter("a", "txn"),
-    Event.spawn("a", "b", "bg"),
+    Event.spawn("a", "b", "pool"),
     Event.exit("a", "txn"),
     Event.spawn("b", "c", "await"),
     Event.effect("c", "mail"),
@@ -36,7 +34,7 @@ test "a closed entry that's passed on still forbids mail, and doesn't permit a w
   expect "{report}" == """
     mail inside txn (1 violation)
       entered by a (event 2)
-      passed to b through bg by a (event 3)
+      passed to b through pool by a (event 3)
       passed to c through await by b (event 5)
       performed by c (event 6)
 
@@ -47,13 +45,13 @@ test "a closed entry that's passed on still forbids mail, and doesn't permit a w
 }
 
 test "an open entry is enough, though the task holds an older one that's closed" {
-  report = audit([
+  report = audit(policy(), [
     Event.start("a"),
     Event.enter("a", "txn"),
-    Event.spawn("a", "b", "bg"),
+    Event.spawn("a", "b", "pool"),
     Event.exit("a", "txn"),
     Event.enter("b", "txn"),
-    Event.spawn("b", "c", "bg"),
+    Event.spawn("b", "c", "pool"),
     Event.effect("c", "write"),
     Event.exit("b", "txn"),
     Event.effect("c", "write"),
@@ -66,11 +64,11 @@ test "an open entry is enough, though the task holds an older one that's closed"
 }
 
 test "any inherited entry that's open is enough, but not one that the parent made later" {
-  report = audit([
+  report = audit(policy(), [
     Event.start("a"),
     Event.enter("a", "txn", key: "k1"),
     Event.enter("a", "txn", key: "k2"),
-    Event.spawn("a", "b", "bg"),
+    Event.spawn("a", "b", "pool"),
     Event.exit("a", "txn", key: "k2"),
     Event.effect("b", "write"),
     Event.enter("a", "txn", key: "k3"),
@@ -86,10 +84,10 @@ test "any inherited entry that's open is enough, but not one that the parent mad
 }
 
 test "an entry closes when its maker ends, and an exemption covers a write after that" {
-  report = audit([
+  report = audit(policy(), [
     Event.start("a"),
     Event.enter("a", "txn"),
-    Event.spawn("a", "b", "bg"),
+    Event.spawn("a", "b", "pool"),
     Event.end("a"),
     Event.enter("b", "repair"),
     Event.effect("b", "write"),
@@ -107,12 +105,12 @@ test "an entry closes when its maker ends, and an exemption covers a write after
 }
 
 test "an effect that a closed entry also forbids is only the forbidden violation" {
-  var policy = txn_policy()
-  policy.contexts[0].forbids.push("write")
-  report = auditor.audit(policy, [
+  var strict = policy()
+  strict.contexts[2].forbids.push("write")
+  report = audit(strict, [
     Event.start("a"),
     Event.enter("a", "txn"),
-    Event.spawn("a", "b", "bg"),
+    Event.spawn("a", "b", "pool"),
     Event.exit("a", "txn"),
     Event.effect("b", "write"),
   ])
@@ -120,16 +118,16 @@ test "an effect that a closed entry also forbids is only the forbidden violation
   expect "{report}" == """
     write inside txn (1 violation)
       entered by a (event 2)
-      passed to b through bg by a (event 3)
+      passed to b through pool by a (event 3)
       performed by b (event 5)
     """
 }
 
 test "a child that enters the context itself may write after its parent's commit" {
-  report = audit([
+  report = audit(policy(), [
     Event.start("a"),
     Event.enter("a", "txn"),
-    Event.spawn("a", "b", "bg"),
+    Event.spawn("a", "b", "pool"),
     Event.enter("b", "txn"),
     Event.exit("a", "txn"),
     Event.effect("b", "write"),

@@ -2,7 +2,7 @@
 
 import auditor { Auditor, Context, Event, Exemption, Inheritance, Policy }
 import tasks
-import ./helpers { policy, steps_to_push }
+import ./helpers { passing_policy, policy, steps_to_push }
 
 // Each task enters the context and spawns the next, and the last one is "leaf".
 fn nested(context: Str, inheritance: Str, depth: Int) -> Auditor {
@@ -18,7 +18,7 @@ fn nested(context: Str, inheritance: Str, depth: Int) -> Auditor {
 }
 
 test "a required effect takes no longer for a task with many ancestors" {
-  events = List.filled(2_000, Event.effect("leaf", "authorize"))
+  events = List.filled(2_000, Event.effect("leaf", "auth"))
   var shallow = nested("request", "await", 1), deep = nested("request", "await", 200)
   expect steps_to_push(edit deep, events) < 2 * steps_to_push(edit shallow, events)
 }
@@ -76,10 +76,10 @@ test "ancestors cost only at a spawn, and only while they're inside" (
   set_time_limit(120s)
   (context, inheritance, effect) = each(
     ("lock", "await", "block"),
-    ("request", "await", "authorize"),
-    ("transaction", "await", "write"),
-    ("transaction", "background", "mail"),
-    ("transaction", "background", "write"),
+    ("request", "await", "auth"),
+    ("txn", "await", "write"),
+    ("txn", "pool", "mail"),
+    ("txn", "pool", "write"),
   )
 
   depth = 200
@@ -107,7 +107,7 @@ test "ancestors cost only at a spawn, and only while they're inside" (
   expect steps <= allowed
 }
 
-// The policy has this many more of each declaration, and "await" and "background" pass every
+// The policy has this many more of each declaration, and "await" and "pool" pass every
 // context.
 fn large_policy(size: Int) -> Policy {
   var large = policy()
@@ -133,13 +133,13 @@ fn steps_under(size: Int, events: [Event], before: [Event] = []) -> Int {
 }
 
 test "a spawn doesn't compare each context that it passes for life with the others" {
-  events = [Event.spawn("a", "b", "background")]
+  events = [Event.spawn("a", "b", "pool")]
   expect steps_under(1_000, events) < 15 * steps_under(100, events)
 }
 
 test "ten times the policy makes no kind of event much more than ten times the work" {
-  inheritance = each("await", "background", "detach")
-  context = each("lock", "transaction", "request")
+  inheritance = each("await", "pool", "detach")
+  context = each("lock", "txn", "request")
   before = [
     Event.enter("a", context),
     Event.spawn("a", "b", inheritance),
@@ -152,7 +152,7 @@ test "ten times the policy makes no kind of event much more than ten times the w
     Event.exit("b", context),
     Event.effect("b", "block"),
     Event.effect("b", "write"),
-    Event.effect("b", "authorize"),
+    Event.effect("b", "auth"),
     Event.end("b"),
   )
 
@@ -189,7 +189,7 @@ fn turn_events(steps: Steps, turn: Int) -> List<Event> {
     match step {
       :lock | :request | :exempt => {
         scope = if step is :exempt { "may_block" } else { step.name }
-        events.append([Event.enter(task, scope, key: name), Event.effect(task, "authorize")])
+        events.append([Event.enter(task, scope, key: name), Event.effect(task, "auth")])
         unwinding.push(Event.exit(task, scope, key: name))
       }
       :hand_on | :detach => {
@@ -235,7 +235,7 @@ fn nested_jobs(context: Str, depth: Int) -> Auditor {
 }
 
 test "an effect takes no longer in a job that has many submitters above it" {
-  (context, effect) = each(("lock", "block"), ("request", "authorize"), ("transaction", "write"))
+  (context, effect) = each(("lock", "block"), ("request", "auth"), ("txn", "write"))
   leavers = each(Leavers.all)
   var shallow = nested_jobs(context, 1), deep = nested_jobs(context, 100)
   for task in 0..100 {
@@ -264,7 +264,7 @@ fn busy_pool(inheritance: Str) -> Auditor {
   var audit = Auditor.new(policy())
   for task in ["0", "1", "feeder"] {
     audit.push(Event.start(task))
-    audit.push(Event.enter(task, "transaction"))
+    audit.push(Event.enter(task, "txn"))
   }
 
   audit.push(Event.submit("feeder", "0", inheritance))
@@ -290,7 +290,7 @@ fn pool_turns(inheritance: Str, workers: Int, first: Int, count: Int) -> List<Ev
 }
 
 test "a job takes no longer for those that are waiting or done, or that led to it" {
-  inheritance = each("await", "background")
+  inheritance = each("await", "pool")
   workers = each(1, 2)
   var audit = busy_pool(inheritance)
   early = steps_to_push(edit audit, pool_turns(inheritance, workers, 0, 50))
@@ -303,17 +303,17 @@ type Submitter = outside | always_inside | inside_each_job | inside_until_the_ne
 // Returns a turn in which a worker runs a job, and submits the next from it.
 fn Submitter.events(self, turn: Int, workers: Int, inheritance: Str) -> List<Event> {
   worker = "{turn % workers}"
-  entry = Event.enter(worker, "transaction", key: "{turn}")
+  entry = Event.enter(worker, "txn", key: "{turn}")
   submit = Event.submit(worker, "{turn + 1}", inheritance)
   body: List<Event> = match self {
     :outside => [submit]
     :always_inside => if turn == 0 { [entry, submit] } else { [submit] }
-    :inside_each_job => [entry, submit, Event.exit(worker, "transaction", key: "{turn}")]
+    :inside_each_job => [entry, submit, Event.exit(worker, "txn", key: "{turn}")]
     :inside_until_the_next_job if turn == 0 => [entry, submit]
     :inside_until_the_next_job => [
       entry,
       submit,
-      Event.exit("{(turn - 1) % workers}", "transaction", key: "{turn - 1}"),
+      Event.exit("{(turn - 1) % workers}", "txn", key: "{turn - 1}"),
     ]
   }
 
@@ -323,9 +323,9 @@ fn Submitter.events(self, turn: Int, workers: Int, inheritance: Str) -> List<Eve
 test "a finished job is forgotten if no route needs it" {
   set_time_limit(120s)
   (submitter, inheritance, open_at_end) = each(
-    (Submitter.outside, "background", 0),
+    (Submitter.outside, "pool", 0),
     (Submitter.always_inside, "await", 1),
-    (Submitter.always_inside, "background", 1),
+    (Submitter.always_inside, "pool", 1),
     (Submitter.inside_each_job, "await", 0),
     (Submitter.inside_until_the_next_job, "await", 1),
   )
@@ -355,12 +355,10 @@ fn steps_to_mail_from_many_jobs(exemptions: Int) -> Int {
   }
 
   var audit = Auditor.new(lenient)
-  for event in [Event.start("w"), Event.start("a"), Event.enter("a", "transaction")] {
-    audit.push(event)
-  }
+  for event in [Event.start("w"), Event.start("a"), Event.enter("a", "txn")] { audit.push(event) }
 
   for job in 0..200 {
-    audit.push(Event.submit("a", "{job}", "background"))
+    audit.push(Event.submit("a", "{job}", "pool"))
     audit.push(Event.run("w", "{job}"))
   }
 
@@ -369,13 +367,6 @@ fn steps_to_mail_from_many_jobs(exemptions: Int) -> Int {
 
 test "an exemption that no inheritance lists isn't looked for in a task's jobs" {
   expect steps_to_mail_from_many_jobs(20) < steps_to_mail_from_many_jobs(0) * 11 / 10
-}
-
-// "await" passes the exemption "may_block", as it does the context "lock".
-fn passing_policy() -> Policy {
-  var passing = policy()
-  passing.inheritances[0].exemptions.push("may_block")
-  passing
 }
 
 type Handoff = spawn | job
@@ -414,7 +405,7 @@ fn steps_to_pass(scope: Str, handoff: Handoff, leavers: Leavers) -> Int {
     events.append(handoff.ending("leaf"))
   }
 
-  var audit = Auditor.new(passing_policy())
+  var audit = Auditor.new(passing_policy(["may_block"]))
   steps_to_push(edit audit, events)
 }
 
@@ -429,7 +420,7 @@ test "a loop that hands on each turn from inside an exemption can be audited in 
   set_time_limit(120s)
   handoff = each(Handoff.all)
   is_clean = tasks.isolated(limits: tasks.Limits { memory: 128 << 10 }, () => {
-    var audit = Auditor.new(passing_policy())
+    var audit = Auditor.new(passing_policy(["may_block"]))
     audit.push(Event.start("0"))
     for turn in 0..5_000 {
       audit.push(Event.enter("{turn}", "may_block"))

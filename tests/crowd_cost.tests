@@ -1,15 +1,15 @@
 // Checks how an audit's work grows when many requests' entries meet in one task.
 
-import auditor { Auditor, Event, Policy }
+import auditor { Auditor, Event }
 import random
 import tasks
-import ./helpers { policy, steps_to_push }
+import ./helpers { passing_policy, policy, steps_to_push }
 
 // A batcher gathers a job from each request into one, and its worker answers them oldest first.
 fn steps_to_answer_in_order(size: Int) -> Int {
   var audit = Auditor.new(policy())
   for request in 0..size {
-    audit.push(Event.enter("{request}", "transaction"))
+    audit.push(Event.enter("{request}", "txn"))
     audit.push(Event.submit("{request}", "{request}", "await"))
     audit.push(Event.run("batcher", "{request}"))
   }
@@ -17,7 +17,7 @@ fn steps_to_answer_in_order(size: Int) -> Int {
   audit.push(Event.submit("batcher", "flush", "await"))
   audit.push(Event.run("w", "flush"))
   answers = List.filled_by(size, request => {
-    [Event.effect("w", "write"), Event.exit("{request}", "transaction")]
+    [Event.effect("w", "write"), Event.exit("{request}", "txn")]
   })
 
   steps_to_push(edit audit, answers.flat_map(events => events))
@@ -28,18 +28,12 @@ test "answering a batch in order takes about the same time for each request, wha
 }
 
 // What each request is inside, how that's passed on, and an effect that has to look it up.
-table Cargo  | scope: Str    | inheritance: Str | effect: Str {
-  forbidding | "lock"        | "await"          | "block"
-  needed     | "transaction" | "await"          | "write"
-  requiring  | "request"     | "await"          | "authorize"
-  for_life   | "transaction" | "background"     | "mail"
-  exemption  | "migration"   | "await"          | "write"
-}
-
-fn passing_policy() -> Policy {
-  var passing = policy()
-  passing.inheritances[0].exemptions.push("migration")
-  passing
+table Cargo  | scope: Str | inheritance: Str | effect: Str {
+  forbidding | "lock"     | "await"          | "block"
+  needed     | "txn"      | "await"          | "write"
+  requiring  | "request"  | "await"          | "auth"
+  for_life   | "txn"      | "pool"           | "mail"
+  exemption  | "repair"   | "await"          | "write"
 }
 
 type Order = oldest_first | newest_first | shuffled | every_other_first
@@ -63,7 +57,7 @@ data Batch { cargo: Cargo, order: Order, is_spawned: Bool, requests: Requests }
 // "w" gets every request's entries at once, and performs an effect before each is left.
 fn Batch.steps_to_answer(self, size: Int) -> Int {
   scope = @cargo.scope
-  var audit = Auditor.new(passing_policy()), exits = List<Event>()
+  var audit = Auditor.new(passing_policy(["repair"])), exits = List<Event>()
   if @requests is :tasks_with_two_entries {
     for request in 0..size {
       audit.push(Event.enter("{request}", scope))
@@ -102,7 +96,7 @@ test "an effect takes no longer for the entries that came with one handoff, howe
 fn steps_for_a_round(width: Int) -> Int {
   var audit = Auditor.new(policy()), steps = 0
   for request in 0..width {
-    audit.push(Event.enter("{request}", "transaction"))
+    audit.push(Event.enter("{request}", "txn"))
     audit.push(Event.submit("{request}", "{request}", "await"))
     audit.push(Event.run("w", "{request}"))
   }
@@ -140,7 +134,7 @@ fn Loop.request(self, name: Str, job: Str, worker: Str) -> List<Event> {
 // Workers keep `width` jobs under way, and hand on work from each. Returns the work of a step, once
 // the jobs have had time to carry every request's entry.
 fn Loop.steps_for_each_step(self, width: Int) -> Int {
-  var audit = Auditor.new(passing_policy()), rng = random.new(1), steps = 0
+  var audit = Auditor.new(passing_policy(["repair"])), rng = random.new(1), steps = 0
   var dones = List<Event>()
   for request in 0..width {
     _ = steps_to_push(edit audit, @request("{request}", "first {request}", "w"))

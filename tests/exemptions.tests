@@ -1,11 +1,11 @@
-import auditor { Context, Event, Exemption, Policy }
-import ./helpers { broken, faults, run }
+import auditor { Context, Event, Exemption, Policy, audit }
+import ./helpers { broken, faults, policy }
 
 test "an exemption covers only its effects, and only until it's left" {
-  report = run([
+  report = audit(policy(), [
     Event.start("a"),
     Event.enter("a", "lock"),
-    Event.enter("a", "transaction"),
+    Event.enter("a", "txn"),
     Event.effect("a", "block"),
     Event.enter("a", "may_block"),
     Event.effect("a", "block"),
@@ -14,11 +14,11 @@ test "an exemption covers only its effects, and only until it's left" {
     Event.effect("a", "block"),
   ])
 
-  expect broken(report) == [(4, "lock"), (7, "transaction"), (9, "lock")]
+  expect broken(report) == [(4, "lock"), (7, "txn"), (9, "lock")]
 }
 
 test "an exemption covers a context that's entered inside it" {
-  report = run([
+  report = audit(policy(), [
     Event.start("a"),
     Event.enter("a", "may_block"),
     Event.enter("a", "lock"),
@@ -31,19 +31,19 @@ test "an exemption covers a context that's entered inside it" {
 }
 
 test "an exemption for one context leaves the others in force" {
-  report = run([
+  report = audit(policy(), [
     Event.start("a"),
-    Event.enter("a", "splash"),
+    Event.enter("a", "flush"),
     Event.enter("a", "drawing"),
     Event.enter("a", "lock"),
     Event.effect("a", "block"),
   ])
 
-  expect broken(report) == [(5, "lock")]
+  expect broken(report) == [(5, "drawing")]
 }
 
 test "an exemption that isn't listed covers neither its task's child nor its parent" {
-  report = run([
+  report = audit(policy(), [
     Event.start("parent"),
     Event.enter("parent", "lock"),
     Event.enter("parent", "may_block"),
@@ -59,7 +59,7 @@ test "an exemption that isn't listed covers neither its task's child nor its par
 }
 
 test "exemptions nest, and one that's never left is a fault" {
-  report = run([
+  report = audit(policy(), [
     Event.start("a"),
     Event.enter("a", "may_block"),
     Event.enter("a", "may_block"),
@@ -85,7 +85,7 @@ test "`only_for` lifts `required_for` for just its contexts, and for none if it'
     ],
   }
 
-  report = auditor.audit(two_needs, [
+  report = audit(two_needs, [
     Event.start("a"),
     Event.enter("a", "idle"),
     Event.effect("a", "write"),

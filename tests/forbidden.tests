@@ -1,8 +1,8 @@
-import auditor { Cause, Event, Place }
-import ./helpers { broken, run }
+import auditor { Cause, Event, Place, audit }
+import ./helpers { broken, policy }
 
 test "an effect is reported only inside a context that forbids it" {
-  report = run([
+  report = audit(policy(), [
     Event.start("ui"),
     Event.effect("ui", "block"),
     Event.enter("ui", "drawing", site: "view:3"),
@@ -19,7 +19,7 @@ test "an effect is reported only inside a context that forbids it" {
 }
 
 test "a context doesn't reach a task whose events are only interleaved with it" {
-  report = run([
+  report = audit(policy(), [
     Event.start("ui"),
     Event.start("loader"),
     Event.enter("ui", "drawing"),
@@ -33,7 +33,7 @@ test "a context doesn't reach a task whose events are only interleaved with it" 
 test "leaving one of two entries keeps the other in force, and the older is blamed" {
   left = each("outer", "inner")
   kept = if left == "outer" { "inner" } else { "outer" }
-  report = run([
+  report = audit(policy(), [
     Event.start("a"),
     Event.enter("a", "lock", site: "outer", key: "outer"),
     Event.enter("a", "lock", site: "inner", key: "inner"),
@@ -50,7 +50,7 @@ test "leaving one of two entries keeps the other in force, and the older is blam
 }
 
 test "an effect violates each of the overlapping contexts that it's in" {
-  report = run([
+  report = audit(policy(), [
     Event.start("a"),
     Event.enter("a", "lock"),
     Event.enter("a", "drawing"),
@@ -74,7 +74,7 @@ test "violations are grouped by where the context was entered, whatever the task
     ])
   }
 
-  groups = run(trace).groups
+  groups = audit(policy(), trace).groups
   expect groups.map(group => group.violations.map(each => each.at.task)) == [["a", "c"], ["b"]]
   expect groups[0].cause
     == Cause { rule: :forbidden, effect: "block", context: "lock", site: "cart" }

@@ -1,61 +1,42 @@
-import auditor { Auditor, Context, Event, Exemption, Inheritance, Policy, Problem, Report }
+// The policy that the tests share, and ways to read a report.
+
+import auditor {
+  Auditor, Context, Event, Exemption, Group, Inheritance, Policy, Problem, Report, Spawn,
+}
 import runtime
 
+// No inheritance lists an exemption.
 pub fn policy() -> Policy {
   Policy {
-    effects: ["block", "mail", "write", "authorize"],
+    effects: ["block", "mail", "write", "auth"],
     contexts: [
       Context { name: "drawing", forbids: ["block"] },
       Context { name: "lock", forbids: ["block"] },
-      Context { name: "transaction", forbids: ["mail"], required_for: ["write"] },
-      Context { name: "request", requires: ["authorize"] },
+      Context { name: "txn", forbids: ["mail"], required_for: ["write"] },
+      Context { name: "request", requires: ["auth"] },
     ],
     inheritances: [
-      Inheritance { name: "await", while_open: ["lock", "transaction", "request"] },
-      Inheritance { name: "background", for_life: ["transaction"] },
+      Inheritance { name: "await", while_open: ["lock", "txn", "request"] },
+      Inheritance { name: "pool", for_life: ["txn"] },
       Inheritance { name: "detach" },
     ],
     exemptions: [
       Exemption { name: "may_block", allows: ["block"] },
-      Exemption { name: "splash", allows: ["block"], only_for: ["drawing"] },
-      Exemption { name: "migration", allows: ["write", "authorize"] },
+      Exemption { name: "flush", allows: ["block"], only_for: ["lock"] },
+      Exemption { name: "repair", allows: ["write", "auth"] },
+      Exemption { name: "notice", allows: ["mail"] },
     ],
   }
 }
 
-// A policy with one context, which can be passed on in either way.
-pub fn txn_policy() -> Policy {
-  Policy {
-    effects: ["mail", "write"],
-    contexts: [Context { name: "txn", forbids: ["mail"], required_for: ["write"] }],
-    inheritances: [
-      Inheritance { name: "bg", for_life: ["txn"] },
-      Inheritance { name: "await", while_open: ["txn"] },
-    ],
-    exemptions: [Exemption { name: "repair", allows: ["write"] }],
-  }
+// The same, except that "await" lists these exemptions. So does "trusted_pool", which is otherwise
+// like "pool".
+pub fn passing_policy(exemptions: [Text] = ["notice", "flush"]) -> Policy {
+  var passing = policy()
+  passing.inheritances[0].exemptions = exemptions
+  passing.inheritances.push(Inheritance { name: "trusted_pool", for_life: ["txn"], exemptions })
+  passing
 }
-
-pub fn run(trace: [Event]) -> Report { auditor.audit(policy(), trace) }
-
-// A policy for pools and event loops.
-pub fn job_policy() -> Policy {
-  Policy {
-    effects: ["mail", "write", "block", "auth"],
-    contexts: [
-      Context { name: "txn", forbids: ["mail"], required_for: ["write"] },
-      Context { name: "loop", forbids: ["block"] },
-      Context { name: "request", requires: ["auth"] },
-    ],
-    inheritances: [
-      Inheritance { name: "pool", for_life: ["txn"] },
-      Inheritance { name: "await", while_open: ["txn", "request"] },
-    ],
-    exemptions: [Exemption { name: "notice", allows: ["mail"] }],
-  }
-}
-
-pub fn run_jobs(trace: [Event]) -> Report { auditor.audit(job_policy(), trace) }
 
 // Returns each fault with the number of its event.
 pub fn faults(report: Report) -> List<(Int, Problem)> {
@@ -66,6 +47,19 @@ pub fn faults(report: Report) -> List<(Int, Problem)> {
 pub fn broken(report: Report) -> List<(Int, Text)> {
   all = report.groups.flat_map(group => group.violations)
   all.map(violation => (violation.at.number, violation.context)).sorted()
+}
+
+// Returns what `broken` does, and expects the trace to have no faults.
+pub fn violations(under: Policy, trace: [Event]) -> List<(Int, Text)> {
+  report = auditor.audit(under, trace)
+  expect report.faults == []
+  broken(report)
+}
+
+// Returns the route of the group's first violation.
+pub fn first_route(group: Group) -> List<Spawn> {
+  origin = group.violations[0].origin else panic("a forbidden effect has an origin")
+  origin.route()
 }
 
 // Steps measure work, and are the same on any machine.

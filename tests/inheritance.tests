@@ -1,29 +1,29 @@
-import auditor { Event, SpawnSite }
-import ./helpers { broken, faults, run }
+import auditor { Event, SpawnSite, audit }
+import ./helpers { broken, faults, policy }
 
 test "a child gets only the contexts that its inheritance names, for as long as it says" {
-  inheritance = each("await", "background", "detach")
-  report = run([
+  inheritance = each("await", "pool", "detach")
+  report = audit(policy(), [
     Event.start("parent"),
     Event.enter("parent", "drawing"),
     Event.enter("parent", "lock"),
-    Event.enter("parent", "transaction"),
+    Event.enter("parent", "txn"),
     Event.spawn("parent", "child", inheritance),
     Event.effect("child", "block"),
     Event.effect("child", "mail"),
-    Event.exit("parent", "transaction"),
+    Event.exit("parent", "txn"),
     Event.effect("child", "mail"),
   ])
 
   match inheritance {
-    "await" => expect broken(report) == [(6, "lock"), (7, "transaction")]
-    "background" => expect broken(report) == [(7, "transaction"), (9, "transaction")]
+    "await" => expect broken(report) == [(6, "lock"), (7, "txn")]
+    "pool" => expect broken(report) == [(7, "txn"), (9, "txn")]
     else => expect broken(report) == []
   }
 }
 
 test "a child isn't in an entry that its parent makes later, nor a parent in its child's" {
-  report = run([
+  report = audit(policy(), [
     Event.start("parent"),
     Event.enter("parent", "lock"),
     Event.spawn("parent", "child", "await"),
@@ -40,7 +40,7 @@ test "a child isn't in an entry that its parent makes later, nor a parent in its
 }
 
 test "a violation shows each spawn from the entry on, even if a task between has ended" {
-  report = run([
+  report = audit(policy(), [
     Event.start("main"),
     Event.enter("main", "lock"),
     Event.spawn("main", "a", "await", site: "too early"),
@@ -64,19 +64,19 @@ test "a violation shows each spawn from the entry on, even if a task between has
 test "every spawn on the way has to pass the context, and one for life makes it last" {
   (first, second, count) = each(
     ("await", "await", 1),
-    ("await", "background", 2),
-    ("background", "await", 2),
-    ("background", "detach", 0),
-    ("detach", "background", 0),
+    ("await", "pool", 2),
+    ("pool", "await", 2),
+    ("pool", "detach", 0),
+    ("detach", "pool", 0),
   )
 
-  report = run([
+  report = audit(policy(), [
     Event.start("a"),
-    Event.enter("a", "transaction"),
+    Event.enter("a", "txn"),
     Event.spawn("a", "b", first),
     Event.spawn("b", "c", second),
     Event.effect("c", "mail"),
-    Event.exit("a", "transaction"),
+    Event.exit("a", "txn"),
     Event.effect("c", "mail"),
   ])
 
@@ -84,7 +84,7 @@ test "every spawn on the way has to pass the context, and one for life makes it 
 }
 
 test "a child can't leave its parent's entry" {
-  report = run([
+  report = audit(policy(), [
     Event.start("parent"),
     Event.enter("parent", "lock"),
     Event.spawn("parent", "child", "await"),
@@ -99,7 +99,7 @@ test "a child can't leave its parent's entry" {
 }
 
 test "a new task with an old parent's name passes nothing to that parent's child" {
-  report = run([
+  report = audit(policy(), [
     Event.start("thread"),
     Event.enter("thread", "lock"),
     Event.spawn("thread", "child", "await"),
@@ -115,7 +115,7 @@ test "a new task with an old parent's name passes nothing to that parent's child
 }
 
 test "a spawn needs a declared inheritance and a free name" {
-  report = run([
+  report = audit(policy(), [
     Event.start("a"),
     Event.enter("a", "lock"),
     Event.spawn("a", "b", "awayt"),
@@ -129,7 +129,7 @@ test "a spawn needs a declared inheritance and a free name" {
 }
 
 test "a spawn with an undeclared inheritance still ends the task that had the child's name" {
-  report = run([
+  report = audit(policy(), [
     Event.start("a"),
     Event.start("b"),
     Event.enter("b", "lock"),

@@ -1,37 +1,10 @@
 // How exemptions go with work that's handed on.
 
-import auditor { Context, Event, Exemption, Inheritance, Policy }
-import ./helpers { broken }
-
-fn policy() -> Policy {
-  Policy {
-    effects: ["mail", "block"],
-    contexts: [
-      Context { name: "txn", forbids: ["mail"] },
-      Context { name: "lock", forbids: ["block"] },
-      Context { name: "loop", forbids: ["block"] },
-    ],
-    inheritances: [
-      Inheritance { name: "await", while_open: ["txn", "lock"], exemptions: ["notice", "flush"] },
-      Inheritance { name: "pool", for_life: ["txn"], exemptions: ["notice"] },
-      Inheritance { name: "plain", for_life: ["txn"] },
-    ],
-    exemptions: [
-      Exemption { name: "notice", allows: ["mail"] },
-      Exemption { name: "flush", allows: ["block"], only_for: ["lock"] },
-    ],
-  }
-}
-
-// Returns the event number and context of each violation, in a trace that has no faults.
-fn violations(trace: [Event]) -> List<(Int, Text)> {
-  report = auditor.audit(policy(), trace)
-  expect report.faults == []
-  broken(report)
-}
+import auditor { Context, Event, Policy, audit }
+import ./helpers { broken, passing_policy, violations }
 
 test "a job gets the exemption along with the lock" {
-  report = auditor.audit(policy(), [
+  report = audit(passing_policy(), [
     Event.start("w"),
     Event.start("a"),
     Event.enter("a", "lock"),
@@ -48,15 +21,15 @@ test "a job gets the exemption along with the lock" {
 }
 
 test "a child gets the listed exemptions that its parent has at the spawn" {
-  expect violations([
+  expect violations(passing_policy(), [
     Event.start("a"),
     Event.enter("a", "txn"),
-    Event.spawn("a", "b", "pool"),
+    Event.spawn("a", "b", "trusted_pool"),
     Event.enter("a", "notice"),
-    Event.spawn("a", "c", "pool"),
-    Event.spawn("a", "d", "plain"),
+    Event.spawn("a", "c", "trusted_pool"),
+    Event.spawn("a", "d", "pool"),
     Event.spawn("c", "e", "await"),
-    Event.spawn("d", "f", "pool"),
+    Event.spawn("d", "f", "trusted_pool"),
     Event.effect("b", "mail"),
     Event.effect("c", "mail"),
     Event.effect("d", "mail"),
@@ -68,9 +41,9 @@ test "a child gets the listed exemptions that its parent has at the spawn" {
 }
 
 test "an inherited exemption excuses only its effects, in its contexts" {
-  expect violations([
+  expect violations(passing_policy(), [
     Event.start("w"),
-    Event.enter("w", "loop"),
+    Event.enter("w", "drawing"),
     Event.start("a"),
     Event.enter("a", "txn"),
     Event.enter("a", "lock"),
@@ -83,21 +56,21 @@ test "an inherited exemption excuses only its effects, in its contexts" {
     Event.exit("a", "flush"),
     Event.exit("a", "lock"),
     Event.exit("a", "txn"),
-    Event.exit("w", "loop"),
-  ]) == [(9, "loop"), (10, "txn")]
+    Event.exit("w", "drawing"),
+  ]) == [(9, "drawing"), (10, "txn")]
 }
 
 test "a worker has a job's exemption from run to done, and its child keeps it" {
-  expect violations([
+  expect violations(passing_policy(), [
     Event.start("w"),
     Event.enter("w", "txn"),
     Event.start("a"),
     Event.enter("a", "notice"),
-    Event.submit("a", "j", "pool"),
+    Event.submit("a", "j", "trusted_pool"),
     Event.effect("w", "mail"),
     Event.run("w", "j"),
     Event.effect("w", "mail"),
-    Event.spawn("w", "c", "pool"),
+    Event.spawn("w", "c", "trusted_pool"),
     Event.done("w", "j"),
     Event.effect("w", "mail"),
     Event.effect("c", "mail"),
@@ -107,11 +80,11 @@ test "a worker has a job's exemption from run to done, and its child keeps it" {
 }
 
 test "a task can't leave an exemption that it inherited" {
-  report = auditor.audit(policy(), [
+  report = audit(passing_policy(), [
     Event.start("a"),
     Event.enter("a", "txn"),
     Event.enter("a", "notice"),
-    Event.spawn("a", "b", "pool"),
+    Event.spawn("a", "b", "trusted_pool"),
     Event.exit("b", "notice"),
     Event.enter("b", "notice"),
     Event.exit("b", "notice"),
@@ -126,13 +99,13 @@ test "a task can't leave an exemption that it inherited" {
     == ["an exit from notice with no open entry, by b (event 5)"]
 }
 
-fn mistake_in(policy: Policy) -> Text {
-  _ = auditor.audit(policy, []) catch e { return "{e}" }
+fn mistake_in(mistaken: Policy) -> Text {
+  _ = audit(mistaken, []) catch e { return "{e}" }
   "no mistake"
 }
 
 test "contexts and exemptions each go in their own lists" {
-  var with_context = policy(), with_exemption = policy()
+  var with_context = passing_policy(), with_exemption = passing_policy()
   with_context.inheritances[1].exemptions.push("txn")
   with_exemption.inheritances[1].for_life.push("notice")
   expect mistake_in(with_context) == `"pool" names the exemption "txn", which isn't declared`
@@ -141,8 +114,8 @@ test "contexts and exemptions each go in their own lists" {
 
 test "an inherited exemption ends with its entry, even for an heir that has the context for life" {
   handoff: List<Event> = each(
-    [Event.spawn("a", "b", "pool"), Event.spawn("b", "w", "pool"), Event.end("b")],
-    [Event.start("w"), Event.submit("a", "j", "pool"), Event.run("w", "j")],
+    [Event.spawn("a", "b", "trusted_pool"), Event.spawn("b", "w", "trusted_pool"), Event.end("b")],
+    [Event.start("w"), Event.submit("a", "j", "trusted_pool"), Event.run("w", "j")],
   )
 
   before = [Event.start("a"), Event.enter("a", "txn"), Event.enter("a", "notice")]
@@ -154,17 +127,17 @@ test "an inherited exemption ends with its entry, even for an heir that has the 
     Event.effect("w", "mail"),
   ]
 
-  report = auditor.audit(policy(), before[..] + handoff + after[..])
+  report = audit(passing_policy(), before[..] + handoff + after[..])
   expect broken(report) == [(9, "txn"), (11, "txn")]
 }
 
 test "a job that's run after its exemption has closed isn't excused" {
-  report = auditor.audit(policy(), [
+  report = audit(passing_policy(), [
     Event.start("w"),
     Event.start("a"),
     Event.enter("a", "txn"),
     Event.enter("a", "notice"),
-    Event.submit("a", "j", "pool"),
+    Event.submit("a", "j", "trusted_pool"),
     each(Event.exit("a", "notice"), Event.end("a")),
     Event.run("w", "j"),
     Event.effect("w", "mail"),
@@ -175,12 +148,12 @@ test "a job that's run after its exemption has closed isn't excused" {
 
 test "an heir keeps an exemption while any entry that it inherited is open" {
   (first, second) = each(("outer", "inner"), ("inner", "outer"))
-  expect violations([
+  expect violations(passing_policy(), [
     Event.start("a"),
     Event.enter("a", "txn"),
     Event.enter("a", "notice", key: "outer"),
     Event.enter("a", "notice", key: "inner"),
-    Event.spawn("a", "b", "pool"),
+    Event.spawn("a", "b", "trusted_pool"),
     Event.exit("a", "notice", key: first),
     Event.effect("b", "mail"),
     Event.exit("a", "notice", key: second),
@@ -190,15 +163,15 @@ test "an heir keeps an exemption while any entry that it inherited is open" {
 }
 
 test "a job that's submitted during another keeps the exemption after that one's done" {
-  expect violations([
+  expect violations(passing_policy(), [
     Event.start("w"),
     Event.enter("w", "txn"),
     Event.start("a"),
     Event.enter("a", "notice"),
-    Event.submit("a", "first", "pool"),
+    Event.submit("a", "first", "trusted_pool"),
     Event.run("w", "first"),
-    Event.submit("w", "listed", "pool"),
-    Event.submit("w", "unlisted", "plain"),
+    Event.submit("w", "listed", "trusted_pool"),
+    Event.submit("w", "unlisted", "pool"),
     Event.done("w", "first"),
     Event.run("w", "unlisted"),
     Event.effect("w", "mail"),
@@ -213,12 +186,12 @@ test "a job that's submitted during another keeps the exemption after that one's
 }
 
 test "an inherited exemption lifts `required_for`, but not `requires`" {
-  var strict = policy()
+  var strict = passing_policy()
   strict.contexts.push(Context { name: "outbox", required_for: ["mail"], requires: ["mail"] })
-  report = auditor.audit(strict, [
+  report = audit(strict, [
     Event.start("a"),
     Event.enter("a", "notice"),
-    Event.spawn("a", "b", "pool"),
+    Event.spawn("a", "b", "trusted_pool"),
     Event.effect("b", "mail"),
     Event.enter("b", "outbox"),
     Event.exit("b", "outbox"),

@@ -1,16 +1,16 @@
 // Submits, runs and dones that don't fit together.
 
-import auditor { Event }
-import ./helpers { faults, run_jobs }
+import auditor { Event, audit }
+import ./helpers { faults, policy }
 
 test "any task may run a job, and its name is free once it's done" {
   worker = each("a", "w")
   turn = [Event.submit("a", "j", "pool"), Event.run(worker, "j"), Event.done(worker, "j")]
-  expect run_jobs([Event.start("a"), Event.start("w")] + turn + turn).is_clean()
+  expect audit(policy(), [Event.start("a"), Event.start("w")] + turn + turn).is_clean()
 }
 
 test "a job may still be waiting when its submitter or the trace ends" {
-  report = run_jobs([
+  report = audit(policy(), [
     Event.start("a"),
     Event.submit("a", "j", "pool"),
     Event.submit("a", "k", "pool"),
@@ -24,7 +24,7 @@ test "a job may still be waiting when its submitter or the trace ends" {
 }
 
 test "a job's name never clashes with a task's" {
-  report = run_jobs([
+  report = audit(policy(), [
     Event.start("a"),
     Event.submit("a", "a", "pool"),
     Event.submit("a", "b", "pool"),
@@ -38,7 +38,7 @@ test "a job's name never clashes with a task's" {
 }
 
 test "each kind of fault of a job has a line" {
-  report = run_jobs([
+  report = audit(policy(), [
     Event.start("a"),
     Event.start("w"),
     Event.submit("a", "j", "pool"),
@@ -65,7 +65,7 @@ test "each kind of fault of a job has a line" {
 
 test "a task's jobs are over however it ends" {
   ending = each(Event.end("w"), Event.start("w"), Event.spawn("w", "w", "pool"))
-  report = run_jobs([
+  report = audit(policy(), [
     Event.start("w"),
     Event.submit("w", "j", "pool"),
     Event.run("w", "j"),
@@ -83,8 +83,11 @@ test "a task's jobs are over however it ends" {
 }
 
 test "a submit's undeclared inheritance is listed after its other faults" {
-  report =
-    run_jobs([Event.start("a"), Event.submit("a", "j", "pool"), Event.submit("b", "j", "no")])
+  report = audit(policy(), [
+    Event.start("a"),
+    Event.submit("a", "j", "pool"),
+    Event.submit("b", "j", "no"),
+  ])
   expect faults(report)
     == [(3, :not_running), (3, :already_submitted("j")), (3, :unknown_inheritance("no"))]
 }

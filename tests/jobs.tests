@@ -1,12 +1,12 @@
 // How contexts follow jobs to the tasks that run them.
 
-import auditor { Event, Place, Report, Spawn, SpawnSite, Violation }
-import ./helpers { broken, faults, run_jobs }
+import auditor { Event, Place, Spawn, SpawnSite, Violation, audit }
+import ./helpers { broken, faults, first_route, policy }
 
 // Returns a line for each violation of each group, in which a job's step has its submit and its
 // run.
 fn stories(trace: [Event]) -> List<List<Text>> {
-  report = run_jobs(trace)
+  report = audit(policy(), trace)
   expect report.faults == []
   report.groups.map(group => group.violations.map(story))
 }
@@ -25,13 +25,8 @@ fn story(violation: Violation) -> Text {
   "{what} from {origin.entered.number}{steps.join("")}"
 }
 
-fn first_route(report: Report) -> List<Spawn> {
-  origin = report.groups[0].violations[0].origin else panic("a forbidden effect has an origin")
-  origin.route()
-}
-
 test "jobs from one submit have one cause, whichever worker ran them" {
-  report = run_jobs([
+  report = audit(policy(), [
     Event.start("v"),
     Event.start("w"),
     Event.start("a"),
@@ -60,7 +55,7 @@ test "jobs from one submit have one cause, whichever worker ran them" {
   expect report.groups[0].cause.passed_by == SpawnSite { inheritance: "pool", site: "o.py:2" }
   at = Place { number: 6, task: "a", site: "o.py:2" }
   run = Frozen.of(Place { number: 9, task: "w", site: "pool.py:9" })
-  expect first_route(report) == [Spawn { child: "j2", inheritance: "pool", at, run }]
+  expect first_route(report.groups[0]) == [Spawn { child: "j2", inheritance: "pool", at, run }]
 }
 
 test "a job's open entries permit effects and are credited with them, until they're left" {
@@ -84,7 +79,7 @@ test "a job's open entries permit effects and are credited with them, until they
 test "a job is run in its worker's contexts and exemptions, and carries no exemption" {
   expect stories([
     Event.start("w"),
-    Event.enter("w", "loop"),
+    Event.enter("w", "drawing"),
     Event.start("a"),
     Event.submit("a", "j1", "pool"),
     Event.enter("a", "txn"),
@@ -100,10 +95,10 @@ test "a job is run in its worker's contexts and exemptions, and carries no exemp
     Event.effect("w", "mail"),
     Event.done("w", "j2"),
     Event.exit("w", "notice"),
-    Event.exit("w", "loop"),
+    Event.exit("w", "drawing"),
     Event.exit("a", "notice"),
     Event.exit("a", "txn"),
-  ]) == [["10: forbidden block loop from 2"], ["13: forbidden mail txn from 5 > job j2 7-12"]]
+  ]) == [["10: forbidden block drawing from 2"], ["13: forbidden mail txn from 5 > job j2 7-12"]]
 }
 
 test "what's spawned or submitted during a job keeps its contexts afterward" {
@@ -231,7 +226,7 @@ test "an entry that's made during a job stays open after it" {
 }
 
 test "a refused submit, run or done changes no job" {
-  report = run_jobs([
+  report = audit(policy(), [
     Event.start("w"),
     Event.start("v"),
     Event.enter("v", "txn"),
@@ -267,9 +262,9 @@ test "a task that submits each job from its last has one long route" {
   }
 
   trace.append([Event.run("w", "j100000"), Event.effect("w", "mail"), Event.done("w", "j100000")])
-  report = run_jobs(trace)
+  report = audit(policy(), trace)
   expect broken(report) == [(300_003, "txn")] and report.faults == []
-  expect first_route(report).size == 100_000
+  expect first_route(report.groups[0]).size == 100_000
 
   text = "{report}"
   lines = text.lines()
@@ -302,7 +297,7 @@ test "one effect counts for every job's request, and one job's entry permits a w
 }
 
 test "a timer's next tick takes the context of a job that was running beside it" {
-  report = run_jobs([
+  report = audit(policy(), [
     Event.start("w"),
     Event.start("a"),
     Event.submit("w", "t1", "await"),

@@ -230,8 +230,8 @@ fn run_model(policy: Policy, trace: [Event]) -> Model {
 }
 
 const effects: List<Text> = ["block", "mail"]
-const contexts: List<Text> = ["lock", "transaction"]
-const inheritances: List<Text> = ["await", "fork"]
+const contexts: List<Text> = ["lock", "txn"]
+const inheritances: List<Text> = ["await", "pool"]
 const exemptions: List<Text> = ["pass", "permit"]
 
 fn pick(edit rng: random.Rng, names: [Text]) -> Text { names[rng.below(names.size)] }

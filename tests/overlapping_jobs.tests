@@ -1,26 +1,10 @@
 // Which exemptions a task has while it's running several jobs.
 
-import auditor { Context, Event, Exemption, Inheritance, Policy }
-import ./helpers { broken }
-
-fn policy() -> Policy {
-  Policy {
-    effects: ["mail"],
-    contexts: [Context { name: "txn", forbids: ["mail"] }],
-    inheritances: [Inheritance { name: "await", while_open: ["txn"], exemptions: ["notice"] }],
-    exemptions: [Exemption { name: "notice", allows: ["mail"] }],
-  }
-}
-
-// Returns the event number of each violation, in a trace that has no faults.
-fn violations(trace: [Event]) -> List<Int> {
-  report = auditor.audit(policy(), trace)
-  expect report.faults == []
-  broken(report).map(((number, _)) => number)
-}
+import auditor { Event, Exemption, audit }
+import ./helpers { broken, passing_policy, violations }
 
 test "one job's exemption doesn't hide another's violation" {
-  report = auditor.audit(policy(), [
+  report = audit(passing_policy(), [
     Event.start("w"),
     Event.start("a"),
     Event.start("b"),
@@ -45,7 +29,7 @@ test "one job's exemption doesn't hide another's violation" {
 }
 
 test "a job that carries nothing suspends another's exemption, and keeps it from a child" {
-  expect violations([
+  expect violations(passing_policy(), [
     Event.start("w"),
     Event.start("a"),
     Event.submit("a", "k", "await"),
@@ -66,11 +50,11 @@ test "a job that carries nothing suspends another's exemption, and keeps it from
     Event.done("w", "j"),
     Event.exit("a", "notice"),
     Event.exit("a", "txn"),
-  ]) == [10, 17]
+  ]) == [(10, "txn"), (17, "txn")]
 }
 
 test "the jobs' entries needn't be the same, but each has to be open" {
-  expect violations([
+  expect violations(passing_policy(), [
     Event.start("w"),
     Event.start("a"),
     Event.start("b"),
@@ -89,11 +73,11 @@ test "the jobs' entries needn't be the same, but each has to be open" {
     Event.done("w", "j"),
     Event.exit("a", "notice"),
     Event.exit("a", "txn"),
-  ]) == [13]
+  ]) == [(13, "txn")]
 }
 
 test "an exemption that a task inherited at its spawn counts whatever jobs it runs" {
-  expect violations([
+  expect violations(passing_policy(), [
     Event.start("w"),
     Event.start("a"),
     Event.submit("a", "k", "await"),
@@ -130,14 +114,14 @@ test "a task passes on its own entry into an exemption, and not one that only so
   ]
 
   after = [Event.effect("c", "mail"), Event.exit("w", "notice"), Event.effect("c", "mail")]
-  expect broken(auditor.audit(policy(), before[..] + handoff + after[..])) == [(15, "txn")]
+  expect broken(audit(passing_policy(), before[..] + handoff + after[..])) == [(15, "txn")]
 }
 
 test "two jobs with different exemptions have neither, though both allow the effect" {
-  var lenient = policy()
+  var lenient = passing_policy()
   lenient.exemptions.push(Exemption { name: "digest", allows: ["mail"] })
   lenient.inheritances[0].exemptions.push("digest")
-  report = auditor.audit(lenient, [
+  report = audit(lenient, [
     Event.enter("w", "txn"),
     Event.enter("a", "notice"),
     Event.submit("a", "j", "await"),
@@ -153,7 +137,7 @@ test "two jobs with different exemptions have neither, though both allow the eff
 
 test "a task that spawns its own name passes on an exemption only if all its jobs had it" {
   (job, expected): (Text, List<(Int, Text)>) = each(("approved", []), ("plain", [(9, "txn")]))
-  report = auditor.audit(policy(), [
+  report = audit(passing_policy(), [
     Event.submit("a", "plain", "await"),
     Event.enter("a", "txn"),
     Event.enter("a", "notice"),
@@ -190,13 +174,13 @@ test "an event loop whose steps don't overlap reports just the mails that weren'
     }
   }
 
-  found = auditor.audit(policy(), trace).groups.flat_map(group => group.violations)
+  found = audit(passing_policy(), trace).groups.flat_map(group => group.violations)
   expect found.filter_map(violation => violation.origin?.entered.task)
     == List.filled_by(100, request => "{request}").filter(name => name != "7")
 }
 
 test "an heir of jobs that all have an exemption keeps it while any of their entries is open" {
-  report = auditor.audit(policy(), [
+  report = audit(passing_policy(), [
     Event.start("w"),
     Event.start("a"),
     Event.start("b"),

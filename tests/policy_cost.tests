@@ -1,7 +1,7 @@
 // Checks that an effect's work doesn't grow with the parts of a policy that its task isn't in.
 
 import auditor { Auditor, Context, Event, Exemption, Policy }
-import ./helpers { policy, steps_to_push }
+import ./helpers { passing_policy, policy, steps_to_push }
 
 fn effect_names(count: Int) -> List<Text> { List.filled_by(count, index => "effect {index}") }
 
@@ -41,8 +41,7 @@ fn Arrival.events(self, scopes: [Text]) -> List<Event> {
 // Returns the work of some effects, under a policy with `count` more of each declaration. Their
 // task may have been in the added scopes, but has left them.
 fn steps_under(padding: Padding, count: Int, before: [Event]) -> Int {
-  var padded = policy()
-  padded.inheritances[0].exemptions.append(["may_block", "splash"])
+  var padded = passing_policy(["may_block", "flush"])
   padded.effects = effect_names(count) + padded.effects
   contexts = List.filled_by(count, index => "context {index}")
   var visits = List<Event>()
@@ -76,7 +75,7 @@ test "an effect takes no longer for more declarations that its task isn't in" (
   is_inside: [Bool; 5],
 ) {
   set_time_limit(120s)
-  names: List<Text> = ["lock", "transaction", "request", "may_block", "splash"]
+  names: List<Text> = ["lock", "txn", "request", "may_block", "flush"]
   scopes = List.filled_by(5, index => index).filter(index => is_inside[index]).map(i => names[i])
   before = arrival.events(scopes)
   expect steps_under(padding, 96, before) < steps_under(padding, 24, before) * 5 / 4

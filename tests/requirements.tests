@@ -1,45 +1,45 @@
-import auditor { Cause, Context, Event, Policy }
-import ./helpers { broken, faults, run }
+import auditor { Cause, Context, Event, Policy, audit }
+import ./helpers { broken, faults, policy }
 
 test "an effect that needs a context is reported outside it, unless it's exempt" {
-  report = run([
+  report = audit(policy(), [
     Event.start("a"),
-    Event.enter("a", "transaction"),
+    Event.enter("a", "txn"),
     Event.effect("a", "write"),
-    Event.exit("a", "transaction"),
+    Event.exit("a", "txn"),
     Event.effect("a", "write", site: "stock:7"),
-    Event.enter("a", "migration"),
+    Event.enter("a", "repair"),
     Event.effect("a", "write"),
-    Event.exit("a", "migration"),
+    Event.exit("a", "repair"),
   ])
 
-  expect broken(report) == [(5, "transaction")]
+  expect broken(report) == [(5, "txn")]
   expect report.groups[0].violations[0].origin is none
   expect report.groups[0].cause
-    == Cause { rule: :outside, effect: "write", context: "transaction", site: "stock:7" }
+    == Cause { rule: :outside, effect: "write", context: "txn", site: "stock:7" }
 }
 
 test "a child has the context that it needs only while it inherits it" {
-  report = run([
+  report = audit(policy(), [
     Event.start("parent"),
-    Event.enter("parent", "transaction"),
+    Event.enter("parent", "txn"),
     Event.spawn("parent", "heir", "await"),
     Event.spawn("parent", "stranger", "detach"),
     Event.effect("heir", "write"),
     Event.effect("stranger", "write"),
-    Event.exit("parent", "transaction"),
+    Event.exit("parent", "txn"),
     Event.effect("heir", "write"),
   ])
 
-  expect broken(report) == [(6, "transaction"), (8, "transaction")]
+  expect broken(report) == [(6, "txn"), (8, "txn")]
 }
 
 test "a required effect counts for the entries that are open, and no later one" {
-  report = run([
+  report = audit(policy(), [
     Event.start("a"),
     Event.enter("a", "request", site: "outer"),
     Event.enter("a", "request", site: "checked"),
-    Event.effect("a", "authorize"),
+    Event.effect("a", "auth"),
     Event.exit("a", "request"),
     Event.enter("a", "request", site: "unchecked"),
     Event.exit("a", "request"),
@@ -48,18 +48,18 @@ test "a required effect counts for the entries that are open, and no later one" 
 
   expect broken(report) == [(7, "request")]
   expect report.groups[0].cause
-    == Cause { rule: :omitted, effect: "authorize", context: "request", site: "unchecked" }
+    == Cause { rule: :omitted, effect: "auth", context: "request", site: "unchecked" }
 }
 
 test "a descendant can perform a required effect, but only for the entries that it inherited" {
   inheritance = each("await", "detach")
-  report = run([
+  report = audit(policy(), [
     Event.start("a"),
     Event.enter("a", "request"),
     Event.spawn("a", "b", "await"),
     Event.spawn("b", "c", inheritance),
     Event.enter("a", "request"),
-    Event.effect("c", "authorize"),
+    Event.effect("c", "auth"),
     Event.exit("a", "request"),
     Event.exit("a", "request"),
   ])
@@ -68,12 +68,12 @@ test "a descendant can perform a required effect, but only for the entries that 
 }
 
 test "an exemption doesn't excuse an omission, and an entry that's never left is only a fault" {
-  report = run([
+  report = audit(policy(), [
     Event.start("a"),
-    Event.enter("a", "migration"),
+    Event.enter("a", "repair"),
     Event.enter("a", "request"),
     Event.exit("a", "request"),
-    Event.exit("a", "migration"),
+    Event.exit("a", "repair"),
     Event.enter("a", "request"),
     Event.end("a"),
   ])
@@ -83,8 +83,8 @@ test "an exemption doesn't excuse an omission, and an entry that's never left is
 }
 
 test "an effect that's required twice is omitted once" {
-  request = Context { name: "request", requires: ["authorize", "authorize"] }
-  report = auditor.audit(Policy { effects: ["authorize"], contexts: [request] }, [
+  request = Context { name: "request", requires: ["auth", "auth"] }
+  report = audit(Policy { effects: ["auth"], contexts: [request] }, [
     Event.start("a"),
     Event.enter("a", "request"),
     Event.exit("a", "request"),

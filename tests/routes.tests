@@ -1,36 +1,31 @@
 // How the text of a report shows a long route.
 
-import auditor { Event, Group, Report, Spawn }
-import ./helpers { txn_policy }
+import auditor { Event, Report, audit }
+import ./helpers { first_route, policy }
 
 // t0 enters the transaction, a line of tasks passes it on, and the last of them sends mail.
 fn audit_line(spawns: Int) -> Report {
   var trace: List<Event> = [Event.start("t0"), Event.enter("t0", "txn")]
-  for task in 0..spawns { trace.push(Event.spawn("t{task}", "t{task + 1}", "bg")) }
+  for task in 0..spawns { trace.push(Event.spawn("t{task}", "t{task + 1}", "pool")) }
   trace.append([Event.exit("t0", "txn"), Event.effect("t{spawns}", "mail")])
-  auditor.audit(txn_policy(), trace)
-}
-
-fn first_route(group: Group) -> List<Spawn> {
-  origin = group.violations[0].origin else panic("a forbidden effect has an origin")
-  origin.route()
+  audit(policy(), trace)
 }
 
 test "a route of 11 spawns is printed whole" {
   expect "{audit_line(11)}" == """
     mail inside txn (1 violation)
       entered by t0 (event 2)
-      passed to t1 through bg by t0 (event 3)
-      passed to t2 through bg by t1 (event 4)
-      passed to t3 through bg by t2 (event 5)
-      passed to t4 through bg by t3 (event 6)
-      passed to t5 through bg by t4 (event 7)
-      passed to t6 through bg by t5 (event 8)
-      passed to t7 through bg by t6 (event 9)
-      passed to t8 through bg by t7 (event 10)
-      passed to t9 through bg by t8 (event 11)
-      passed to t10 through bg by t9 (event 12)
-      passed to t11 through bg by t10 (event 13)
+      passed to t1 through pool by t0 (event 3)
+      passed to t2 through pool by t1 (event 4)
+      passed to t3 through pool by t2 (event 5)
+      passed to t4 through pool by t3 (event 6)
+      passed to t5 through pool by t4 (event 7)
+      passed to t6 through pool by t5 (event 8)
+      passed to t7 through pool by t6 (event 9)
+      passed to t8 through pool by t7 (event 10)
+      passed to t9 through pool by t8 (event 11)
+      passed to t10 through pool by t9 (event 12)
+      passed to t11 through pool by t10 (event 13)
       performed by t11 (event 15)
     """
 }
@@ -41,17 +36,17 @@ test "a route of 12 spawns shows its first five and its last five" {
   expect "{report}" == """
     mail inside txn (1 violation)
       entered by t0 (event 2)
-      passed to t1 through bg by t0 (event 3)
-      passed to t2 through bg by t1 (event 4)
-      passed to t3 through bg by t2 (event 5)
-      passed to t4 through bg by t3 (event 6)
-      passed to t5 through bg by t4 (event 7)
+      passed to t1 through pool by t0 (event 3)
+      passed to t2 through pool by t1 (event 4)
+      passed to t3 through pool by t2 (event 5)
+      passed to t4 through pool by t3 (event 6)
+      passed to t5 through pool by t4 (event 7)
       passed on 2 more times
-      passed to t8 through bg by t7 (event 10)
-      passed to t9 through bg by t8 (event 11)
-      passed to t10 through bg by t9 (event 12)
-      passed to t11 through bg by t10 (event 13)
-      passed to t12 through bg by t11 (event 14)
+      passed to t8 through pool by t7 (event 10)
+      passed to t9 through pool by t8 (event 11)
+      passed to t10 through pool by t9 (event 12)
+      passed to t11 through pool by t10 (event 13)
+      passed to t12 through pool by t11 (event 14)
       performed by t12 (event 16)
     """
 }
@@ -79,7 +74,7 @@ fn line_of(turns: Turns, length: Length) -> List<Event> {
     turn = turns[index % turns.size]
     if turn.enters { trace.push(Event.enter(task, "txn", turn.site)) }
     if turn.mails and index > length / 2 { trace.push(Event.effect(task, "mail", turn.site)) }
-    trace.push(Event.spawn(task, turn.child, if turn.awaits { "await" } else { "bg" }, turn.site))
+    trace.push(Event.spawn(task, turn.child, if turn.awaits { "await" } else { "pool" }, turn.site))
     if turn.leaves { trace.push(Event.exit(task, "txn")) }
     task = turn.child
   }
@@ -91,7 +86,7 @@ test "a group has at most 11 lines about its route, which account for every spaw
   turns: Turns,
   length: Length,
 ) {
-  report = auditor.audit(txn_policy(), line_of(turns, length))
+  report = audit(policy(), line_of(turns, length))
   for group in report.groups {
     text = "{group}"
     expect "{report}".contains(text)

@@ -1,10 +1,10 @@
 // Auditing a trace an event at a time.
 
 import auditor { Auditor, Event }
-import ./helpers { broken, faults, job_policy }
+import ./helpers { broken, faults, policy }
 
 test "a copy of an auditor can be finished while the original carries on" {
-  var original = Auditor.new(job_policy())
+  var original = Auditor.new(policy())
   for event in [Event.start("a"), Event.enter("a", "txn"), Event.effect("a", "mail")] {
     original.push(event)
   }

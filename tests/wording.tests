@@ -1,45 +1,45 @@
-import auditor { Event, Place }
-import ./helpers { run }
+import auditor { Event, Place, audit }
+import ./helpers { policy }
 
-expect "{run([])}" == "No violations, and no faults in the trace."
+expect "{audit(policy(), [])}" == "No violations, and no faults in the trace."
 expect "{Place { number: 4, task: "ui", site: "view:3" }}" == "ui at view:3 (event 4)"
 
 test "a group tells its first violation in full, and counts the others by site" {
-  report = run([
+  report = audit(policy(), [
     Event.start("shop"),
     Event.enter("shop", "request", site: "routes:2"),
-    Event.enter("shop", "transaction", site: "orders:12"),
-    Event.spawn("shop", "job", "background", site: "orders:15"),
-    Event.spawn("job", "mailer", "await"),
-    Event.exit("shop", "transaction"),
+    Event.enter("shop", "txn", site: "orders:12"),
+    Event.spawn("shop", "receipt", "pool", site: "orders:15"),
+    Event.spawn("receipt", "mailer", "await"),
+    Event.exit("shop", "txn"),
     Event.effect("mailer", "mail", site: "mail:8"),
     Event.effect("mailer", "mail", site: "mail:8"),
-    Event.effect("job", "mail", site: "jobs:4"),
-    Event.effect("job", "mail", site: "jobs:4"),
+    Event.effect("receipt", "mail", site: "receipts:4"),
+    Event.effect("receipt", "mail", site: "receipts:4"),
     Event.effect("shop", "write", site: "stock:7"),
     Event.exit("shop", "request", site: "routes:9"),
   ])
 
   expect "{report}" == """
-    mail inside transaction (4 violations)
+    mail inside txn (4 violations)
       entered by shop at orders:12 (event 3)
-      passed to job through background by shop at orders:15 (event 4)
-      passed to mailer through await by job (event 5)
+      passed to receipt through pool by shop at orders:15 (event 4)
+      passed to mailer through await by receipt (event 5)
       performed by mailer at mail:8 (event 7)
       performed 1 more time at mail:8
-      performed 2 more times at jobs:4
+      performed 2 more times at receipts:4
 
-    write outside transaction (1 violation)
+    write outside txn (1 violation)
       performed by shop at stock:7 (event 11)
 
-    request without authorize (1 violation)
+    request without auth (1 violation)
       entered by shop at routes:2 (event 2)
       left by shop at routes:9 (event 12)
     """
 }
 
 test "each kind of fault has a line" {
-  report = run([
+  report = audit(policy(), [
     Event.enter("a", "lock", site: "cart:1", key: "cart"),
     Event.start("a"),
     Event.exit("a", "lock"),
@@ -63,7 +63,7 @@ test "each kind of fault has a line" {
 }
 
 test "a trace can't add lines or control characters to a report" {
-  report = run([Event.effect("a\nb", "write", site: "\u{1b}[2J")])
+  report = audit(policy(), [Event.effect("a\nb", "write", site: "\u{1b}[2J")])
   for text in ["{report}", "{report.groups[0]}", "{report.faults[0]}", "{report.faults[0].at}"] {
     expect not text.contains("a\nb") and not text.contains("\u{1b}")
   }
