@@ -3,7 +3,8 @@
 import auditor { Auditor, Event }
 import random
 import tasks
-import ./helpers { passing_policy, policy, steps_to_push }
+import ./cost_helpers { steps_to_push }
+import ./helpers { passing_policy, policy }
 
 // A batcher gathers a job from each request into one, and its worker answers them oldest first.
 fn steps_to_answer_in_order(size: Int) -> Int {
@@ -28,12 +29,12 @@ test "answering a batch in order takes about the same time for each request, wha
 }
 
 // What each request is inside, how that's passed on, and an effect that has to look it up.
-table Cargo  | scope: Str | inheritance: Str | effect: Str {
-  forbidding | "lock"     | "await"          | "block"
-  needed     | "txn"      | "await"          | "write"
-  requiring  | "request"  | "await"          | "auth"
-  for_life   | "txn"      | "pool"           | "mail"
-  exemption  | "repair"   | "await"          | "write"
+table Subject | scope: Str | inheritance: Str | effect: Str {
+  forbidding  | "lock"     | "await"          | "block"
+  needed      | "txn"      | "await"          | "write"
+  requiring   | "request"  | "await"          | "auth"
+  for_life    | "txn"      | "pool"           | "mail"
+  exemption   | "repair"   | "await"          | "write"
 }
 
 type Order = oldest_first | newest_first | shuffled | every_other_first
@@ -52,11 +53,11 @@ fn Order.arrange(self, edit events: List<Event>) {
 // Each request is a task with one entry or two, or else they're all entries of one task.
 type Requests = tasks | tasks_with_two_entries | keys
 
-data Batch { cargo: Cargo, order: Order, is_spawned: Bool, requests: Requests }
+data Batch { subject: Subject, order: Order, is_spawned: Bool, requests: Requests }
 
 // "w" gets every request's entries at once, and performs an effect before each is left.
 fn Batch.steps_to_answer(self, size: Int) -> Int {
-  scope = @cargo.scope
+  scope = @subject.scope
   var audit = Auditor.new(passing_policy(["repair"])), exits = List<Event>()
   if @requests is :tasks_with_two_entries {
     for request in 0..size {
@@ -68,20 +69,20 @@ fn Batch.steps_to_answer(self, size: Int) -> Int {
   for request in 0..size {
     task: Text = if @requests is :keys { "server" } else { "{request}" }
     audit.push(Event.enter(task, scope, key: "{request}"))
-    audit.push(Event.submit(task, "{request}", @cargo.inheritance))
+    audit.push(Event.submit(task, "{request}", @subject.inheritance))
     audit.push(Event.run("batcher", "{request}"))
     exits.push(Event.exit(task, scope, key: "{request}"))
   }
 
   if @is_spawned {
-    audit.push(Event.spawn("batcher", "w", @cargo.inheritance))
+    audit.push(Event.spawn("batcher", "w", @subject.inheritance))
   } else {
-    audit.push(Event.submit("batcher", "flush", @cargo.inheritance))
+    audit.push(Event.submit("batcher", "flush", @subject.inheritance))
     audit.push(Event.run("w", "flush"))
   }
 
   @order.arrange(edit exits)
-  steps_to_push(edit audit, exits.flat_map(exit => [Event.effect("w", @cargo.effect), exit]))
+  steps_to_push(edit audit, exits.flat_map(exit => [Event.effect("w", @subject.effect), exit]))
 }
 
 test "an effect takes no longer for the entries that came with one handoff, however they're left" (
@@ -121,12 +122,12 @@ test "a step of an event loop takes time for each running job, and not for each 
 // Where a loop's jobs come from. In a relay, "v" makes each one afresh from every request's.
 type Feed = itself | turnover | relay
 
-data Loop { cargo: Cargo, feed: Feed, is_shuffled: Bool, has_two_workers: Bool, spawns: Bool }
+data Loop { subject: Subject, feed: Feed, is_shuffled: Bool, has_two_workers: Bool, spawns: Bool }
 
 fn Loop.request(self, name: Str, job: Str, worker: Str) -> List<Event> {
   [
-    Event.enter(name, @cargo.scope),
-    Event.submit(name, job, @cargo.inheritance),
+    Event.enter(name, @subject.scope),
+    Event.submit(name, job, @subject.inheritance),
     Event.run(worker, job),
   ]
 }
@@ -145,21 +146,21 @@ fn Loop.steps_for_each_step(self, width: Int) -> Int {
     done = dones.remove(if @is_shuffled { rng.below(width) } else { 0 })
     worker = if @has_two_workers and step % 2 == 0 { "u" } else { "w" }
     job = "step {step}"
-    var events: List<Event> = [Event.effect(done.task, @cargo.effect)]
+    var events: List<Event> = [Event.effect(done.task, @subject.effect)]
     if @spawns {
-      events.append([Event.spawn(done.task, "c", @cargo.inheritance), Event.end("c")])
+      events.append([Event.spawn(done.task, "c", @subject.inheritance), Event.end("c")])
     }
 
     match @feed {
       :turnover if step % 3 == 0 => {
-        events.push(Event.exit("{step / 3}", @cargo.scope))
+        events.push(Event.exit("{step / 3}", @subject.scope))
         events.append(@request("{width + step / 3}", job, worker))
       }
       :itself | :turnover =>
-        events.append([Event.submit(done.task, job, @cargo.inheritance), Event.run(worker, job)])
+        events.append([Event.submit(done.task, job, @subject.inheritance), Event.run(worker, job)])
       :relay => {
         _ = steps_to_push(edit audit, @relay(width, job))
-        events.append([Event.submit(done.task, "idle {step}", @cargo.inheritance)])
+        events.append([Event.submit(done.task, "idle {step}", @subject.inheritance)])
         events.push(Event.run(worker, job))
       }
     }
@@ -174,8 +175,8 @@ fn Loop.steps_for_each_step(self, width: Int) -> Int {
 
 fn Loop.relay(self, width: Int, job: Str) -> List<Event> {
   requests = List.filled_by(width, request => "{request}")
-  requests.flat_map(name => [Event.submit(name, name, @cargo.inheritance), Event.run("v", name)])
-    + [Event.submit("v", job, @cargo.inheritance)]
+  requests.flat_map(name => [Event.submit(name, name, @subject.inheritance), Event.run("v", name)])
+    + [Event.submit("v", job, @subject.inheritance)]
     + requests.map(name => Event.done("v", name))
 }
 

@@ -1,9 +1,6 @@
 // The policy that the tests share, and ways to read a report.
 
-import auditor {
-  Auditor, Context, Event, Exemption, Group, Inheritance, Policy, Problem, Report, Spawn,
-}
-import runtime
+import auditor { Context, Event, Exemption, Group, Inheritance, Policy, Problem, Report, Spawn }
 
 // No inheritance lists an exemption.
 pub fn policy() -> Policy {
@@ -60,15 +57,4 @@ pub fn violations(under: Policy, trace: [Event]) -> List<(Int, Text)> {
 pub fn first_route(group: Group) -> List<Spawn> {
   origin = group.violations[0].origin else panic("a forbidden effect has an origin")
   origin.route()
-}
-
-// Steps measure work, and are the same on any machine.
-pub fn steps_to_push(edit audit: Auditor, events: [Event]) -> Int {
-  before = steps_so_far()
-  for event in events { audit.push(event) }
-  steps_so_far() - before
-}
-
-fn steps_so_far() -> Int {
-  runtime.read(:test_steps) else panic("a test counts its steps")
 }
