@@ -2,6 +2,7 @@
 // place to compare the times.
 
 import auditor { Auditor, Context, Event, Exemption, Inheritance, Policy }
+import ./support/benches { Bench }
 
 const count = 250_000
 
@@ -14,27 +15,6 @@ fn policy() -> Policy {
     ],
     exemptions: [Exemption { name: "notice", allows: ["mail"] }],
   }
-}
-
-data WrongCounts { shape: Text, violations: Int, faults: Int }
-
-// Audits the events that `produce` pushes while "0" is in a transaction and in the scope, and "w"
-// is idle. Each of their mails is a violation, unless the scope is the exemption.
-fn check(shape: Str, scope: Str, mails: Int, produce: fn(edit Auditor)) {
-  started = Clock.monotonic()
-  var audit = Auditor.new(policy())
-  for task in ["w", "0"] { audit.push(Event.start(task)) }
-  for name in ["txn", scope] { audit.push(Event.enter("0", name)) }
-  produce(edit audit)
-  for name in ["txn", scope] { audit.push(Event.exit("0", name)) }
-
-  report = audit.finish()
-  found = report.groups.sum(group => group.violations.size)
-  if found != (if scope == "notice" { 0 } else { mails }) or not report.faults.is_empty() {
-    fail WrongCounts { shape, violations: found, faults: report.faults.size }
-  }
-
-  Console.print("{shape}, passing {scope}: {Clock.monotonic() - started}")
 }
 
 fn spawned(edit audit: Auditor) {
@@ -78,10 +58,27 @@ fn recursion(edit audit: Auditor, scope: Str, depth: Int) {
 }
 
 fn main() {
-  for scope in ["lock", "notice"] {
-    check("spawns", scope, count, spawned)
-    check("jobs", scope, count, pooled)
-    check("resubmitted", scope, count, resubmitted)
-    check("recursion", scope, count, (edit audit) => recursion(edit audit, scope, 2_000))
+  // "0" is in a transaction and in the scope throughout, and "w" begins idle. Each mail is a
+  // violation, unless the scope is the exemption.
+  for (scope, violations) in [("lock", count), ("notice", 0)] {
+    bench = Bench {
+      policy: policy(),
+      before: [
+        Event.start("w"),
+        Event.start("0"),
+        Event.enter("0", "txn"),
+        Event.enter("0", scope),
+      ],
+      after: [Event.exit("0", "txn"), Event.exit("0", scope)],
+    }
+
+    bench.check("spawns, passing {scope}", spawned, violations)
+    bench.check("jobs, passing {scope}", pooled, violations)
+    bench.check("resubmitted, passing {scope}", resubmitted, violations)
+    bench.check(
+      "recursion, passing {scope}",
+      (edit audit) => recursion(edit audit, scope, 2_000),
+      violations,
+    )
   }
 }

@@ -1,6 +1,7 @@
 // Audits a million events or so through pools, and the like with spawns to compare the times.
 
 import auditor { Auditor, Context, Event, Inheritance, Policy }
+import ./support/benches { Bench }
 
 const count = 250_000
 
@@ -13,27 +14,6 @@ fn policy() -> Policy {
       Inheritance { name: "pool", for_life: ["txn"] },
     ],
   }
-}
-
-data WrongCounts { shape: Text, violations: Int, faults: Int }
-
-// Audits the events that `produce` pushes while "a" is in a transaction, and "w" is idle.
-fn check(shape: Str, violations: Int, produce: fn(edit Auditor)) {
-  started = Clock.monotonic()
-  var audit = Auditor.new(policy())
-  for event in [Event.start("w"), Event.start("a"), Event.enter("a", "txn")] { audit.push(event) }
-  produce(edit audit)
-  audit.push(Event.effect("a", "log"))
-  audit.push(Event.exit("a", "txn"))
-
-  report = audit.finish()
-  found = report.groups.sum(group => group.violations.size)
-  if found != violations or not report.faults.is_empty() {
-    fail WrongCounts { shape, violations: found, faults: report.faults.size }
-  }
-
-  lines = "{report}".lines().size
-  Console.print("{shape}: {lines} lines of report in {Clock.monotonic() - started}")
 }
 
 // "a" hands out work in batches, all of which waits before any of it is done.
@@ -117,19 +97,34 @@ fn recursion(edit audit: Auditor, depth: Int) {
 }
 
 fn main() {
+  // "a" is in a transaction throughout, and "w" begins idle.
+  bench = Bench {
+    policy: policy(),
+    before: [Event.start("w"), Event.start("a"), Event.enter("a", "txn")],
+    after: [Event.effect("a", "log"), Event.exit("a", "txn")],
+  }
+
   for batch in [1, count] {
-    check("spawns, {batch} at a time", count, (edit audit) => spawned(edit audit, batch))
-    check("jobs, {batch} at a time", count, (edit audit) => pooled(edit audit, batch))
+    pace = "{batch} at a time"
+    bench.check("spawns, {pace}", (edit audit) => spawned(edit audit, batch), violations: count)
+    bench.check("jobs, {pace}", (edit audit) => pooled(edit audit, batch), violations: count)
   }
 
   for worker in ["w", "a"] {
     for inheritance in ["await", "pool"] {
-      shape = "resubmitted by {worker} through {inheritance}"
-      check(shape, count, (edit audit) => resubmitted(edit audit, worker, inheritance))
+      bench.check(
+        "resubmitted by {worker} through {inheritance}",
+        (edit audit) => resubmitted(edit audit, worker, inheritance),
+        violations: count,
+      )
     }
   }
 
-  check("all run at once", 1, all_at_once)
-  check("1,000 run at once", 10_000, (edit audit) => overlapping(edit audit, 1_000, 10_000))
-  check("recursion", 2_000, (edit audit) => recursion(edit audit, 2_000))
+  bench.check("all run at once", all_at_once, violations: 1)
+  bench.check(
+    "1,000 run at once",
+    (edit audit) => overlapping(edit audit, 1_000, 10_000),
+    violations: 10_000,
+  )
+  bench.check("recursion", (edit audit) => recursion(edit audit, 2_000), violations: 2_000)
 }

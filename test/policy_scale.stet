@@ -1,29 +1,11 @@
 // Audits a million effects under policies of 1,000 contexts and effects, whose lists are long.
 
 import auditor { Auditor, Context, Event, Exemption, Policy }
+import ./support/benches { Bench }
 
 const count = 1_000_000
 const size = 1_000
 const time_limit = 10s
-
-data NotClean { shape: Text }
-data TooSlow { shape: Text, took: Duration }
-
-// One task performs every effect in turn, after the events of `before`, and before those of
-// `after`.
-fn check(shape: Str, policy: Policy, before: [Event] = [], after: [Event] = []) {
-  started = Clock.monotonic()
-  var audit = Auditor.new(policy)
-  audit.push(Event.start("a"))
-  for event in before { audit.push(event) }
-  for index in 0..count { audit.push(Event.effect("a", policy.effects[index % size])) }
-  for event in after { audit.push(event) }
-  if not audit.finish().is_clean() { fail NotClean { shape } }
-
-  took = Clock.monotonic() - started
-  Console.print("{shape}: {took}")
-  if took > time_limit { fail TooSlow { shape, took } }
-}
 
 fn effect_name(index: Int) -> Text { "effect_{index.zero_pad(4)}" }
 
@@ -51,20 +33,30 @@ fn allowing(stride: Int) -> Policy {
   Policy { ..policy, exemptions }
 }
 
+// One task performs every effect in turn.
+fn every_effect(edit audit: Auditor) {
+  effects = List.filled_by(size, effect_name)
+  for index in 0..count { audit.push(Event.effect("a", effects[index % size])) }
+}
+
 fn main() {
-  check("each context forbids 100 effects", forbidding(10))
-  check("each context requires 100 effects", requiring(10))
+  bench = Bench { policy: forbidding(10), before: [Event.start("a")], time_limit }
+  bench.check("each context forbids 100 effects", every_effect)
+  Bench { ..bench, policy: requiring(10) }.check("each context requires 100 effects", every_effect)
 
   dense = forbidding(1)
   visits =
     dense.contexts.flat_map(each => [Event.enter("a", each.name), Event.exit("a", each.name)])
-  check("each context forbids every effect, and has been left", dense, before: visits)
+  visited = Bench { ..bench, policy: dense, before: bench.before + visits }
+  visited.check("each context forbids every effect, and has been left", every_effect)
 
   scopes = ["context_0999", "not context_0999"]
-  check(
-    "each exemption allows 100 effects",
-    allowing(10),
-    before: scopes.map(scope => Event.enter("a", scope)),
+  exempt = Bench {
+    ..bench,
+    policy: allowing(10),
+    before: bench.before + scopes.map(scope => Event.enter("a", scope)),
     after: scopes.map(scope => Event.exit("a", scope)),
-  )
+  }
+
+  exempt.check("each exemption allows 100 effects", every_effect)
 }

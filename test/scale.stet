@@ -1,6 +1,7 @@
 // Audits large traces in the shapes that could make an auditor quadratic or overflow its stack.
 
 import auditor { Auditor, Context, Event, Inheritance, Policy }
+import ./support/benches { Bench }
 
 const count = 200_000
 
@@ -10,37 +11,8 @@ fn policy() -> Policy {
     contexts: [Context { name: "lock", forbids: ["block"], requires: ["log"] }],
     inheritances: [
       Inheritance { name: "await", while_open: ["lock"] },
-      Inheritance { name: "fork", for_life: ["lock"] },
+      Inheritance { name: "pool", for_life: ["lock"] },
     ],
-  }
-}
-
-data WrongCounts { shape: Text, violations: Int, faults: Int }
-data LongGroup { shape: Text, lines: Int }
-
-// Audits the events that `produce` pushes while the task "0" is in an entry of its own.
-fn check(shape: Str, violations: Int, faults: Int, produce: fn(edit Auditor)) {
-  started = Clock.monotonic()
-  var audit = Auditor.new(policy())
-  audit.push(Event.start("0"))
-  audit.push(Event.enter("0", "lock", key: "outermost"))
-  produce(edit audit)
-  audit.push(Event.effect("0", "log"))
-  audit.push(Event.exit("0", "lock", key: "outermost"))
-
-  report = audit.finish()
-  found = report.groups.sum(group => group.violations.size)
-  if found != violations or report.faults.size != faults {
-    fail WrongCounts { shape, violations: found, faults: report.faults.size }
-  }
-
-  lines = "{report}".lines().size
-  Console.print("{shape}: {lines} lines of report in {Clock.monotonic() - started}")
-
-  // These traces have no sites, so a group has 11 lines about its route at most, and 4 others.
-  for group in report.groups {
-    size = "{group}".lines().size
-    if size > 15 { fail LongGroup { shape, lines: size } }
   }
 }
 
@@ -103,16 +75,23 @@ fn recursion(edit audit: Auditor, depth: Int) {
   for _ in 0..count { audit.push(Event.effect("{depth}", "log")) }
   for task in reverse 1..=depth { audit.push(Event.exit("{task}", "lock")) }
   for _ in 0..count {
-    audit.push(Event.spawn("{depth}", "job", "await"))
-    audit.push(Event.end("job"))
+    audit.push(Event.spawn("{depth}", "child", "await"))
+    audit.push(Event.end("child"))
   }
 }
 
 fn main() {
-  check("overlapping entries", count, 0, overlapping_entries)
-  check("mismatched exits", count, 2 * count, mismatched_exits)
-  check("running siblings", count, 0, running_siblings)
-  check("relay while open", 1, 0, (edit audit) => relay(edit audit, "await"))
-  check("relay for life", 1, 0, (edit audit) => relay(edit audit, "fork"))
-  check("recursion", 2_000, 0, (edit audit) => recursion(edit audit, 2_000))
+  // The task "0" is in an entry of its own throughout.
+  bench = Bench {
+    policy: policy(),
+    before: [Event.start("0"), Event.enter("0", "lock", key: "outermost")],
+    after: [Event.effect("0", "log"), Event.exit("0", "lock", key: "outermost")],
+  }
+
+  bench.check("overlapping entries", overlapping_entries, violations: count)
+  bench.check("mismatched exits", mismatched_exits, violations: count, faults: 2 * count)
+  bench.check("running siblings", running_siblings, violations: count)
+  bench.check("relay while open", (edit audit) => relay(edit audit, "await"), violations: 1)
+  bench.check("relay for life", (edit audit) => relay(edit audit, "pool"), violations: 1)
+  bench.check("recursion", (edit audit) => recursion(edit audit, 2_000), violations: 2_000)
 }
