@@ -1,5 +1,7 @@
 // Checks traces for operations that were performed in the wrong context, such as blocking while
 // drawing, or sending mail inside a transaction that may be retried.
+//
+// src/README.md says how the modules fit together, and what their words mean.
 
 pub module
 

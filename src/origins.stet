@@ -1,4 +1,4 @@
-// Where a task's entry into a scope began, and how it reached its heirs.
+// Where a scope was entered, and how it reached a task.
 
 import ./events { Place }
 
