@@ -30,7 +30,6 @@
 - An effect counts toward `requires` for every open entry that its task made or inherited, even if
   it's also a violation. An exemption doesn't excuse an omitted effect.
 - There's no limit on how often an exemption is used.
-- A task may still be running when the trace ends.
 - An event from a task that isn't running is a fault, and begins that task with no parent.
 - Starting or spawning a name that's running is a fault, and ends the task that had the name.
 - A spawn or a submit with an undeclared inheritance is a fault, listed after the event's others.
@@ -42,8 +41,7 @@
 - A task that spawns its own name passes on what its jobs carry before those jobs are over.
 - Each exemption is judged alone. Two jobs with different exemptions give their task neither, even
   if both allow the same effect.
-- While one of its jobs lacks an exemption, a task passes on just the entries into it that it made,
-  or inherited at its spawn. When all of them have it, an heir gets every job's entries, and keeps
+- When all of a task's jobs have an exemption, an heir gets every job's entries into it, and keeps
   the exemption while any one is open.
 - A job goes on waiting when its submitter ends.
 - Entries that a task makes during a job are its own, and stay open afterward.
@@ -52,7 +50,7 @@
 - Events are numbered from 1, and a blank line in a JSON trace isn't an event. A byte-order mark is
   skipped at the start of the trace, and at the start of any line that has an event.
 - In JSON, a task, a child, a job or a key may be a number, so `7` and `"7"` are the same task, and
-  `7.0` is another. An event's unknown fields are skipped, and a policy's are refused.
+  `7.0` is another. A policy's unknown fields are refused.
 - In JSON, a key or a site that's missing or null is empty. A field of the wrong type is refused.
 - In JSON, a name, a task, a job or a key with half a surrogate pair, as in `"caf\udce9"`, is
   refused. A site with one is kept as its JSON, quotes included.

@@ -1,46 +1,67 @@
 # auditor
-A Stet package that checks traces for operations performed in the wrong context, such as blocking
-while drawing, or sending mail inside a transaction that may be retried. You declare a policy and
-give it the interleaved events of your tasks. It groups the violations by cause, and shows where
-each context began and how it was inherited.
+Some operations are harmless alone, and dangerous inside a lock, a transaction or a frame that's
+being drawn. Mail that's sent from a transaction, for example, is sent twice if the transaction is
+retried. This Stet package finds such operations in a trace of your program.
 
-Add it to your project with `stet add PATH_TO_THIS_FOLDER local/auditor`.
+You write a *policy*, which says what *effects* each *context* forbids or needs, and how contexts
+pass to other tasks. You also record a *trace* of what your tasks did, since the package doesn't
+trace a program itself. The audit groups the violations by cause, and shows where each context began
+and how it was inherited.
+
+## Audit a trace
+Make a program with `stet new shop tool empty`. In its folder, add this package with
+`stet add PATH_TO_THIS_FOLDER local/auditor`, and then write these three files.
+
+**policy.json** says that a transaction forbids mail, and that background work stays in the
+transaction that began it:
+
+```json
+{
+  "effects": ["mail"],
+  "contexts": [{"name": "transaction", "forbids": ["mail"]}],
+  "inheritances": [{"name": "background", "for_life": ["transaction"]}]
+}
+```
+**trace.jsonl** has one event on each line:
+
+```jsonl
+{"task": "shop", "type": "start"}
+{"task": "shop", "type": "enter", "scope": "transaction", "site": "orders.py:12"}
+{"task": "shop", "type": "spawn", "child": "receipt", "inheritance": "background", "site": "orders.py:15"}
+{"task": "shop", "type": "exit", "scope": "transaction"}
+{"task": "receipt", "type": "effect", "effect": "mail", "site": "mail.py:8"}
+```
+**src/main.stet** reads them, and prints the report:
 
 ```stet
-import local/auditor { Context, Event, Inheritance, Policy }
+import io
+import local/auditor
 
 fn main() -> u8 {
-  policy = Policy {
-    effects: ["mail"],
-    contexts: [Context { name: "transaction", forbids: ["mail"] }],
-    inheritances: [Inheritance { name: "background", for_life: ["transaction"] }],
-  }
-
-  trace = [
-    Event.start("shop"),
-    Event.enter("shop", "transaction", site: "orders.py:12"),
-    Event.spawn("shop", "receipt", "background", site: "orders.py:15"),
-    Event.exit("shop", "transaction"),
-    Event.effect("receipt", "mail", site: "mail.py:8"),
-  ]
-
+  policy = auditor.read_policy(io.read("policy.json"))
+  trace = auditor.read_trace(io.read("trace.jsonl"))
   report = auditor.audit(policy, trace)
   Console.print("{report}")
   if report.is_clean() { 0 } else { 1 }
 }
 ```
+Run `stet needs --fix` to let the program read those files. `stet run src/main.stet` then prints
+this, and exits with 1:
+
 ```text
 mail inside transaction (1 violation)
   entered by shop at orders.py:12 (event 2)
   passed to receipt through background by shop at orders.py:15 (event 3)
   performed by receipt at mail.py:8 (event 5)
 ```
-demo/ has a larger example, which reads its policy and its trace from JSON.
+To see a larger example, run `stet run demo/main.stet` in this package's folder. It audits
+demo/trace.jsonl under demo/policy.json, finds three mistakes, and exits with 1.
 
 ## The policy
 A `Policy` lists its `effects` by name, and its `contexts`, `inheritances` and `exemptions`. An
 audit fails with a `PolicyError` if a name is undeclared or declared twice, or if an inheritance
-passes a context in both ways. `auditor.read_policy` reads JSON with the same fields.
+passes a context in both ways. `auditor.read_policy` reads one from JSON, or you can build it in
+Stet from records that have the same fields. A *scope* is a context or an exemption.
 
 | Declaration | Field | Meaning |
 |-|-|-|
@@ -68,7 +89,10 @@ may no longer write. A child that needs a lasting permission enters that context
 
 **An exemption also covers contexts that are entered inside it.** One that allows blocking around a
 whole job also hides a block inside a lock that the job takes. To prevent that, list just the
-contexts that you mean in `only_for`.
+contexts that you mean in `only_for`. An empty `only_for` lifts no rule.
+
+`exemption.covers(effect, context)` says whether an exemption's `allows` and `only_for` take in that
+effect in that context. It looks only at the declaration, and not at whether any task has it.
 
 ## The trace
 Events are in the order in which they happened. Each has a task, and may have a `site`, which says
@@ -86,30 +110,44 @@ where in the traced program it was. `auditor.read_trace` reads a JSON object fro
 | `Event.run(task, job)` | `"type": "run"`, `"job"` | It begins a waiting job, which may be its own. |
 | `Event.done(task, job)` | `"type": "done"`, `"job"` | It finishes the job, whose name can be used again. |
 
-A line's other fields are skipped, but a repeated name or a NaN anywhere in it refuses the line,
-even in a field that's skipped.
+A line's other fields are skipped. A NaN or a repeated name refuses the line, even in a skipped
+field, except that a name isn't checked if it's 100 or more levels deep in that field.
 
 Scopes may nest or overlap. To leave two entries into one scope in any order, as with two locks,
 give each `enter` and its `exit` a `key`.
 
 For a trace that's too large to hold, make an `Auditor.new(policy)`, `push` each event, and call
-`finish()` for the report. `auditor.read_event` reads a single line.
+`finish()` for the report. `auditor.read_event` reads a single line. To get a report partway
+through, finish a copy of the `Auditor`.
 
 ## Pools, queues and event loops
-Trace work that's handed to a task that's already running as a job. Under the policy above:
+When work is handed to a task that's already running, trace it as a *job*. This program does that
+under the same policy, and builds the policy and the trace in Stet:
 
 ```stet
-trace = [
-  Event.start("worker"),
-  Event.start("shop"),
-  Event.enter("shop", "transaction", site: "orders.py:12"),
-  Event.submit("shop", "receipt", "background", site: "orders.py:15"),
-  Event.exit("shop", "transaction"),
-  Event.run("worker", "receipt", site: "pool.py:9"),
-  Event.effect("worker", "mail", site: "mail.py:8"),
-  Event.done("worker", "receipt"),
-  Event.effect("worker", "mail", site: "digest.py:3"),  // This is outside the job, so it's allowed.
-]
+import local/auditor { Context, Event, Inheritance, Policy }
+
+fn main() {
+  policy = Policy {
+    effects: ["mail"],
+    contexts: [Context { name: "transaction", forbids: ["mail"] }],
+    inheritances: [Inheritance { name: "background", for_life: ["transaction"] }],
+  }
+
+  trace = [
+    Event.start("worker"),
+    Event.start("shop"),
+    Event.enter("shop", "transaction", site: "orders.py:12"),
+    Event.submit("shop", "receipt", "background", site: "orders.py:15"),
+    Event.exit("shop", "transaction"),
+    Event.run("worker", "receipt", site: "pool.py:9"),
+    Event.effect("worker", "mail", site: "mail.py:8"),
+    Event.done("worker", "receipt"),
+    Event.effect("worker", "mail", site: "digest.py:3"),  // This is allowed, since the job is done.
+  ]
+
+  Console.print("{auditor.audit(policy, trace)}")
+}
 ```
 ```text
 mail inside transaction (1 violation)
@@ -125,7 +163,7 @@ don't lose them at that done.
 So to let a pool make a blocking call that was approved under a lock, list the exemption beside the
 lock, as in `Inheritance { name: "await", while_open: ["lock"], exemptions: ["flush"] }`.
 
-Jobs' names never clash with tasks'.
+A job and a task may have the same name.
 
 ### Several jobs at once
 A task may run several jobs at once, and finish them in any order. A trace can't say which of them
@@ -169,6 +207,14 @@ both of its lists are empty.
   of turn, or a run that's never done. A job that's still waiting isn't a fault. The audit carries
   on after a fault, but may then miss violations or report false ones.
 
+**A clean report doesn't show that the trace is whole.** A task may still be running when a trace
+ends, so one that's cut off between two lines can be clean, unless an entry or a run was left open.
+An empty trace is clean too. If a tracer loses a pool's runs and dones, its jobs seem to wait
+forever, and their effects are judged without their contexts. That trace can also be clean.
+
+Other packages can't compare reports by `==`, or groups, violations or origins, since an `Origin`
+has private fields. Compare their text, or parts such as `faults`, `cause`, `at` and `route()`.
+
 A step is a `Spawn`. For a job, its `child` is the job's name, `at` is the submit, and `run` holds
 the place of the run, as in `step.run?.value`. For a spawn, `run` is none.
 
@@ -182,49 +228,46 @@ then a line such as `passed on 99990 more times` for those that are left out, an
 five. Only the text is shortened, so `route()` gives every step of each violation.
 
 ## Size
-Auditing a million events under a small policy takes less than a second, plus the time to read them.
-Under 1,000 contexts, exemptions and effects it takes a second or two, however many effects each one
-forbids, requires or allows. A job takes about as long as a spawn, however many others are waiting
-or done. Passing an exemption costs about as much as passing a context, so what follows goes for
-both.
+Most traces are quick. A million events take about a second, plus the time to read them, or two
+seconds under a policy of 1,000 contexts, exemptions and effects. A job costs about as much as a
+spawn, however many others are waiting or done, and passing an exemption costs about as much as
+passing a context. An `Auditor` keeps only the running tasks, the unfinished jobs, the findings, and
+the steps that passed a scope to them.
 
-An `Auditor` keeps the running tasks, the unfinished jobs, the findings, and the steps that passed a
-context to them. A waiting job that carries one entry takes about 600 bytes. These take more, and
-are limits of the package:
-- **Many entries in one handoff.** A spawn, a submit or a run takes time and memory for each task
-  whose open entries it passes on, or for each entry if they came by separate jobs. That happens
-  when tasks nest, and when one task gathers many jobs. Spawns 2,000 deep take 0.1 s, and 20,000
-  deep take 8 s and 2 GB. Jobs cost more: 2,000 workers that each stay inside an entry while the
-  next runs their job take 0.5 s, and 10,000 take 20 s and 3.5 GB. The heir's effects stay quick, so
-  a batch of 50,000 requests can be gathered and answered, in any order, in 0.2 s.
-- **An unbroken line.** If each task or job passes a context on while the one that it inherited is
-  still in force, every step of the line may be kept, at about 200 bytes a spawn and 300 a job.
+Four shapes of trace are costly, and are limits of the package. The figures are rough.
+- **Deep nesting, or a large batch.** A spawn, a submit or a run takes time and memory for each task
+  whose open entries it passes on, or for each entry if they came by separate jobs. Nesting 2,000
+  deep takes under a second, but 20,000 spawns take 8 s and 2 GB, and 10,000 jobs take 20 s and
+  3.5 GB. A batch pays that only once, so 50,000 requests can be gathered into one job and answered,
+  in any order, in under a second.
 - **Many jobs at once in one task.** An effect, a spawn or a submit takes time for each job that its
-  task is running and that carries a context. With 1,000 of them, 10,000 submits and effects take
-  0.7 s. So a long trace that has lost its dones is slow. If the task submits its jobs' next steps
-  itself, each comes to carry every request's entry, and the 10,000 take 3 to 6 s and 400 MB.
+  task is running and that carries a scope. So a long trace that has lost its dones is slow. With
+  1,000 jobs at once, 10,000 steps take about a second. If the task submits its jobs' next steps
+  itself, each comes to carry every request's entry, and they take 3 to 10 s and 400 MB.
 - **Many scopes in one event.** A spawn or a submit takes time for each name that its inheritance
-  lists, and a million events under one that lists 1,000 take 5 to 10 s. An effect takes time for
-  each scope that its task is in, and for each context that's `required_for` it. A million that each
-  need 100 contexts take 4 s.
+  lists. If it lists 1,000, a million events take about 11 s with spawns and 20 s with jobs. An
+  effect takes time for each scope that its task is in, and each context that's `required_for` it.
+- **An unbroken line.** If each task or job passes a scope on while the one that it inherited is
+  still in force, every step of the line may be kept, at about 200 bytes a spawn and 300 a job.
 
-**These limits multiply.** A line of jobs keeps its steps for each entry that it carries, so 250,000
-of them under 500 nested tasks take 25 s and 4 GB. Each scope is paid for separately, so the event
-loop above takes 12 s if every request passes on both a context and an exemption.
+**These costs multiply.** A line of 250,000 jobs under 500 nested tasks keeps its steps for each of
+those tasks, and takes 25 s and 4 GB. Each scope is also paid for separately, so an event loop takes
+over twice as long if every request passes on both a context and an exemption.
 
 ## What's proved
-These hold for the report of any policy and trace, whether it comes from `audit`, or from `push` and
-`finish`. They're about the events as given, so they can't make up for one that a tracer lost.
-- **Violations.** It has one violation for each rule that an event broke, and no other. That takes
-  in nested and overlapping entries, both kinds of inheritance and when they end, jobs, exemptions
-  and their inheritance, `required_for` and `requires`. An entry that's never left is a fault, and
-  isn't checked for `requires`.
+Stet's prover has checked the following for the report of any policy and trace, whether it comes
+from `audit`, or from `push` and `finish`. The proofs are about the events as given, so they can't
+make up for one that a tracer lost.
+- **Violations.** The report has one violation for each rule that an event broke, and no other. That
+  takes in nested and overlapping entries, both kinds of inheritance and when they end, jobs,
+  exemptions and their inheritance, `required_for` and `requires`. An entry that's never left is a
+  fault, and isn't checked for `requires`.
 - **Origins.** Each violation has its event's place. A forbidden effect shows the oldest entry that
   was in force, and the spawns and jobs that brought it to the task. If it came by several routes,
   the one shown is the first that was still in force. An omitted effect shows the entry that was
   left.
 - **Groups.** Each violation is in the only group that has its cause.
-- **Faults.** It has every fault of the trace, each with its place, and no other.
+- **Faults.** The report has every fault of the trace, each with its place, and no other.
 - **Policies.** An audit fails exactly when its policy uses an undeclared name, declares a name
   twice, or has an inheritance that passes a context both while open and for life.
 
@@ -264,14 +307,16 @@ audit always ends. Running out of memory isn't covered, and the proofs assume th
 own libraries.
 
 ## What's only tested
-- The order of a report's groups, violations and faults, and that no fault is listed twice. Whole
-  reports are compared with a slow model's, on random policies that repeat names in their lists, and
-  on random traces, with and without jobs: balanced ones, ones with every kind of fault, and event
-  loops.
-- What's read from JSON and what's refused. Random traces are written and read back, and each field
-  of an event is tried with values of the wrong type, and with strings that could be confused.
-- A report's text. Random routes are read back from it, and compared with `route()`.
-- Which mistake a `PolicyError` names, and the functions that make an `Event`.
-- Size. The three files of cost tests in tests/ limit the steps and the memory that an audit takes.
-  The scripts in test/ audit large traces, and print how long each took. Those for event loops,
+- The order of a report's groups, violations and faults is only tested, and so is the rule that no
+  fault is listed twice. The tests compare whole reports with a slow model's, on random policies and
+  traces. Those include balanced traces, traces with every kind of fault, and event loops.
+- What's read from JSON, and what's refused, is only tested. Random traces are written and read
+  back, and each field is tried with values of the wrong type and strings that could be confused.
+- A report's text is only tested. Random routes are read back from it, and compared with `route()`.
+- Examples test which mistake a `PolicyError` names, `Exemption.covers`, and the functions that make
+  an `Event`.
+- Time and memory are only tested. The tests of cost in tests/ limit the steps and the memory that
+  an audit takes, and the scripts in test/ and slow/ audit large traces. Those for event loops,
   batches and long policies fail if one takes too long.
+
+If you're going to change the package, start with src/README.md.

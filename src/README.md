@@ -67,7 +67,7 @@ of them carry it, which is decided in `Holdings.exemption_arrivals`. `has_exempt
 call that, and `index_passed_scopes` ranks the loads that it will look at.
 
 ## Checking a change
-`stet test` runs the examples, the slow model and the tests of cost. The last count steps, so they
-give the same result on any machine. Before a change lands, run `stet prove --thorough` and
+`stet test` runs the examples, the slow model and the tests of cost, which count steps and so give
+the same result on any machine. Before a change lands, run `stet prove --thorough` and
 `stet test --thorough --scripts`. The scripts in ../test run side by side, so also run
 ../slow/event_loops.stet by itself, as its first lines say.
