@@ -51,9 +51,6 @@ pub fn Lenders.update(
   for index, arrival in arrivals {
     // No cargo is passed over, so the index is right for all of them up to the last that it has.
     invariant every i in 0..index { arrivals[i] <= @last_arrival }
-    invariant every view: View {
-      if view.sees(cargoes, tracker, scope) and (old self).fits(view) { @fits(view) }
-    }
 
     if arrival <= @last_arrival { continue }
     spec before = self
@@ -132,15 +129,10 @@ pub fn Lenders.ways(self, cargoes: Map<Int, Cargo>, last: Int) -> List<Way> {
     invariant @are_held(firsts, cargoes, last)
     invariant every each: Int { _rest.has(each) or @has_first(firsts, each, cargoes, last) }
 
-    spec before = firsts
     if first_held(queue, cargoes) is some(first) and first.arrival <= last { firsts.push(first) }
-
-    prove every offer in before { firsts.has(offer) }
   }
 
-  spec unsorted = firsts
   firsts.sort_by(offer => (offer.arrival, offer.position))
-  prove every offer: Offer { firsts.has(offer) == unsorted.has(offer) }
   ways = firsts.map(offer => offer.way)
   prove every view: View {
     if view.has(cargoes) and @fits(view) { view.has_ways(ways, last) }

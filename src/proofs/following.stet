@@ -331,6 +331,7 @@ proof fn arrival_is_inherited(
       came_by(history.policy, history.events, task, exemption.name, run, now)
     }
   } by {
+    // A job that's under way is one that the history has the task on, so it brought the exemption.
     on_job_is_under_way(history, task, run, now)
     arrival_comes_by(history, task, exemption, run, now)
   }

@@ -381,9 +381,6 @@ proof fn is_in_view(holdings: Holdings, view: View) {
   claim if holdings.holders.get(view.task) is some(holder) { view.has(holder.by_arrival) }
 
   holder = holdings.holders.get(view.task) else return
-  prove every arrival: Int {
-    identical(holdings.cargo(view.task, arrival), holder.by_arrival.get(arrival))
-  }
 
   prove every arrival: Int {
     if view.history.holds(view.task, arrival, view.now) {
@@ -539,7 +536,6 @@ proof fn open_entry_as_history(
       holdings.cargo(task, arrival) is not none
     }
   } by {
-    held_load_fits(holdings, history, task, arrival, scope, now)
     if holdings.cargo(task, arrival) is none {
       loads.none_has_nothing(:brought(arrival), history, scope, now)
     }

@@ -266,9 +266,6 @@ proof fn new_offer_is_sound(
   claim after.is_sound(key, offer, view)
 
   prove view.history.event(key)?.task == offer.way.lender.task and key <= view.now
-  prove every at: Place {
-    if view.is_open(at) and offer.lends(at) { at.number <= key and origin_by(ways, at) is not none }
-  }
 }
 
 proof fn new_arrival_has_route(
@@ -314,12 +311,6 @@ proof fn prune_fits(
   require view.sees(cargoes, tracker, scope), before.fits(view)
   require after.has_pruned(before, cargoes, tracker, scope)
   claim after.fits(view)
-
-  prove every key: Int {
-    every offer: Offer {
-      if after.has(key, offer) { after.is_sound(key, offer, view) }
-    }
-  }
 
   prove every arrival: Int {
     every at: Place {

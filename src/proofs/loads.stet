@@ -256,7 +256,6 @@ pub proof fn step_fits(
     fits(before, :handed(step.at.number), history, scope, now)
   claim fits(load, :brought(arrival), history, scope, now)
 
-  handed = Source.handed(step.at.number)
   brought = Source.brought(arrival)
 
   if before is some(had) and load is some(has) {
@@ -266,10 +265,7 @@ pub proof fn step_fits(
       }
     } by {
       origin_by_step(has.ways, had.ways, step, at)
-      prove sources.shows(origin_by(had.ways, at), handed.way(history, scope, at.number, false))
     }
-
-    prove brought.has_oldest(has.for_life, history, scope, :for_life, now)
   }
 }
 
